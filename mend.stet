@@ -1,0 +1,1 @@
+// Mends clicks, dropouts and clipped peaks in recorded speech.
