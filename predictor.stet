@@ -1,11 +1,7 @@
 // Learns how a short passage of sound normally continues.
 
 import math
-
-// The samples from `start` up to, but not including, `end`.
-pub data Span { start: Size, end: Size } where start <= end
-
-pub fn Span.size(self) -> Size { @end - @start }
+import ./marks { Span }
 
 // A linear predictor. Its error at a sample is that sample times `weights[0]`, which is 1, plus the
 // one before it times `weights[1]`, and so on. The same weights predict backward in time.

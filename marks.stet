@@ -1,0 +1,39 @@
+// What's known about each sample of a recording, and the units that describe a stretch of them.
+
+pub type Mark = intact | click | dropout | clipped
+
+// Samples per second, from a telephone line's rate to the highest that recorders offer.
+pub type SampleRate = Int where 8_000 <= it <= 384_000
+
+// The samples from `start` up to, but not including, `end`.
+pub data Span { start: Size, end: Size } where start <= end
+
+pub fn Span.size(self) -> Size { @end - @start }
+
+// Adds `margin` samples to each side, as far as a recording of `size` samples allows.
+pub fn Span.widened(self, margin: Size, size: Size) -> Span {
+  require @end <= size
+
+  Span { start: max(@start - margin, 0), end: min(@end + margin, size) }
+}
+
+// Returns how many whole samples fit in a number of milliseconds.
+pub fn samples_in(milliseconds: u16, rate: SampleRate) -> Size { Int(milliseconds) * rate / 1000 }
+
+pub fn intact_spans(marks: [Mark]) -> List<Span> { spans_of(marks, is_intact: true) }
+
+pub fn damaged_spans(marks: [Mark]) -> List<Span> { spans_of(marks, is_intact: false) }
+
+// Returns each longest run of samples that are all intact, or else all damaged in some way.
+fn spans_of(marks: [Mark], is_intact: Bool = true) -> List<Span> {
+  var spans = List<Span>(), start = 0
+  for at, mark in marks {
+    if (mark == :intact) != is_intact {
+      if start < at { spans.push(Span { start, end: at }) }
+      start = at + 1
+    }
+  }
+
+  if start < marks.size { spans.push(Span { start, end: marks.size }) }
+  spans
+}

@@ -1,0 +1,38 @@
+import math
+import ./speech
+
+// Spoils a gap in a vowel, and returns how many decibels below the vowel its estimate's error is.
+// The gap's own level would be no yardstick, since it may fall where the wave crosses zero.
+fn accuracy(rate: SampleRate, seed: Int, gap: Span) -> F64 {
+  original = speech.vowel(rate, seed)
+  var damaged = copy original, marks = List.filled(original.size, Mark.intact)
+  damaged[gap.start..gap.end].fill(30_000)
+  marks[gap.start..gap.end].fill(:dropout)
+
+  values = estimate(damaged, marks, gap, gap.size(), rate) else panic("there's no estimate")
+  errors = List.filled_by(gap.size(), i => values[i] - F64(original[gap.start + i]))
+  10.0 * (mean_power(original.map(sample => F64(sample))) / mean_power(errors)).log10()
+}
+
+fn mean_power(sound: [F64]) -> F64 { math.dot(sound, sound) / F64(sound.size) }
+
+test "a gap of a millisecond in a vowel is rebuilt closely" {
+  // At a low rate, more of each sample is breath noise that nothing could predict.
+  (rate, decibels) = each((8_000, 9.0), (16_000, 15.0), (48_000, 25.0))
+  gap = Span { start: rate / 10, end: rate / 10 + rate / 1000 }
+  expect accuracy(rate, each(0..4), gap) > decibels
+}
+
+test "a gap of a whole pitch period is rebuilt from the periods around it" {
+  expect accuracy(16_000, each(0..4), Span { start: 1600, end: 1760 }) > 8.0
+}
+
+test "a gap at either end is rebuilt from one side" {
+  start: Size = each(0, 3196)
+  expect accuracy(16_000, each(0..4), Span { start, end: start + 4 }) > 6.0
+}
+
+test "there's no estimate without enough sound to learn from" {
+  marks: List<Mark> = [:intact, :intact, :click, :intact]
+  expect estimate([1, 2, 900, 4], marks, Span { start: 2, end: 3 }, 1, 8_000) is none
+}

@@ -1,0 +1,96 @@
+// Synthetic speech for the tests, and a measure of how far a repair is from it.
+
+import math { pi, tau }
+import random
+import ./marks { SampleRate }
+
+// One resonance of the mouth.
+type Formant { feedback: F64, damping: F64, last: F64 = 0.0, before_last: F64 = 0.0 }
+
+fn Formant.new(hertz: F64, bandwidth: F64, rate: SampleRate) -> Formant {
+  radius = (-pi * bandwidth / F64(rate)).exp()
+  Formant { feedback: 2.0 * radius * (tau * hertz / F64(rate)).cos(), damping: radius * radius }
+}
+
+fn Formant.filter(edit self, input: F64) -> F64 {
+  output = input + @feedback * @last - @damping * @before_last
+  (@last, @before_last) = (output, @last)
+  output
+}
+
+// The slope of the airflow through the vocal folds, which snap shut once in each period.
+fn glottal_pulse(phase: F64) -> F64 {
+  open = phase / 0.6
+  if open < 1.0 { 2.0 * open - 3.0 * open * open } else { 0.0 }
+}
+
+fn scaled_to(sound: [F64], peak: F64) -> List<F64> {
+  largest = sound.map(value => value.abs()).max() else return []
+  sound.map(value => value * peak / largest)
+}
+
+// A vowel whose pitch wavers. The seed chooses the voice and the vowel.
+fn voiced(size: Size, rate: SampleRate, seed: Int, peak: F64) -> List<F64> {
+  var rng = random.new(seed)
+  pitch = 90.0 + 150.0 * rng.float()
+  var formants = [
+    Formant(300.0 + 450.0 * rng.float(), 80.0, rate),
+    Formant(1000.0 + 1100.0 * rng.float(), 110.0, rate),
+    Formant(2400.0 + 500.0 * rng.float(), 160.0, rate),
+    Formant(3500.0, 250.0, rate),
+  ]
+
+  var sound = List<F64>(), phase = 0.0, jitter = 1.0
+  for _ in 0..size {
+    phase += jitter * pitch / F64(rate)
+    if phase >= 1.0 { (phase, jitter) = (phase - 1.0, 1.0 + 0.005 * rng.normal()) }
+    var value = glottal_pulse(phase) + 0.02 * rng.normal()
+    for edit formant in formants { value = formant.filter(value) }
+    sound.push(value)
+  }
+
+  scaled_to(sound, peak)
+}
+
+// A hiss, as in "s".
+fn fricative(size: Size, rate: SampleRate, seed: Int) -> List<F64> {
+  var rng = random.new(seed), formant = Formant(min(5000.0, 0.4 * F64(rate)), 1500.0, rate)
+  scaled_to(List.filled_by(size, _ => formant.filter(rng.normal())), 3000.0)
+}
+
+// Fades a sound in and out over `edge` samples.
+fn faded(sound: [F64], edge: Size) -> List<F64> {
+  List.filled_by(sound.size, i => sound[i] * min(F64(min(i, sound.size - i)) / F64(edge), 1.0))
+}
+
+// Adds a recorder's own noise, and rounds to samples.
+fn recorded(sound: [F64], seed: Int) -> List<i16> {
+  var rng = random.stream(seed, 1)
+  sound.map(value => i16((value + 6.0 * rng.normal()).round().to_int() else panic("not finite")))
+}
+
+// A fifth of a second from the middle of a vowel.
+pub fn vowel(rate: SampleRate, seed: Int, peak: F64 = 12_000.0) -> List<i16> {
+  recorded(voiced(rate / 4, rate, seed, peak).last_items(rate / 5), seed)
+}
+
+// Something like "sa, ta" between pauses, which lasts about two thirds of a second.
+pub fn phrase(rate: SampleRate, seed: Int) -> List<i16> {
+  pause = List.filled(rate / 16, 0.0)
+  hiss = fricative(rate / 12, rate, seed)
+  burst = List.filled_by(rate / 30, i => hiss[i] * (-80.0 * F64(i) / F64(rate)).exp())
+  loud = faded(voiced(rate / 6, rate, seed, 20_000.0), rate / 100)
+  soft = faded(voiced(rate / 6, rate, seed + 1000, 5000.0), rate / 200)
+  recorded(pause + faded(hiss, rate / 100) + loud + pause + burst + soft + pause, seed)
+}
+
+// Returns how many decibels nearer to the original `mended` is than `damaged` was.
+pub fn improvement(original: [i16], damaged: [i16], mended: [i16]) -> F64 {
+  10.0 * (squared_distance(original, damaged) / squared_distance(original, mended)).log10()
+}
+
+fn squared_distance(a: [i16], b: [i16]) -> F64 {
+  var total = 0.0
+  for i, sample in a { total += (F64(sample) - F64(b[i])).powi(2) }
+  total
+}
