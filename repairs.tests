@@ -1,0 +1,61 @@
+import ./speech
+
+fn summary(report: [Damage]) -> List<(Size, Size, Kind, Outcome)> {
+  report.map(damage => (damage.start, damage.length, damage.kind, damage.outcome))
+}
+
+test "damage at the limit is mended, and one sample more is left alone" {
+  original = speech.vowel(16_000, 1)
+  var damaged = copy original, marks = List.filled(original.size, Mark.intact)
+  for (start, end) in [(1000, 1020), (1050, 1071), (1100, 1103)] {
+    damaged[start..end].fill(0)
+    marks[start..end].fill(:dropout)
+  }
+
+  var samples = copy damaged
+  expect summary(mend_marked(edit samples, marks, 20, 16_000)) == [
+    (1000, 20, :dropout, :mended),
+    (1050, 21, :dropout, :too_long),
+    (1100, 3, :dropout, :mended),
+  ]
+  expect samples[..1000] == damaged[..1000]
+  expect samples[1020..1100] == damaged[1020..1100]
+  expect samples[1103..] == damaged[1103..]
+  expect speech.improvement(original[..1020], damaged[..1020], samples[..1020]) > 10.0
+  expect speech.improvement(original[1100..], damaged[1100..], samples[1100..]) > 10.0
+}
+
+test "damage of two kinds that touches counts toward one limit" {
+  var samples = speech.vowel(8_000, 1), marks = List.filled(1600, Mark.intact)
+  marks[800..806].fill(:click)
+  marks[806..812].fill(:dropout)
+  expect summary(mend_marked(edit samples, marks, 10, 8_000)) == [(800, 12, :dropout, :too_long)]
+}
+
+test "damage with too little sound around it is reported and left alone" {
+  var samples: List<i16> = [5, 9000, 7]
+  expect summary(mend_marked(edit samples, [:intact, :click, :intact], 10, 8_000))
+    == [(1, 1, :click, :no_context)]
+  expect samples == [5, 9000, 7]
+}
+
+test "a peak that would pass full scale is held there, and says so" {
+  sign = each(1.0, -1.0)
+  tone = List.filled_by(400, i => sign * 36_000.0 * (0.06 * F64(i - 200)).cos())
+  var samples = tone.map(value => i16(value.to_int_clamped(-30_000, 30_000)))
+  marks = samples.map(sample => if sample.abs() == 30_000 { Mark.clipped } else { :intact })
+
+  report = mend_marked(edit samples, marks, 80, 8_000)
+  expect report.any(
+    damage => damage.start == 191 and damage.outcome == :mended and damage.is_capped
+  )
+  expect samples[200] == if sign > 0.0 { 32_767 } else { -32_768 }
+}
+
+expect replacement(100, :click, -7.0) == -7
+expect replacement(100, :click, 1e30) == 32_767
+expect replacement(100, :dropout, -32_769.0) == -32_768
+expect replacement(100, :clipped, 150.0) == 150
+expect replacement(100, :clipped, -150.0) == 100
+expect replacement(-100, :clipped, -150.0) == -150
+expect replacement(-100, :clipped, -99.0) == -100
