@@ -37,3 +37,19 @@ fn spans_of(marks: [Mark], is_intact: Bool = true) -> List<Span> {
   if start < marks.size { spans.push(Span { start, end: marks.size }) }
   spans
 }
+
+// Returns the run of samples that begins at `start` and stays within `tolerance` of its first.
+pub fn steady_run(samples: [i16], start: Size, tolerance: Int = 0) -> Span {
+  require start < samples.size
+
+  var end = start + 1
+  while end < samples.size and (Int(samples[end]) - samples[start]).abs() <= tolerance { end += 1 }
+  Span { start, end }
+}
+
+// Marks the samples of `span` that aren't known to be damaged already.
+pub fn add_marks(edit marks: [Mark], span: Span, kind: Mark) {
+  for edit mark in marks[span.start..span.end] {
+    if mark == :intact { mark = kind }
+  }
+}

@@ -1,1 +1,33 @@
 // Mends clicks, dropouts and clipped peaks in recorded speech.
+
+import ./dropouts
+import ./marks { Mark, SampleRate }
+import ./repairs
+
+pub type Damage = repairs.Damage
+
+// Start from `default_settings`, and change what you need.
+pub data Settings {
+  // Samples per second, from 8,000 to 384,000.
+  sample_rate: Int,
+  // The most samples in a row that may be rebuilt. With 0, damage is only reported.
+  max_length: Int,
+}
+
+// The setting that was out of range.
+pub type BadSetting = sample_rate | max_length
+
+// Returns settings that mend damage of up to 10 ms.
+export fn default_settings(sample_rate: Int) -> Settings {
+  Settings { sample_rate, max_length: sample_rate / 100 }
+}
+
+// Repairs one channel of a recording in place, and lists all the damage that it found, in order.
+export fn repair(edit samples: [i16], settings: Settings) -> List<Damage> fails BadSetting {
+  rate = SampleRate.of(settings.sample_rate) else fail :sample_rate
+  if settings.max_length < 0 { fail :max_length }
+
+  var marks = List.filled(samples.size, Mark.intact)
+  dropouts.mark_dropouts(samples, edit marks, rate)
+  repairs.mend_marked(edit samples, marks, min(settings.max_length, samples.size), rate)
+}

@@ -1,0 +1,24 @@
+// Measures how lively a sound is by the steps between its samples, which a constant offset doesn't
+// affect.
+
+// Returns the size of the step from the sample before `at` to the one at it.
+pub fn step_to(samples: [i16], at: Size) -> Int {
+  require 1 <= at < samples.size
+
+  (Int(samples[at]) - samples[at - 1]).abs()
+}
+
+// Returns 0 if there are no steps.
+pub fn mean_step(samples: [i16]) -> Int {
+  if samples.size < 2 { return 0 }
+  var total = 0
+  for at in 1..samples.size { total += step_to(samples, at) }
+  total / (samples.size - 1)
+}
+
+// Unlike the mean, this isn't raised by a click. Returns 0 if there are no steps.
+pub fn median_step(samples: [i16]) -> Int {
+  if samples.size < 2 { return 0 }
+  steps = List.filled_by(samples.size - 1, i => step_to(samples, i + 1)).sorted()
+  steps[steps.size / 2]
+}
