@@ -1,0 +1,84 @@
+"""Runs the built caller on WAV files. The environment variable MEND_WAV has its path."""
+
+import array
+import math
+import os
+import random
+import subprocess
+import tempfile
+import unittest
+import wave
+from pathlib import Path
+
+RATE = 16000
+
+
+def voice(size):
+    """Returns a buzz at 130 Hz over a little noise."""
+    noise = random.Random(1)
+    angles = (math.tau * 130 * i / RATE for i in range(size))
+    return [round(sum(6000 / k * math.sin(k * angle + k * k) for k in range(1, 7)) + noise.gauss(0, 5))
+            for angle in angles]
+
+
+class MendWavTest(unittest.TestCase):
+    def setUp(self):
+        folder = tempfile.TemporaryDirectory()
+        self.addCleanup(folder.cleanup)
+        self.source, self.result = Path(folder.name, "in.wav"), Path(folder.name, "out.wav")
+
+    def write(self, channels, rate=RATE, width=2):
+        with wave.open(str(self.source), "wb") as file:
+            file.setparams((len(channels), width, rate, 0, "NONE", ""))
+            file.writeframes(array.array("h", [s for frame in zip(*channels) for s in frame]).tobytes())
+
+    def read(self):
+        with wave.open(str(self.result)) as file:
+            samples, count = array.array("h", file.readframes(file.getnframes())), file.getnchannels()
+        return [list(samples[channel::count]) for channel in range(count)]
+
+    def run_caller(self):
+        return subprocess.run([os.environ["MEND_WAV"], self.source, self.result],
+                              capture_output=True, text=True)
+
+    def assert_refused(self, message):
+        run = self.run_caller()
+        self.assertEqual(run.returncode, 1)
+        self.assertIn(message, run.stderr)
+
+    def test_an_undamaged_file_is_copied_exactly(self):
+        self.write([voice(8000)])
+        run = self.run_caller()
+        self.assertEqual((run.returncode, run.stdout), (0, ""))
+        self.assertEqual(self.result.read_bytes(), self.source.read_bytes())
+
+    def test_only_the_listed_repair_changes(self):
+        original, damaged = voice(8000), voice(8000)
+        damaged[1600:1680] = [0] * 80
+        damaged[4800:5600] = [0] * 800
+        self.write([original, damaged])
+
+        self.assertEqual(self.run_caller().stdout.splitlines(), [
+            "channel 2, 0.100 s, sample 1600, length 80: dropout, mended",
+            "channel 2, 0.300 s, sample 4800, length 800: dropout, left alone: too long",
+        ])
+        left, right = self.read()
+        self.assertEqual(left, original)
+        self.assertEqual(right[:1600] + right[1680:], damaged[:1600] + damaged[1680:])
+        self.assertLess(max(abs(right[i] - original[i]) for i in range(1600, 1680)), 100)
+
+    def test_an_existing_file_is_never_overwritten(self):
+        self.write([voice(100)])
+        self.result.write_text("an interview")
+        self.assert_refused("already exists")
+        self.assertEqual(self.result.read_text(), "an interview")
+
+    def test_unsuitable_files_are_refused(self):
+        self.assert_refused("can't read it")
+        self.source.write_text("not sound at all")
+        self.assert_refused("isn't a WAV file")
+        self.write([voice(100)], width=1)
+        self.assert_refused("isn't 16-bit PCM")
+        self.write([voice(100)], rate=4000)
+        self.assert_refused("the sample rate: out of range")
+        self.assertFalse(self.result.exists())
