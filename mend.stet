@@ -1,5 +1,6 @@
 // Mends clicks, dropouts and clipped peaks in recorded speech.
 
+import ./clipping
 import ./dropouts
 import ./marks { Mark, SampleRate }
 import ./repairs
@@ -12,22 +13,32 @@ pub data Settings {
   sample_rate: Int,
   // The most samples in a row that may be rebuilt. With 0, damage is only reported.
   max_length: Int,
+  // For clipping that isn't quite flat, as from a preamplifier: the distance from zero, from 1 to
+  // 32,768, at which a peak counts as clipped. Flat tops are found without it.
+  clip_level: Int?,
 }
 
 // The setting that was out of range.
-pub type BadSetting = sample_rate | max_length
+pub type BadSetting = sample_rate | max_length | clip_level
 
 // Returns settings that mend damage of up to 10 ms.
 export fn default_settings(sample_rate: Int) -> Settings {
-  Settings { sample_rate, max_length: sample_rate / 100 }
+  Settings { sample_rate, max_length: sample_rate / 100, clip_level: none }
 }
 
 // Repairs one channel of a recording in place, and lists all the damage that it found, in order.
 export fn repair(edit samples: [i16], settings: Settings) -> List<Damage> fails BadSetting {
   rate = SampleRate.of(settings.sample_rate) else fail :sample_rate
   if settings.max_length < 0 { fail :max_length }
+  if settings.clip_level is some(level) and not (1 <= level <= 32_768) { fail :clip_level }
 
+  // A sample keeps its first mark. Clipping goes first, since a flat top also looks like a dropout.
   var marks = List.filled(samples.size, Mark.intact)
+  clipping.mark_flat_tops(samples, edit marks, rate)
+  if settings.clip_level is some(level) {
+    clipping.mark_from_level(samples, edit marks, level, rate)
+  }
+
   dropouts.mark_dropouts(samples, edit marks, rate)
   repairs.mend_marked(edit samples, marks, min(settings.max_length, samples.size), rate)
 }

@@ -15,6 +15,51 @@ test "a short dropout is mended, and a long one is reported and left alone" {
   expect speech.improvement(original[..2000], damaged[..2000], samples[..2000]) > 10.0
 }
 
+test "clipped peaks are rebuilt outward, close to what they were" {
+  // At 8 kHz a peak is only a sample or two, which say little about their neighbors.
+  (rate, decibels) = each((8_000, 0.0), (48_000, 10.0))
+  original = speech.vowel(rate, each(0..3))
+  damaged = speech.clipped(original, 7000)
+
+  var samples = copy damaged
+  report = repair(edit samples, default_settings(rate))
+  expect report.all(damage => damage.kind == :clipped and damage.outcome == :mended)
+  for at, sample in damaged {
+    match sample {
+      7000 => expect samples[at] >= 7000
+      -7000 => expect samples[at] <= -7000
+      else => expect samples[at] == sample
+    }
+  }
+
+  expect speech.improvement(original, damaged, samples) > decibels
+}
+
+test "peaks clipped at full scale are reported, and mended once the volume is halved" {
+  half = speech.vowel(16_000, 1, peak: 24_000.0)
+  damaged = half.map(sample => i16((2 * Int(sample)).clamp(-32_768, 32_767)))
+  var samples = copy damaged
+  report = repair(edit samples, default_settings(16_000))
+  expect report.size > 0 and report.all(damage => damage.outcome == :no_headroom)
+  expect samples == damaged
+
+  quieter = damaged.map(sample => sample / 2)
+  samples = copy quieter
+  expect repair(edit samples, default_settings(16_000)).map(damage => damage.outcome)
+    == List.filled(report.size, :mended)
+  expect speech.improvement(half, quieter, samples) > 10.0
+}
+
+test "clipping under a little noise is mended if its level is given" {
+  original = speech.vowel(16_000, 1)
+  var damaged = speech.clipped(original, 7000)
+  for at, edit sample in damaged { sample += i16(at % 7 - 3) }
+
+  var samples = copy damaged
+  _ = repair(edit samples, Settings { ..default_settings(16_000), clip_level: 6990 })
+  expect speech.improvement(original, damaged, samples) > 10.0
+}
+
 test "an empty recording has no damage" {
   var samples = List<i16>()
   expect repair(edit samples, default_settings(48_000)).is_empty()
@@ -25,4 +70,5 @@ test "settings that are out of range are refused" {
   usual = default_settings(48_000)
   expect repair(edit samples, default_settings(each(-1, 0, 7_999, 384_001))) fails :sample_rate
   expect repair(edit samples, Settings { ..usual, max_length: -1 }) fails :max_length
+  expect repair(edit samples, Settings { ..usual, clip_level: each(0, 32_769) }) fails :clip_level
 }

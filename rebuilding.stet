@@ -1,6 +1,6 @@
 // Estimates what the damaged samples of a passage would have been.
 
-import ./interpolation { interpolate }
+import ./interpolation { Unsolvable, interpolate }
 import ./marks { Mark, SampleRate, Span, intact_spans, samples_in }
 import ./predictor { Predictor }
 
@@ -14,7 +14,12 @@ const max_reach_ms = 12
 const max_order = 600
 
 // The predictor is learned from the intact samples, and then again from the filled-in passage.
+// Clipping hides the same part of every pitch period, so there it takes longer to settle.
 const rounds = 2
+const clipped_rounds = 4
+
+// Pinning a clipped sample can make another fall short, but after a few solves that's rare.
+const max_solves = 3
 
 // Returns an estimate for each sample of `target`, whose longest stretch of damage has `longest`
 // samples. Returns none if the sound around it isn't enough to predict from.
@@ -35,9 +40,10 @@ pub fn estimate(
   order = min(order_for(longest, rate), known / 3)
   var passage = Passage.new(samples, marks, window, order)
   var lessons = intact_spans(passage.marks)
-  for _ in 0..rounds {
+  is_clipped = marks[target.start..target.end].has(:clipped)
+  for _ in 0..(if is_clipped { clipped_rounds } else { rounds }) {
     predictor = Predictor.learn(passage.sound, lessons, order)
-    interpolate(edit passage.sound, passage.holes(), predictor) catch _ { return none }
+    passage.fill(predictor) catch Unsolvable {} { return none }
     lessons = [Span { start: passage.lead, end: passage.lead + window.size() }]
   }
 
@@ -52,29 +58,39 @@ fn order_for(gap: Size, rate: SampleRate) -> Size {
 }
 
 // A working copy of a window of the recording, which begins at `lead`.
-type Passage { sound: List<F64>, marks: List<Mark>, lead: Size }
+type Passage { recorded: List<F64>, sound: List<F64>, marks: List<Mark>, lead: Size }
 
 // Where the window reaches an end of the recording, `order` unknown samples are added beyond it.
 // Otherwise the solver would take that for silence, and pull a repair near the end toward zero.
 fn Passage.new(samples: [i16], marks: [Mark], window: Span, order: Size) -> Passage {
   lead = if window.start == 0 { order } else { 0 }
   tail = if window.end == samples.size { order } else { 0 }
-  Passage {
-    sound: List.filled(lead, 0.0)
-      + samples[window.start..window.end].map(sample => F64(sample))
-      + List.filled(tail, 0.0),
-    marks: List.filled(lead, Mark.dropout)
-      + marks[window.start..window.end]
-      + List.filled(tail, Mark.dropout),
-    lead,
-  }
+  recorded = List.filled(lead, 0.0)
+    + samples[window.start..window.end].map(sample => F64(sample))
+    + List.filled(tail, 0.0)
+  padded_marks = List.filled(lead, Mark.dropout)
+    + marks[window.start..window.end]
+    + List.filled(tail, Mark.dropout)
+  Passage { recorded, sound: recorded, marks: padded_marks, lead }
 }
 
-fn Passage.holes(self) -> List<Size> {
+// Solves for every damaged sample. A clipped one that comes out short of its recorded value is
+// pinned there, and the rest are solved again, so that the peak is shaped around it.
+fn Passage.fill(edit self, predictor: Predictor) fails Unsolvable {
   var holes = List<Size>()
   for at, mark in @marks {
     if mark != :intact { holes.push(at) }
   }
 
-  holes
+  for _ in 0..max_solves {
+    interpolate(edit @sound, holes, predictor)
+    short = holes.filter(at => @is_short(at))
+    if short.is_empty() { return }
+    holes.retain(at => not @is_short(at))
+    for at in short { @sound[at] = @recorded[at] }
+  }
+}
+
+fn Passage.is_short(self, at: Size) -> Bool {
+  @marks[at] == :clipped and (@sound[at] - @recorded[at]) * @recorded[at] < 0.0
 }

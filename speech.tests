@@ -84,6 +84,10 @@ pub fn phrase(rate: SampleRate, seed: Int) -> List<i16> {
   recorded(pause + faded(hiss, rate / 100) + loud + pause + burst + soft + pause, seed)
 }
 
+pub fn clipped(samples: [i16], level: i16) -> List<i16> {
+  samples.map(sample => sample.clamp(-level, level))
+}
+
 // Returns how many decibels nearer to the original `mended` is than `damaged` was.
 pub fn improvement(original: [i16], damaged: [i16], mended: [i16]) -> F64 {
   10.0 * (squared_distance(original, damaged) / squared_distance(original, mended)).log10()

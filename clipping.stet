@@ -1,0 +1,133 @@
+// Finds clipped peaks. A recording may have been turned up or down since it was clipped, so the
+// ceiling is found from the flat tops of each passage, and isn't taken to be full scale.
+
+import ./marks { Mark, SampleRate, Span, add_marks, samples_in, steady_run }
+import ./steps { mean_step, step_to }
+
+// Below this level, which is 30 dB under full scale, a flat top is taken to be rounding.
+const min_ceiling = 1024
+
+// Two equal samples can straddle any peak, so a flat top has at least three.
+const min_flat_top = 3
+
+// With only one flat top, this many samples nearby have to be at its level, to rule out chance.
+const min_samples_at_ceiling = 5
+
+// A natural crest that rounds to a flat top falls by only a few steps within its own length again.
+const min_shoulder_drop = 64
+
+// How much sound on each side a flat top is judged by. This takes in several pitch periods.
+const neighborhood_ms = 25
+
+// How far a ceiling extends from a flat top. It catches peaks that are too brief to look flat.
+const ceiling_reach_ms = 1000
+
+// A step this many times the mean of the surrounding sound isn't part of that sound.
+const min_jump = 12
+const jump_context_ms = 10
+
+// Marks the peaks that were cut flat.
+pub fn mark_flat_tops(samples: [i16], edit marks: [Mark], rate: SampleRate) {
+  require marks.size == samples.size
+
+  var at: Size = 0
+  while at < samples.size {
+    run = steady_run(samples, at)
+    at = run.end
+    if marks[run.start] != :intact or not is_flat_top(samples, run) { continue }
+    if not is_ceiling(samples, run, rate) { continue }
+
+    reach = run.widened(samples_in(ceiling_reach_ms, rate), samples.size)
+    for level in levels_of_ceiling(samples[run.start]) {
+      for peak in peaks_at(samples, level, reach, rate) { add_marks(edit marks, peak, :clipped) }
+    }
+  }
+}
+
+// What clips one side of a wave clips the other, where the peaks may all be too brief to look flat.
+// The negative side can reach one step further, as it does at full scale.
+fn levels_of_ceiling(level: i16) -> List<i16> {
+  [Int(level), -Int(level), -Int(level) - 1].filter_map(each_level => i16.of(each_level))
+}
+
+// Marks the peaks that reach `level` on either side of zero, whether they're flat or not.
+pub fn mark_from_level(samples: [i16], edit marks: [Mark], level: Int, rate: SampleRate) {
+  require marks.size == samples.size
+
+  var start: Size = 0
+  while start < samples.size {
+    var end = start
+    while end < samples.size and Int(samples[end]).abs() >= level { end += 1 }
+    peak = Span { start, end }
+    if start < end and not is_jump(samples, peak, rate) { add_marks(edit marks, peak, :clipped) }
+    start = end + 1
+  }
+}
+
+// Returns how far `sample` is short of `level`, toward zero. It's negative if the sample is beyond.
+fn shortfall(sample: i16, level: i16) -> Int {
+  if level > 0 { Int(level) - sample } else { Int(sample) - level }
+}
+
+// Whether the samples at `distance` on both sides of a run are at least `drop` short of its level.
+// A side that's outside the recording counts as falling.
+fn falls_away(samples: [i16], run: Span, distance: Size, drop: Int) -> Bool {
+  [run.start - distance, run.end - 1 + distance].all(at => {
+    sample = samples.get(at) else return true
+    shortfall(sample, samples[run.start]) >= drop
+  })
+}
+
+fn is_flat_top(samples: [i16], run: Span) -> Bool {
+  if run.size() < min_flat_top or Int(samples[run.start]).abs() < min_ceiling { return false }
+  if run.size() == samples.size or not falls_away(samples, run, 1, 1) { return false }
+  for distance in 1..=run.size() {
+    if falls_away(samples, run, distance, min_shoulder_drop) { return true }
+  }
+
+  false
+}
+
+// Returns the peaks of the sound that begin within `nearby`, and reach exactly `level`.
+fn peaks_at(samples: [i16], level: i16, nearby: Span, rate: SampleRate) -> List<Span> {
+  var peaks = List<Span>()
+  for at in nearby.start..nearby.end {
+    if samples[at] != level or (at > 0 and samples[at - 1] == level) { continue }
+    run = steady_run(samples, at)
+    if falls_away(samples, run, 1, 1) and not is_jump(samples, run, rate) { peaks.push(run) }
+  }
+
+  peaks
+}
+
+// Tells a ceiling from a chance run or a stuck sample. Either a second flat top meets it, or hardly
+// anything passes it. A few samples may, since a click can come after the stage that clipped.
+fn is_ceiling(samples: [i16], run: Span, rate: SampleRate) -> Bool {
+  if is_jump(samples, run, rate) { return false }
+  level = samples[run.start]
+  nearby = run.widened(samples_in(neighborhood_ms, rate), samples.size)
+  peaks = peaks_at(samples, level, nearby, rate)
+  if peaks.count(peak => peak.size() >= min_flat_top) >= 2 { return true }
+
+  at_level = peaks.sum(peak => peak.size())
+  beyond = samples[nearby.start..nearby.end].count(sample => shortfall(sample, level) < 0)
+  at_level >= min_samples_at_ceiling and 4 * beyond <= at_level
+}
+
+// A loud click hits the ceiling too, but it leaps there from outside the sound. It mustn't count as
+// a peak, or it could never be made smaller.
+fn is_jump(samples: [i16], run: Span, rate: SampleRate) -> Bool {
+  step_in = if run.start > 0 { step_to(samples, run.start) } else { 0 }
+  step_out = if run.end < samples.size { step_to(samples, run.end) } else { 0 }
+  step = max(step_in, step_out)
+  level = Int(samples[run.start]).abs()
+  if 4 * step < level { return false }
+
+  // Heavily clipped sound leaps too, but it stays near the ceiling.
+  context = samples_in(jump_context_ms, rate)
+  sides = [samples[..run.start].last_items(context), samples[run.end..].first_items(context)]
+  sides.all(
+    side => step >= min_jump * mean_step(side)
+      and 2 * side.sum(sample => Int(sample).abs()) <= level * side.size
+  )
+}

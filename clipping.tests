@@ -1,0 +1,54 @@
+import ./marks { damaged_spans }
+import ./speech
+
+fn found(samples: [i16], rate: SampleRate) -> List<Span> {
+  var marks = List.filled(samples.size, Mark.intact)
+  mark_flat_tops(samples, edit marks, rate)
+  damaged_spans(marks)
+}
+
+fn runs_at(samples: [i16], level: Int) -> List<Span> {
+  damaged_spans(samples.map(sample => if sample.abs() == level { Mark.clipped } else { :intact }))
+}
+
+test "every clipped sample is found, in light clipping and in heavy" {
+  level: i16 = each(1500, 6000, 9000)
+  samples = speech.clipped(speech.vowel(48_000, each(0..4)), level)
+  expect found(samples, 48_000) == runs_at(samples, level)
+}
+
+test "takes that were clipped at different levels are each found" {
+  first = speech.clipped(speech.vowel(48_000, 1), 8000)
+  second = speech.clipped(speech.vowel(48_000, 2, peak: 5000.0), 3000)
+  expect found(first + second, 48_000).size
+    == runs_at(first, 8000).size + runs_at(second, 3000).size
+}
+
+test "a click above the ceiling doesn't hide it" {
+  var samples = speech.clipped(speech.vowel(48_000, 1), 8000)
+  expected = runs_at(samples, 8000)
+  quiet = expected[4].end + 20
+  samples[quiet..quiet + 4].fill(25_000)
+  expect found(samples, 48_000) == expected
+}
+
+test "speech that wasn't clipped has no flat tops" {
+  rate: SampleRate = each(8_000, 48_000)
+  expect found(speech.phrase(rate, each(0..4)), rate).is_empty()
+}
+
+test "the crests of a hum weren't clipped" {
+  hum = List.filled_by(4800, i => 1500.0 * (314.0 * F64(i) / 48_000.0).sin())
+  expect found(hum.map(value => i16(value.round().to_int_clamped())), 48_000).is_empty()
+}
+
+test "a click that hits full scale isn't a peak" {
+  var samples = speech.vowel(48_000, each(0..4))
+  samples[5000..5008].fill(each(32_767, -32_768))
+  expect found(samples, 48_000).is_empty()
+}
+
+test "peaks that are too brief to look flat are found from flat ones on the other side" {
+  samples = speech.clipped(speech.vowel(8_000, 2), 7000)
+  expect found(samples, 8_000) == runs_at(samples, 7000)
+}
