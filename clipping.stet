@@ -10,8 +10,11 @@ const min_ceiling = 1024
 // Two equal samples can straddle any peak, so a flat top has at least three.
 const min_flat_top = 3
 
-// With only one flat top, this many samples nearby have to be at its level, to rule out chance.
+// This many samples near a flat top have to be at its level, to rule out chance.
 const min_samples_at_ceiling = 5
+
+// They have to be this many times those beyond it, and those at the next level down.
+const pile_up_ratio = 4
 
 // A natural crest that rounds to a flat top falls by only a few steps within its own length again.
 const min_shoulder_drop = 64
@@ -100,18 +103,20 @@ fn peaks_at(samples: [i16], level: i16, nearby: Span, rate: SampleRate) -> List<
   peaks
 }
 
-// Tells a ceiling from a chance run or a stuck sample. Either a second flat top meets it, or hardly
-// anything passes it. A few samples may, since a click can come after the stage that clipped.
+// Tells a ceiling from a chance run or a stuck sample. Samples pile up at a ceiling, and few pass
+// it. Some may, since a click can come after the stage that clipped.
 fn is_ceiling(samples: [i16], run: Span, rate: SampleRate) -> Bool {
   if is_jump(samples, run, rate) { return false }
   level = samples[run.start]
   nearby = run.widened(samples_in(neighborhood_ms, rate), samples.size)
-  peaks = peaks_at(samples, level, nearby, rate)
-  if peaks.count(peak => peak.size() >= min_flat_top) >= 2 { return true }
+  shortfalls = samples[nearby.start..nearby.end].map(sample => shortfall(sample, level))
+  at_level = shortfalls.count(gap => gap == 0)
+  if at_level < min_samples_at_ceiling { return false }
+  if pile_up_ratio * shortfalls.count(gap => gap < 0) > at_level { return false }
 
-  at_level = peaks.sum(peak => peak.size())
-  beyond = samples[nearby.start..nearby.end].count(sample => shortfall(sample, level) < 0)
-  at_level >= min_samples_at_ceiling and 4 * beyond <= at_level
+  // Coarse samples, as from a telephone, have flat tops too, but they pile up at every level.
+  next = shortfalls.filter(gap => gap > 0).min() else return false
+  pile_up_ratio * shortfalls.count(gap => gap == next) <= at_level
 }
 
 // A loud click hits the ceiling too, but it leaps there from outside the sound. It mustn't count as

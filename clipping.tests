@@ -37,6 +37,11 @@ test "speech that wasn't clipped has no flat tops" {
   expect found(speech.phrase(rate, each(0..4)), rate).is_empty()
 }
 
+test "coarse samples that repeat weren't clipped" {
+  rate: SampleRate = each(8_000, 48_000)
+  expect found(speech.coarse(speech.phrase(rate, each(0..4))), rate).is_empty()
+}
+
 test "the crests of a hum weren't clipped" {
   hum = List.filled_by(4800, i => 1500.0 * (314.0 * F64(i) / 48_000.0).sin())
   expect found(hum.map(value => i16(value.round().to_int_clamped())), 48_000).is_empty()

@@ -2,7 +2,7 @@
 // errors only show their edges, since nothing is easier to predict than silence.
 
 import ./marks { Mark, SampleRate, Span, add_marks, samples_in, steady_run }
-import ./steps { mean_step, median_step, step_to }
+import ./steps { mean_step, median_step, smallest_step, step_to }
 
 // How much of the sound on each side a run is compared with.
 const side_ms = 4
@@ -21,6 +21,10 @@ const min_hiss_contrast = 16
 
 // The shortest silence that speech leaves, as it does before a "t".
 const min_pause_ms = 20
+const pause_side_ms = 60
+
+// A sound has faded if it ends this many times quieter than it was.
+const fade_ratio = 4
 
 pub fn mark_dropouts(samples: [i16], edit marks: [Mark], rate: SampleRate) {
   require marks.size == samples.size
@@ -40,6 +44,11 @@ fn side_after(samples: [i16], at: Size, rate: SampleRate) -> [i16] {
   samples[at..].first_items(samples_in(side_ms, rate))
 }
 
+// How lively a sound is at its very end. That's small if it died away, and wasn't cut off.
+fn final_step(samples: [i16], rate: SampleRate) -> Int {
+  mean_step(samples.last_items(min_length(rate)))
+}
+
 // A digital fault leaves zeros, or repeats one sample.
 fn mark_frozen_runs(samples: [i16], edit marks: [Mark], rate: SampleRate) {
   var at: Size = 0
@@ -54,10 +63,12 @@ fn mark_frozen_runs(samples: [i16], edit marks: [Mark], rate: SampleRate) {
 }
 
 fn is_frozen(samples: [i16], run: Span, rate: SampleRate) -> Bool {
-  step = min(
-    mean_step(side_before(samples, run.start, rate)),
-    mean_step(side_after(samples, run.end, rate)),
-  )
+  before = side_before(samples, run.start, rate)
+  after = side_after(samples, run.end, rate)
+
+  // Coarse samples, as from a telephone, repeat more often, so steps are counted in the smallest.
+  grain = min(smallest_step(before) else return false, smallest_step(after) else return false)
+  step = min(min(mean_step(before), mean_step(after)), final_step(before, rate)) / grain
 
   // In noise, about one sample in three times the mean step repeats the one before it.
   step >= min_lively_step and F64(run.size() - 1) * F64(3 * step).log2() >= min_surprise_bits
@@ -66,20 +77,21 @@ fn is_frozen(samples: [i16], run: Span, rate: SampleRate) -> Bool {
 // A cable that loses contact leaves the recorder's own hiss.
 fn mark_hissing_runs(samples: [i16], edit marks: [Mark], rate: SampleRate) {
   side = samples_in(side_ms, rate)
+
+  // The lull at the end of a pitch period can be as long as the shortest frozen run.
+  shortest = 2 * min_length(rate)
   var recent_steps = 0, resume_at: Size = side
-  for at in 1..samples.size - min_length(rate) {
+  for at in 1..samples.size - shortest {
     // The running mean rules out most places cheaply, before a median has to be found.
     rough_tolerance = recent_steps / (side * hiss_divisor)
     recent_steps += step_to(samples, at)
     if at > side { recent_steps -= step_to(samples, at - side) }
     if at < resume_at or rough_tolerance < min_lively_step { continue }
-    if steady_run(samples[..at + min_length(rate)], at, rough_tolerance).size() < min_length(rate) {
-      continue
-    }
+    if steady_run(samples[..at + shortest], at, rough_tolerance).size() < shortest { continue }
 
     tolerance = median_step(side_before(samples, at, rate)) / hiss_divisor
     run = steady_run(samples, at, tolerance)
-    if tolerance < min_lively_step or run.size() < min_length(rate) { continue }
+    if tolerance < min_lively_step or run.size() < shortest { continue }
 
     resume_at = run.end
     if is_hissing(samples, run, rate) and marks[run.start..run.end].all(mark => mark == :intact) {
@@ -90,17 +102,26 @@ fn mark_hissing_runs(samples: [i16], edit marks: [Mark], rate: SampleRate) {
 
 fn is_hissing(samples: [i16], run: Span, rate: SampleRate) -> Bool {
   if run.end == samples.size { return false }
-  before = median_step(side_before(samples, run.start, rate))
-  step = min(before, median_step(side_after(samples, run.end, rate)))
-  is_quiet = step >= min_hiss_contrast * max(mean_step(samples[run.start..run.end]), 1)
+  var step = min(
+    median_step(side_before(samples, run.start, rate)),
+    median_step(side_after(samples, run.end, rate)),
+  )
+
+  // A pause may lie between two bursts of crackle, or a word that fades and one that starts
+  // sharply. So what's as long as a pause needs loud sound well into both sides, and no fade.
+  if run.size() >= samples_in(min_pause_ms, rate) {
+    side = samples_in(pause_side_ms, rate)
+    before = samples[..run.start].last_items(side)
+    if fade_ratio * final_step(before, rate) < mean_step(before) { return false }
+    step = min(step, min(median_step(before), median_step(samples[run.end..].first_items(side))))
+  }
+
+  // A dropout is as quiet at its ends as in its middle, while a voice fades in and out.
+  hiss = samples[run.start..run.end]
+  parts = [hiss, hiss.first_items(min_length(rate)), hiss.last_items(min_length(rate))]
+  grain = smallest_step(hiss) else return false
+  is_quiet = parts.all(part => step >= min_hiss_contrast * max(mean_step(part), grain))
 
   // The crest of a slow wave is quiet too, but the wave glides in and out of it.
-  has_edge = max(step_to(samples, run.start), step_to(samples, run.end)) >= step
-
-  // So is a pause in speech, but the voice fades into it.
-  pause = samples_in(min_pause_ms, rate)
-  is_pause =
-    run.size() >= pause and 3 * before < median_step(samples[..run.start].last_items(pause))
-
-  is_quiet and has_edge and not is_pause
+  is_quiet and max(step_to(samples, run.start), step_to(samples, run.end)) >= step
 }

@@ -32,8 +32,18 @@ test "dropouts a millisecond apart are each found" {
 }
 
 test "speech and its pauses have no dropouts" {
-  rate: SampleRate = each(8_000, 48_000)
-  expect found(speech.phrase(rate, each(0..4)), rate).is_empty()
+  rate: SampleRate = each(8_000, 16_000, 48_000)
+  expect found(List.filled_by(30, seed => speech.phrase(rate, seed)).flatten(), rate).is_empty()
+}
+
+test "coarse samples that repeat aren't dropouts" {
+  expect found(speech.coarse(speech.phrase(16_000, each(0..4))), 16_000).is_empty()
+}
+
+test "a pause between two bursts of crackle isn't a dropout" {
+  var samples = speech.phrase(48_000, 1)[..3000].list()
+  for start in [300, 2000] { speech.add_click(edit samples, start, 240, 8000) }
+  expect found(samples, 48_000).is_empty()
 }
 
 test "silence at either end of a recording isn't a dropout" {

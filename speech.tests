@@ -30,15 +30,28 @@ fn scaled_to(sound: [F64], peak: F64) -> List<F64> {
 }
 
 // A vowel whose pitch wavers. The seed chooses the voice and the vowel.
-fn voiced(size: Size, rate: SampleRate, seed: Int, peak: F64) -> List<F64> {
+fn voiced(
+  size: Size,
+  rate: SampleRate,
+  seed: Int,
+  peak: F64,
+  is_bright: Bool = false,
+) -> List<F64> {
   var rng = random.new(seed)
   pitch = 90.0 + 150.0 * rng.float()
-  var formants = [
+  var formants: List<Formant> = [
     Formant(300.0 + 450.0 * rng.float(), 80.0, rate),
     Formant(1000.0 + 1100.0 * rng.float(), 110.0, rate),
     Formant(2400.0 + 500.0 * rng.float(), 160.0, rate),
     Formant(3500.0, 250.0, rate),
   ]
+
+  // Higher resonances lift each pulse well above the noise, where it's easily taken for a click.
+  if is_bright {
+    for hertz in 4500..min(rate / 2, 9000) by 1000 {
+      formants.push(Formant(F64(hertz), 500.0, rate))
+    }
+  }
 
   var sound = List<F64>(), phase = 0.0, jitter = 1.0
   for _ in 0..size {
@@ -79,10 +92,22 @@ pub fn phrase(rate: SampleRate, seed: Int) -> List<i16> {
   pause = List.filled(rate / 16, 0.0)
   hiss = fricative(rate / 12, rate, seed)
   burst = List.filled_by(rate / 30, i => hiss[i] * (-80.0 * F64(i) / F64(rate)).exp())
-  loud = faded(voiced(rate / 6, rate, seed, 20_000.0), rate / 100)
+  loud = faded(voiced(rate / 6, rate, seed, 20_000.0, is_bright: true), rate / 100)
   soft = faded(voiced(rate / 6, rate, seed + 1000, 5000.0), rate / 200)
   recorded(pause + faded(hiss, rate / 100) + loud + pause + burst + soft + pause, seed)
 }
+
+// Adds a click of `length` samples, each of which is off by between a half and all of `height`.
+pub fn add_click(edit samples: [i16], start: Size, length: Size, height: Int) {
+  var rng = random.new(start)
+  for edit sample in samples[start..start + length] {
+    error = rng.between(height / 2, height) * (if rng.chance(0.5) { 1 } else { -1 })
+    sample = i16((sample + error).clamp(-32_768, 32_767))
+  }
+}
+
+// Rounds to 8 bits.
+pub fn coarse(samples: [i16]) -> List<i16> { samples.map(sample => sample / 256 * 256) }
 
 pub fn clipped(samples: [i16], level: i16) -> List<i16> {
   samples.map(sample => sample.clamp(-level, level))

@@ -22,3 +22,14 @@ pub fn median_step(samples: [i16]) -> Int {
   steps = List.filled_by(samples.size - 1, i => step_to(samples, i + 1)).sorted()
   steps[steps.size / 2]
 }
+
+// Returns the smallest step that isn't 0, if there is one.
+pub fn smallest_step(samples: [i16]) -> Int? {
+  var smallest: Int? = none
+  for at in 1..samples.size {
+    step = step_to(samples, at)
+    if step > 0 { smallest = min(step, smallest else step) }
+  }
+
+  smallest
+}
