@@ -1,5 +1,6 @@
 // Mends clicks, dropouts and clipped peaks in recorded speech.
 
+import ./clicks
 import ./clipping
 import ./dropouts
 import ./marks { Mark, SampleRate }
@@ -16,14 +17,17 @@ pub data Settings {
   // For clipping that isn't quite flat, as from a preamplifier: the distance from zero, from 1 to
   // 32,768, at which a peak counts as clipped. Flat tops are found without it.
   clip_level: Int?,
+  // How many times the usual prediction error a click has to be. It has to be more than 1. Lower
+  // values find fainter clicks, and take more of the voice for clicks. Infinity finds none.
+  click_threshold: F64,
 }
 
 // The setting that was out of range.
-pub type BadSetting = sample_rate | max_length | clip_level
+pub type BadSetting = sample_rate | max_length | clip_level | click_threshold
 
 // Returns settings that mend damage of up to 10 ms.
 export fn default_settings(sample_rate: Int) -> Settings {
-  Settings { sample_rate, max_length: sample_rate / 100, clip_level: none }
+  Settings { sample_rate, max_length: sample_rate / 100, clip_level: none, click_threshold: 10.0 }
 }
 
 // Repairs one channel of a recording in place, and lists all the damage that it found, in order.
@@ -31,6 +35,7 @@ export fn repair(edit samples: [i16], settings: Settings) -> List<Damage> fails 
   rate = SampleRate.of(settings.sample_rate) else fail :sample_rate
   if settings.max_length < 0 { fail :max_length }
   if settings.clip_level is some(level) and not (1 <= level <= 32_768) { fail :clip_level }
+  if not (settings.click_threshold > 1.0) { fail :click_threshold }
 
   // A sample keeps its first mark. Clipping goes first, since a flat top also looks like a dropout.
   var marks = List.filled(samples.size, Mark.intact)
@@ -40,5 +45,6 @@ export fn repair(edit samples: [i16], settings: Settings) -> List<Damage> fails 
   }
 
   dropouts.mark_dropouts(samples, edit marks, rate)
+  clicks.mark_clicks(samples, edit marks, settings.click_threshold, rate)
   repairs.mend_marked(edit samples, marks, min(settings.max_length, samples.size), rate)
 }

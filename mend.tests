@@ -60,6 +60,63 @@ test "clipping under a little noise is mended if its level is given" {
   expect speech.improvement(original, damaged, samples) > 10.0
 }
 
+test "a crackle is mended" {
+  rate: SampleRate = each(16_000, 48_000)
+  original = speech.vowel(rate, each(0..3))
+  var damaged = copy original
+  for i in 0..12 {
+    speech.add_click(edit damaged, rate / 20 + i * rate / 150, 1 + i % 5, 9000)
+  }
+
+  var samples = copy damaged
+  report = repair(edit samples, default_settings(rate))
+  expect report.size == 12
+  expect report.all(damage => damage.kind == :click and damage.outcome == :mended)
+  expect speech.improvement(original, damaged, samples) > 15.0
+}
+
+test "a click that hits full scale is mended, and isn't kept as a peak" {
+  original = speech.vowel(48_000, each(0..3))
+  var damaged = copy original
+  damaged[5000..5008].fill(each(32_767, -32_768))
+
+  var samples = copy damaged
+  expect repair(edit samples, default_settings(48_000)).map(damage => damage.outcome) == [:mended]
+  expect speech.improvement(original, damaged, samples) > 30.0
+}
+
+test "a dropout and the clicks at its edges are one repair" {
+  original = speech.vowel(48_000, each(0..3))
+  var damaged = copy original
+  damaged[5000..5100].fill(0)
+  speech.add_click(edit damaged, 4995, 5, 9000)
+  speech.add_click(edit damaged, 5100, 5, 9000)
+
+  var samples = copy damaged
+  report = repair(edit samples, default_settings(48_000))
+  expect report.map(damage => (damage.kind, damage.outcome)) == [(:dropout, :mended)]
+  expect speech.improvement(original, damaged, samples) > 15.0
+}
+
+test "a burst of crackle beyond the limit is reported whole, wherever it falls" {
+  start: Size = 1100 + 80 * each(0..8)
+  var damaged = speech.vowel(16_000, 1)
+  speech.add_click(edit damaged, start, 320, 9000)
+
+  var samples = copy damaged
+  expect repair(edit samples, default_settings(16_000))
+    == [Damage { start, length: 320, kind: :click, outcome: :too_long, is_capped: false }]
+  expect samples == damaged
+}
+
+test "undamaged speech is left exactly as it is" {
+  rate: SampleRate = each(8_000, 16_000, 44_100)
+  original = speech.phrase(rate, each(0..6))
+  var samples = copy original
+  expect repair(edit samples, default_settings(rate)).is_empty()
+  expect samples == original
+}
+
 test "an empty recording has no damage" {
   var samples = List<i16>()
   expect repair(edit samples, default_settings(48_000)).is_empty()
@@ -71,4 +128,8 @@ test "settings that are out of range are refused" {
   expect repair(edit samples, default_settings(each(-1, 0, 7_999, 384_001))) fails :sample_rate
   expect repair(edit samples, Settings { ..usual, max_length: -1 }) fails :max_length
   expect repair(edit samples, Settings { ..usual, clip_level: each(0, 32_769) }) fails :clip_level
+  expect repair(edit samples, Settings {
+    ..usual,
+    click_threshold: each(1.0, F64.nan()),
+  }) fails :click_threshold
 }

@@ -1,0 +1,236 @@
+// Finds clicks: short bursts that depart sharply from what the sound on both sides predicts.
+
+import ./departures { Departures, level_blocks, mean_error }
+import ./interpolation { Unsolvable, interpolate }
+import ./marks { Mark, SampleRate, Span, add_marks, intact_spans, samples_in }
+import ./predictor { Predictor }
+
+// How much of the recording each predictor is learned from and searches.
+const passage_ms = 40
+
+// A longer burst can't be told from a consonant such as "s", and is left as speech.
+const max_burst_ms = 30
+
+// A burst longer than this might be the release of a "t" or a "k".
+const max_tick_ms = 3
+
+// It's taken for one if its first third is this many times as loud as its last.
+const max_decay = 3.0
+
+// A click goes on while its errors are this many times the usual, which noise seldom reaches.
+const edge_ratio = 5.0
+
+// How far apart the pulses of a voice can be, when it's low and creaky.
+const flank_ms = 25
+
+// Each pulse of the voice departs from its prediction too, but it has others like it nearby. So a
+// click has to be this many times the largest departure in its flanks...
+const pulse_ratio = 2.0
+
+// ...unless it's this many times the threshold, as in a crackle whose clicks flank each other.
+const crackle_ratio = 4.0
+
+// The share of the threshold at which a burst is worth a closer look.
+const suspicion = 0.5
+
+// Marks the bursts whose errors are more than `threshold` times the usual on both sides of them.
+pub fn mark_clicks(samples: [i16], edit marks: [Mark], threshold: F64, rate: SampleRate) {
+  require marks.size == samples.size
+
+  size = samples_in(passage_ms, rate)
+  flank = samples_in(flank_ms, rate)
+  var predictor: Predictor? = none
+  for start in 0..samples.size by size {
+    passage = Span { start, end: min(start + size, samples.size) }
+    first = max(start - flank, 0)
+    last = min(passage.end + samples_in(max_burst_ms, rate) + flank, samples.size)
+    within = Span { start: passage.start - first, end: passage.end - first }
+    predictor = mark_passage(
+      samples[first..last],
+      edit marks[first..last],
+      within,
+      predictor,
+      threshold,
+      rate,
+    )
+  }
+}
+
+// Marks the clicks that begin in `passage`, and returns its predictor. The samples around it are
+// there for comparison.
+fn mark_passage(
+  samples: [i16],
+  edit marks: [Mark],
+  passage: Span,
+  previous: Predictor?,
+  threshold: F64,
+  rate: SampleRate,
+) -> Predictor {
+  sound = samples.map(sample => F64(sample))
+  rough = learn(sound, marks, passage, rate)
+  var suspects = Search(sound, marks, rough, threshold * suspicion, rate).bursts_in(passage)
+
+  // A long burst can teach its own passage's predictor to expect it, but not the last one's.
+  if previous is some(predictor) {
+    suspects += Search(sound, marks, predictor, threshold, rate).bursts_in(passage)
+  }
+
+  if suspects.is_empty() { return rough }
+
+  // A predictor that's learned without the suspects finds their edges, and any smaller clicks that
+  // they hid.
+  var masked = copy marks
+  for suspect in suspects { add_marks(edit masked, suspect.span, :click) }
+  search = Search(sound, marks, learn(sound, masked, passage, rate), threshold, rate)
+  for click in search.bursts_in(passage).filter_map(burst => search.click_of(burst)) {
+    add_marks(edit marks, click, :click)
+  }
+
+  search.predictor
+}
+
+// The order is enough for the resonances of the mouth, but too low to learn a click by heart.
+fn learn(sound: [F64], marks: [Mark], passage: Span, rate: SampleRate) -> Predictor {
+  // A recording's last passage may be short, and then it borrows from the one before.
+  start = max(passage.end - samples_in(passage_ms, rate), 0)
+  lessons = intact_spans(marks[start..passage.end])
+  Predictor.learn(sound[start..passage.end], lessons, min(8 + rate / 2000, 48))
+}
+
+type Search {
+  sound: [F64],
+  predictor: Predictor,
+  departures: Departures,
+  threshold: F64,
+  rate: SampleRate,
+}
+
+fn Search.new(
+  sound: [F64],
+  marks: [Mark],
+  take predictor: Predictor,
+  threshold: F64,
+  rate: SampleRate,
+) -> Search {
+  departures = Departures(sound, marks, predictor, rate)
+  Search { sound, predictor, departures, threshold, rate }
+}
+
+// A run of large errors. The forward ones trail after the samples that caused them, up to `calm`.
+type Burst { span: Span, calm: Size }
+
+// Returns the bursts that stand out from the sound on both sides.
+fn Search.bursts_in(self, passage: Span) -> List<Burst> {
+  block = samples_in(1, @rate)
+
+  // Starting early passes over a burst that began in the last passage, so that its tail isn't taken
+  // for a click of its own.
+  var bursts = List<Burst>(), at: Size = max(passage.start - level_blocks * block, 0)
+  while at < passage.end {
+    block_end = min((at / block + 1) * block, passage.end)
+    level = @departures.level_before(at) else @departures.level_after(at) else F64.infinity()
+    offset = @departures.forward[at..block_end].find_where(
+      error => error > @threshold * level
+    ) else {
+      at = block_end
+      continue
+    }
+
+    burst = @burst_around(at + offset, min(edge_ratio, @threshold) * level)
+    if burst.span.end > passage.start and @stands_out(burst) { bursts.push(burst) }
+    at = burst.calm
+  }
+
+  bursts
+}
+
+// Follows the errors above `edge` both ways from `trigger`, across brief lulls.
+fn Search.burst_around(self, trigger: Size, edge: F64) -> Burst {
+  (forward, backward) = (@departures.forward[..], @departures.backward[..])
+  lull = max(@rate / 4000, 3)
+
+  var start = trigger
+  for at in reverse max(trigger - samples_in(1, @rate), 0)..trigger {
+    if start - at > lull { break }
+    if forward[at] > edge { start = at }
+  }
+
+  var end = trigger + 1, calm = trigger + 1
+  for at in trigger + 1..forward.size {
+    if at - calm >= lull { break }
+    if backward[at] > edge { end = at + 1 }
+    if backward[at] > edge or forward[at] > edge { calm = at + 1 }
+  }
+
+  Burst { span: Span { start, end }, calm }
+}
+
+// The usual error on the louder side, since the start or end of a word stands out from the other.
+fn Search.level_around(self, burst: Burst) -> F64? {
+  sides = [@departures.level_before(burst.span.start), @departures.level_after(burst.calm)]
+  sides.filter_map(side => side).max()
+}
+
+// A click is as hard to predict backward as forward. One that starts with a leap and then decays
+// only shows that in the backward error of the sample before it.
+fn Search.height(self, burst: Burst) -> F64 {
+  span = burst.span
+  min(
+    largest(@departures.forward[span.start..span.end]),
+    largest(@departures.backward[max(span.start - 1, 0)..span.end]),
+  )
+}
+
+fn Search.stands_out(self, burst: Burst) -> Bool {
+  level = @level_around(burst) else return false
+  burst.span.size() <= samples_in(max_burst_ms, @rate) and @height(burst) > @threshold * level
+}
+
+// Returns the samples to replace, or none if the burst is likelier to be part of the voice.
+fn Search.click_of(self, burst: Burst) -> Span? {
+  (span, forward) = (burst.span, @departures.forward[..])
+  level = try @level_around(burst)
+  flank = samples_in(flank_ms, @rate)
+  flanks = forward[..span.start].last_items(flank) + forward[burst.calm..].first_items(flank)
+
+  // Where the flanks couldn't be measured, they may hide a pulse.
+  is_alone = not flanks.has(0.0) and @height(burst) > pulse_ratio * largest(flanks)
+  if not is_alone and @height(burst) <= crackle_ratio * @threshold * level { return none }
+
+  // A consonant dies away, while a long crackle stays loud until it stops.
+  if span.size() > samples_in(max_tick_ms, @rate) {
+    errors = forward[span.start..span.end]
+    head = try mean_error(errors.first_items(span.size() / 3))
+    tail = try mean_error(errors.last_items(span.size() / 3))
+    return if tail > @threshold * level and max_decay * tail > head { span } else { none }
+  }
+
+  @with_tail(span, edge_ratio * level) else span
+}
+
+// A click may trail off too smoothly to show in the errors. So this lengthens a span until
+// replacing it would leave no error above `edge`, and returns none if no short span does.
+fn Search.with_tail(self, span: Span, edge: F64) -> Span? {
+  order = @predictor.order()
+  if span.start < order { return none }
+
+  var size = span.size()
+  while size <= samples_in(max_tick_ms, @rate) {
+    var trial = copy try @sound.slice(span.start - order, span.start + size + order)
+    interpolate(edit trial, List.filled_by(size, i => order + i), @predictor) catch Unsolvable {} {
+      return none
+    }
+
+    if @predictor.forward_errors(trial)[order..].all(error => error.abs() <= edge) {
+      // What's left of a tail is faint by now, and as much again takes it out of hearing.
+      end = span.start + size + (size - span.size())
+      return Span { start: span.start, end: min(end, @sound.size) }
+    }
+
+    size += size / 2 + 1
+  }
+
+  none
+}
+
+fn largest(errors: [F64]) -> F64 { errors.max() else 0.0 }
