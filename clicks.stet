@@ -8,8 +8,8 @@ import ./predictor { Predictor }
 // How much of the recording each predictor is learned from and searches.
 const passage_ms = 40
 
-// A longer burst can't be told from a consonant such as "s", and is left as speech.
-const max_burst_ms = 30
+// A longer burst is a consonant such as "s", or else static, which is found another way.
+pub const max_burst_ms = 30
 
 // A burst longer than this might be the release of a "t" or a "k".
 const max_tick_ms = 3

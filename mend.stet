@@ -5,6 +5,7 @@ import ./clipping
 import ./dropouts
 import ./marks { Mark, SampleRate }
 import ./repairs
+import ./static
 
 pub type Damage = repairs.Damage
 
@@ -45,6 +46,7 @@ export fn repair(edit samples: [i16], settings: Settings) -> List<Damage> fails 
   }
 
   dropouts.mark_dropouts(samples, edit marks, rate)
+  static.mark_static(samples, edit marks, rate)
   clicks.mark_clicks(samples, edit marks, settings.click_threshold, rate)
   repairs.mend_marked(edit samples, marks, min(settings.max_length, samples.size), rate)
 }

@@ -109,6 +109,16 @@ test "a burst of crackle beyond the limit is reported whole, wherever it falls" 
   expect samples == damaged
 }
 
+test "static is reported and left alone" {
+  var damaged = speech.vowel(48_000, 1)
+  speech.add_click(edit damaged, 2000, 4800, 9000)
+
+  var samples = copy damaged
+  report = repair(edit samples, default_settings(48_000))
+  expect report.map(damage => (damage.kind, damage.outcome)) == [(:click, :too_long)]
+  expect samples == damaged
+}
+
 test "undamaged speech is left exactly as it is" {
   rate: SampleRate = each(8_000, 16_000, 44_100)
   original = speech.phrase(rate, each(0..6))

@@ -1,0 +1,79 @@
+// Finds static: a burst of noise that lasts too long to be found as a click, since a predictor
+// would learn to expect it. It switches on and off at full strength, which a consonant doesn't.
+
+import ./clicks { max_burst_ms }
+import ./marks { Mark, SampleRate, Span, add_marks, samples_in }
+import ./steps { mean_step }
+
+// How many blocks of a millisecond, on each side, the static is compared with.
+const side_blocks = 12
+
+// Static is this many times as rough as the sound on both sides of it.
+const min_contrast = 8
+
+// The blocks of a steady sound stay within this factor of one another, apart from a stray one.
+const max_spread = 3
+
+// Static is marked in whole blocks, along with the block on each side that it may have begun or
+// ended in.
+pub fn mark_static(samples: [i16], edit marks: [Mark], rate: SampleRate) {
+  require marks.size == samples.size
+
+  block = samples_in(1, rate)
+  levels = samples.chunks(block).map(chunk => roughness(chunk))
+  var first = side_blocks + 1
+  while first + 1 < levels.size {
+    // The first block may be only partly static, so half the contrast is enough to look further.
+    if not stands_above(2 * levels[first], levels[..first - 1].last_items(side_blocks)) {
+      first += 1
+      continue
+    }
+
+    onset = max(levels[first], levels[first + 1])
+    var end = first + 1
+    while levels[end..].first_items(2).any(level => max_spread * level >= onset) { end += 1 }
+    if is_static(levels, Span { start: first, end })
+        and is_noise(samples[first * block..end * block]) {
+      add_marks(edit marks, Span { start: (first - 1) * block, end: (end + 1) * block }, :click)
+      first = end
+    }
+
+    first += 1
+  }
+}
+
+// The mean error of predicting each sample to continue in a straight line, and at least 1. That
+// needs no learning, and it's small for a voice and large for noise.
+fn roughness(samples: [i16]) -> Int {
+  var total = 0
+  for at in 2..samples.size {
+    total += (Int(samples[at]) - 2 * Int(samples[at - 1]) + samples[at - 2]).abs()
+  }
+
+  max(total / max(samples.size - 2, 1), 1)
+}
+
+// Whether `level` is far above three quarters of a side.
+fn stands_above(level: Int, side: [Int]) -> Bool {
+  4 * side.count(other => level >= min_contrast * other) >= 3 * side_blocks
+}
+
+fn is_static(levels: [Int], run: Span) -> Bool {
+  if run.size() < max_burst_ms - 2 or run.end + side_blocks >= levels.size { return false }
+  typical = median(levels[run.start..run.end])
+  before = levels[..run.start - 1].last_items(side_blocks)
+  after = levels[run.end + 1..].first_items(side_blocks)
+
+  // A fade would leave the whole blocks just inside an edge weak, or the one just outside it
+  // strong.
+  edges = [levels[run.start + 1..run.start + 3], levels[run.end - 3..run.end - 1]]
+  is_abrupt = edges.all(edge => edge.sum() >= typical)
+    and levels[run.start - 2] <= max_spread * median(before)
+    and levels[run.end + 1] <= max_spread * median(after)
+  is_abrupt and stands_above(typical, before) and stands_above(typical, after)
+}
+
+fn median(levels: [Int]) -> Int { levels.sorted()[levels.size / 2] }
+
+// A voice that an edit cut in and out is abrupt too, but it's smoother than noise.
+fn is_noise(samples: [i16]) -> Bool { roughness(samples) > mean_step(samples) }

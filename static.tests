@@ -1,0 +1,29 @@
+import ./marks { damaged_spans }
+import ./speech
+
+fn found(samples: [i16], rate: SampleRate) -> List<Span> {
+  var marks = List.filled(samples.size, Mark.intact)
+  mark_static(samples, edit marks, rate)
+  damaged_spans(marks)
+}
+
+test "static is found whole, to within two milliseconds" {
+  rate: SampleRate = each(16_000, 48_000)
+  (start, length) = (rate / 20 + each(0, 5, 15), samples_in(each(31, 100), rate))
+  var samples = speech.vowel(rate, each(0..4))
+  speech.add_click(edit samples, start, length, 12_000)
+
+  [burst] = found(samples, rate)[..] else panic("there should be one burst")
+  expect 0 <= start - burst.start <= samples_in(2, rate)
+  expect 0 <= burst.end - (start + length) <= samples_in(2, rate)
+}
+
+test "consonants aren't static" {
+  rate: SampleRate = each(8_000, 16_000, 48_000)
+  expect found(List.filled_by(20, seed => speech.phrase(rate, seed)).flatten(), rate).is_empty()
+}
+
+test "a vowel that's cut in and out isn't static" {
+  silence = List.filled(2000, i16(0))
+  expect found(silence + speech.vowel(48_000, each(0..4)) + silence, 48_000).is_empty()
+}
