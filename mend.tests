@@ -143,3 +143,60 @@ test "settings that are out of range are refused" {
     click_threshold: each(1.0, F64.nan()),
   }) fails :click_threshold
 }
+
+// The spec's rules, checked on one call without using any of the library's own helpers.
+fn expect_rules(recorded: [i16], settings: Settings) {
+  var samples = copy recorded, untouched_from = 0
+  for i, damage in repair(edit samples, settings) {
+    (start, end) = (damage.start, damage.start + damage.length)
+    expect start < end <= samples.size and (i == 0 or start > untouched_from)
+    expect samples[untouched_from..start] == recorded[untouched_from..start]
+    expect (damage.outcome == :too_long) == (damage.length > settings.max_length)
+    expect damage.outcome == :mended or samples[start..end] == recorded[start..end]
+    for at in start..end {
+      if damage.kind == :clipped {
+        expect samples[at].sign() == recorded[at].sign()
+        expect Int(samples[at]).abs() >= Int(recorded[at]).abs()
+      }
+    }
+
+    untouched_from = end
+  }
+
+  expect samples[untouched_from..] == recorded[untouched_from..]
+}
+
+type Harm = click(i16) | stuck(i16) | silence | clipping(i16) | square_wave(i16)
+
+fn do_harm(edit samples: [i16], harm: Harm) {
+  for at, edit sample in samples {
+    sample = match harm {
+      :click(height) => i16.wrap(Int(height) * (at * at + 1))
+      :stuck(value) => value
+      :silence => 0
+      :clipping(level) => i16(Int(sample).clamp(-Int(level).abs(), Int(level).abs()))
+      :square_wave(level) => if at / 4 % 2 == 0 { level } else { ~level }
+    }
+  }
+}
+
+test "the rules hold for any mix of damage" (harms: List<(u16, u8, Harm)>, limit: u8, level: u16) {
+  var samples = speech.vowel(8_000, limit % 4)[..800].list()
+  for (place, length, harm) in harms {
+    start = Int(place) * 37 % samples.size
+    do_harm(edit samples[start..].first_items(length), harm)
+  }
+
+  clip_level = if 1 <= level <= 32_768 { Int(level) } else { none }
+  expect_rules(samples, Settings { ..default_settings(8_000), max_length: limit, clip_level })
+}
+
+test "the rules hold for any samples at all" (samples: List<i16>, rate: SampleRate, limit: Size) {
+  expect_rules(samples, default_settings(rate))
+  expect_rules(samples, Settings {
+    sample_rate: rate,
+    max_length: limit,
+    clip_level: 9,
+    click_threshold: 1.01,
+  })
+}

@@ -11,3 +11,6 @@ compile() {
 
 compile mend_wav
 MEND_WAV=dist/mend_wav python3 -B -m unittest discover -s hosts/c
+
+compile test_library
+dist/test_library

@@ -1,0 +1,114 @@
+// Tests the library as an editor would call it: on a whole interview, from several threads, and
+// when memory runs out.
+#include <math.h>
+#include <pthread.h>
+#include <stdio.h>
+#include <stdlib.h>
+#include <string.h>
+
+#include "mend.h"
+
+#define CHECK(condition)                                              \
+  do {                                                                \
+    if (!(condition)) {                                               \
+      fprintf(stderr, "line %d: failed: %s\n", __LINE__, #condition); \
+      exit(1);                                                        \
+    }                                                                 \
+  } while (0)
+
+enum { RATE = 48000, THREADS = 4 };
+
+// Each second of the test recording has the same damage, at these places.
+enum { CLICK = 4000, DROPOUT = 12000, LONG_DROPOUT = 24000, PEAK = 40000 };
+
+static int16_t original[RATE], damaged[RATE];
+
+static void make_one_second(void) {
+  uint32_t noise = 1;
+  for (int i = 0; i < RATE; i++) {
+    double angle = 2 * M_PI * 120 * i / RATE, voice = 0;
+    for (int k = 1; k <= 6; k++) voice += 6000.0 / k * cos(k * angle);
+    double swell = 1 + 0.5 * exp(-pow((i - PEAK) / 200.0, 2));
+    noise = noise * 1664525 + 1013904223;
+    original[i] = (int16_t)lround(voice * swell + (noise >> 28) - 7.5);
+    damaged[i] = original[i] > 19000 ? 19000 : original[i];
+  }
+  damaged[CLICK] -= 9000;
+  memset(damaged + DROPOUT, 0, 100 * sizeof *damaged);
+  memset(damaged + LONG_DROPOUT, 0, 2000 * sizeof *damaged);
+}
+
+static int16_t *record(size_t seconds) {
+  int16_t *samples = malloc(seconds * sizeof damaged);
+  CHECK(samples);
+  for (size_t i = 0; i < seconds; i++) memcpy(samples + i * RATE, damaged, sizeof damaged);
+  return samples;
+}
+
+// Checks one second's samples against its four entries in the report.
+static void check_second(const int16_t *samples, const mend_Damage *damage) {
+  CHECK(damage[0].kind == mend_Kind_click && damage[0].outcome == mend_Outcome_mended);
+  CHECK(damage[1].kind == mend_Kind_dropout && damage[1].outcome == mend_Outcome_mended);
+  CHECK(damage[2].kind == mend_Kind_dropout && damage[2].outcome == mend_Outcome_too_long);
+  CHECK(damage[3].kind == mend_Kind_clipped && damage[3].outcome == mend_Outcome_mended);
+
+  for (int at = 0; at < RATE; at++) {
+    bool is_mended = false;
+    for (int i = 0; i < 4; i++) {
+      int64_t offset = at - damage[i].start % RATE;
+      is_mended |= damage[i].outcome == mend_Outcome_mended && 0 <= offset && offset < damage[i].length;
+    }
+    CHECK(is_mended ? abs(samples[at] - original[at]) < 200 : samples[at] == damaged[at]);
+  }
+}
+
+static void test_interview(size_t seconds) {
+  int16_t *samples = record(seconds);
+  mend_Settings settings = mend_default_settings(RATE);
+  mend_DamageListOrBadSetting result = mend_repair((mend_MutableI16Slice){samples, seconds * RATE}, &settings);
+  CHECK(result.kind == mend_DamageListOrBadSetting_ok && result.ok.size == 4 * seconds);
+  for (size_t i = 0; i < seconds; i++) check_second(samples + i * RATE, result.ok.data + 4 * i);
+  mend_drop_DamageList(&result.ok);
+  free(samples);
+}
+
+static void *run_thread(void *unused) {
+  test_interview(10);
+  return unused;
+}
+
+static void test_threads(void) {
+  pthread_t threads[THREADS];
+  for (int i = 0; i < THREADS; i++) CHECK(pthread_create(&threads[i], NULL, run_thread, NULL) == 0);
+  for (int i = 0; i < THREADS; i++) CHECK(pthread_join(threads[i], NULL) == 0);
+}
+
+static void test_empty_buffer_and_bad_setting(void) {
+  mend_MutableI16Slice nothing = {NULL, 0};
+  mend_Settings settings = mend_default_settings(RATE);
+  mend_DamageListOrBadSetting result = mend_repair(nothing, &settings);
+  CHECK(result.kind == mend_DamageListOrBadSetting_ok && result.ok.size == 0);
+  mend_drop_DamageList(&result.ok);
+
+  settings = mend_default_settings(INT64_MIN);
+  result = mend_repair(nothing, &settings);
+  CHECK(result.kind == mend_DamageListOrBadSetting_failed && result.failed == mend_BadSetting_sample_rate);
+}
+
+static void test_running_out_of_memory(void) {
+  int16_t *samples = record(10);
+  mend_MutableI16Slice buffer = {samples, 10 * RATE};
+  mend_Settings settings = mend_default_settings(RATE);
+  mend_Heap heap = {.limit = 100000};
+  CHECK(mend_TRY(&heap, mend_repair(buffer, &settings)) != mend_RETURNED);
+  free(samples);
+}
+
+int main(void) {
+  make_one_second();
+  test_empty_buffer_and_bad_setting();
+  test_running_out_of_memory();
+  test_threads();
+  test_interview(20 * 60);
+  return 0;
+}
