@@ -24,10 +24,33 @@ pub fn intact_spans(marks: [Mark]) -> List<Span> { spans_of(marks, is_intact: tr
 
 pub fn damaged_spans(marks: [Mark]) -> List<Span> { spans_of(marks, is_intact: false) }
 
+// Whether the spans are in order, with at least one sample between any two.
+pub spec fn are_apart(spans: [Span]) -> Bool {
+  every j in 0..spans.size {
+    every i in 0..j { spans[i].end < spans[j].start }
+  }
+}
+
 // Returns each longest run of samples that are all intact, or else all damaged in some way.
 fn spans_of(marks: [Mark], is_intact: Bool = true) -> List<Span> {
+  claim are_apart(result)
+  claim every span in result { span.start < span.end <= marks.size }
+  claim every at in 0..marks.size {
+    if (marks[at] == :intact) == is_intact {
+      any span in result { span.start <= at < span.end }
+    }
+  }
+
   var spans = List<Span>(), start = 0
   for at, mark in marks {
+    invariant 0 <= start <= at and are_apart(spans)
+    invariant every span in spans { span.start < span.end < start }
+    invariant every k in 0..start {
+      if (marks[k] == :intact) == is_intact {
+        any span in spans { span.start <= k < span.end }
+      }
+    }
+
     if (mark == :intact) != is_intact {
       if start < at { spans.push(Span { start, end: at }) }
       start = at + 1

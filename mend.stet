@@ -26,6 +26,13 @@ pub data Settings {
 // The setting that was out of range.
 pub type BadSetting = sample_rate | max_length | clip_level | click_threshold
 
+spec fn is_valid(settings: Settings) -> Bool {
+  8_000 <= settings.sample_rate <= 384_000
+    and settings.max_length >= 0
+    and (settings.clip_level is not some(level) or 1 <= level <= 32_768)
+    and settings.click_threshold > 1.0
+}
+
 // Returns settings that mend damage of up to 10 ms.
 export fn default_settings(sample_rate: Int) -> Settings {
   Settings { sample_rate, max_length: sample_rate / 100, clip_level: none, click_threshold: 10.0 }
@@ -33,6 +40,16 @@ export fn default_settings(sample_rate: Int) -> Settings {
 
 // Repairs one channel of a recording in place, and lists all the damage that it found, in order.
 export fn repair(edit samples: [i16], settings: Settings) -> List<Damage> fails BadSetting {
+  claim succeeds == is_valid(settings)
+  claim if fails { samples == old samples }
+  claim if succeeds { repairs.is_orderly(result, samples.size) }
+  claim if succeeds { repairs.only_repairs_differ(result, old samples, samples) }
+  claim if succeeds {
+    repairs.respects_limit(result, settings.max_length, old samples, samples)
+  }
+
+  claim if succeeds { repairs.peaks_only_grow(result, old samples, samples) }
+
   rate = SampleRate.of(settings.sample_rate) else fail :sample_rate
   if settings.max_length < 0 { fail :max_length }
   if settings.clip_level is some(level) and not (1 <= level <= 32_768) { fail :clip_level }

@@ -29,6 +29,45 @@ pub data Damage {
   is_capped: Bool,
 }
 
+pub spec fn Damage.has(self, at: Int) -> Bool { @start <= at < @start + @length }
+
+// The report is in order, lies inside the recording, and names no sample twice.
+pub spec fn is_orderly(report: [Damage], size: Int) -> Bool {
+  (every damage in report { damage.length >= 1 and damage.start + damage.length <= size })
+    and every j in 0..report.size {
+      every i in 0..j { report[i].start + report[i].length < report[j].start }
+    }
+}
+
+// Every sample that changed is inside a listed repair.
+pub spec fn only_repairs_differ(report: [Damage], before: [i16], after: [i16]) -> Bool {
+  after.size == before.size and every at in 0..before.size {
+    after[at] == before[at] or any damage in report { damage.outcome == :mended and damage.has(at) }
+  }
+}
+
+// Damage is called too long exactly when it's beyond the limit, and then none of it changed.
+pub spec fn respects_limit(report: [Damage], limit: Int, before: [i16], after: [i16]) -> Bool {
+  after.size == before.size and every damage in report {
+    (damage.outcome == :too_long) == (damage.length > limit) and every at in 0..before.size {
+      if damage.length > limit and damage.has(at) { after[at] == before[at] }
+    }
+  }
+}
+
+// Every sample of a clipped peak has kept its sign, and is no nearer to zero.
+pub spec fn peaks_only_grow(report: [Damage], before: [i16], after: [i16]) -> Bool {
+  after.size == before.size and every damage in report {
+    every at in 0..before.size {
+      if damage.kind == :clipped and damage.has(at) { is_outward(before[at], after[at]) }
+    }
+  }
+}
+
+spec fn is_outward(before: Int, after: Int) -> Bool {
+  if before > 0 { after >= before } else if before < 0 { after <= before } else { after == 0 }
+}
+
 // Damage that begins within this time of other damage is estimated along with it, to save work.
 const batch_ms = 15
 
@@ -43,10 +82,31 @@ pub fn mend_marked(
   rate: SampleRate,
 ) -> List<Damage> {
   require marks.size == samples.size
+  claim is_orderly(result, samples.size)
+  claim only_repairs_differ(result, old samples, samples)
+  claim respects_limit(result, limit, old samples, samples)
+  claim peaks_only_grow(result, old samples, samples)
+
+  // All the marked damage is reported.
+  claim every at in 0..marks.size {
+    marks[at] == :intact or any damage in result { damage.has(at) }
+  }
+
+  // A clipped sample doesn't shrink even where it's part of a click or a dropout.
+  claim every at in 0..marks.size {
+    if marks[at] == :clipped { is_outward((old samples)[at], samples[at]) }
+  }
 
   spans = damaged_spans(marks)
   var report = List<Damage>(), batch = Batch { span: Span { start: 0, end: 0 }, values: none }
   for i, span in spans {
+    invariant report.size == i
+    invariant every k in 0..i { describes(report[k], spans[k], marks, limit) }
+    invariant only_repairs_differ(report, old samples, samples)
+    invariant every at in 0..marks.size {
+      if marks[at] == :clipped { is_outward((old samples)[at], samples[at]) }
+    }
+
     if refusal(samples, marks, span, limit) is some(outcome) {
       report.push(describe(marks, span, outcome))
       continue
@@ -57,6 +117,15 @@ pub fn mend_marked(
   }
 
   report
+}
+
+spec fn describes(damage: Damage, span: Span, marks: [Mark], limit: Int) -> Bool {
+  damage.start == span.start
+    and damage.start + damage.length == span.end
+    and (damage.outcome == :too_long) == (damage.length > limit)
+    and every at in 0..marks.size {
+      if damage.kind == :clipped and damage.has(at) { marks[at] == :clipped }
+    }
 }
 
 // Returns the reason to leave a stretch of damage alone, if there is one.
@@ -93,9 +162,26 @@ fn next_batch(
 }
 
 fn mend_span(edit samples: [i16], marks: [Mark], span: Span, batch: Batch) -> Damage {
+  require marks.size == samples.size, span.end <= samples.size
+  claim result.outcome is :mended | :no_context
+  claim result.start == span.start and result.length == span.size()
+  claim result.kind == kind_of(marks[span.start..span.end])
+  claim every at in 0..samples.size {
+    samples[at] == (old samples)[at] or (result.outcome == :mended and result.has(at))
+  }
+
+  claim every at in 0..samples.size {
+    if marks[at] == :clipped { is_outward((old samples)[at], samples[at]) }
+  }
+
   values = batch.values else return describe(marks, span, :no_context)
   var is_capped = false
   for at in span.start..span.end {
+    invariant every k in 0..samples.size { span.start <= k < at or samples[k] == (old samples)[k] }
+    invariant every k in 0..samples.size {
+      if marks[k] == :clipped { is_outward((old samples)[k], samples[k]) }
+    }
+
     estimate = values[at - batch.span.start].round()
     samples[at] = replacement(samples[at], marks[at], estimate)
     if estimate < F64(i16.min_value()) or estimate > F64(i16.max_value()) { is_capped = true }
@@ -107,6 +193,18 @@ fn mend_span(edit samples: [i16], marks: [Mark], span: Span, batch: Batch) -> Da
 // Returns the sample nearest to `estimate` that may stand in for a recorded one. Clipping only ever
 // made a sample smaller, so the true one was at least as far from zero.
 fn replacement(recorded: i16, mark: Mark, estimate: F64) -> i16 {
+  claim never panics
+  claim if mark == :clipped { is_outward(recorded, result) }
+
+  // An estimate beyond the range stops at its end, and never wraps around to the other sign.
+  claim if mark != :clipped or recorded > 0 {
+    if estimate >= 32_767.0 { result == 32_767 }
+  }
+
+  claim if mark != :clipped or recorded < 0 {
+    if estimate <= -32_768.0 { result == -32_768 }
+  }
+
   low = if mark == :clipped and recorded >= 0 { recorded } else { i16.min_value() }
   high = if mark == :clipped and recorded <= 0 { recorded } else { i16.max_value() }
   i16(estimate.to_int_clamped(low, high))
