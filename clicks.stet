@@ -66,6 +66,8 @@ fn mark_passage(
   threshold: F64,
   rate: SampleRate,
 ) -> Predictor {
+  require marks.size == samples.size, passage.end <= samples.size
+
   sound = samples.map(sample => F64(sample))
   rough = learn(sound, marks, passage, rate)
   var suspects = Search(sound, marks, rough, threshold * suspicion, rate).bursts_in(passage)
@@ -91,6 +93,8 @@ fn mark_passage(
 
 // The order is enough for the resonances of the mouth, but too low to learn a click by heart.
 fn learn(sound: [F64], marks: [Mark], passage: Span, rate: SampleRate) -> Predictor {
+  require marks.size == sound.size, passage.end <= sound.size
+
   // A recording's last passage may be short, and then it borrows from the one before.
   start = max(passage.end - samples_in(passage_ms, rate), 0)
   lessons = intact_spans(marks[start..passage.end])
@@ -103,7 +107,7 @@ type Search {
   departures: Departures,
   threshold: F64,
   rate: SampleRate,
-}
+} where departures.forward.size == sound.size
 
 fn Search.new(
   sound: [F64],
@@ -112,22 +116,29 @@ fn Search.new(
   threshold: F64,
   rate: SampleRate,
 ) -> Search {
+  require marks.size == sound.size
+
   departures = Departures(sound, marks, predictor, rate)
   Search { sound, predictor, departures, threshold, rate }
 }
 
 // A run of large errors. The forward ones trail after the samples that caused them, up to `calm`.
-type Burst { span: Span, calm: Size }
+type Burst { span: Span, calm: Size } where span.end <= calm
 
 // Returns the bursts that stand out from the sound on both sides.
 fn Search.bursts_in(self, passage: Span) -> List<Burst> {
+  require passage.end <= @sound.size
+  claim every burst in result { burst.calm <= @sound.size }
+
   block = samples_in(1, @rate)
 
   // Starting early passes over a burst that began in the last passage, so that its tail isn't taken
   // for a click of its own.
   var bursts = List<Burst>(), at: Size = max(passage.start - level_blocks * block, 0)
   while at < passage.end {
-    block_end = min((at / block + 1) * block, passage.end)
+    decreases passage.end - at
+
+    block_end = min(at - at % block + block, passage.end)
     level = @departures.level_before(at) else @departures.level_after(at) else F64.infinity()
     offset = @departures.forward[at..block_end].find_where(
       error => error > @threshold * level
@@ -146,6 +157,9 @@ fn Search.bursts_in(self, passage: Span) -> List<Burst> {
 
 // Follows the errors above `edge` both ways from `trigger`, across brief lulls.
 fn Search.burst_around(self, trigger: Size, edge: F64) -> Burst {
+  require trigger < @sound.size
+  claim trigger < result.calm <= @sound.size
+
   (forward, backward) = (@departures.forward[..], @departures.backward[..])
   lull = max(@rate / 4000, 3)
 
@@ -167,6 +181,8 @@ fn Search.burst_around(self, trigger: Size, edge: F64) -> Burst {
 
 // The usual error on the louder side, since the start or end of a word stands out from the other.
 fn Search.level_around(self, burst: Burst) -> F64? {
+  require burst.calm <= @sound.size
+
   sides = [@departures.level_before(burst.span.start), @departures.level_after(burst.calm)]
   sides.filter_map(side => side).max()
 }
@@ -174,6 +190,8 @@ fn Search.level_around(self, burst: Burst) -> F64? {
 // A click is as hard to predict backward as forward. One that starts with a leap and then decays
 // only shows that in the backward error of the sample before it.
 fn Search.height(self, burst: Burst) -> F64 {
+  require burst.calm <= @sound.size
+
   span = burst.span
   min(
     largest(@departures.forward[span.start..span.end]),
@@ -182,12 +200,16 @@ fn Search.height(self, burst: Burst) -> F64 {
 }
 
 fn Search.stands_out(self, burst: Burst) -> Bool {
+  require burst.calm <= @sound.size
+
   level = @level_around(burst) else return false
   burst.span.size() <= samples_in(max_burst_ms, @rate) and @height(burst) > @threshold * level
 }
 
 // Returns the samples to replace, or none if the burst is likelier to be part of the voice.
 fn Search.click_of(self, burst: Burst) -> Span? {
+  require burst.calm <= @sound.size
+
   (span, forward) = (burst.span, @departures.forward[..])
   level = try @level_around(burst)
   flank = samples_in(flank_ms, @rate)

@@ -75,6 +75,8 @@ fn shortfall(sample: i16, level: i16) -> Int {
 // Whether the samples at `distance` on both sides of a run are at least `drop` short of its level.
 // A side that's outside the recording counts as falling.
 fn falls_away(samples: [i16], run: Span, distance: Size, drop: Int) -> Bool {
+  require run.is_within(samples.size)
+
   [run.start - distance, run.end - 1 + distance].all(at => {
     sample = samples.get(at) else return true
     shortfall(sample, samples[run.start]) >= drop
@@ -82,6 +84,8 @@ fn falls_away(samples: [i16], run: Span, distance: Size, drop: Int) -> Bool {
 }
 
 fn is_flat_top(samples: [i16], run: Span) -> Bool {
+  require run.is_within(samples.size)
+
   if run.size() < min_flat_top or Int(samples[run.start]).abs() < min_ceiling { return false }
   if run.size() == samples.size or not falls_away(samples, run, 1, 1) { return false }
   for distance in 1..=run.size() {
@@ -93,6 +97,8 @@ fn is_flat_top(samples: [i16], run: Span) -> Bool {
 
 // Returns the peaks of the sound that begin within `nearby`, and reach exactly `level`.
 fn peaks_at(samples: [i16], level: i16, nearby: Span, rate: SampleRate) -> List<Span> {
+  require nearby.end <= samples.size
+
   var peaks = List<Span>()
   for at in nearby.start..nearby.end {
     if samples[at] != level or (at > 0 and samples[at - 1] == level) { continue }
@@ -106,6 +112,8 @@ fn peaks_at(samples: [i16], level: i16, nearby: Span, rate: SampleRate) -> List<
 // Tells a ceiling from a chance run or a stuck sample. Samples pile up at a ceiling, and few pass
 // it. Some may, since a click can come after the stage that clipped.
 fn is_ceiling(samples: [i16], run: Span, rate: SampleRate) -> Bool {
+  require run.is_within(samples.size)
+
   if is_jump(samples, run, rate) { return false }
   level = samples[run.start]
   nearby = run.widened(samples_in(neighborhood_ms, rate), samples.size)
@@ -122,6 +130,8 @@ fn is_ceiling(samples: [i16], run: Span, rate: SampleRate) -> Bool {
 // A loud click hits the ceiling too, but it leaps there from outside the sound. It mustn't count as
 // a peak, or it could never be made smaller.
 fn is_jump(samples: [i16], run: Span, rate: SampleRate) -> Bool {
+  require run.is_within(samples.size)
+
   step_in = if run.start > 0 { step_to(samples, run.start) } else { 0 }
   step_out = if run.end < samples.size { step_to(samples, run.end) } else { 0 }
   step = max(step_in, step_out)

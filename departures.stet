@@ -20,6 +20,9 @@ pub type Departures {
   // The mean forward error of each block that has any.
   block_levels: List<F64?>,
 }
+  where backward.size == forward.size
+    and block_size > 0
+    and block_levels.size == forward.size.ceil_div(block_size)
 
 // Next to known damage or an end of the passage, only one direction can be predicted, and it stands
 // in for the other.
@@ -30,6 +33,7 @@ pub fn Departures.new(
   rate: SampleRate,
 ) -> Departures {
   require marks.size == sound.size
+  claim result.forward.size == sound.size
 
   ahead = predictor.forward_errors(sound)
   behind = predictor.backward_errors(sound)
@@ -58,11 +62,15 @@ pub fn mean_error(errors: [F64]) -> F64? {
 
 // Returns the usual departure just before the block that `at` is in.
 pub fn Departures.level_before(self, at: Size) -> F64? {
+  require at <= @forward.size
+
   median(@block_levels[..at / @block_size].last_items(level_blocks))
 }
 
 // Returns the usual departure from the first block that begins at or after `at`.
 pub fn Departures.level_after(self, at: Size) -> F64? {
+  require at <= @forward.size
+
   median(@block_levels[at.ceil_div(@block_size)..].first_items(level_blocks))
 }
 

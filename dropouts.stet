@@ -37,10 +37,14 @@ pub fn mark_dropouts(samples: [i16], edit marks: [Mark], rate: SampleRate) {
 fn min_length(rate: SampleRate) -> Size { max(rate / 2000, 6) }
 
 fn side_before(samples: [i16], at: Size, rate: SampleRate) -> [i16] {
+  require at <= samples.size
+
   samples[..at].last_items(samples_in(side_ms, rate))
 }
 
 fn side_after(samples: [i16], at: Size, rate: SampleRate) -> [i16] {
+  require at <= samples.size
+
   samples[at..].first_items(samples_in(side_ms, rate))
 }
 
@@ -51,6 +55,8 @@ fn final_step(samples: [i16], rate: SampleRate) -> Int {
 
 // A digital fault leaves zeros, or repeats one sample.
 fn mark_frozen_runs(samples: [i16], edit marks: [Mark], rate: SampleRate) {
+  require marks.size == samples.size
+
   var at: Size = 0
   while at < samples.size {
     run = steady_run(samples, at)
@@ -63,6 +69,8 @@ fn mark_frozen_runs(samples: [i16], edit marks: [Mark], rate: SampleRate) {
 }
 
 fn is_frozen(samples: [i16], run: Span, rate: SampleRate) -> Bool {
+  require run.is_within(samples.size)
+
   before = side_before(samples, run.start, rate)
   after = side_after(samples, run.end, rate)
 
@@ -76,16 +84,19 @@ fn is_frozen(samples: [i16], run: Span, rate: SampleRate) -> Bool {
 
 // A cable that loses contact leaves the recorder's own hiss.
 fn mark_hissing_runs(samples: [i16], edit marks: [Mark], rate: SampleRate) {
+  require marks.size == samples.size
+
   side = samples_in(side_ms, rate)
 
   // The lull at the end of a pitch period can be as long as the shortest frozen run.
   shortest = 2 * min_length(rate)
-  var recent_steps = 0, resume_at: Size = side
+  var resume_at: Size = side, rough_tolerance = 0
   for at in 1..samples.size - shortest {
-    // The running mean rules out most places cheaply, before a median has to be found.
-    rough_tolerance = recent_steps / (side * hiss_divisor)
-    recent_steps += step_to(samples, at)
-    if at > side { recent_steps -= step_to(samples, at - side) }
+    // A mean that's taken now and then rules out most places, before a median has to be found.
+    if at % shortest == 0 {
+      rough_tolerance = mean_step(side_before(samples, at, rate)) / hiss_divisor
+    }
+
     if at < resume_at or rough_tolerance < min_lively_step { continue }
     if steady_run(samples[..at + shortest], at, rough_tolerance).size() < shortest { continue }
 
@@ -101,6 +112,8 @@ fn mark_hissing_runs(samples: [i16], edit marks: [Mark], rate: SampleRate) {
 }
 
 fn is_hissing(samples: [i16], run: Span, rate: SampleRate) -> Bool {
+  require run.start > 0, run.is_within(samples.size)
+
   if run.end == samples.size { return false }
   var step = min(
     median_step(side_before(samples, run.start, rate)),

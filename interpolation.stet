@@ -9,9 +9,16 @@ pub data Unsolvable {}
 // The share that's added to the diagonal, to keep rounding from making a pivot negative.
 const ridge = 1e-12
 
+// Whether each hole comes after the last, in a sound of `size` samples.
+pub fn are_rising(holes: [Size], size: Size) -> Bool {
+  holes.is_sorted() and holes.all(hole => hole < size)
+}
+
 // Sets the samples at `holes`, which are in rising order, to the values that give the least squared
 // prediction error. Silence is assumed outside `sound`. After a failure the holes hold zeros.
 pub fn interpolate(edit sound: [F64], holes: [Size], predictor: Predictor) fails Unsolvable {
+  require are_rising(holes, sound.size)
+
   order = predictor.order()
   coupling = couplings(predictor)
   for hole in holes { sound[hole] = 0.0 }
@@ -39,11 +46,26 @@ fn couplings(predictor: Predictor) -> List<F64> {
 // that are zero, since holes that are further apart than the order aren't tied together.
 type Row { first: Size, entries: List<F64>, diagonal: F64 }
 
+// Whether each row reaches its diagonal.
+spec fn are_shaped(rows: [Row]) -> Bool {
+  every i in 0..rows.size { rows[i].first + rows[i].entries.size == i }
+}
+
 // Returns the Cholesky factor of the matrix that ties each hole to the others.
 fn factor(holes: [Size], coupling: [F64]) -> List<Row> fails Unsolvable {
+  require holes.is_sorted(), coupling.size > 0
+  claim if succeeds { result.size == holes.size and are_shaped(result) }
+
   var rows = List<Row>(), first = 0
   for i, hole in holes {
-    while hole - holes[first] >= coupling.size { first += 1 }
+    invariant rows.size == i and 0 <= first <= i and are_shaped(rows)
+    invariant every row in rows { row.first <= first }
+
+    while hole - holes[first] >= coupling.size {
+      invariant 0 <= first <= i and every row in rows { row.first <= first }
+
+      first += 1
+    }
 
     var entries = List.filled(i - first, 0.0)
     for j in first..i {
@@ -63,6 +85,7 @@ fn factor(holes: [Size], coupling: [F64]) -> List<Row> fails Unsolvable {
 // Replaces the right sides of the equations with their solution.
 fn solve(rows: [Row], edit values: [F64]) {
   require rows.size == values.size
+  proved require are_shaped(rows)
 
   for i, row in rows {
     values[i] = (values[i] - dot(row.entries, values[row.first..i])) / row.diagonal

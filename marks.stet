@@ -10,11 +10,14 @@ pub data Span { start: Size, end: Size } where start <= end
 
 pub fn Span.size(self) -> Size { @end - @start }
 
-// Adds `margin` samples to each side, as far as a recording of `size` samples allows.
-pub fn Span.widened(self, margin: Size, size: Size) -> Span {
-  require @end <= size
+// Whether the span has samples, all of which lie in a recording of `size` samples.
+pub fn Span.is_within(self, size: Size) -> Bool { @start < @end <= size }
 
-  Span { start: max(@start - margin, 0), end: min(@end + margin, size) }
+// Adds `margin` samples to each side, as far as a recording of `size` samples allows.
+pub fn Span.widened(self, margin: Int, size: Size) -> Span {
+  require margin >= 0, @end <= size
+
+  Span { start: max(@start - margin, 0), end: @end + min(margin, size - @end) }
 }
 
 // Returns how many whole samples fit in a number of milliseconds.
@@ -64,6 +67,7 @@ fn spans_of(marks: [Mark], is_intact: Bool = true) -> List<Span> {
 // Returns the run of samples that begins at `start` and stays within `tolerance` of its first.
 pub fn steady_run(samples: [i16], start: Size, tolerance: Int = 0) -> Span {
   require start < samples.size
+  claim result.start == start and start < result.end <= samples.size
 
   var end = start + 1
   while end < samples.size and (Int(samples[end]) - samples[start]).abs() <= tolerance { end += 1 }
@@ -72,6 +76,8 @@ pub fn steady_run(samples: [i16], start: Size, tolerance: Int = 0) -> Span {
 
 // Marks the samples of `span` that aren't known to be damaged already.
 pub fn add_marks(edit marks: [Mark], span: Span, kind: Mark) {
+  require span.end <= marks.size
+
   for edit mark in marks[span.start..span.end] {
     if mark == :intact { mark = kind }
   }

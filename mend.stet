@@ -1,5 +1,8 @@
 // Mends clicks, dropouts and clipped peaks in recorded speech.
 
+// A panic would take the editor down with it.
+must not panic
+
 import ./clicks
 import ./clipping
 import ./dropouts
@@ -40,6 +43,7 @@ export fn default_settings(sample_rate: Int) -> Settings {
 
 // Repairs one channel of a recording in place, and lists all the damage that it found, in order.
 export fn repair(edit samples: [i16], settings: Settings) -> List<Damage> fails BadSetting {
+  claim terminates
   claim succeeds == is_valid(settings)
   claim if fails { samples == old samples }
   claim if succeeds { repairs.is_orderly(result, samples.size) }

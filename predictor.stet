@@ -14,14 +14,16 @@ const rounding_noise = 1.0 / 12.0
 // Learns from the given spans of `sound`, by Burg's method, and looks at no other sample. The order
 // is lower than `max_order` if the spans are too short to support it.
 pub fn Predictor.learn(sound: [F64], spans: [Span], max_order: Size) -> Predictor {
+  require spans.all(span => span.end <= sound.size)
+
   var forward = copy sound, backward = copy sound
   var weights: List<F64> = [1.0]
   for order in 1..=max_order {
     usable = spans.filter(span => span.size() > order)
-    examples = usable.sum(span => span.size() - order)
-    if examples < 2 * order { break }
+    examples = math.sum_of(usable, span => F64(span.size() - order))
+    if examples < F64(2 * order) { break }
 
-    var cross = 0.0, power = 2.0 * rounding_noise * F64(examples)
+    var cross = 0.0, power = 2.0 * rounding_noise * examples
     for span in usable {
       (span_cross, span_power) =
         correlate(forward[span.start + order..span.end], backward[span.start..span.end - order])

@@ -1,6 +1,6 @@
 // Estimates what the damaged samples of a passage would have been.
 
-import ./interpolation { Unsolvable, interpolate }
+import ./interpolation { Unsolvable, are_rising, interpolate }
 import ./marks { Mark, SampleRate, Span, intact_spans, samples_in }
 import ./predictor { Predictor }
 
@@ -59,10 +59,13 @@ fn order_for(gap: Size, rate: SampleRate) -> Size {
 
 // A working copy of a window of the recording, which begins at `lead`.
 type Passage { recorded: List<F64>, sound: List<F64>, marks: List<Mark>, lead: Size }
+  where sound.size == recorded.size and marks.size == recorded.size
 
 // Where the window reaches an end of the recording, `order` unknown samples are added beyond it.
 // Otherwise the solver would take that for silence, and pull a repair near the end toward zero.
 fn Passage.new(samples: [i16], marks: [Mark], window: Span, order: Size) -> Passage {
+  require marks.size == samples.size, window.end <= samples.size
+
   lead = if window.start == 0 { order } else { 0 }
   tail = if window.end == samples.size { order } else { 0 }
   recorded = List.filled(lead, 0.0)
@@ -79,10 +82,14 @@ fn Passage.new(samples: [i16], marks: [Mark], window: Span, order: Size) -> Pass
 fn Passage.fill(edit self, predictor: Predictor) fails Unsolvable {
   var holes = List<Size>()
   for at, mark in @marks {
+    invariant are_rising(holes, at)
+
     if mark != :intact { holes.push(at) }
   }
 
   for _ in 0..max_solves {
+    invariant are_rising(holes, @sound.size)
+
     interpolate(edit @sound, holes, predictor)
     short = holes.filter(at => @is_short(at))
     if short.is_empty() { return }
@@ -92,5 +99,7 @@ fn Passage.fill(edit self, predictor: Predictor) fails Unsolvable {
 }
 
 fn Passage.is_short(self, at: Size) -> Bool {
+  require at < @sound.size
+
   @marks[at] == :clipped and (@sound[at] - @recorded[at]) * @recorded[at] < 0.0
 }

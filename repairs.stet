@@ -1,7 +1,7 @@
 // Decides what to do about each stretch of marked damage, and does it. This is the only module that
 // writes to the recording.
 
-import ./marks { Mark, SampleRate, Span, damaged_spans, samples_in }
+import ./marks { Mark, SampleRate, Span, are_apart, damaged_spans, samples_in }
 import ./rebuilding
 
 // A stretch that mixes kinds counts as a dropout if it has one, and otherwise as a click.
@@ -73,6 +73,7 @@ const batch_ms = 15
 
 // Estimates for the samples of `span`, or none if they couldn't be made.
 type Batch { span: Span, values: List<F64>? }
+  where values is not some(estimates) or estimates.size == span.size()
 
 // Mends each stretch of marked samples that's no longer than `limit`, and lists them all.
 pub fn mend_marked(
@@ -101,6 +102,7 @@ pub fn mend_marked(
   var report = List<Damage>(), batch = Batch { span: Span { start: 0, end: 0 }, values: none }
   for i, span in spans {
     invariant report.size == i
+    invariant every k in i..spans.size { batch.span.start <= spans[k].start }
     invariant every k in 0..i { describes(report[k], spans[k], marks, limit) }
     invariant only_repairs_differ(report, old samples, samples)
     invariant every at in 0..marks.size {
@@ -130,6 +132,8 @@ spec fn describes(damage: Damage, span: Span, marks: [Mark], limit: Int) -> Bool
 
 // Returns the reason to leave a stretch of damage alone, if there is one.
 fn refusal(samples: [i16], marks: [Mark], span: Span, limit: Size) -> Outcome? {
+  require marks.size == samples.size, span.end <= samples.size
+
   if span.size() > limit { return :too_long }
   if kind_of(marks[span.start..span.end]) == :clipped
       and samples[span.start..span.end].all(sample => is_full_scale(sample)) {
@@ -150,6 +154,10 @@ fn next_batch(
   limit: Size,
   rate: SampleRate,
 ) -> Batch {
+  require marks.size == samples.size, spans.size > 0
+  proved require are_apart(spans) and every span in spans { span.end <= samples.size }
+  claim result.span.start == spans[0].start and result.span.end >= spans[0].end
+
   start = spans[0].start
   var end = spans[0].end, longest = spans[0].size()
   for span in spans[1..] {
@@ -163,6 +171,7 @@ fn next_batch(
 
 fn mend_span(edit samples: [i16], marks: [Mark], span: Span, batch: Batch) -> Damage {
   require marks.size == samples.size, span.end <= samples.size
+  require batch.span.start <= span.start, span.end <= batch.span.end
   claim result.outcome is :mended | :no_context
   claim result.start == span.start and result.length == span.size()
   claim result.kind == kind_of(marks[span.start..span.end])
@@ -211,6 +220,8 @@ fn replacement(recorded: i16, mark: Mark, estimate: F64) -> i16 {
 }
 
 fn describe(marks: [Mark], span: Span, outcome: Outcome) -> Damage {
+  require span.end <= marks.size
+
   kind = kind_of(marks[span.start..span.end])
   Damage { start: span.start, length: span.size(), kind, outcome, is_capped: false }
 }

@@ -14,13 +14,16 @@ const min_contrast = 8
 // The blocks of a steady sound stay within this factor of one another, apart from a stray one.
 const max_spread = 3
 
+type Roughness = Int where 1 <= it <= 4 * 32_768
+
 // Static is marked in whole blocks, along with the block on each side that it may have begun or
 // ended in.
 pub fn mark_static(samples: [i16], edit marks: [Mark], rate: SampleRate) {
   require marks.size == samples.size
 
   block = samples_in(1, rate)
-  levels = samples.chunks(block).map(chunk => roughness(chunk))
+  levels: List<Roughness> =
+    List.filled_by(samples.size / block, i => roughness(samples[i * block..].first_items(block)))
   var first = side_blocks + 1
   while first + 1 < levels.size {
     // The first block may be only partly static, so half the contrast is enough to look further.
@@ -44,21 +47,26 @@ pub fn mark_static(samples: [i16], edit marks: [Mark], rate: SampleRate) {
 
 // The mean error of predicting each sample to continue in a straight line, and at least 1. That
 // needs no learning, and it's small for a voice and large for noise.
-fn roughness(samples: [i16]) -> Int {
-  var total = 0
+fn roughness(samples: [i16]) -> Roughness {
+  if samples.size < 3 { return 1 }
+  var total: i128 = 0
   for at in 2..samples.size {
+    invariant 0 <= total <= 4 * 32_768 * (at - 2)
+
     total += (Int(samples[at]) - 2 * Int(samples[at - 1]) + samples[at - 2]).abs()
   }
 
-  max(total / max(samples.size - 2, 1), 1)
+  max(Int(total / (samples.size - 2)), 1)
 }
 
 // Whether `level` is far above three quarters of a side.
-fn stands_above(level: Int, side: [Int]) -> Bool {
+fn stands_above(level: Int, side: [Roughness]) -> Bool {
   4 * side.count(other => level >= min_contrast * other) >= 3 * side_blocks
 }
 
-fn is_static(levels: [Int], run: Span) -> Bool {
+fn is_static(levels: [Roughness], run: Span) -> Bool {
+  require run.start >= 2
+
   if run.size() < max_burst_ms - 2 or run.end + side_blocks >= levels.size { return false }
   typical = median(levels[run.start..run.end])
   before = levels[..run.start - 1].last_items(side_blocks)
@@ -67,13 +75,17 @@ fn is_static(levels: [Int], run: Span) -> Bool {
   // A fade would leave the whole blocks just inside an edge weak, or the one just outside it
   // strong.
   edges = [levels[run.start + 1..run.start + 3], levels[run.end - 3..run.end - 1]]
-  is_abrupt = edges.all(edge => edge.sum() >= typical)
+  is_abrupt = edges.all(edge => edge[0] + edge[1] >= typical)
     and levels[run.start - 2] <= max_spread * median(before)
     and levels[run.end + 1] <= max_spread * median(after)
   is_abrupt and stands_above(typical, before) and stands_above(typical, after)
 }
 
-fn median(levels: [Int]) -> Int { levels.sorted()[levels.size / 2] }
+fn median(levels: [Roughness]) -> Roughness {
+  require levels.size > 0
+
+  levels.sorted()[levels.size / 2]
+}
 
 // A voice that an edit cut in and out is abrupt too, but it's smoother than noise.
 fn is_noise(samples: [i16]) -> Bool { roughness(samples) > mean_step(samples) }

@@ -1,31 +1,39 @@
 // Measures how lively a sound is by the steps between its samples, which a constant offset doesn't
 // affect.
 
+// The distance between two samples.
+pub type Step = Int where 0 <= it <= 65_535
+
 // Returns the size of the step from the sample before `at` to the one at it.
-pub fn step_to(samples: [i16], at: Size) -> Int {
+pub fn step_to(samples: [i16], at: Size) -> Step {
   require 1 <= at < samples.size
 
   (Int(samples[at]) - samples[at - 1]).abs()
 }
 
 // Returns 0 if there are no steps.
-pub fn mean_step(samples: [i16]) -> Int {
+pub fn mean_step(samples: [i16]) -> Step {
   if samples.size < 2 { return 0 }
-  var total = 0
-  for at in 1..samples.size { total += step_to(samples, at) }
-  total / (samples.size - 1)
+  var total: i128 = 0
+  for at in 1..samples.size {
+    invariant 0 <= total <= 65_535 * (at - 1)
+
+    total += step_to(samples, at)
+  }
+
+  Int(total / (samples.size - 1))
 }
 
 // Unlike the mean, this isn't raised by a click. Returns 0 if there are no steps.
-pub fn median_step(samples: [i16]) -> Int {
+pub fn median_step(samples: [i16]) -> Step {
   if samples.size < 2 { return 0 }
   steps = List.filled_by(samples.size - 1, i => step_to(samples, i + 1)).sorted()
   steps[steps.size / 2]
 }
 
 // Returns the smallest step that isn't 0, if there is one.
-pub fn smallest_step(samples: [i16]) -> Int? {
-  var smallest: Int? = none
+pub fn smallest_step(samples: [i16]) -> Step? {
+  var smallest: Step? = none
   for at in 1..samples.size {
     step = step_to(samples, at)
     if step > 0 { smallest = min(step, smallest else step) }
