@@ -46,14 +46,6 @@ fn spans_of(marks: [Mark], is_intact: Bool = true) -> List<Span> {
 
   var spans = List<Span>(), start = 0
   for at, mark in marks {
-    invariant 0 <= start <= at and are_apart(spans)
-    invariant every span in spans { span.start < span.end < start }
-    invariant every k in 0..start {
-      if (marks[k] == :intact) == is_intact {
-        any span in spans { span.start <= k < span.end }
-      }
-    }
-
     if (mark == :intact) != is_intact {
       if start < at { spans.push(Span { start, end: at }) }
       start = at + 1

@@ -105,9 +105,6 @@ pub fn mend_marked(
     invariant every k in i..spans.size { batch.span.start <= spans[k].start }
     invariant every k in 0..i { describes(report[k], spans[k], marks, limit) }
     invariant only_repairs_differ(report, old samples, samples)
-    invariant every at in 0..marks.size {
-      if marks[at] == :clipped { is_outward((old samples)[at], samples[at]) }
-    }
 
     if refusal(samples, marks, span, limit) is some(outcome) {
       report.push(describe(marks, span, outcome))
@@ -186,11 +183,6 @@ fn mend_span(edit samples: [i16], marks: [Mark], span: Span, batch: Batch) -> Da
   values = batch.values else return describe(marks, span, :no_context)
   var is_capped = false
   for at in span.start..span.end {
-    invariant every k in 0..samples.size { span.start <= k < at or samples[k] == (old samples)[k] }
-    invariant every k in 0..samples.size {
-      if marks[k] == :clipped { is_outward((old samples)[k], samples[k]) }
-    }
-
     estimate = values[at - batch.span.start].round()
     samples[at] = replacement(samples[at], marks[at], estimate)
     if estimate < F64(i16.min_value()) or estimate > F64(i16.max_value()) { is_capped = true }

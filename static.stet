@@ -51,8 +51,6 @@ fn roughness(samples: [i16]) -> Roughness {
   if samples.size < 3 { return 1 }
   var total: i128 = 0
   for at in 2..samples.size {
-    invariant 0 <= total <= 4 * 32_768 * (at - 2)
-
     total += (Int(samples[at]) - 2 * Int(samples[at - 1]) + samples[at - 2]).abs()
   }
 

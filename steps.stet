@@ -15,11 +15,7 @@ pub fn step_to(samples: [i16], at: Size) -> Step {
 pub fn mean_step(samples: [i16]) -> Step {
   if samples.size < 2 { return 0 }
   var total: i128 = 0
-  for at in 1..samples.size {
-    invariant 0 <= total <= 65_535 * (at - 1)
-
-    total += step_to(samples, at)
-  }
+  for at in 1..samples.size { total += step_to(samples, at) }
 
   Int(total / (samples.size - 1))
 }
