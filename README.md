@@ -1,2 +1,78 @@
 # mend
-A library for C programs that mends clicks, dropouts and clipped peaks in recorded speech.
+A library for C programs that mends clicks, dropouts and clipped peaks in recorded speech. It learns how
+each short passage normally continues, marks the samples that depart from it, and solves for replacements
+that suit the sound on both sides. It repairs the buffer in place, and lists all the damage that it found.
+
+## Try it
+This builds the library and a small caller, which mends a 16-bit WAV file into a new one.
+
+```sh
+stet release mend.stet --lib c -o dist/c
+cc -O2 -iquote dist/c hosts/c/mend_wav.c dist/c/mend_rt.c dist/c/libmend.a -pthread -o dist/mend_wav
+dist/mend_wav interview.wav mended.wav
+```
+
+It prints a line for each stretch of damage:
+
+```text
+channel 2, 0.100 s, sample 1600, length 80: dropout, mended
+channel 2, 0.300 s, sample 4800, length 800: dropout, left alone: too long
+```
+
+## Call it
+Pass one channel of signed 16-bit samples, as a whole recording or a selection with some sound around the
+damage. Several threads may each repair a buffer of their own.
+
+```c
+#include <stdio.h>
+#include "mend.h"
+
+bool mend_interview(int16_t *samples, size_t count) {
+  mend_Settings settings = mend_default_settings(48000);
+  mend_DamageListOrBadSetting result = mend_repair((mend_MutableI16Slice){samples, count}, &settings);
+  if (result.kind != mend_DamageListOrBadSetting_ok) return false;
+
+  for (size_t i = 0; i < result.ok.size; i++) {
+    mend_Damage damage = result.ok.data[i];
+    printf("%lld samples at %lld: %s\n", (long long)damage.length, (long long)damage.start,
+           damage.outcome == mend_Outcome_mended ? "mended" : "left alone");
+  }
+  mend_drop_DamageList(&result.ok);
+  return true;
+}
+```
+
+| Setting | Default | Meaning |
+|-|-|-|
+| `sample_rate` | | From 8,000 to 384,000 |
+| `max_length` | 10 ms | The most samples in a row that may be rebuilt. With 0, damage is only reported |
+| `clip_level` | none | For clipping that isn't quite flat: the distance from zero at which a peak counts as clipped. Flat tops are found without it |
+| `click_threshold` | 10 | How many times the usual prediction error a click has to be. Lower finds more clicks, and takes more of the voice for them |
+
+| Outcome | Meaning |
+|-|-|
+| `mended` | The samples were rebuilt. `is_capped` says if one had to be held at full scale |
+| `too_long` | Left alone, since it's longer than `max_length` |
+| `no_headroom` | Left alone, since a peak that's clipped at full scale can't grow. Halve the volume, without dither, and call again |
+| `no_context` | Left alone, since the sound around it isn't enough to predict from |
+
+An hour at 48 kHz with occasional clicks takes about 35 seconds on one core. Heavy clipping throughout takes
+about half as long as the recording plays, and at 384 kHz several times as long. A call needs about a byte
+of memory for each sample. Running out of memory aborts the process, unless the call is inside `mend_TRY`.
+
+## What's proved
+For every buffer and all settings:
+- Every sample outside the stretches listed as `mended` stays exactly as recorded.
+- A listed stretch is `too_long` exactly when it's longer than the limit, and then none of it changes.
+  Every sample that the detectors mark is listed.
+- Each sample of a stretch listed as `clipped` keeps its sign, and is never nearer to zero than it was.
+- A rebuilt sample whose estimate lies beyond the sample range stops at the range's end, and never wraps.
+- The list is in order, lies inside the buffer, and names no sample twice.
+- A call is refused exactly when a setting is out of range, and then changes nothing.
+- Given enough memory, a call always ends, and never panics.
+
+## What's only tested
+Finding the damage, telling its kinds apart, and how close a repair comes to the original are only tested,
+as is the C caller. The tests use synthetic speech, so listen to the first real results. Faint clicks in
+loud or hissy sounds can be missed, more often at low sample rates, and a sharp, isolated sound such as a
+lip smack or a click consonant can be taken for damage.
