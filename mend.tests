@@ -1,3 +1,4 @@
+import ./marks { Span, samples_in }
 import ./speech
 
 test "a short dropout is mended, and a long one is reported and left alone" {
@@ -13,6 +14,56 @@ test "a short dropout is mended, and a long one is reported and left alone" {
   ]
   expect samples[..800] == damaged[..800] and samples[880..] == damaged[880..]
   expect speech.improvement(original[..2000], damaged[..2000], samples[..2000]) > 10.0
+}
+
+// The voice stops for each hole, and the recorder's hiss goes on.
+fn with_holes(voice: [i16], holes: [Span], hiss: Int = 20) -> List<i16> {
+  var cut = copy voice
+  for hole in holes { cut[hole.start..hole.end].fill(0) }
+  speech.with_hiss(cut, hiss)
+}
+
+// Expects the list to have just a dropout for each hole, which covers it with at most a millisecond
+// to spare on each side, and is mended unless it's beyond the limit. Returns the repaired samples.
+fn expect_dropouts(recorded: [i16], holes: [Span], settings: Settings) -> List<i16> {
+  var samples = copy recorded
+  report = repair(edit samples, settings)
+  expect report.map(damage => damage.kind) == List.filled(holes.size, :dropout)
+  for i, damage in report {
+    expect 0 <= holes[i].start - damage.start <= settings.sample_rate / 1000
+    expect 0 <= damage.start + damage.length - holes[i].end <= settings.sample_rate / 1000
+    expect damage.outcome == if damage.length > settings.max_length { :too_long } else { :mended }
+  }
+
+  samples
+}
+
+test "a long dropout to hiss is reported whole, and left alone" {
+  (rate, start, length) = each(
+    (48_000, 10_000, 1_920),
+    (48_000, 10_000, 720),
+    (48_000, 9_600, 4_800),  // Both of its ends are at zero crossings.
+    (16_000, 3_333, 640),
+    (44_100, 10_000, 1_764),
+    (96_000, 20_000, 3_840),
+  )
+  hole = Span { start, end: start + length }
+  damaged = with_holes(speech.hum(rate, 140.0), [hole])
+  expect expect_dropouts(damaged, [hole], default_settings(rate)) == damaged
+}
+
+test "a short dropout to hiss is rebuilt whole, unless the limit is 0" {
+  (voice, hole) = (speech.hum(48_000, 140.0), Span { start: 10_000, end: 10_240 })
+  (damaged, settings) = (with_holes(voice, [hole]), default_settings(48_000))
+  mended = expect_dropouts(damaged, [hole], settings)
+  expect speech.improvement(speech.with_hiss(voice, 20), damaged, mended) >= 15.0
+  expect expect_dropouts(damaged, [hole], Settings { ..settings, max_length: 0 }) == damaged
+}
+
+test "a voice over hiss is left alone, with or without a pause" {
+  voice = speech.hum(48_000, 140.0)
+  paused = speech.with_pause(voice, Span { start: 10_000, end: 11_920 }, 960)
+  _ = expect_dropouts(speech.with_hiss(each(voice, paused), 20), [], default_settings(48_000))
 }
 
 test "clipped peaks are rebuilt outward, close to what they were" {

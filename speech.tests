@@ -2,7 +2,7 @@
 
 import math { pi, tau }
 import random
-import ./marks { SampleRate }
+import ./marks { SampleRate, Span }
 
 // One resonance of the mouth.
 type Formant { feedback: F64, damping: F64, last: F64 = 0.0, before_last: F64 = 0.0 }
@@ -79,7 +79,7 @@ fn faded(sound: [F64], edge: Size) -> List<F64> {
 // Adds a recorder's own noise, and rounds to samples.
 fn recorded(sound: [F64], seed: Int) -> List<i16> {
   var rng = random.stream(seed, 1)
-  sound.map(value => i16((value + 6.0 * rng.normal()).round().to_int() else panic("not finite")))
+  sound.map(value => rounded(value + 6.0 * rng.normal()))
 }
 
 // A fifth of a second from the middle of a vowel.
@@ -95,6 +95,36 @@ pub fn phrase(rate: SampleRate, seed: Int) -> List<i16> {
   loud = faded(voiced(rate / 6, rate, seed, 20_000.0, is_bright: true), rate / 100)
   soft = faded(voiced(rate / 6, rate, seed + 1000, 5000.0), rate / 200)
   recorded(pause + faded(hiss, rate / 100) + loud + pause + burst + soft + pause, seed)
+}
+
+// Half a second of a pitch and two of its harmonics, with no noise at all. It's much smoother than
+// a vowel.
+pub fn hum(rate: SampleRate, pitch: F64) -> List<i16> {
+  List.filled_by(rate / 2, i => {
+    angle = pitch * tau * F64(i) / F64(rate)
+    rounded(6000.0 * angle.sin() + 3000.0 * (3.0 * angle).sin() + 1500.0 * (5.0 * angle).sin())
+  })
+}
+
+fn rounded(value: F64) -> i16 { i16(value.round().to_int() else panic("not finite")) }
+
+// Silences `pause`, with a straight fade of `fade` samples on each side.
+pub fn with_pause(samples: [i16], pause: Span, fade: Size) -> List<i16> {
+  List.filled_by(samples.size, i => {
+    distance = max(pause.start - i, i - pause.end).clamp(0, fade)
+    rounded(F64(samples[i]) * F64(distance) / F64(fade))
+  })
+}
+
+// Adds hiss that's spread evenly from `-peak` to `peak`.
+pub fn with_hiss(samples: [i16], peak: Int) -> List<i16> {
+  var hissing = copy samples, state = 1
+  for edit sample in hissing {
+    state = 48_271 * state % 2_147_483_647
+    sample += i16(state % (2 * peak + 1) - peak)
+  }
+
+  hissing
 }
 
 // Adds a click of `length` samples, each of which is off by between a half and all of `height`.
