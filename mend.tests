@@ -1,3 +1,4 @@
+import random
 import ./marks { Span, samples_in }
 import ./speech
 
@@ -58,6 +59,59 @@ test "a short dropout to hiss is rebuilt whole, unless the limit is 0" {
   mended = expect_dropouts(damaged, [hole], settings)
   expect speech.improvement(speech.with_hiss(voice, 20), damaged, mended) >= 15.0
   expect expect_dropouts(damaged, [hole], Settings { ..settings, max_length: 0 }) == damaged
+}
+
+type Voice = hum | vowel
+
+table Recorder | rate: SampleRate {
+  telephone    | 8_000
+  memo         | 16_000
+  disc         | 44_100
+  field        | 48_000
+  studio       | 96_000
+}
+
+// A fifth of a second, at a pitch that the seed chooses.
+fn Voice.sound(self, rate: SampleRate, seed: u16) -> List<i16> {
+  match self {
+    :hum => speech.hum(rate, F64(90 + seed % 200))[..rate / 5].list()
+    :vowel => speech.vowel(rate, seed)
+  }
+}
+
+fn rms(samples: [i16]) -> F64 {
+  (F64(samples.sum(sample => Int(sample) * sample)) / F64(samples.size)).sqrt()
+}
+
+test "any hole a hundred times quieter than its sides is one whole dropout" (
+  voice: Voice,
+  recorder: Recorder,
+  seed: u16,
+) {
+  var rng = random.new(seed)
+  (rate, side) = (recorder.rate, recorder.rate / 100)
+  sound = voice.sound(rate, seed)
+  for longest_ms in [u16(2), 9, 100] {
+    length = rng.between(samples_in(2, rate), samples_in(longest_ms, rate))
+    start = rng.between(side, sound.size - length - side)
+    hole = Span { start, end: start + length }
+
+    // The hiss is turned down until it meets the rule, and sometimes much further.
+    var hiss = 200, damaged = with_holes(sound, [hole], hiss)
+    contrast = if rng.chance(0.5) { 100.0 } else { 100.0 + 500.0 * rng.float() }
+    while contrast * rms(damaged[start..hole.end])
+        > min(rms(damaged[..start].last_items(side)), rms(damaged[hole.end..].first_items(side))) {
+      hiss = hiss * 9 / 10
+      damaged = with_holes(sound, [hole], hiss)
+    }
+
+    samples = expect_dropouts(damaged, [hole], default_settings(rate))
+    if length > side {
+      expect samples == damaged
+    } else if longest_ms < 10 {
+      expect speech.improvement(speech.with_hiss(sound, hiss), damaged, samples) > 0.0
+    }
+  }
 }
 
 test "a voice over hiss is left alone, with or without a pause" {
