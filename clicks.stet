@@ -12,7 +12,7 @@ const passage_ms = 40
 pub const max_burst_ms = 30
 
 // A burst longer than this might be the release of a "t" or a "k".
-const max_tick_ms = 3
+pub const max_tick_ms = 3
 
 // It's taken for one if its first third is this many times as loud as its last.
 const max_decay = 3.0
