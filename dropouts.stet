@@ -1,6 +1,7 @@
 // Finds dropouts, where the sound abruptly stops moving and then abruptly comes back. Prediction
 // errors only show their edges, since nothing is easier to predict than silence.
 
+import ./cuts
 import ./marks { Mark, SampleRate, Span, add_marks, samples_in, steady_run }
 import ./steps { mean_step, median_step, smallest_step, step_to }
 
@@ -30,6 +31,7 @@ pub fn mark_dropouts(samples: [i16], edit marks: [Mark], rate: SampleRate) {
   require marks.size == samples.size
 
   mark_frozen_runs(samples, edit marks, rate)
+  cuts.mark_cuts(samples, edit marks, rate)
   mark_hissing_runs(samples, edit marks, rate)
 }
 
@@ -82,7 +84,8 @@ fn is_frozen(samples: [i16], run: Span, rate: SampleRate) -> Bool {
   step >= min_lively_step and F64(run.size() - 1) * F64(3 * step).log2() >= min_surprise_bits
 }
 
-// A cable that loses contact leaves the recorder's own hiss.
+// A cable that loses contact leaves the recorder's own hiss. Where that is too brief or too loud to
+// be found by its level, it may still be found by its steps.
 fn mark_hissing_runs(samples: [i16], edit marks: [Mark], rate: SampleRate) {
   require marks.size == samples.size
 

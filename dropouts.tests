@@ -46,6 +46,12 @@ test "a pause between two bursts of crackle isn't a dropout" {
   expect found(samples, 48_000).is_empty()
 }
 
+test "a pause between a click and a sharp start isn't a dropout" {
+  var samples = speech.with_hiss(List.filled(3000, i16(0)) + speech.hum(48_000, 140.0), 20)
+  speech.add_click(edit samples, each(1000, 2500), each(5, 240), 20_000)
+  expect found(samples, 48_000).is_empty()
+}
+
 test "silence at either end of a recording isn't a dropout" {
   padding = List.filled(100, i16(0))
   expect found(padding + speech.vowel(8_000, 1) + padding, 8_000).is_empty()

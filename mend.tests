@@ -114,6 +114,27 @@ test "any hole a hundred times quieter than its sides is one whole dropout" (
   }
 }
 
+test "a cable that keeps losing contact leaves a dropout each time" {
+  rate: SampleRate = each(16_000, 48_000)
+  (length, spacing) = (samples_in(each(3, 20), rate), samples_in(each(3, 6, 12), rate))
+  holes = List.filled_by(4, i => {
+    start = rate / 10 + i * (length + spacing)
+    Span { start, end: start + length }
+  })
+
+  _ = expect_dropouts(with_holes(speech.hum(rate, 140.0), holes), holes, default_settings(rate))
+}
+
+test "a dropout to hiss and the clicks at its edges are one stretch" {
+  hole = Span { start: 10_000, end: 10_000 + each(240, 1_920) }
+  var damaged = with_holes(speech.hum(48_000, 140.0), [hole])
+  for start in [hole.start - 5, hole.end] { speech.add_click(edit damaged, start, 5, 20_000) }
+
+  [damage] = repair(edit damaged, default_settings(48_000))[..] else panic("there should be one")
+  expect damage.kind == :dropout
+  expect damage.start <= hole.start - 5 and damage.start + damage.length >= hole.end + 5
+}
+
 test "a voice over hiss is left alone, with or without a pause" {
   voice = speech.hum(48_000, 140.0)
   paused = speech.with_pause(voice, Span { start: 10_000, end: 11_920 }, 960)
