@@ -141,6 +141,12 @@ test "a voice over hiss is left alone, with or without a pause" {
   _ = expect_dropouts(speech.with_hiss(each(voice, paused), 20), [], default_settings(48_000))
 }
 
+test "a short pause that a voice fades into isn't filled, however faint the hiss" {
+  start: Size = 3200 + each(0..20)
+  paused = speech.with_pause(speech.hum(16_000, 140.0), Span { start, end: start + 128 }, 160)
+  _ = expect_dropouts(speech.with_hiss(paused, 2), [], default_settings(16_000))
+}
+
 test "clipped peaks are rebuilt outward, close to what they were" {
   // At 8 kHz a peak is only a sample or two, which say little about their neighbors.
   (rate, decibels) = each((8_000, 0.0), (48_000, 10.0))
