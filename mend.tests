@@ -147,6 +147,19 @@ test "a short pause that a voice fades into isn't filled, however faint the hiss
   _ = expect_dropouts(speech.with_hiss(paused, 2), [], default_settings(16_000))
 }
 
+test "no pause that a voice fades into is a dropout" (voice: Voice, recorder: Recorder, seed: u16) {
+  var rng = random.new(seed)
+  rate = recorder.rate
+  start = rng.between(samples_in(50, rate), samples_in(100, rate))
+  pause = Span { start, end: start + rng.between(samples_in(2, rate), samples_in(40, rate)) }
+  fade = rng.between(samples_in(5, rate), samples_in(25, rate))
+  paused = speech.with_pause(voice.sound(rate, seed), pause, fade)
+  for hiss in [1, 4, 20, 60] {
+    var samples = speech.with_hiss(paused, hiss)
+    expect repair(edit samples, default_settings(rate)).all(damage => damage.kind != :dropout)
+  }
+}
+
 test "clipped peaks are rebuilt outward, close to what they were" {
   // At 8 kHz a peak is only a sample or two, which say little about their neighbors.
   (rate, decibels) = each((8_000, 0.0), (48_000, 10.0))
