@@ -2,6 +2,7 @@
 // errors only show their edges, since nothing is easier to predict than silence.
 
 import ./cuts
+import ./edges { Edge }
 import ./marks { Mark, SampleRate, Span, add_marks, samples_in, steady_run }
 import ./steps { mean_step, median_step, smallest_step, step_to }
 
@@ -139,5 +140,7 @@ fn is_hissing(samples: [i16], run: Span, rate: SampleRate) -> Bool {
   is_quiet = parts.all(part => step >= min_hiss_contrast * max(mean_step(part), grain))
 
   // The crest of a slow wave is quiet too, but the wave glides in and out of it.
-  is_quiet and max(step_to(samples, run.start), step_to(samples, run.end)) >= step
+  is_quiet
+    and max(step_to(samples, run.start), step_to(samples, run.end)) >= step
+    and not Edge.before(samples, run, rate).fades()
 }

@@ -27,7 +27,10 @@ const min_correlation = 0.7
 // How much of a sound with no period gives its level.
 const noise_ms = 10
 
-// A sound was cut off if it ends no more than this many times quieter than expected.
+// A sound has faded if it ends this many times quieter than expected.
+const min_fade_fall = 4.0
+
+// It was cut off if it ends no more than this many times quieter.
 const max_abrupt_fall = 3.0
 
 // The sound on one side of a gap, starting from the sample next to it, and the level of the gap.
@@ -71,6 +74,13 @@ pub fn Edge.is_abrupt(self) -> Bool {
   // The gap takes in the end of a fade, so even a fade stops a little above the hiss.
   (actual, expected) = @final_levels()
   max_abrupt_fall * (actual - hiss_swell * @hiss) >= expected
+}
+
+// Whether the sound clearly dies away. An edge that's in doubt neither fades nor is abrupt.
+pub fn Edge.fades(self) -> Bool {
+  if @leaps() { return false }
+  (actual, expected) = @final_levels()
+  min_fade_fall * actual < expected
 }
 
 // Returns the level of the sound right next to the gap, and what it would be without a fade.
