@@ -135,6 +135,36 @@ test "a dropout to hiss and the clicks at its edges are one stretch" {
   expect damage.start <= hole.start - 5 and damage.start + damage.length >= hole.end + 5
 }
 
+test "what a dropout leaves of an \"s\" isn't taken for crackle" {
+  start: Size = each(3400, 3750)
+  hole = Span { start, end: start + 720 }
+  damaged = with_holes(speech.phrase(48_000, 1), [hole], 4)
+  _ = expect_dropouts(damaged, [hole], default_settings(48_000))
+}
+
+test "an \"s\" between two dropouts isn't taken for static" {
+  holes = [Span { start: 800, end: 1040 }, Span { start: 1680, end: 1920 }]
+  damaged = with_holes(speech.sibilant(16_000, 1), holes, 4)
+  _ = expect_dropouts(damaged, holes, default_settings(16_000))
+}
+
+test "crackle or static that ends in a dropout is listed with it" {
+  (hole, length) = (Span { start: 9_600, end: 11_520 }, samples_in(each(5, 20, 50), 48_000))
+  var damaged = with_holes(speech.hum(48_000, 140.0), [hole])
+  speech.add_click(edit damaged, hole.start - length, length, 9000)
+  _ = expect_dropouts(
+    damaged,
+    [Span { ..hole, start: hole.start - length }],
+    default_settings(48_000),
+  )
+}
+
+test "the voice after a dropout isn't judged by its first sample" {
+  hole = Span { start: 676, end: 1415 }
+  damaged = with_holes(speech.hum(8_000, 233.0)[..1600], [hole], 75)
+  _ = expect_dropouts(damaged, [hole], default_settings(8_000))
+}
+
 test "a voice over hiss is left alone, with or without a pause" {
   voice = speech.hum(48_000, 140.0)
   paused = speech.with_pause(voice, Span { start: 10_000, end: 11_920 }, 960)

@@ -87,6 +87,11 @@ pub fn vowel(rate: SampleRate, seed: Int, peak: F64 = 12_000.0) -> List<i16> {
   recorded(voiced(rate / 4, rate, seed, peak).last_items(rate / 5), seed)
 }
 
+// A fifth of a second from the middle of an "s".
+pub fn sibilant(rate: SampleRate, seed: Int) -> List<i16> {
+  recorded(fricative(rate / 5, rate, seed), seed)
+}
+
 // Something like "sa, ta" between pauses, which lasts about two thirds of a second.
 pub fn phrase(rate: SampleRate, seed: Int) -> List<i16> {
   pause = List.filled(rate / 16, 0.0)
