@@ -165,6 +165,24 @@ test "the voice after a dropout isn't judged by its first sample" {
   _ = expect_dropouts(damaged, [hole], default_settings(8_000))
 }
 
+test "the sound between two dropouts is never listed with them" (
+  voice: Voice?,
+  recorder: Recorder,
+  seed: u16,
+) {
+  var rng = random.new(seed)
+  rate = recorder.rate
+  var holes = List<Span>(), start: Size = samples_in(30, rate)
+  for _ in 0..2 {
+    end = start + rng.between(samples_in(2, rate), samples_in(40, rate))
+    holes.push(Span { start, end })
+    start = end + rng.between(samples_in(10, rate), samples_in(60, rate))
+  }
+
+  sound = if voice is some(kind) { kind.sound(rate, seed) } else { speech.sibilant(rate, seed) }
+  _ = expect_dropouts(with_holes(sound, holes, 0), holes, default_settings(rate))
+}
+
 test "a voice over hiss is left alone, with or without a pause" {
   voice = speech.hum(48_000, 140.0)
   paused = speech.with_pause(voice, Span { start: 10_000, end: 11_920 }, 960)
