@@ -224,10 +224,23 @@ fn Search.click_of(self, burst: Burst) -> Span? {
     errors = forward[span.start..span.end]
     head = try mean_error(errors.first_items(span.size() / 3))
     tail = try mean_error(errors.last_items(span.size() / 3))
+    if @is_cut_word(burst, tail) { return none }
     return if tail > @threshold * level and max_decay * tail > head { span } else { none }
   }
 
   @with_tail(span, edge_ratio * level) else span
+}
+
+// The start of a word that a dropout cut short stays loud until it stops, as a crackle does. But it
+// swells to its final error of `tail`, where a crackle switches on.
+fn Search.is_cut_word(self, burst: Burst, tail: F64) -> Bool {
+  require burst.calm <= @sound.size
+
+  (forward, block) = (@departures.forward[..], samples_in(1, @rate))
+  meets_damage = forward[burst.calm..].first_items(block).has(0.0)
+  lead_in = mean_error(forward[..burst.span.start].last_items(block)) else return false
+  onset = mean_error(forward[burst.span.start..].first_items(block)) else return false
+  meets_damage and (max_decay * onset <= tail or onset <= max_decay * lead_in)
 }
 
 // A click may trail off too smoothly to show in the errors. So this lengthens a span until

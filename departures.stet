@@ -17,7 +17,7 @@ pub type Departures {
   pub readonly forward: List<F64>,
   pub readonly backward: List<F64>,
   block_size: Size,
-  // The mean forward error of each block that has any.
+  // The mean forward error of each block that could be measured.
   block_levels: List<F64?>,
 }
   where backward.size == forward.size
@@ -50,8 +50,13 @@ pub fn Departures.new(
   }
 
   block_size = samples_in(1, rate)
-  block_levels = forward.chunks(block_size).map(block => mean_error(block))
+  block_levels = forward.chunks(block_size).map(block => block_level(block))
   Departures { forward, backward, block_size, block_levels }
+}
+
+// The one or two errors that a block may have next to a dropout can be tiny by chance.
+fn block_level(errors: [F64]) -> F64? {
+  if errors.count(error => error > 0.0) > 2 { mean_error(errors) } else { none }
 }
 
 // Returns the mean of the errors that could be measured, if any could.

@@ -24,6 +24,7 @@ pub fn mark_static(samples: [i16], edit marks: [Mark], rate: SampleRate) {
   block = samples_in(1, rate)
   levels: List<Roughness> =
     List.filled_by(samples.size / block, i => roughness(samples[i * block..].first_items(block)))
+  is_lost = List.filled_by(levels.size, i => marks[i * block] == :dropout)
   var first = side_blocks + 1
   while first + 1 < levels.size {
     // The first block may be only partly static, so half the contrast is enough to look further.
@@ -35,7 +36,7 @@ pub fn mark_static(samples: [i16], edit marks: [Mark], rate: SampleRate) {
     onset = max(levels[first], levels[first + 1])
     var end = first + 1
     while levels[end..].first_items(2).any(level => max_spread * level >= onset) { end += 1 }
-    if is_static(levels, Span { start: first, end })
+    if is_static(levels, is_lost, Span { start: first, end })
         and is_noise(samples[first * block..end * block]) {
       add_marks(edit marks, Span { start: (first - 1) * block, end: (end + 1) * block }, :click)
       first = end
@@ -62,13 +63,17 @@ fn stands_above(level: Int, side: [Roughness]) -> Bool {
   4 * side.count(other => level >= min_contrast * other) >= 3 * side_blocks
 }
 
-fn is_static(levels: [Roughness], run: Span) -> Bool {
-  require run.start >= 2
+fn is_static(levels: [Roughness], is_lost: [Bool], run: Span) -> Bool {
+  require run.start >= 2, is_lost.size == levels.size
 
   if run.size() < max_burst_ms - 2 or run.end + side_blocks >= levels.size { return false }
   typical = median(levels[run.start..run.end])
-  before = levels[..run.start - 1].last_items(side_blocks)
-  after = levels[run.end + 1..].first_items(side_blocks)
+
+  // Any sound stands above a dropout, so each side is the sound beyond it.
+  last_before = is_lost[..run.start - 1].find_last_where(lost => not lost) else return false
+  first_after = is_lost[run.end + 1..].find(false) else return false
+  before = levels[..last_before + 1].last_items(side_blocks)
+  after = levels[run.end + 1 + first_after..].first_items(side_blocks)
 
   // A fade would leave the whole blocks just inside an edge weak, or the one just outside it
   // strong.
