@@ -19,7 +19,7 @@
 enum { RATE = 48000, THREADS = 4 };
 
 // Each second of the test recording has the same damage, at these places.
-enum { CLICK = 4000, DROPOUT = 12000, LONG_DROPOUT = 24000, PEAK = 40000 };
+enum { CLICK = 4000, DROPOUT = 12000, LONG_DROPOUT = 24000, HISS = 32000, PEAK = 40000 };
 
 static int16_t original[RATE], damaged[RATE];
 
@@ -32,6 +32,7 @@ static void make_one_second(void) {
     noise = noise * 1664525 + 1013904223;
     original[i] = (int16_t)lround(voice * swell + (noise >> 28) - 7.5);
     damaged[i] = original[i] > 19000 ? 19000 : original[i];
+    if (HISS <= i && i < HISS + 1920) damaged[i] = (int16_t)((int)((noise >> 16) % 41) - 20);
   }
   damaged[CLICK] -= 9000;
   memset(damaged + DROPOUT, 0, 100 * sizeof *damaged);
@@ -45,16 +46,17 @@ static int16_t *record(size_t seconds) {
   return samples;
 }
 
-// Checks one second's samples against its four entries in the report.
+// Checks one second's samples against its five entries in the report.
 static void check_second(const int16_t *samples, const mend_Damage *damage) {
   CHECK(damage[0].kind == mend_Kind_click && damage[0].outcome == mend_Outcome_mended);
   CHECK(damage[1].kind == mend_Kind_dropout && damage[1].outcome == mend_Outcome_mended);
   CHECK(damage[2].kind == mend_Kind_dropout && damage[2].outcome == mend_Outcome_too_long);
-  CHECK(damage[3].kind == mend_Kind_clipped && damage[3].outcome == mend_Outcome_mended);
+  CHECK(damage[3].kind == mend_Kind_dropout && damage[3].outcome == mend_Outcome_too_long);
+  CHECK(damage[4].kind == mend_Kind_clipped && damage[4].outcome == mend_Outcome_mended);
 
   for (int at = 0; at < RATE; at++) {
     bool is_mended = false;
-    for (int i = 0; i < 4; i++) {
+    for (int i = 0; i < 5; i++) {
       int64_t offset = at - damage[i].start % RATE;
       is_mended |= damage[i].outcome == mend_Outcome_mended && 0 <= offset && offset < damage[i].length;
     }
@@ -66,8 +68,8 @@ static void test_interview(size_t seconds) {
   int16_t *samples = record(seconds);
   mend_Settings settings = mend_default_settings(RATE);
   mend_DamageListOrBadSetting result = mend_repair((mend_MutableI16Slice){samples, seconds * RATE}, &settings);
-  CHECK(result.kind == mend_DamageListOrBadSetting_ok && result.ok.size == 4 * seconds);
-  for (size_t i = 0; i < seconds; i++) check_second(samples + i * RATE, result.ok.data + 4 * i);
+  CHECK(result.kind == mend_DamageListOrBadSetting_ok && result.ok.size == 5 * seconds);
+  for (size_t i = 0; i < seconds; i++) check_second(samples + i * RATE, result.ok.data + 5 * i);
   mend_drop_DamageList(&result.ok);
   free(samples);
 }
