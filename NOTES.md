@@ -1,12 +1,10 @@
 # Notes
 
 ## Open questions
-- **What should happen to a peak that was clipped at full scale?** It may neither shrink nor overflow, so
-  there's nothing to put in its place, and making room would change samples outside the repairs. It's
-  reported as `no_headroom` and left alone. The editor can lower the volume and call again.
-- **What do the editor's samples look like?** The spec doesn't say. The library takes one channel of signed
-  16-bit samples.
-- **What is the length limit?** The spec gives no number, so the caller sets it. The default is 10 ms.
+- **Is a click "sound" that a dropout can follow?** The hiss between a click in a pause and the next sharp
+  sound meets rule 8, but filling it would break rule 6. So hiss that follows less than 10 ms of sound, which
+  itself leapt out of a pause, is taken for a pause. That misses a dropout just after the release of a "t".
+- **How brief can a fade be?** One of 5 ms or more counts as a fade. One of about 2 ms may count as abrupt.
 
 ## Rules that must always hold
 1. Every sample outside the listed repairs stays exactly as I recorded it.
@@ -14,13 +12,19 @@
 3. A rebuilt clipped peak keeps its sign, and is never smaller than the clipped value.
 4. A repair never overflows the sample range, so it never wraps around into a new click.
 5. The list is in order, lies inside my recording, and names no sample twice.
-6. Undamaged speech isn't "repaired", and a repair brings damaged speech closer to what was said.
+6. Undamaged speech and the pauses that it fades into aren't "repaired", and a repair brings damaged speech
+   closer to what was said.
 7. No recording, however odd, crashes the editor.
+8. If the sound stops and comes back abruptly, and leaves 2 ms or more of hiss whose root-mean-square level
+   is at most a hundredth of that of the 10 ms on each side, that's one dropout. It's listed whole, with at
+   most 1 ms to spare on each side unless other damage touches it. Beyond the limit none of it changes.
+   Within the limit it's rebuilt whole, given enough sound around it, and never just at its edges.
 
 ## Other rules that a user would notice
 - Damage of different kinds that touches is one stretch, and its whole length counts toward the limit. It's
   listed as a dropout if it has one, and otherwise as a click. Its clipped samples still never shrink.
-- A dropout is a run of zeros, of one stuck sample or of faint hiss, with lively sound on both sides.
+- What a dropout is listed with to spare counts toward the limit, so one right at the limit may be too long.
+- A run of zeros, of one stuck sample or of other faint hiss is a dropout too, if both sides are lively.
   Silence at either end of the buffer isn't one, but digital silence that an edit put between two sounds is.
 - Clipping is found from a flat top of at least three equal samples, at least 1,024 from zero. Briefer peaks
   at that level, on either side of zero, count too if they're within a second of it.

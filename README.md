@@ -76,3 +76,21 @@ Finding the damage, telling its kinds apart, and how close a repair comes to the
 as is the C caller. The tests use synthetic speech, so listen to the first real results. Faint clicks in
 loud or hissy sounds can be missed, more often at low sample rates, and a sharp, isolated sound such as a
 lip smack or a click consonant can be taken for damage.
+
+## Which dropouts can be missed
+A dropout that leaves hiss is looked for where it lasts 2 ms or more, the sound stops and comes back
+abruptly, and the hiss is at most a hundredth (40 dB) of the level of the 10 ms on each side. It's listed
+whole, with at most 1 ms to spare on each side. Runs of zeros or of a stuck sample are found too.
+
+These can be missed, and **a missed dropout may still be listed as mended clicks at its edges**:
+- One that's briefer, or whose hiss is louder, as in quiet speech. Hum or a constant offset counts as hiss.
+- One that the sound fades into or out of, or that's within about 20 ms of an end of the buffer.
+- One whose cut looks like a fade, because the sound happened to be faint just there. In synthetic speech
+  that's about 1 in 500 in vowels, up to 1 in 60 in an "s" at 8 kHz, and half in a creaky voice that dies
+  away between its pulses.
+- One that begins within 10 ms of a sharp start after a pause, as in a "t", which looks like a click in
+  that pause.
+
+The last 30 ms or so of a consonant that a dropout cuts short can be taken for crackle, and listed with
+it. A pause can be taken for a dropout if the voice fades in less than about 5 ms, and on rare occasions
+after a slower fade, mostly where the next sound starts sharply.
