@@ -1,6 +1,7 @@
 // Finds clicks: short bursts that depart sharply from what the sound on both sides predicts.
 
 import ./departures { Departures, level_blocks, mean_error }
+import ./fades { is_faded }
 import ./interpolation { Unsolvable, interpolate }
 import ./marks { Mark, SampleRate, Span, add_marks, intact_spans, samples_in }
 import ./predictor { Predictor }
@@ -85,6 +86,8 @@ fn mark_passage(
   for suspect in suspects { add_marks(edit masked, suspect.span, :click) }
   search = Search(sound, marks, learn(sound, masked, passage, rate), threshold, rate)
   for click in search.bursts_in(passage).filter_map(burst => search.click_of(burst)) {
+    // A brief sound between pauses stands out as crackle does. A tick is too brief to have a fade.
+    if click.size() > samples_in(max_tick_ms, rate) and is_faded(samples, click, rate) { continue }
     add_marks(edit marks, click, :click)
   }
 

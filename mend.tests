@@ -195,17 +195,68 @@ test "a short pause that a voice fades into isn't filled, however faint the hiss
   _ = expect_dropouts(speech.with_hiss(paused, 2), [], default_settings(16_000))
 }
 
-test "no pause that a voice fades into is a dropout" (voice: Voice, recorder: Recorder, seed: u16) {
+// Whether nothing is listed, and nothing changes.
+fn is_left_alone(recorded: [i16], rate: SampleRate) -> Bool {
+  var samples = copy recorded
+  repair(edit samples, default_settings(rate)).is_empty() and samples == recorded
+}
+
+// Fades a sound out and in again, for a pause of 2 to 40 ms that's well inside it.
+fn with_drawn_pause(sound: [i16], rate: SampleRate, seed: Int) -> List<i16> {
   var rng = random.new(seed)
-  rate = recorder.rate
-  start = rng.between(samples_in(50, rate), samples_in(100, rate))
+  start = rng.between(samples_in(50, rate), sound.size - samples_in(100, rate))
   pause = Span { start, end: start + rng.between(samples_in(2, rate), samples_in(40, rate)) }
-  fade = rng.between(samples_in(5, rate), samples_in(25, rate))
-  paused = speech.with_pause(voice.sound(rate, seed), pause, fade)
-  for hiss in [1, 4, 20, 60] {
-    var samples = speech.with_hiss(paused, hiss)
-    expect repair(edit samples, default_settings(rate)).all(damage => damage.kind != :dropout)
+  speech.with_pause(sound, pause, rng.between(samples_in(5, rate), samples_in(25, rate)))
+}
+
+const hisses: List<Int> = [1, 4, 20, 60]
+
+test "nothing is listed in or beside a pause that a voice fades into" (
+  voice: Voice,
+  recorder: Recorder,
+  seed: u16,
+) {
+  paused = with_drawn_pause(voice.sound(recorder.rate, seed), recorder.rate, seed)
+  for hiss in hisses {
+    expect is_left_alone(speech.with_hiss(paused, hiss), recorder.rate)
   }
+}
+
+test "a quick fade of a smooth voice isn't mended as a click" {
+  paused = speech.with_pause(speech.hum(8_000, 208.0), Span { start: 451, end: 605 }, 43)
+  expect is_left_alone(speech.with_hiss(paused, 1), 8_000)
+}
+
+test "words that fade into their pauses are left alone" {
+  set_time_limit(120s)
+  (rate, count) = each((8_000, 100), (16_000, 50), (48_000, 10))
+  for seed in 0..count {
+    expect is_left_alone(speech.with_hiss(speech.words(rate, seed), hisses[seed % 4]), rate)
+  }
+}
+
+// A pause that falls anywhere can leave just a scrap of a sound, which is much like a click. So
+// this holds the library to the share that it reaches today.
+test "few pauses in a phrase have the sound beside them listed" {
+  set_time_limit(120s)
+  (rate, count, most) = each((8_000, 300, 13), (16_000, 200, 5), (48_000, 100, 1))
+  listed = List.filled_by(count, seed => seed).filter(seed => {
+    paused = with_drawn_pause(speech.phrase(rate, seed), rate, seed)
+    not is_left_alone(speech.with_hiss(paused, hisses[seed % 4]), rate)
+  })
+
+  expect listed.size <= most
+}
+
+test "crackle or static in a pause, or over a fade, is still listed" {
+  (start, length) = (each(7_000, 9_400, 12_000), samples_in(each(5, 20, 50), 48_000))
+  paused = speech.with_pause(speech.hum(48_000, 140.0), Span { start: 7_600, end: 16_000 }, 960)
+  var samples = speech.with_hiss(paused, 4)
+  speech.add_click(edit samples, start, length, each(1000, 9000))
+
+  [damage] = repair(edit samples, default_settings(48_000))[..] else panic("there should be one")
+  expect damage.kind == :click
+  expect damage.start <= start and damage.start + damage.length >= start + length
 }
 
 test "clipped peaks are rebuilt outward, close to what they were" {

@@ -102,6 +102,25 @@ pub fn phrase(rate: SampleRate, seed: Int) -> List<i16> {
   recorded(pause + faded(hiss, rate / 100) + loud + pause + burst + soft + pause, seed)
 }
 
+// Four vowels or hisses of any length and strength, with pauses between them and no noise. Each
+// fades in and out over 5 to 20 ms.
+pub fn words(rate: SampleRate, seed: Int) -> List<i16> {
+  var sound = List.filled(rate / 20, 0.0), rng = random.stream(seed, 2)
+  for _ in 0..4 {
+    (size, voice, gain) = (rng.between(rate / 25, rate / 5), rng.below(100_000), 0.15 + rng.float())
+    word = if rng.chance(0.35) {
+      scaled_to(fricative(size, rate, voice), 6000.0 * gain)
+    } else {
+      voiced(size + rate / 20, rate, voice, 18_000.0 * gain, is_bright: rng.chance(0.5))
+    }
+
+    sound += faded(word.last_items(size), rng.between(rate / 200, rate / 50))
+    sound.grow_by(rng.between(rate / 200, rate / 10), 0.0)
+  }
+
+  sound.map(value => rounded(value))
+}
+
 // Half a second of a pitch and two of its harmonics, with no noise at all. It's much smoother than
 // a vowel.
 pub fn hum(rate: SampleRate, pitch: F64) -> List<i16> {

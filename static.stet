@@ -2,6 +2,7 @@
 // would learn to expect it. It switches on and off at full strength, which a consonant doesn't.
 
 import ./clicks { max_burst_ms }
+import ./fades { is_faded }
 import ./marks { Mark, SampleRate, Span, add_marks, samples_in }
 import ./steps { mean_step }
 
@@ -36,8 +37,10 @@ pub fn mark_static(samples: [i16], edit marks: [Mark], rate: SampleRate) {
     onset = max(levels[first], levels[first + 1])
     var end = first + 1
     while levels[end..].first_items(2).any(level => max_spread * level >= onset) { end += 1 }
+    burst = Span { start: first * block, end: end * block }
     if is_static(levels, is_lost, Span { start: first, end })
-        and is_noise(samples[first * block..end * block]) {
+        and is_noise(samples[burst.start..burst.end])
+        and not is_faded(samples, burst, rate) {
       add_marks(edit marks, Span { start: (first - 1) * block, end: (end + 1) * block }, :click)
       first = end
     }
