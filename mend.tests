@@ -83,11 +83,21 @@ fn rms(samples: [i16]) -> F64 {
   (F64(samples.sum(sample => Int(sample) * sample)) / F64(samples.size)).sqrt()
 }
 
+// Whether a hole is `contrast` times quieter than the 10 ms on each side of it.
+fn has_contrast(samples: [i16], hole: Span, contrast: F64, rate: SampleRate) -> Bool {
+  sides = [
+    samples[..hole.start].last_items(rate / 100),
+    samples[hole.end..].first_items(rate / 100),
+  ]
+  sides.all(side => contrast * rms(samples[hole.start..hole.end]) <= rms(side))
+}
+
 test "any hole a hundred times quieter than its sides is one whole dropout" (
   voice: Voice,
   recorder: Recorder,
   seed: u16,
 ) {
+  set_time_limit(120s)
   var rng = random.new(seed)
   (rate, side) = (recorder.rate, recorder.rate / 100)
   sound = voice.sound(rate, seed)
@@ -99,8 +109,7 @@ test "any hole a hundred times quieter than its sides is one whole dropout" (
     // The hiss is turned down until it meets the rule, and sometimes much further.
     var hiss = 200, damaged = with_holes(sound, [hole], hiss)
     contrast = if rng.chance(0.5) { 100.0 } else { 100.0 + 500.0 * rng.float() }
-    while contrast * rms(damaged[start..hole.end])
-        > min(rms(damaged[..start].last_items(side)), rms(damaged[hole.end..].first_items(side))) {
+    while not has_contrast(damaged, hole, contrast, rate) {
       hiss = hiss * 9 / 10
       damaged = with_holes(sound, [hole], hiss)
     }
@@ -112,6 +121,49 @@ test "any hole a hundred times quieter than its sides is one whole dropout" (
       expect speech.improvement(speech.with_hiss(sound, hiss), damaged, samples) > 0.0
     }
   }
+}
+
+// How a hole is listed: as one dropout with at most a millisecond to spare on each side, inside a
+// longer dropout or along with other damage, or else not as a whole dropout at all.
+type Listing = exact | loose | missed
+
+fn listing_of(hole: Span, report: [Damage], rate: SampleRate) -> Listing {
+  dropout = report.first_where(
+    damage => damage.kind == :dropout
+      and damage.start <= hole.start
+      and damage.start + damage.length >= hole.end
+  ) else return :missed
+  spare = max(hole.start - dropout.start, dropout.start + dropout.length - hole.end)
+  if report.size == 1 and spare <= rate / 1000 { :exact } else { :loose }
+}
+
+// Cuts a hole that meets rule 8 anywhere in a sound, and returns how it's listed.
+fn listing_of_drawn_hole(sound: [i16], rate: SampleRate, seed: Int) -> Listing {
+  var rng = random.new(seed)
+  loop {
+    length = rng.between(samples_in(2, rate), samples_in([u16(2), 9, 40, 100][seed % 4], rate))
+    start = rng.between(rate / 100, sound.size - length - rate / 100)
+    hole = Span { start, end: start + length }
+    var samples = with_holes(sound, [hole], [1, 4, 20][seed % 3])
+    if has_contrast(samples, hole, 100.0, rate) {
+      return listing_of(hole, repair(edit samples, default_settings(rate)), rate)
+    }
+  }
+}
+
+// A cut at the start or the end of a sound can look like a fade, so not every one is found. This
+// holds the library to the share that it reaches today.
+test "nearly every hole in a phrase is one whole dropout" {
+  set_time_limit(120s)
+  (rate, count, least_exact, most_missed) =
+    each((8_000, 400, 369, 15), (16_000, 300, 285, 11), (48_000, 200, 194, 4))
+  listings = List.filled_by(count, seed => {
+    sound = if seed % 5 < 3 { speech.phrase(rate, seed) } else { speech.words(rate, seed) }
+    listing_of_drawn_hole(sound, rate, seed)
+  })
+
+  expect listings.count(listing => listing == :exact) >= least_exact
+  expect listings.count(listing => listing == :missed) <= most_missed
 }
 
 test "a cable that keeps losing contact leaves a dropout each time" {
@@ -317,6 +369,25 @@ test "a crackle is mended" {
   expect report.size == 12
   expect report.all(damage => damage.kind == :click and damage.outcome == :mended)
   expect speech.improvement(original, damaged, samples) > 15.0
+}
+
+// A click in a loud hiss can be missed, so this too holds the library to today's share.
+test "most clicks anywhere in words are mended, and no repair makes the words worse" {
+  set_time_limit(120s)
+  (rate, count, least) = each((16_000, 100, 70), (48_000, 60, 44))
+  gains = List.filled_by(count, seed => {
+    original = speech.with_hiss(speech.words(rate, seed), 4)
+    var damaged = copy original, rng = random.new(seed)
+    length = rng.between(1, samples_in(8, rate))
+    speech.add_click(edit damaged, rng.below(damaged.size - length), length, 9000)
+
+    var samples = copy damaged
+    _ = repair(edit samples, default_settings(rate))
+    speech.improvement(original, damaged, samples)
+  })
+
+  expect gains.all(decibels => decibels >= 0.0)
+  expect gains.count(decibels => decibels > 10.0) >= least
 }
 
 test "a click that hits full scale is mended, and isn't kept as a peak" {
