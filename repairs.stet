@@ -162,8 +162,13 @@ fn next_batch(
     (end, longest) = (span.end, max(longest, span.size()))
   }
 
-  span = Span { start, end }
-  Batch { span, values: rebuilding.estimate(samples, marks, span, longest, rate) }
+  // A longer neighbor needs more sound around it, and the first mustn't be refused for that.
+  (first, all) = (spans[0], Span { start, end })
+  if end > first.end and rebuilding.estimate(samples, marks, all, longest, rate) is some(values) {
+    return Batch { span: all, values }
+  }
+
+  Batch { span: first, values: rebuilding.estimate(samples, marks, first, first.size(), rate) }
 }
 
 fn mend_span(edit samples: [i16], marks: [Mark], span: Span, batch: Batch) -> Damage {

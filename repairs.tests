@@ -39,6 +39,15 @@ test "damage with too little sound around it is reported and left alone" {
   expect samples == [5, 9000, 7]
 }
 
+test "a click is mended even if there's too little sound for the dropout near it" {
+  var samples = speech.vowel(8_000, 1)[..200].list(), marks = List.filled(200, Mark.intact)
+  marks[40..42].fill(:click)
+  marks[70..150].fill(:dropout)
+  marks[153..155].fill(:click)
+  expect summary(mend_marked(edit samples, marks, 80, 8_000))
+    == [(40, 2, :click, :mended), (70, 80, :dropout, :no_context), (153, 2, :click, :mended)]
+}
+
 test "a peak that would pass full scale is held there, and says so" {
   sign = each(1.0, -1.0)
   tone = List.filled_by(400, i => sign * 36_000.0 * (0.06 * F64(i - 200)).cos())
