@@ -3,7 +3,7 @@
 import ./departures { Departures, level_blocks, mean_error }
 import ./fades { is_faded }
 import ./interpolation { Unsolvable, interpolate }
-import ./marks { Mark, SampleRate, Span, add_marks, intact_spans, samples_in }
+import ./marks { Mark, SampleRate, Span, add_marks, intact_spans, only_adds, samples_in }
 import ./predictor { Predictor }
 
 // How much of the recording each predictor is learned from and searches.
@@ -37,6 +37,7 @@ const suspicion = 0.5
 // Marks the bursts whose errors are more than `threshold` times the usual on both sides of them.
 pub fn mark_clicks(samples: [i16], edit marks: [Mark], threshold: F64, rate: SampleRate) {
   require marks.size == samples.size
+  claim only_adds(old marks, marks, :click)
 
   size = samples_in(passage_ms, rate)
   flank = samples_in(flank_ms, rate)
@@ -68,6 +69,7 @@ fn mark_passage(
   rate: SampleRate,
 ) -> Predictor {
   require marks.size == samples.size, passage.end <= samples.size
+  claim only_adds(old marks, marks, :click)
 
   sound = samples.map(sample => F64(sample))
   rough = learn(sound, marks, passage, rate)

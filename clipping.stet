@@ -1,7 +1,7 @@
 // Finds clipped peaks. A recording may have been turned up or down since it was clipped, so the
 // ceiling is found from the flat tops of each passage, and isn't taken to be full scale.
 
-import ./marks { Mark, SampleRate, Span, add_marks, samples_in, steady_run }
+import ./marks { Mark, SampleRate, Span, add_marks, only_adds, samples_in, steady_run }
 import ./steps { mean_step, step_to }
 
 // Below this level, which is 30 dB under full scale, a flat top is taken to be rounding.
@@ -32,6 +32,7 @@ const jump_context_ms = 10
 // Marks the peaks that were cut flat.
 pub fn mark_flat_tops(samples: [i16], edit marks: [Mark], rate: SampleRate) {
   require marks.size == samples.size
+  claim only_adds(old marks, marks, :clipped)
 
   var at: Size = 0
   while at < samples.size {
@@ -56,6 +57,7 @@ fn levels_of_ceiling(level: i16) -> List<i16> {
 // Marks the peaks that reach `level` on either side of zero, whether they're flat or not.
 pub fn mark_from_level(samples: [i16], edit marks: [Mark], level: Int, rate: SampleRate) {
   require marks.size == samples.size
+  claim only_adds(old marks, marks, :clipped)
 
   var start: Size = 0
   while start < samples.size {

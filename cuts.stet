@@ -3,7 +3,7 @@
 
 import ./edges { Edge, hiss_crest, hiss_swell }
 import ./levels { energy, level, level_of }
-import ./marks { Mark, SampleRate, Span, add_marks, samples_in }
+import ./marks { Mark, SampleRate, Span, add_marks, only_adds, samples_in }
 
 const min_gap_ms = 2
 
@@ -19,6 +19,7 @@ const seed_contrast = 40.0
 
 pub fn mark_cuts(samples: [i16], edit marks: [Mark], rate: SampleRate) {
   require marks.size == samples.size
+  claim only_adds(old marks, marks, :dropout)
 
   // Even the shortest gap holds a whole seed, which starts less than a stride into it.
   stride = rate / 2000

@@ -3,7 +3,7 @@
 
 import ./cuts
 import ./edges { Edge }
-import ./marks { Mark, SampleRate, Span, add_marks, samples_in, steady_run }
+import ./marks { Mark, SampleRate, Span, add_marks, only_adds, samples_in, steady_run }
 import ./steps { mean_step, median_step, smallest_step, step_to }
 
 // How much of the sound on each side a run is compared with.
@@ -30,6 +30,7 @@ const fade_ratio = 4
 
 pub fn mark_dropouts(samples: [i16], edit marks: [Mark], rate: SampleRate) {
   require marks.size == samples.size
+  claim only_adds(old marks, marks, :dropout)
 
   mark_frozen_runs(samples, edit marks, rate)
   cuts.mark_cuts(samples, edit marks, rate)
@@ -59,6 +60,7 @@ fn final_step(samples: [i16], rate: SampleRate) -> Int {
 // A digital fault leaves zeros, or repeats one sample.
 fn mark_frozen_runs(samples: [i16], edit marks: [Mark], rate: SampleRate) {
   require marks.size == samples.size
+  claim only_adds(old marks, marks, :dropout)
 
   var at: Size = 0
   while at < samples.size {
@@ -89,6 +91,7 @@ fn is_frozen(samples: [i16], run: Span, rate: SampleRate) -> Bool {
 // be found by its level, it may still be found by its steps.
 fn mark_hissing_runs(samples: [i16], edit marks: [Mark], rate: SampleRate) {
   require marks.size == samples.size
+  claim only_adds(old marks, marks, :dropout)
 
   side = samples_in(side_ms, rate)
 

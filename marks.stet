@@ -39,9 +39,7 @@ fn spans_of(marks: [Mark], is_intact: Bool = true) -> List<Span> {
   claim are_apart(result)
   claim every span in result { span.start < span.end <= marks.size }
   claim every at in 0..marks.size {
-    if (marks[at] == :intact) == is_intact {
-      any span in result { span.start <= at < span.end }
-    }
+    ((marks[at] == :intact) == is_intact) == any span in result { span.start <= at < span.end }
   }
 
   var spans = List<Span>(), start = 0
@@ -66,9 +64,20 @@ pub fn steady_run(samples: [i16], start: Size, tolerance: Int = 0) -> Span {
   Span { start, end }
 }
 
+// Every mark has been kept, and the only new ones are of the given kind.
+pub spec fn only_adds(before: [Mark], after: [Mark], kind: Mark) -> Bool {
+  after.size == before.size and every at in 0..before.size {
+    after[at] == before[at] or (before[at] == :intact and after[at] == kind)
+  }
+}
+
 // Marks the samples of `span` that aren't known to be damaged already.
 pub fn add_marks(edit marks: [Mark], span: Span, kind: Mark) {
   require span.end <= marks.size
+  claim every at in 0..marks.size {
+    spec before = (old marks)[at]
+    marks[at] == if before == :intact and span.start <= at < span.end { kind } else { before }
+  }
 
   for edit mark in marks[span.start..span.end] {
     if mark == :intact { mark = kind }

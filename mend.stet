@@ -6,7 +6,7 @@ must not panic
 import ./clicks
 import ./clipping
 import ./dropouts
-import ./marks { Mark, SampleRate }
+import ./marks { Mark, SampleRate, only_adds }
 import ./repairs
 import ./static
 
@@ -54,20 +54,53 @@ export fn repair(edit samples: [i16], settings: Settings) -> List<Damage> fails 
 
   claim if succeeds { repairs.peaks_only_grow(result, old samples, samples) }
 
+  // The list has just what the detectors found.
+  claim if succeeds {
+    repairs.lists_marks(result, find_damage(old samples, settings, settings.sample_rate))
+  }
+
+  // A sample that's found clipped doesn't shrink, whatever else is found there.
+  claim if succeeds {
+    spec peaks = find_clipping(old samples, settings, settings.sample_rate)
+    repairs.clipped_samples_only_grow(peaks, old samples, samples)
+  }
+
   rate = SampleRate.of(settings.sample_rate) else fail :sample_rate
   if settings.max_length < 0 { fail :max_length }
   if settings.clip_level is some(level) and not (1 <= level <= 32_768) { fail :clip_level }
   if not (settings.click_threshold > 1.0) { fail :click_threshold }
 
-  // A sample keeps its first mark. Clipping goes first, since a flat top also looks like a dropout.
+  marks = find_damage(samples, settings, rate)
+  repairs.mend_marked(edit samples, marks, min(settings.max_length, samples.size), rate)
+}
+
+// Returns the marks of all the detectors. A sample keeps its first mark.
+fn find_damage(samples: [i16], settings: Settings, rate: SampleRate) -> List<Mark> {
+  claim only_adds(find_clipping_and_dropouts(samples, settings, rate), result, :click)
+
+  var marks = find_clipping_and_dropouts(samples, settings, rate)
+  static.mark_static(samples, edit marks, rate)
+  clicks.mark_clicks(samples, edit marks, settings.click_threshold, rate)
+  marks
+}
+
+// Marks clipping and then dropouts, in that order because a flat top also looks like a dropout.
+fn find_clipping_and_dropouts(samples: [i16], settings: Settings, rate: SampleRate) -> List<Mark> {
+  claim only_adds(find_clipping(samples, settings, rate), result, :dropout)
+
+  var marks = find_clipping(samples, settings, rate)
+  dropouts.mark_dropouts(samples, edit marks, rate)
+  marks
+}
+
+fn find_clipping(samples: [i16], settings: Settings, rate: SampleRate) -> List<Mark> {
+  claim result.size == samples.size
+
   var marks = List.filled(samples.size, Mark.intact)
   clipping.mark_flat_tops(samples, edit marks, rate)
   if settings.clip_level is some(level) {
     clipping.mark_from_level(samples, edit marks, level, rate)
   }
 
-  dropouts.mark_dropouts(samples, edit marks, rate)
-  static.mark_static(samples, edit marks, rate)
-  clicks.mark_clicks(samples, edit marks, settings.click_threshold, rate)
-  repairs.mend_marked(edit samples, marks, min(settings.max_length, samples.size), rate)
+  marks
 }

@@ -64,6 +64,29 @@ pub spec fn peaks_only_grow(report: [Damage], before: [i16], after: [i16]) -> Bo
   }
 }
 
+// So has every sample that's marked as clipped, even where it's part of a click or a dropout.
+pub spec fn clipped_samples_only_grow(marks: [Mark], before: [i16], after: [i16]) -> Bool {
+  marks.size == before.size and after.size == before.size and every at in 0..before.size {
+    if marks[at] == :clipped { is_outward(before[at], after[at]) }
+  }
+}
+
+// The report has every marked sample and no other, and each stretch's kind follows from its marks.
+pub spec fn lists_marks(report: [Damage], marks: [Mark]) -> Bool {
+  (every at in 0..marks.size {
+    (marks[at] != :intact) == any damage in report { damage.has(at) }
+  }) and every damage in report { has_right_kind(damage, marks) }
+}
+
+spec fn has_right_kind(damage: Damage, marks: [Mark]) -> Bool {
+  is_peak = every at in 0..marks.size {
+    if damage.has(at) { marks[at] == :clipped }
+  }
+
+  has_dropout = any at in 0..marks.size { damage.has(at) and marks[at] == :dropout }
+  (damage.kind == :clipped) == is_peak and (damage.kind == :dropout) == has_dropout
+}
+
 spec fn is_outward(before: Int, after: Int) -> Bool {
   if before > 0 { after >= before } else if before < 0 { after <= before } else { after == 0 }
 }
@@ -87,16 +110,8 @@ pub fn mend_marked(
   claim only_repairs_differ(result, old samples, samples)
   claim respects_limit(result, limit, old samples, samples)
   claim peaks_only_grow(result, old samples, samples)
-
-  // All the marked damage is reported.
-  claim every at in 0..marks.size {
-    marks[at] == :intact or any damage in result { damage.has(at) }
-  }
-
-  // A clipped sample doesn't shrink even where it's part of a click or a dropout.
-  claim every at in 0..marks.size {
-    if marks[at] == :clipped { is_outward((old samples)[at], samples[at]) }
-  }
+  claim lists_marks(result, marks)
+  claim clipped_samples_only_grow(marks, old samples, samples)
 
   spans = damaged_spans(marks)
   var report = List<Damage>(), batch = Batch { span: Span { start: 0, end: 0 }, values: none }
@@ -122,9 +137,7 @@ spec fn describes(damage: Damage, span: Span, marks: [Mark], limit: Int) -> Bool
   damage.start == span.start
     and damage.start + damage.length == span.end
     and (damage.outcome == :too_long) == (damage.length > limit)
-    and every at in 0..marks.size {
-      if damage.kind == :clipped and damage.has(at) { marks[at] == :clipped }
-    }
+    and has_right_kind(damage, marks)
 }
 
 // Returns the reason to leave a stretch of damage alone, if there is one.

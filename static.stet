@@ -3,7 +3,7 @@
 
 import ./clicks { max_burst_ms }
 import ./fades { is_faded }
-import ./marks { Mark, SampleRate, Span, add_marks, samples_in }
+import ./marks { Mark, SampleRate, Span, add_marks, only_adds, samples_in }
 import ./steps { mean_step }
 
 // How many blocks of a millisecond, on each side, the static is compared with.
@@ -21,6 +21,7 @@ type Roughness = Int where 1 <= it <= 4 * 32_768
 // ended in.
 pub fn mark_static(samples: [i16], edit marks: [Mark], rate: SampleRate) {
   require marks.size == samples.size
+  claim only_adds(old marks, marks, :click)
 
   block = samples_in(1, rate)
   levels: List<Roughness> =
