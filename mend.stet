@@ -7,6 +7,7 @@ import ./clicks
 import ./clipping
 import ./dropouts
 import ./marks { Mark, SampleRate, only_adds }
+import ./rebuilding
 import ./repairs
 import ./static
 
@@ -63,6 +64,16 @@ export fn repair(edit samples: [i16], settings: Settings) -> List<Damage> fails 
   claim if succeeds {
     spec peaks = find_clipping(old samples, settings, settings.sample_rate)
     repairs.clipped_samples_only_grow(peaks, old samples, samples)
+  }
+
+  // Damage within the limit is mended, unless it can't be.
+  claim if succeeds {
+    repairs.explains_no_headroom(result, settings.max_length, old samples)
+  }
+
+  claim if succeeds {
+    spec found = find_damage(old samples, settings, settings.sample_rate)
+    repairs.explains_no_context(result, found, settings.sample_rate) or rebuilding.solve failed _
   }
 
   rate = SampleRate.of(settings.sample_rate) else fail :sample_rate

@@ -459,15 +459,32 @@ test "settings that are out of range are refused" {
   }) fails :click_threshold
 }
 
+fn is_extreme(sample: i16) -> Bool { sample is 32_767 | -32_767 | -32_768 }
+
+// Whether too few of the samples near a stretch are unlisted. A proof allows `no_context` when the
+// solver gives up too, so the tests that use this show that it doesn't.
+fn lacks_sound(damage: Damage, report: [Damage], size: Size, settings: Settings) -> Bool {
+  reach = max(settings.sample_rate / 40, 2 * damage.length)
+  (start, end) = (max(damage.start - reach, 0), min(damage.start + damage.length + reach, size))
+  listed =
+    report.sum(other => max(min(other.start + other.length, end) - max(other.start, start), 0))
+  end - start - listed < max(settings.sample_rate / 500, 2 * damage.length)
+}
+
 // The spec's rules, checked on one call without using any of the library's own helpers.
 fn expect_rules(recorded: [i16], settings: Settings) {
   var samples = copy recorded, untouched_from = 0
-  for i, damage in repair(edit samples, settings) {
+  report = repair(edit samples, settings)
+  for i, damage in report {
     (start, end) = (damage.start, damage.start + damage.length)
     expect start < end <= samples.size and (i == 0 or start > untouched_from)
     expect samples[untouched_from..start] == recorded[untouched_from..start]
     expect (damage.outcome == :too_long) == (damage.length > settings.max_length)
     expect damage.outcome == :mended or samples[start..end] == recorded[start..end]
+    expect damage.outcome != :no_context or lacks_sound(damage, report, samples.size, settings)
+    expect damage.outcome == :too_long
+      or (damage.outcome == :no_headroom)
+        == (damage.kind == :clipped and recorded[start..end].all(sample => is_extreme(sample)))
     for at in start..end {
       if damage.kind == :clipped {
         expect samples[at].sign() == recorded[at].sign()

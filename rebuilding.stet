@@ -21,6 +21,15 @@ const clipped_rounds = 4
 // Pinning a clipped sample can make another fall short, but after a few solves that's rare.
 const max_solves = 3
 
+// The intact sound near the damage is under 2 ms, or under twice its length. Near means within
+// 25 ms, or within twice its length if that's more.
+pub spec fn lacks_context(marks: [Mark], start: Int, length: Int, rate: Int) -> Bool {
+  if not (0 <= start <= start + length <= marks.size) { return false }
+  reach = max(rate / 40, 2 * length)
+  near = marks[max(start - reach, 0)..min(start + length + reach, marks.size)]
+  near.count(mark => mark == :intact) < max(rate / 500, 2 * length)
+}
+
 // Returns an estimate for each sample of `target`, whose longest stretch of damage has `longest`
 // samples. Returns none if the sound around it isn't enough to predict from.
 pub fn estimate(
@@ -32,18 +41,31 @@ pub fn estimate(
 ) -> List<F64>? {
   require marks.size == samples.size, target.end <= samples.size
   claim if result is some(values) { values.size == target.size() }
+  claim if result is none and longest == target.size() {
+    lacks_context(marks, target.start, longest, rate) or solve failed _
+  }
 
   window = target.widened(max(samples_in(context_ms, rate), 2 * longest), samples.size)
   known = marks[window.start..window.end].count(mark => mark == :intact)
   if known < max(2 * longest, samples_in(2, rate)) { return none }
 
   order = min(order_for(longest, rate), known / 3)
+  solve(samples, marks, target, window, order) catch Unsolvable {} { none }
+}
+
+// Returns the samples of `target`, once all the damage in `window` has been filled in. It's
+// public so that claims can make an exception of its failure.
+pub fn solve(samples: [i16], marks: [Mark], target: Span, window: Span, order: Size) -> List<F64>
+    fails Unsolvable {
+  require marks.size == samples.size, window.end <= samples.size
+  require window.start <= target.start, target.end <= window.end
+  claim if succeeds { result.size == target.size() }
+
   var passage = Passage.new(samples, marks, window, order)
   var lessons = intact_spans(passage.marks)
   is_clipped = marks[target.start..target.end].has(:clipped)
   for _ in 0..(if is_clipped { clipped_rounds } else { rounds }) {
-    predictor = Predictor.learn(passage.sound, lessons, order)
-    passage.fill(predictor) catch Unsolvable {} { return none }
+    passage.fill(Predictor.learn(passage.sound, lessons, order))
     lessons = [Span { start: passage.lead, end: passage.lead + window.size() }]
   }
 

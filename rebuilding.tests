@@ -36,3 +36,14 @@ test "there's no estimate without enough sound to learn from" {
   marks: List<Mark> = [:intact, :intact, :click, :intact]
   expect estimate([1, 2, 900, 4], marks, Span { start: 2, end: 3 }, 1, 8_000) is none
 }
+
+test "the solver doesn't give up on sounds that are perfectly predictable" {
+  rate: SampleRate = each(8_000, 48_000, 384_000)
+  (turn, height) = (each(0.0, 0.001, 0.1, math.pi), each(0.0, 1.0, 32_767.0))
+  samples = List.filled_by(4000, i => i16((height * (turn * F64(i)).cos()).to_int_clamped()))
+  start: Size = each(0, 2000)
+  gap = Span { start, end: start + 80 }
+  var marks = List.filled(samples.size, Mark.intact)
+  marks[gap.start..gap.end].fill(:dropout)
+  expect estimate(samples, marks, gap, gap.size(), rate) is not none
+}

@@ -78,6 +78,25 @@ pub spec fn lists_marks(report: [Damage], marks: [Mark]) -> Bool {
   }) and every damage in report { has_right_kind(damage, marks) }
 }
 
+// A stretch has no headroom exactly when it's a peak within the limit, and all at full scale.
+pub spec fn explains_no_headroom(report: [Damage], limit: Int, before: [i16]) -> Bool {
+  every damage in report {
+    (damage.outcome == :no_headroom)
+      == (damage.length <= limit and damage.kind == :clipped and every at in 0..before.size {
+        if damage.has(at) { before[at] >= 32_767 or before[at] <= -32_767 }
+      })
+  }
+}
+
+// A stretch only has no context if too little of the sound around that stretch itself is intact.
+pub spec fn explains_no_context(report: [Damage], marks: [Mark], rate: Int) -> Bool {
+  every damage in report {
+    if damage.outcome == :no_context {
+      rebuilding.lacks_context(marks, damage.start, damage.length, rate)
+    }
+  }
+}
+
 spec fn has_right_kind(damage: Damage, marks: [Mark]) -> Bool {
   is_peak = every at in 0..marks.size {
     if damage.has(at) { marks[at] == :clipped }
@@ -112,6 +131,8 @@ pub fn mend_marked(
   claim peaks_only_grow(result, old samples, samples)
   claim lists_marks(result, marks)
   claim clipped_samples_only_grow(marks, old samples, samples)
+  claim explains_no_headroom(result, limit, old samples)
+  claim explains_no_context(result, marks, rate) or rebuilding.solve failed _
 
   spans = damaged_spans(marks)
   var report = List<Damage>(), batch = Batch { span: Span { start: 0, end: 0 }, values: none }
@@ -120,6 +141,9 @@ pub fn mend_marked(
     invariant every k in i..spans.size { batch.span.start <= spans[k].start }
     invariant every k in 0..i { describes(report[k], spans[k], marks, limit) }
     invariant only_repairs_differ(report, old samples, samples)
+    invariant explains_no_headroom(report, limit, old samples)
+    invariant explains_no_context(report, marks, rate) or rebuilding.solve failed _
+    invariant batch.values is not none or every k in i..spans.size { spans[k].end > batch.span.end }
 
     if refusal(samples, marks, span, limit) is some(outcome) {
       report.push(describe(marks, span, outcome))
@@ -167,6 +191,11 @@ fn next_batch(
   require marks.size == samples.size, spans.size > 0
   proved require are_apart(spans) and every span in spans { span.end <= samples.size }
   claim result.span.start == spans[0].start and result.span.end >= spans[0].end
+  claim if result.values is none { result.span == spans[0] }
+  claim if result.values is none {
+    rebuilding.lacks_context(marks, spans[0].start, spans[0].size(), rate)
+      or rebuilding.solve failed _
+  }
 
   start = spans[0].start
   var end = spans[0].end, longest = spans[0].size()
@@ -187,7 +216,7 @@ fn next_batch(
 fn mend_span(edit samples: [i16], marks: [Mark], span: Span, batch: Batch) -> Damage {
   require marks.size == samples.size, span.end <= samples.size
   require batch.span.start <= span.start, span.end <= batch.span.end
-  claim result.outcome is :mended | :no_context
+  claim result.outcome == if batch.values is none { :no_context } else { :mended }
   claim result.start == span.start and result.length == span.size()
   claim result.kind == kind_of(marks[span.start..span.end])
   claim every at in 0..samples.size {
