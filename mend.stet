@@ -66,6 +66,14 @@ export fn repair(edit samples: [i16], settings: Settings) -> List<Damage> fails 
     repairs.clipped_samples_only_grow(peaks, old samples, samples)
   }
 
+  // What's written to the buffer is the solver's estimate, held to the range.
+  claim if succeeds {
+    spec found = find_damage(old samples, settings, settings.sample_rate)
+    repairs.holds_estimates(result, found, old samples, samples)
+  }
+
+  claim if succeeds { repairs.only_repairs_are_capped(result) }
+
   // Damage within the limit is mended, unless it can't be.
   claim if succeeds {
     repairs.explains_no_headroom(result, settings.max_length, old samples)

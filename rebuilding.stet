@@ -40,7 +40,7 @@ pub fn estimate(
   rate: SampleRate,
 ) -> List<F64>? {
   require marks.size == samples.size, target.end <= samples.size
-  claim if result is some(values) { values.size == target.size() }
+  claim if result is some(values) { values.size == target.size() and are_finite(values) }
   claim if result is none and longest == target.size() {
     lacks_context(marks, target.start, longest, rate) or solve failed _
   }
@@ -59,7 +59,7 @@ pub fn solve(samples: [i16], marks: [Mark], target: Span, window: Span, order: S
     fails Unsolvable {
   require marks.size == samples.size, window.end <= samples.size
   require window.start <= target.start, target.end <= window.end
-  claim if succeeds { result.size == target.size() }
+  claim if succeeds { result.size == target.size() and are_finite(result) }
 
   var passage = Passage.new(samples, marks, window, order)
   var lessons = intact_spans(passage.marks)
@@ -70,7 +70,15 @@ pub fn solve(samples: [i16], marks: [Mark], target: Span, window: Span, order: S
   }
 
   start = passage.lead + target.start - window.start
-  copy passage.sound[start..start + target.size()]
+  values = passage.sound[start..start + target.size()]
+
+  // A NaN would be stored as a full-scale click.
+  if not values.all(value => value.is_finite()) { fail Unsolvable {} }
+  values
+}
+
+pub spec fn are_finite(values: [F64]) -> Bool {
+  every value in values { value.is_finite() }
 }
 
 // A longer gap needs a predictor that reaches further, or its middle fades to silence. From about a

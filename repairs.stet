@@ -97,6 +97,61 @@ pub spec fn explains_no_context(report: [Damage], marks: [Mark], rate: Int) -> B
   }
 }
 
+// Only a repair is ever called capped.
+pub spec fn only_repairs_are_capped(report: [Damage]) -> Bool {
+  every damage in report {
+    if damage.is_capped { damage.outcome == :mended }
+  }
+}
+
+// Each mended stretch holds estimates that the solver gave for its place.
+pub spec fn holds_estimates(report: [Damage], marks: [Mark], before: [i16], after: [i16]) -> Bool {
+  every damage in report {
+    if damage.outcome == :mended {
+      any rebuilding.estimate(_, _, target, _, _) returned some(values) {
+        is_stored(damage, values, target.start, marks, before, after)
+      }
+    }
+  }
+}
+
+// Each sample of the stretch stands for its estimate, where `values` has those from `first` on.
+// It's capped exactly if one of them was held at full scale.
+spec fn is_stored(
+  damage: Damage,
+  values: [F64],
+  first: Int,
+  marks: [Mark],
+  before: [i16],
+  after: [i16],
+) -> Bool {
+  (start, end) = (damage.start, damage.start + damage.length)
+  first <= start
+    and end <= first + values.size
+    and end <= before.size
+    and marks.size == before.size
+    and after.size == before.size
+    and (every at in start..end {
+      stands_for(after[at], values[at - first], before[at], marks[at])
+    })
+    and damage.is_capped == any at in start..end { was_capped(after[at], values[at - first]) }
+}
+
+// The sample is the rounded estimate, or else the nearer end of the range, so it never wraps
+// around. But a clipped one stays as it was recorded if its estimate is short of that.
+spec fn stands_for(sample: i16, estimate: F64, recorded: i16, mark: Mark) -> Bool {
+  rounded = estimate.round()
+  if mark == :clipped and recorded >= 0 and rounded <= F64(recorded) { return sample == recorded }
+  if mark == :clipped and recorded <= 0 and rounded >= F64(recorded) { return sample == recorded }
+  if rounded >= 32_767.0 { return sample == 32_767 }
+  if rounded <= -32_768.0 { return sample == -32_768 }
+  F64(sample) == rounded
+}
+
+spec fn was_capped(sample: i16, estimate: F64) -> Bool {
+  (sample == 32_767 and estimate >= 32_767.5) or (sample == -32_768 and estimate <= -32_768.5)
+}
+
 spec fn has_right_kind(damage: Damage, marks: [Mark]) -> Bool {
   is_peak = every at in 0..marks.size {
     if damage.has(at) { marks[at] == :clipped }
@@ -117,6 +172,14 @@ const batch_ms = 15
 type Batch { span: Span, values: List<F64>? }
   where values is not some(estimates) or estimates.size == span.size()
 
+spec fn Batch.is_estimated(self) -> Bool {
+  @values is not some(estimates)
+    or (rebuilding.are_finite(estimates)
+      and any rebuilding.estimate(_, _, target, _, _) returned some(values) {
+        target == @span and identical(values, estimates)
+      })
+}
+
 // Mends each stretch of marked samples that's no longer than `limit`, and lists them all.
 pub fn mend_marked(
   edit samples: [i16],
@@ -131,6 +194,8 @@ pub fn mend_marked(
   claim peaks_only_grow(result, old samples, samples)
   claim lists_marks(result, marks)
   claim clipped_samples_only_grow(marks, old samples, samples)
+  claim holds_estimates(result, marks, old samples, samples)
+  claim only_repairs_are_capped(result)
   claim explains_no_headroom(result, limit, old samples)
   claim explains_no_context(result, marks, rate) or rebuilding.solve failed _
 
@@ -141,6 +206,9 @@ pub fn mend_marked(
     invariant every k in i..spans.size { batch.span.start <= spans[k].start }
     invariant every k in 0..i { describes(report[k], spans[k], marks, limit) }
     invariant only_repairs_differ(report, old samples, samples)
+    invariant holds_estimates(report, marks, old samples, samples)
+    invariant batch.is_estimated()
+    invariant only_repairs_are_capped(report)
     invariant explains_no_headroom(report, limit, old samples)
     invariant explains_no_context(report, marks, rate) or rebuilding.solve failed _
     invariant batch.values is not none or every k in i..spans.size { spans[k].end > batch.span.end }
@@ -191,6 +259,7 @@ fn next_batch(
   require marks.size == samples.size, spans.size > 0
   proved require are_apart(spans) and every span in spans { span.end <= samples.size }
   claim result.span.start == spans[0].start and result.span.end >= spans[0].end
+  claim result.is_estimated()
   claim if result.values is none { result.span == spans[0] }
   claim if result.values is none {
     rebuilding.lacks_context(marks, spans[0].start, spans[0].size(), rate)
@@ -227,15 +296,37 @@ fn mend_span(edit samples: [i16], marks: [Mark], span: Span, batch: Batch) -> Da
     if marks[at] == :clipped { is_outward((old samples)[at], samples[at]) }
   }
 
+  claim if batch.values is some(values) and rebuilding.are_finite(values) {
+    is_stored(result, values, batch.span.start, marks, old samples, samples)
+  }
+
+  claim if result.is_capped { result.outcome == :mended }
+
   values = batch.values else return describe(marks, span, :no_context)
   var is_capped = false
   for at in span.start..span.end {
-    estimate = values[at - batch.span.start].round()
+    // These two make the proof far quicker to find.
+    invariant if rebuilding.are_finite(values) {
+      every k in span.start..at {
+        stands_for(samples[k], values[k - batch.span.start], (old samples)[k], marks[k])
+      }
+    }
+
+    invariant is_capped
+      == any k in span.start..at { was_capped(samples[k], values[k - batch.span.start]) }
+
+    estimate = values[at - batch.span.start]
     samples[at] = replacement(samples[at], marks[at], estimate)
-    if estimate < F64(i16.min_value()) or estimate > F64(i16.max_value()) { is_capped = true }
+    if is_held(samples[at], estimate) { is_capped = true }
   }
 
   Damage { ..describe(marks, span, :mended), is_capped }
+}
+
+// Whether a sample is at an end of the range, and its estimate would round to beyond that.
+fn is_held(sample: i16, estimate: F64) -> Bool {
+  (sample == i16.max_value() and estimate.round() > F64(sample))
+    or (sample == i16.min_value() and estimate.round() < F64(sample))
 }
 
 // Returns the sample nearest to `estimate` that may stand in for a recorded one. Clipping only ever
@@ -243,6 +334,7 @@ fn mend_span(edit samples: [i16], marks: [Mark], span: Span, batch: Batch) -> Da
 fn replacement(recorded: i16, mark: Mark, estimate: F64) -> i16 {
   claim never panics
   claim if mark == :clipped { is_outward(recorded, result) }
+  claim if estimate.is_finite() { stands_for(result, estimate, recorded, mark) }
 
   // An estimate beyond the range stops at its end, and never wraps around to the other sign.
   claim if mark != :clipped or recorded > 0 {
@@ -255,7 +347,13 @@ fn replacement(recorded: i16, mark: Mark, estimate: F64) -> i16 {
 
   low = if mark == :clipped and recorded >= 0 { recorded } else { i16.min_value() }
   high = if mark == :clipped and recorded <= 0 { recorded } else { i16.max_value() }
-  i16(estimate.to_int_clamped(low, high))
+  rounded = estimate.round()
+  sample = i16(rounded.to_int_clamped(low, high))
+  prove if rounded <= F64(low) { sample == low }
+  prove if rounded >= F64(high) { sample == high }
+  prove if F64(low) < rounded < F64(high) { F64(sample) == rounded }
+  prove if estimate.is_finite() { not rounded.is_nan() }
+  sample
 }
 
 fn describe(marks: [Mark], span: Span, outcome: Outcome) -> Damage {

@@ -61,6 +61,25 @@ test "a peak that would pass full scale is held there, and says so" {
   expect samples[200] == if sign > 0.0 { 32_767 } else { -32_768 }
 }
 
+test "a click or a dropout on a loud crest stops at full scale, and doesn't wrap around" {
+  (sign, mark) = (each(1.0, -1.0), each(Mark.click, :dropout))
+  (height, is_capped) = each((32_000.0, false), (36_000.0, true))
+  tone = List.filled_by(400, i => sign * height * (0.06 * F64(i - 200)).cos())
+  var samples = tone.map(value => i16(value.to_int_clamped(-32_768, 32_767)))
+  marks = samples.map(sample => if Int(sample).abs() > 31_000 { mark } else { :intact })
+  for at, edit sample in samples {
+    if marks[at] != :intact { sample = 0 }
+  }
+
+  report = mend_marked(edit samples, marks, 80, 8_000)
+  crest = report.first_where(damage => damage.start <= 200 < damage.start + damage.length)
+    else panic("it should be listed")
+  expect crest.outcome == :mended and crest.is_capped == is_capped
+  for at in crest.start..crest.start + crest.length {
+    expect (F64(samples[at]) - tone[at].clamp(-32_768.0, 32_767.0)).abs() < 20.0
+  }
+}
+
 expect replacement(100, :click, -7.0) == -7
 expect replacement(100, :click, 1e30) == 32_767
 expect replacement(100, :dropout, -32_769.0) == -32_768
