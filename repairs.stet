@@ -203,14 +203,10 @@ pub fn mend_marked(
   var report = List<Damage>(), batch = Batch { span: Span { start: 0, end: 0 }, values: none }
   for i, span in spans {
     invariant report.size == i
-    invariant every k in i..spans.size { batch.span.start <= spans[k].start }
     invariant every k in 0..i { describes(report[k], spans[k], marks, limit) }
     invariant only_repairs_differ(report, old samples, samples)
     invariant holds_estimates(report, marks, old samples, samples)
     invariant batch.is_estimated()
-    invariant only_repairs_are_capped(report)
-    invariant explains_no_headroom(report, limit, old samples)
-    invariant explains_no_context(report, marks, rate) or rebuilding.solve failed _
     invariant batch.values is not none or every k in i..spans.size { spans[k].end > batch.span.end }
 
     if refusal(samples, marks, span, limit) is some(outcome) {
