@@ -1,0 +1,140 @@
+// The rules that a repair is proved to keep, in terms of its report and of the recording before and
+// after it.
+
+part of repairs
+
+pub spec fn Damage.has(self, at: Int) -> Bool { @start <= at < @start + @length }
+
+// The report is in order, lies inside the recording, and names no sample twice.
+pub spec fn is_orderly(report: [Damage], size: Int) -> Bool {
+  (every damage in report { damage.length >= 1 and damage.start + damage.length <= size })
+    and every j in 0..report.size {
+      every i in 0..j { report[i].start + report[i].length < report[j].start }
+    }
+}
+
+// Every sample that changed is inside a listed repair.
+pub spec fn only_repairs_differ(report: [Damage], before: [i16], after: [i16]) -> Bool {
+  after.size == before.size and every at in 0..before.size {
+    after[at] == before[at] or any damage in report { damage.outcome == :mended and damage.has(at) }
+  }
+}
+
+// Damage is called too long exactly when it's beyond the limit, and then none of it changed.
+pub spec fn respects_limit(report: [Damage], limit: Int, before: [i16], after: [i16]) -> Bool {
+  after.size == before.size and every damage in report {
+    (damage.outcome == :too_long) == (damage.length > limit) and every at in 0..before.size {
+      if damage.length > limit and damage.has(at) { after[at] == before[at] }
+    }
+  }
+}
+
+// Every sample of a clipped peak has kept its sign, and is no nearer to zero.
+pub spec fn peaks_only_grow(report: [Damage], before: [i16], after: [i16]) -> Bool {
+  after.size == before.size and every damage in report {
+    every at in 0..before.size {
+      if damage.kind == :clipped and damage.has(at) { is_outward(before[at], after[at]) }
+    }
+  }
+}
+
+// So has every sample that's marked as clipped, even where it's part of a click or a dropout.
+pub spec fn clipped_samples_only_grow(marks: [Mark], before: [i16], after: [i16]) -> Bool {
+  marks.size == before.size and after.size == before.size and every at in 0..before.size {
+    if marks[at] == :clipped { is_outward(before[at], after[at]) }
+  }
+}
+
+// The report has every marked sample and no other, and each stretch's kind follows from its marks.
+pub spec fn lists_marks(report: [Damage], marks: [Mark]) -> Bool {
+  (every at in 0..marks.size {
+    (marks[at] != :intact) == any damage in report { damage.has(at) }
+  }) and every damage in report { has_right_kind(damage, marks) }
+}
+
+// A stretch has no headroom exactly when it's a peak within the limit, and all at full scale.
+pub spec fn explains_no_headroom(report: [Damage], limit: Int, before: [i16]) -> Bool {
+  every damage in report {
+    (damage.outcome == :no_headroom)
+      == (damage.length <= limit and damage.kind == :clipped and every at in 0..before.size {
+        if damage.has(at) { before[at] >= 32_767 or before[at] <= -32_767 }
+      })
+  }
+}
+
+// A stretch only has no context if too little of the sound around that stretch itself is intact.
+pub spec fn explains_no_context(report: [Damage], marks: [Mark], rate: Int) -> Bool {
+  every damage in report {
+    if damage.outcome == :no_context {
+      rebuilding.lacks_context(marks, damage.start, damage.length, rate)
+    }
+  }
+}
+
+// Only a repair is ever called capped.
+pub spec fn only_repairs_are_capped(report: [Damage]) -> Bool {
+  every damage in report {
+    if damage.is_capped { damage.outcome == :mended }
+  }
+}
+
+// Each mended stretch holds estimates that the solver gave for its place.
+pub spec fn holds_estimates(report: [Damage], marks: [Mark], before: [i16], after: [i16]) -> Bool {
+  every damage in report {
+    if damage.outcome == :mended {
+      any rebuilding.estimate(_, _, target, _, _) returned some(values) {
+        is_stored(damage, values, target.start, marks, before, after)
+      }
+    }
+  }
+}
+
+// Each sample of the stretch stands for its estimate, where `values` has those from `first` on.
+// It's capped exactly if one of them was held at full scale.
+spec fn is_stored(
+  damage: Damage,
+  values: [F64],
+  first: Int,
+  marks: [Mark],
+  before: [i16],
+  after: [i16],
+) -> Bool {
+  (start, end) = (damage.start, damage.start + damage.length)
+  first <= start
+    and end <= first + values.size
+    and end <= before.size
+    and marks.size == before.size
+    and after.size == before.size
+    and (every at in start..end {
+      stands_for(after[at], values[at - first], before[at], marks[at])
+    })
+    and damage.is_capped == any at in start..end { was_capped(after[at], values[at - first]) }
+}
+
+// The sample is the rounded estimate, or else the nearer end of the range, so it never wraps
+// around. But a clipped one stays as it was recorded if its estimate is short of that.
+spec fn stands_for(sample: i16, estimate: F64, recorded: i16, mark: Mark) -> Bool {
+  rounded = estimate.round()
+  if mark == :clipped and recorded >= 0 and rounded <= F64(recorded) { return sample == recorded }
+  if mark == :clipped and recorded <= 0 and rounded >= F64(recorded) { return sample == recorded }
+  if rounded >= 32_767.0 { return sample == 32_767 }
+  if rounded <= -32_768.0 { return sample == -32_768 }
+  F64(sample) == rounded
+}
+
+spec fn was_capped(sample: i16, estimate: F64) -> Bool {
+  (sample == 32_767 and estimate >= 32_767.5) or (sample == -32_768 and estimate <= -32_768.5)
+}
+
+spec fn has_right_kind(damage: Damage, marks: [Mark]) -> Bool {
+  is_peak = every at in 0..marks.size {
+    if damage.has(at) { marks[at] == :clipped }
+  }
+
+  has_dropout = any at in 0..marks.size { damage.has(at) and marks[at] == :dropout }
+  (damage.kind == :clipped) == is_peak and (damage.kind == :dropout) == has_dropout
+}
+
+spec fn is_outward(before: Int, after: Int) -> Bool {
+  if before > 0 { after >= before } else if before < 0 { after <= before } else { after == 0 }
+}
