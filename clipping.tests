@@ -57,3 +57,17 @@ test "peaks that are too brief to look flat are found from flat ones on the othe
   samples = speech.clipped(speech.vowel(8_000, 2), 7000)
   expect found(samples, 8_000) == runs_at(samples, 7000)
 }
+
+test "a brief peak only counts within a second of a flat top" {
+  var samples = speech.clipped(speech.vowel(8_000, 2), 7000)
+  crest: List<i16> = [0, 2000, 4000, 5500, 6500, 7000, 6500, 5500, 4000, 2000, 0]
+  (distance, is_found) = each((6_000, true), (8_000, false))
+  samples += List.filled(distance, i16(0)) + crest
+  expect found(samples, 8_000).any(peak => peak.start == samples.size - 6) == is_found
+}
+
+test "a flat top only counts from 1,024 up" {
+  level: i16 = each(1023, 1024)
+  samples = speech.clipped(speech.vowel(48_000, 1, peak: 4000.0), level)
+  expect found(samples, 48_000).is_empty() == (level == 1023)
+}

@@ -396,7 +396,8 @@ test "a click that hits full scale is mended, and isn't kept as a peak" {
   damaged[5000..5008].fill(each(32_767, -32_768))
 
   var samples = copy damaged
-  expect repair(edit samples, default_settings(48_000)).map(damage => damage.outcome) == [:mended]
+  settings = Settings { ..default_settings(48_000), clip_level: each(none, 30_000) }
+  expect repair(edit samples, settings).map(damage => damage.outcome) == [:mended]
   expect speech.improvement(original, damaged, samples) > 30.0
 }
 
@@ -440,6 +441,26 @@ test "undamaged speech is left exactly as it is" {
   var samples = copy original
   expect repair(edit samples, default_settings(rate)).is_empty()
   expect samples == original
+}
+
+test "a click doesn't make the clipped peak that it touches smaller" {
+  var damaged = speech.clipped(speech.vowel(48_000, 1), 7000)
+  peak = 4000 + (damaged[4000..].find(7000) else panic("it should be clipped"))
+  speech.add_click(edit damaged, peak - 12, 12, 3000)
+
+  var samples = copy damaged
+  report = repair(edit samples, default_settings(48_000))
+  expect report.any(
+    damage => damage.kind == :click and damage.start < peak < damage.start + damage.length
+  )
+  for at, sample in damaged {
+    if at >= peak and sample == 7000 { expect samples[at] >= 7000 }
+  }
+}
+
+test "the usual limit is 10 ms" {
+  expect default_settings(44_100)
+    == Settings { sample_rate: 44_100, max_length: 441, clip_level: none, click_threshold: 10.0 }
 }
 
 test "an empty recording has no damage" {

@@ -4,6 +4,7 @@ import array
 import math
 import os
 import random
+import struct
 import subprocess
 import tempfile
 import unittest
@@ -19,6 +20,10 @@ def voice(size):
     angles = (math.tau * 130 * i / RATE for i in range(size))
     return [round(sum(6000 / k * math.sin(k * angle + k * k) for k in range(1, 7)) + noise.gauss(0, 5))
             for angle in angles]
+
+
+def chunk(name, body):
+    return name + struct.pack("<I", len(body)) + body + bytes(len(body) % 2)
 
 
 class MendWavTest(unittest.TestCase):
@@ -66,6 +71,28 @@ class MendWavTest(unittest.TestCase):
         self.assertEqual(left, original)
         self.assertEqual(right[:1600] + right[1680:], damaged[:1600] + damaged[1680:])
         self.assertLess(max(abs(right[i] - original[i]) for i in range(1600, 1680)), 100)
+
+    def test_other_chunks_are_copied_around_a_repair(self):
+        damaged = voice(8000)
+        damaged[1600:1680] = [0] * 80
+        extensible = struct.pack("<HHIIHHHHIH14x", 0xFFFE, 1, RATE, 2 * RATE, 2, 16, 22, 16, 4, 1)
+        body = (b"WAVE" + chunk(b"bext", b"odd") + chunk(b"fmt ", extensible)
+                + chunk(b"data", array.array("h", damaged).tobytes()) + chunk(b"LIST", b"Lilongwe"))
+        before = chunk(b"RIFF", body)
+        self.source.write_bytes(before)
+
+        self.assertEqual(self.run_caller().stdout,
+                         "channel 1, 0.100 s, sample 1600, length 80: dropout, mended\n")
+        after, start = self.result.read_bytes(), before.index(b"data") + 8 + 2 * 1600
+        self.assertEqual(after[:start] + after[start + 160:], before[:start] + before[start + 160:])
+        self.assertNotEqual(after, before)
+
+    def test_a_file_that_was_cut_short_is_copied_as_far_as_it_goes(self):
+        self.write([voice(8000), voice(8000)])
+        self.source.write_bytes(self.source.read_bytes()[:-1001])
+        run = self.run_caller()
+        self.assertEqual((run.returncode, run.stdout), (0, ""))
+        self.assertEqual(self.result.read_bytes(), self.source.read_bytes())
 
     def test_an_existing_file_is_never_overwritten(self):
         self.write([voice(100)])
