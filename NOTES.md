@@ -5,6 +5,8 @@
   sound meets rule 8, but filling it would break rule 6. So hiss that follows less than 10 ms of sound, which
   itself leapt out of a pause, is taken for a pause. That misses a dropout just after the release of a "t".
 - **How brief can a fade be?** One of 5 ms or more counts as a fade. One of about 2 ms may count as abrupt.
+- **Is a few milliseconds of speech between two pauses a click?** Rule 6 says to keep it, but it looks just like
+  a click in a pause, and it's often mended as one. Keeping every such scrap would miss real clicks.
 
 ## Rules that must always hold
 1. Every sample outside the listed repairs stays exactly as I recorded it.
@@ -32,5 +34,6 @@
 - A click that leaps to the ceiling isn't a clipped peak, even with `clip_level`, so it may be made smaller.
 - A burst of noise is listed as a click. One that's longer than 30 ms is only found if it starts and stops
   abruptly, and is listed with up to 2 ms to spare on each side. Noise that fades is taken for a consonant.
+- A burst of over 3 ms that fades out of a pause, or into one, is taken for speech and isn't listed.
 - Damage at an end of the buffer is rebuilt from the one side that it has.
 - The WAV caller repairs each channel separately, copies all other bytes, and never overwrites a file.

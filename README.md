@@ -61,21 +61,45 @@ about half as long as the recording plays, and at 384 kHz several times as long.
 of memory for each sample. Running out of memory aborts the process, unless the call is inside `mend_TRY`.
 
 ## What's proved
-For every buffer and all settings:
+These hold of `repair` and the caller's buffer, for every recording and all settings:
 - Every sample outside the stretches listed as `mended` stays exactly as recorded.
-- A listed stretch is `too_long` exactly when it's longer than the limit, and then none of it changes.
-  Every sample that the detectors mark is listed.
-- Each sample of a stretch listed as `clipped` keeps its sign, and is never nearer to zero than it was.
-- A rebuilt sample whose estimate lies beyond the sample range stops at the range's end, and never wraps.
+- The list has every sample that a detector marked, and no other. No detector undoes another's marks.
 - The list is in order, lies inside the buffer, and names no sample twice.
+- A listed stretch is `too_long` exactly when it's longer than the limit, and then none of it changes.
+- A sample that's found clipped keeps its sign and is never nearer to zero than it was, even where it's part
+  of a click or a dropout.
+- Each mended sample is the solver's estimate, rounded, unless that would shrink a clipped sample. An
+  estimate beyond the sample range stops at the range's end, and never wraps. `is_capped` is set exactly
+  when one did.
+- Damage within the limit is mended, with two exceptions. It's `no_headroom` exactly when it's a clipped
+  peak whose samples are all at full scale (32,767 or more from zero). It's `no_context` only if too little
+  sound near it is intact, or if the solver gave up somewhere in that call. Too little is under 2 ms or
+  under twice its length, and near is within 25 ms or twice its length.
 - A call is refused exactly when a setting is out of range, and then changes nothing.
 - Given enough memory, a call always ends, and never panics.
 
+The proofs stop at the detectors and the solver. They don't say that the right samples are marked, or that
+an estimate is a good one. That each estimate is a finite number is checked on every call, and the solver
+gives up if one isn't.
+
 ## What's only tested
-Finding the damage, telling its kinds apart, and how close a repair comes to the original are only tested,
-as is the C caller. The tests use synthetic speech, so listen to the first real results. Faint clicks in
-loud or hissy sounds can be missed, more often at low sample rates, and a sharp, isolated sound such as a
-lip smack or a click consonant can be taken for damage.
+Finding the damage, telling its kinds apart, leaving good speech alone and how close a repair comes to the
+original are only tested, as is the C caller. So is that the solver doesn't give up, which no known input
+makes it do. The tests use synthetic speech, so listen to the first real results.
+
+Faint clicks in loud sounds can be missed, more often at low sample rates, and so can even loud ones in or
+beside an "s", or between two clipped peaks that are close together. Crackle is now and then taken for a
+sound that fades. A sharp, isolated sound such as a lip smack or a click consonant can be taken for damage,
+and so can a scrap of speech between two pauses, mostly one of under 15 ms.
+
+Where the library isn't always right, tests on fixed sets of phrases fail if these counts get worse:
+
+| | 8 kHz | 16 kHz | 48 kHz |
+|-|-|-|-|
+| Dropouts to hiss that are listed whole, with at most 1 ms to spare and nothing else | 369 of 400 | 285 of 300 | 194 of 200 |
+| Those that aren't listed as a whole dropout at all | 15 of 400 | 11 of 300 | 4 of 200 |
+| Pauses, put anywhere in a phrase, that lead to something being listed | 13 of 300 | 5 of 200 | 1 of 100 |
+| Loud clicks of up to 8 ms that are mended by over 10 dB | | 70 of 100 | 44 of 60 |
 
 ## Which dropouts can be missed
 A dropout that leaves hiss is looked for where it lasts 2 ms or more, the sound stops and comes back
