@@ -401,6 +401,17 @@ test "a click that hits full scale is mended, and isn't kept as a peak" {
   expect speech.improvement(original, damaged, samples) > 30.0
 }
 
+test "crackle that overloads the recorder is mended, and isn't kept as peaks" {
+  original = speech.vowel(48_000, 1)
+  var damaged = copy original
+  speech.add_noise(edit damaged, Span { start: 5000, end: 5200 }, 40_000.0)
+
+  var samples = copy damaged
+  report = repair(edit samples, default_settings(48_000))
+  expect speech.improvement(original, damaged, samples) > 20.0
+  expect report.map(damage => (damage.kind, damage.outcome)) == [(:click, :mended)]
+}
+
 test "a dropout and the clicks at its edges are one repair" {
   original = speech.vowel(48_000, each(0..3))
   var damaged = copy original

@@ -160,6 +160,14 @@ pub fn add_click(edit samples: [i16], start: Size, length: Size, height: Int) {
   }
 }
 
+// Adds noise of the given root-mean-square level to `burst`, and clips it at full scale.
+pub fn add_noise(edit samples: [i16], burst: Span, level: F64) {
+  var rng = random.new(burst.start)
+  for edit sample in samples[burst.start..burst.end] {
+    sample = rounded((F64(sample) + level * rng.normal()).clamp(-32_768.0, 32_767.0))
+  }
+}
+
 // Rounds to 8 bits.
 pub fn coarse(samples: [i16]) -> List<i16> { samples.map(sample => sample / 256 * 256) }
 
