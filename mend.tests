@@ -412,6 +412,28 @@ test "crackle that overloads the recorder is mended, and isn't kept as peaks" {
   expect report.map(damage => (damage.kind, damage.outcome)) == [(:click, :mended)]
 }
 
+// At 8 kHz a loud voice is itself nearly as rough as crackle, so README.md lists that as a gap.
+test "crackle is one click, however hard it overloads the recorder" (seed: u16, is_long: Bool) {
+  var rng = random.new(seed)
+  rate: SampleRate = [16_000, 44_100, 48_000][seed % 3]
+  (shortest, longest) = if is_long { (rate / 80, rate / 15) } else { (rate / 1000, rate / 125) }
+  start = rng.between(rate / 50, rate / 10)
+  burst = Span { start, end: start + rng.between(shortest, longest) }
+  original = speech.vowel(rate, seed, peak: 8000.0)
+  var damaged = copy original
+  speech.add_noise(edit damaged, burst, 25_000.0 + 50_000.0 * rng.float())
+
+  var samples = copy damaged
+  clip_level = if rng.chance(0.5) { 30_000 } else { none }
+  report = repair(edit samples, Settings { ..default_settings(rate), clip_level })
+  expect report.map(damage => damage.kind) == [:click]
+  if is_long {
+    expect samples == damaged
+  } else {
+    expect speech.improvement(original, damaged, samples) > 10.0
+  }
+}
+
 test "a dropout and the clicks at its edges are one repair" {
   original = speech.vowel(48_000, each(0..3))
   var damaged = copy original
