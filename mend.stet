@@ -7,6 +7,7 @@ import ./clicks
 import ./clipping
 import ./dropouts
 import ./marks { Mark, SampleRate, only_adds }
+import ./overloads
 import ./rebuilding
 import ./repairs
 import ./static
@@ -112,6 +113,7 @@ fn find_clipping_and_dropouts(samples: [i16], settings: Settings, rate: SampleRa
   marks
 }
 
+// Marks what reached the ceiling as clipped, or as a click if it was crackle that did.
 fn find_clipping(samples: [i16], settings: Settings, rate: SampleRate) -> List<Mark> {
   claim result.size == samples.size
 
@@ -121,5 +123,6 @@ fn find_clipping(samples: [i16], settings: Settings, rate: SampleRate) -> List<M
     clipping.mark_from_level(samples, edit marks, level, rate)
   }
 
+  overloads.mark_crackle(samples, edit marks, rate)
   marks
 }

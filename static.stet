@@ -15,8 +15,6 @@ const min_contrast = 8
 // The blocks of a steady sound stay within this factor of one another, apart from a stray one.
 const max_spread = 3
 
-type Roughness = Int where 1 <= it <= 4 * 32_768
-
 // Static is marked in whole blocks, along with the block on each side that it may have begun or
 // ended in.
 pub fn mark_static(samples: [i16], edit marks: [Mark], rate: SampleRate) {
@@ -24,8 +22,10 @@ pub fn mark_static(samples: [i16], edit marks: [Mark], rate: SampleRate) {
   claim only_adds(old marks, marks, :click)
 
   block = samples_in(1, rate)
-  levels: List<Roughness> =
-    List.filled_by(samples.size / block, i => roughness(samples[i * block..].first_items(block)))
+  levels: List<steps.Roughness> = List.filled_by(
+    samples.size / block,
+    i => steps.roughness(samples[i * block..].first_items(block)),
+  )
   is_lost = List.filled_by(levels.size, i => marks[i * block] == :dropout)
   var first = side_blocks + 1
   while first + 1 < levels.size {
@@ -40,7 +40,7 @@ pub fn mark_static(samples: [i16], edit marks: [Mark], rate: SampleRate) {
     while levels[end..].first_items(2).any(level => max_spread * level >= onset) { end += 1 }
     burst = Span { start: first * block, end: end * block }
     if is_static(levels, is_lost, Span { start: first, end })
-        and is_noise(samples[burst.start..burst.end])
+        and steps.is_noise(samples[burst.start..burst.end])
         and not is_faded(samples, burst, rate) {
       add_marks(edit marks, Span { start: (first - 1) * block, end: (end + 1) * block }, :click)
       first = end
@@ -50,24 +50,12 @@ pub fn mark_static(samples: [i16], edit marks: [Mark], rate: SampleRate) {
   }
 }
 
-// The mean error of predicting each sample to continue in a straight line, and at least 1. That
-// needs no learning, and it's small for a voice and large for noise.
-fn roughness(samples: [i16]) -> Roughness {
-  if samples.size < 3 { return 1 }
-  var total: i128 = 0
-  for at in 2..samples.size {
-    total += (Int(samples[at]) - 2 * Int(samples[at - 1]) + samples[at - 2]).abs()
-  }
-
-  max(Int(total / (samples.size - 2)), 1)
-}
-
 // Whether `level` is far above three quarters of a side.
-fn stands_above(level: Int, side: [Roughness]) -> Bool {
+fn stands_above(level: Int, side: [steps.Roughness]) -> Bool {
   4 * side.count(other => level >= min_contrast * other) >= 3 * side_blocks
 }
 
-fn is_static(levels: [Roughness], is_lost: [Bool], run: Span) -> Bool {
+fn is_static(levels: [steps.Roughness], is_lost: [Bool], run: Span) -> Bool {
   require run.start >= 2, is_lost.size == levels.size
 
   if run.size() < max_burst_ms - 2 or run.end + side_blocks >= levels.size { return false }
@@ -88,11 +76,8 @@ fn is_static(levels: [Roughness], is_lost: [Bool], run: Span) -> Bool {
   is_abrupt and stands_above(typical, before) and stands_above(typical, after)
 }
 
-fn median(levels: [Roughness]) -> Roughness {
+fn median(levels: [steps.Roughness]) -> steps.Roughness {
   require levels.size > 0
 
   levels.sorted()[levels.size / 2]
 }
-
-// A voice that an edit cut in and out is abrupt too, but it's smoother than noise.
-fn is_noise(samples: [i16]) -> Bool { roughness(samples) > mean_step(samples) }

@@ -37,3 +37,20 @@ pub fn smallest_step(samples: [i16]) -> Step? {
 
   smallest
 }
+
+pub type Roughness = Int where 1 <= it <= 4 * 32_768
+
+// The mean error of predicting each sample to continue in a straight line, and at least 1. That
+// needs no learning, and it's small for a voice and large for noise.
+pub fn roughness(samples: [i16]) -> Roughness {
+  if samples.size < 3 { return 1 }
+  var total: i128 = 0
+  for at in 2..samples.size {
+    total += (Int(samples[at]) - 2 * Int(samples[at - 1]) + samples[at - 2]).abs()
+  }
+
+  max(Int(total / (samples.size - 2)), 1)
+}
+
+// A voice is smoother than noise, even where it was cut in and out abruptly.
+pub fn is_noise(samples: [i16]) -> Bool { roughness(samples) > mean_step(samples) }
