@@ -331,6 +331,24 @@ test "clipped peaks are rebuilt outward, close to what they were" {
   expect speech.improvement(original, damaged, samples) > decibels
 }
 
+// Clips a sound at `level` and repairs it. Returns the places that were clipped, and are now nearer
+// to zero or beyond it. It doesn't matter what the library took them for.
+fn shrunken_peaks(sound: [i16], level: i16, rate: SampleRate) -> List<Int> {
+  var samples = speech.clipped(sound, level)
+  _ = repair(edit samples, default_settings(rate))
+  List
+    .filled_by(sound.size, at => at)
+    .filter(at => sound[at].abs() > level and Int(samples[at]) * sound[at].sign() < level)
+}
+
+test "peaks that are all too brief to look flat aren't cut down as clicks" {
+  expect shrunken_peaks(speech.vowel(16_000, 178), 10_000, 16_000) == []
+}
+
+test "a peak that leaps to the other ceiling isn't cut down as a dropout" {
+  expect shrunken_peaks(speech.phrase(16_000, 181), 11_995, 16_000) == []
+}
+
 test "peaks clipped at full scale are reported, and mended once the volume is halved" {
   half = speech.vowel(16_000, 1, peak: 24_000.0)
   damaged = half.map(sample => i16((2 * Int(sample)).clamp(-32_768, 32_767)))
