@@ -349,6 +349,17 @@ test "a peak that leaps to the other ceiling isn't cut down as a dropout" {
   expect shrunken_peaks(speech.phrase(16_000, 181), 11_995, 16_000) == []
 }
 
+// It takes a few clipped samples to show a ceiling, so the lightest clipping here cuts ten.
+test "no sample that was really clipped is made smaller" (seed: u16, is_bright: Bool) {
+  set_time_limit(120s)
+  rate: SampleRate = [8_000, 16_000, 22_050][seed % 3]
+  sound = if is_bright { speech.phrase(rate, seed) } else { speech.vowel(rate, seed) }
+  heights = sound.map(sample => sample.abs()).sorted().reversed()
+  for count in [10, 30, 100, 500] {
+    expect shrunken_peaks(sound, i16(heights[count]), rate) == []
+  }
+}
+
 test "peaks clipped at full scale are reported, and mended once the volume is halved" {
   half = speech.vowel(16_000, 1, peak: 24_000.0)
   damaged = half.map(sample => i16((2 * Int(sample)).clamp(-32_768, 32_767)))
