@@ -1,6 +1,7 @@
 // Finds clipped peaks. A recording may have been turned up or down since it was clipped, so the
 // ceiling is found from the flat tops of each passage, and isn't taken to be full scale.
 
+import math
 import ./marks { Mark, SampleRate, Span, add_marks, only_adds, samples_in, steady_run }
 import ./steps { mean_step, step_to }
 
@@ -25,6 +26,19 @@ const neighborhood_ms = 25
 // How far a ceiling extends from a flat top. It catches peaks that are too brief to look flat.
 const ceiling_reach_ms = 1000
 
+// The loudest peak of each passage is compared with the passages beside it.
+const passage_ms = 100
+
+// It's at a ceiling if at least this many samples of their peaks have the same height...
+const min_equal_samples = 4.0
+
+// ...and the square of their number is this many times the number of near misses.
+const near_miss_weight = 10.0
+const near_miss = 32
+
+// Samples are coarse if over a quarter of this many, those nearest to a level, repeat another.
+const runners_up = 64
+
 // A step this many times the mean of the surrounding sound isn't part of that sound.
 const min_jump = 12
 const jump_context_ms = 10
@@ -39,14 +53,56 @@ pub fn mark_flat_tops(samples: [i16], edit marks: [Mark], rate: SampleRate) {
     run = steady_run(samples, at)
     at = run.end
     if marks[run.start] != :intact or not is_flat_top(samples, run) { continue }
-    if not is_ceiling(samples, run, rate) { continue }
+    if is_ceiling(samples, run, rate) { mark_ceiling(samples, edit marks, run, rate) }
+  }
+}
 
-    reach = run.widened(samples_in(ceiling_reach_ms, rate), samples.size)
-    for level in levels_of_ceiling(samples[run.start]) {
-      for peak in peaks_at(samples, level, reach, rate) { add_marks(edit marks, peak, :clipped) }
+// Marks the peaks that were cut at one height, even if none looks flat, as with light clipping.
+pub fn mark_equal_peaks(samples: [i16], edit marks: [Mark], rate: SampleRate) {
+  require marks.size == samples.size
+  claim only_adds(old marks, marks, :clipped)
+
+  size = samples_in(passage_ms, rate)
+  for start in 0..samples.size by size {
+    var loudest = start
+    for at in start..min(start + size, samples.size) {
+      if height(samples[at]) > height(samples[loudest]) { loudest = at }
+    }
+
+    peak = Span { start: loudest, end: loudest + 1 }
+    if marks[loudest] == :intact and is_shared_height(samples, peak, rate) {
+      mark_ceiling(samples, edit marks, peak, rate)
     }
   }
 }
+
+// Marks the peaks that are within reach of `top`, and at its level.
+fn mark_ceiling(samples: [i16], edit marks: [Mark], top: Span, rate: SampleRate) {
+  require marks.size == samples.size, top.is_within(samples.size)
+  claim only_adds(old marks, marks, :clipped)
+
+  for peak in peaks_like(samples, top, ceiling_reach_ms, rate) {
+    add_marks(edit marks, peak, :clipped)
+  }
+}
+
+// Returns the peaks on either side of zero that are as high as `top`, and within `reach_ms` of it.
+fn peaks_like(samples: [i16], top: Span, reach_ms: u16, rate: SampleRate) -> List<Span> {
+  require top.is_within(samples.size)
+  claim every peak in result { peak.end <= samples.size }
+
+  nearby = top.widened(samples_in(reach_ms, rate), samples.size)
+  var peaks = List<Span>()
+  for level in levels_of_ceiling(samples[top.start]) {
+    peaks += peaks_at(samples, level, nearby, rate)
+  }
+
+  peaks
+}
+
+type Height = Int where 0 <= it <= 32_768
+
+fn height(sample: i16) -> Height { Int(sample).abs() }
 
 // What clips one side of a wave clips the other, where the peaks may all be too brief to look flat.
 // The negative side can reach one step further, as it does at full scale.
@@ -62,7 +118,7 @@ pub fn mark_from_level(samples: [i16], edit marks: [Mark], level: Int, rate: Sam
   var start: Size = 0
   while start < samples.size {
     var end = start
-    while end < samples.size and Int(samples[end]).abs() >= level { end += 1 }
+    while end < samples.size and height(samples[end]) >= level { end += 1 }
     peak = Span { start, end }
     if start < end and not is_jump(samples, peak, rate) { add_marks(edit marks, peak, :clipped) }
     start = end + 1
@@ -88,7 +144,7 @@ fn falls_away(samples: [i16], run: Span, distance: Size, drop: Int) -> Bool {
 fn is_flat_top(samples: [i16], run: Span) -> Bool {
   require run.is_within(samples.size)
 
-  if run.size() < min_flat_top or Int(samples[run.start]).abs() < min_ceiling { return false }
+  if run.size() < min_flat_top or height(samples[run.start]) < min_ceiling { return false }
   if run.size() == samples.size or not falls_away(samples, run, 1, 1) { return false }
   for distance in 1..=run.size() {
     if falls_away(samples, run, distance, min_shoulder_drop) { return true }
@@ -116,7 +172,7 @@ fn peaks_at(samples: [i16], level: i16, nearby: Span, rate: SampleRate) -> List<
 fn is_ceiling(samples: [i16], run: Span, rate: SampleRate) -> Bool {
   require run.is_within(samples.size)
 
-  if is_jump(samples, run, rate) { return false }
+  if is_jump(samples, run, rate) or leaps_at(samples, run, run.end, rate) { return false }
   level = samples[run.start]
   nearby = run.widened(samples_in(neighborhood_ms, rate), samples.size)
   shortfalls = samples[nearby.start..nearby.end].map(sample => shortfall(sample, level))
@@ -129,15 +185,45 @@ fn is_ceiling(samples: [i16], run: Span, rate: SampleRate) -> Bool {
   pile_up_ratio * shortfalls.count(gap => gap == next) <= at_level
 }
 
+// Natural peaks seldom reach exactly the same height, unless many others come close to it.
+fn is_shared_height(samples: [i16], top: Span, rate: SampleRate) -> Bool {
+  require top.is_within(samples.size)
+
+  level = height(samples[top.start])
+  if level < min_ceiling { return false }
+
+  peaks = peaks_like(samples, top, passage_ms, rate)
+
+  // A long run counts for no more than a short one, since it may be a stuck sample.
+  at_level = math.sum_of(peaks, peak => F64(min(peak.size(), min_flat_top)))
+  if at_level < min_equal_samples { return false }
+
+  nearby = top.widened(samples_in(passage_ms, rate), samples.size)
+  ceiling = levels_of_ceiling(samples[top.start])
+  others = samples[nearby.start..nearby.end].filter(sample => not ceiling.has(sample))
+  gaps = others.map(sample => (height(sample) - level).abs()).sorted()
+  if at_level * at_level < near_miss_weight * F64(gaps.count(gap => gap <= near_miss)) {
+    return false
+  }
+
+  // Coarse samples, and those of an exact tone, pile up at every level.
+  4 * Set.of(gaps.first_items(runners_up)).size >= 3 * runners_up
+}
+
 // A loud click hits the ceiling too, but it leaps there from outside the sound. It mustn't count as
-// a peak, or it could never be made smaller.
+// a peak, or it could never be made smaller. A pulse of the voice may leap away from the ceiling.
 fn is_jump(samples: [i16], run: Span, rate: SampleRate) -> Bool {
   require run.is_within(samples.size)
 
-  step_in = if run.start > 0 { step_to(samples, run.start) } else { 0 }
-  step_out = if run.end < samples.size { step_to(samples, run.end) } else { 0 }
-  step = max(step_in, step_out)
-  level = Int(samples[run.start]).abs()
+  leaps_at(samples, run, if run.start > 0 { run.start } else { run.end }, rate)
+}
+
+// Whether the step at one `edge` of a run is far too large for the sound around the run.
+fn leaps_at(samples: [i16], run: Span, edge: Size, rate: SampleRate) -> Bool {
+  require run.is_within(samples.size), edge > 0
+
+  if edge >= samples.size { return false }
+  (step, level) = (step_to(samples, edge), height(samples[run.start]))
   if 4 * step < level { return false }
 
   // Heavily clipped sound leaps too, but it stays near the ceiling.
@@ -145,6 +231,6 @@ fn is_jump(samples: [i16], run: Span, rate: SampleRate) -> Bool {
   sides = [samples[..run.start].last_items(context), samples[run.end..].first_items(context)]
   sides.all(
     side => step >= min_jump * mean_step(side)
-      and 2 * side.sum(sample => Int(sample).abs()) <= level * side.size
+      and 2 * side.sum(sample => height(sample)) <= level * side.size
   )
 }

@@ -4,6 +4,7 @@ import ./speech
 fn found(samples: [i16], rate: SampleRate) -> List<Span> {
   var marks = List.filled(samples.size, Mark.intact)
   mark_flat_tops(samples, edit marks, rate)
+  mark_equal_peaks(samples, edit marks, rate)
   damaged_spans(marks)
 }
 
@@ -56,6 +57,18 @@ test "a click that hits full scale isn't a peak" {
 test "peaks that are too brief to look flat are found from flat ones on the other side" {
   samples = speech.clipped(speech.vowel(8_000, 2), 7000)
   expect found(samples, 8_000) == runs_at(samples, 7000)
+}
+
+test "four brief peaks at one height show a ceiling, and three may be chance" {
+  (count, sound) = (each(3, 4), speech.vowel(8_000, 1)[..800].list())
+  level = i16(sound.map(sample => sample.abs()).sorted()[sound.size - count])
+  samples = speech.clipped(sound, level)
+  expect found(samples, 8_000) == if count == 4 { runs_at(samples, level) } else { [] }
+}
+
+test "the equal crests of an exact tone weren't clipped" {
+  rate: SampleRate = each(8_000, 16_000, 48_000)
+  expect found(speech.hum(rate, each(100.0, 250.0, 440.0, 1000.0)), rate).is_empty()
 }
 
 test "a brief peak only counts within a second of a flat top" {

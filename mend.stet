@@ -119,6 +119,7 @@ fn find_clipping(samples: [i16], settings: Settings, rate: SampleRate) -> List<M
 
   var marks = List.filled(samples.size, Mark.intact)
   clipping.mark_flat_tops(samples, edit marks, rate)
+  clipping.mark_equal_peaks(samples, edit marks, rate)
   if settings.clip_level is some(level) {
     clipping.mark_from_level(samples, edit marks, level, rate)
   }
