@@ -476,6 +476,14 @@ test "a dropout and the clicks at its edges are one repair" {
   expect speech.improvement(original, damaged, samples) > 15.0
 }
 
+test "a sample that sticks near a crest is a dropout, and not a clipped peak" {
+  (original, stuck) = (speech.vowel(16_000, 90), Span { start: 1384, end: 1433 })
+  var damaged = copy original
+  damaged[stuck.start..stuck.end].fill(original[stuck.start])
+  mended = expect_dropouts(damaged, [stuck], default_settings(16_000))
+  expect speech.improvement(original, damaged, mended) > 10.0
+}
+
 test "a burst of crackle beyond the limit is reported whole, wherever it falls" {
   start: Size = 1100 + 80 * each(0..8)
   var damaged = speech.vowel(16_000, 1)
