@@ -484,6 +484,24 @@ test "a sample that sticks near a crest is a dropout, and not a clipped peak" {
   expect speech.improvement(original, damaged, mended) > 10.0
 }
 
+// One that sticks at the very top of the sound looks just like a clipped peak.
+test "a stuck sample that the voice passes on both sides is a dropout" (
+  recorder: Recorder,
+  seed: u16,
+) {
+  var rng = random.new(seed), damaged = speech.vowel(recorder.rate, seed)
+  (rate, side) = (recorder.rate, recorder.rate / 40)
+  start = rng.between(side, rate / 10)
+  stuck = Span { start, end: start + rng.between(samples_in(2, rate), samples_in(70, rate)) }
+  value = damaged[start]
+  damaged[stuck.start..stuck.end].fill(value)
+
+  sides = [damaged[..start].last_items(side), damaged[stuck.end..].first_items(side)]
+  if sides.all(sound => sound.any(sample => (Int(sample) - value) * value > 0)) {
+    _ = expect_dropouts(damaged, [stuck], default_settings(rate))
+  }
+}
+
 test "a burst of crackle beyond the limit is reported whole, wherever it falls" {
   start: Size = 1100 + 80 * each(0..8)
   var damaged = speech.vowel(16_000, 1)
