@@ -180,6 +180,10 @@ fn is_ceiling(samples: [i16], run: Span, rate: SampleRate) -> Bool {
   if at_level < min_samples_at_ceiling { return false }
   if pile_up_ratio * shortfalls.count(gap => gap < 0) > at_level { return false }
 
+  // A long run piles up by itself, so it's a stuck sample if the sound passes it on both sides.
+  sides = [shortfalls[..run.start - nearby.start], shortfalls[run.end - nearby.start..]]
+  if sides.all(side => side.count(gap => gap < 0) > side.count(gap => gap == 0)) { return false }
+
   // Coarse samples, as from a telephone, have flat tops too, but they pile up at every level.
   next = shortfalls.filter(gap => gap > 0).min() else return false
   pile_up_ratio * shortfalls.count(gap => gap == next) <= at_level
