@@ -4,6 +4,8 @@ import array
 import math
 import os
 import random
+import resource
+import signal
 import struct
 import subprocess
 import tempfile
@@ -42,12 +44,18 @@ class MendWavTest(unittest.TestCase):
             samples, count = array.array("h", file.readframes(file.getnframes())), file.getnchannels()
         return [list(samples[channel::count]) for channel in range(count)]
 
-    def run_caller(self):
-        return subprocess.run([os.environ["MEND_WAV"], self.source, self.result],
-                              capture_output=True, text=True)
+    def run_caller(self, stdout=subprocess.PIPE, room=None):
+        """With `room`, writing a file fails after that many bytes, as it would on a full disk."""
+        def limit_files():
+            if room is not None:
+                signal.signal(signal.SIGXFSZ, signal.SIG_IGN)
+                resource.setrlimit(resource.RLIMIT_FSIZE, (room, room))
 
-    def assert_refused(self, message):
-        run = self.run_caller()
+        return subprocess.run([os.environ["MEND_WAV"], self.source, self.result], stdout=stdout,
+                              stderr=subprocess.PIPE, text=True, preexec_fn=limit_files)
+
+    def assert_refused(self, message, **options):
+        run = self.run_caller(**options)
         self.assertEqual(run.returncode, 1)
         self.assertIn(message, run.stderr)
 
@@ -99,6 +107,26 @@ class MendWavTest(unittest.TestCase):
         self.result.write_text("an interview")
         self.assert_refused("already exists")
         self.assertEqual(self.result.read_text(), "an interview")
+
+    def test_a_full_disk_leaves_no_part_of_an_interview(self):
+        self.write([voice(8000)])
+        for room in [0, 44, 4096, 10000, self.source.stat().st_size - 1]:
+            self.assert_refused("can't write it", room=room)
+            self.assertFalse(self.result.exists())
+
+    def test_no_repair_is_saved_unless_it_was_listed(self):
+        damaged = voice(8000)
+        damaged[1600:1680] = [0] * 80
+        self.write([damaged])
+        with open(self.source) as unwritable:
+            self.assert_refused("the list: can't write it", stdout=unwritable)
+        self.assertFalse(self.result.exists())
+
+    def test_a_file_whose_header_was_never_finished_is_not_passed_as_undamaged(self):
+        self.write([[]])
+        self.source.write_bytes(self.source.read_bytes() + array.array("h", voice(8000)).tobytes())
+        self.assert_refused("its header says that it has no sound")
+        self.assertFalse(self.result.exists())
 
     def test_unsuitable_files_are_refused(self):
         self.assert_refused("can't read it")
