@@ -72,6 +72,8 @@ static Wav read_wav(const char *path) {
       wav.channels = le16(body + 2);
       wav.sample_rate = le32(body + 4);
     } else if (!memcmp(name, "data", 4) && wav.channels) {
+      // A recorder may never have filled in the size, and then sound can't be told from other chunks.
+      if (size == 0 && left > 0) fail(path, "its header says that it has no sound");
       wav.sound = body;
       wav.frames = size / (2 * wav.channels);
       return wav;
@@ -121,11 +123,13 @@ int main(int argc, char **argv) {
   Wav wav = read_wav(argv[1]);
   mend_Settings settings = mend_default_settings(wav.sample_rate);
   for (size_t channel = 0; channel < wav.channels; channel++) repair_channel(&wav, channel, &settings);
+  if (fflush(stdout) || ferror(stdout)) fail("the list", "can't write it");
 
   // The "x" refuses a file that exists, so that a slip can't overwrite the only copy of an interview.
   FILE *out = fopen(argv[2], "wbx");
   if (!out) fail(argv[2], "can't create it, or it already exists");
   if (fwrite(wav.file, 1, wav.file_size, out) != wav.file_size || fclose(out)) {
+    remove(argv[2]);  // Part of an interview could be taken for all of it.
     fail(argv[2], "can't write it");
   }
   free(wav.file);
