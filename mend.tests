@@ -400,6 +400,16 @@ test "a crackle is mended" {
   expect speech.improvement(original, damaged, samples) > 15.0
 }
 
+test "crackle early in a word is mended" {
+  original = speech.with_hiss(speech.words(48_000, 8), 4)
+  var damaged = copy original
+  speech.add_click(edit damaged, 31723, 233, 9000)
+
+  var samples = copy damaged
+  expect repair(edit samples, default_settings(48_000)).size == 1
+  expect speech.improvement(original, damaged, samples) > 6.0
+}
+
 // A click in a loud hiss can be missed, so this too holds the library to today's share.
 test "most clicks anywhere in words are mended, and no repair makes the words worse" {
   set_time_limit(120s)
