@@ -410,6 +410,22 @@ test "crackle early in a word is mended" {
   expect speech.improvement(original, damaged, samples) > 6.0
 }
 
+test "crackle is found anywhere in a vowel, whatever came before that" (
+  seed: u16,
+  is_after_s: Bool,
+) {
+  var rng = random.new(seed)
+  lead_in = if is_after_s { speech.sibilant(48_000, seed) } else { List.filled(9600, i16(0)) }
+  onset = rng.between(4000, 6000)
+  word = lead_in.last_items(onset) + speech.vowel(48_000, seed)
+  var samples = speech.with_hiss(speech.with_pause(word, Span { start: onset, end: onset }, 480), 4)
+  (start, length) = (onset + rng.between(720, 3840), rng.between(1, 384))
+  speech.add_click(edit samples, start, length, 9000)
+
+  expect repair(edit samples, default_settings(48_000))
+    .any(damage => damage.start <= start and damage.start + damage.length >= start + length)
+}
+
 // A click in a loud hiss can be missed, so this too holds the library to today's share.
 test "most clicks anywhere in words are mended, and no repair makes the words worse" {
   set_time_limit(120s)
