@@ -99,7 +99,7 @@ Where the library isn't always right, tests on fixed sets of phrases fail if the
 | Dropouts to hiss that are listed whole, with at most 1 ms to spare and nothing else | 369 of 400 | 285 of 300 | 194 of 200 |
 | Those that aren't listed as a whole dropout at all | 15 of 400 | 11 of 300 | 4 of 200 |
 | Pauses, put anywhere in a phrase, that lead to something being listed | 13 of 300 | 5 of 200 | 1 of 100 |
-| Loud clicks of up to 8 ms that are mended by over 10 dB | | 70 of 100 | 44 of 60 |
+| Loud clicks of up to 8 ms that are mended by over 10 dB | | 72 of 100 | 49 of 60 |
 
 ## Which dropouts can be missed
 A dropout that leaves hiss is looked for where it lasts 2 ms or more, the sound stops and comes back

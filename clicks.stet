@@ -3,8 +3,10 @@
 import ./departures { Departures, level_blocks, mean_error }
 import ./fades { is_faded }
 import ./interpolation { Unsolvable, interpolate }
+import ./levels
 import ./marks { Mark, SampleRate, Span, add_marks, intact_spans, only_adds, samples_in }
 import ./predictor { Predictor }
+import ./steps { roughness }
 
 // How much of the recording each predictor is learned from and searches.
 const passage_ms = 40
@@ -33,6 +35,9 @@ const crackle_ratio = 4.0
 
 // The share of the threshold at which a burst is worth a closer look.
 const suspicion = 0.5
+
+// A word has ended if what follows a passage is this many times quieter.
+const max_word_fall = 6.0
 
 // Marks the bursts whose errors are more than `threshold` times the usual on both sides of them.
 pub fn mark_clicks(samples: [i16], edit marks: [Mark], threshold: F64, rate: SampleRate) {
@@ -80,6 +85,12 @@ fn mark_passage(
     suspects += Search(sound, marks, predictor, threshold, rate).bursts_in(passage)
   }
 
+  // Early in a word the last passage was another sound, so there the next one's is tried too.
+  if goes_on_more_smoothly(samples[passage.start..passage.end], samples[passage.end..]) {
+    next = learn(sound, marks, Span { start: passage.end, end: sound.size }, rate)
+    suspects += Search(sound, marks, next, threshold, rate).bursts_in(passage)
+  }
+
   if suspects.is_empty() { return rough }
 
   // A predictor that's learned without the suspects finds their edges, and any smaller clicks that
@@ -94,6 +105,12 @@ fn mark_passage(
   }
 
   search.predictor
+}
+
+// Whether the sound after a passage is much smoother, without being a pause.
+fn goes_on_more_smoothly(passage: [i16], after: [i16]) -> Bool {
+  max_word_fall * levels.level(after) > levels.level(passage)
+    and roughness(passage) > 2 * roughness(after)
 }
 
 // The order is enough for the resonances of the mouth, but too low to learn a click by heart.

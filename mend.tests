@@ -429,7 +429,7 @@ test "crackle is found anywhere in a vowel, whatever came before that" (
 // A click in a loud hiss can be missed, so this too holds the library to today's share.
 test "most clicks anywhere in words are mended, and no repair makes the words worse" {
   set_time_limit(120s)
-  (rate, count, least) = each((16_000, 100, 70), (48_000, 60, 44))
+  (rate, count, least) = each((16_000, 100, 72), (48_000, 60, 49))
   gains = List.filled_by(count, seed => {
     original = speech.with_hiss(speech.words(rate, seed), 4)
     var damaged = copy original, rng = random.new(seed)
