@@ -7,6 +7,15 @@
 - **How brief can a fade be?** One of 5 ms or more counts as a fade. One of about 2 ms may count as abrupt.
 - **Is a few milliseconds of speech between two pauses a click?** Rule 6 says to keep it, but it looks just like
   a click in a pause, and it's often mended as one. Keeping every such scrap would miss real clicks.
+- **Is a thump one long piece of damage?** Only its sharp start is found, and that's listed as mended while
+  the rest stays. Rule 2 would report a long one whole, which needs a detector for slow swings.
+- **Should rule 8 ignore a recorder's constant offset?** As written it counts as hiss, so with an offset of a
+  few hundred, a long dropout is often listed as mended clicks at its edges. The library, or the editor, could
+  take the offset out before looking.
+- **Does rule 1 have to hold when memory runs out?** Repairs are written as they're made, so a call that stops
+  may leave some with no list. Holding them back until the end would need more memory.
+- **Does the station use 8 kHz, or more than 96 kHz?** Both are accepted, but work far less well, as README.md
+  says. They could be refused, or given detectors and predictors of their own.
 
 ## Rules that must always hold
 1. Every sample outside the listed repairs stays exactly as I recorded it.
@@ -28,12 +37,17 @@
 - What a dropout is listed with to spare counts toward the limit, so one right at the limit may be too long.
 - A run of zeros, of one stuck sample or of other faint hiss is a dropout too, if both sides are lively.
   Silence at either end of the buffer isn't one, but digital silence that an edit put between two sounds is.
-- Clipping is found from a flat top of at least three equal samples, at least 1,024 from zero. Briefer peaks
-  at that level, on either side of zero, count too if they're within a second of it.
+- Clipping is found from a flat top of at least three equal samples, or from nearby peaks that have four
+  samples at exactly one height, at least 1,024 from zero. Other peaks at that level, on either side of zero,
+  count too if they're within a second.
+- A flat run that the sound passes within 25 ms on both sides is a stuck sample, and not a clipped peak.
 - A clipped peak whose estimate is no higher than the ceiling is listed as mended, and keeps its values.
 - A click that leaps to the ceiling isn't a clipped peak, even with `clip_level`, so it may be made smaller.
+  Nor is crackle that overloads the recorder, if it has 5 ms of far smoother, unclipped sound on each side.
 - A burst of noise is listed as a click. One that's longer than 30 ms is only found if it starts and stops
   abruptly, and is listed with up to 2 ms to spare on each side. Noise that fades is taken for a consonant.
 - A burst of over 3 ms that fades out of a pause, or into one, is taken for speech and isn't listed.
 - Damage at an end of the buffer is rebuilt from the one side that it has.
 - The WAV caller repairs each channel separately, copies all other bytes, and never overwrites a file.
+  It leaves no file if it can't write all of it, or the list. It refuses one whose header gives the sound's
+  size as 0 when more follows.

@@ -56,9 +56,12 @@ bool mend_interview(int16_t *samples, size_t count) {
 | `no_headroom` | Left alone, since a peak that's clipped at full scale can't grow. Halve the volume, without dither, and call again |
 | `no_context` | Left alone, since the sound around it isn't enough to predict from |
 
-An hour at 48 kHz with occasional clicks takes about 35 seconds on one core. Heavy clipping throughout takes
-about half as long as the recording plays, and at 384 kHz several times as long. A call needs about a byte
-of memory for each sample. Running out of memory aborts the process, unless the call is inside `mend_TRY`.
+An hour at 48 kHz with occasional damage takes under a minute on one core. Heavy clipping throughout can take
+4 times as long as the recording plays, 12 times at 96 kHz, and 60 times at 384 kHz. A call needs about a byte
+of memory for each sample, and up to 5 KB for each sample of its longest repair, so keep `max_length` small.
+
+Running out of memory aborts the process, unless the call is inside `mend_TRY`. Then there's no list, and the
+buffer may be partly repaired, so **load the recording again**.
 
 ## What's proved
 These hold of `repair` and the caller's buffer, for every recording and all settings:
@@ -67,7 +70,7 @@ These hold of `repair` and the caller's buffer, for every recording and all sett
 - The list is in order, lies inside the buffer, and names no sample twice.
 - A listed stretch is `too_long` exactly when it's longer than the limit, and then none of it changes.
 - A sample that's found clipped keeps its sign and is never nearer to zero than it was, even where it's part
-  of a click or a dropout.
+  of a click or a dropout. One that reached the ceiling inside a burst of crackle isn't found clipped.
 - Each mended sample is the solver's estimate, rounded, unless that would shrink a clipped sample. An
   estimate beyond the sample range stops at the range's end, and never wraps. `is_capped` is set exactly
   when one did.
@@ -78,9 +81,10 @@ These hold of `repair` and the caller's buffer, for every recording and all sett
 - A call is refused exactly when a setting is out of range, and then changes nothing.
 - Given enough memory, a call always ends, and never panics.
 
-The proofs stop at the detectors and the solver. They don't say that the right samples are marked, or that
-an estimate is a good one. That each estimate is a finite number is checked on every call, and the solver
-gives up if one isn't.
+The proofs stop at the detectors and the solver. They don't say that the right samples are marked, that
+the solver is given the right sound, or that an estimate is a good one. So a clipped peak that's taken for a
+click can shrink, and long damage that's only partly found can be partly changed. That each estimate is a
+finite number is checked on every call, and the solver gives up if one isn't.
 
 ## What's only tested
 Finding the damage, telling its kinds apart, leaving good speech alone and how close a repair comes to the
@@ -91,6 +95,16 @@ Faint clicks in loud sounds can be missed, more often at low sample rates, and s
 beside an "s", or between two clipped peaks that are close together. Crackle is now and then taken for a
 sound that fades. A sharp, isolated sound such as a lip smack or a click consonant can be taken for damage,
 and so can a scrap of speech between two pauses, mostly one of under 15 ms.
+
+These gaps were measured on synthetic speech, and no test holds their figures:
+- A thump that dies away over several milliseconds is often **listed as mended when only its start was**.
+- A peak that's clipped at fewer than four samples in a fifth of a second can be taken for a click, and made
+  smaller. With ten or more, that happens in about 1 sound in 2,000.
+- At 8 kHz, 7 in 8 brief loud clicks in a loud vowel are missed, and a fifth of the crackle that overloads the
+  recorder is taken for clipped peaks. A sound that's clipped very hard can be taken for crackle.
+- At 16 kHz and below, light clipping ends up further from the original in up to 1 sound in 12.
+- At 192 kHz and above, a gap of several milliseconds is rebuilt poorly, and now and then made worse.
+- Up to 1 in 7 undamaged phrases that were rounded to 8 bits has something listed.
 
 Where the library isn't always right, tests on fixed sets of phrases fail if these counts get worse:
 
@@ -107,7 +121,8 @@ abruptly, and the hiss is at most a hundredth (40 dB) of the level of the 10 ms 
 whole, with at most 1 ms to spare on each side. Runs of zeros or of a stuck sample are found too.
 
 These can be missed, and **a missed dropout may still be listed as mended clicks at its edges**:
-- One that's briefer, or whose hiss is louder, as in quiet speech. Hum or a constant offset counts as hiss.
+- One that's briefer, or whose hiss is louder, as in quiet speech. Hum or a constant offset counts as hiss,
+  and at 48 kHz an offset of 200 hides about three quarters of long dropouts.
 - One that the sound fades into or out of, or that's within about 20 ms of an end of the buffer.
 - One whose cut looks like a fade, because the sound happened to be faint just there. In synthetic speech
   that's about 1 in 500 in vowels, up to 1 in 60 in an "s" at 8 kHz, and half in a creaky voice that dies

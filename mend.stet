@@ -24,7 +24,8 @@ pub data Settings {
   // 32,768, at which a peak counts as clipped. Flat tops are found without it.
   clip_level: Int?,
   // How many times the usual prediction error a click has to be. It has to be more than 1. Lower
-  // values find fainter clicks, and take more of the voice for clicks. Infinity finds none.
+  // values find fainter clicks, and take more of the voice for clicks. Static, and crackle that
+  // overloads the recorder, are found whatever it is.
   click_threshold: F64,
 }
 
@@ -44,6 +45,7 @@ export fn default_settings(sample_rate: Int) -> Settings {
 }
 
 // Repairs one channel of a recording in place, and lists all the damage that it found, in order.
+// If memory runs out partway, the buffer may hold repairs that were never listed.
 export fn repair(edit samples: [i16], settings: Settings) -> List<Damage> fails BadSetting {
   claim terminates
   claim succeeds == is_valid(settings)
