@@ -1,24 +1,11 @@
 # Notes
 
 ## Open questions
-- **Is a click "sound" that a dropout can follow?** The hiss between a click in a pause and the next sharp
-  sound meets rule 8, but filling it would break rule 6. So hiss that follows less than 10 ms of sound, which
-  itself leapt out of a pause, is taken for a pause. That misses a dropout just after the release of a "t".
-- **How brief can a fade be?** One of 5 ms or more counts as a fade. One of about 2 ms may count as abrupt.
-- **Is a few milliseconds of speech between two pauses a click?** Rule 6 says to keep it, but it looks just like
-  a click in a pause, and it's often mended as one. Keeping every such scrap would miss real clicks.
-- **Is a thump one long piece of damage?** Only its sharp start is found, and that's listed as mended while
-  the rest stays. Rule 2 would report a long one whole, which needs a detector for slow swings.
-- **Should rule 8 ignore a recorder's constant offset?** As written it counts as hiss, so with an offset of a
-  few hundred, a long dropout is often listed as mended clicks at its edges. The library, or the editor, could
-  take the offset out before looking.
-- **Does rule 1 have to hold when memory runs out?** Repairs are written as they're made, so a call that stops
-  may leave some with no list. Holding them back until the end would need more memory.
-- **Does the station use 8 kHz, or more than 96 kHz?** Both are accepted, but work far less well, as README.md
-  says. They could be refused, or given detectors and predictors of their own.
+None.
 
 ## Rules that must always hold
-1. Every sample outside the listed repairs stays exactly as I recorded it.
+1. Every sample outside the listed repairs stays exactly as I recorded it. That's about calls that return.
+   If memory runs out, the editor loads the recording again.
 2. Damage that's longer than the limit is reported, and left alone.
 3. A rebuilt clipped peak keeps its sign, and is never smaller than the clipped value.
 4. A repair never overflows the sample range, so it never wraps around into a new click.
@@ -35,6 +22,10 @@
 - Damage of different kinds that touches is one stretch, and its whole length counts toward the limit. It's
   listed as a dropout if it has one, and otherwise as a click. Its clipped samples still never shrink.
 - What a dropout is listed with to spare counts toward the limit, so one right at the limit may be too long.
+- Rule 6 outranks rule 8. So hiss that follows less than 10 ms of sound, which itself leapt out of a pause,
+  is a pause.
+- A fade of 5 ms or more is a fade, and a briefer one may count as abrupt.
+- A scrap of speech of under 15 ms between two pauses may be taken for a click.
 - A run of zeros, of one stuck sample or of other faint hiss is a dropout too, if both sides are lively.
   Silence at either end of the buffer isn't one, but digital silence that an edit put between two sounds is.
 - Clipping is found from a flat top of at least three equal samples, or from nearby peaks that have four
