@@ -539,6 +539,47 @@ test "a burst of crackle beyond the limit is reported whole, wherever it falls" 
   expect samples == damaged
 }
 
+// Expects the list to have just one click, which starts at most a millisecond before `leap`, and
+// lasts from `fall` samples after it to twice that. Returns its outcome and the repaired samples.
+fn expect_thump(
+  recorded: [i16],
+  leap: Size,
+  fall: Size,
+  settings: Settings,
+) -> (repairs.Outcome, List<i16>) {
+  var samples = copy recorded
+  report = repair(edit samples, settings)
+  expect report.map(damage => damage.kind) == [:click]
+  expect 0 <= leap - report[0].start <= settings.sample_rate / 1000
+  expect fall <= report[0].start + report[0].length - leap <= 2 * fall
+  (report[0].outcome, samples)
+}
+
+test "a long thump is reported whole, and left alone" {
+  (rate, leap, height, decay, fall) = each(
+    (48_000, 10_000, 16_000.0, 480.0, 1_106),
+    (48_000, 10_000, -16_000.0, 960.0, 2_211),
+    (16_000, 3_333, 16_000.0, 160.0, 369),
+  )
+  damaged = speech.with_thump(speech.with_hiss(speech.hum(rate, 140.0), 20), leap, height, decay)
+  expect expect_thump(damaged, leap, fall, default_settings(rate)) == (:too_long, damaged)
+}
+
+test "a long thump in a pause is reported whole, and left alone" {
+  hiss = speech.with_hiss(List.filled(24_000, i16(0)), 20)
+  damaged = speech.with_thump(hiss, 10_000, 4000.0, 480.0)
+  expect expect_thump(damaged, 10_000, 1_106, default_settings(48_000)) == (:too_long, damaged)
+}
+
+test "a short thump is rebuilt whole, unless the limit is shorter" {
+  (original, settings) = (speech.with_hiss(speech.hum(48_000, 140.0), 20), default_settings(48_000))
+  damaged = speech.with_thump(original, 10_000, 16_000.0, 90.0)
+  (outcome, mended) = expect_thump(damaged, 10_000, 208, settings)
+  expect outcome == :mended and speech.improvement(original, damaged, mended) >= 12.0
+  expect expect_thump(damaged, 10_000, 208, Settings { ..settings, max_length: 150 })
+    == (:too_long, damaged)
+}
+
 test "static is reported and left alone" {
   var damaged = speech.vowel(48_000, 1)
   speech.add_click(edit damaged, 2000, 4800, 9000)

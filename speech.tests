@@ -168,6 +168,14 @@ pub fn add_noise(edit samples: [i16], burst: Span, level: F64) {
   }
 }
 
+// Adds a leap of `height` at `start`, which then shrinks by a factor of e every `decay` samples.
+pub fn with_thump(samples: [i16], start: Size, height: F64, decay: F64) -> List<i16> {
+  List.filled_by(samples.size, i => {
+    thump = if i < start { 0.0 } else { height * (F64(start - i) / decay).exp() }
+    samples[i] + rounded(thump)
+  })
+}
+
 // Rounds to 8 bits.
 pub fn coarse(samples: [i16]) -> List<i16> { samples.map(sample => sample / 256 * 256) }
 
