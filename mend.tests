@@ -580,6 +580,41 @@ test "a short thump is rebuilt whole, unless the limit is shorter" {
     == (:too_long, damaged)
 }
 
+// A steady voice, an "s", a phrase or some words, as the seed chooses.
+fn drawn_speech(rate: SampleRate, seed: u16) -> List<i16> {
+  match seed % 5 {
+    0 => Voice.hum.sound(rate, seed)
+    1 => speech.vowel(rate, seed)
+    2 => speech.sibilant(rate, seed)
+    3 => speech.phrase(rate, seed)
+    else => speech.words(rate, seed)
+  }
+}
+
+test "any thump of twice the speech's height is one whole click" (recorder: Recorder, seed: u16) {
+  set_time_limit(120s)
+  var rng = random.new(seed)
+  (rate, side) = (recorder.rate, recorder.rate / 40)
+  original = speech.with_hiss(drawn_speech(rate, seed).map(sample => sample / 4), 4)
+  fall_ms = [3.0, 3.0 + 7.0 * rng.float(), 10.0 + 90.0 * rng.float(), 100.0][rng.below(4)]
+  fall = (fall_ms * F64(rate) / 1000.0).ceil().to_int() else panic("not finite")
+  leap = rng.between(side, original.size - fall - side)
+
+  // Most are as faint as the rule allows, given that the speech may step against the leap.
+  sign = if rng.chance(0.5) { 1 } else { -1 }
+  peak = original[leap - side..leap + fall + side].map(sample => Int(sample).abs()).max() else 0
+  least = max(2000, 2 * peak) + max(sign * (Int(original[leap - 1]) - original[leap]), 0)
+  height = sign * (if rng.chance(0.7) { least } else { rng.between(least, 26_000) })
+  damaged = speech.with_thump(original, leap, F64(height), F64(fall) / 10.0.ln())
+
+  (outcome, samples) = expect_thump(damaged, leap, fall, default_settings(rate))
+  if outcome == :mended {
+    expect speech.improvement(original, damaged, samples) > 0.0
+  } else {
+    expect outcome == :too_long and samples == damaged
+  }
+}
+
 test "static is reported and left alone" {
   var damaged = speech.vowel(48_000, 1)
   speech.add_click(edit damaged, 2000, 4800, 9000)
