@@ -17,3 +17,9 @@ pub fn level_of(total: F64, size: Size) -> F64 {
 pub simd fn energy(samples: [i16]) -> F64 {
   math.sum_of(samples, sample => F64(sample) * F64(sample))
 }
+
+// Returns 0 if there are no samples.
+pub simd fn mean(samples: [i16]) -> F64 {
+  if samples.is_empty() { return 0.0 }
+  math.sum_of(samples, sample => F64(sample)) / F64(samples.size)
+}
