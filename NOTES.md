@@ -17,11 +17,19 @@ None.
    is at most a hundredth of that of the 10 ms on each side, that's one dropout. It's listed whole, with at
    most 1 ms to spare on each side unless other damage touches it. Beyond the limit none of it changes.
    Within the limit it's rebuilt whole, given enough sound around it, and never just at its edges.
+9. A thump starts with a leap from one sample to the next of at least 2,000, and at least twice the highest
+   peak of the speech under it and within 25 ms. It dies away by a steady share each sample, to a tenth in 3 to
+   100 ms. If it isn't clipped, and no other damage or end of the buffer is within 25 ms, it's one click. That
+   starts at most 1 ms before the leap, and from there lasts until the thump has fallen to a tenth, or up to
+   twice as long. Beyond the limit none of it changes. Within the limit it's rebuilt whole, given enough sound
+   around it.
 
 ## Other rules that a user would notice
 - Damage of different kinds that touches is one stretch, and its whole length counts toward the limit. It's
   listed as a dropout if it has one, and otherwise as a click. Its clipped samples still never shrink.
 - What a dropout is listed with to spare counts toward the limit, so one right at the limit may be too long.
+- All that a thump is listed with counts too, so one that takes over about 7 ms to fall to a tenth is too long
+  for the usual limit. Thumps are found whatever `click_threshold` is. A slow swell with no leap is no damage.
 - Rule 6 outranks rule 8. So hiss that follows less than 10 ms of sound, which itself leapt out of a pause,
   is a pause.
 - A fade of 5 ms or more is a fade, and a briefer one may count as abrupt.

@@ -11,6 +11,7 @@ import ./overloads
 import ./rebuilding
 import ./repairs
 import ./static
+import ./thumps { Thump }
 
 pub type Damage = repairs.Damage
 
@@ -24,8 +25,8 @@ pub data Settings {
   // 32,768, at which a peak counts as clipped. Flat tops are found without it.
   clip_level: Int?,
   // How many times the usual prediction error a click has to be. It has to be more than 1. Lower
-  // values find fainter clicks, and take more of the voice for clicks. Static, and crackle that
-  // overloads the recorder, are found whatever it is.
+  // values find fainter clicks, and take more of the voice for clicks. Static, thumps, and
+  // crackle that overloads the recorder, are found whatever it is.
   click_threshold: F64,
 }
 
@@ -98,20 +99,45 @@ export fn repair(edit samples: [i16], settings: Settings) -> List<Damage> fails 
 
 // Returns the marks of all the detectors. A sample keeps its first mark.
 fn find_damage(samples: [i16], settings: Settings, rate: SampleRate) -> List<Mark> {
-  claim only_adds(find_clipping_and_dropouts(samples, settings, rate), result, :click)
+  found = thumps.find_thumps(samples, rate)
 
-  var marks = find_clipping_and_dropouts(samples, settings, rate)
-  static.mark_static(samples, edit marks, rate)
-  clicks.mark_clicks(samples, edit marks, settings.click_threshold, rate)
+  // Most recordings have no thumps, and needn't be copied.
+  if found.is_empty() { return mark_all(samples, samples, found, settings, rate) }
+  mark_all(samples, thumps.without(samples, found, rate), found, settings, rate)
+}
+
+// `sound` is the recording without the thumps that were `found`. With them, a pause before one
+// could be taken for a dropout, and a consonant for crackle.
+fn mark_all(
+  samples: [i16],
+  sound: [i16],
+  found: [Thump],
+  settings: Settings,
+  rate: SampleRate,
+) -> List<Mark> {
+  require sound.size == samples.size
+  proved require thumps.are_within(found, samples.size)
+  claim only_adds(find_clipping_and_dropouts(samples, sound, settings, rate), result, :click)
+
+  var marks = find_clipping_and_dropouts(samples, sound, settings, rate)
+  static.mark_static(sound, edit marks, rate)
+  clicks.mark_clicks(sound, edit marks, settings.click_threshold, rate)
+  thumps.mark_thumps(found, edit marks, rate)
   marks
 }
 
 // Marks clipping and then dropouts, in that order because a flat top also looks like a dropout.
-fn find_clipping_and_dropouts(samples: [i16], settings: Settings, rate: SampleRate) -> List<Mark> {
+fn find_clipping_and_dropouts(
+  samples: [i16],
+  sound: [i16],
+  settings: Settings,
+  rate: SampleRate,
+) -> List<Mark> {
+  require sound.size == samples.size
   claim only_adds(find_clipping(samples, settings, rate), result, :dropout)
 
   var marks = find_clipping(samples, settings, rate)
-  dropouts.mark_dropouts(samples, edit marks, rate)
+  dropouts.mark_dropouts(sound, edit marks, rate)
   marks
 }
 

@@ -615,6 +615,33 @@ test "any thump of twice the speech's height is one whole click" (recorder: Reco
   }
 }
 
+test "a pause or a consonant just before a thump isn't listed with it" {
+  // The pause begins at 4,998, and the "t" at 5,998.
+  leap: Size = each(5_110, 6_060, 6_160)
+  damaged = speech.with_thump(
+    speech.phrase(16_000, each(0..4)).map(sample => sample / 3),
+    leap,
+    20_000.0,
+    160.0,
+  )
+  expect expect_thump(damaged, leap, 369, default_settings(16_000)) == (:too_long, damaged)
+}
+
+test "damage 25 ms after a thump is listed by itself, though the thump's tail goes on" {
+  (voice, next) = (speech.with_hiss(speech.hum(48_000, 140.0), 20), 10_000 + 4_800 + 1_200)
+  var samples = speech.with_thump(voice, 10_000, 20_000.0, 4_800.0 / 10.0.ln())
+  kind: repairs.Kind = each(:click, :dropout)
+  if kind == :click {
+    samples = speech.with_thump(samples, next, -16_000.0, 90.0)
+  } else {
+    samples[next..next + 240].fill(0)
+  }
+
+  report = repair(edit samples, default_settings(48_000))
+  expect report.map(damage => (damage.start, damage.kind, damage.outcome))
+    == [(10_000, :click, :too_long), (next, kind, :mended)]
+}
+
 test "static is reported and left alone" {
   var damaged = speech.vowel(48_000, 1)
   speech.add_click(edit damaged, 2000, 4800, 9000)

@@ -1,0 +1,154 @@
+// Finds thumps, where the wave leaps off center and drifts back. Prediction errors only show the
+// leap, since the drift is smoother than the voice.
+
+import ./decays { Decay, centered }
+import ./dropouts
+import ./levels { mean }
+import ./marks { Mark, SampleRate, Span, add_marks, only_adds, samples_in, steady_run }
+import ./steps { step_to }
+
+// A leap of 2,000 has to be found, and the voice may be moving the other way.
+const min_leap = 1500
+
+// A thump is this many times the highest peak near it. Twice has to be found, and the rest allows
+// for error in measuring it.
+const min_contrast = 1.4
+
+// How much of the sound on each side a thump is compared with. Other damage may lie beyond that.
+const side_ms = 25
+
+// Over its first half millisecond, even a brief thump under a loud voice stays off center by this
+// share of its leap.
+const min_hold = 0.2
+
+// How long a thump takes to fall to a tenth. From 3 to 100 ms has to be found. A briefer one is an
+// ordinary click, and a much slower one is a change of offset.
+const min_fall_ms = 2.2
+const max_fall_ms = 200.0
+
+// A thump is marked for this share longer than its fall, which allows for error either way in
+// measuring that. But it has to stay clear of other damage that's a side away.
+const spare_share = 0.4
+const max_spare_ms = 12
+
+// How many times a thump is fitted, each time with the help of the last.
+const rounds = 5
+
+// Speech doesn't leap by this share of a thump's leap, and then stay there for this many samples.
+const plateau_share = 0.7
+const plateau_size = 6
+
+pub type Thump { start: Size, decay: Decay }
+
+pub spec fn are_within(thumps: [Thump], size: Int) -> Bool {
+  every thump in thumps { thump.start < size }
+}
+
+// Returns the thumps in order.
+pub fn find_thumps(samples: [i16], rate: SampleRate) -> List<Thump> {
+  claim are_within(result, samples.size)
+
+  var thumps = List<Thump>(), resume_at = 0
+  for at in 1..samples.size {
+    if step_to(samples, at) < min_leap or at < resume_at { continue }
+    if not leaps_off_center(samples, at, rate) { continue }
+    decay = decay_from(samples, at, rate) else continue
+    thumps.push(Thump { start: at, decay })
+    resume_at = at + samples_in(side_ms, rate)
+  }
+
+  thumps
+}
+
+pub fn mark_thumps(thumps: [Thump], edit marks: [Mark], rate: SampleRate) {
+  proved require are_within(thumps, marks.size)
+  claim only_adds(old marks, marks, :click)
+
+  for thump in thumps {
+    fall = thump.decay.fall
+    spare = min(spare_share * fall, F64(samples_in(max_spare_ms, rate)))
+    end = (F64(thump.start) + fall + spare).to_int_clamped(thump.start, marks.size)
+    add_marks(edit marks, Span { start: thump.start, end }, :click)
+  }
+}
+
+// Returns the sound that lies under the thumps.
+pub fn without(samples: [i16], thumps: [Thump], rate: SampleRate) -> List<i16> {
+  // A dropout may silence a thump too, and then taking that out would put a swing into the gap.
+  var gaps = List.filled(samples.size, Mark.intact)
+  dropouts.mark_dropouts(samples, edit gaps, rate)
+
+  var sound = copy samples
+  for thump in thumps {
+    for at in thump.start..samples.size {
+      swing = thump.decay.after(at - thump.start).round()
+      if swing == 0.0 { break }
+      if gaps[at] == :dropout { continue }
+      sound[at] = i16((F64(sound[at]) - swing).to_int_clamped(-32_768, 32_767))
+    }
+  }
+
+  sound
+}
+
+// Whether the step to `at` might start a thump. This saves fitting one to nearly all other sound.
+fn leaps_off_center(samples: [i16], at: Size, rate: SampleRate) -> Bool {
+  require 1 <= at < samples.size
+
+  side = samples_in(side_ms, rate)
+  if min(at, samples.size - at) < side / 2 { return false }
+  (before, leap) = (samples[..at].last_items(side), leap_to(samples, at))
+  var low = samples[at - 1], high = samples[at - 1]
+  for sample in reverse before {
+    (low, high) = (min(low, sample), max(high, sample))
+    if min_contrast * (F64(high) - F64(low)) > 2.0 * leap.abs() { return false }
+  }
+
+  start = samples[at..].first_items(samples_in(1, rate))
+  is_stuck = steady_run(start, 0).size() == start.size
+  not is_stuck and (mean(start[..start.size / 2]) - mean(before)) / leap >= min_hold
+}
+
+// Returns how the leap to `at` dies away, or none if it isn't a thump's.
+fn decay_from(samples: [i16], at: Size, rate: SampleRate) -> Decay? {
+  require 1 <= at < samples.size
+
+  side = samples_in(side_ms, rate)
+  (before, rest) = (samples[..at].last_items(side), samples[at..])
+  var size = side, decay = decays.fit(before, rest.first_items(side), none, rate)
+  for round in 1..rounds {
+    // An early fit may be far too slow, and mustn't lead the next one into other damage.
+    size = side + (decay.fall / (1.0 + spare_share)).to_int_clamped(0, (round - 1) * side)
+    decay = decays.fit(before, rest.first_items(size), decay, rate)
+  }
+
+  is_thump = min_fall_ms <= 1000.0 * decay.fall / F64(rate) <= max_fall_ms
+    and explains(decay, leap_to(samples, at), before, rest.first_items(size))
+  if is_thump { decay } else { none }
+}
+
+fn leap_to(samples: [i16], at: Size) -> F64 {
+  require 1 <= at < samples.size
+
+  F64(samples[at]) - F64(samples[at - 1])
+}
+
+// Whether a decay accounts for a leap, and leaves a much fainter sound that could be speech.
+fn explains(decay: Decay, leap: F64, before: [i16], after: [i16]) -> Bool {
+  under = List.filled_by(after.size, age => F64(after[age]) - decay.after(age))
+  sound = centered(before.map(sample => F64(sample)) + under)
+  decay.height / leap >= 0.5
+    and sound.all(value => min_contrast * value.abs() <= decay.height.abs())
+    and not has_plateau(sound, plateau_share * leap.abs())
+}
+
+// Whether a sound leaps by `leap` and stays there, as it does where a square click ends.
+fn has_plateau(sound: [F64], leap: F64) -> Bool {
+  for at in plateau_size..sound.size - plateau_size {
+    (before, after) = (sound[at - plateau_size..at], sound[at..at + plateau_size])
+    direction = if sound[at] > sound[at - 1] { 1.0 } else { -1.0 }
+    if before.all(from => after.all(to => direction * (to - from) >= leap)) { return true }
+  }
+
+  false
+}
