@@ -61,6 +61,21 @@ test "a short dropout to hiss is rebuilt whole, unless the limit is 0" {
   expect expect_dropouts(damaged, [hole], Settings { ..settings, max_length: 0 }) == damaged
 }
 
+test "a long dropout under an offset is reported whole, and left alone" {
+  hole = Span { start: 10_000, end: 11_920 }
+  damaged = speech.with_offset(with_holes(speech.hum(48_000, 140.0), [hole]), each(100, -1000))
+  expect expect_dropouts(damaged, [hole], default_settings(48_000)) == damaged
+}
+
+test "a short dropout under an offset is rebuilt whole" {
+  (voice, hole) = (speech.hum(48_000, 140.0), Span { start: 10_000, end: 10_240 })
+  offset: i16 = each(100, -1000)
+  original = speech.with_offset(speech.with_hiss(voice, 20), offset)
+  damaged = speech.with_offset(with_holes(voice, [hole]), offset)
+  mended = expect_dropouts(damaged, [hole], default_settings(48_000))
+  expect speech.improvement(original, damaged, mended) >= 20.0
+}
+
 type Voice = hum | vowel
 
 table Recorder | rate: SampleRate {

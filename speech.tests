@@ -151,6 +151,11 @@ pub fn with_hiss(samples: [i16], peak: Int) -> List<i16> {
   hissing
 }
 
+// Adds a constant to every sample, as some recorders do.
+pub fn with_offset(samples: [i16], offset: i16) -> List<i16> {
+  samples.map(sample => sample + offset)
+}
+
 // Adds a click of `length` samples, each of which is off by between a half and all of `height`.
 pub fn add_click(edit samples: [i16], start: Size, length: Size, height: Int) {
   var rng = random.new(start)
