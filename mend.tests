@@ -107,14 +107,31 @@ fn has_contrast(samples: [i16], hole: Span, contrast: F64, rate: SampleRate) -> 
   sides.all(side => contrast * rms(samples[hole.start..hole.end]) <= rms(side))
 }
 
+type Offset = i16 where -1000 <= it <= 1000
+
 test "any hole a hundred times quieter than its sides is one whole dropout" (
   voice: Voice,
   recorder: Recorder,
   seed: u16,
 ) {
   set_time_limit(120s)
+  expect_drawn_holes(voice, recorder.rate, seed, 0)
+}
+
+test "any such hole is one whole dropout under an offset too" (
+  voice: Voice,
+  recorder: Recorder,
+  seed: u16,
+  offset: Offset,
+) {
+  set_time_limit(120s)
+  expect_drawn_holes(voice, recorder.rate, seed, offset)
+}
+
+// Cuts a brief, a short and a long hole in turn, and expects each to be treated as rule 8 says.
+fn expect_drawn_holes(voice: Voice, rate: SampleRate, seed: u16, offset: Offset) {
   var rng = random.new(seed)
-  (rate, side) = (recorder.rate, recorder.rate / 100)
+  side = rate / 100
   sound = voice.sound(rate, seed)
   for longest_ms in [u16(2), 9, 100] {
     length = rng.between(samples_in(2, rate), samples_in(longest_ms, rate))
@@ -129,11 +146,13 @@ test "any hole a hundred times quieter than its sides is one whole dropout" (
       damaged = with_holes(sound, [hole], hiss)
     }
 
+    damaged = speech.with_offset(damaged, offset)
     samples = expect_dropouts(damaged, [hole], default_settings(rate))
     if length > side {
       expect samples == damaged
     } else if longest_ms < 10 {
-      expect speech.improvement(speech.with_hiss(sound, hiss), damaged, samples) > 0.0
+      original = speech.with_offset(speech.with_hiss(sound, hiss), offset)
+      expect speech.improvement(original, damaged, samples) > 0.0
     }
   }
 }
