@@ -17,6 +17,7 @@ None.
    is at most a hundredth of that of the 10 ms on each side, that's one dropout. It's listed whole, with at
    most 1 ms to spare on each side unless other damage touches it. Beyond the limit none of it changes.
    Within the limit it's rebuilt whole, given enough sound around it, and never just at its edges.
+   The levels are measured from any constant offset of up to 1,000, of either sign.
 9. A thump starts with a leap from one sample to the next of at least 2,000, and at least twice the highest
    peak of the speech under it and within 25 ms. It dies away by a steady share each sample, to a tenth in 3 to
    100 ms. If it isn't clipped, and no other damage or end of the buffer is within 25 ms, it's one click. That
@@ -36,6 +37,7 @@ None.
 - A scrap of speech of under 15 ms between two pauses may be taken for a click.
 - A run of zeros, of one stuck sample or of other faint hiss is a dropout too, if both sides are lively.
   Silence at either end of the buffer isn't one, but digital silence that an edit put between two sounds is.
+  True zeros are a dropout in a recording with an offset too.
 - Clipping is found from a flat top of at least three equal samples, or from nearby peaks that have four
   samples at exactly one height, at least 1,024 from zero. Other peaks at that level, on either side of zero,
   count too if they're within a second.

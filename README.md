@@ -103,6 +103,7 @@ These gaps were measured on synthetic speech, and no test holds their figures:
 - At 8 kHz, 7 in 8 brief loud clicks in a loud vowel are missed, and a fifth of the crackle that overloads the
   recorder is taken for clipped peaks. A sound that's clipped very hard can be taken for crackle.
 - At 16 kHz and below, light clipping ends up further from the original in up to 1 sound in 12.
+- At 8 kHz, a brief gap in the lull of a vowel is on rare occasions made worse by its repair.
 - At 192 kHz and above, a gap of several milliseconds is rebuilt poorly, and now and then made worse.
 - Up to 1 in 7 undamaged phrases that were rounded to 8 bits has something listed.
 

@@ -145,5 +145,5 @@ fn is_hissing(samples: [i16], run: Span, rate: SampleRate) -> Bool {
   // The crest of a slow wave is quiet too, but the wave glides in and out of it.
   is_quiet
     and max(step_to(samples, run.start), step_to(samples, run.end)) >= step
-    and not Edge.before(samples, run, rate).fades()
+    and not Edge.before(samples[..run.start], hiss, rate).fades()
 }

@@ -63,3 +63,30 @@ test "the flat crests of a quiet hum aren't dropouts" {
   hum = List.filled_by(rate / 10, i => height * (314.0 * F64(i) / F64(rate)).sin())
   expect found(hum.map(value => i16(value.round().to_int_clamped())), rate).is_empty()
 }
+
+test "true zeros under an offset are found exactly, in a voice or in a pause" {
+  voice = each(speech.hum(48_000, 140.0), List.filled(24_000, i16(0)))
+  var samples = speech.with_offset(speech.with_hiss(voice, each(1, 20)), each(100, -1000))
+  gaps: List<Span> = [Span { start: 8_000, end: 8_240 }, Span { start: 10_000, end: 11_920 }]
+  for gap in gaps { samples[gap.start..gap.end].fill(0) }
+  expect found(samples, 48_000) == gaps
+}
+
+test "zeros and the hiss on an offset that they touch are one dropout" {
+  var voice = speech.hum(48_000, 140.0)
+  voice[10_000..11_920].fill(0)
+  var samples = speech.with_offset(speech.with_hiss(voice, 1), each(100, -1000))
+  start: Size = each(10_000, 11_000)
+  samples[start..start + 920].fill(0)
+  expect found(samples, 48_000) == [Span { start: 10_000, end: 11_920 }]
+}
+
+test "a pause on an offset isn't a dropout, even between digital silence and a sharp start" {
+  word = speech.with_hiss(List.filled(3000, i16(0)) + speech.hum(48_000, 140.0), 4)
+  expect found(List.filled(1000, i16(0)) + speech.with_offset(word, 1000), 48_000).is_empty()
+}
+
+test "a low, flat peak under hiss isn't taken for a gap on an offset" {
+  tone = List.filled_by(4800, i => i16((1200.0 * (0.01 * F64(i)).sin()).to_int_clamped()))
+  expect found(speech.with_hiss(speech.clipped(tone, 800), 4), 48_000).is_empty()
+}

@@ -3,7 +3,8 @@
 import math
 import ./clicks { max_tick_ms }
 import ./levels { level, min_level }
-import ./marks { SampleRate, Span, samples_in }
+import ./marks { SampleRate, samples_in }
+import ./offsets { offset_of }
 import ./steps { mean_step, smallest_step }
 
 // No sample of hiss is more than this many times its level...
@@ -33,27 +34,23 @@ const min_fade_fall = 4.0
 // It was cut off if it ends no more than this many times quieter.
 const max_abrupt_fall = 3.0
 
-// The sound on one side of a gap, starting from the sample next to it, and the level of the gap.
-pub type Edge { sound: List<i16>, hiss: F64, rate: SampleRate }
+// The sound on one side of a gap, starting from the sample next to it, and the level of the gap's
+// hiss. All levels are measured from the offset that the hiss rests on.
+pub type Edge { sound: List<i16>, hiss: F64, offset: F64, rate: SampleRate }
 
-fn Edge.new(sound: [i16], gap: [i16], rate: SampleRate) -> Edge {
+fn Edge.new(sound: [i16], hiss: [i16], rate: SampleRate) -> Edge {
   // Coarse samples, as from a telephone, round far louder hiss down to nothing.
-  grain = [sound, gap].filter_map(part => smallest_step(part)).min() else 1
-  Edge { sound, hiss: max(level(gap), min_level * F64(grain)), rate }
+  grain = [sound, hiss].filter_map(part => smallest_step(part)).min() else 1
+  offset = offset_of(hiss)
+  Edge { sound, hiss: max(level(hiss, offset), min_level * F64(grain)), offset, rate }
 }
 
-pub fn Edge.before(samples: [i16], gap: Span, rate: SampleRate) -> Edge {
-  require gap.end <= samples.size
-
-  sound = samples[..gap.start].last_items(samples_in(max_period_ms + match_ms, rate))
-  Edge(sound.reversed(), samples[gap.start..gap.end], rate)
+pub fn Edge.before(sound: [i16], hiss: [i16], rate: SampleRate) -> Edge {
+  Edge(sound.last_items(samples_in(max_period_ms + match_ms, rate)).reversed(), hiss, rate)
 }
 
-pub fn Edge.after(samples: [i16], gap: Span, rate: SampleRate) -> Edge {
-  require gap.end <= samples.size
-
-  sound = samples[gap.end..].first_items(samples_in(max_period_ms + match_ms, rate))
-  Edge(sound, samples[gap.start..gap.end], rate)
+pub fn Edge.after(sound: [i16], hiss: [i16], rate: SampleRate) -> Edge {
+  Edge(sound.first_items(samples_in(max_period_ms + match_ms, rate)), hiss, rate)
 }
 
 // Leaves out the sound that's further from the gap.
@@ -63,7 +60,7 @@ pub fn Edge.nearest(self, milliseconds: u16) -> Edge {
 
 // Returns the level of the sound within some milliseconds of the gap.
 pub fn Edge.level_within(self, milliseconds: u16) -> F64 {
-  level(@sound.first_items(samples_in(milliseconds, @rate)))
+  level(@sound.first_items(samples_in(milliseconds, @rate)), @offset)
 }
 
 // Whether the sound keeps its strength right up to the gap.
@@ -88,15 +85,17 @@ fn Edge.final_levels(self) -> (F64, F64) {
   // A voice may be cut as it crosses zero or in a lull, so it's compared with the same part of
   // another period.
   size = @rate / 2000
-  if @level_a_period_away(size) is some(other) { return (level(@sound.first_items(size)), other) }
+  if @level_a_period_away(size) is some(other) {
+    return (level(@sound.first_items(size), @offset), other)
+  }
 
   // Noise has no period, and it takes more of it to compare with its own level.
-  (level(@sound.first_items(3 * size / 2)), @level_within(noise_ms))
+  (level(@sound.first_items(3 * size / 2), @offset), @level_within(noise_ms))
 }
 
 // Whether the step into the gap is one that no fade could leave.
 fn Edge.leaps(self) -> Bool {
-  height = level(@sound.first_items(1)) - hiss_crest * @hiss
+  height = level(@sound.first_items(1), @offset) - hiss_crest * @hiss
   height > min_leap * F64(mean_step(@sound.first_items(samples_in(1, @rate))))
     and leap_divisor * height > @level_within(match_ms)
 }
@@ -104,16 +103,16 @@ fn Edge.leaps(self) -> Bool {
 // Returns the level of the nearest `size` samples in the period that best matches the one next to
 // the gap, or none if the sound doesn't repeat.
 fn Edge.level_a_period_away(self, size: Size) -> F64? {
-  sound = @sound.map(sample => F64(sample))
+  sound = @sound.map(sample => F64(sample) - @offset)
   near = sound.first_items(samples_in(match_ms, @rate))
   var found: F64? = none, best = min_correlation
   for lag in near.size..sound.size - near.size {
     likeness = correlation(near, sound[lag..lag + near.size])
     if not (likeness > best) { continue }
-    other = level(@sound[lag..].first_items(size))
+    other = level(@sound[lag..].first_items(size), @offset)
 
     // A much quieter match is the ringing in a lull, and one that begins in hiss is another gap.
-    is_quieter = 2.0 * level(@sound[lag..lag + near.size]) < @level_within(match_ms)
+    is_quieter = 2.0 * level(@sound[lag..lag + near.size], @offset) < @level_within(match_ms)
     if not is_quieter and other > hiss_swell * @hiss { (found, best) = (other, likeness) }
   }
 
@@ -132,10 +131,10 @@ simd fn correlation(a: [F64], b: [F64]) -> F64 {
 pub fn Edge.is_burst(self, milliseconds: u16) -> Bool {
   quiet = samples_in(2, @rate)
   for size in 0..min(samples_in(milliseconds, @rate), @sound.size - quiet) {
-    if level(@sound[size..size + quiet]) > hiss_swell * @hiss { continue }
+    if level(@sound[size..size + quiet], @offset) > hiss_swell * @hiss { continue }
     burst = @sound[..size]
     return size <= samples_in(max_tick_ms, @rate)
-      or 2.0 * level(burst.last_items(size / 4)) >= level(burst)
+      or 2.0 * level(burst.last_items(size / 4), @offset) >= level(burst, @offset)
   }
 
   false

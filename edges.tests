@@ -1,8 +1,10 @@
+import ./marks { Span }
 import ./speech
 
 fn edges_of(voice: [i16], gap: Span, rate: SampleRate) -> List<Edge> {
   samples = speech.with_hiss(voice, 20)
-  [Edge.before(samples, gap, rate), Edge.after(samples, gap, rate)]
+  hiss = samples[gap.start..gap.end]
+  [Edge.before(samples[..gap.start], hiss, rate), Edge.after(samples[gap.end..], hiss, rate)]
 }
 
 test "a cut is abrupt wherever in the period it falls, and a fade never is" {

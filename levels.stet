@@ -5,8 +5,10 @@ import math
 // Rounding to whole samples leaves about this much noise, so no sound counts as quieter.
 pub const min_level = 0.4
 
-// Returns the root-mean-square level.
-pub fn level(samples: [i16]) -> F64 { level_of(energy(samples), samples.size) }
+// Returns the root-mean-square distance from `offset`.
+pub fn level(samples: [i16], offset: F64 = 0.0) -> F64 {
+  level_of(energy(samples, offset), samples.size)
+}
 
 // Returns the level of `size` samples whose squares add up to `total`.
 pub fn level_of(total: F64, size: Size) -> F64 {
@@ -14,8 +16,8 @@ pub fn level_of(total: F64, size: Size) -> F64 {
 }
 
 // Returns the sum of the squares, which is exact for up to eight million samples.
-pub simd fn energy(samples: [i16]) -> F64 {
-  math.sum_of(samples, sample => F64(sample) * F64(sample))
+pub simd fn energy(samples: [i16], offset: F64 = 0.0) -> F64 {
+  math.sum_of(samples, sample => (F64(sample) - offset) * (F64(sample) - offset))
 }
 
 // Returns 0 if there are no samples.
