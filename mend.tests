@@ -1,3 +1,4 @@
+import math
 import random
 import ./marks { Span, samples_in }
 import ./speech
@@ -325,6 +326,23 @@ test "words that fade into their pauses are left alone" {
   for seed in 0..count {
     expect is_left_alone(speech.with_hiss(speech.words(rate, seed), hisses[seed % 4]), rate)
   }
+}
+
+test "a swell or a pause is left alone, with or without an offset" {
+  var swollen = speech.hum(48_000, 140.0)
+  paused = speech.with_pause(swollen, Span { start: 10_000, end: 11_920 }, 960)
+  for i, edit sample in swollen[10_000..12_400] {
+    swell = 16_000.0 * (math.pi * F64(i) / 2_400.0).sin().powi(2)
+    sample += i16(swell.round().to_int_clamped())
+  }
+
+  recorded = speech.with_offset(speech.with_hiss(each(swollen, paused), 20), each(0, 100, -1000))
+  expect is_left_alone(recorded, 48_000)
+}
+
+test "an \"s\" between pauses isn't taken for static under an offset" {
+  words = speech.with_hiss(speech.words(8_000, 14), 4)
+  expect is_left_alone(speech.with_offset(words, 1000), 8_000)
 }
 
 // A pause that falls anywhere can leave just a scrap of a sound, which is much like a click. So
