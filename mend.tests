@@ -345,6 +345,13 @@ test "an \"s\" between pauses isn't taken for static under an offset" {
   expect is_left_alone(speech.with_offset(words, 1000), 8_000)
 }
 
+test "words and their pauses are left alone under any offset" (seed: u16, offset: Offset) {
+  set_time_limit(120s)
+  rate: SampleRate = [8_000, 16_000, 22_050][seed % 3]
+  words = speech.with_hiss(speech.words(rate, seed), hisses[seed % 4])
+  expect is_left_alone(speech.with_offset(words, offset), rate)
+}
+
 // A pause that falls anywhere can leave just a scrap of a sound, which is much like a click. So
 // this holds the library to the share that it reaches today.
 test "few pauses in a phrase have the sound beside them listed" {
