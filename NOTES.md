@@ -11,7 +11,7 @@ None.
 4. A repair never overflows the sample range, so it never wraps around into a new click.
 5. The list is in order, lies inside my recording, and names no sample twice.
 6. Undamaged speech and the pauses that it fades into aren't "repaired", and a repair brings damaged speech
-   closer to what was said.
+   closer to what was said. That's so with or without a constant offset.
 7. No recording, however odd, crashes the editor.
 8. If the sound stops and comes back abruptly, and leaves 2 ms or more of hiss whose root-mean-square level
    is at most a hundredth of that of the 10 ms on each side, that's one dropout. It's listed whole, with at

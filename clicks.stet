@@ -3,8 +3,8 @@
 import ./departures { Departures, level_blocks, mean_error }
 import ./fades { is_faded }
 import ./interpolation { Unsolvable, interpolate }
-import ./levels
 import ./marks { Mark, SampleRate, Span, add_marks, intact_spans, only_adds, samples_in }
+import ./offsets { own_level }
 import ./predictor { Predictor }
 import ./steps { roughness }
 
@@ -109,7 +109,7 @@ fn mark_passage(
 
 // Whether the sound after a passage is much smoother, without being a pause.
 fn goes_on_more_smoothly(passage: [i16], after: [i16]) -> Bool {
-  max_word_fall * levels.level(after) > levels.level(passage)
+  max_word_fall * own_level(after) > own_level(passage)
     and roughness(passage) > 2 * roughness(after)
 }
 

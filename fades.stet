@@ -3,6 +3,7 @@
 
 import math
 import ./marks { SampleRate, Span, samples_in }
+import ./offsets { offset_near }
 
 // The briefest fade that speech is taken to have.
 const fade_ms = 5
@@ -28,19 +29,22 @@ pub fn is_faded(samples: [i16], span: Span, rate: SampleRate) -> Bool {
   require span.end <= samples.size
 
   (sound, fade) = (samples[span.start..span.end], samples_in(fade_ms, rate))
-  swells(samples[..span.start].last_items(fade), sound, rate)
-    or swells(samples[span.end..].first_items(fade).reversed(), sound.reversed(), rate)
+  offset = offset_near(samples, span, rate)
+  swells(samples[..span.start].last_items(fade), sound, offset, rate)
+    or swells(samples[span.end..].first_items(fade).reversed(), sound.reversed(), offset, rate)
 }
 
 // Whether `lead_in` is a pause, from which `sound` grows gradually.
-fn swells(lead_in: [i16], sound: [i16], rate: SampleRate) -> Bool {
-  (outside, inside) = (heights(lead_in), heights(sound))
+fn swells(lead_in: [i16], sound: [i16], offset: F64, rate: SampleRate) -> Bool {
+  (outside, inside) = (heights(lead_in, offset), heights(sound, offset))
   min_pause_contrast * mean(outside) <= mean(inside)
     and fade_odds(outside, inside, rate) > min_fade_odds
     and fade_odds(bends(lead_in), bends(sound), rate) > -min_switch_odds
 }
 
-fn heights(samples: [i16]) -> List<F64> { samples.map(sample => F64(sample).abs()) }
+fn heights(samples: [i16], offset: F64) -> List<F64> {
+  samples.map(sample => (F64(sample) - offset).abs())
+}
 
 // How far each sample is from a straight line, which is little in a voice and much in noise.
 fn bends(samples: [i16]) -> List<F64> {

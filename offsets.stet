@@ -32,6 +32,17 @@ pub fn is_likely_offset(offset: F64, samples: [i16], span: Span, rate: SampleRat
     or centers_near(samples, span, rate).any(center => center * offset >= least * offset.abs())
 }
 
+// Returns the offset of the sound in and around `span`, or 0 unless most of its passages agree on
+// one. Damage and the ends of words throw a few of them off center.
+pub fn offset_near(samples: [i16], span: Span, rate: SampleRate) -> F64 {
+  require span.end <= samples.size
+
+  centers = centers_near(samples, span, rate).sorted_by(center => center)
+  median = centers.get(centers.size / 2) else return 0.0
+  agreeing = centers.count(center => 0.5 < center / median < 1.5)
+  if 2 * agreeing > centers.size { nearest_offset(median) } else { 0.0 }
+}
+
 // Returns a mean for each passage near `span`. It tapers toward the passage's ends, so that part of
 // a period there counts for little.
 fn centers_near(samples: [i16], span: Span, rate: SampleRate) -> List<F64> {
