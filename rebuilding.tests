@@ -47,3 +47,19 @@ test "the solver doesn't give up on sounds that are perfectly predictable" {
   marks[gap.start..gap.end].fill(:dropout)
   expect estimate(samples, marks, gap, gap.size(), rate) is not none
 }
+
+// Returns how much higher a gap's estimate is, on average, when the vowel around it has an offset.
+fn carried(offset: i16, rate: SampleRate, seed: Int, gap: Span) -> F64 {
+  vowel = speech.vowel(rate, seed)
+  var marks = List.filled(vowel.size, Mark.intact)
+  marks[gap.start..gap.end].fill(:dropout)
+  totals = [vowel, speech.with_offset(vowel, offset)].map(samples => {
+    math.sum(estimate(samples, marks, gap, gap.size(), rate) else panic("there's no estimate"))
+  })
+
+  (totals[1] - totals[0]) / F64(gap.size())
+}
+
+test "a long gap at a high rate keeps the recorder's offset" {
+  expect 900.0 < carried(1000, 192_000, 1, Span { start: 19_200, end: 21_000 }) < 1100.0
+}
