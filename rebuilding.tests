@@ -1,4 +1,5 @@
 import math
+import random
 import ./speech
 
 // Spoils a gap in a vowel, and returns how many decibels below the vowel its estimate's error is.
@@ -62,4 +63,14 @@ fn carried(offset: i16, rate: SampleRate, seed: Int, gap: Span) -> F64 {
 
 test "a long gap at a high rate keeps the recorder's offset" {
   expect 900.0 < carried(1000, 192_000, 1, Span { start: 19_200, end: 21_000 }) < 1100.0
+}
+
+test "any gap keeps any offset, to within a hundredth of the vowel's peak" (seed: u16) {
+  set_time_limit(120s)
+  var rng = random.new(seed)
+  rate: SampleRate = [8_000, 16_000, 48_000, 96_000][seed % 4]
+  (offset, length) = (i16(rng.between(-1000, 1000)), rng.between(1, rate / 100))
+  start = rng.below(rate / 5 - length)
+  expect (carried(offset, rate, seed, Span { start, end: start + length }) - F64(offset)).abs()
+    < 120.0
 }
