@@ -48,6 +48,7 @@ None.
 - A burst of noise is listed as a click. One that's longer than 30 ms is only found if it starts and stops
   abruptly, and is listed with up to 2 ms to spare on each side. Noise that fades is taken for a consonant.
 - A burst of over 3 ms that fades out of a pause, or into one, is taken for speech and isn't listed.
+- A constant offset is no damage. It stays in the recording, and a repair carries it on.
 - Damage at an end of the buffer is rebuilt from the one side that it has.
 - The WAV caller repairs each channel separately, copies all other bytes, and never overwrites a file.
   It leaves no file if it can't write all of it, or the list. It refuses one whose header gives the sound's

@@ -2,6 +2,7 @@
 
 import ./interpolation { Unsolvable, are_rising, interpolate }
 import ./marks { Mark, SampleRate, Span, intact_spans, samples_in }
+import ./offsets { offset_near }
 import ./predictor { Predictor }
 
 // The least sound on each side that a repair learns from. Speech changes little in that time.
@@ -50,18 +51,25 @@ pub fn estimate(
   if known < max(2 * longest, samples_in(2, rate)) { return none }
 
   order = min(order_for(longest, rate), known / 3)
-  solve(samples, marks, target, window, order) catch Unsolvable {} { none }
+  offset = offset_near(samples, target, rate)
+  solve(samples, marks, target, window, order, offset) catch Unsolvable {} { none }
 }
 
 // Returns the samples of `target`, once all the damage in `window` has been filled in. It's
 // public so that claims can make an exception of its failure.
-pub fn solve(samples: [i16], marks: [Mark], target: Span, window: Span, order: Size) -> List<F64>
-    fails Unsolvable {
+pub fn solve(
+  samples: [i16],
+  marks: [Mark],
+  target: Span,
+  window: Span,
+  order: Size,
+  offset: F64,
+) -> List<F64> fails Unsolvable {
   require marks.size == samples.size, window.end <= samples.size
   require window.start <= target.start, target.end <= window.end
   claim if succeeds { result.size == target.size() and are_finite(result) }
 
-  var passage = Passage.new(samples, marks, window, order)
+  var passage = Passage.new(samples, marks, window, order, offset)
   var lessons = intact_spans(passage.marks)
   is_clipped = marks[target.start..target.end].has(:clipped)
   for _ in 0..(if is_clipped { clipped_rounds } else { rounds }) {
@@ -70,7 +78,7 @@ pub fn solve(samples: [i16], marks: [Mark], target: Span, window: Span, order: S
   }
 
   start = passage.lead + target.start - window.start
-  values = passage.sound[start..start + target.size()]
+  values = passage.sound[start..start + target.size()].map(value => value + offset)
 
   // A NaN would be stored as a full-scale click.
   if not values.all(value => value.is_finite()) { fail Unsolvable {} }
@@ -87,24 +95,25 @@ fn order_for(gap: Size, rate: SampleRate) -> Size {
   min(min(samples_in(2, rate) + 12 * gap, samples_in(max_reach_ms, rate)), max_order)
 }
 
-// A working copy of a window of the recording, which begins at `lead`.
-type Passage { recorded: List<F64>, sound: List<F64>, marks: List<Mark>, lead: Size }
+// A working copy of a window of the recording, which begins at `lead`. The recorder's `offset` is
+// taken out of it, or that would fade from the middle of a long gap along with the voice.
+type Passage { recorded: List<F64>, sound: List<F64>, marks: List<Mark>, lead: Size, offset: F64 }
   where sound.size == recorded.size and marks.size == recorded.size
 
 // Where the window reaches an end of the recording, `order` unknown samples are added beyond it.
 // Otherwise the solver would take that for silence, and pull a repair near the end toward zero.
-fn Passage.new(samples: [i16], marks: [Mark], window: Span, order: Size) -> Passage {
+fn Passage.new(samples: [i16], marks: [Mark], window: Span, order: Size, offset: F64) -> Passage {
   require marks.size == samples.size, window.end <= samples.size
 
   lead = if window.start == 0 { order } else { 0 }
   tail = if window.end == samples.size { order } else { 0 }
   recorded = List.filled(lead, 0.0)
-    + samples[window.start..window.end].map(sample => F64(sample))
+    + samples[window.start..window.end].map(sample => F64(sample) - offset)
     + List.filled(tail, 0.0)
   padded_marks = List.filled(lead, Mark.dropout)
     + marks[window.start..window.end]
     + List.filled(tail, Mark.dropout)
-  Passage { recorded, sound: recorded, marks: padded_marks, lead }
+  Passage { recorded, sound: recorded, marks: padded_marks, lead, offset }
 }
 
 // Solves for every damaged sample. A clipped one that comes out short of its recorded value is
@@ -129,5 +138,5 @@ fn Passage.fill(edit self, predictor: Predictor) fails Unsolvable {
 fn Passage.is_short(self, at: Size) -> Bool {
   require at < @sound.size
 
-  @marks[at] == :clipped and (@sound[at] - @recorded[at]) * @recorded[at] < 0.0
+  @marks[at] == :clipped and (@sound[at] - @recorded[at]) * (@recorded[at] + @offset) < 0.0
 }
