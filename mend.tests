@@ -660,16 +660,18 @@ test "any thump of twice the speech's height is one whole click" (recorder: Reco
   set_time_limit(120s)
   var rng = random.new(seed)
   (rate, side) = (recorder.rate, recorder.rate / 40)
-  original = speech.with_hiss(drawn_speech(rate, seed).map(sample => sample / 4), 4)
+  sound = speech.with_hiss(drawn_speech(rate, seed).map(sample => sample / 4), 4)
   fall_ms = [3.0, 3.0 + 7.0 * rng.float(), 10.0 + 90.0 * rng.float(), 100.0][rng.below(4)]
   fall = (fall_ms * F64(rate) / 1000.0).ceil().to_int() else panic("not finite")
-  leap = rng.between(side, original.size - fall - side)
+  leap = rng.between(side, sound.size - fall - side)
 
   // Most are as faint as the rule allows, given that the speech may step against the leap.
   sign = if rng.chance(0.5) { 1 } else { -1 }
-  peak = original[leap - side..leap + fall + side].map(sample => Int(sample).abs()).max() else 0
-  least = max(2000, 2 * peak) + max(sign * (Int(original[leap - 1]) - original[leap]), 0)
+  peak = sound[leap - side..leap + fall + side].map(sample => Int(sample).abs()).max() else 0
+  least = max(2000, 2 * peak) + max(sign * (Int(sound[leap - 1]) - sound[leap]), 0)
   height = sign * (if rng.chance(0.7) { least } else { rng.between(least, 26_000) })
+  original =
+    speech.with_offset(sound, if rng.chance(0.5) { 0 } else { i16(rng.between(-1000, 1000)) })
   damaged = speech.with_thump(original, leap, F64(height), F64(fall) / 10.0.ln())
 
   (outcome, samples) = expect_thump(damaged, leap, fall, default_settings(rate))
