@@ -5,7 +5,7 @@ import ./decays { Decay, centered }
 import ./dropouts
 import ./levels { mean }
 import ./marks { Mark, SampleRate, Span, add_marks, only_adds, samples_in, steady_run }
-import ./steps { step_to }
+import ./steps { mean_step, step_to }
 
 // A leap of 2,000 has to be found, and the voice may be moving the other way.
 const min_leap = 1500
@@ -16,6 +16,10 @@ const min_contrast = 1.4
 
 // How much of the sound on each side a thump is compared with. Other damage may lie beyond that.
 const side_ms = 25
+
+// A leap may be noise if it's less than this many times the mean step of this many samples.
+const noise_leap = 4.0
+const noise_size = 32
 
 // Over its first half millisecond, even a brief thump under a loud voice stays off center by this
 // share of its leap.
@@ -98,6 +102,13 @@ fn leaps_off_center(samples: [i16], at: Size, rate: SampleRate) -> Bool {
   side = samples_in(side_ms, rate)
   if min(at, samples.size - at) < side / 2 { return false }
   (before, leap) = (samples[..at].last_items(side), leap_to(samples, at))
+
+  // Loud noise is full of leaps, but they seldom land beyond all that came before, as a thump does.
+  is_in_noise = leap.abs() < noise_leap * F64(mean_step(before.last_items(noise_size)))
+  if is_in_noise and before.any(sample => (F64(sample) - F64(samples[at])) * leap > 0.0) {
+    return false
+  }
+
   var low = samples[at - 1], high = samples[at - 1]
   for sample in reverse before {
     (low, high) = (min(low, sample), max(high, sample))
