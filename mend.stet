@@ -103,7 +103,7 @@ fn find_damage(samples: [i16], settings: Settings, rate: SampleRate) -> List<Mar
 
   // Most recordings have no thumps, and needn't be copied.
   if found.is_empty() { return mark_all(samples, samples, found, settings, rate) }
-  mark_all(samples, thumps.without(samples, found, rate), found, settings, rate)
+  mark_all(samples, thumps.without(samples, found), found, settings, rate)
 }
 
 // `sound` is the recording without the thumps that were `found`. With them, a pause before one
@@ -117,9 +117,9 @@ fn mark_all(
 ) -> List<Mark> {
   require sound.size == samples.size
   proved require thumps.are_within(found, samples.size)
-  claim only_adds(find_clipping_and_dropouts(samples, sound, settings, rate), result, :click)
+  claim only_adds(find_clipping_and_dropouts(samples, sound, found, settings, rate), result, :click)
 
-  var marks = find_clipping_and_dropouts(samples, sound, settings, rate)
+  var marks = find_clipping_and_dropouts(samples, sound, found, settings, rate)
   static.mark_static(sound, edit marks, rate)
   clicks.mark_clicks(sound, edit marks, settings.click_threshold, rate)
   thumps.mark_thumps(found, edit marks, rate)
@@ -130,6 +130,7 @@ fn mark_all(
 fn find_clipping_and_dropouts(
   samples: [i16],
   sound: [i16],
+  found: [Thump],
   settings: Settings,
   rate: SampleRate,
 ) -> List<Mark> {
@@ -137,6 +138,7 @@ fn find_clipping_and_dropouts(
   claim only_adds(find_clipping(samples, settings, rate), result, :dropout)
 
   var marks = find_clipping(samples, settings, rate)
+  if not found.is_empty() { thumps.mark_dropouts_among(samples, found, edit marks, rate) }
   dropouts.mark_dropouts(sound, edit marks, rate)
   marks
 }

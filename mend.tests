@@ -709,6 +709,15 @@ test "damage 25 ms after a thump is listed by itself, though the thump's tail go
     == [(10_000, :click, :too_long), (next, kind, :mended)]
 }
 
+test "a dropout to hiss is found under a thump's tail" {
+  start: Size = 16_000 + 500 * each(0..8)
+  hole = Span { start, end: start + each(240, 1_920) }
+  cut = with_holes(speech.hum(48_000, 140.0), [hole], 4)
+  var samples = speech.with_thump(cut, 10_000, 20_000.0, 2000.0)
+  report = repair(edit samples, default_settings(48_000))
+  expect report[0].start == 10_000 and listing_of(hole, report[1..], 48_000) == :exact
+}
+
 test "static is reported and left alone" {
   var damaged = speech.vowel(48_000, 1)
   speech.add_click(edit damaged, 2000, 4800, 9000)

@@ -4,7 +4,9 @@
 import ./decays { Decay, centered }
 import ./dropouts
 import ./levels { mean }
-import ./marks { Mark, SampleRate, Span, add_marks, only_adds, samples_in, steady_run }
+import ./marks {
+  Mark, SampleRate, Span, add_marks, damaged_spans, only_adds, samples_in, steady_run,
+}
 import ./steps { mean_step, step_to }
 
 // A leap of 2,000 has to be found, and the voice may be moving the other way.
@@ -77,22 +79,33 @@ pub fn mark_thumps(thumps: [Thump], edit marks: [Mark], rate: SampleRate) {
 }
 
 // Returns the sound that lies under the thumps.
-pub fn without(samples: [i16], thumps: [Thump], rate: SampleRate) -> List<i16> {
-  // A dropout may silence a thump too, and then taking that out would put a swing into the gap.
-  var gaps = List.filled(samples.size, Mark.intact)
-  dropouts.mark_dropouts(samples, edit gaps, rate)
-
+pub fn without(samples: [i16], thumps: [Thump]) -> List<i16> {
   var sound = copy samples
   for thump in thumps {
     for at in thump.start..samples.size {
       swing = thump.decay.after(at - thump.start).round()
       if swing == 0.0 { break }
-      if gaps[at] == :dropout { continue }
       sound[at] = i16((F64(sound[at]) - swing).to_int_clamped(-32_768, 32_767))
     }
   }
 
   sound
+}
+
+// Marks the dropouts that show with the thumps left in. One may have silenced a thump's tail too,
+// and then taking that out puts a swing into the gap.
+pub fn mark_dropouts_among(samples: [i16], thumps: [Thump], edit marks: [Mark], rate: SampleRate) {
+  require marks.size == samples.size
+  claim only_adds(old marks, marks, :dropout)
+
+  var gaps = copy marks
+  dropouts.mark_dropouts(samples, edit gaps, rate)
+  for gap in damaged_spans(gaps) {
+    // A pause seems to end abruptly if a thump soon follows it.
+    next = thumps.get(thumps.partition_point(thump => thump.start <= gap.start))
+    if next is some(thump) and thump.start - gap.end < samples_in(side_ms, rate) { continue }
+    add_marks(edit marks, gap, :dropout)
+  }
 }
 
 // Whether the step to `at` might start a thump. This saves fitting one to nearly all other sound.
