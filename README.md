@@ -58,7 +58,8 @@ bool mend_interview(int16_t *samples, size_t count) {
 
 An hour at 48 kHz with occasional damage takes under a minute on one core. Heavy clipping throughout can take
 4 times as long as the recording plays, 12 times at 96 kHz, and 60 times at 384 kHz. A call needs about a byte
-of memory for each sample, and up to 5 KB for each sample of its longest repair, so keep `max_length` small.
+of memory for each sample, or 4 if there's a thump. It also needs up to 5 KB for each sample of its longest
+repair, so keep `max_length` small.
 
 Running out of memory aborts the process, unless the call is inside `mend_TRY`. Then there's no list, and the
 buffer may be partly repaired, so **load the recording again**.
@@ -88,8 +89,9 @@ finite number is checked on every call, and the solver gives up if one isn't.
 
 ## What's only tested
 Finding the damage, telling its kinds apart, leaving good speech alone and how close a repair comes to the
-original are only tested, as is the C caller. So is that the solver doesn't give up, which no known input
-makes it do. The tests use synthetic speech, so listen to the first real results.
+original are only tested, as is the C caller. That includes finding the whole of a thump, and ignoring an
+offset and carrying it on. It's also only tested that the solver doesn't give up, which no known input makes
+it do. The tests use synthetic speech, so listen to the first real results.
 
 Faint clicks in loud sounds can be missed, more often at low sample rates, and so can even loud ones in or
 beside an "s", or between two clipped peaks that are close together. Crackle is now and then taken for a
@@ -97,7 +99,8 @@ sound that fades. A sharp, isolated sound such as a lip smack or a click consona
 and so can a scrap of speech between two pauses, mostly one of under 15 ms.
 
 These gaps were measured on synthetic speech, and no test holds their figures:
-- A thump that dies away over several milliseconds is often **listed as mended when only its start was**.
+- Every 3 ms scrap of speech between two pauses is changed, and about a quarter of those of 6 to 10 ms.
+- About 1 in 10 clipped vowels that also have a click isn't mended well.
 - A peak that's clipped at fewer than four samples in a fifth of a second can be taken for a click, and made
   smaller. With ten or more, that happens in about 1 sound in 2,000.
 - At 8 kHz, 7 in 8 brief loud clicks in a loud vowel are missed, and a fifth of the crackle that overloads the
@@ -116,14 +119,31 @@ Where the library isn't always right, tests on fixed sets of phrases fail if the
 | Pauses, put anywhere in a phrase, that lead to something being listed | 13 of 300 | 5 of 200 | 1 of 100 |
 | Loud clicks of up to 8 ms that are mended by over 10 dB | | 72 of 100 | 49 of 60 |
 
+## Which thumps can be missed
+When a plug moves, the wave leaps off center and drifts back. Such a thump is looked for where it leaps in one
+sample by at least 2,000 and twice the highest peak within 25 ms, and then falls steadily to a tenth in 3 to
+100 ms. It's listed as one click, which lasts about 40% longer than that fall, or 12 ms if that's less. What's
+left of it after that, about 4 to 8% of the leap, stays in the recording. A slow swell, as from wind, is no damage.
+
+These can be missed, and **a missed thump may still be listed as mended when only its start was**:
+- A fainter one. Nearly all at one and a half times the speech's peak are found, and few at its peak.
+- One that's clipped, rises over several samples, swings back past center, or takes over 100 ms to fall.
+- One with other damage or an end of the buffer under it or within 25 ms.
+- About 1 in 10,000 of those that are looked for, in synthetic speech, counting any that's listed with too much.
+  It's more for the briefest and faintest of them, up to about 1 in 2,000.
+
+A square or ringing click of a few milliseconds can be taken for a thump, and listed as up to three or four
+times its length. That's about 1 square click in 200 at 44.1 kHz, 1 in 25 at 16 kHz and 1 in 9 at 8 kHz.
+
 ## Which dropouts can be missed
 A dropout that leaves hiss is looked for where it lasts 2 ms or more, the sound stops and comes back
 abruptly, and the hiss is at most a hundredth (40 dB) of the level of the 10 ms on each side. It's listed
 whole, with at most 1 ms to spare on each side. Runs of zeros or of a stuck sample are found too.
+A recorder's constant offset of up to 1,000 is ignored. It stays in the recording, and repairs carry it on.
 
 These can be missed, and **a missed dropout may still be listed as mended clicks at its edges**:
-- One that's briefer, or whose hiss is louder, as in quiet speech. Hum or a constant offset counts as hiss,
-  and at 48 kHz an offset of 200 hides about three quarters of long dropouts.
+- One that's briefer, or whose hiss is louder, as in quiet speech. Hum counts as hiss, and so does the part
+  of an offset that's beyond 1,000.
 - One that the sound fades into or out of, or that's within about 20 ms of an end of the buffer.
 - One whose cut looks like a fade, because the sound happened to be faint just there. In synthetic speech
   that's about 1 in 500 in vowels, up to 1 in 60 in an "s" at 8 kHz, and half in a creaky voice that dies

@@ -121,6 +121,8 @@ fn with_zeros(samples: [i16], gap: Span, hiss: F64, rate: SampleRate) -> Span {
 
   (start, end) =
     (run_around(samples, gap.start, hiss, 0.0).start, run_around(samples, gap.end, hiss, 0.0).end)
+
+  // Anything briefer may be the voice crossing zero.
   shortest = rate / 2000
   Span {
     start: if gap.start - start >= shortest { start } else { gap.start },

@@ -112,6 +112,7 @@ pub fn mark_dropouts_among(samples: [i16], thumps: [Thump], edit marks: [Mark], 
 fn leaps_off_center(samples: [i16], at: Size, rate: SampleRate) -> Bool {
   require 1 <= at < samples.size
 
+  // It takes some sound on both sides to tell a thump from a change of offset.
   side = samples_in(side_ms, rate)
   if min(at, samples.size - at) < side / 2 { return false }
   (before, leap) = (samples[..at].last_items(side), leap_to(samples, at))
