@@ -1,7 +1,9 @@
 # Notes
 
 ## Open questions
-None.
+- No repair is to learn from damage, but `repair` is to keep its answers, and it measures the recorder's offset
+  from all the sound nearby, found damage included. So that stays, in both calls. Should it stop, at the cost of
+  slightly different samples from `repair`? Damage that's only marked plays no part in the offset.
 
 ## Rules that must always hold
 1. Every sample outside the listed repairs stays exactly as I recorded it. That's about calls that return.
@@ -24,10 +26,25 @@ None.
    starts at most 1 ms before the leap, and from there lasts until the thump has fallen to a tenth, or up to
    twice as long. Beyond the limit none of it changes. Within the limit it's rebuilt whole, given enough sound
    around it.
+10. A sample that I marked to keep never changes.
+11. Turning down one repair changes no other. Keep marks and "only what's marked" leave every other stretch
+    with exactly the entry and the samples that it would get without them, however near it is.
+12. Rules 1 to 5 and 7 hold whatever I mark. Rule 3 covers each sample that's marked or found clipped, and a
+    zero stays zero. Rules 6, 8 and 9 are about what's found, which no mark affects.
 
 ## Other rules that a user would notice
-- Damage of different kinds that touches is one stretch, and its whole length counts toward the limit. It's
-  listed as a dropout if it has one, and otherwise as a click. Its clipped samples still never shrink.
+- Damage that overlaps or touches is one stretch, whether marked or found, and its whole length counts toward
+  the limit. If it mixes kinds, it's listed as a dropout if it has one, and otherwise as a click. Its clipped
+  samples still never shrink.
+- Every sample under a damage mark is damage, and a mark is never widened. Where a sample has several kinds,
+  clipped beats dropout, and dropout beats click. Marks may overlap and repeat, and their order never matters.
+- No repair learns from damage, even if it's left alone. A clipped sample only says how high the sound was at least.
+- A stretch with any sample under a keep mark is left alone whole, as "kept". With "only what's marked", so is
+  one with no sample under a damage mark, as "not marked". A mark that merely touches it doesn't count.
+- The first outcome that applies is given: too long, kept, not marked, no headroom, no context.
+- A mark is bad if its start is negative, its length is under 1, or it reaches past the buffer. The call is
+  refused with the first one's place in the list, from 0, and changes nothing. A bad setting is reported first.
+- On an hour's recording, 100,000 keep marks add a few seconds at most, however long or overlapping they are.
 - What a dropout is listed with to spare counts toward the limit, so one right at the limit may be too long.
 - All that a thump is listed with counts too, so one that takes over about 7 ms to fall to a tenth is too long
   for the usual limit. Thumps are found whatever `click_threshold` is. A slow swell with no leap is no damage.
@@ -53,3 +70,5 @@ None.
 - The WAV caller repairs each channel separately, copies all other bytes, and never overwrites a file.
   It leaves no file if it can't write all of it, or the list. It refuses one whose header gives the sound's
   size as 0 when more follows.
+- The WAV caller checks the whole marks file before it lists anything, and names the first line that's wrong,
+  counting blank ones. Tabs and Windows line ends are accepted. A second `--marks` is refused.
