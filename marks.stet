@@ -1,5 +1,6 @@
 // What's known about each sample of a recording, and the units that describe a stretch of them.
 
+// Where the editor's marks give a sample a second kind, the one that's later here wins.
 pub type Mark = intact | click | dropout | clipped
 
 // Samples per second, from a telephone line's rate to the highest that recorders offer.

@@ -3,6 +3,7 @@
 // A panic would take the editor down with it.
 must not panic
 
+import ./choices
 import ./clicks
 import ./clipping
 import ./dropouts
@@ -14,6 +15,7 @@ import ./static
 import ./thumps { Thump }
 
 pub type Damage = repairs.Damage
+pub type EditorMark = choices.EditorMark
 
 // Start from `default_settings`, and change what you need.
 pub data Settings {
@@ -32,6 +34,9 @@ pub data Settings {
 
 // The setting that was out of range.
 pub type BadSetting = sample_rate | max_length | clip_level | click_threshold
+
+// Why a call with marks was refused. A bad mark is given by its place in the list, from 0.
+pub type Refusal = bad_setting(BadSetting) | bad_mark(Size)
 
 spec fn is_valid(settings: Settings) -> Bool {
   8_000 <= settings.sample_rate <= 384_000
@@ -88,13 +93,33 @@ export fn repair(edit samples: [i16], settings: Settings) -> List<Damage> fails 
     repairs.explains_no_context(result, found, settings.sample_rate) or rebuilding.solve failed _
   }
 
+  rate = checked_rate(settings)
+  marks = find_damage(samples, settings, rate)
+  repairs.mend_marked(edit samples, marks, min(settings.max_length, samples.size), rate)
+}
+
+// Repairs as `repair` does, and takes what the editor marked for damage too.
+export fn repair_with_marks(
+  edit samples: [i16],
+  settings: Settings,
+  marks: [EditorMark],
+) -> List<Damage> fails Refusal {
+  rate = checked_rate(settings) catch setting { fail :bad_setting(setting) }
+  size = samples.size
+  if marks.find_where(mark => not mark.fits(size)) is some(place) { fail :bad_mark(place) }
+
+  var damage = find_damage(samples, settings, rate)
+  choices.add_damage(edit damage, marks)
+  repairs.mend_marked(edit samples, damage, min(settings.max_length, size), rate)
+}
+
+// Returns the sample rate, if all of the settings are in range.
+fn checked_rate(settings: Settings) -> SampleRate fails BadSetting {
   rate = SampleRate.of(settings.sample_rate) else fail :sample_rate
   if settings.max_length < 0 { fail :max_length }
   if settings.clip_level is some(level) and not (1 <= level <= 32_768) { fail :clip_level }
   if not (settings.click_threshold > 1.0) { fail :click_threshold }
-
-  marks = find_damage(samples, settings, rate)
-  repairs.mend_marked(edit samples, marks, min(settings.max_length, samples.size), rate)
+  rate
 }
 
 // Returns the marks of all the detectors. A sample keeps its first mark.

@@ -1,0 +1,60 @@
+// What the person listening has marked, and which samples that covers.
+
+import ./marks { Mark, Span }
+
+// What the editor says about some samples.
+pub type MarkKind = click | dropout | clipped
+
+// Marks may overlap and repeat, and their order doesn't matter.
+pub data EditorMark {
+  // The index of its first sample.
+  start: Int,
+  // How many samples it has, which is at least 1. All of them have to be in the buffer.
+  length: Int,
+  kind: MarkKind,
+}
+
+pub fn EditorMark.fits(self, size: Size) -> Bool { @start >= 0 and 1 <= @length <= size - @start }
+
+pub spec fn all_fit(marks: [EditorMark], size: Size) -> Bool {
+  every mark in marks { mark.fits(size) }
+}
+
+// Adds the damage that the editor marked to what was `found`.
+pub fn add_damage(edit found: [Mark], marks: [EditorMark]) {
+  proved require all_fit(marks, found.size)
+
+  raise(edit found, covered_spans(marks, :click, found.size), :click)
+  raise(edit found, covered_spans(marks, :dropout, found.size), :dropout)
+  raise(edit found, covered_spans(marks, :clipped, found.size), :clipped)
+}
+
+// Gives the samples of `spans` that kind of damage, unless they have one that beats it.
+fn raise(edit found: [Mark], spans: [Span], kind: Mark) {
+  proved require every span in spans { span.end <= found.size }
+
+  for span in spans {
+    for edit mark in found[span.start..span.end] {
+      if Int(kind) > Int(mark) { mark = kind }
+    }
+  }
+}
+
+// Returns the samples that are under a mark of one kind, in order. The marks are merged, so that
+// no later work depends on how much they overlap.
+fn covered_spans(marks: [EditorMark], kind: MarkKind, size: Size) -> List<Span> {
+  proved require all_fit(marks, size)
+  claim every span in result { span.is_within(size) }
+
+  var spans = List<Span>()
+  for mark in marks.filter(mark => mark.kind == kind).sorted_by(mark => mark.start) {
+    end = mark.start + mark.length
+    if edit spans.last() is some(last) and mark.start <= last.end {
+      last.end = max(last.end, end)
+    } else {
+      spans.push(Span { start: mark.start, end })
+    }
+  }
+
+  spans
+}

@@ -1,0 +1,20 @@
+fn marks_of(marks: [(Int, Int, MarkKind)]) -> List<EditorMark> {
+  marks.map(((start, length, kind)) => EditorMark { start, length, kind })
+}
+
+test "marks that overlap, repeat or touch are merged, in any order" {
+  marks = marks_of([(9, 1, :click), (2, 1, :click), (1, 4, :click), (5, 2, :click), (9, 1, :click)])
+  expect covered_spans(each(marks, marks.reversed()), :click, 10)
+    == [Span { start: 1, end: 7 }, Span { start: 9, end: 10 }]
+}
+
+test "clipped beats dropout, and dropout beats click, whether marked or found" {
+  (kind, expected) = each(
+    (MarkKind.click, [Mark.click, :click, :dropout, :clipped]),
+    (:dropout, [:dropout, :dropout, :dropout, :clipped]),
+    (:clipped, [:clipped, :clipped, :clipped, :clipped]),
+  )
+  var found: List<Mark> = [:intact, :click, :dropout, :clipped, :intact]
+  add_damage(edit found, marks_of([(0, 4, kind), (0, 4, :click)]))
+  expect found[..4] == expected[..] and found[4] == :intact
+}

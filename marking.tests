@@ -1,0 +1,132 @@
+// Tests the call that takes the editor's marks.
+
+import math
+import ./choices { MarkKind }
+import ./mend { Damage, EditorMark, Settings, default_settings, repair, repair_with_marks }
+import ./repairs { Kind, Outcome }
+import ./speech
+
+type Entry = (Size, Size, Kind, Outcome)
+
+fn entries(report: [Damage]) -> List<Entry> {
+  report.map(damage => (damage.start, damage.length, damage.kind, damage.outcome))
+}
+
+fn marks_of(marks: [(Int, Int, MarkKind)]) -> List<EditorMark> {
+  marks.map(((start, length, kind)) => EditorMark { start, length, kind })
+}
+
+fn plain() -> List<i16> { speech.with_hiss(speech.hum(48_000, 140.0), 20) }
+
+fn knock() -> List<i16> {
+  var samples = plain()
+  for i, edit sample in samples[10_000..10_240] {
+    sample += i16((6000.0 * (math.pi * F64(i) / 240.0).sin().powi(2)).round().to_int_clamped())
+  }
+
+  samples
+}
+
+fn spikes() -> List<i16> {
+  var samples = plain()
+  for at in [10_000, 10_300, 15_000] { samples[at] += 8000 }
+  samples
+}
+
+fn hole() -> List<i16> {
+  var voice = speech.hum(48_000, 140.0)
+  voice[10_000..10_240].fill(0)
+  speech.with_hiss(voice, 20)
+}
+
+// Returns the list and the samples that the call without marks gives.
+fn unmarked(recorded: [i16]) -> (List<Entry>, List<i16>) {
+  var samples = copy recorded
+  report = repair(edit samples, default_settings(48_000))
+  (entries(report), samples)
+}
+
+// Returns the list and the samples, and expects no sample outside a mended entry to have changed.
+fn marked(
+  recorded: [i16],
+  marks: [(Int, Int, MarkKind)],
+  limit: Int = 480,
+) -> (List<Entry>, List<i16>) {
+  var samples = copy recorded, expected = copy recorded
+  settings = Settings { ..default_settings(48_000), max_length: limit }
+  list = entries(repair_with_marks(edit samples, settings, marks_of(marks)))
+  for (start, length, _, outcome) in list {
+    if outcome == :mended {
+      expected[start..start + length].copy_from(samples[start..start + length])
+    }
+  }
+
+  expect samples == expected
+  (list, samples)
+}
+
+test "with no marks, the answers are those of the call without them" {
+  recorded = each(plain(), knock(), spikes(), hole())
+  expect marked(recorded, []) == unmarked(recorded)
+}
+
+test "a knock that isn't found is mended once it's marked, unless it's too long" {
+  expect unmarked(knock()).0 == []
+  (list, samples) = marked(knock(), [(10_000, 240, :click)])
+  expect list == [(10_000, 240, :click, :mended)]
+  expect speech.improvement(plain(), knock(), samples) >= 30.0
+  expect marked(knock(), [(10_000, 240, :click)], limit: 239).0
+    == [(10_000, 240, :click, :too_long)]
+}
+
+test "marks that touch or repeat are one stretch, in any order" {
+  var marks: List<(Int, Int, MarkKind)> = [(10_000, 100, :dropout), (10_000, 100, :dropout)]
+  marks.insert(each(0..3), (10_100, 140, :click))
+  (list, samples) = marked(knock(), marks)
+  expect list == [(10_000, 240, :dropout, :mended)]
+  expect speech.improvement(plain(), knock(), samples) >= 30.0
+}
+
+test "a mark and the dropout that it touches count toward one limit" {
+  (list, samples) = marked(hole(), [(10_240, 240, :click)])
+  expect list == [(10_000, 480, :dropout, :mended)]
+  expect speech.improvement(plain(), hole(), samples) >= 30.0
+  expect marked(hole(), [(10_240, 241, :click)]).0 == [(10_000, 481, :dropout, :too_long)]
+}
+
+test "a squashed peak that's marked as clipped grows" {
+  var squashed = plain()
+  for edit sample in squashed[10_300..=10_330] { sample = 5000 + (sample - 5000).floor_div(4) }
+  expect unmarked(squashed).0 == []
+
+  (list, samples) = marked(squashed, [(10_300, 31, :clipped)])
+  expect list == [(10_300, 31, :clipped, :mended)]
+  for at in 10_300..=10_330 { expect samples[at] >= squashed[at] }
+  expect speech.improvement(plain(), squashed, samples) >= 15.0
+}
+
+test "a click that's marked as clipped doesn't shrink" {
+  (list, samples) = marked(spikes(), [(10_000, 1, :clipped), (10_000, 1, :click)])
+  expect list
+    == [(10_000, 1, :clipped, :mended), (10_300, 1, :click, :mended), (15_000, 1, :click, :mended)]
+  expect samples[10_000] == 11_903
+}
+
+test "zeros that are marked as clipped stay zero" {
+  var silenced = plain()
+  silenced[10_000..10_100].fill(0)
+  expect marked(silenced, [(10_000, 100, :clipped)])
+    == ([(10_000, 100, :clipped, :mended)], silenced)
+}
+
+test "the first bad mark is refused, after any bad setting, and nothing changes" {
+  bad: (Int, Int, MarkKind) =
+    each((-1, 5, :click), (100, 0, :click), (23_999, 2, :click), (1, Int.max_value(), :click))
+  marks = marks_of([(0, 24_000, :click), bad, (24_000, 1, :click)])
+  var samples = spikes()
+  expect repair_with_marks(edit samples, default_settings(48_000), marks) fails :bad_mark(1)
+  expect repair_with_marks(edit samples, default_settings(7_999), marks) fails :bad_setting(
+    :sample_rate
+  )
+  expect samples == spikes()
+}
