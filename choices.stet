@@ -2,8 +2,8 @@
 
 import ./marks { Mark, Span }
 
-// What the editor says about some samples.
-pub type MarkKind = click | dropout | clipped
+// The first three mark damage. With `keep`, any stretch of damage that overlaps it is left alone.
+pub type MarkKind = click | dropout | clipped | keep
 
 // Marks may overlap and repeat, and their order doesn't matter.
 pub data EditorMark {
@@ -18,6 +18,24 @@ pub fn EditorMark.fits(self, size: Size) -> Bool { @start >= 0 and 1 <= @length 
 
 pub spec fn all_fit(marks: [EditorMark], size: Size) -> Bool {
   every mark in marks { mark.fits(size) }
+}
+
+// Which repairs the editor turns down.
+pub type Choices { to_keep: List<Span> }
+
+pub fn Choices.new(marks: [EditorMark], size: Size) -> Choices {
+  proved require all_fit(marks, size)
+
+  Choices { to_keep: covered_spans(marks, :keep, size) }
+}
+
+// Whether any sample of a stretch is under a keep mark.
+pub fn Choices.keeps(self, start: Size, length: Size) -> Bool { overlaps(@to_keep, start, length) }
+
+// Whether any of the spans, which are in order, shares a sample with a stretch.
+fn overlaps(spans: [Span], start: Size, length: Size) -> Bool {
+  next = spans.get(spans.partition_point(span => span.end <= start)) else return false
+  next.start < start + length
 }
 
 // Adds the damage that the editor marked to what was `found`.

@@ -119,10 +119,37 @@ test "zeros that are marked as clipped stay zero" {
     == ([(10_000, 100, :clipped, :mended)], silenced)
 }
 
+test "a click under a keep mark is kept, even if it's marked as damage too" {
+  var marks: List<(Int, Int, MarkKind)> = [(9_000, 1_001, :keep), (20_000, 4_000, :keep)]
+  if each(false, true) { marks.push((10_000, 1, :click)) }
+  (list, samples) = marked(spikes(), marks)
+  expect list
+    == [(10_000, 1, :click, :kept), (10_300, 1, :click, :mended), (15_000, 1, :click, :mended)]
+  expect samples[10_001..] == unmarked(spikes()).1[10_001..]
+}
+
+test "a stretch is kept whole for one sample, but not for a mark that only touches it" {
+  expect marked(hole(), [(each(10_000, 10_239), 1, :keep)]).0 == [(10_000, 240, :dropout, :kept)]
+  expect marked(hole(), [(each(9_900, 10_240), 100, :keep)]) == unmarked(hole())
+}
+
+test "damage that's too long says so, even under a keep mark" {
+  expect marked(hole(), [(10_240, 241, :click), (0, 24_000, :keep)]).0
+    == [(10_000, 481, :dropout, :too_long)]
+}
+
+test "a kept peak doesn't change how the peaks after it are rebuilt" {
+  recorded = speech.clipped(speech.vowel(48_000, 1)[..4800], 7000)
+  (all, mended) = unmarked(recorded)
+  (start, length, _, _) = all[each(0..3)]
+  (_, samples) = marked(recorded, [(start, 1, :keep)])
+  expect samples == mended[..start] + recorded[start..start + length] + mended[start + length..]
+}
+
 test "the first bad mark is refused, after any bad setting, and nothing changes" {
   bad: (Int, Int, MarkKind) =
-    each((-1, 5, :click), (100, 0, :click), (23_999, 2, :click), (1, Int.max_value(), :click))
-  marks = marks_of([(0, 24_000, :click), bad, (24_000, 1, :click)])
+    each((-1, 5, :click), (100, 0, :keep), (23_999, 2, :keep), (1, Int.max_value(), :click))
+  marks = marks_of([(0, 24_000, :keep), bad, (24_000, 1, :click)])
   var samples = spikes()
   expect repair_with_marks(edit samples, default_settings(48_000), marks) fails :bad_mark(1)
   expect repair_with_marks(edit samples, default_settings(7_999), marks) fails :bad_setting(

@@ -3,14 +3,14 @@
 // A panic would take the editor down with it.
 must not panic
 
-import ./choices
+import ./choices { Choices }
 import ./clicks
 import ./clipping
 import ./dropouts
 import ./marks { Mark, SampleRate, only_adds }
 import ./overloads
 import ./rebuilding
-import ./repairs
+import ./repairs { Draft }
 import ./static
 import ./thumps { Thump }
 
@@ -98,7 +98,8 @@ export fn repair(edit samples: [i16], settings: Settings) -> List<Damage> fails 
   repairs.mend_marked(edit samples, marks, min(settings.max_length, samples.size), rate)
 }
 
-// Repairs as `repair` does, and takes what the editor marked for damage too.
+// Repairs as `repair` does, with the editor's say in what's damage and what's to be left alone.
+// Turning down one repair changes no other.
 export fn repair_with_marks(
   edit samples: [i16],
   settings: Settings,
@@ -110,7 +111,8 @@ export fn repair_with_marks(
 
   var damage = find_damage(samples, settings, rate)
   choices.add_damage(edit damage, marks)
-  repairs.mend_marked(edit samples, damage, min(settings.max_length, size), rate)
+  draft = Draft.new(samples, damage, min(settings.max_length, size), rate)
+  draft.apply(edit samples, Choices.new(marks, size))
 }
 
 // Returns the sample rate, if all of the settings are in range.

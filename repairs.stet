@@ -1,8 +1,9 @@
 // Decides what to do about each stretch of marked damage, and does it. This is the only module that
 // writes to the recording.
 
-part rules
+part drafts, rules
 
+import ./choices { Choices }
 import ./marks { Mark, SampleRate, Span, are_apart, damaged_spans, samples_in }
 import ./rebuilding
 
@@ -18,6 +19,8 @@ pub type Outcome =
   | no_headroom
   // The intact sound around the damage isn't enough to predict from.
   | no_context
+  // The editor marked some of it to keep.
+  | kept
 
 // A stretch of damage, and what became of it.
 pub data Damage {

@@ -1,0 +1,40 @@
+// Lets the editor turn repairs down. A repair can depend on the ones before it, so they're all made
+// in a draft, and only then are the wanted ones copied to the recording.
+
+part of repairs
+
+// A copy of the recording with every repair made, and the list of them.
+pub type Draft { pub readonly samples: List<i16>, pub readonly report: List<Damage> }
+  claim is_orderly(@report, @samples.size)
+
+pub fn Draft.new(recorded: [i16], marks: [Mark], limit: Size, rate: SampleRate) -> Draft {
+  require marks.size == recorded.size
+  claim result.samples.size == recorded.size
+
+  var samples = copy recorded
+  report = mend_marked(edit samples, marks, limit, rate)
+  Draft { samples, report }
+}
+
+// Copies the repairs that the editor wants to the recording, and lists all the damage.
+pub fn Draft.apply(self, edit samples: [i16], choices: Choices) -> List<Damage> {
+  require samples.size == @samples.size
+
+  report = @report.map(damage => decided(damage, choices))
+  for damage in report {
+    (start, end) = (damage.start, damage.start + damage.length)
+    if damage.outcome == :mended { samples[start..end].copy_from(@samples[start..end]) }
+  }
+
+  report
+}
+
+// Returns a draft's entry as it stands once the editor has had a say.
+fn decided(damage: Damage, choices: Choices) -> Damage {
+  if damage.outcome == :too_long { return damage }
+  if choices.keeps(damage.start, damage.length) {
+    return Damage { ..damage, outcome: :kept, is_capped: false }
+  }
+
+  damage
+}
