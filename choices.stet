@@ -14,6 +14,9 @@ pub data EditorMark {
   kind: MarkKind,
 }
 
+// Which stretches of damage to mend. With `only_marked`, it's those that overlap a damage mark.
+pub type Scope = everything | only_marked
+
 pub fn EditorMark.fits(self, size: Size) -> Bool { @start >= 0 and 1 <= @length <= size - @start }
 
 pub spec fn all_fit(marks: [EditorMark], size: Size) -> Bool {
@@ -21,16 +24,22 @@ pub spec fn all_fit(marks: [EditorMark], size: Size) -> Bool {
 }
 
 // Which repairs the editor turns down.
-pub type Choices { to_keep: List<Span> }
+pub type Choices { to_keep: List<Span>, to_mend: List<Span>, scope: Scope }
 
-pub fn Choices.new(marks: [EditorMark], size: Size) -> Choices {
+pub fn Choices.new(marks: [EditorMark], scope: Scope, size: Size) -> Choices {
   proved require all_fit(marks, size)
 
-  Choices { to_keep: covered_spans(marks, :keep, size) }
+  to_keep = covered_spans(marks, [:keep], size)
+  Choices { to_keep, to_mend: covered_spans(marks, [:click, :dropout, :clipped], size), scope }
 }
 
 // Whether any sample of a stretch is under a keep mark.
 pub fn Choices.keeps(self, start: Size, length: Size) -> Bool { overlaps(@to_keep, start, length) }
+
+// Whether a stretch is among those that the editor asked to have mended.
+pub fn Choices.asks_for(self, start: Size, length: Size) -> Bool {
+  @scope == :everything or overlaps(@to_mend, start, length)
+}
 
 // Whether any of the spans, which are in order, shares a sample with a stretch.
 fn overlaps(spans: [Span], start: Size, length: Size) -> Bool {
@@ -42,9 +51,9 @@ fn overlaps(spans: [Span], start: Size, length: Size) -> Bool {
 pub fn add_damage(edit found: [Mark], marks: [EditorMark]) {
   proved require all_fit(marks, found.size)
 
-  raise(edit found, covered_spans(marks, :click, found.size), :click)
-  raise(edit found, covered_spans(marks, :dropout, found.size), :dropout)
-  raise(edit found, covered_spans(marks, :clipped, found.size), :clipped)
+  raise(edit found, covered_spans(marks, [:click], found.size), :click)
+  raise(edit found, covered_spans(marks, [:dropout], found.size), :dropout)
+  raise(edit found, covered_spans(marks, [:clipped], found.size), :clipped)
 }
 
 // Gives the samples of `spans` that kind of damage, unless they have one that beats it.
@@ -58,14 +67,14 @@ fn raise(edit found: [Mark], spans: [Span], kind: Mark) {
   }
 }
 
-// Returns the samples that are under a mark of one kind, in order. The marks are merged, so that
+// Returns the samples that are under a mark of those kinds, in order. The marks are merged, so that
 // no later work depends on how much they overlap.
-fn covered_spans(marks: [EditorMark], kind: MarkKind, size: Size) -> List<Span> {
+fn covered_spans(marks: [EditorMark], kinds: [MarkKind], size: Size) -> List<Span> {
   proved require all_fit(marks, size)
   claim every span in result { span.is_within(size) }
 
   var spans = List<Span>()
-  for mark in marks.filter(mark => mark.kind == kind).sorted_by(mark => mark.start) {
+  for mark in marks.filter(mark => kinds.has(mark.kind)).sorted_by(mark => mark.start) {
     end = mark.start + mark.length
     if edit spans.last() is some(last) and mark.start <= last.end {
       last.end = max(last.end, end)

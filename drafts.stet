@@ -36,5 +36,6 @@ fn decided(damage: Damage, choices: Choices) -> Damage {
     return Damage { ..damage, outcome: :kept, is_capped: false }
   }
 
-  damage
+  if choices.asks_for(damage.start, damage.length) { return damage }
+  Damage { ..damage, outcome: :not_marked, is_capped: false }
 }

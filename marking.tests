@@ -1,8 +1,9 @@
 // Tests the call that takes the editor's marks.
 
 import math
+import random
 import ./choices { MarkKind }
-import ./mend { Damage, EditorMark, Settings, default_settings, repair, repair_with_marks }
+import ./mend { Damage, EditorMark, Scope, Settings, default_settings, repair, repair_with_marks }
 import ./repairs { Kind, Outcome }
 import ./speech
 
@@ -50,11 +51,12 @@ fn unmarked(recorded: [i16]) -> (List<Entry>, List<i16>) {
 fn marked(
   recorded: [i16],
   marks: [(Int, Int, MarkKind)],
+  scope: Scope = :everything,
   limit: Int = 480,
 ) -> (List<Entry>, List<i16>) {
   var samples = copy recorded, expected = copy recorded
   settings = Settings { ..default_settings(48_000), max_length: limit }
-  list = entries(repair_with_marks(edit samples, settings, marks_of(marks)))
+  list = entries(repair_with_marks(edit samples, settings, marks_of(marks), scope))
   for (start, length, _, outcome) in list {
     if outcome == :mended {
       expected[start..start + length].copy_from(samples[start..start + length])
@@ -146,14 +148,119 @@ test "a kept peak doesn't change how the peaks after it are rebuilt" {
   expect samples == mended[..start] + recorded[start..start + length] + mended[start + length..]
 }
 
+test "with only what's marked, the other clicks are listed and left alone" {
+  (list, samples) = marked(spikes(), [(10_300, 1, :click)], :only_marked)
+  expect list == [
+    (10_000, 1, :click, :not_marked),
+    (10_300, 1, :click, :mended),
+    (15_000, 1, :click, :not_marked),
+  ]
+  expect samples[10_300] == unmarked(spikes()).1[10_300]
+  expect marked(spikes(), [(10_300, 1, :click), (15_000, 1, :keep)], :only_marked)
+    == (list[..2] + [(15_000, 1, :click, :kept)], samples)
+  expect marked(spikes(), [], :only_marked).0 == [
+    (10_000, 1, :click, :not_marked),
+    (10_300, 1, :click, :not_marked),
+    (15_000, 1, :click, :not_marked),
+  ]
+}
+
+test "one marked sample has its whole stretch mended" {
+  expect marked(hole(), [(10_100, 1, :click)], :only_marked) == unmarked(hole())
+}
+
+test "kept and not marked come before no headroom and no context" {
+  peaks =
+    speech.vowel(48_000, 1)[..2400].map(sample => i16((4 * Int(sample)).clamp(-32_768, 32_767)))
+  (list, _) = unmarked(peaks)
+  expect list.size > 0 and list.all(entry => entry.3 == :no_headroom)
+  expect marked(peaks, [(0, 2400, :keep)]).0.all(entry => entry.3 == :kept)
+  expect marked(peaks, [], :only_marked).0.all(entry => entry.3 == :not_marked)
+
+  expect marked([5, 9, 7], [(1, 1, :click)]).0 == [(1, 1, :click, :no_context)]
+  expect marked([5, 9, 7], [(1, 1, :click), (1, 1, :keep)]).0 == [(1, 1, :click, :kept)]
+}
+
 test "the first bad mark is refused, after any bad setting, and nothing changes" {
   bad: (Int, Int, MarkKind) =
     each((-1, 5, :click), (100, 0, :keep), (23_999, 2, :keep), (1, Int.max_value(), :click))
   marks = marks_of([(0, 24_000, :keep), bad, (24_000, 1, :click)])
   var samples = spikes()
-  expect repair_with_marks(edit samples, default_settings(48_000), marks) fails :bad_mark(1)
-  expect repair_with_marks(edit samples, default_settings(7_999), marks) fails :bad_setting(
+  scope = each(Scope.all)
+  expect repair_with_marks(edit samples, default_settings(48_000), marks, scope) fails :bad_mark(1)
+  expect repair_with_marks(edit samples, default_settings(7_999), marks, scope) fails :bad_setting(
     :sample_rate
   )
   expect samples == spikes()
+}
+
+// A tenth of a second at 8 kHz, with clipped peaks, a click and a dropout that lie close together.
+fn drawn_recording(seed: u16) -> List<i16> {
+  var rng = random.new(seed)
+  vowel = speech.vowel(8_000, seed, peak: 30_000.0)[..800].list()
+  var samples = speech.clipped(speech.with_offset(vowel, 500), i16(rng.between(18_000, 30_000)))
+  speech.add_click(edit samples, rng.below(790), rng.between(1, 10), 20_000)
+  samples[rng.below(800)..].first_items(rng.below(60)).fill(0)
+  samples
+}
+
+fn drawn_marks(seed: u16) -> List<EditorMark> {
+  var rng = random.stream(seed, 3)
+  List.filled_by(rng.below(16), _ => {
+    (start, longest) = (rng.below(800), [2, 10, 40, 120][rng.below(4)])
+    length = min(rng.between(1, longest), 800 - start)
+    EditorMark { start, length, kind: MarkKind.all[rng.below(4)] }
+  })
+}
+
+fn is_under(marks: [EditorMark], kinds: [MarkKind], start: Int, length: Int) -> Bool {
+  marks.any(
+    mark => kinds.has(mark.kind)
+      and max(mark.start, start) < min(mark.start + mark.length, start + length)
+  )
+}
+
+fn outcome_of(recorded: [i16], marks: [EditorMark], scope: Scope) -> (List<Damage>, List<i16>) {
+  var samples = copy recorded
+  report = repair_with_marks(edit samples, default_settings(8_000), marks, scope)
+  (report, samples)
+}
+
+test "what's listed is what's found or marked, and what's marked as clipped never shrinks" (
+  seed: u16,
+) {
+  (recorded, marks) = (drawn_recording(seed), drawn_marks(seed))
+  (found, _) = outcome_of(recorded, [], :everything)
+  (report, samples) = outcome_of(recorded, marks, :everything)
+  for at, sample in recorded {
+    expect report.any(damage => 0 <= at - damage.start < damage.length)
+      == (found.any(damage => 0 <= at - damage.start < damage.length)
+        or is_under(marks, [:click, :dropout, :clipped], at, 1))
+    if is_under(marks, [:clipped], at, 1) {
+      expect samples[at].sign() == sample.sign() and Int(samples[at]).abs() >= Int(sample).abs()
+    }
+  }
+}
+
+test "turning down any repairs changes no other, in any order" (seed: u16, scope: Scope) {
+  (recorded, marks) = (drawn_recording(seed), drawn_marks(seed))
+  (all, mended) = outcome_of(recorded, marks.filter(mark => mark.kind != :keep), :everything)
+  var report = copy all, samples = copy mended
+  for edit damage in report {
+    (start, length) = (damage.start, damage.length)
+    is_kept = is_under(marks, [:keep], start, length)
+    is_wanted = scope == :everything or is_under(marks, [:click, :dropout, :clipped], start, length)
+    if length <= 80 and (is_kept or not is_wanted) {
+      damage = Damage {
+        ..damage,
+        outcome: if is_kept { :kept } else { :not_marked },
+        is_capped: false,
+      }
+
+      samples[start..start + length].copy_from(recorded[start..start + length])
+    }
+  }
+
+  expect outcome_of(recorded, marks, scope) == (report, samples)
+  expect outcome_of(recorded, marks.reversed(), scope) == (report, samples)
 }

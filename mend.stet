@@ -16,6 +16,7 @@ import ./thumps { Thump }
 
 pub type Damage = repairs.Damage
 pub type EditorMark = choices.EditorMark
+pub type Scope = choices.Scope
 
 // Start from `default_settings`, and change what you need.
 pub data Settings {
@@ -104,6 +105,7 @@ export fn repair_with_marks(
   edit samples: [i16],
   settings: Settings,
   marks: [EditorMark],
+  scope: Scope,
 ) -> List<Damage> fails Refusal {
   rate = checked_rate(settings) catch setting { fail :bad_setting(setting) }
   size = samples.size
@@ -112,7 +114,7 @@ export fn repair_with_marks(
   var damage = find_damage(samples, settings, rate)
   choices.add_damage(edit damage, marks)
   draft = Draft.new(samples, damage, min(settings.max_length, size), rate)
-  draft.apply(edit samples, Choices.new(marks, size))
+  draft.apply(edit samples, Choices.new(marks, scope, size))
 }
 
 // Returns the sample rate, if all of the settings are in range.

@@ -21,6 +21,8 @@ pub type Outcome =
   | no_context
   // The editor marked some of it to keep.
   | kept
+  // Only what's marked was to be mended, and none of it is under a damage mark.
+  | not_marked
 
 // A stretch of damage, and what became of it.
 pub data Damage {

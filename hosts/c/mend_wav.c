@@ -27,6 +27,7 @@ static const char *const outcome_names[] = {
     [mend_Outcome_no_headroom] = "left alone: no headroom",
     [mend_Outcome_no_context] = "left alone: too little sound around it",
     [mend_Outcome_kept] = "left alone: kept",
+    [mend_Outcome_not_marked] = "left alone: not marked",
 };
 
 static _Noreturn void fail(const char *subject, const char *problem) {
