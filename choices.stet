@@ -47,21 +47,24 @@ fn overlaps(spans: [Span], start: Size, length: Size) -> Bool {
   next.start < start + length
 }
 
-// Adds the damage that the editor marked to what was `found`.
-pub fn add_damage(edit found: [Mark], marks: [EditorMark]) {
+// Returns what was `found`, along with the damage that the editor marked.
+pub fn with_damage(found: [Mark], marks: [EditorMark]) -> List<Mark> {
   proved require all_fit(marks, found.size)
+  claim result.size == found.size
 
-  raise(edit found, covered_spans(marks, [:click], found.size), :click)
-  raise(edit found, covered_spans(marks, [:dropout], found.size), :dropout)
-  raise(edit found, covered_spans(marks, [:clipped], found.size), :clipped)
+  var damage = copy found
+  raise(edit damage, covered_spans(marks, [:click], found.size), :click)
+  raise(edit damage, covered_spans(marks, [:dropout], found.size), :dropout)
+  raise(edit damage, covered_spans(marks, [:clipped], found.size), :clipped)
+  damage
 }
 
 // Gives the samples of `spans` that kind of damage, unless they have one that beats it.
-fn raise(edit found: [Mark], spans: [Span], kind: Mark) {
-  proved require every span in spans { span.end <= found.size }
+fn raise(edit damage: [Mark], spans: [Span], kind: Mark) {
+  proved require every span in spans { span.end <= damage.size }
 
   for span in spans {
-    for edit mark in found[span.start..span.end] {
+    for edit mark in damage[span.start..span.end] {
       if Int(kind) > Int(mark) { mark = kind }
     }
   }

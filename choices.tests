@@ -14,7 +14,7 @@ test "clipped beats dropout, and dropout beats click, whether marked or found" {
     (:dropout, [:dropout, :dropout, :dropout, :clipped]),
     (:clipped, [:clipped, :clipped, :clipped, :clipped]),
   )
-  var found: List<Mark> = [:intact, :click, :dropout, :clipped, :intact]
-  add_damage(edit found, marks_of([(0, 4, kind), (0, 4, :click)]))
-  expect found[..4] == expected[..] and found[4] == :intact
+  found: List<Mark> = [:intact, :click, :dropout, :clipped, :intact]
+  damage = with_damage(found, marks_of([(0, 4, kind), (0, 4, :click)]))
+  expect damage[..4] == expected[..] and damage[4] == :intact
 }

@@ -7,11 +7,24 @@ part of repairs
 pub type Draft { pub readonly samples: List<i16>, pub readonly report: List<Damage> }
   claim is_orderly(@report, @samples.size)
 
-pub fn Draft.new(recorded: [i16], marks: [Mark], limit: Size, rate: SampleRate) -> Draft {
-  require marks.size == recorded.size
+// `marks` has what was `found`, and the damage that the editor marked.
+pub fn Draft.new(
+  recorded: [i16],
+  found: [Mark],
+  marks: [Mark],
+  limit: Size,
+  rate: SampleRate,
+) -> Draft {
+  require found.size == recorded.size, marks.size == recorded.size
   claim result.samples.size == recorded.size
 
-  var samples = copy recorded
+  // A repair measures the recorder's offset from all the sound near it, so the editor's clicks and
+  // dropouts are silenced. What was found stays, so that it's rebuilt as it is with no marks.
+  silence = i16(intact_offset(recorded, marks).to_int_clamped(-32_768, 32_767))
+  var samples = List.filled_by(recorded.size, at => {
+    if found[at] == :intact and marks[at] is :click | :dropout { silence } else { recorded[at] }
+  })
+
   report = mend_marked(edit samples, marks, limit, rate)
   Draft { samples, report }
 }

@@ -19,10 +19,12 @@ fn marks_of(marks: [(Int, Int, MarkKind)]) -> List<EditorMark> {
 
 fn plain() -> List<i16> { speech.with_hiss(speech.hum(48_000, 140.0), 20) }
 
-fn knock() -> List<i16> {
+fn knock(length: Size = 240) -> List<i16> {
   var samples = plain()
-  for i, edit sample in samples[10_000..10_240] {
-    sample += i16((6000.0 * (math.pi * F64(i) / 240.0).sin().powi(2)).round().to_int_clamped())
+  for i, edit sample in samples[10_000..10_000 + length] {
+    sample += i16(
+      (6000.0 * (math.pi * F64(i) / F64(length)).sin().powi(2)).round().to_int_clamped()
+    )
   }
 
   samples
@@ -179,6 +181,24 @@ test "kept and not marked come before no headroom and no context" {
 
   expect marked([5, 9, 7], [(1, 1, :click)]).0 == [(1, 1, :click, :no_context)]
   expect marked([5, 9, 7], [(1, 1, :click), (1, 1, :keep)]).0 == [(1, 1, :click, :kept)]
+}
+
+test "no repair learns from marked damage, even the recorder's offset" {
+  (length, offset) = (each(240, 4800), i16(each(0, 1000)))
+  marks: List<(Int, Int, MarkKind)> = [(9_000, 480, :dropout), (10_000, length, :click)]
+  (_, samples) = marked(speech.with_offset(knock(length), offset), marks)
+  (_, expected) = marked(speech.with_offset(plain(), offset), marks)
+  expect samples[..10_000] == expected[..10_000]
+  expect length > 480 or samples == expected
+}
+
+test "a repair beside a long mark carries the recorder's offset on" {
+  offset: i16 = each(1000, -1000)
+  marks: List<(Int, Int, MarkKind)> = [(9_000, 480, :dropout), (9_720, 9_600, :click)]
+  (_, centered) = marked(plain(), marks)
+  (_, samples) = marked(speech.with_offset(plain(), offset), marks)
+  carried = List.filled_by(480, i => Int(samples[9_000 + i]) - centered[9_000 + i]).sum() / 480
+  expect (carried - offset).abs() <= 20
 }
 
 test "the first bad mark is refused, after any bad setting, and nothing changes" {

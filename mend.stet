@@ -111,9 +111,9 @@ export fn repair_with_marks(
   size = samples.size
   if marks.find_where(mark => not mark.fits(size)) is some(place) { fail :bad_mark(place) }
 
-  var damage = find_damage(samples, settings, rate)
-  choices.add_damage(edit damage, marks)
-  draft = Draft.new(samples, damage, min(settings.max_length, size), rate)
+  found = find_damage(samples, settings, rate)
+  damage = choices.with_damage(found, marks)
+  draft = Draft.new(samples, found, damage, min(settings.max_length, size), rate)
   draft.apply(edit samples, Choices.new(marks, scope, size))
 }
 

@@ -2,7 +2,7 @@
 
 import math
 import ./levels { level, mean }
-import ./marks { SampleRate, Span, samples_in }
+import ./marks { Mark, SampleRate, Span, samples_in }
 
 // What's further from zero than this counts as sound.
 const max_offset = 1000.0
@@ -17,6 +17,18 @@ const center_error = 50.0
 
 // Returns the offset that hiss rests on.
 pub fn offset_of(hiss: [i16]) -> F64 { nearest_offset(mean(hiss)) }
+
+// Returns the offset of a whole recording, measured from its intact samples, or 0 if it has none.
+pub fn intact_offset(samples: [i16], marks: [Mark]) -> F64 {
+  require marks.size == samples.size
+
+  var total = 0.0, count = 0.0
+  for at, mark in marks {
+    if mark == :intact { (total, count) = (total + F64(samples[at]), count + 1.0) }
+  }
+
+  if count > 0.0 { nearest_offset(total / count) } else { 0.0 }
+}
 
 fn nearest_offset(center: F64) -> F64 { center.round().clamp(-max_offset, max_offset) }
 

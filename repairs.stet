@@ -5,6 +5,7 @@ part drafts, rules
 
 import ./choices { Choices }
 import ./marks { Mark, SampleRate, Span, are_apart, damaged_spans, samples_in }
+import ./offsets { intact_offset }
 import ./rebuilding
 
 // A stretch that mixes kinds counts as a dropout if it has one, and otherwise as a click.
