@@ -1,5 +1,6 @@
 // Stands in for the station's editor. It reads a 16-bit WAV file, has the library repair each
 // channel, prints what was found, and writes a copy in which only the repaired samples differ.
+#include <errno.h>
 #include <inttypes.h>
 #include <stdio.h>
 #include <stdlib.h>
@@ -14,6 +15,24 @@ typedef struct {
   size_t file_size, channels, frames;
   int64_t sample_rate;
 } Wav;
+
+typedef struct {
+  const char *in, *out, *marks_path;
+  mend_Scope scope;
+} Options;
+
+// The marks of one channel.
+typedef struct {
+  mend_EditorMark *data;
+  size_t size, capacity;
+} Marks;
+
+static const char *const mark_words[] = {
+    [mend_MarkKind_click] = "click",
+    [mend_MarkKind_dropout] = "dropout",
+    [mend_MarkKind_clipped] = "clipped",
+    [mend_MarkKind_keep] = "keep",
+};
 
 static const char *const kind_names[] = {
     [mend_Kind_click] = "click",
@@ -35,11 +54,17 @@ static _Noreturn void fail(const char *subject, const char *problem) {
   exit(1);
 }
 
-static void *allocate(size_t size) {
-  void *block = malloc(size ? size : 1);
+static _Noreturn void fail_at_line(const char *path, size_t number, const char *problem) {
+  fprintf(stderr, "mend_wav: %s: line %zu: %s\n", path, number, problem);
+  exit(1);
+}
+
+static void *allocated(void *block) {
   if (!block) fail("memory", "there isn't enough");
   return block;
 }
+
+static void *allocate(size_t size) { return allocated(malloc(size ? size : 1)); }
 
 static uint16_t le16(const uint8_t *at) { return (uint16_t)(at[0] | at[1] << 8); }
 static uint32_t le32(const uint8_t *at) { return le16(at) | (uint32_t)le16(at + 2) << 16; }
@@ -85,30 +110,111 @@ static Wav read_wav(const char *path) {
   fail(path, "it has no sound");
 }
 
-// Repairs the samples of one channel, and prints a line for each stretch of damage.
-static void repair(int16_t *samples, size_t count, const mend_Settings *settings, size_t channel) {
-  mend_DamageListOrBadSetting result = mend_repair((mend_MutableI16Slice){samples, count}, settings);
+static const char spaces[] = " \t\r\n";
+
+static bool parse_number(const char *word, int64_t *number) {
+  if (!word) return false;
+  char *end;
+  errno = 0;
+  *number = strtoll(word, &end, 10);
+  return !errno && !*end;
+}
+
+// Reads a line such as "2 10000 1 keep", and returns false if it's malformed.
+static bool parse_mark(char *line, int64_t *channel, mend_EditorMark *mark) {
+  if (!parse_number(strtok(line, spaces), channel) || !parse_number(strtok(NULL, spaces), &mark->start) ||
+      !parse_number(strtok(NULL, spaces), &mark->length)) {
+    return false;
+  }
+
+  const char *word = strtok(NULL, spaces);
+  if (!word || strtok(NULL, spaces)) return false;
+  for (mark->kind = 0; mark->kind < sizeof mark_words / sizeof *mark_words; mark->kind++) {
+    if (!strcmp(word, mark_words[mark->kind])) return true;
+  }
+  return false;
+}
+
+static void add_mark(Marks *marks, mend_EditorMark mark) {
+  if (marks->size == marks->capacity) {
+    marks->capacity = 2 * marks->capacity + 16;
+    marks->data = allocated(realloc(marks->data, marks->capacity * sizeof mark));
+  }
+  marks->data[marks->size++] = mark;
+}
+
+// Adds each of a file's marks to those of its channel. The library would refuse a bad mark too, but
+// only after the channels before it had been repaired and listed.
+static void read_marks(const char *path, const Wav *wav, Marks *by_channel) {
+  FILE *file = fopen(path, "r");
+  if (!file) fail(path, "can't read it");
+
+  char *line = NULL;
+  size_t capacity = 0;
+  ssize_t size;
+  for (size_t number = 1; (size = getline(&line, &capacity, file)) >= 0; number++) {
+    if (strspn(line, spaces) == (size_t)size) continue;
+
+    int64_t channel;
+    mend_EditorMark mark;
+    if (strlen(line) != (size_t)size || !parse_mark(line, &channel, &mark)) {
+      fail_at_line(path, number, "it should be a channel, a start, a length, and click, dropout, clipped or keep");
+    }
+    if (channel < 1 || channel > (int64_t)wav->channels) {
+      fail_at_line(path, number, "the recording has no such channel");
+    }
+    if (mark.start < 0 || mark.length < 1 || mark.length > (int64_t)wav->frames - mark.start) {
+      fail_at_line(path, number, "a mark has to have a length of 1 or more, and lie inside the recording");
+    }
+    add_mark(&by_channel[channel - 1], mark);
+  }
+
+  // A keep mark that went unread would let its samples change.
+  if (ferror(file) || !feof(file)) fail(path, "can't read it");
+  free(line);
+  fclose(file);
+}
+
+static mend_DamageList repair(mend_MutableI16Slice samples, const mend_Settings *settings) {
+  mend_DamageListOrBadSetting result = mend_repair(samples, settings);
   if (result.kind == mend_DamageListOrBadSetting_failed) {
     fail(result.failed == mend_BadSetting_sample_rate ? "the sample rate" : "a setting", "out of range");
   }
+  return result.ok;
+}
 
-  for (size_t i = 0; i < result.ok.size; i++) {
-    const mend_Damage *damage = &result.ok.data[i];
+static mend_DamageList repair_with_marks(mend_MutableI16Slice samples, const mend_Settings *settings,
+                                         const Marks *marks, mend_Scope scope) {
+  // The plain call gives the same answers in less memory.
+  if (marks->size == 0 && scope == mend_Scope_everything) return repair(samples, settings);
+
+  mend_DamageListOrRefusal result =
+      mend_repair_with_marks(samples, settings, (mend_EditorMarkSlice){marks->data, marks->size}, scope);
+  if (result.kind == mend_DamageListOrRefusal_failed) fail("a setting or a mark", "out of range");
+  return result.ok;
+}
+
+// Prints a line for each stretch of damage.
+static void print_list(const mend_DamageList *list, const mend_Settings *settings, size_t channel) {
+  for (size_t i = 0; i < list->size; i++) {
+    const mend_Damage *damage = &list->data[i];
     printf("channel %zu, %.3f s, sample %" PRId64 ", length %" PRId64 ": %s, %s%s\n", channel + 1,
            (double)damage->start / (double)settings->sample_rate, damage->start, damage->length,
            kind_names[damage->kind], outcome_names[damage->outcome],
            damage->is_capped ? " up to full scale" : "");
   }
-  mend_drop_DamageList(&result.ok);
 }
 
-static void repair_channel(Wav *wav, size_t channel, const mend_Settings *settings) {
+static void repair_channel(Wav *wav, size_t channel, const mend_Settings *settings, const Marks *marks,
+                           mend_Scope scope) {
   int16_t *samples = allocate(wav->frames * sizeof *samples);
   uint8_t *first = wav->sound + 2 * channel;
   size_t stride = 2 * wav->channels;
 
   for (size_t i = 0; i < wav->frames; i++) samples[i] = (int16_t)le16(first + i * stride);
-  repair(samples, wav->frames, settings, channel);
+  mend_DamageList list = repair_with_marks((mend_MutableI16Slice){samples, wav->frames}, settings, marks, scope);
+  print_list(&list, settings, channel);
+  mend_drop_DamageList(&list);
   for (size_t i = 0; i < wav->frames; i++) {
     first[i * stride] = (uint8_t)samples[i];
     first[i * stride + 1] = (uint8_t)((uint16_t)samples[i] >> 8);
@@ -116,23 +222,52 @@ static void repair_channel(Wav *wav, size_t channel, const mend_Settings *settin
   free(samples);
 }
 
-int main(int argc, char **argv) {
-  if (argc != 3) {
-    fputs("usage: mend_wav IN.wav OUT.wav\n", stderr);
-    return 2;
+static Options read_options(int argc, char **argv) {
+  Options options = {.scope = mend_Scope_everything};
+  int at = 1;
+  for (; at < argc; at++) {
+    if (!strcmp(argv[at], "--only-marked")) {
+      options.scope = mend_Scope_only_marked;
+    } else if (!strcmp(argv[at], "--marks") && !options.marks_path) {
+      options.marks_path = argv[++at];
+    } else {
+      break;
+    }
   }
 
-  Wav wav = read_wav(argv[1]);
+  if (argc - at != 2) {
+    fputs("usage: mend_wav [--marks FILE] [--only-marked] IN.wav OUT.wav\n", stderr);
+    exit(2);
+  }
+  options.in = argv[at];
+  options.out = argv[at + 1];
+  return options;
+}
+
+int main(int argc, char **argv) {
+  Options options = read_options(argc, argv);
+  Wav wav = read_wav(options.in);
   mend_Settings settings = mend_default_settings(wav.sample_rate);
-  for (size_t channel = 0; channel < wav.channels; channel++) repair_channel(&wav, channel, &settings);
+
+  // Repairing no samples reports a bad setting, which comes ahead of a bad mark.
+  mend_DamageList nothing = repair((mend_MutableI16Slice){NULL, 0}, &settings);
+  mend_drop_DamageList(&nothing);
+
+  Marks *marks = allocated(calloc(wav.channels, sizeof *marks));
+  if (options.marks_path) read_marks(options.marks_path, &wav, marks);
+  for (size_t channel = 0; channel < wav.channels; channel++) {
+    repair_channel(&wav, channel, &settings, &marks[channel], options.scope);
+    free(marks[channel].data);
+  }
+  free(marks);
   if (fflush(stdout) || ferror(stdout)) fail("the list", "can't write it");
 
   // The "x" refuses a file that exists, so that a slip can't overwrite the only copy of an interview.
-  FILE *out = fopen(argv[2], "wbx");
-  if (!out) fail(argv[2], "can't create it, or it already exists");
+  FILE *out = fopen(options.out, "wbx");
+  if (!out) fail(options.out, "can't create it, or it already exists");
   if (fwrite(wav.file, 1, wav.file_size, out) != wav.file_size || fclose(out)) {
-    remove(argv[2]);  // Part of an interview could be taken for all of it.
-    fail(argv[2], "can't write it");
+    remove(options.out);  // Part of an interview could be taken for all of it.
+    fail(options.out, "can't write it");
   }
   free(wav.file);
   return 0;

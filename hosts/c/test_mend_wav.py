@@ -14,6 +14,7 @@ import wave
 from pathlib import Path
 
 RATE = 16000
+MARKS = "2 10000 1 keep\n\n1 10000 240 click\n"
 
 
 def voice(size):
@@ -22,6 +23,16 @@ def voice(size):
     angles = (math.tau * 130 * i / RATE for i in range(size))
     return [round(sum(6000 / k * math.sin(k * angle + k * k) for k in range(1, 7)) + noise.gauss(0, 5))
             for angle in angles]
+
+
+def plain():
+    """Returns half a second at 48 kHz of a pitch and two of its harmonics, over a little hiss."""
+    samples, state = [], 1
+    for i in range(24000):
+        w, state = math.tau * i / 48000, 48271 * state % 2147483647
+        tone = 6000 * math.sin(140 * w) + 3000 * math.sin(420 * w) + 1500 * math.sin(700 * w)
+        samples.append(round(tone) + state % 41 - 20)
+    return samples
 
 
 def chunk(name, body):
@@ -33,6 +44,7 @@ class MendWavTest(unittest.TestCase):
         folder = tempfile.TemporaryDirectory()
         self.addCleanup(folder.cleanup)
         self.source, self.result = Path(folder.name, "in.wav"), Path(folder.name, "out.wav")
+        self.marks = Path(folder.name, "marks.txt")
 
     def write(self, channels, rate=RATE, width=2):
         with wave.open(str(self.source), "wb") as file:
@@ -44,14 +56,14 @@ class MendWavTest(unittest.TestCase):
             samples, count = array.array("h", file.readframes(file.getnframes())), file.getnchannels()
         return [list(samples[channel::count]) for channel in range(count)]
 
-    def run_caller(self, stdout=subprocess.PIPE, room=None):
+    def run_caller(self, stdout=subprocess.PIPE, room=None, flags=()):
         """With `room`, writing a file fails after that many bytes, as it would on a full disk."""
         def limit_files():
             if room is not None:
                 signal.signal(signal.SIGXFSZ, signal.SIG_IGN)
                 resource.setrlimit(resource.RLIMIT_FSIZE, (room, room))
 
-        return subprocess.run([os.environ["MEND_WAV"], self.source, self.result], stdout=stdout,
+        return subprocess.run([os.environ["MEND_WAV"], *flags, self.source, self.result], stdout=stdout,
                               stderr=subprocess.PIPE, text=True, preexec_fn=limit_files)
 
     def assert_refused(self, message, **options):
@@ -137,3 +149,74 @@ class MendWavTest(unittest.TestCase):
         self.write([voice(100)], rate=4000)
         self.assert_refused("the sample rate: out of range")
         self.assertFalse(self.result.exists())
+
+    def write_knock_and_spikes(self):
+        knock, spikes = plain(), plain()
+        for i in range(240):
+            knock[10000 + i] += round(6000 * math.sin(math.pi * i / 240) ** 2)
+        for at in [10000, 10300, 15000]:
+            spikes[at] += 8000
+        self.write([knock, spikes], rate=48000)
+        return knock, spikes
+
+    def test_marks_say_what_to_mend_and_what_to_keep(self):
+        knock, spikes = self.write_knock_and_spikes()
+        self.marks.write_text(MARKS)
+        for flags, outcome, changed in [
+            (["--marks", self.marks], "mended", [10300, 15000]),
+            (["--marks", self.marks, "--only-marked"], "left alone: not marked", []),
+            (["--only-marked", "--marks", self.marks], "left alone: not marked", []),
+        ]:
+            run = self.run_caller(flags=flags)
+            self.assertEqual((run.returncode, run.stdout.splitlines()), (0, [
+                "channel 1, 0.208 s, sample 10000, length 240: click, mended",
+                "channel 2, 0.208 s, sample 10000, length 1: click, left alone: kept",
+                f"channel 2, 0.215 s, sample 10300, length 1: click, {outcome}",
+                f"channel 2, 0.312 s, sample 15000, length 1: click, {outcome}",
+            ]))
+            left, right = self.read()
+            self.assertEqual(left[:10000] + left[10240:], knock[:10000] + knock[10240:])
+            self.assertLess(max(abs(a - b) for a, b in zip(left, plain())), 200)
+            self.assertEqual([at for at in range(24000) if right[at] != spikes[at]], changed)
+            self.result.unlink()
+
+    def test_only_marked_with_no_marks_lists_the_damage_and_changes_nothing(self):
+        self.write_knock_and_spikes()
+        run = self.run_caller(flags=["--only-marked"])
+        self.assertEqual((run.returncode, run.stdout.count("left alone: not marked\n")), (0, 3))
+        self.assertEqual(self.result.read_bytes(), self.source.read_bytes())
+
+    def test_each_word_is_read_whatever_the_spacing_and_line_ends(self):
+        self.write([plain()], rate=48000)
+        self.marks.write_bytes(b" 1  100 1 dropout \r\n \t\r\n1\t5000\t2\tclipped\n" + b"1 0 1 keep\n" * 100
+                               + b"1 23999 1 click")
+        self.assertEqual(self.run_caller(flags=["--marks", self.marks]).stdout.splitlines(), [
+            "channel 1, 0.002 s, sample 100, length 1: dropout, mended",
+            "channel 1, 0.104 s, sample 5000, length 2: clipped peak, mended",
+            "channel 1, 0.500 s, sample 23999, length 1: click, mended",
+        ])
+
+    def test_the_first_wrong_line_is_named_and_nothing_is_listed_or_saved(self):
+        self.write_knock_and_spikes()
+        for line in ["3 0 1 keep", "1 23999 2 click", "1 5 5 crackle", "0 0 1 keep", "2 -1 5 click", "2 5 0 keep",
+                     f"2 1 {2**63 - 1} click", f"1 {2**64} 1 click", "1 5 5", "1 5 5 keep 5", "1 5 5keep",
+                     "1 0.5 5 keep", "keep", "1 5 5 keep\0 5", "\0"]:
+            self.marks.write_text(f"{MARKS}{line}\n1 24000 1 keep\n")
+            run = self.run_caller(flags=["--marks", self.marks])
+            self.assertEqual((run.returncode, run.stdout), (1, ""), line)
+            self.assertIn("line 4:", run.stderr, line)
+            self.assertFalse(self.result.exists())
+
+    def test_marks_that_cannot_be_used_are_never_ignored(self):
+        self.write([voice(100)])
+        self.assert_refused("can't read it", flags=["--marks", self.marks])
+        self.assert_refused("can't read it", flags=["--marks", self.marks.parent])
+        self.marks.write_text("")
+        for flags in [["--marks"], ["--mark", self.marks], ["--marks", self.marks] * 2]:
+            self.assertEqual(self.run_caller(flags=flags).returncode, 2)
+        self.assertFalse(self.result.exists())
+
+    def test_a_bad_sample_rate_is_reported_ahead_of_a_bad_mark(self):
+        self.write([voice(100)], rate=7999)
+        self.marks.write_text("1 100 1 keep\n")
+        self.assert_refused("the sample rate: out of range", flags=["--marks", self.marks])
