@@ -1,10 +1,11 @@
 // Tests the library as an editor would call it: on a whole interview, from several threads, and
-// when memory runs out.
+// when memory runs out. With the argument "hour", it tests only the marks, on an hour's recording.
 #include <math.h>
 #include <pthread.h>
 #include <stdio.h>
 #include <stdlib.h>
 #include <string.h>
+#include <time.h>
 
 #include "mend.h"
 
@@ -16,7 +17,7 @@
     }                                                                 \
   } while (0)
 
-enum { RATE = 48000, THREADS = 4 };
+enum { RATE = 48000, THREADS = 4, MARKS = 100000 };
 
 // Each second of the test recording has the same damage, at these places.
 enum { CLICK = 4000, DROPOUT = 12000, LONG_DROPOUT = 24000, HISS = 32000, PEAK = 40000 };
@@ -106,8 +107,64 @@ static void test_running_out_of_memory(void) {
   free(samples);
 }
 
-int main(void) {
+static double processor_seconds(void) { return (double)clock() / CLOCKS_PER_SEC; }
+
+// Keeps the first half of an interview, with marks that are long, overlap and are in no order.
+static void test_many_keep_marks(size_t seconds) {
+  size_t size = seconds * RATE, half = size / 2;
+  static mend_EditorMark marks[MARKS];
+  for (size_t i = 0; i < MARKS; i++) {
+    size_t start = i * 7919 % (half / 2);
+    marks[i] = (mend_EditorMark){.start = start, .length = half - start - i % 1000, .kind = mend_MarkKind_keep};
+  }
+
+  int16_t *expected = record(seconds), *samples = record(seconds);
+  mend_Settings settings = mend_default_settings(RATE);
+  double start = processor_seconds();
+  mend_DamageListOrBadSetting plain = mend_repair((mend_MutableI16Slice){expected, size}, &settings);
+  double middle = processor_seconds();
+  mend_DamageListOrRefusal result = mend_repair_with_marks(
+      (mend_MutableI16Slice){samples, size}, &settings, (mend_EditorMarkSlice){marks, MARKS}, mend_Scope_everything);
+  double without = middle - start, with = processor_seconds() - middle;
+  printf("%zu s of sound took %.1f s without marks, and %.1f s with them\n", seconds, without, with);
+  CHECK(with < without + 5);
+
+  CHECK(plain.kind == mend_DamageListOrBadSetting_ok && result.kind == mend_DamageListOrRefusal_ok);
+  CHECK(result.ok.size == 5 * seconds);
+  for (size_t i = 0; i < result.ok.size; i++) {
+    mend_Damage damage = plain.ok.data[i];
+    bool is_kept = (size_t)damage.start < half && damage.outcome != mend_Outcome_too_long;
+    CHECK(result.ok.data[i].outcome == (is_kept ? mend_Outcome_kept : damage.outcome));
+  }
+  for (size_t at = 0; at < size; at++) CHECK(samples[at] == (at < half ? damaged[at % RATE] : expected[at]));
+  mend_drop_DamageList(&plain.ok);
+  mend_drop_DamageList(&result.ok);
+  free(expected);
+  free(samples);
+}
+
+static void test_bad_mark(void) {
+  int16_t *samples = record(1);
+  mend_Settings settings = mend_default_settings(RATE);
+  mend_EditorMark marks[] = {{.start = 0, .length = RATE, .kind = mend_MarkKind_keep},
+                             {.start = INT64_MIN, .length = INT64_MAX, .kind = mend_MarkKind_click}};
+  mend_DamageListOrRefusal result = mend_repair_with_marks((mend_MutableI16Slice){samples, RATE}, &settings,
+                                                           (mend_EditorMarkSlice){marks, 2}, mend_Scope_everything);
+  CHECK(result.kind == mend_DamageListOrRefusal_failed);
+  CHECK(result.failed.kind == mend_Refusal_bad_mark && result.failed.bad_mark == 1);
+  CHECK(!memcmp(samples, damaged, sizeof damaged));
+  free(samples);
+}
+
+int main(int argc, char **argv) {
   make_one_second();
+  if (argc == 2 && !strcmp(argv[1], "hour")) {
+    test_many_keep_marks(60 * 60);
+    return 0;
+  }
+
+  test_bad_mark();
+  test_many_keep_marks(60);
   test_empty_buffer_and_bad_setting();
   test_running_out_of_memory();
   test_threads();
