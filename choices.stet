@@ -1,6 +1,6 @@
 // What the person listening has marked, and which samples that covers.
 
-import ./marks { Mark, Span }
+import ./marks { Mark, Span, are_apart }
 
 // The first three mark damage. With `keep`, any stretch of damage that overlaps it is left alone.
 pub type MarkKind = click | dropout | clipped | keep
@@ -19,8 +19,56 @@ pub type Scope = everything | only_marked
 
 pub fn EditorMark.fits(self, size: Size) -> Bool { @start >= 0 and 1 <= @length <= size - @start }
 
-pub spec fn all_fit(marks: [EditorMark], size: Size) -> Bool {
-  every mark in marks { mark.fits(size) }
+pub spec fn EditorMark.is_bad(self, size: Int) -> Bool {
+  @start < 0 or @length < 1 or @start + @length > size
+}
+
+pub spec fn all_fit(marks: [EditorMark], size: Int) -> Bool {
+  every mark in marks { not mark.is_bad(size) }
+}
+
+pub spec fn EditorMark.overlaps(self, start: Int, end: Int) -> Bool {
+  @start < end and start < @start + @length
+}
+
+// Whether a sample is under a mark of that kind.
+pub spec fn is_under(marks: [EditorMark], kind: MarkKind, at: Int) -> Bool {
+  is_partly_under(marks, kind, at, 1)
+}
+
+// Whether any sample of a stretch is under a mark of that kind.
+pub spec fn is_partly_under(marks: [EditorMark], kind: MarkKind, start: Int, length: Int) -> Bool {
+  any mark in marks { mark.kind == kind and mark.overlaps(start, start + length) }
+}
+
+pub spec fn is_asked_for(marks: [EditorMark], scope: Scope, start: Int, length: Int) -> Bool {
+  scope == :everything
+    or is_partly_under(marks, :click, start, length)
+    or is_partly_under(marks, :dropout, start, length)
+    or is_partly_under(marks, :clipped, start, length)
+}
+
+// What a sample counts as. Keep marks play no part in this, and nor does the order of the marks.
+pub spec fn damage_at(found: Mark, marks: [EditorMark], at: Int) -> Mark {
+  if found == :clipped or is_under(marks, :clipped, at) { return :clipped }
+  if found == :dropout or is_under(marks, :dropout, at) { return :dropout }
+  if found == :click or is_under(marks, :click, at) { :click } else { :intact }
+}
+
+spec fn any_overlaps(spans: [Span], start: Int, end: Int) -> Bool {
+  any span in spans { span.start < end and start < span.end }
+}
+
+// The spans are in order, and overlap just the stretches that a mark of those kinds does.
+spec fn covers(spans: [Span], marks: [EditorMark], kinds: [MarkKind]) -> Bool {
+  are_apart(spans) and every start: Int {
+    every end: Int {
+      if start < end {
+        any_overlaps(spans, start, end)
+          == any mark in marks { kinds.has(mark.kind) and mark.overlaps(start, end) }
+      }
+    }
+  }
 }
 
 // Which repairs the editor turns down.
@@ -28,6 +76,12 @@ pub type Choices { to_keep: List<Span>, to_mend: List<Span>, scope: Scope }
 
 pub fn Choices.new(marks: [EditorMark], scope: Scope, size: Size) -> Choices {
   proved require all_fit(marks, size)
+  claim every start in 0..size {
+    every length in 1..=size {
+      result.keeps(start, length) == is_partly_under(marks, :keep, start, length)
+        and result.asks_for(start, length) == is_asked_for(marks, scope, start, length)
+    }
+  }
 
   to_keep = covered_spans(marks, [:keep], size)
   Choices { to_keep, to_mend: covered_spans(marks, [:click, :dropout, :clipped], size), scope }
@@ -43,6 +97,8 @@ pub fn Choices.asks_for(self, start: Size, length: Size) -> Bool {
 
 // Whether any of the spans, which are in order, shares a sample with a stretch.
 fn overlaps(spans: [Span], start: Size, length: Size) -> Bool {
+  claim if are_apart(spans) { result == any_overlaps(spans, start, start + length) }
+
   next = spans.get(spans.partition_point(span => span.end <= start)) else return false
   next.start < start + length
 }
@@ -51,6 +107,7 @@ fn overlaps(spans: [Span], start: Size, length: Size) -> Bool {
 pub fn with_damage(found: [Mark], marks: [EditorMark]) -> List<Mark> {
   proved require all_fit(marks, found.size)
   claim result.size == found.size
+  claim every at in 0..found.size { result[at] == damage_at(found[at], marks, at) }
 
   var damage = copy found
   raise(edit damage, covered_spans(marks, [:click], found.size), :click)
@@ -62,6 +119,11 @@ pub fn with_damage(found: [Mark], marks: [EditorMark]) -> List<Mark> {
 // Gives the samples of `spans` that kind of damage, unless they have one that beats it.
 fn raise(edit damage: [Mark], spans: [Span], kind: Mark) {
   proved require every span in spans { span.end <= damage.size }
+  claim every at in 0..damage.size {
+    spec before = (old damage)[at]
+    spec is_covered = any_overlaps(spans, at, at + 1)
+    damage[at] == if is_covered and Int(kind) > Int(before) { kind } else { before }
+  }
 
   for span in spans {
     for edit mark in damage[span.start..span.end] {
@@ -75,9 +137,24 @@ fn raise(edit damage: [Mark], spans: [Span], kind: Mark) {
 fn covered_spans(marks: [EditorMark], kinds: [MarkKind], size: Size) -> List<Span> {
   proved require all_fit(marks, size)
   claim every span in result { span.is_within(size) }
+  claim covers(result, marks, kinds)
 
+  chosen = marks.filter(mark => kinds.has(mark.kind)).sorted_by(mark => mark.start)
   var spans = List<Span>()
-  for mark in marks.filter(mark => kinds.has(mark.kind)).sorted_by(mark => mark.start) {
+  for i, mark in chosen {
+    invariant are_apart(spans) and every span in spans { span.is_within(size) }
+    invariant every span in spans {
+      every k in i..chosen.size { span.start <= chosen[k].start }
+    }
+
+    invariant every from: Int {
+      every to: Int {
+        if from < to {
+          any_overlaps(spans, from, to) == any k in 0..i { chosen[k].overlaps(from, to) }
+        }
+      }
+    }
+
     end = mark.start + mark.length
     if edit spans.last() is some(last) and mark.start <= last.end {
       last.end = max(last.end, end)

@@ -17,6 +17,14 @@ pub fn Draft.new(
 ) -> Draft {
   require found.size == recorded.size, marks.size == recorded.size
   claim result.samples.size == recorded.size
+  claim lists_marks(result.report, marks)
+  claim every damage in result.report { (damage.outcome == :too_long) == (damage.length > limit) }
+  claim clipped_samples_only_grow(marks, recorded, result.samples)
+  claim holds_estimates(result.report, marks, recorded, result.samples)
+  claim only_repairs_are_capped(result.report)
+  claim turns_none_down(result.report)
+  claim explains_no_headroom(result.report, limit, recorded)
+  claim explains_no_context(result.report, marks, rate) or rebuilding.solve failed _
 
   // A repair measures the recorder's offset from all the sound near it, so the editor's clicks and
   // dropouts are silenced. What was found stays, so that it's rebuilt as it is with no marks.
@@ -32,6 +40,10 @@ pub fn Draft.new(
 // Copies the repairs that the editor wants to the recording, and lists all the damage.
 pub fn Draft.apply(self, edit samples: [i16], choices: Choices) -> List<Damage> {
   require samples.size == @samples.size
+  claim result.size == @report.size
+  claim every i in 0..result.size { result[i] == decided(@report[i], choices) }
+  claim only_turns_down(@report, @samples, result, samples)
+  claim only_repairs_differ(result, old samples, samples)
 
   report = @report.map(damage => decided(damage, choices))
   for damage in report {

@@ -85,6 +85,7 @@ export fn repair(edit samples: [i16], settings: Settings) -> List<Damage> fails 
   claim if succeeds { repairs.only_repairs_are_capped(result) }
 
   // Damage within the limit is mended, unless it can't be.
+  claim if succeeds { repairs.turns_none_down(result) }
   claim if succeeds {
     repairs.explains_no_headroom(result, settings.max_length, old samples)
   }
@@ -107,6 +108,49 @@ export fn repair_with_marks(
   marks: [EditorMark],
   scope: Scope,
 ) -> List<Damage> fails Refusal {
+  claim terminates
+  claim succeeds == (is_valid(settings) and choices.all_fit(marks, samples.size))
+  claim if fails { samples == old samples }
+  claim (fails :bad_setting(_)) == not is_valid(settings)
+  claim if fails :bad_mark(place) {
+    place < marks.size
+      and marks[place].is_bad(samples.size)
+      and choices.all_fit(marks[..place], samples.size)
+  }
+
+  claim if succeeds { repairs.spares_kept_samples(marks, old samples, samples) }
+  claim if succeeds {
+    repairs.respects_choices(result, settings.max_length, marks, scope)
+  }
+
+  // The rest are the claims of `repair`, of the damage that's found or marked.
+  claim if succeeds { repairs.is_orderly(result, samples.size) }
+  claim if succeeds { repairs.only_repairs_differ(result, old samples, samples) }
+  claim if succeeds {
+    repairs.respects_limit(result, settings.max_length, old samples, samples)
+  }
+
+  claim if succeeds { repairs.peaks_only_grow(result, old samples, samples) }
+  claim if succeeds { repairs.only_repairs_are_capped(result) }
+  claim if succeeds {
+    repairs.explains_no_headroom(result, settings.max_length, old samples)
+  }
+
+  claim if succeeds {
+    spec peaks = find_clipping(old samples, settings, settings.sample_rate)
+    repairs.clipped_samples_only_grow(peaks, old samples, samples)
+  }
+
+  claim if succeeds {
+    spec detected = find_damage(old samples, settings, settings.sample_rate)
+    spec all = choices.with_damage(detected, marks)
+    repairs.lists_marks(result, all)
+      and repairs.clipped_samples_only_grow(all, old samples, samples)
+      and repairs.holds_estimates(result, all, old samples, samples)
+      and (repairs.explains_no_context(result, all, settings.sample_rate)
+        or rebuilding.solve failed _)
+  }
+
   rate = checked_rate(settings) catch setting { fail :bad_setting(setting) }
   size = samples.size
   if marks.find_where(mark => not mark.fits(size)) is some(place) { fail :bad_mark(place) }

@@ -3,7 +3,7 @@
 
 part drafts, rules
 
-import ./choices { Choices }
+import ./choices { Choices, EditorMark, Scope, is_asked_for, is_partly_under, is_under }
 import ./marks { Mark, SampleRate, Span, are_apart, damaged_spans, samples_in }
 import ./offsets { intact_offset }
 import ./rebuilding
@@ -68,6 +68,7 @@ pub fn mend_marked(
   claim clipped_samples_only_grow(marks, old samples, samples)
   claim holds_estimates(result, marks, old samples, samples)
   claim only_repairs_are_capped(result)
+  claim turns_none_down(result)
   claim explains_no_headroom(result, limit, old samples)
   claim explains_no_context(result, marks, rate) or rebuilding.solve failed _
 

@@ -52,13 +52,58 @@ pub spec fn lists_marks(report: [Damage], marks: [Mark]) -> Bool {
   }) and every damage in report { has_right_kind(damage, marks) }
 }
 
-// A stretch has no headroom exactly when it's a peak within the limit, and all at full scale.
+pub spec fn Damage.is_turned_down(self) -> Bool { @outcome is :kept | :not_marked }
+
+pub spec fn turns_none_down(report: [Damage]) -> Bool {
+  every damage in report { not damage.is_turned_down() }
+}
+
+// A stretch within the limit is kept exactly when a keep mark overlaps it. Failing that, it's not
+// marked exactly when the editor didn't ask for it.
+pub spec fn respects_choices(
+  report: [Damage],
+  limit: Int,
+  marks: [EditorMark],
+  scope: Scope,
+) -> Bool {
+  every damage in report {
+    is_kept = is_partly_under(marks, :keep, damage.start, damage.length)
+    is_wanted = is_asked_for(marks, scope, damage.start, damage.length)
+    (damage.outcome == :kept) == (damage.length <= limit and is_kept)
+      and (damage.outcome == :not_marked)
+        == (damage.length <= limit and not is_kept and not is_wanted)
+  }
+}
+
+// No sample under a keep mark has changed.
+pub spec fn spares_kept_samples(marks: [EditorMark], before: [i16], after: [i16]) -> Bool {
+  after.size == before.size and every at in 0..before.size {
+    if is_under(marks, :keep, at) { after[at] == before[at] }
+  }
+}
+
+// Both reports have the same stretches. Each that `report` doesn't turn down has the same entry in
+// both, and if it's mended, the same samples.
+pub spec fn only_turns_down(all: [Damage], mended: [i16], report: [Damage], after: [i16]) -> Bool {
+  report.size == all.size and after.size == mended.size and every i in 0..all.size {
+    damage = report[i]
+    (damage.start, damage.length, damage.kind) == (all[i].start, all[i].length, all[i].kind)
+      and (damage.is_turned_down() or damage == all[i])
+      and every at in 0..after.size {
+        if damage.outcome == :mended and damage.has(at) { after[at] == mended[at] }
+      }
+  }
+}
+
+// Unless it's turned down, a stretch has no headroom exactly when it's a peak within the limit, and
+// all at full scale.
 pub spec fn explains_no_headroom(report: [Damage], limit: Int, before: [i16]) -> Bool {
   every damage in report {
-    (damage.outcome == :no_headroom)
-      == (damage.length <= limit and damage.kind == :clipped and every at in 0..before.size {
-        if damage.has(at) { before[at] >= 32_767 or before[at] <= -32_767 }
-      })
+    damage.is_turned_down()
+      or (damage.outcome == :no_headroom)
+        == (damage.length <= limit and damage.kind == :clipped and every at in 0..before.size {
+          if damage.has(at) { before[at] >= 32_767 or before[at] <= -32_767 }
+        })
   }
 }
 
