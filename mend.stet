@@ -123,6 +123,15 @@ export fn repair_with_marks(
     repairs.respects_choices(result, settings.max_length, marks, scope)
   }
 
+  // What isn't turned down comes from a draft, in which keep marks and the scope play no part.
+  claim if succeeds {
+    spec detected = find_damage(old samples, settings, settings.sample_rate)
+    spec all = choices.with_damage(detected, marks)
+    spec limit = min(settings.max_length, samples.size)
+    spec whole = Draft.new(old samples, detected, all, limit, settings.sample_rate)
+    repairs.only_turns_down(whole.report, whole.samples, result, samples)
+  }
+
   // The rest are the claims of `repair`, of the damage that's found or marked.
   claim if succeeds { repairs.is_orderly(result, samples.size) }
   claim if succeeds { repairs.only_repairs_differ(result, old samples, samples) }
