@@ -262,6 +262,12 @@ test "what's listed is what's found or marked, and what's marked as clipped neve
   }
 }
 
+test "with no marks, any recording gets the answers of the call without them" (seed: u16) {
+  var samples = drawn_recording(seed)
+  report = repair(edit samples, default_settings(8_000))
+  expect outcome_of(drawn_recording(seed), [], :everything) == (report, samples)
+}
+
 test "turning down any repairs changes no other, in any order" (seed: u16, scope: Scope) {
   (recorded, marks) = (drawn_recording(seed), drawn_marks(seed))
   (all, mended) = outcome_of(recorded, marks.filter(mark => mark.kind != :keep), :everything)
