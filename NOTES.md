@@ -3,7 +3,7 @@
 ## Open questions
 - No repair is to learn from damage, but `repair` is to keep its answers, and it measures the recorder's offset
   from all the sound nearby, found damage included. So that stays, in both calls. Should it stop, at the cost of
-  slightly different samples from `repair`? Damage that's only marked plays no part in the offset.
+  slightly different samples from `repair`? A click or a dropout that's only marked plays no part in the offset.
 
 ## Rules that must always hold
 1. Every sample outside the listed repairs stays exactly as I recorded it. That's about calls that return.

@@ -2,6 +2,7 @@
 A library for C programs that mends clicks, dropouts and clipped peaks in recorded speech. It learns how
 each short passage normally continues, marks the samples that depart from it, and solves for replacements
 that suit the sound on both sides. It repairs the buffer in place, and lists all the damage that it found.
+The person listening can mark damage that it missed, and sound that it has to keep.
 
 ## Try it
 This builds the library and a small caller, which mends a 16-bit WAV file into a new one.
@@ -18,6 +19,34 @@ It prints a line for each stretch of damage:
 channel 2, 0.100 s, sample 1600, length 80: dropout, mended
 channel 2, 0.300 s, sample 4800, length 800: dropout, left alone: too long
 ```
+
+## List, listen and turn down a repair
+Mend the recording, and listen to the new file at each time that's listed.
+
+```console
+$ dist/mend_wav interview.wav first.wav
+channel 2, 0.208 s, sample 10000, length 1: click, mended
+channel 2, 0.215 s, sample 10300, length 1: click, mended
+```
+
+Say the first repair took away a real sound, and there's a knock in channel 1 that wasn't found. Write a marks
+file, with a channel (from 1), a start and a length in samples, and `click`, `dropout`, `clipped` or `keep` on
+each line. Then mend **the original recording** again.
+
+```console
+$ cat marks.txt
+2 10000 1 keep
+1 10000 240 click
+$ dist/mend_wav --marks marks.txt interview.wav second.wav
+channel 1, 0.208 s, sample 10000, length 240: click, mended
+channel 2, 0.208 s, sample 10000, length 1: click, left alone: kept
+channel 2, 0.215 s, sample 10300, length 1: click, mended
+```
+
+A keep mark changes no other repair, so you needn't hear the others again. A new damage mark can change the
+repairs near it. With `--only-marked`, damage that no damage mark overlaps is "left alone: not marked", so that
+option by itself lists everything and changes nothing. If a line of the marks file is wrong, the caller names
+it, exits with 1 and writes no file.
 
 ## Call it
 Pass one channel of signed 16-bit samples, as a whole recording or a selection with some sound around the
@@ -55,11 +84,35 @@ bool mend_interview(int16_t *samples, size_t count) {
 | `too_long` | Left alone, since it's longer than `max_length` |
 | `no_headroom` | Left alone, since a peak that's clipped at full scale can't grow. Halve the volume, without dither, and call again |
 | `no_context` | Left alone, since the sound around it isn't enough to predict from |
+| `kept` | Left alone, since some of it is under a keep mark |
+| `not_marked` | Left alone, since only what's marked was asked for, and none of it is under a damage mark |
+
+To give the editor a say, call `mend_repair_with_marks`, with `mend_Scope_everything` or `mend_Scope_only_marked`.
+
+```c
+mend_EditorMark marks[] = {{.start = 10000, .length = 240, .kind = mend_MarkKind_click},
+                           {.start = 15000, .length = 1, .kind = mend_MarkKind_keep}};
+mend_DamageListOrRefusal result = mend_repair_with_marks((mend_MutableI16Slice){samples, count}, &settings,
+                                                         (mend_EditorMarkSlice){marks, 2}, mend_Scope_everything);
+if (result.kind == mend_DamageListOrRefusal_ok) {
+  mend_drop_DamageList(&result.ok);
+} else if (result.failed.kind == mend_Refusal_bad_mark) {
+  printf("mark %lld is empty, or isn't inside the buffer\n", (long long)result.failed.bad_mark);
+}
+```
+
+Marked damage is added to what's found, and is one stretch with any that it touches. A stretch is mended or left
+alone whole. Where several outcomes apply, it gets the first of `too_long`, `kept`, `not_marked`, `no_headroom`
+and `no_context`.
 
 An hour at 48 kHz with occasional damage takes under a minute on one core. Heavy clipping throughout can take
 4 times as long as the recording plays, 12 times at 96 kHz, and 60 times at 384 kHz. A call needs about a byte
 of memory for each sample, or 4 if there's a thump. It also needs up to 5 KB for each sample of its longest
 repair, so keep `max_length` small.
+
+The call with marks works on a copy, so it needs up to 4 bytes a sample. It works out even the repairs that are
+turned down, since the others can depend on them, so keep marks and `only_marked` save no time. On an hour's
+recording it takes up to about 3 seconds more than the plain call, even with 100,000 keep marks.
 
 Running out of memory aborts the process, unless the call is inside `mend_TRY`. Then there's no list, and the
 buffer may be partly repaired, so **load the recording again**.
@@ -82,6 +135,18 @@ These hold of `repair` and the caller's buffer, for every recording and all sett
 - A call is refused exactly when a setting is out of range, and then changes nothing.
 - Given enough memory, a call always ends, and never panics.
 
+These hold of `repair_with_marks`, for all marks and either scope:
+- A sample under a keep mark never changes.
+- Turning down one repair changes no other. The stretches are the same as with no keep marks and `everything`,
+  and each that isn't `kept` or `not_marked` has the same entry and the same samples.
+- A stretch within the limit is `kept` exactly when a keep mark overlaps it. Otherwise it's `not_marked` exactly
+  when the scope is `only_marked` and no damage mark overlaps it.
+- A call is refused exactly when a setting is out of range or a mark is bad, and then changes nothing. It's
+  refused for a setting if one is out of range, and otherwise for the first bad mark.
+- The rest of the list above holds too, of the damage that's found or marked, with `kept` and `not_marked` as two
+  more exceptions to mending, which come first. Clipped beats dropout, and dropout beats click, so a sample that's
+  marked or found clipped keeps its sign and never shrinks, and a zero stays zero.
+
 The proofs stop at the detectors and the solver. They don't say that the right samples are marked, that
 the solver is given the right sound, or that an estimate is a good one. So a clipped peak that's taken for a
 click can shrink, and long damage that's only partly found can be partly changed. That each estimate is a
@@ -92,6 +157,10 @@ Finding the damage, telling its kinds apart, leaving good speech alone and how c
 original are only tested, as is the C caller. That includes finding the whole of a thump, and ignoring an
 offset and carrying it on. It's also only tested that the solver doesn't give up, which no known input makes
 it do. The tests use synthetic speech, so listen to the first real results.
+
+Of the call with marks, it's only tested that it gives the plain call's answers when there are none, that their
+order doesn't matter, and that no repair learns from marked damage. Damage that was found, and clipped samples,
+still count when the recorder's offset is measured. `sh slow/hour.sh` times 100,000 keep marks on an hour.
 
 Faint clicks in loud sounds can be missed, more often at low sample rates, and so can even loud ones in or
 beside an "s", or between two clipped peaks that are close together. Crackle is now and then taken for a
