@@ -1,9 +1,11 @@
 # Notes
 
 ## Open questions
-- No repair is to learn from damage, but `repair` is to keep its answers, and it measures the recorder's offset
-  from all the sound nearby, found damage included. So that stays, in both calls. Should it stop, at the cost of
-  slightly different samples from `repair`? A click or a dropout that's only marked plays no part in the offset.
+- A sample that was clipped beyond the peak level can't be held there without breaking rule 3. So it stays as
+  recorded, and its entry is mended and capped, even if none of its samples changed. Should a peak that's all
+  like that be "no headroom" instead?
+- Where the speech itself is beyond the peak level, holding a repair there can cut a notch that's worse than the
+  damage, which would break rule 6. So such damage is left alone, as "no headroom". Should it be held anyway?
 
 ## Rules that must always hold
 1. Every sample outside the listed repairs stays exactly as I recorded it. That's about calls that return.
@@ -31,6 +33,8 @@
     with exactly the entry and the samples that it would get without them, however near it is.
 12. Rules 1 to 5 and 7 hold whatever I mark. Rule 3 covers each sample that's marked or found clipped, and a
     zero stays zero. Rules 6, 8 and 9 are about what's found, which no mark affects.
+13. No repair gives a sample a new value that's further from zero than my peak level.
+14. Without a peak level, nothing is held short of full scale, and the setting costs no time.
 
 ## Other rules that a user would notice
 - Damage that overlaps or touches is one stretch, whether marked or found, and its whole length counts toward
@@ -39,11 +43,19 @@
 - Every sample under a damage mark is damage, and a mark is never widened. Where a sample has several kinds,
   clipped beats dropout, and dropout beats click. Marks may overlap and repeat, and their order never matters.
 - No repair learns from damage, even if it's left alone. A clipped sample only says how high the sound was at least.
+  But found damage and clipped samples may count when the recorder's offset is measured.
 - A stretch with any sample under a keep mark is left alone whole, as "kept". With "only what's marked", so is
   one with no sample under a damage mark, as "not marked". A mark that merely touches it doesn't count.
 - The first outcome that applies is given: too long, kept, not marked, no headroom, no context.
 - A mark is bad if its start is negative, its length is under 1, or it reaches past the buffer. The call is
   refused with the first one's place in the list, from 0, and changes nothing. A bad setting is reported first.
+- A repair that would have a sample beyond the peak level, on either side of zero, is held there and capped.
+  Reaching the level exactly isn't capped. Holding one repair changes no other.
+- Rules 3 and 6 outrank holding. A clipped sample that was recorded beyond the level keeps its value. A stretch
+  that was all found is "no headroom" if its held repair would be further from the full one than the recording
+  is, by the sum of the squares. One with any sample that's only marked is always held.
+- The peak level plays no part in finding damage, and sound that isn't being mended may stay beyond it.
+- A peak level outside 1 to 32,767 is a bad setting. It's reported after the other four, and before a bad mark.
 - On an hour's recording, 100,000 keep marks add a few seconds at most, however long or overlapping they are.
 - What a dropout is listed with to spare counts toward the limit, so one right at the limit may be too long.
 - All that a thump is listed with counts too, so one that takes over about 7 ms to fall to a tenth is too long
@@ -72,3 +84,5 @@
   size as 0 when more follows.
 - The WAV caller checks the whole marks file before it lists anything, and names the first line that's wrong,
   counting blank ones. Tabs and Windows line ends are accepted. A second `--marks` is refused.
+- The WAV caller's `--peak-level` is for all channels. A second one, or one that isn't a whole number in range,
+  gets the usage and exit code 2.
