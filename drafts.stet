@@ -37,6 +37,15 @@ pub fn Draft.new(
   Draft { samples, report }
 }
 
+// Returns the draft with each of its repairs held at the peak level.
+pub fn Draft.held_at(take self, level: PeakLevel, recorded: [i16], marks: [Mark]) -> Draft {
+  require recorded.size == @samples.size, marks.size == @samples.size
+
+  var samples = take @samples
+  report = hold_repairs(edit samples, @report, recorded, marks, level)
+  Draft { samples, report }
+}
+
 // Copies the repairs that the editor wants to the recording, and lists all the damage.
 pub fn Draft.apply(self, edit samples: [i16], choices: Choices) -> List<Damage> {
   require samples.size == @samples.size

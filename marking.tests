@@ -13,13 +13,13 @@ fn entries(report: [Damage]) -> List<Entry> {
   report.map(damage => (damage.start, damage.length, damage.kind, damage.outcome))
 }
 
-fn marks_of(marks: [(Int, Int, MarkKind)]) -> List<EditorMark> {
+pub fn marks_of(marks: [(Int, Int, MarkKind)]) -> List<EditorMark> {
   marks.map(((start, length, kind)) => EditorMark { start, length, kind })
 }
 
-fn plain() -> List<i16> { speech.with_hiss(speech.hum(48_000, 140.0), 20) }
+pub fn plain() -> List<i16> { speech.with_hiss(speech.hum(48_000, 140.0), 20) }
 
-fn knock(length: Size = 240) -> List<i16> {
+pub fn knock(length: Size = 240) -> List<i16> {
   var samples = plain()
   for i, edit sample in samples[10_000..10_000 + length] {
     sample += i16(
@@ -30,13 +30,13 @@ fn knock(length: Size = 240) -> List<i16> {
   samples
 }
 
-fn spikes() -> List<i16> {
+pub fn spikes() -> List<i16> {
   var samples = plain()
   for at in [10_000, 10_300, 15_000] { samples[at] += 8000 }
   samples
 }
 
-fn hole() -> List<i16> {
+pub fn hole() -> List<i16> {
   var voice = speech.hum(48_000, 140.0)
   voice[10_000..10_240].fill(0)
   speech.with_hiss(voice, 20)

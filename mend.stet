@@ -31,10 +31,13 @@ pub data Settings {
   // values find fainter clicks, and take more of the voice for clicks. Static, thumps, and
   // crackle that overloads the recorder, are found whatever it is.
   click_threshold: F64,
+  // The distance from zero, from 1 to 32,767, at which repairs are held. It plays no part in
+  // finding damage. With none, they're held at full scale.
+  peak_level: Int?,
 }
 
 // The setting that was out of range.
-pub type BadSetting = sample_rate | max_length | clip_level | click_threshold
+pub type BadSetting = sample_rate | max_length | clip_level | click_threshold | peak_level
 
 // Why a call with marks was refused. A bad mark is given by its place in the list, from 0.
 pub type Refusal = bad_setting(BadSetting) | bad_mark(Size)
@@ -44,11 +47,18 @@ spec fn is_valid(settings: Settings) -> Bool {
     and settings.max_length >= 0
     and (settings.clip_level is not some(level) or 1 <= level <= 32_768)
     and settings.click_threshold > 1.0
+    and (settings.peak_level is not some(peak) or 1 <= peak <= 32_767)
 }
 
 // Returns settings that mend damage of up to 10 ms.
 export fn default_settings(sample_rate: Int) -> Settings {
-  Settings { sample_rate, max_length: sample_rate / 100, clip_level: none, click_threshold: 10.0 }
+  Settings {
+    sample_rate,
+    max_length: sample_rate / 100,
+    clip_level: none,
+    click_threshold: 10.0,
+    peak_level: none,
+  }
 }
 
 // Repairs one channel of a recording in place, and lists all the damage that it found, in order.
@@ -97,7 +107,12 @@ export fn repair(edit samples: [i16], settings: Settings) -> List<Damage> fails 
 
   rate = checked_rate(settings)
   marks = find_damage(samples, settings, rate)
-  repairs.mend_marked(edit samples, marks, min(settings.max_length, samples.size), rate)
+  limit = min(settings.max_length, samples.size)
+  level = settings.peak_level else return repairs.mend_marked(edit samples, marks, limit, rate)
+
+  recorded = copy samples
+  report = repairs.mend_marked(edit samples, marks, limit, rate)
+  repairs.hold_repairs(edit samples, report, recorded, marks, level)
 }
 
 // Repairs as `repair` does, with the editor's say in what's damage and what's to be left alone.
@@ -166,7 +181,8 @@ export fn repair_with_marks(
 
   found = find_damage(samples, settings, rate)
   damage = choices.with_damage(found, marks)
-  draft = Draft.new(samples, found, damage, min(settings.max_length, size), rate)
+  var draft = Draft.new(samples, found, damage, min(settings.max_length, size), rate)
+  if settings.peak_level is some(level) { draft = draft.held_at(level, samples, damage) }
   draft.apply(edit samples, Choices.new(marks, scope, size))
 }
 
@@ -176,6 +192,7 @@ fn checked_rate(settings: Settings) -> SampleRate fails BadSetting {
   if settings.max_length < 0 { fail :max_length }
   if settings.clip_level is some(level) and not (1 <= level <= 32_768) { fail :clip_level }
   if not (settings.click_threshold > 1.0) { fail :click_threshold }
+  if settings.peak_level is some(level) and not (1 <= level <= 32_767) { fail :peak_level }
   rate
 }
 

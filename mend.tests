@@ -752,8 +752,13 @@ test "a click doesn't make the clipped peak that it touches smaller" {
 }
 
 test "the usual limit is 10 ms" {
-  expect default_settings(44_100)
-    == Settings { sample_rate: 44_100, max_length: 441, clip_level: none, click_threshold: 10.0 }
+  expect default_settings(44_100) == Settings {
+    sample_rate: 44_100,
+    max_length: 441,
+    clip_level: none,
+    click_threshold: 10.0,
+    peak_level: none,
+  }
 }
 
 test "an empty recording has no damage" {
@@ -844,5 +849,6 @@ test "the rules hold for any samples at all" (samples: List<i16>, rate: SampleRa
     max_length: limit,
     clip_level: 9,
     click_threshold: 1.01,
+    peak_level: none,
   })
 }

@@ -1,7 +1,7 @@
 // Decides what to do about each stretch of marked damage, and does it. This is the only module that
 // writes to the recording.
 
-part drafts, rules
+part drafts, holds, rules
 
 import ./choices { Choices, EditorMark, Scope, is_asked_for, is_partly_under, is_under }
 import ./marks { Mark, SampleRate, Span, are_apart, damaged_spans, samples_in }
@@ -33,7 +33,8 @@ pub data Damage {
   length: Size,
   kind: Kind,
   outcome: Outcome,
-  // Whether a rebuilt sample was held at full scale, because its estimate lay beyond that.
+  // Whether a rebuilt sample was held at the peak level or at full scale, because it would have
+  // gone beyond that.
   is_capped: Bool,
 }
 

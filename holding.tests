@@ -1,0 +1,141 @@
+// Tests the peak level, through both calls.
+
+import ./choices { MarkKind }
+import ./marking { hole, knock, marks_of, plain, spikes }
+import ./mend { Damage, Settings, default_settings, repair, repair_with_marks }
+import ./repairs { Outcome }
+import ./speech
+
+fn flat() -> List<i16> { speech.clipped(plain(), 6000) }
+
+fn top(samples: [i16]) -> Int { samples.map(sample => Int(sample).abs()).max() else 0 }
+
+fn outcomes(report: [Damage]) -> List<(Outcome, Bool)> {
+  report.map(damage => (damage.outcome, damage.is_capped))
+}
+
+fn capped(report: [Damage]) -> List<Damage> {
+  report.map(damage => Damage { ..damage, is_capped: true })
+}
+
+// Returns the list and the samples. Expects no sample outside a mended entry to have changed, and
+// both calls to agree if there are no marks.
+fn mended(
+  recorded: [i16],
+  peak_level: Int?,
+  marks: [(Int, Int, MarkKind)] = [],
+  limit: Int = 480,
+) -> (List<Damage>, List<i16>) {
+  settings = Settings { ..default_settings(48_000), max_length: limit, peak_level }
+  var samples = copy recorded, expected = copy recorded
+  report = repair_with_marks(edit samples, settings, marks_of(marks), :everything)
+  for damage in report {
+    (start, end) = (damage.start, damage.start + damage.length)
+    if damage.outcome == :mended { expected[start..end].copy_from(samples[start..end]) }
+  }
+
+  expect samples == expected
+  if marks.is_empty() {
+    var unmarked = copy recorded
+    expect repair(edit unmarked, settings) == report
+    expect unmarked == samples
+  }
+
+  (report, samples)
+}
+
+test "clipped peaks are rebuilt up to the peak level" {
+  set_time_limit(120s)
+  (full, _) = mended(flat(), none)
+  expect outcomes(full) == List.filled(280, (:mended, false))
+
+  (report, samples) = mended(flat(), 6300)
+  expect report == capped(full)
+  for peak in report {
+    expect top(samples[peak.start..peak.start + peak.length]) == 6300
+  }
+}
+
+test "a level that no repair goes beyond changes nothing" {
+  set_time_limit(120s)
+  (recorded, level) = each((flat(), 7000), (spikes(), 5116), (spikes(), 32_767), (plain(), 1))
+  (report, samples) = mended(recorded, level)
+  expect (report, samples) == mended(recorded, none)
+  expect report.all(damage => not damage.is_capped)
+}
+
+test "clicks are held on both sides of zero, and only those that were held are capped" {
+  (level, values, are_capped) = each(
+    (4000, [3897, 4000, -4000], [false, true, true]),
+    (1, [1, 1, -1], [true, true, true]),
+    (5115, [3897, 5115, -4499], [false, true, false]),
+  )
+  (report, samples) = mended(spikes(), level)
+  expect report.size == 3
+  for i, start in [10_000, 10_300, 15_000] {
+    expect report[i]
+      == Damage { start, length: 1, kind: :click, outcome: :mended, is_capped: are_capped[i] }
+    expect Int(samples[start]) == values[i]
+  }
+}
+
+test "a dropout is held, and the loud sound around it isn't" {
+  dropout = Damage { start: 10_000, length: 240, kind: :dropout, outcome: :mended, is_capped: true }
+  (report, samples) = mended(hole(), 5000)
+  expect report == [dropout]
+  expect samples[10_000..10_240].max() == 5000 and samples[10_000..10_240].min() == -5000
+  expect top(samples) == 6787
+  expect mended(hole(), 5000, limit: 239).0
+    == [Damage { ..dropout, outcome: :too_long, is_capped: false }]
+}
+
+test "marked damage is held too" {
+  (report, samples) = mended(knock(), 5000, [(10_000, 240, :click)])
+  expect report
+    == [Damage { start: 10_000, length: 240, kind: :click, outcome: :mended, is_capped: true }]
+  expect top(samples[10_000..10_240]) == 5000
+}
+
+test "a kept click stays beyond the level, and isn't capped" {
+  (report, samples) = mended(spikes(), 4000, [(10_300, 1, :keep)])
+  expect outcomes(report) == [(:mended, false), (:kept, false), (:mended, true)]
+  expect (samples[10_000], samples[10_300], samples[15_000]) == (3897, 13_112, -4000)
+}
+
+test "peaks that were clipped at or beyond the level stay as recorded" {
+  recorded = flat()[..2400].list()
+  (full, rebuilt) = mended(recorded, none)
+  expect top(rebuilt) > 6000
+  expect mended(recorded, each(1, 5999, 6000)) == (capped(full), recorded)
+}
+
+test "a sample that's marked as clipped doesn't shrink, though the click beside it is held" {
+  (report, samples) = mended(spikes(), 4000, [(10_301, 1, :clipped)])
+  expect report[1]
+    == Damage { start: 10_300, length: 2, kind: :click, outcome: :mended, is_capped: true }
+  expect samples[10_300] == 4000 and samples[10_301] == spikes()[10_301] > 4000
+}
+
+test "the highest level holds a repair one short of negative full scale" {
+  loud = plain()[..4800].map(sample => i16((5 * Int(sample)).clamp(-30_000, 30_000)))
+  (full, rebuilt) = mended(loud, none)
+  expect rebuilt.min() == -32_768 and rebuilt.max() == 32_767
+  expect mended(loud, 32_767) == (full, speech.clipped(rebuilt, 32_767))
+}
+
+test "a level out of range is refused, after the other settings and before a bad mark" {
+  var samples = spikes()
+  settings = Settings { ..default_settings(48_000), peak_level: each(0, -1, 32_768) }
+  marks = marks_of([(-1, 5, :click)])[..each(0, 1)].list()
+  expect repair(edit samples, settings) fails :peak_level
+  expect repair_with_marks(edit samples, settings, marks, :everything) fails :bad_setting(
+    :peak_level
+  )
+
+  worse = Settings { ..settings, click_threshold: 1.0 }
+  expect repair(edit samples, worse) fails :click_threshold
+  expect repair_with_marks(edit samples, worse, marks, :everything) fails :bad_setting(
+    :click_threshold
+  )
+  expect samples == spikes()
+}
