@@ -38,11 +38,17 @@ pub fn Draft.new(
 }
 
 // Returns the draft with each of its repairs held at the peak level.
-pub fn Draft.held_at(take self, level: PeakLevel, recorded: [i16], marks: [Mark]) -> Draft {
-  require recorded.size == @samples.size, marks.size == @samples.size
+pub fn Draft.held_at(
+  take self,
+  level: PeakLevel,
+  recorded: [i16],
+  found: [Mark],
+  marks: [Mark],
+) -> Draft {
+  require recorded.size == @samples.size, found.size == @samples.size, marks.size == @samples.size
 
   var samples = take @samples
-  report = hold_repairs(edit samples, @report, recorded, marks, level)
+  report = hold_repairs(edit samples, @report, recorded, found, marks, level)
   Draft { samples, report }
 }
 

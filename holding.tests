@@ -139,3 +139,34 @@ test "a level out of range is refused, after the other settings and before a bad
   )
   expect samples == spikes()
 }
+
+// With no level this click is mended to 5,118, which is 2,000 lower.
+fn faint_click() -> List<i16> {
+  var samples = plain()
+  samples[10_300] = 7118
+  samples
+}
+
+test "a click is left alone if holding its repair would make it a bigger click" {
+  (level, outcome, value) = each(
+    (3119, (Outcome.mended, true), 3119),
+    (3118, (Outcome.mended, true), 3118),
+    (3117, (Outcome.no_headroom, false), 7118),
+    (1, (Outcome.no_headroom, false), 7118),
+  )
+  (report, samples) = mended(faint_click(), level)
+  expect outcomes(report) == [outcome] and Int(samples[10_300]) == value
+}
+
+test "a stretch that the editor's mark adds to is held, however far that takes it" {
+  (report, samples) = mended(faint_click(), 1000, [(10_300, 2, :click)])
+  expect outcomes(report) == [(:mended, true)] and samples[10_300..10_302] == [1000, 1000]
+}
+
+test "a click that can't be held is still kept if it's marked to keep" {
+  expect outcomes(mended(faint_click(), 1000, [(10_300, 1, :keep)]).0) == [(:kept, false)]
+}
+
+test "a dropout is held even at the lowest levels" {
+  expect outcomes(mended(hole(), each(1, 2, 100)).0) == [(:mended, true)]
+}

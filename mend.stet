@@ -112,7 +112,7 @@ export fn repair(edit samples: [i16], settings: Settings) -> List<Damage> fails 
 
   recorded = copy samples
   report = repairs.mend_marked(edit samples, marks, limit, rate)
-  repairs.hold_repairs(edit samples, report, recorded, marks, level)
+  repairs.hold_repairs(edit samples, report, recorded, marks, marks, level)
 }
 
 // Repairs as `repair` does, with the editor's say in what's damage and what's to be left alone.
@@ -182,7 +182,7 @@ export fn repair_with_marks(
   found = find_damage(samples, settings, rate)
   damage = choices.with_damage(found, marks)
   var draft = Draft.new(samples, found, damage, min(settings.max_length, size), rate)
-  if settings.peak_level is some(level) { draft = draft.held_at(level, samples, damage) }
+  if settings.peak_level is some(level) { draft = draft.held_at(level, samples, found, damage) }
   draft.apply(edit samples, Choices.new(marks, scope, size))
 }
 
