@@ -19,6 +19,7 @@ typedef struct {
 typedef struct {
   const char *in, *out, *marks_path;
   mend_Scope scope;
+  mend_IntOrNone peak_level;
 } Options;
 
 // The marks of one channel.
@@ -196,12 +197,12 @@ static mend_DamageList repair_with_marks(mend_MutableI16Slice samples, const men
 
 // Prints a line for each stretch of damage.
 static void print_list(const mend_DamageList *list, const mend_Settings *settings, size_t channel) {
+  const char *cap = settings->peak_level.is_some ? " up to the peak level" : " up to full scale";
   for (size_t i = 0; i < list->size; i++) {
     const mend_Damage *damage = &list->data[i];
     printf("channel %zu, %.3f s, sample %" PRId64 ", length %" PRId64 ": %s, %s%s\n", channel + 1,
            (double)damage->start / (double)settings->sample_rate, damage->start, damage->length,
-           kind_names[damage->kind], outcome_names[damage->outcome],
-           damage->is_capped ? " up to full scale" : "");
+           kind_names[damage->kind], outcome_names[damage->outcome], damage->is_capped ? cap : "");
   }
 }
 
@@ -222,6 +223,13 @@ static void repair_channel(Wav *wav, size_t channel, const mend_Settings *settin
   free(samples);
 }
 
+static _Noreturn void fail_with_usage(void) {
+  fputs("usage: mend_wav [--marks FILE] [--only-marked] [--peak-level N] IN.wav OUT.wav\n"
+        "N is a whole number from 1 to 32767.\n",
+        stderr);
+  exit(2);
+}
+
 static Options read_options(int argc, char **argv) {
   Options options = {.scope = mend_Scope_everything};
   int at = 1;
@@ -230,15 +238,18 @@ static Options read_options(int argc, char **argv) {
       options.scope = mend_Scope_only_marked;
     } else if (!strcmp(argv[at], "--marks") && !options.marks_path) {
       options.marks_path = argv[++at];
+    } else if (!strcmp(argv[at], "--peak-level")) {
+      int64_t level;
+      if (options.peak_level.is_some || !parse_number(argv[++at], &level) || level < 1 || level > INT16_MAX) {
+        fail_with_usage();
+      }
+      options.peak_level = (mend_IntOrNone){.is_some = true, .value = level};
     } else {
       break;
     }
   }
 
-  if (argc - at != 2) {
-    fputs("usage: mend_wav [--marks FILE] [--only-marked] IN.wav OUT.wav\n", stderr);
-    exit(2);
-  }
+  if (argc - at != 2) fail_with_usage();
   options.in = argv[at];
   options.out = argv[at + 1];
   return options;
@@ -248,6 +259,7 @@ int main(int argc, char **argv) {
   Options options = read_options(argc, argv);
   Wav wav = read_wav(options.in);
   mend_Settings settings = mend_default_settings(wav.sample_rate);
+  settings.peak_level = options.peak_level;
 
   // Repairing no samples reports a bad setting, which comes ahead of a bad mark.
   mend_DamageList nothing = repair((mend_MutableI16Slice){NULL, 0}, &settings);

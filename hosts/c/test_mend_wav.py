@@ -35,6 +35,13 @@ def plain():
     return samples
 
 
+def with_spikes():
+    samples = plain()
+    for at in [10000, 10300, 15000]:
+        samples[at] += 8000
+    return samples
+
+
 def chunk(name, body):
     return name + struct.pack("<I", len(body)) + body + bytes(len(body) % 2)
 
@@ -151,11 +158,9 @@ class MendWavTest(unittest.TestCase):
         self.assertFalse(self.result.exists())
 
     def write_knock_and_spikes(self):
-        knock, spikes = plain(), plain()
+        knock, spikes = plain(), with_spikes()
         for i in range(240):
             knock[10000 + i] += round(6000 * math.sin(math.pi * i / 240) ** 2)
-        for at in [10000, 10300, 15000]:
-            spikes[at] += 8000
         self.write([knock, spikes], rate=48000)
         return knock, spikes
 
@@ -220,3 +225,44 @@ class MendWavTest(unittest.TestCase):
         self.write([voice(100)], rate=7999)
         self.marks.write_text("1 100 1 keep\n")
         self.assert_refused("the sample rate: out of range", flags=["--marks", self.marks])
+
+    def test_repairs_are_held_at_the_peak_level(self):
+        self.write([with_spikes()], rate=48000)
+        run = self.run_caller(flags=["--peak-level", "4000"])
+        self.assertEqual((run.returncode, run.stdout.splitlines()), (0, [
+            "channel 1, 0.208 s, sample 10000, length 1: click, mended",
+            "channel 1, 0.215 s, sample 10300, length 1: click, mended up to the peak level",
+            "channel 1, 0.312 s, sample 15000, length 1: click, mended up to the peak level",
+        ]))
+        expected = plain()
+        expected[10000], expected[10300], expected[15000] = 3897, 4000, -4000
+        self.assertEqual(self.read(), [expected])
+
+    def test_the_peak_level_is_for_all_channels_with_or_without_marks(self):
+        self.write_knock_and_spikes()
+        self.marks.write_text("1 10000 240 click\n")
+        level, marks = ["--peak-level", "5000"], ["--marks", self.marks]
+        for flags in [level + marks, marks + level]:
+            self.assertEqual(self.run_caller(flags=flags).stdout.count("up to the peak level\n"), 2)
+            left, right = self.read()
+            self.assertEqual((max(map(abs, left[10000:10240])), right[10300]), (5000, 5000))
+            self.result.unlink()
+
+    def test_a_capped_line_says_which_level_held_it(self):
+        self.write([[max(-30000, min(5 * sample, 30000)) for sample in plain()[:4800]]], rate=48000)
+        for flags, ending in [([], "full scale"), (["--peak-level", "32767"], "the peak level"),
+                              (["--peak-level", "1"], "the peak level")]:
+            lines = self.run_caller(flags=flags).stdout.splitlines()
+            self.assertEqual({line.partition("mended")[2] for line in lines} - {""}, {f" up to {ending}"})
+            self.result.unlink()
+
+    def test_a_peak_level_that_cannot_be_used_gets_the_usage(self):
+        self.write([with_spikes()], rate=48000)
+        bad = [["--peak-level", word] for word in ["0", "32768", "4000x", "-1", "", "4000.0", str(2**64 + 1)]]
+        for flags in bad + [["--peak-level"], ["--peak-level", "4000"] * 2]:
+            run = self.run_caller(flags=flags)
+            self.assertEqual((run.returncode, run.stdout), (2, ""), flags)
+            self.assertIn("usage:", run.stderr)
+            self.assertFalse(self.result.exists())
+        for flags in [["--peak-level"], ["--peak-level", "4000"] * 2]:
+            self.assertEqual(subprocess.run([os.environ["MEND_WAV"], *flags], capture_output=True).returncode, 2)
