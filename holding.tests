@@ -1,8 +1,9 @@
 // Tests the peak level, through both calls.
 
+import random
 import ./choices { MarkKind }
-import ./marking { hole, knock, marks_of, plain, spikes }
-import ./mend { Damage, Settings, default_settings, repair, repair_with_marks }
+import ./marking { drawn_marks, drawn_recording, hole, is_under, knock, marks_of, plain, spikes }
+import ./mend { Damage, Scope, Settings, default_settings, repair, repair_with_marks }
 import ./repairs { Outcome }
 import ./speech
 
@@ -169,4 +170,53 @@ test "a click that can't be held is still kept if it's marked to keep" {
 
 test "a dropout is held even at the lowest levels" {
   expect outcomes(mended(hole(), each(1, 2, 100)).0) == [(:mended, true)]
+}
+
+test "any level holds just the repairs that go beyond it, whatever is marked" (
+  seed: u16,
+  scope: Scope,
+) {
+  var rng = random.stream(seed, 4)
+  var hum = speech.with_hiss(speech.hum(8_000, 140.0)[..800], 20)
+  speech.add_click(edit hum, rng.below(790), rng.between(1, 4), 3000)
+  (recorded, highest) = if rng.chance(0.5) { (drawn_recording(seed), 32_767) } else { (hum, 7000) }
+  (marks, level) = (drawn_marks(seed), rng.between(1, highest))
+  var rebuilt = copy recorded, samples = copy recorded
+  usual = default_settings(8_000)
+  full = repair_with_marks(edit rebuilt, usual, marks, scope)
+  report = repair_with_marks(edit samples, Settings { ..usual, peak_level: level }, marks, scope)
+
+  expect report.size == full.size
+  for i, damage in report {
+    (start, end) = (damage.start, damage.start + damage.length)
+    if full[i].outcome != :mended or top(rebuilt[start..end]) <= level {
+      expect damage == full[i] and samples[start..end] == rebuilt[start..end]
+    } else if damage.outcome == :mended {
+      expect damage == Damage { ..full[i], is_capped: true }
+    } else {
+      expect damage == Damage { ..full[i], outcome: :no_headroom, is_capped: false }
+      expect damage.kind != :clipped and samples[start..end] == recorded[start..end]
+    }
+  }
+
+  for at, sample in samples {
+    expect sample == recorded[at] or Int(sample) == Int(rebuilt[at]).clamp(-level, level)
+    if is_under(marks, [:clipped], at, 1) { expect Int(sample).abs() >= Int(recorded[at]).abs() }
+  }
+}
+
+test "no level makes a click in loud speech worse" (seed: u16) {
+  var rng = random.new(seed)
+  original = plain()[..4800].list()
+  var damaged = copy original
+  speech.add_click(
+    edit damaged,
+    rng.between(1500, 3300),
+    rng.between(1, 8),
+    rng.between(1000, 8000),
+  )
+  (_, samples) = mended(damaged, rng.between(1, 7000))
+
+  // A repair is judged against its estimate, which the hiss keeps a little off the original.
+  expect speech.improvement(original, damaged, samples) > -0.5
 }

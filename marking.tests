@@ -215,7 +215,7 @@ test "the first bad mark is refused, after any bad setting, and nothing changes"
 }
 
 // A tenth of a second at 8 kHz, with clipped peaks, a click and a dropout that lie close together.
-fn drawn_recording(seed: u16) -> List<i16> {
+pub fn drawn_recording(seed: u16) -> List<i16> {
   var rng = random.new(seed)
   vowel = speech.vowel(8_000, seed, peak: 30_000.0)[..800].list()
   var samples = speech.clipped(speech.with_offset(vowel, 500), i16(rng.between(18_000, 30_000)))
@@ -224,7 +224,7 @@ fn drawn_recording(seed: u16) -> List<i16> {
   samples
 }
 
-fn drawn_marks(seed: u16) -> List<EditorMark> {
+pub fn drawn_marks(seed: u16) -> List<EditorMark> {
   var rng = random.stream(seed, 3)
   List.filled_by(rng.below(16), _ => {
     (start, longest) = (rng.below(800), [2, 10, 40, 120][rng.below(4)])
@@ -233,7 +233,7 @@ fn drawn_marks(seed: u16) -> List<EditorMark> {
   })
 }
 
-fn is_under(marks: [EditorMark], kinds: [MarkKind], start: Int, length: Int) -> Bool {
+pub fn is_under(marks: [EditorMark], kinds: [MarkKind], start: Int, length: Int) -> Bool {
   marks.any(
     mark => kinds.has(mark.kind)
       and max(mark.start, start) < min(mark.start + mark.length, start + length)
