@@ -46,6 +46,19 @@ pub fn Draft.held_at(
   marks: [Mark],
 ) -> Draft {
   require recorded.size == @samples.size, found.size == @samples.size, marks.size == @samples.size
+  proved require clipped_samples_only_grow(marks, recorded, @samples)
+  claim result.samples.size == recorded.size
+  claim clipped_samples_only_grow(marks, recorded, result.samples)
+  claim only_holds(
+    level,
+    old @report,
+    old @samples,
+    result.report,
+    result.samples,
+    recorded,
+    found,
+    marks,
+  )
 
   var samples = take @samples
   report = hold_repairs(edit samples, @report, recorded, found, marks, level)

@@ -18,9 +18,27 @@ pub fn hold_repairs(
 ) -> List<Damage> {
   require recorded.size == samples.size, found.size == samples.size, marks.size == samples.size
   proved require is_orderly(report, samples.size)
+  proved require clipped_samples_only_grow(marks, recorded, samples)
+  claim only_holds(level, report, old samples, result, samples, recorded, found, marks)
+  claim every at in 0..samples.size {
+    samples[at] == (old samples)[at]
+      or any damage in report { damage.outcome == :mended and damage.has(at) }
+  }
+
+  claim clipped_samples_only_grow(marks, recorded, samples)
 
   var entries = List<Damage>()
-  for damage in report {
+  for i, damage in report {
+    invariant entries.size == i
+    invariant every k in 0..i {
+      is_held_entry(level, report[k], old samples, entries[k], samples, recorded, found, marks)
+    }
+
+    invariant every at in 0..samples.size {
+      samples[at] == (old samples)[at]
+        or any k in 0..i { report[k].outcome == :mended and report[k].has(at) }
+    }
+
     entries.push(hold_repair(edit samples, damage, recorded, found, marks, level))
   }
 
@@ -37,39 +55,70 @@ fn hold_repair(
 ) -> Damage {
   require recorded.size == samples.size, found.size == samples.size, marks.size == samples.size
   require damage.start + damage.length <= samples.size
+  proved require every at in 0..samples.size {
+    if damage.has(at) and marks[at] == :clipped { is_outward(recorded[at], samples[at]) }
+  }
+
+  claim is_held_entry(level, damage, old samples, result, samples, recorded, found, marks)
+  claim every at in 0..samples.size {
+    samples[at] == (old samples)[at] or (damage.outcome == :mended and damage.has(at))
+  }
 
   (start, end) = (damage.start, damage.start + damage.length)
   if damage.outcome != :mended or samples[start..end].all(sample => Int(sample).abs() <= level) {
     return damage
   }
 
-  full = copy samples[start..end]
-  for at in start..end {
-    samples[at] = held(samples[at], recorded[at], marks[at], level)
-  }
-
   // Where the speech itself is beyond the level, a held repair is a notch in it, which can be worse
   // than the damage. If the editor marked more than was found, that's for the editor to judge.
   if not found[start..end].has(:intact)
-      and distance(samples[start..end], full) > distance(recorded[start..end], full) {
+      and is_worse_held(samples, Span { start, end }, recorded, marks, level) {
     samples[start..end].copy_from(recorded[start..end])
     return Damage { ..damage, outcome: :no_headroom, is_capped: false }
+  }
+
+  for at in start..end {
+    samples[at] = held(samples[at], recorded[at], marks[at], level)
   }
 
   Damage { ..damage, is_capped: true }
 }
 
-// A clipped sample never shrinks, so one that was recorded beyond the level stays as it was.
-fn held(rebuilt: i16, recorded: i16, mark: Mark, level: PeakLevel) -> i16 {
-  reach = if mark == :clipped { max(Int(recorded).abs(), level) } else { level }
-  i16(Int(rebuilt).clamp(-reach, reach))
+// Whether holding the repair of `span` would take it further from the full one than the recording
+// is.
+fn is_worse_held(
+  samples: [i16],
+  span: Span,
+  recorded: [i16],
+  marks: [Mark],
+  level: PeakLevel,
+) -> Bool {
+  require recorded.size == samples.size, marks.size == samples.size, span.end <= samples.size
+  proved require every at in span.start..span.end {
+    if marks[at] == :clipped { is_outward(recorded[at], samples[at]) }
+  }
+
+  claim result == (added_error(level, samples, recorded, marks, span.start, span.end) > 0)
+
+  var excess: i128 = 0
+  for at in span.start..span.end {
+    invariant excess == added_error(level, samples, recorded, marks, span.start, at)
+    invariant excess.abs() <= (at - span.start) * 65_536 * 65_536
+
+    notch = Int(held(samples[at], recorded[at], marks[at], level)) - samples[at]
+    error = Int(recorded[at]) - samples[at]
+    excess += notch * notch - error * error
+  }
+
+  excess > 0
 }
 
-// Returns the sum of the squared differences.
-fn distance(a: [i16], b: [i16]) -> i128 {
-  require a.size == b.size
+// A clipped sample never shrinks, so one that was recorded beyond the level stays as it was.
+fn held(rebuilt: i16, recorded: i16, mark: Mark, level: PeakLevel) -> i16 {
+  claim if mark != :clipped or is_outward(recorded, rebuilt) {
+    result == at_most(level, rebuilt, recorded, mark)
+  }
 
-  var total: i128 = 0
-  for i, sample in a { total += (Int(sample) - b[i]) * (Int(sample) - b[i]) }
-  total
+  reach = if mark == :clipped { max(Int(recorded).abs(), level) } else { level }
+  i16(Int(rebuilt).clamp(-reach, reach))
 }

@@ -86,8 +86,13 @@ export fn repair(edit samples: [i16], settings: Settings) -> List<Damage> fails 
     repairs.clipped_samples_only_grow(peaks, old samples, samples)
   }
 
-  // What's written to the buffer is the solver's estimate, held to the range.
-  claim if succeeds {
+  claim if succeeds and settings.peak_level is some(level) {
+    repairs.stays_within(level, old samples, samples)
+  }
+
+  // What's written to the buffer is the solver's estimate, held to the range. proved.stet says what
+  // a peak level changes, here and in which stretches have no headroom.
+  claim if succeeds and settings.peak_level is none {
     spec found = find_damage(old samples, settings, settings.sample_rate)
     repairs.holds_estimates(result, found, old samples, samples)
   }
@@ -96,7 +101,7 @@ export fn repair(edit samples: [i16], settings: Settings) -> List<Damage> fails 
 
   // Damage within the limit is mended, unless it can't be.
   claim if succeeds { repairs.turns_none_down(result) }
-  claim if succeeds {
+  claim if succeeds and settings.peak_level is none {
     repairs.explains_no_headroom(result, settings.max_length, old samples)
   }
 
@@ -143,7 +148,13 @@ export fn repair_with_marks(
     spec detected = find_damage(old samples, settings, settings.sample_rate)
     spec all = choices.with_damage(detected, marks)
     spec limit = min(settings.max_length, samples.size)
-    spec whole = Draft.new(old samples, detected, all, limit, settings.sample_rate)
+    spec full = Draft.new(old samples, detected, all, limit, settings.sample_rate)
+    spec whole = if settings.peak_level is some(level) {
+      full.held_at(level, old samples, detected, all)
+    } else {
+      full
+    }
+
     repairs.only_turns_down(whole.report, whole.samples, result, samples)
   }
 
@@ -156,7 +167,11 @@ export fn repair_with_marks(
 
   claim if succeeds { repairs.peaks_only_grow(result, old samples, samples) }
   claim if succeeds { repairs.only_repairs_are_capped(result) }
-  claim if succeeds {
+  claim if succeeds and settings.peak_level is some(level) {
+    repairs.stays_within(level, old samples, samples)
+  }
+
+  claim if succeeds and settings.peak_level is none {
     repairs.explains_no_headroom(result, settings.max_length, old samples)
   }
 
@@ -170,9 +185,13 @@ export fn repair_with_marks(
     spec all = choices.with_damage(detected, marks)
     repairs.lists_marks(result, all)
       and repairs.clipped_samples_only_grow(all, old samples, samples)
-      and repairs.holds_estimates(result, all, old samples, samples)
       and (repairs.explains_no_context(result, all, settings.sample_rate)
         or rebuilding.solve failed _)
+  }
+
+  claim if succeeds and settings.peak_level is none {
+    spec detected = find_damage(old samples, settings, settings.sample_rate)
+    repairs.holds_estimates(result, choices.with_damage(detected, marks), old samples, samples)
   }
 
   rate = checked_rate(settings) catch setting { fail :bad_setting(setting) }
@@ -197,7 +216,7 @@ fn checked_rate(settings: Settings) -> SampleRate fails BadSetting {
 }
 
 // Returns the marks of all the detectors. A sample keeps its first mark.
-fn find_damage(samples: [i16], settings: Settings, rate: SampleRate) -> List<Mark> {
+internal fn find_damage(samples: [i16], settings: Settings, rate: SampleRate) -> List<Mark> {
   found = thumps.find_thumps(samples, rate)
 
   // Most recordings have no thumps, and needn't be copied.

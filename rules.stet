@@ -116,6 +116,109 @@ pub spec fn explains_no_context(report: [Damage], marks: [Mark], rate: Int) -> B
   }
 }
 
+// No sample has a new value that's further from zero than the level.
+pub spec fn stays_within(level: Int, before: [i16], after: [i16]) -> Bool {
+  after.size == before.size
+    and every at in 0..before.size { after[at] == before[at] or -level <= after[at] <= level }
+}
+
+// Whether a stretch is mended, and has a sample that's further from zero than the level.
+pub spec fn Damage.goes_beyond(self, level: Int, samples: [i16]) -> Bool {
+  @outcome == :mended
+    and any at in 0..samples.size { @has(at) and not (-level <= samples[at] <= level) }
+}
+
+// `all` and `mended` are the list and the samples with no peak level. Only a repair that goes
+// beyond the level differs from them. It's held and capped, or else has no headroom and is as it
+// was `before`.
+pub spec fn only_holds(
+  level: Int,
+  all: [Damage],
+  mended: [i16],
+  report: [Damage],
+  after: [i16],
+  before: [i16],
+  found: [Mark],
+  marks: [Mark],
+) -> Bool {
+  report.size == all.size and every i in 0..all.size {
+    is_held_entry(level, all[i], mended, report[i], after, before, found, marks)
+  }
+}
+
+pub spec fn is_held_entry(
+  level: Int,
+  full: Damage,
+  mended: [i16],
+  damage: Damage,
+  after: [i16],
+  before: [i16],
+  found: [Mark],
+  marks: [Mark],
+) -> Bool {
+  (start, end) = (full.start, full.start + full.length)
+  if end > before.size
+      or not (before.size == mended.size == after.size == found.size == marks.size) {
+    return false
+  }
+
+  if not full.goes_beyond(level, mended) {
+    return damage == full and every at in start..end { after[at] == mended[at] }
+  }
+
+  if (every at in start..end { found[at] != :intact })
+      and added_error(level, mended, before, marks, start, end) > 0 {
+    return damage == Damage { ..full, outcome: :no_headroom, is_capped: false }
+      and every at in start..end { after[at] == before[at] }
+  }
+
+  damage == Damage { ..full, is_capped: true } and every at in start..end {
+    after[at] == at_most(level, mended[at], before[at], marks[at])
+  }
+}
+
+// A rebuilt sample stops at the level, unless it was clipped beyond that and so stays as recorded.
+spec fn at_most(level: Int, rebuilt: Int, recorded: Int, mark: Mark) -> Int {
+  if mark == :clipped and not (-level <= recorded <= level) { return recorded }
+  if rebuilt > level { level } else if rebuilt < -level { -level } else { rebuilt }
+}
+
+// How much further from the full repair the held one is than the recording, by the sum of the
+// squares.
+pub spec fn added_error(
+  level: Int,
+  mended: [i16],
+  before: [i16],
+  marks: [Mark],
+  start: Int,
+  end: Int,
+) -> Int {
+  at = end - 1
+  if not (0 <= start <= at < mended.size and mended.size == before.size == marks.size) { return 0 }
+  (notch, error) =
+    (at_most(level, mended[at], before[at], marks[at]) - mended[at], Int(before[at]) - mended[at])
+  added_error(level, mended, before, marks, start, at) + notch * notch - error * error
+}
+
+// The added error of a stretch depends on no other repair.
+pub proof fn added_error_is_local(
+  level: Int,
+  a: [i16],
+  b: [i16],
+  before: [i16],
+  marks: [Mark],
+  start: Int,
+  end: Int,
+) {
+  require a.size == b.size, 0 <= start <= end <= a.size, every at in start..end { a[at] == b[at] }
+  claim added_error(level, a, before, marks, start, end)
+    == added_error(level, b, before, marks, start, end)
+
+  if start < end {
+    added_error_is_local(level, a, b, before, marks, start, end - 1)
+  }
+}
+
 // Only a repair is ever called capped.
 pub spec fn only_repairs_are_capped(report: [Damage]) -> Bool {
   every damage in report {
