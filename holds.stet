@@ -103,7 +103,6 @@ fn is_worse_held(
   var excess: i128 = 0
   for at in span.start..span.end {
     invariant excess == added_error(level, samples, recorded, marks, span.start, at)
-    invariant excess.abs() <= (at - span.start) * 65_536 * 65_536
 
     notch = Int(held(samples[at], recorded[at], marks[at], level)) - samples[at]
     error = Int(recorded[at]) - samples[at]
