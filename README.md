@@ -48,6 +48,27 @@ repairs near it. With `--only-marked`, damage that no damage mark overlaps is "l
 option by itself lists everything and changes nothing. If a line of the marks file is wrong, the caller names
 it, exits with 1 and writes no file.
 
+## Keep repairs within a peak level
+A rebuilt peak can be far higher than the clipped one. To hold the repairs of all channels within the station's
+level, give it as a distance from zero, from 1 to 32,767. For 1 dB under full scale, that's 29204.
+
+```console
+$ dist/mend_wav --peak-level 4000 interview.wav held.wav
+channel 1, 0.208 s, sample 10000, length 1: click, mended
+channel 1, 0.215 s, sample 10300, length 1: click, mended up to the peak level
+```
+
+If the level isn't a whole number in range, or is given twice, the caller prints its usage and exits with 2.
+
+The level only holds repairs, so **what was recorded beyond it can still be there**:
+- Sound that isn't being mended stays as recorded, and isn't listed for being loud.
+- A clipped sample never shrinks. If it was clipped beyond the level, it stays as recorded, and its entry is capped.
+- Where the speech itself is beyond the level, a held repair is a notch in it. If that would be further from the
+  full repair than the damage is, the stretch is "left alone: no headroom". One that a damage mark adds to is
+  always held.
+
+For such a recording, lower the volume first, and then mend it.
+
 ## Call it
 Pass one channel of signed 16-bit samples, as a whole recording or a selection with some sound around the
 damage. Several threads may each repair a buffer of their own.
@@ -77,12 +98,13 @@ bool mend_interview(int16_t *samples, size_t count) {
 | `max_length` | 10 ms | The most samples in a row that may be rebuilt. With 0, damage is only reported |
 | `clip_level` | none | For clipping that isn't quite flat: the distance from zero at which a peak counts as clipped. Flat tops are found without it |
 | `click_threshold` | 10 | How many times the usual prediction error a click has to be. Lower finds more clicks, and takes more of the voice for them |
+| `peak_level` | none | The distance from zero, from 1 to 32,767, at which both calls hold repairs. Set it with `(mend_IntOrNone){.is_some = true, .value = 29204}` |
 
 | Outcome | Meaning |
 |-|-|
-| `mended` | The samples were rebuilt. `is_capped` says if one had to be held at full scale |
+| `mended` | The samples were rebuilt. `is_capped` says if one had to be held at the peak level or at full scale |
 | `too_long` | Left alone, since it's longer than `max_length` |
-| `no_headroom` | Left alone, since a peak that's clipped at full scale can't grow. Halve the volume, without dither, and call again |
+| `no_headroom` | Left alone, since a peak that's clipped at full scale can't grow, or since a repair that's held at the peak level would be worse than the damage. Halve the volume, without dither, and call again |
 | `no_context` | Left alone, since the sound around it isn't enough to predict from |
 | `kept` | Left alone, since some of it is under a keep mark |
 | `not_marked` | Left alone, since only what's marked was asked for, and none of it is under a damage mark |
@@ -108,7 +130,7 @@ and `no_context`.
 An hour at 48 kHz with occasional damage takes under a minute on one core. Heavy clipping throughout can take
 4 times as long as the recording plays, 12 times at 96 kHz, and 60 times at 384 kHz. A call needs about a byte
 of memory for each sample, or 4 if there's a thump. It also needs up to 5 KB for each sample of its longest
-repair, so keep `max_length` small.
+repair, so keep `max_length` small. With a peak level it keeps a copy, and needs 3 bytes a sample, or 4 with a thump.
 
 The call with marks works on a copy, so it needs up to 4 bytes a sample. It works out even the repairs that are
 turned down, since the others can depend on them, so keep marks and `only_marked` save no time. On an hour's
@@ -125,13 +147,19 @@ These hold of `repair` and the caller's buffer, for every recording and all sett
 - A listed stretch is `too_long` exactly when it's longer than the limit, and then none of it changes.
 - A sample that's found clipped keeps its sign and is never nearer to zero than it was, even where it's part
   of a click or a dropout. One that reached the ceiling inside a burst of crackle isn't found clipped.
-- Each mended sample is the solver's estimate, rounded, unless that would shrink a clipped sample. An
-  estimate beyond the sample range stops at the range's end, and never wraps. `is_capped` is set exactly
-  when one did.
-- Damage within the limit is mended, with two exceptions. It's `no_headroom` exactly when it's a clipped
-  peak whose samples are all at full scale (32,767 or more from zero). It's `no_context` only if too little
+- With no peak level, each mended sample is the solver's estimate, rounded, unless that would shrink a clipped
+  sample. An estimate beyond the sample range stops at the range's end, and never wraps. `is_capped` is set
+  exactly when one did.
+- Damage within the limit is mended, with two exceptions. With no peak level, it's `no_headroom` exactly when it's
+  a clipped peak whose samples are all at full scale (32,767 or more from zero). It's `no_context` only if too little
   sound near it is intact, or if the solver gave up somewhere in that call. Too little is under 2 ms or
   under twice its length, and near is within 25 ms or twice its length.
+- No sample gets a new value that's further from zero than the peak level.
+- A peak level changes only the repairs that would have a sample beyond it. Every other stretch has the entry and
+  the samples that it gets with no level, so if there's no such repair, the whole answer is the same.
+- Such a repair is capped, and each of its samples stops at the level, or stays as recorded if it was clipped beyond
+  that. The exception is a stretch that was all found, and that this would leave further from the full repair
+  than the recording is, by the sum of the squares. That's `no_headroom`, and none of it changes.
 - A call is refused exactly when a setting is out of range, and then changes nothing.
 - Given enough memory, a call always ends, and never panics.
 
@@ -161,6 +189,9 @@ it do. The tests use synthetic speech, so listen to the first real results.
 Of the call with marks, it's only tested that it gives the plain call's answers when there are none, that their
 order doesn't matter, and that no repair learns from marked damage. Damage that was found, and clipped samples,
 still count when the recorder's offset is measured. `sh slow/hour.sh` times 100,000 keep marks on an hour.
+
+Of the peak level, it's only tested that a bad one is reported after the other settings, and that a held click
+is no further from the original than it was, to within 0.5 dB. The library can only judge that by its own estimate.
 
 Faint clicks in loud sounds can be missed, more often at low sample rates, and so can even loud ones in or
 beside an "s", or between two clipped peaks that are close together. Crackle is now and then taken for a
