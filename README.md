@@ -140,45 +140,52 @@ Running out of memory aborts the process, unless the call is inside `mend_TRY`. 
 buffer may be partly repaired, so **load the recording again**.
 
 ## What's proved
-These hold of `repair` and the caller's buffer, for every recording and all settings:
+**Finding the damage and estimating what it hid aren't proved.** The rules below are about what's done with the
+damage that was found, rightly or wrongly. So `mended` doesn't promise that a stretch is better. Good sound that's
+taken for damage is replaced, a clipped peak that's taken for a click can shrink or change sign, and long damage
+that's only partly found can be partly changed. [REVIEWS.md](REVIEWS.md) has known cases that come out far worse.
+
+These hold of both calls, for every recording and all settings:
 - Every sample outside the stretches listed as `mended` stays exactly as recorded.
-- The list has every sample that a detector marked, and no other. No detector undoes another's marks.
+- The list has every sample that was found damaged or that you marked as damage, and no other.
 - The list is in order, lies inside the buffer, and names no sample twice.
 - A listed stretch is `too_long` exactly when it's longer than the limit, and then none of it changes.
-- A sample that's found clipped keeps its sign and is never nearer to zero than it was, even where it's part
-  of a click or a dropout. One that reached the ceiling inside a burst of crackle isn't found clipped.
-- With no peak level, each mended sample is the solver's estimate, rounded, unless that would shrink a clipped
-  sample. An estimate beyond the sample range stops at the range's end, and never wraps. `is_capped` is set
-  exactly when one did.
-- Damage within the limit is mended, with two exceptions. With no peak level, it's `no_headroom` exactly when it's
-  a clipped peak whose samples are all at full scale (32,767 or more from zero). It's `no_context` only if too little
-  sound near it is intact, or if the solver gave up somewhere in that call. Too little is under 2 ms or
-  under twice its length, and near is within 25 ms or twice its length.
-- No sample gets a new value that's further from zero than the peak level.
-- A peak level changes only the repairs that would have a sample beyond it. Every other stretch has the entry and
-  the samples that it gets with no level, so if there's no such repair, the whole answer is the same.
-- Such a repair is capped, and each of its samples stops at the level, or stays as recorded if it was clipped beyond
-  that. The exception is a stretch that was all found, and that this would leave further from the full repair
-  than the recording is, by the sum of the squares. That's `no_headroom`, and none of it changes.
-- A call is refused exactly when a setting is out of range, and then changes nothing.
-- Given enough memory, a call always ends, and never panics.
+- A sample that's found or marked clipped keeps its sign and never shrinks, even where it's part of a click or a
+  dropout. If it's zero, it stays zero. A peak inside a burst of crackle may be found as a click instead.
+- A stretch within the limit is mended, unless you turn it down or it has `no_headroom` or `no_context`.
+- A stretch has `no_context` only if too little sound near it is intact, or if the solver gave up somewhere in
+  that call. Too little is under 2 ms or under twice its length, and near is within 25 ms or twice its length.
+- A call is refused exactly when a setting is out of range or a mark is bad, and then changes nothing.
+- Given enough memory, a call always ends, and never panics. That assumes valid arguments from C: a mark kind
+  that isn't one of the four aborts the process.
 
-These hold of `repair_with_marks`, for all marks and either scope:
+With no peak level:
+- Each mended sample is the solver's estimate, rounded, unless that would shrink a clipped sample.
+- An estimate beyond the sample range stops at the range's end, and never wraps. `is_capped` is set exactly
+  when one did.
+- A stretch that's within the limit and isn't turned down has `no_headroom` exactly when it's a clipped peak
+  whose samples are all at full scale (32,767 or more from zero).
+
+With a peak level:
+- No sample gets a new value that's further from zero than the level. A recorded value can stay beyond it, even
+  in a stretch that's listed as mended and capped.
+- A stretch whose repair stays within the level, or that's left alone anyway, has the entry and the samples that
+  it gets with no level.
+- Any other repair is held and capped. Its samples that would pass the level stop there, but one that was clipped
+  beyond the level stays as recorded.
+- The exception is where holding would leave a stretch further from its full repair than the damage is, by the sum
+  of the squares. Then it has `no_headroom`, and none of it changes. It's still held if your marks add a sample to it.
+
+With marks, in either scope:
 - A sample under a keep mark never changes.
 - Turning down one repair changes no other. The stretches are the same as with no keep marks and `everything`,
   and each that isn't `kept` or `not_marked` has the same entry and the same samples.
 - A stretch within the limit is `kept` exactly when a keep mark overlaps it. Otherwise it's `not_marked` exactly
   when the scope is `only_marked` and no damage mark overlaps it.
-- A call is refused exactly when a setting is out of range or a mark is bad, and then changes nothing. It's
-  refused for a setting if one is out of range, and otherwise for the first bad mark.
-- The rest of the list above holds too, of the damage that's found or marked, with `kept` and `not_marked` as two
-  more exceptions to mending, which come first. Clipped beats dropout, and dropout beats click, so a sample that's
-  marked or found clipped keeps its sign and never shrinks, and a zero stays zero.
+- Where a sample has several kinds of damage, clipped beats dropout, and dropout beats click.
+- A call is refused for a setting if one is out of range, and otherwise for the first bad mark.
 
-The proofs stop at the detectors and the solver. They don't say that the right samples are marked, that
-the solver is given the right sound, or that an estimate is a good one. So a clipped peak that's taken for a
-click can shrink, and long damage that's only partly found can be partly changed. That each estimate is a
-finite number is checked on every call, and the solver gives up if one isn't.
+That each estimate is a finite number is checked on every call, and the solver gives up if one isn't.
 
 ## What's only tested
 Finding the damage, telling its kinds apart, leaving good speech alone and how close a repair comes to the
