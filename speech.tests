@@ -130,6 +130,21 @@ pub fn hum(rate: SampleRate, pitch: F64) -> List<i16> {
   })
 }
 
+// A quarter of a second at 48 kHz of a vowel whose pulses leap up within three samples, or with
+// `is_soft` swell for a millisecond. Each has died away before the next.
+pub fn pulses(is_soft: Bool = false) -> List<i16> {
+  voice = List.filled_by(12_000, i => {
+    (age, fade) = (F64(i % 500), F64(min(i - 2000, 10_000 - i).clamp(0, 960)) / 960.0)
+    angle = tau * age / 48_000.0
+    ring = 14_000.0 * (700.0 * angle).sin()
+      + 8000.0 * (2000.0 * angle).sin()
+      + 4000.0 * (2600.0 * angle).sin()
+    rounded(ring * (-age / 60.0).exp() * (if is_soft { age / 60.0 } else { 1.0 }) * fade)
+  })
+
+  with_hiss(voice, 20)
+}
+
 fn rounded(value: F64) -> i16 { i16(value.round().to_int() else panic("not finite")) }
 
 // Silences `pause`, with a straight fade of `fade` samples on each side.
