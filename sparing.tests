@@ -1,5 +1,6 @@
 // Tests that a repair spares the sound around the damage, and that the list doesn't mislead.
 
+import random
 import ./mend { Damage, Settings, default_settings, repair }
 import ./marks { SampleRate }
 import ./speech
@@ -25,4 +26,31 @@ test "a small click just before a pulse is made smaller" {
   var damaged = copy original
   damaged[5970] += height
   expect speech.improvement(original, damaged, mended(damaged).1) > decibels
+}
+
+// A vowel of pulses, a steady vowel, a phrase or some words, at 48 kHz.
+fn drawn_voice(seed: Int) -> List<i16> {
+  match seed % 4 {
+    0 => speech.pulses(is_soft: true)
+    1 => speech.vowel(48_000, seed)
+    2 => speech.phrase(48_000, seed)
+    else => speech.with_hiss(speech.words(48_000, seed), 4)
+  }
+}
+
+test "no click of one sample is made worse, however small it is and wherever it falls" {
+  set_time_limit(120s)
+  worse = List.filled_by(160, seed => seed).filter(seed => {
+    var rng = random.new(seed)
+    original = drawn_voice(seed)
+    var at = rng.between(original.size / 4, 3 * original.size / 4), damaged = copy original
+
+    // Half are moved on to a crest, which is where the voice is hardest to predict.
+    is_on_crest = rng.chance(0.5)
+    while is_on_crest and original[at + 1].abs() > original[at].abs() { at += 1 }
+    damaged[at] += i16([150, 300, 500, 1000, 3000][rng.below(5)] * (2 * rng.below(2) - 1))
+    speech.improvement(original, damaged, mended(damaged).1) < 0.0
+  })
+
+  expect worse == []
 }
