@@ -72,6 +72,7 @@
   count too if they're within a second.
 - A flat run that the sound passes within 25 ms on both sides is a stuck sample, and not a clipped peak.
 - A clipped peak whose estimate is no higher than the ceiling is listed as mended, and keeps its values.
+- A click of up to four samples is listed by itself, without a pulse of the voice that's next to it.
 - A click that leaps to the ceiling isn't a clipped peak, even with `clip_level`, so it may be made smaller.
   Nor is crackle that overloads the recorder, if it has 5 ms of far smoother, unclipped sound on each side.
 - A burst of noise is listed as a click. One that's longer than 30 ms is only found if it starts and stops

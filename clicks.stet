@@ -6,6 +6,7 @@ import ./interpolation { Unsolvable, interpolate }
 import ./marks { Mark, SampleRate, Span, add_marks, intact_spans, only_adds, samples_in }
 import ./offsets { own_level }
 import ./predictor { Predictor }
+import ./spikes { fault_in, peak, spikes_in }
 import ./steps { roughness }
 
 // How much of the recording each predictor is learned from and searches.
@@ -32,6 +33,9 @@ const pulse_ratio = 2.0
 
 // ...unless it's this many times the threshold, as in a crackle whose clicks flank each other.
 const crackle_ratio = 4.0
+
+// No part of a click's tail is this many times as far off as its start.
+const max_swell = 2.0
 
 // The share of the threshold at which a burst is worth a closer look.
 const suspicion = 0.5
@@ -98,7 +102,7 @@ fn mark_passage(
   var masked = copy marks
   for suspect in suspects { add_marks(edit masked, suspect.span, :click) }
   search = Search(sound, marks, learn(sound, masked, passage, rate), threshold, rate)
-  for click in search.bursts_in(passage).filter_map(burst => search.click_of(burst)) {
+  for click in search.bursts_in(passage).flat_map(burst => search.click_of(burst)) {
     // A brief sound between pauses stands out as crackle does. A tick is too brief to have a fade.
     if click.size() > samples_in(max_tick_ms, rate) and is_faded(samples, click, rate) { continue }
     add_marks(edit marks, click, :click)
@@ -228,29 +232,47 @@ fn Search.stands_out(self, burst: Burst) -> Bool {
   burst.span.size() <= samples_in(max_burst_ms, @rate) and @height(burst) > @threshold * level
 }
 
-// Returns the samples to replace, or none if the burst is likelier to be part of the voice.
-fn Search.click_of(self, burst: Burst) -> Span? {
+// Returns the samples to replace, which are none if the burst is likelier to be part of the voice.
+fn Search.click_of(self, burst: Burst) -> List<Span> {
   require burst.calm <= @sound.size
+  claim every click in result { click.end <= @sound.size }
 
   (span, forward) = (burst.span, @departures.forward[..])
-  level = try @level_around(burst)
+  level = @level_around(burst) else return []
   flank = samples_in(flank_ms, @rate)
   flanks = forward[..span.start].last_items(flank) + forward[burst.calm..].first_items(flank)
 
   // Where the flanks couldn't be measured, they may hide a pulse.
   is_alone = not flanks.has(0.0) and @height(burst) > pulse_ratio * largest(flanks)
-  if not is_alone and @height(burst) <= crackle_ratio * @threshold * level { return none }
+  if not is_alone and @height(burst) <= crackle_ratio * @threshold * level { return [] }
 
   // A consonant dies away, while a long crackle stays loud until it stops.
   if span.size() > samples_in(max_tick_ms, @rate) {
     errors = forward[span.start..span.end]
-    head = try mean_error(errors.first_items(span.size() / 3))
-    tail = try mean_error(errors.last_items(span.size() / 3))
-    if @is_cut_word(burst, tail) { return none }
-    return if tail > @threshold * level and max_decay * tail > head { span } else { none }
+    head = mean_error(errors.first_items(span.size() / 3)) else return []
+    tail = mean_error(errors.last_items(span.size() / 3)) else return []
+    if @is_cut_word(burst, tail) { return [] }
+    if not (tail > @threshold * level and max_decay * tail > head) { return [] }
   }
 
-  @with_tail(span, edge_ratio * level) else span
+  edge = edge_ratio * level
+  click = @with_tail(span, edge) else span
+  if @spikes_of(click, edge, pulse_ratio * largest(flanks)) is some(spikes) { return spikes }
+  fault = fault_in(@sound, click, @predictor) else return [click]
+
+  // A tail dies away, so one that swells is the voice's next pulse.
+  (onset, rest) = (fault.first_items(span.size()), fault.last_items(click.size() - span.size()))
+  [if peak(rest) > max_swell * peak(onset) { span } else { click }]
+}
+
+// Narrows a click to its spikes, unless it's so near other damage that they can't be judged.
+fn Search.spikes_of(self, click: Span, usual: F64, most: F64) -> List<Span>? {
+  require click.end <= @sound.size
+  claim result is not some(spikes) or every spike in spikes { spike.end <= @sound.size }
+
+  near = click.widened(@predictor.order(), @sound.size)
+  if @departures.forward[near.start..near.end].has(0.0) { return none }
+  spikes_in(@sound, click, @predictor, usual, most)
 }
 
 // The start of a word that a dropout cut short stays loud until it stops, as a crackle does. But it

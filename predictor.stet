@@ -51,6 +51,10 @@ pub fn Predictor.learn(sound: [F64], spans: [Span], max_order: Size) -> Predicto
   Predictor { weights }
 }
 
+// Expects the wave to go on along the curve of its last three samples. A pulse of the voice only
+// misleads it for that long.
+pub fn Predictor.smooth() -> Predictor { Predictor { weights: [1.0, -3.0, 3.0, -1.0] } }
+
 // Returns how closely two series of errors move together, and their total power.
 simd fn correlate(forward: [F64], backward: [F64]) -> (F64, F64) {
   require forward.size == backward.size
@@ -75,6 +79,8 @@ pub fn Predictor.order(self) -> Size { @weights.size - 1 }
 // Returns how far each sample is from what the samples before it predict. Silence is assumed before
 // the first.
 pub fn Predictor.forward_errors(self, sound: [F64]) -> List<F64> {
+  claim result.size == sound.size
+
   var errors = List.filled(sound.size, 0.0)
   for lag, weight in @weights.first_items(sound.size) {
     add_scaled(edit errors[lag..], sound[..sound.size - lag], weight)
@@ -86,6 +92,8 @@ pub fn Predictor.forward_errors(self, sound: [F64]) -> List<F64> {
 // Returns how far each sample is from what the samples after it predict. Silence is assumed after
 // the last.
 pub fn Predictor.backward_errors(self, sound: [F64]) -> List<F64> {
+  claim result.size == sound.size
+
   var errors = List.filled(sound.size, 0.0)
   for lag, weight in @weights.first_items(sound.size) {
     add_scaled(edit errors[..sound.size - lag], sound[lag..], weight)
