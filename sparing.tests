@@ -54,3 +54,33 @@ test "no click of one sample is made worse, however small it is and wherever it 
 
   expect worse == []
 }
+
+// Returns the places that are `level` or more from zero, and come out nearer to it or beyond it.
+fn shrunken(recorded: [i16], samples: [i16], level: Int) -> List<Int> {
+  List.filled_by(recorded.size, at => at).filter(at => {
+    height = Int(recorded[at]).abs()
+    height >= level and Int(samples[at]) * recorded[at].sign() < height
+  })
+}
+
+test "flat peaks that rise steeply aren't cut down, with or without their level" {
+  original = speech.pulses()
+  damaged = speech.clipped(original, 12_000)
+  expect damaged.count(sample => sample.abs() == 12_000) == 91
+
+  (_, samples) = mended(damaged, clip_level: each(none, 12_000))
+  expect shrunken(damaged, samples, 12_000) == []
+  expect speech.improvement(original, damaged, samples) >= 0.0
+}
+
+test "peaks whose tops ripple aren't cut down, and flat ones are still mended well" {
+  (ripple, decibels) = each((1, 0.0), (0, 20.0))
+  original = speech.pulses()
+  var damaged = speech.clipped(original, 10_000)
+  for i, edit sample in damaged { sample += i16(ripple * (i % 5 - 2)) }
+  expect damaged.count(sample => sample.abs() >= 9998) == 143
+
+  (_, samples) = mended(damaged)
+  expect shrunken(damaged, samples, 9998) == []
+  expect speech.improvement(original, damaged, samples) >= decibels
+}
