@@ -84,3 +84,41 @@ test "peaks whose tops ripple aren't cut down, and flat ones are still mended we
   expect shrunken(damaged, samples, 9998) == []
   expect speech.improvement(original, damaged, samples) >= decibels
 }
+
+// Clips voices of either polarity at any level. Returns the seeds for which a sample that was
+// really clipped shrinks, whatever it was taken for, or the voice ends further from the original.
+fn harmed_by_clipping(ripple: Int) -> List<Int> {
+  List.filled_by(32, seed => seed).filter(seed => {
+    var rng = random.new(seed)
+    voice = if seed % 2 == 0 { speech.pulses(seed % 8 == 0) } else { speech.vowel(48_000, seed) }
+    sign = i16(2 * rng.below(2) - 1)
+    original = voice[2900..5900].map(sample => sign * sample)
+    top = original.map(sample => Int(sample).abs()).max() else 0
+    level = rng.between(top / 3, 19 * top / 20)
+    damaged = speech.with_hiss(speech.clipped(original, i16(level)), ripple)
+
+    (_, samples) = mended(damaged, clip_level: if rng.chance(0.3) { level } else { none })
+    shrunken(damaged, samples, level - ripple).any(at => original[at].abs() >= level)
+      or speech.improvement(original, damaged, samples) < 0.0
+  })
+}
+
+test "no clipped voice is harmed, however steeply it rises" {
+  set_time_limit(120s)
+  expect harmed_by_clipping(0) == []
+}
+
+test "no clipped voice is harmed if its tops ripple by up to 2" {
+  set_time_limit(120s)
+  expect harmed_by_clipping(each(1, 2)) == []
+}
+
+test "a click that leaps to the ceiling of a clipped voice is still a click" {
+  (original, length) = (speech.pulses(), each(1, 7))
+  var damaged = speech.clipped(original, 12_000)
+  damaged[6300..6300 + length].fill(each(12_000, -12_000))
+
+  (report, samples) = mended(damaged, clip_level: each(none, 12_000))
+  expect report.any(damage => damage.start == 6300 and damage.kind == :click)
+  expect samples[6300..6310].all(sample => sample.abs() < 300)
+}
