@@ -11,7 +11,7 @@
 1. Every sample outside the listed repairs stays exactly as I recorded it. That's about calls that return.
    If memory runs out, the editor loads the recording again.
 2. Damage that's longer than the limit is reported, and left alone.
-3. A rebuilt clipped peak keeps its sign, and is never smaller than the clipped value.
+3. A clipped peak keeps its sign, and is never smaller than the clipped value, even if it rises steeply.
 4. A repair never overflows the sample range, so it never wraps around into a new click.
 5. The list is in order, lies inside my recording, and names no sample twice.
 6. Undamaged speech and the pauses that it fades into aren't "repaired", and a repair brings damaged speech
@@ -72,8 +72,10 @@
   count too if they're within a second.
 - A flat run that the sound passes within 25 ms on both sides is a stuck sample, and not a clipped peak.
 - A clipped peak whose estimate is no higher than the ceiling is listed as mended, and keeps its values.
+- A smooth burst that rises over several samples, and has others like it within 25 ms, is a pulse of the voice.
 - A click of up to four samples is listed by itself, without a pulse of the voice that's next to it.
-- A click that leaps to the ceiling isn't a clipped peak, even with `clip_level`, so it may be made smaller.
+- A click that leaps to the ceiling in one sample, or climbs steeply and then leaps away, isn't a clipped peak,
+  even with `clip_level`, so it may be made smaller.
   Nor is crackle that overloads the recorder, if it has 5 ms of far smoother, unclipped sound on each side.
 - A burst of noise is listed as a click. One that's longer than 30 ms is only found if it starts and stops
   abruptly, and is listed with up to 2 ms to spare on each side. Noise that fades is taken for a consonant.

@@ -6,7 +6,7 @@ import ./interpolation { Unsolvable, interpolate }
 import ./marks { Mark, SampleRate, Span, add_marks, intact_spans, only_adds, samples_in }
 import ./offsets { own_level }
 import ./predictor { Predictor }
-import ./spikes { fault_in, peak, spikes_in }
+import ./spikes { fault_in, is_smooth, peak, spikes_in }
 import ./steps { roughness }
 
 // How much of the recording each predictor is learned from and searches.
@@ -33,6 +33,9 @@ const pulse_ratio = 2.0
 
 // ...unless it's this many times the threshold, as in a crackle whose clicks flank each other.
 const crackle_ratio = 4.0
+
+// Even then it may be a pulse, if it's no more than this many times one in its flanks.
+const pulse_spread = 1.5
 
 // No part of a click's tail is this many times as far off as its start.
 const max_swell = 2.0
@@ -259,6 +262,7 @@ fn Search.click_of(self, burst: Burst) -> List<Span> {
   click = @with_tail(span, edge) else span
   if @spikes_of(click, edge, pulse_ratio * largest(flanks)) is some(spikes) { return spikes }
   fault = fault_in(@sound, click, @predictor) else return [click]
+  if not is_alone and is_smooth(fault) and @is_pulse(burst, click) { return [] }
 
   // A tail dies away, so one that swells is the voice's next pulse.
   (onset, rest) = (fault.first_items(span.size()), fault.last_items(click.size() - span.size()))
@@ -273,6 +277,35 @@ fn Search.spikes_of(self, click: Span, usual: F64, most: F64) -> List<Span>? {
   near = click.widened(@predictor.order(), @sound.size)
   if @departures.forward[near.start..near.end].has(0.0) { return none }
   spikes_in(@sound, click, @predictor, usual, most)
+}
+
+// Whether a burst is like others in its flanks, and rises over several samples as a voice does.
+fn Search.is_pulse(self, burst: Burst, click: Span) -> Bool {
+  require burst.calm <= @sound.size
+
+  // The flanks begin a tick away, since the other end of a square click is just like this one.
+  (gap, flank) = (samples_in(max_tick_ms, @rate), samples_in(flank_ms, @rate))
+  near = Span { ..burst.span, end: burst.calm }.widened(gap, @sound.size)
+  is_like_flanks = [@departures.forward[..], @departures.backward[..]].all(errors => {
+    flanks = errors[..near.start].last_items(flank) + errors[near.end..].first_items(flank)
+    largest(errors[burst.span.start..burst.span.end]) <= pulse_spread * largest(flanks)
+  })
+
+  wave = @sound.slice(click.start - 2, click.end + 2) else return false
+  click.size() > @rate / 2000 and is_like_flanks and is_gradual(wave)
+}
+
+// Whether the steepest step of a wave has one beside it that goes a quarter as far the same way.
+fn is_gradual(wave: [F64]) -> Bool {
+  var steepest = 0.0, beside = 0.0
+  for at in 2..wave.size - 1 {
+    step = wave[at] - wave[at - 1]
+    if step.abs() <= steepest { continue }
+    steepest = step.abs()
+    beside = max((wave[at - 1] - wave[at - 2]) / step, (wave[at + 1] - wave[at]) / step)
+  }
+
+  beside >= 0.25
 }
 
 // The start of a word that a dropout cut short stays loud until it stops, as a crackle does. But it

@@ -43,6 +43,10 @@ const runners_up = 64
 const min_jump = 12
 const jump_context_ms = 10
 
+// It's part of a slope if the next step out is this many times that mean, and this fraction of it.
+const min_slope = 3
+const slope_divisor = 8
+
 // Marks the peaks that were cut flat.
 pub fn mark_flat_tops(samples: [i16], edit marks: [Mark], rate: SampleRate) {
   require marks.size == samples.size
@@ -172,7 +176,7 @@ fn peaks_at(samples: [i16], level: i16, nearby: Span, rate: SampleRate) -> List<
 fn is_ceiling(samples: [i16], run: Span, rate: SampleRate) -> Bool {
   require run.is_within(samples.size)
 
-  if is_jump(samples, run, rate) or leaps_at(samples, run, run.end, rate) { return false }
+  if is_jump(samples, run, rate) or drops(samples, run, rate) { return false }
   level = samples[run.start]
   nearby = run.widened(samples_in(neighborhood_ms, rate), samples.size)
   shortfalls = samples[nearby.start..nearby.end].map(sample => shortfall(sample, level))
@@ -215,11 +219,30 @@ fn is_shared_height(samples: [i16], top: Span, rate: SampleRate) -> Bool {
 }
 
 // A loud click hits the ceiling too, but it leaps there from outside the sound. It mustn't count as
-// a peak, or it could never be made smaller. A pulse of the voice may leap away from the ceiling.
+// a peak, or it could never be made smaller. A pulse of the voice may leap away from the ceiling,
+// or climb to it steeply, but it doesn't do both.
 fn is_jump(samples: [i16], run: Span, rate: SampleRate) -> Bool {
   require run.is_within(samples.size)
 
-  leaps_at(samples, run, if run.start > 0 { run.start } else { run.end }, rate)
+  if run.start == 0 { return leaps_at(samples, run, run.end, rate) }
+  if not leaps_at(samples, run, run.start, rate) { return false }
+  before = samples[..run.start].last_items(samples_in(jump_context_ms, rate))
+  not slopes_away(before.reversed(), samples[run.start]) or drops(samples, run, rate)
+}
+
+// Whether the wave leaves a run in one leap.
+fn drops(samples: [i16], run: Span, rate: SampleRate) -> Bool {
+  require run.is_within(samples.size)
+
+  after = samples[run.end..].first_items(samples_in(jump_context_ms, rate))
+  leaps_at(samples, run, run.end, rate) and not slopes_away(after, samples[run.start])
+}
+
+// Whether a sound, starting from the sample next to a top at `level`, goes on falling steeply.
+fn slopes_away(side: [i16], level: i16) -> Bool {
+  [near, far, ..] = side else return false
+  step = shortfall(far, level) - shortfall(near, level)
+  step >= min_slope * mean_step(side) and slope_divisor * step >= shortfall(near, level)
 }
 
 // Whether the step at one `edge` of a run is far too large for the sound around the run.

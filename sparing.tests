@@ -122,3 +122,10 @@ test "a click that leaps to the ceiling of a clipped voice is still a click" {
   expect report.any(damage => damage.start == 6300 and damage.kind == :click)
   expect samples[6300..6310].all(sample => sample.abs() < 300)
 }
+
+test "a small click in a vowel of sharp pulses doesn't get a pulse replaced" {
+  (at, height) = each((4149, i16(-162)), (3625, i16(171)), (8992, i16(3017)))
+  var damaged = speech.pulses()
+  damaged[at] += height
+  expect mended(damaged).0.all(damage => (damage.start, damage.length) == (at, 1))
+}

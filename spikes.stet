@@ -103,7 +103,7 @@ pub fn fault_in(sound: [F64], span: Span, predictor: Predictor) -> List<F64>? {
 }
 
 // Whether a fault could be a piece of the voice, with no spikes or noise in it.
-fn is_smooth(fault: [F64]) -> Bool {
+pub fn is_smooth(fault: [F64]) -> Bool {
   (samples, rest) = (fault.map(value => i16(value.to_int_clamped(-32_768, 32_767))), [i16(0), 0])
   whole = rest + samples + rest
   4 * roughness(whole) <= 3 * mean_step(whole)
