@@ -11,7 +11,8 @@
 1. Every sample outside the listed repairs stays exactly as I recorded it. That's about calls that return.
    If memory runs out, the editor loads the recording again.
 2. Damage that's longer than the limit is reported, and left alone.
-3. A clipped peak keeps its sign, and is never smaller than the clipped value, even if it rises steeply.
+3. A clipped peak keeps its sign, and is never smaller than the clipped value, even if it rises steeply
+   or its top ripples by 2 either way.
 4. A repair never overflows the sample range, so it never wraps around into a new click.
 5. The list is in order, lies inside my recording, and names no sample twice.
 6. Undamaged speech and the pauses that it fades into aren't "repaired", and a repair brings damaged speech
@@ -70,6 +71,8 @@
 - Clipping is found from a flat top of at least three equal samples, or from nearby peaks that have four
   samples at exactly one height, at least 1,024 from zero. Other peaks at that level, on either side of zero,
   count too if they're within a second.
+- A top that ripples is found from six or more samples on one side of zero that are within 4 of one height,
+  if few others come close. Then any peak within 4 of that height counts, as above.
 - A flat run that the sound passes within 25 ms on both sides is a stuck sample, and not a clipped peak.
 - A clipped peak whose estimate is no higher than the ceiling is listed as mended, and keeps its values.
 - A smooth burst that rises over several samples, and has others like it within 25 ms, is a pulse of the voice.

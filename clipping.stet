@@ -39,6 +39,14 @@ const near_miss = 32
 // Samples are coarse if over a quarter of this many, those nearest to a level, repeat another.
 const runners_up = 64
 
+// How far apart the samples of one top can be, with a ripple of 2 either way.
+const max_ripple = 4
+
+// Peaks come within that of one another by chance far more often than they're equal, so near misses
+// are counted further down, and weigh more. They can never outnumber the samples at the ceiling.
+const rippled_miss = 64
+const rippled_miss_weight = 30
+
 // A step this many times the mean of the surrounding sound isn't part of that sound.
 const min_jump = 12
 const jump_context_ms = 10
@@ -57,7 +65,7 @@ pub fn mark_flat_tops(samples: [i16], edit marks: [Mark], rate: SampleRate) {
     run = steady_run(samples, at)
     at = run.end
     if marks[run.start] != :intact or not is_flat_top(samples, run) { continue }
-    if is_ceiling(samples, run, rate) { mark_ceiling(samples, edit marks, run, rate) }
+    if is_ceiling(samples, run, rate) { mark_ceiling(samples, edit marks, run, 0, rate) }
   }
 }
 
@@ -75,30 +83,58 @@ pub fn mark_equal_peaks(samples: [i16], edit marks: [Mark], rate: SampleRate) {
 
     peak = Span { start: loudest, end: loudest + 1 }
     if marks[loudest] == :intact and is_shared_height(samples, peak, rate) {
-      mark_ceiling(samples, edit marks, peak, rate)
+      mark_ceiling(samples, edit marks, peak, 0, rate)
+    }
+  }
+}
+
+// Marks the peaks that were cut at one height, and then had faint noise such as dither added.
+pub fn mark_rippled_tops(samples: [i16], edit marks: [Mark], rate: SampleRate) {
+  require marks.size == samples.size
+  claim only_adds(old marks, marks, :clipped)
+
+  // The passages are short, since a click can be higher than the ceiling of one.
+  size = samples_in(passage_ms / 2, rate)
+  for start in 0..samples.size by size {
+    var highest = start, lowest = start
+    for at in start..min(start + size, samples.size) {
+      if samples[at] > samples[highest] { highest = at }
+      if samples[at] < samples[lowest] { lowest = at }
+    }
+
+    for at in [highest, lowest] {
+      if marks[at] != :intact or not is_rippled_ceiling(samples, at, rate) { continue }
+      mark_ceiling(samples, edit marks, Span { start: at, end: at + 1 }, max_ripple, rate)
     }
   }
 }
 
 // Marks the peaks that are within reach of `top`, and at its level.
-fn mark_ceiling(samples: [i16], edit marks: [Mark], top: Span, rate: SampleRate) {
+fn mark_ceiling(samples: [i16], edit marks: [Mark], top: Span, ripple: u8, rate: SampleRate) {
   require marks.size == samples.size, top.is_within(samples.size)
   claim only_adds(old marks, marks, :clipped)
 
-  for peak in peaks_like(samples, top, ceiling_reach_ms, rate) {
+  for peak in peaks_like(samples, top, ripple, ceiling_reach_ms, rate) {
     add_marks(edit marks, peak, :clipped)
   }
 }
 
-// Returns the peaks on either side of zero that are as high as `top`, and within `reach_ms` of it.
-fn peaks_like(samples: [i16], top: Span, reach_ms: u16, rate: SampleRate) -> List<Span> {
+// Returns the peaks on either side of zero that are as high as `top`, give or take `ripple`, and
+// within `reach_ms` of it.
+fn peaks_like(
+  samples: [i16],
+  top: Span,
+  ripple: u8,
+  reach_ms: u16,
+  rate: SampleRate,
+) -> List<Span> {
   require top.is_within(samples.size)
   claim every peak in result { peak.end <= samples.size }
 
   nearby = top.widened(samples_in(reach_ms, rate), samples.size)
   var peaks = List<Span>()
   for level in levels_of_ceiling(samples[top.start]) {
-    peaks += peaks_at(samples, level, nearby, rate)
+    peaks += peaks_at(samples, level, ripple, nearby, rate)
   }
 
   peaks
@@ -157,18 +193,33 @@ fn is_flat_top(samples: [i16], run: Span) -> Bool {
   false
 }
 
-// Returns the peaks of the sound that begin within `nearby`, and reach exactly `level`.
-fn peaks_at(samples: [i16], level: i16, nearby: Span, rate: SampleRate) -> List<Span> {
+// Returns the peaks of the sound that begin within `nearby`, and reach to within `ripple` of
+// `level`.
+fn peaks_at(samples: [i16], level: i16, ripple: u8, nearby: Span, rate: SampleRate) -> List<Span> {
   require nearby.end <= samples.size
 
   var peaks = List<Span>()
   for at in nearby.start..nearby.end {
-    if samples[at] != level or (at > 0 and samples[at - 1] == level) { continue }
-    run = steady_run(samples, at)
+    if not is_near(samples[at], level, ripple) { continue }
+    if at > 0 and is_near(samples[at - 1], level, ripple) { continue }
+    run = run_near(samples, at, level, ripple)
     if falls_away(samples, run, 1, 1) and not is_jump(samples, run, rate) { peaks.push(run) }
   }
 
   peaks
+}
+
+fn is_near(sample: i16, level: i16, ripple: u8) -> Bool { (Int(sample) - level).abs() <= ripple }
+
+// Returns the sample at `at`, with those on both sides of it that are within `ripple` of `level`.
+fn run_near(samples: [i16], at: Size, level: i16, ripple: u8) -> Span {
+  require at < samples.size
+  claim result.start <= at < result.end <= samples.size
+
+  var start = at, end = at + 1
+  while start > 0 and is_near(samples[start - 1], level, ripple) { start -= 1 }
+  while end < samples.size and is_near(samples[end], level, ripple) { end += 1 }
+  Span { start, end }
 }
 
 // Tells a ceiling from a chance run or a stuck sample. Samples pile up at a ceiling, and few pass
@@ -183,14 +234,80 @@ fn is_ceiling(samples: [i16], run: Span, rate: SampleRate) -> Bool {
   at_level = shortfalls.count(gap => gap == 0)
   if at_level < min_samples_at_ceiling { return false }
   if pile_up_ratio * shortfalls.count(gap => gap < 0) > at_level { return false }
-
-  // A long run piles up by itself, so it's a stuck sample if the sound passes it on both sides.
-  sides = [shortfalls[..run.start - nearby.start], shortfalls[run.end - nearby.start..]]
-  if sides.all(side => side.count(gap => gap < 0) > side.count(gap => gap == 0)) { return false }
+  if is_stuck(samples, run, 0, rate) { return false }
 
   // Coarse samples, as from a telephone, have flat tops too, but they pile up at every level.
   next = shortfalls.filter(gap => gap > 0).min() else return false
   pile_up_ratio * shortfalls.count(gap => gap == next) <= at_level
+}
+
+// Whether the sample at `at` is on a rippled ceiling. Samples pile up within a ripple of one, and
+// few come near it or pass it.
+fn is_rippled_ceiling(samples: [i16], at: Size, rate: SampleRate) -> Bool {
+  require at < samples.size
+
+  level = samples[at]
+  if height(level) < min_ceiling { return false }
+  nearby = Span { start: at, end: at + 1 }.widened(samples_in(passage_ms, rate), samples.size)
+  sound = samples[nearby.start..nearby.end]
+  at_level = sound.count(sample => is_near(sample, level, max_ripple))
+  if at_level < min_samples_at_ceiling { return false }
+  misses = sound.count(sample => max_ripple < shortfall(sample, level) <= rippled_miss)
+  if at_level * min(at_level, rippled_miss_weight) < rippled_miss_weight * (misses + 1) {
+    return false
+  }
+
+  shortfalls = sound.map(sample => shortfall(sample, level))
+  if pile_up_ratio * shortfalls.count(gap => gap < -max_ripple) > at_level { return false }
+
+  // Coarse samples, and those of an exact tone, pile up at every level.
+  next = shortfalls.filter(gap => gap > max_ripple).min() else return false
+  at_next = shortfalls.count(gap => next <= gap <= next + max_ripple)
+  if pile_up_ratio * at_next > at_level { return false }
+
+  // A flat top is found exactly, without the samples that happened to come close to it.
+  highest = shortfalls.filter(gap => gap >= -max_ripple).min() else return false
+  if 4 * shortfalls.count(gap => gap == highest) >= 3 * at_level { return false }
+
+  // A stuck sample is flat too, but a crest beside it may be a little higher.
+  run = longest_run_near(samples, nearby, level)
+  steady_run(samples, run.start + run.size() / 2).size() < samples_in(1, rate)
+    and not is_stuck(samples, run, max_ripple, rate)
+}
+
+// Returns the longest run in `nearby` that's within a ripple of `level`.
+fn longest_run_near(samples: [i16], nearby: Span, level: i16) -> Span {
+  require nearby.is_within(samples.size)
+  claim result.is_within(samples.size)
+
+  var longest = Span { start: nearby.start, end: nearby.start + 1 }, at = nearby.start
+  while at < nearby.end {
+    invariant longest.is_within(samples.size) and at >= 0
+    decreases nearby.end - at
+
+    if not is_near(samples[at], level, max_ripple) {
+      at += 1
+      continue
+    }
+
+    run = run_near(samples, at, level, max_ripple)
+    if run.size() >= longest.size() { longest = run }
+    at = run.end
+  }
+
+  longest
+}
+
+// A long run piles up by itself, so it's a stuck sample if the sound passes it on both sides.
+fn is_stuck(samples: [i16], run: Span, ripple: u8, rate: SampleRate) -> Bool {
+  require run.is_within(samples.size)
+
+  level = samples[run.start]
+  size = samples_in(neighborhood_ms, rate)
+  [samples[..run.start].last_items(size), samples[run.end..].first_items(size)].all(side => {
+    side.count(sample => shortfall(sample, level) < -Int(ripple))
+      > side.count(sample => is_near(sample, level, ripple))
+  })
 }
 
 // Natural peaks seldom reach exactly the same height, unless many others come close to it.
@@ -200,7 +317,7 @@ fn is_shared_height(samples: [i16], top: Span, rate: SampleRate) -> Bool {
   level = height(samples[top.start])
   if level < min_ceiling { return false }
 
-  peaks = peaks_like(samples, top, passage_ms, rate)
+  peaks = peaks_like(samples, top, 0, passage_ms, rate)
 
   // A long run counts for no more than a short one, since it may be a stuck sample.
   at_level = math.sum_of(peaks, peak => F64(min(peak.size(), min_flat_top)))

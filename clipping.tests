@@ -3,6 +3,7 @@ import ./speech
 
 fn found(samples: [i16], rate: SampleRate) -> List<Span> {
   var marks = List.filled(samples.size, Mark.intact)
+  mark_rippled_tops(samples, edit marks, rate)
   mark_flat_tops(samples, edit marks, rate)
   mark_equal_peaks(samples, edit marks, rate)
   damaged_spans(marks)
@@ -83,4 +84,19 @@ test "a flat top only counts from 1,024 up" {
   level: i16 = each(1023, 1024)
   samples = speech.clipped(speech.vowel(48_000, 1, peak: 4000.0), level)
   expect found(samples, 48_000).is_empty() == (level == 1023)
+}
+
+test "every sample of a top that ripples is found, even under an offset" {
+  flat = speech.clipped(speech.vowel(48_000, each(0..4)), 6000)
+  samples = speech.with_offset(speech.with_hiss(flat, each(1, 2)), each(0, 300))
+  peaks = found(samples, 48_000)
+  for run in runs_at(flat, 6000) {
+    expect peaks.any(peak => peak.start <= run.start and run.end <= peak.end)
+  }
+}
+
+test "the crests of a tone or of coarse samples weren't clipped, though they're dithered" {
+  rate: SampleRate = each(8_000, 48_000)
+  sound = each(speech.hum(rate, 250.0), speech.coarse(speech.phrase(rate, 1)))
+  expect found(speech.with_hiss(sound, each(1, 2)), rate).is_empty()
 }

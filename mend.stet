@@ -25,7 +25,8 @@ pub data Settings {
   // The most samples in a row that may be rebuilt. With 0, damage is only reported.
   max_length: Int,
   // For clipping that isn't quite flat, as from a preamplifier: the distance from zero, from 1 to
-  // 32,768, at which a peak counts as clipped. Flat tops are found without it.
+  // 32,768, at which a peak counts as clipped. Tops that are flat to within 2 either way are
+  // found without it.
   clip_level: Int?,
   // How many times the usual prediction error a click has to be. It has to be more than 1. Lower
   // values find fainter clicks, and take more of the voice for clicks. Static, thumps, and
@@ -266,6 +267,7 @@ fn find_clipping(samples: [i16], settings: Settings, rate: SampleRate) -> List<M
   claim result.size == samples.size
 
   var marks = List.filled(samples.size, Mark.intact)
+  clipping.mark_rippled_tops(samples, edit marks, rate)
   clipping.mark_flat_tops(samples, edit marks, rate)
   clipping.mark_equal_peaks(samples, edit marks, rate)
   if settings.clip_level is some(level) {
