@@ -2,7 +2,8 @@
 
 import random
 import ./mend { Damage, Settings, default_settings, repair }
-import ./marks { SampleRate }
+import ./marks { SampleRate, Span, samples_in }
+import ./repairs { Kind, Outcome }
 import ./speech
 
 // Returns the list and the samples.
@@ -128,4 +129,49 @@ test "a small click in a vowel of sharp pulses doesn't get a pulse replaced" {
   var damaged = speech.pulses()
   damaged[at] += height
   expect mended(damaged).0.all(damage => (damage.start, damage.length) == (at, 1))
+}
+
+fn entries(report: [Damage]) -> List<(Int, Kind, Outcome)> {
+  report.map(damage => (Int(damage.start), damage.kind, damage.outcome))
+}
+
+test "crackle at the end of a word is mended, and the pause stays quiet" {
+  pause = Span { start: 10_000, end: 24_000 }
+  var damaged = speech.with_hiss(speech.with_pause(speech.hum(48_000, 140.0), pause, 960), 20)
+  clicks = List.filled_by(each(4, 10), i => 10_000 + 200 * i)
+  for at in clicks { damaged[at] += 16_000 }
+
+  (report, samples) = mended(damaged)
+  expect entries(report) == clicks.map(at => (at, Kind.click, Outcome.mended))
+  expect samples[10_000..].all(sample => sample.abs() <= 100)
+}
+
+// Whether the list is one dropout that covers `hole`, with at most a millisecond to spare on each
+// side, and is mended unless it's beyond the limit.
+fn is_one_dropout(report: [Damage], hole: Span, rate: SampleRate) -> Bool {
+  [damage] = report else return false
+  damage.kind == :dropout
+    and 0 <= hole.start - damage.start <= rate / 1000
+    and 0 <= damage.start + damage.length - hole.end <= rate / 1000
+    and damage.outcome == if damage.length > rate / 100 { :too_long } else { :mended }
+}
+
+fn with_ticking_hole(hole: Span, tick: Size, height: i16) -> List<i16> {
+  var voice = speech.hum(48_000, 140.0)
+  voice[hole.start..hole.end].fill(0)
+  voice[tick] = height
+  speech.with_hiss(voice, 20)
+}
+
+test "a long dropout with a tick inside is reported whole, and left alone" {
+  hole = Span { start: 10_000, end: 19_600 }
+  damaged = with_ticking_hole(hole, 14_800, each(2000, 100))
+  (report, samples) = mended(damaged)
+  expect is_one_dropout(report, hole, 48_000) and samples == damaged
+}
+
+test "a short dropout with a tick inside is rebuilt whole" {
+  hole = Span { start: 10_000, end: 10_240 }
+  (report, samples) = mended(with_ticking_hole(hole, 10_120, 5000))
+  expect is_one_dropout(report, hole, 48_000) and (samples[10_120] + 2313).abs() <= 500
 }
