@@ -175,3 +175,66 @@ test "a short dropout with a tick inside is rebuilt whole" {
   (report, samples) = mended(with_ticking_hole(hole, 10_120, 5000))
   expect is_one_dropout(report, hole, 48_000) and (samples[10_120] + 2313).abs() <= 500
 }
+
+// A fifth of a second of a hum or a vowel.
+fn steady_voice(rate: SampleRate, seed: Int) -> List<i16> {
+  if seed % 2 == 0 { return speech.vowel(rate, seed) }
+  speech.hum(rate, F64(90 + 7 * seed % 200))[..rate / 5].list()
+}
+
+test "no crackle at the end of a word makes the pause after it loud" {
+  set_time_limit(120s)
+  (rate, longest) = (each(16_000, 48_000), each(0.0, 0.2, 2.5))
+  loud = List.filled_by(40, seed => seed).filter(seed => {
+    var rng = random.new(seed)
+    pause = Span { start: rate / 10, end: rate / 5 }
+    fade = rng.between(samples_in(5, rate), samples_in(25, rate))
+    original = speech.with_hiss(speech.with_pause(steady_voice(rate, seed), pause, fade), 20)
+    var damaged = copy original, at = pause.start + rng.between(-rate / 500, rate / 500)
+    height = rng.between(4000, 30_000)
+    for _ in 0..rng.between(2, 10) {
+      length = 1 + rng.between(0, (longest * F64(rate) / 1000.0).to_int_clamped(0, rate))
+      speech.add_click(edit damaged, at, length, height)
+      at += length + rng.between(samples_in(2, rate), samples_in(7, rate))
+    }
+
+    (report, samples) = mended(damaged, rate)
+    quiet =
+      List.filled_by(pause.size(), i => pause.start + i).filter(i => damaged[i] == original[i])
+
+    // A long burst can hide the foot of the fade, and then it may all be a dropout that's too long.
+    quiet.any(i => samples[i].abs() > 200)
+      or report.any(
+        damage => damage.kind != :click and (longest < 1.0 or damage.outcome == :mended)
+      )
+  })
+
+  expect loud == []
+}
+
+type Remains = hiss | zeros | stuck
+
+test "any dropout with a tick inside is still one dropout" {
+  set_time_limit(120s)
+  (rate, remains) = (each(16_000, 48_000), each(Remains.all))
+  split = List.filled_by(40, seed => seed).filter(seed => {
+    var rng = random.new(seed), voice = steady_voice(rate, seed)
+    length = rng.between(samples_in(3, rate), samples_in(if seed % 4 < 2 { 9 } else { 100 }, rate))
+    start = rng.between(rate / 30, voice.size - length - rate / 30)
+    (hole, last) = (Span { start, end: start + length }, voice[start])
+    voice[start..hole.end].fill(0)
+    var damaged = speech.with_hiss(voice, 4)
+    if remains != :hiss {
+      damaged[start..hole.end].fill(if remains == :stuck { last } else { 0 })
+    }
+
+    (size, margin) = (rng.between(1, rate / 8000), rate / 2000)
+    tick = rng.between(start + margin, hole.end - margin - size)
+    speech.add_click(edit damaged, tick, size, [50, 100, 2000, 20_000][rng.below(4)])
+
+    (report, samples) = mended(damaged, rate)
+    not is_one_dropout(report, hole, rate) or (length > rate / 100 and samples != damaged)
+  })
+
+  expect split == []
+}
