@@ -23,6 +23,7 @@
    most 1 ms to spare on each side unless other damage touches it. Beyond the limit none of it changes.
    Within the limit it's rebuilt whole, given enough sound around it, and never just at its edges.
    The levels are measured from any constant offset of up to 1,000, of either sign.
+   With a tick inside, it's still one dropout, tick and all.
 9. A thump starts with a leap from one sample to the next of at least 2,000, and at least twice the highest
    peak of the speech under it and within 25 ms. It dies away by a steady share each sample, to a tenth in 3 to
    100 ms. If it isn't clipped, and no other damage or end of the buffer is within 25 ms, it's one click. That
@@ -36,6 +37,7 @@
     zero stays zero. Rules 6, 8 and 9 are about what's found, which no mark affects.
 13. No repair gives a sample a new value that's further from zero than my peak level.
 14. Without a peak level, nothing is held short of full scale, and the setting costs no time.
+15. Mending clicks never makes the pause between them loud.
 
 ## Other rules that a user would notice
 - Damage that overlaps or touches is one stretch, whether marked or found, and its whole length counts toward
@@ -61,6 +63,8 @@
 - What a dropout is listed with to spare counts toward the limit, so one right at the limit may be too long.
 - All that a thump is listed with counts too, so one that takes over about 7 ms to fall to a tenth is too long
   for the usual limit. Thumps are found whatever `click_threshold` is. A slow swell with no leap is no damage.
+- A tick is never the sound on one side of a dropout. It's under 1 ms long, or under 3 ms if it's flat or dies
+  away on one side of center, or under 8 ms if it's noise that switches on and off.
 - Rule 6 outranks rule 8. So hiss that follows less than 10 ms of sound, which itself leapt out of a pause,
   is a pause.
 - A fade of 5 ms or more is a fade, and a briefer one may count as abrupt.

@@ -303,8 +303,18 @@ fn is_stuck(samples: [i16], run: Span, ripple: u8, rate: SampleRate) -> Bool {
   require run.is_within(samples.size)
 
   level = samples[run.start]
+  var start = run.start, end = run.end
+
+  // It may go on beyond a tick.
+  reach = run.widened(samples_in(1, rate), samples.size)
+  for at in [reach.start, reach.end - 1] {
+    if not is_near(samples[at], level, ripple) { continue }
+    more = run_near(samples, at, level, ripple)
+    (start, end) = (min(start, more.start), max(end, more.end))
+  }
+
   size = samples_in(neighborhood_ms, rate)
-  [samples[..run.start].last_items(size), samples[run.end..].first_items(size)].all(side => {
+  [samples[..start].last_items(size), samples[end..].first_items(size)].all(side => {
     side.count(sample => shortfall(sample, level) < -Int(ripple))
       > side.count(sample => is_near(sample, level, ripple))
   })

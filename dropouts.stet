@@ -28,6 +28,7 @@ const pause_side_ms = 60
 // A sound has faded if it ends this many times quieter than it was.
 const fade_ratio = 4
 
+// Any ticks have to have been covered, or they'd be taken for the edges of gaps.
 pub fn mark_dropouts(samples: [i16], edit marks: [Mark], rate: SampleRate) {
   require marks.size == samples.size
   claim only_adds(old marks, marks, :dropout)

@@ -13,6 +13,7 @@ import ./rebuilding
 import ./repairs { Draft }
 import ./static
 import ./thumps { Thump }
+import ./ticks
 
 pub type Damage = repairs.Damage
 pub type EditorMark = choices.EditorMark
@@ -258,7 +259,7 @@ fn find_clipping_and_dropouts(
 
   var marks = find_clipping(samples, settings, rate)
   if not found.is_empty() { thumps.mark_dropouts_among(samples, found, edit marks, rate) }
-  dropouts.mark_dropouts(sound, edit marks, rate)
+  dropouts.mark_dropouts(ticks.without_ticks(sound, marks, rate), edit marks, rate)
   marks
 }
 

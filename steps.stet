@@ -38,6 +38,13 @@ pub fn smallest_step(samples: [i16]) -> Step? {
   smallest
 }
 
+// Returns 0 if there are no steps.
+pub fn largest_step(samples: [i16]) -> Step {
+  var largest: Step = 0
+  for at in 1..samples.size { largest = max(largest, step_to(samples, at)) }
+  largest
+}
+
 pub type Roughness = Int where 1 <= it <= 4 * 32_768
 
 // The mean error of predicting each sample to continue in a straight line, and at least 1. That

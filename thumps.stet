@@ -8,6 +8,7 @@ import ./marks {
   Mark, SampleRate, Span, add_marks, damaged_spans, only_adds, samples_in, steady_run,
 }
 import ./steps { mean_step, step_to }
+import ./ticks { without_ticks }
 
 // A leap of 2,000 has to be found, and the voice may be moving the other way.
 const min_leap = 1500
@@ -99,7 +100,7 @@ pub fn mark_dropouts_among(samples: [i16], thumps: [Thump], edit marks: [Mark], 
   claim only_adds(old marks, marks, :dropout)
 
   var gaps = copy marks
-  dropouts.mark_dropouts(samples, edit gaps, rate)
+  dropouts.mark_dropouts(without_ticks(samples, marks, rate), edit gaps, rate)
   for gap in damaged_spans(gaps) {
     // A pause seems to end abruptly if a thump soon follows it.
     next = thumps.get(thumps.partition_point(thump => thump.start <= gap.start))
