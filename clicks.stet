@@ -32,7 +32,7 @@ const flank_ms = 25
 const pulse_ratio = 2.0
 
 // ...unless it's this many times the threshold, as in a crackle whose clicks flank each other.
-const crackle_ratio = 4.0
+pub const crackle_ratio = 4.0
 
 // Even then it may be a pulse, if it's no more than this many times one in its flanks.
 const pulse_spread = 1.5

@@ -237,9 +237,14 @@ fn mark_all(
 ) -> List<Mark> {
   require sound.size == samples.size
   proved require thumps.are_within(found, samples.size)
-  claim only_adds(find_clipping_and_dropouts(samples, sound, found, settings, rate), result, :click)
+  claim only_adds(
+    find_clipping_and_dropouts(samples, sound, found, settings, rate).0,
+    result,
+    :click,
+  )
 
-  var marks = find_clipping_and_dropouts(samples, sound, found, settings, rate)
+  var (marks, under) = find_clipping_and_dropouts(samples, sound, found, settings, rate)
+  ticks.mark_ticks(sound, under, edit marks, settings.click_threshold, rate)
   static.mark_static(sound, edit marks, rate)
   clicks.mark_clicks(sound, edit marks, settings.click_threshold, rate)
   thumps.mark_thumps(found, edit marks, rate)
@@ -247,20 +252,23 @@ fn mark_all(
 }
 
 // Marks clipping and then dropouts, in that order because a flat top also looks like a dropout.
+// Returns the marks, and the sound that lies under the ticks.
 fn find_clipping_and_dropouts(
   samples: [i16],
   sound: [i16],
   found: [Thump],
   settings: Settings,
   rate: SampleRate,
-) -> List<Mark> {
+) -> (List<Mark>, List<i16>) {
   require sound.size == samples.size
-  claim only_adds(find_clipping(samples, settings, rate), result, :dropout)
+  claim only_adds(find_clipping(samples, settings, rate), result.0, :dropout)
+  claim result.0.size == samples.size and result.1.size == samples.size
 
   var marks = find_clipping(samples, settings, rate)
   if not found.is_empty() { thumps.mark_dropouts_among(samples, found, edit marks, rate) }
-  dropouts.mark_dropouts(ticks.without_ticks(sound, marks, rate), edit marks, rate)
-  marks
+  under = ticks.without_ticks(sound, marks, rate)
+  dropouts.mark_dropouts(under, edit marks, rate)
+  (marks, under)
 }
 
 // Marks what reached the ceiling as clipped, or as a click if it was crackle that did.

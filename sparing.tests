@@ -120,7 +120,8 @@ test "a click that leaps to the ceiling of a clipped voice is still a click" {
   damaged[6300..6300 + length].fill(each(12_000, -12_000))
 
   (report, samples) = mended(damaged, clip_level: each(none, 12_000))
-  expect report.any(damage => damage.start == 6300 and damage.kind == :click)
+  around = report.filter(damage => 6100 < damage.start < 6490)
+  expect around.map(damage => (damage.kind, damage.outcome)) == [(:click, :mended)]
   expect samples[6300..6310].all(sample => sample.abs() < 300)
 }
 

@@ -2,11 +2,11 @@
 // known by their level alone, so they can be covered before dropouts are looked for. Otherwise one
 // would split a dropout in two, and two would make a dropout of the pause between them.
 
-import ./clicks { max_tick_ms }
+import ./clicks { crackle_ratio, max_tick_ms }
 import ./levels { energy, level, mean, min_level }
-import ./marks { Mark, SampleRate, samples_in }
+import ./marks { Mark, SampleRate, Span, add_marks, only_adds, samples_in }
 import ./offsets { own_level }
-import ./steps { is_noise, largest_step, mean_step, median_step, roughness }
+import ./steps { is_noise, largest_step, mean_step, median_step, roughness, smallest_step }
 
 // A sample strays from a sound if it's this many times that sound's level from its center.
 const min_stray = 4.0
@@ -32,6 +32,9 @@ const max_crackle_ms = 8
 // A tick dies away if its first half is this many times as loud as its second.
 const min_decay = 3.0
 
+// The smallest step of samples that were rounded to 8 bits.
+const max_grain = 256
+
 // Returns the sound with each tick covered by a copy of what's beside it.
 pub fn without_ticks(samples: [i16], marks: [Mark], rate: SampleRate) -> List<i16> {
   require marks.size == samples.size
@@ -45,6 +48,52 @@ pub fn without_ticks(samples: [i16], marks: [Mark], rate: SampleRate) -> List<i1
   }
 
   sound
+}
+
+// Marks the plainest ticks as clicks. Prediction errors run together where clicks are close, so
+// they'd take in the pause between some, and miss others that its repair would then learn from.
+// `sound` is the recording without its ticks.
+pub fn mark_ticks(
+  samples: [i16],
+  sound: [i16],
+  edit marks: [Mark],
+  threshold: F64,
+  rate: SampleRate,
+) {
+  require sound.size == samples.size, marks.size == samples.size
+  claim only_adds(old marks, marks, :click)
+
+  var start: Size = 0
+  for at, sample in samples {
+    invariant start <= at
+
+    if sample != sound[at] { continue }
+    tick = Span { start, end: at }
+    if start < at and is_click(samples, sound, tick, crackle_ratio * threshold, rate) {
+      add_marks(edit marks, tick, :click)
+    }
+
+    start = at + 1
+  }
+}
+
+// Whether a tick is `contrast` times the steps of the `sound` that's left without it, and can have
+// no tail that's hidden in that sound.
+fn is_click(samples: [i16], sound: [i16], tick: Span, contrast: F64, rate: SampleRate) -> Bool {
+  require sound.size == samples.size, tick.is_within(samples.size)
+
+  // A longer one may be a consonant, which the search for clicks can tell.
+  if tick.size() >= samples_in(max_tick_ms, rate) { return false }
+  near = tick.widened(samples_in(1, rate), samples.size)
+  under = sound[near.start..near.end]
+  center = mean(sound[tick.start..tick.end])
+  height = level(samples[tick.start..tick.end], center)
+  last = (F64(samples[tick.end - 1]) - center).abs()
+  if not is_noise(under) and not is_sharp(tick.size(), height, last, rate) { return false }
+
+  // Coarse samples round far louder hiss down to nothing.
+  grain = min(smallest_step(samples[near.start..near.end]) else 1, max_grain)
+  height > contrast * max(F64(mean_step(under)), min_level * F64(grain))
 }
 
 // Whether a tick is very brief, and still has half of its `height` at its `last` sample.
