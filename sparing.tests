@@ -1,5 +1,6 @@
 // Tests that a repair spares the sound around the damage, and that the list doesn't mislead.
 
+import math
 import random
 import ./mend { Damage, Settings, default_settings, repair }
 import ./marks { SampleRate, Span, samples_in }
@@ -238,4 +239,22 @@ test "any dropout with a tick inside is still one dropout" {
   })
 
   expect split == []
+}
+
+fn zeros(size: Size) -> List<i16> { List.filled(size, i16(0)) }
+
+test "an interview between two silent ends isn't damage, and its clicks are mended" {
+  words = List.filled_by(96_000, i => {
+    (age, angle) = (i % 24_000, math.tau * F64(i) / 48_000.0)
+    voice = 6000.0 * (140.0 * angle).sin()
+      + 3000.0 * (420.0 * angle).sin()
+      + 1500.0 * (700.0 * angle).sin()
+    fade = F64(min(age - 6000, 18_000 - age).clamp(0, 960)) / 960.0
+    i16((voice.round() / 4.0 * fade).round().to_int_clamped())
+  })
+
+  var damaged = zeros(4800) + speech.with_hiss(words, 20) + zeros(4800)
+  clicks = [14_800, 38_800, 62_800].first_items(each(3, 0))
+  for at in clicks { damaged[at] += 8000 }
+  expect entries(mended(damaged).0) == clicks.map(at => (at, Kind.click, Outcome.mended))
 }
