@@ -258,3 +258,36 @@ test "an interview between two silent ends isn't damage, and its clicks are mend
   for at in clicks { damaged[at] += 8000 }
   expect entries(mended(damaged).0) == clicks.map(at => (at, Kind.click, Outcome.mended))
 }
+
+test "silence at either end changes nothing that's listed" {
+  set_time_limit(120s)
+  rate: SampleRate = each(16_000, 48_000)
+  changed = List.filled_by(24, seed => seed).filter(seed => {
+    var rng = random.new(seed)
+    var sound = match seed % 3 {
+      0 => speech.vowel(rate, seed)
+      1 => speech.sibilant(rate, seed)
+      else => speech.with_hiss(speech.words(rate, seed).map(sample => sample / 4), 60)
+    }
+
+    for _ in 0..rng.below(3) { sound[rng.below(sound.size)] += 8000 }
+    sizes =
+      List.filled_by(2, _ => if rng.chance(0.2) { 0 } else { rng.between(rate / 1000, rate / 5) })
+    expected =
+      mended(sound, rate).0.map(damage => Damage { ..damage, start: sizes[0] + damage.start })
+    mended(zeros(sizes[0]) + sound + zeros(sizes[1]), rate).0 != expected
+  })
+
+  expect changed == []
+}
+
+test "silent ends may be dithered, or have clicks of their own" {
+  sound = speech.with_hiss(speech.words(48_000, 1).map(sample => sample / 4), 60)
+  dither = speech.with_hiss(zeros(4800), 1)
+  expect mended(dither + sound + dither).0 == []
+
+  var damaged = zeros(4800) + sound + zeros(4800)
+  clicks = [2000, damaged.size - 2000]
+  for at in clicks { damaged[at] = 8000 }
+  expect entries(mended(damaged).0) == clicks.map(at => (at, Kind.click, Outcome.mended))
+}
