@@ -87,6 +87,9 @@
 - A burst of noise is listed as a click. One that's longer than 30 ms is only found if it starts and stops
   abruptly, and is listed with up to 2 ms to spare on each side. Noise that fades is taken for a consonant.
 - A burst of over 3 ms that fades out of a pause, or into one, is taken for speech and isn't listed.
+- Digital silence of 1 ms or more at an end is set aside, up to the first sound of over 30 ms, and each part is
+  searched for clicks by itself. Noise that's the only sound between two silent ends isn't static, even if
+  they're dithered by 1.
 - A constant offset is no damage. It stays in the recording, and a repair carries it on.
 - Damage at an end of the buffer is rebuilt from the one side that it has.
 - The WAV caller repairs each channel separately, copies all other bytes, and never overwrites a file.

@@ -11,6 +11,7 @@ import ./marks { Mark, SampleRate, only_adds }
 import ./overloads
 import ./rebuilding
 import ./repairs { Draft }
+import ./silences
 import ./static
 import ./thumps { Thump }
 import ./ticks
@@ -245,10 +246,21 @@ fn mark_all(
 
   var (marks, under) = find_clipping_and_dropouts(samples, sound, found, settings, rate)
   ticks.mark_ticks(sound, under, edit marks, settings.click_threshold, rate)
-  static.mark_static(sound, edit marks, rate)
-  clicks.mark_clicks(sound, edit marks, settings.click_threshold, rate)
+  for part in silences.parts(sound, rate) {
+    mark_bursts(sound[part.start..part.end], edit marks[part.start..part.end], settings, rate)
+  }
+
   thumps.mark_thumps(found, edit marks, rate)
   marks
+}
+
+// Marks static, and then clicks.
+fn mark_bursts(sound: [i16], edit marks: [Mark], settings: Settings, rate: SampleRate) {
+  require marks.size == sound.size
+  claim only_adds(old marks, marks, :click)
+
+  static.mark_static(sound, edit marks, rate)
+  clicks.mark_clicks(sound, edit marks, settings.click_threshold, rate)
 }
 
 // Marks clipping and then dropouts, in that order because a flat top also looks like a dropout.

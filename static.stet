@@ -15,6 +15,9 @@ const min_contrast = 8
 // The blocks of a steady sound stay within this factor of one another, apart from a stray one.
 const max_spread = 3
 
+// Dither of a step either way is no rougher than this.
+const max_dither = 2
+
 // Static is marked in whole blocks, along with the block on each side that it may have begun or
 // ended in.
 pub fn mark_static(samples: [i16], edit marks: [Mark], rate: SampleRate) {
@@ -59,6 +62,10 @@ fn is_static(levels: [steps.Roughness], is_lost: [Bool], run: Span) -> Bool {
   require run.start >= 2, is_lost.size == levels.size
 
   if run.size() < max_burst_ms - 2 or run.end + side_blocks >= levels.size { return false }
+
+  // An export may dither the silence at its ends, and then all that's between them stands out.
+  outside = [levels[..run.start - 1], levels[run.end + 1..]]
+  if outside.all(side => side.all(level => level <= max_dither)) { return false }
   typical = median(levels[run.start..run.end])
 
   // Any sound stands above a dropout, so each side is the sound beyond it.
