@@ -1,11 +1,7 @@
 # Notes
 
 ## Open questions
-- A sample that was clipped beyond the peak level can't be held there without breaking rule 3. So it stays as
-  recorded, and its entry is mended and capped, even if none of its samples changed. Should a peak that's all
-  like that be "no headroom" instead?
-- Where the speech itself is beyond the peak level, holding a repair there can cut a notch that's worse than the
-  damage, which would break rule 6. So such damage is left alone, as "no headroom". Should it be held anyway?
+None.
 
 ## Rules that must always hold
 1. Every sample outside the listed repairs stays exactly as I recorded it. That's about calls that return.
@@ -56,7 +52,9 @@
   Reaching the level exactly isn't capped. Holding one repair changes no other.
 - Rules 3 and 6 outrank holding. A clipped sample that was recorded beyond the level keeps its value. A stretch
   that was all found is "no headroom" if its held repair would be further from the full one than the recording
-  is, by the sum of the squares. One with any sample that's only marked is always held.
+  is, by the sum of the squares. That doesn't apply to one with any sample that's only marked.
+- Where holding a repair would leave all of its samples as recorded, it's "no headroom" and isn't capped,
+  whether it was found or marked. That includes one that full scale stops at a level of 32,767.
 - The peak level plays no part in finding damage, and sound that isn't being mended may stay beyond it.
 - A peak level outside 1 to 32,767 is a bad setting. It's reported after the other four, and before a bad mark.
 - On an hour's recording, 100,000 keep marks add a few seconds at most, however long or overlapping they are.
