@@ -103,11 +103,23 @@ test "a kept click stays beyond the level, and isn't capped" {
   expect (samples[10_000], samples[10_300], samples[15_000]) == (3897, 13_112, -4000)
 }
 
-test "peaks that were clipped at or beyond the level stay as recorded" {
-  recorded = flat()[..2400].list()
-  (full, rebuilt) = mended(recorded, none)
-  expect top(rebuilt) > 6000
-  expect mended(recorded, each(1, 5999, 6000)) == (capped(full), recorded)
+test "peaks that were clipped at or beyond the level stay as recorded, and have no headroom" {
+  set_time_limit(120s)
+  (report, samples) = mended(flat(), each(5000, 6000))
+  expect outcomes(report) == List.filled(280, (:no_headroom, false)) and samples == flat()
+}
+
+test "one step of headroom is enough for a peak to be mended" {
+  set_time_limit(120s)
+  expect outcomes(mended(flat(), 6001).0) == List.filled(280, (:mended, true))
+}
+
+test "marked damage has no headroom either, if holding it would change nothing" {
+  // This is 5,112, and its estimate is a little higher.
+  at_level = plain()[10_300]
+  (length, kind) = each((2, MarkKind.clipped), (1, MarkKind.click))
+  (report, samples) = mended(plain(), Int(at_level), [(10_300, length, kind)])
+  expect outcomes(report) == [(:no_headroom, false)] and samples == plain()
 }
 
 test "a sample that's marked as clipped doesn't shrink, though the click beside it is held" {
@@ -193,9 +205,16 @@ test "any level holds just the repairs that go beyond it, whatever is marked" (
       expect damage == full[i] and samples[start..end] == rebuilt[start..end]
     } else if damage.outcome == :mended {
       expect damage == Damage { ..full[i], is_capped: true }
+      expect samples[start..end] != recorded[start..end]
     } else {
       expect damage == Damage { ..full[i], outcome: :no_headroom, is_capped: false }
-      expect damage.kind != :clipped and samples[start..end] == recorded[start..end]
+      expect samples[start..end] == recorded[start..end]
+
+      // A clipped peak is only left alone if none of it can grow.
+      for at in start..end {
+        is_stuck = Int(recorded[at]).abs() >= level or rebuilt[at] == recorded[at]
+        expect damage.kind != :clipped or is_stuck
+      }
     }
   }
 

@@ -65,14 +65,15 @@ fn hold_repair(
   }
 
   (start, end) = (damage.start, damage.start + damage.length)
-  if damage.outcome != :mended or samples[start..end].all(sample => Int(sample).abs() <= level) {
-    return damage
-  }
+  is_within = not damage.is_capped and samples[start..end].all(sample => Int(sample).abs() <= level)
+  if damage.outcome != :mended or is_within { return damage }
 
   // Where the speech itself is beyond the level, a held repair is a notch in it, which can be worse
   // than the damage. If the editor marked more than was found, that's for the editor to judge.
-  if not found[start..end].has(:intact)
-      and is_worse_held(samples, Span { start, end }, recorded, marks, level) {
+  span = Span { start, end }
+  if is_held_in_vain(samples, span, recorded, marks, level)
+      or (not found[start..end].has(:intact)
+        and is_worse_held(samples, span, recorded, marks, level)) {
     samples[start..end].copy_from(recorded[start..end])
     return Damage { ..damage, outcome: :no_headroom, is_capped: false }
   }
@@ -82,6 +83,26 @@ fn hold_repair(
   }
 
   Damage { ..damage, is_capped: true }
+}
+
+// Whether holding the repair of `span` would leave all of it as recorded.
+fn is_held_in_vain(
+  samples: [i16],
+  span: Span,
+  recorded: [i16],
+  marks: [Mark],
+  level: PeakLevel,
+) -> Bool {
+  require recorded.size == samples.size, marks.size == samples.size, span.end <= samples.size
+  claim result == every at in span.start..span.end {
+    held(samples[at], recorded[at], marks[at], level) == recorded[at]
+  }
+
+  for at in span.start..span.end {
+    if held(samples[at], recorded[at], marks[at], level) != recorded[at] { return false }
+  }
+
+  true
 }
 
 // Whether holding the repair of `span` would take it further from the full one than the recording

@@ -93,6 +93,10 @@ export fn repair(edit samples: [i16], settings: Settings) -> List<Damage> fails 
     repairs.stays_within(level, old samples, samples)
   }
 
+  claim if succeeds and settings.peak_level is not none {
+    repairs.capped_repairs_differ(result, old samples, samples)
+  }
+
   // What's written to the buffer is the solver's estimate, held to the range. proved.stet says what
   // a peak level changes, here and in which stretches have no headroom.
   claim if succeeds and settings.peak_level is none {
@@ -172,6 +176,10 @@ export fn repair_with_marks(
   claim if succeeds { repairs.only_repairs_are_capped(result) }
   claim if succeeds and settings.peak_level is some(level) {
     repairs.stays_within(level, old samples, samples)
+  }
+
+  claim if succeeds and settings.peak_level is not none {
+    repairs.capped_repairs_differ(result, old samples, samples)
   }
 
   claim if succeeds and settings.peak_level is none {

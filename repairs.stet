@@ -17,7 +17,7 @@ pub type Outcome =
   // The damage is longer than the limit.
   | too_long
   // The peak was clipped at full scale, so it can't grow, or a repair that's held at the peak level
-  // would be worse than the damage. Lower the volume and try again.
+  // would change nothing or be worse than the damage. Lower the volume and try again.
   | no_headroom
   // The intact sound around the damage isn't enough to predict from.
   | no_context

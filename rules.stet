@@ -122,10 +122,21 @@ pub spec fn stays_within(level: Int, before: [i16], after: [i16]) -> Bool {
     and every at in 0..before.size { after[at] == before[at] or -level <= after[at] <= level }
 }
 
-// Whether a stretch is mended, and has a sample that's further from zero than the level.
+// Nothing is said to be mended up to a level unless some of it changed.
+pub spec fn capped_repairs_differ(report: [Damage], before: [i16], after: [i16]) -> Bool {
+  after.size == before.size and every damage in report {
+    if damage.is_capped {
+      any at in 0..before.size { damage.has(at) and after[at] != before[at] }
+    }
+  }
+}
+
+// Whether a stretch is mended, and has a sample that's further from zero than the level, or that
+// would have been if full scale hadn't stopped it.
 pub spec fn Damage.goes_beyond(self, level: Int, samples: [i16]) -> Bool {
   @outcome == :mended
-    and any at in 0..samples.size { @has(at) and not (-level <= samples[at] <= level) }
+    and (@is_capped
+      or any at in 0..samples.size { @has(at) and not (-level <= samples[at] <= level) })
 }
 
 // `all` and `mended` are the list and the samples with no peak level. Only a repair that goes
@@ -166,8 +177,13 @@ pub spec fn is_held_entry(
     return damage == full and every at in start..end { after[at] == mended[at] }
   }
 
-  if (every at in start..end { found[at] != :intact })
-      and added_error(level, mended, before, marks, start, end) > 0 {
+  is_in_vain = every at in start..end {
+    at_most(level, mended[at], before[at], marks[at]) == before[at]
+  }
+
+  is_worse = (every at in start..end { found[at] != :intact })
+    and added_error(level, mended, before, marks, start, end) > 0
+  if is_in_vain or is_worse {
     return damage == Damage { ..full, outcome: :no_headroom, is_capped: false }
       and every at in start..end { after[at] == before[at] }
   }

@@ -251,9 +251,18 @@ class MendWavTest(unittest.TestCase):
     def test_a_capped_line_says_which_level_held_it(self):
         self.write([[max(-30000, min(5 * sample, 30000)) for sample in plain()[:4800]]], rate=48000)
         for flags, ending in [([], "full scale"), (["--peak-level", "32767"], "the peak level"),
-                              (["--peak-level", "1"], "the peak level")]:
+                              (["--peak-level", "30001"], "the peak level")]:
             lines = self.run_caller(flags=flags).stdout.splitlines()
             self.assertEqual({line.partition("mended")[2] for line in lines} - {""}, {f" up to {ending}"})
+            self.result.unlink()
+
+    def test_peaks_that_holding_would_not_change_have_no_headroom(self):
+        self.write([[max(-6000, min(sample, 6000)) for sample in plain()]], rate=48000)
+        for level in ["1", "5000", "6000"]:
+            lines = self.run_caller(flags=["--peak-level", level]).stdout.splitlines()
+            self.assertEqual([line.partition(": ")[2] for line in lines],
+                             ["clipped peak, left alone: no headroom"] * 280)
+            self.assertEqual(self.result.read_bytes(), self.source.read_bytes())
             self.result.unlink()
 
     def test_a_peak_level_that_cannot_be_used_gets_the_usage(self):
