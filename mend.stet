@@ -12,6 +12,7 @@ import ./overloads
 import ./rebuilding
 import ./repairs { Draft }
 import ./silences
+import ./squares
 import ./static
 import ./thumps { Thump }
 import ./ticks
@@ -262,12 +263,13 @@ fn mark_all(
   marks
 }
 
-// Marks static, and then clicks.
+// Marks static, and then clicks of each shape.
 fn mark_bursts(sound: [i16], edit marks: [Mark], settings: Settings, rate: SampleRate) {
   require marks.size == sound.size
   claim only_adds(old marks, marks, :click)
 
   static.mark_static(sound, edit marks, rate)
+  squares.mark_squares(sound, edit marks, settings.click_threshold, rate)
   clicks.mark_clicks(sound, edit marks, settings.click_threshold, rate)
 }
 
