@@ -1,7 +1,9 @@
 # Notes
 
 ## Open questions
-None.
+- At 16 kHz and below, a very sharp pulse of the voice can reach the ceiling in one sample. Rule 3 says that it
+  mustn't shrink, but what leaps there in one sample is a click. It's taken for a click. Should it be left alone
+  when other peaks near it were clipped at that level, though a real click there would then stay?
 
 ## Rules that must always hold
 1. Every sample outside the listed repairs stays exactly as I recorded it. That's about calls that return.
@@ -78,10 +80,11 @@ None.
 - A flat run that the sound passes within 25 ms on both sides is a stuck sample, and not a clipped peak.
 - A clipped peak whose estimate is no higher than the ceiling is listed as mended, and keeps its values.
 - A smooth burst that rises over several samples, and has others like it within 25 ms, is a pulse of the voice.
-- A click of up to four samples is listed by itself, without a pulse of the voice that's next to it.
+- A click of up to four samples is listed without a pulse of the voice that's next to it, if they can be told apart.
+- A square click of up to 3 ms is listed whole, if both of its leaps are at least 600 and stand far above the sound.
 - A click that leaps to the ceiling in one sample, or climbs steeply and then leaps away, isn't a clipped peak,
-  even with `clip_level`, so it may be made smaller.
-  Nor is crackle that overloads the recorder, if it has 5 ms of far smoother, unclipped sound on each side.
+  even with `clip_level`, so it may be made smaller. Nor is crackle that overloads the recorder, if it has 5 ms of
+  far smoother, unclipped sound on each side.
 - A burst of noise is listed as a click. One that's longer than 30 ms is only found if it starts and stops
   abruptly, and is listed with up to 2 ms to spare on each side. Noise that fades is taken for a consonant.
 - A burst of over 3 ms that fades out of a pause, or into one, is taken for speech and isn't listed.

@@ -62,10 +62,11 @@ If the level isn't a whole number in range, or is given twice, the caller prints
 
 The level only holds repairs, so **what was recorded beyond it can still be there**:
 - Sound that isn't being mended stays as recorded, and isn't listed for being loud.
-- A clipped sample never shrinks. If it was clipped beyond the level, it stays as recorded, and its entry is capped.
+- A clipped sample never shrinks. If it was clipped at or beyond the level, it stays as recorded.
+- If holding a repair would leave all of its samples as recorded, it's "left alone: no headroom", even if you marked it.
 - Where the speech itself is beyond the level, a held repair is a notch in it. If that would be further from the
   full repair than the damage is, the stretch is "left alone: no headroom". One that a damage mark adds to is
-  always held.
+  held anyway.
 
 For such a recording, lower the volume first, and then mend it.
 
@@ -96,7 +97,7 @@ bool mend_interview(int16_t *samples, size_t count) {
 |-|-|-|
 | `sample_rate` | | From 8,000 to 384,000 |
 | `max_length` | 10 ms | The most samples in a row that may be rebuilt. With 0, damage is only reported |
-| `clip_level` | none | For clipping that isn't quite flat: the distance from zero at which a peak counts as clipped. Flat tops are found without it |
+| `clip_level` | none | For clipping that isn't flat: the distance from zero at which a peak counts as clipped. Tops that are flat to within ±2 are found without it |
 | `click_threshold` | 10 | How many times the usual prediction error a click has to be. Lower finds more clicks, and takes more of the voice for them |
 | `peak_level` | none | The distance from zero, from 1 to 32,767, at which both calls hold repairs. Set it with `(mend_IntOrNone){.is_some = true, .value = 29204}` |
 
@@ -104,7 +105,7 @@ bool mend_interview(int16_t *samples, size_t count) {
 |-|-|
 | `mended` | The samples were rebuilt. `is_capped` says if one had to be held at the peak level or at full scale |
 | `too_long` | Left alone, since it's longer than `max_length` |
-| `no_headroom` | Left alone, since a peak that's clipped at full scale can't grow, or since a repair that's held at the peak level would be worse than the damage. Halve the volume, without dither, and call again |
+| `no_headroom` | Left alone, since a peak that's clipped at full scale can't grow, or since a repair that's held at the peak level would change nothing, or be worse than the damage. Halve the volume, without dither, and call again |
 | `no_context` | Left alone, since the sound around it isn't enough to predict from |
 | `kept` | Left alone, since some of it is under a keep mark |
 | `not_marked` | Left alone, since only what's marked was asked for, and none of it is under a damage mark |
@@ -128,11 +129,11 @@ alone whole. Where several outcomes apply, it gets the first of `too_long`, `kep
 and `no_context`.
 
 An hour at 48 kHz with occasional damage takes under a minute on one core. Heavy clipping throughout can take
-4 times as long as the recording plays, 12 times at 96 kHz, and 60 times at 384 kHz. A call needs about a byte
-of memory for each sample, or 4 if there's a thump. It also needs up to 5 KB for each sample of its longest
-repair, so keep `max_length` small. With a peak level it keeps a copy, and needs 3 bytes a sample, or 4 with a thump.
+4 times as long as the recording plays, 12 times at 96 kHz, and 60 times at 384 kHz. A call needs about 3 bytes
+of memory for each sample, or 6 if there's a thump. It also needs up to 5 KB for each sample of its longest
+repair, so keep `max_length` small.
 
-The call with marks works on a copy, so it needs up to 4 bytes a sample. It works out even the repairs that are
+The call with marks works on a copy, so it needs 4 bytes a sample, or 6 with a thump. It works out even the repairs that are
 turned down, since the others can depend on them, so keep marks and `only_marked` save no time. On an hour's
 recording it takes up to about 3 seconds more than the plain call, even with 100,000 keep marks.
 
@@ -143,7 +144,8 @@ buffer may be partly repaired, so **load the recording again**.
 **Finding the damage and estimating what it hid aren't proved.** The rules below are about what's done with the
 damage that was found, rightly or wrongly. So `mended` doesn't promise that a stretch is better. Good sound that's
 taken for damage is replaced, a clipped peak that's taken for a click can shrink or change sign, and long damage
-that's only partly found can be partly changed. [REVIEWS.md](REVIEWS.md) has known cases that come out far worse.
+that's only partly found can be partly changed. The sections below give the known limits, and so do bugs 4, 6, 7, 9
+and 10 in [REVIEWS.md](REVIEWS.md).
 
 These hold of both calls, for every recording and all settings:
 - Every sample outside the stretches listed as `mended` stays exactly as recorded.
@@ -169,12 +171,14 @@ With no peak level:
 With a peak level:
 - No sample gets a new value that's further from zero than the level. A recorded value can stay beyond it, even
   in a stretch that's listed as mended and capped.
-- A stretch whose repair stays within the level, or that's left alone anyway, has the entry and the samples that
+- Every capped entry has a sample that changed.
+- A stretch whose repair stays within the level uncapped, or that's left alone anyway, has the entry and the samples that
   it gets with no level.
 - Any other repair is held and capped. Its samples that would pass the level stop there, but one that was clipped
   beyond the level stays as recorded.
-- The exception is where holding would leave a stretch further from its full repair than the damage is, by the sum
-  of the squares. Then it has `no_headroom`, and none of it changes. It's still held if your marks add a sample to it.
+- There are two exceptions, which have `no_headroom`, aren't capped and don't change. One is where holding would
+  leave every sample as recorded. The other is where it would leave a stretch further from its full repair than the
+  damage is, by the sum of the squares, and your marks add no sample to it.
 
 With marks, in either scope:
 - A sample under a keep mark never changes.
@@ -189,8 +193,9 @@ That each estimate is a finite number is checked on every call, and the solver g
 
 ## What's only tested
 Finding the damage, telling its kinds apart, leaving good speech alone and how close a repair comes to the
-original are only tested, as is the C caller. That includes finding the whole of a thump, and ignoring an
-offset and carrying it on. It's also only tested that the solver doesn't give up, which no known input makes
+original are only tested, as is the C caller. That includes finding the whole of a thump, ignoring an offset and
+carrying it on, finding steep or rippled peaks, keeping the pause between clicks quiet, and finding a dropout that
+has a tick in it. It's also only tested that the solver doesn't give up, which no known input makes
 it do. The tests use synthetic speech, so listen to the first real results.
 
 Of the call with marks, it's only tested that it gives the plain call's answers when there are none, that their
@@ -226,6 +231,38 @@ Where the library isn't always right, tests on fixed sets of phrases fail if the
 | Pauses, put anywhere in a phrase, that lead to something being listed | 13 of 300 | 5 of 200 | 1 of 100 |
 | Loud clicks of up to 8 ms that are mended by over 10 dB | | 72 of 100 | 49 of 60 |
 
+## Which clipped peaks can be missed
+A top may be uneven by up to 2 either way, as dither leaves it, with no setting needed. It takes six or more such
+samples on one side of zero within a fifth of a second, and few others that come close.
+
+**Beyond ±2, clipping isn't found unless you give `clip_level`,** which the WAV caller can't set. Most such peaks
+are left as recorded and aren't listed. But a long top can be taken for a dropout, and a corner for a click, and
+then it can shrink. With a ripple of ±4, that's up to a third of synthetic vowels, and about 1 in 10 or fewer end
+up worse. At 16 kHz it's nearly all of those with very sharp pulses.
+
+A peak may rise as steeply as it likes, if it takes two samples or more. The step before the last has to be an eighth
+of the last, and three times the mean step of the 10 ms before. **What leaps to the ceiling in one sample is a
+click,** and so is what climbs steeply and then leaps away. At 16 kHz a very sharp pulse can do that, and be cut down.
+
+A smooth tone that's clipped for most of its length can end up further from the original, though no peak shrinks.
+
+## Small clicks, crackle and silent ends
+A click of up to four samples is mended by itself, without any pulse of the voice beside it. Where it can't be told
+from a pulse that has others like it within 25 ms, it's mostly left as recorded and isn't listed, even if it's
+larger. A few small clicks next to a pulse are still made worse. For one sample, that's under 1 in 100 at 48 kHz
+and 2 in 100 at 16 kHz. For three samples at 16 kHz, it's up to 1 in 12.
+
+A tick is never taken for the sound on one side of a dropout, so the pause between clicks isn't filled. A tick
+leaps out of hiss, and falls back into it within 1 ms. It may last 3 ms if it's flat or dies away, and 8 ms if it's
+noise that switches on and off. Anything else is taken for a scrap of speech. Where crackle begins on the fade of
+a word, some samples of the pause can still be rebuilt louder than 300. That's about 1 crackle in 100 with clicks
+of one sample, and up to 1 in 9 with bursts of a millisecond or more. A burst that hides the fade can get the whole
+crackle listed as a dropout that's too long. Dense crackle of over 30 ms can be listed as one click that's too long.
+
+Digital silence at either end is no damage, and the speech is searched as it would be without it. So noise that's
+the only sound between two silent ends isn't listed. Ends that are dithered by ±1 don't make the speech a click
+either, but louder hiss at both ends can, if the recording's own is eight times as rough.
+
 ## Which thumps can be missed
 When a plug moves, the wave leaps off center and drifts back. Such a thump is looked for where it leaps in one
 sample by at least 2,000 and twice the highest peak within 25 ms, and then falls steadily to a tenth in 3 to
@@ -246,6 +283,7 @@ times its length. That's about 1 square click in 200 at 44.1 kHz, 1 in 25 at 16 
 A dropout that leaves hiss is looked for where it lasts 2 ms or more, the sound stops and comes back
 abruptly, and the hiss is at most a hundredth (40 dB) of the level of the 10 ms on each side. It's listed
 whole, with at most 1 ms to spare on each side. Runs of zeros or of a stuck sample are found too.
+With a tick inside, it's still one dropout, tick and all.
 A recorder's constant offset of up to 1,000 is ignored. It stays in the recording, and repairs carry it on.
 
 These can be missed, and **a missed dropout may still be listed as mended clicks at its edges**:
@@ -255,6 +293,10 @@ These can be missed, and **a missed dropout may still be listed as mended clicks
 - One whose cut looks like a fade, because the sound happened to be faint just there. In synthetic speech
   that's about 1 in 500 in vowels, up to 1 in 60 in an "s" at 8 kHz, and half in a creaky voice that dies
   away between its pulses.
+- One with a longer sound inside than a tick, or with a tick right at an edge. That's within two samples for a tick
+  of one sample, six if it's faint, and half a millisecond for a longer one. With ticks drawn anywhere, and a fifth
+  of them near an edge, up to 1 in 40 was split or missed with ticks of one sample (1 in 16 at 8 kHz), and up to 1
+  in 5 with longer ticks (1 in 4 at 8 kHz).
 - One that begins within 10 ms of a sharp start after a pause, as in a "t", which looks like a click in
   that pause.
 
