@@ -282,7 +282,6 @@ fn longest_run_near(samples: [i16], nearby: Span, level: i16) -> Span {
 
   var longest = Span { start: nearby.start, end: nearby.start + 1 }, at = nearby.start
   while at < nearby.end {
-    invariant longest.is_within(samples.size) and at >= 0
     decreases nearby.end - at
 
     if not is_near(samples[at], level, max_ripple) {

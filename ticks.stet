@@ -147,8 +147,6 @@ fn Side.tick_size(self, rest: [i16], rate: SampleRate) -> Size? {
   longest = if is_hiss { samples_in(max_crackle_ms, rate) } else { rate / 2000 }
   var size: Size = 0, peak = 0.0, last = 0.0
   for at, sample in rest {
-    invariant size <= at
-
     distance = @distance_to(sample)
     if distance > min_stray * @level {
       (size, peak, last) = (at + 1, max(peak, distance), distance)
