@@ -1,8 +1,10 @@
 // Tests that no plain click of a crackle is left unlisted, however close the others are.
 
+import random
 import ./mend { Damage, Settings, default_settings, repair }
 import ./marks { SampleRate, Span, samples_in }
 import ./speech
+import ./steps { largest_step }
 
 // A recording, and the same with a click at each of some places.
 type Crackle { original: List<i16>, damaged: List<i16>, clicks: List<Span>, rate: SampleRate }
@@ -108,4 +110,169 @@ test "a steady voice, a vowel of pulses and a loud consonant aren't crackle" {
   sounds = [plain_recording(), speech.pulses(), speech.pulses(is_soft: true), consonant]
   expect Crackle(sounds[each(0..4)]).mended().0 == []
   expect Crackle(plain_recording(16_000), 16_000).mended().0 == []
+}
+
+// A fifth of a second of a hum, a vowel, a vowel of pulses, a vowel with a pause in it, or a pause.
+fn drawn_sound(rate: SampleRate, seed: Int) -> List<i16> {
+  match seed % 5 {
+    0 => speech.with_hiss(speech.hum(rate, F64(90 + seed % 60)).first_items(rate / 5), 20)
+    1 => speech.vowel(rate, seed, peak: 5000.0)
+    2 => speech.pulses(is_soft: true).first_items(rate / 5).list()
+    3 => {
+      pause = Span { start: rate / 25, end: rate / 20 }
+      speech.with_hiss(speech.with_pause(speech.vowel(rate, seed, 5000.0), pause, rate / 100), 4)
+    }
+    else => speech.with_hiss(List.filled(rate / 5, i16(0)), seed % 3 * 10)
+  }
+}
+
+// Clicks that are flat, die away, swell or swing. Each has a largest step of 8.
+const shapes: List<List<Int>> = [
+  [8],
+  [8, 8],
+  [8, 8, 8, 8],
+  [8, 4, 2, 1],
+  [1, 2, 4, 8],
+  [4, -4],
+  [2, -4, 4],
+  [8, 2, 6],
+]
+
+// Adds up to 60 plain clicks of any shape and sign, the smallest of which are only just plain. From
+// the end of one to the start of the next, there are `least` to `most` samples.
+fn drawn_crackle(sound: [i16], rate: SampleRate, seed: Int, least: Size, most: Size) -> Crackle {
+  var rng = random.new(seed), crackle = Crackle(sound, rate)
+  var at = rng.between(rate / 100, rate / 25)
+  for _ in 0..rng.between(3, 60) {
+    shape = shapes[rng.below(shapes.size)]
+    near = Span { start: at, end: at + shape.size }.widened(samples_in(5, rate), rate / 5)
+    plain = max(2000, 4 * largest_step(crackle.original[near.start..near.end]))
+    unit = rng.between(plain, 3 * plain).ceil_div(8) * (2 * rng.below(2) - 1)
+    crackle.add(at, shape.map(value => value * unit))
+    at = min(at + shape.size + rng.between(least, most), rate / 5 - 4)
+    if at == rate / 5 - 4 { break }
+  }
+
+  crackle
+}
+
+// Whether a click is inside an entry that's left alone, or mended to within half of its damage.
+fn Crackle.is_dealt_with(self, click: Span, report: [Damage], samples: [i16]) -> Bool {
+  entry = entry_of(click, report) else return false
+  (start, end) = (entry.start, entry.start + entry.length)
+  entry.outcome != :mended
+    or speech.improvement(@original[start..end], @damaged[start..end], samples[start..end]) > 6.0
+}
+
+test "plain clicks that are 1 ms or more apart are all mended, in any voice or pause" {
+  set_time_limit(120s)
+  rate: SampleRate = each(16_000, 48_000)
+  longest = each(rate / 1000, rate / 400)
+  for seed in 0..15 {
+    drawn_crackle(drawn_sound(rate, seed), rate, seed, rate / 1000, longest).expect_all_mended()
+  }
+}
+
+test "no plain click stays unlisted or is wrongly called mended, however close the others are" {
+  set_time_limit(120s)
+  most: Size = each(4, 24, 120, 480)
+  misleading = List.filled_by(15, seed => seed).filter(seed => {
+    crackle = drawn_crackle(drawn_sound(48_000, seed), 48_000, seed, 0, most)
+    (report, samples) = crackle.mended()
+    not crackle.clicks.all(click => crackle.is_dealt_with(click, report, samples))
+  })
+
+  expect misleading == []
+}
+
+// The faint tail of a click can't be told from the noise, so it may be left out of the entry.
+test "plain clicks in an \"s\" are all mended too, if they're 1 ms or more apart" {
+  set_time_limit(120s)
+  for seed in 0..5 {
+    sound = speech.sibilant(48_000, seed).map(sample => sample / 3)
+    crackle = drawn_crackle(sound, 48_000, seed, 48, 120)
+    (report, samples) = crackle.mended()
+    expect report.size == crackle.clicks.size
+    for i, click in crackle.clicks {
+      expect report[i].start < click.end and click.start < report[i].start + report[i].length
+    }
+
+    expect speech.improvement(sound, crackle.damaged, samples) > 15.0
+  }
+}
+
+// At 8 kHz, clicks of four samples that are 1 ms apart are half of the sound. README.md gives that
+// as a limit.
+test "a regular crackle at a low rate is all mended, and its tails aren't taken for the voice" {
+  tail: List<Int> = [12_000, 6000, 3000, 1500]
+  (rate, spacing, size) = each((8_000, 8, 1), (8_000, 16, 4), (16_000, 16, 4))
+  Crackle(plain_recording(rate), rate)
+    .with_row(1000, spacing, 100, tail[..size])
+    .expect_all_mended()
+}
+
+test "a crackle is all mended, even if it lasts from the first sample to the last" {
+  set_time_limit(120s)
+  rate: SampleRate = each(11_025, 16_000, 44_100, 96_000)
+  original = speech.with_hiss(speech.hum(rate, 140.0).first_items(rate / 8).map(s => s / 2), 20)
+  spacing = rate.ceil_div(1000)
+  count = (original.size - 1) / spacing + 1
+  Crackle(original[..(count - 1) * spacing + 1], rate)
+    .with_row(0, spacing, count, [8000])
+    .expect_all_mended()
+}
+
+test "clicks that overload the recorder are all mended, and aren't kept as peaks" {
+  fault: List<Int> = each([60_000], [60_000, -60_000, 60_000, -60_000])
+  rate: SampleRate = each(16_000, 48_000)
+  Crackle(speech.vowel(rate, 1, peak: 5000.0), rate)
+    .with_row(rate / 20, rate / 800, 30, fault)
+    .expect_all_mended()
+}
+
+test "a crackle in a clipped voice is mended, and no peak beside its clicks shrinks" {
+  original = speech.vowel(48_000, each(0..4))
+  crackle = Crackle(speech.clipped(original, 8000)).with_row(3000, 70, 50, [each(12_000, -12_000)])
+  (report, samples) = crackle.mended()
+  expect crackle.clicks.all(click => entry_of(click, report)?.outcome == :mended)
+  expect speech.improvement(original, crackle.damaged, samples) > 10.0
+  for at, sample in crackle.damaged {
+    if sample == crackle.original[at] and original[at].abs() > 8000 {
+      expect samples[at] * sample.sign() >= 8000
+    }
+  }
+}
+
+test "no vowel of sharp pulses is taken for crackle, however high its pitch" {
+  set_time_limit(120s)
+  pulse = speech.pulses()[5000..5500].list()
+  period: Size = each(100, 130, 170, 250, 350)
+  var vowel = List.filled(6000, i16(0))
+  for start in 500..5000 by period {
+    fade = min(start - 500, 5000 - start).clamp(0, 960)
+    for i, value in pulse { vowel[start + i] += i16(value * fade / 960) }
+  }
+
+  expect Crackle(speech.with_hiss(vowel, 20)).mended().0 == []
+}
+
+test "no loud consonant is taken for crackle" {
+  set_time_limit(120s)
+  rate: SampleRate = each(8_000, 16_000, 48_000)
+  listed = List.filled_by(20, seed => seed).filter(seed => {
+    var rng = random.new(seed), noise = List.filled(rate / 8, i16(0))
+    speech.add_noise(
+      edit noise,
+      Span { start: seed, end: noise.size },
+      1000.0 + 7000.0 * rng.float(),
+    )
+    fade = rng.between(samples_in(5, rate), samples_in(20, rate))
+    for pause in [Span { start: 0, end: rate / 50 }, Span { start: rate / 10, end: noise.size }] {
+      noise = speech.with_pause(noise, pause, fade)
+    }
+
+    Crackle(speech.with_hiss(noise, 20), rate).mended().0 != []
+  })
+
+  expect listed == []
 }
