@@ -120,14 +120,16 @@ fn goes_on_more_smoothly(passage: [i16], after: [i16]) -> Bool {
     and roughness(passage) > 2 * roughness(after)
 }
 
-// The order is enough for the resonances of the mouth, but too low to learn a click by heart.
+// This order is enough for the resonances of the mouth, but too low to learn a click by heart.
+pub fn search_order(rate: SampleRate) -> Size { min(8 + rate / 2000, 48) }
+
 fn learn(sound: [F64], marks: [Mark], passage: Span, rate: SampleRate) -> Predictor {
   require marks.size == sound.size, passage.end <= sound.size
 
   // A recording's last passage may be short, and then it borrows from the one before.
   start = max(passage.end - samples_in(passage_ms, rate), 0)
   lessons = intact_spans(marks[start..passage.end])
-  Predictor.learn(sound[start..passage.end], lessons, min(8 + rate / 2000, 48))
+  Predictor.learn(sound[start..passage.end], lessons, search_order(rate))
 }
 
 type Search {

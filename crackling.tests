@@ -74,6 +74,12 @@ test "with a limit of 0, they're all listed as too long" {
   expect samples == crackle.damaged
 }
 
+test "a far higher threshold leaves them alone" {
+  var samples = Crackle(plain_recording()).with_row(5000, 70, 30, [8000]).damaged
+  expect repair(edit samples, Settings { ..default_settings(48_000), click_threshold: 1000.0 })
+    == []
+}
+
 test "a long crackle of varied sizes, signs and spacing is all mended" {
   var crackle = Crackle(plain_recording())
   for k in 0..200 {

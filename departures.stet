@@ -9,7 +9,7 @@ import ./predictor { Predictor }
 pub const level_blocks = 12
 
 // Nothing can be predicted more closely than a sample is rounded.
-const min_error = 0.5
+pub const min_error = 0.5
 
 // The sizes of the prediction errors. A click's forward errors begin where it does and trail after
 // it, while its backward errors end where it does. Both are 0 where there's nothing to judge by.

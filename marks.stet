@@ -65,6 +65,13 @@ pub fn steady_run(samples: [i16], start: Size, tolerance: Int = 0) -> Span {
   Span { start, end }
 }
 
+// Every mark has been kept, and no more samples are clipped.
+pub spec fn keeps_marks(before: [Mark], after: [Mark]) -> Bool {
+  after.size == before.size and every at in 0..before.size {
+    after[at] == before[at] or (before[at] == :intact and after[at] != :clipped)
+  }
+}
+
 // Every mark has been kept, and the only new ones are of the given kind.
 pub spec fn only_adds(before: [Mark], after: [Mark], kind: Mark) -> Bool {
   after.size == before.size and every at in 0..before.size {

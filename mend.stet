@@ -6,15 +6,16 @@ must not panic
 import ./choices { Choices }
 import ./clicks
 import ./clipping
+import ./crackle { Click }
 import ./dropouts
-import ./marks { Mark, SampleRate, only_adds }
+import ./marks { Mark, SampleRate, keeps_marks, only_adds }
 import ./overloads
 import ./rebuilding
 import ./repairs { Draft }
 import ./silences
 import ./squares
 import ./static
-import ./thumps { Thump }
+import ./thumps
 import ./ticks
 
 pub type Damage = repairs.Damage
@@ -33,7 +34,8 @@ pub data Settings {
   clip_level: Int?,
   // How many times the usual prediction error a click has to be. It has to be more than 1. Lower
   // values find fainter clicks, and take more of the voice for clicks. Static, thumps, and
-  // crackle that overloads the recorder, are found whatever it is.
+  // crackle that overloads the recorder, are found whatever it is. Above 10, a plain click has to
+  // leap further too, in proportion.
   click_threshold: F64,
   // The distance from zero, from 1 to 32,767, at which repairs are held. It plays no part in
   // finding damage. With none, they're held at full scale.
@@ -86,7 +88,8 @@ export fn repair(edit samples: [i16], settings: Settings) -> List<Damage> fails 
 
   // A sample that's found clipped doesn't shrink, whatever else is found there.
   claim if succeeds {
-    spec peaks = find_clipping(old samples, settings, settings.sample_rate)
+    spec plain = crackle.find_clicks(old samples, settings.click_threshold, settings.sample_rate)
+    spec peaks = find_clipping(old samples, plain, settings, settings.sample_rate)
     repairs.clipped_samples_only_grow(peaks, old samples, samples)
   }
 
@@ -188,7 +191,8 @@ export fn repair_with_marks(
   }
 
   claim if succeeds {
-    spec peaks = find_clipping(old samples, settings, settings.sample_rate)
+    spec plain = crackle.find_clicks(old samples, settings.click_threshold, settings.sample_rate)
+    spec peaks = find_clipping(old samples, plain, settings, settings.sample_rate)
     repairs.clipped_samples_only_grow(peaks, old samples, samples)
   }
 
@@ -229,38 +233,47 @@ fn checked_rate(settings: Settings) -> SampleRate fails BadSetting {
 
 // Returns the marks of all the detectors. A sample keeps its first mark.
 internal fn find_damage(samples: [i16], settings: Settings, rate: SampleRate) -> List<Mark> {
-  found = thumps.find_thumps(samples, rate)
+  plain = crackle.find_clicks(samples, settings.click_threshold, rate)
 
-  // Most recordings have no thumps, and needn't be copied.
-  if found.is_empty() { return mark_all(samples, samples, found, settings, rate) }
-  mark_all(samples, thumps.without(samples, found), found, settings, rate)
+  // Clipping comes before dropouts, because a flat top also looks like one.
+  var marks = find_clipping(samples, plain, settings, rate)
+
+  // Most recordings have no crackle or thumps, and needn't be copied.
+  if crackle.any_covered(plain) {
+    mark_among_thumps(crackle.covered(samples, plain), edit marks, settings, rate)
+  } else {
+    mark_among_thumps(samples, edit marks, settings, rate)
+  }
+
+  crackle.mark_clicks(samples, plain, edit marks, rate)
+  marks
 }
 
-// `sound` is the recording without the thumps that were `found`. With them, a pause before one
-// could be taken for a dropout, and a consonant for crackle.
-fn mark_all(
-  samples: [i16],
-  sound: [i16],
-  found: [Thump],
-  settings: Settings,
-  rate: SampleRate,
-) -> List<Mark> {
-  require sound.size == samples.size
-  proved require thumps.are_within(found, samples.size)
-  claim only_adds(
-    find_clipping_and_dropouts(samples, sound, found, settings, rate).0,
-    result,
-    :click,
-  )
+// Marks the thumps, and the dropouts and clicks in the sound that lies under them.
+fn mark_among_thumps(samples: [i16], edit marks: [Mark], settings: Settings, rate: SampleRate) {
+  require marks.size == samples.size
+  claim keeps_marks(old marks, marks)
 
-  var (marks, under) = find_clipping_and_dropouts(samples, sound, found, settings, rate)
+  found = thumps.find_thumps(samples, rate)
+  if found.is_empty() { return mark_faults(samples, edit marks, settings, rate) }
+
+  // With the thumps, a pause before one could be taken for a dropout, and a consonant for crackle.
+  thumps.mark_dropouts_among(samples, found, edit marks, rate)
+  mark_faults(thumps.without(samples, found), edit marks, settings, rate)
+  thumps.mark_thumps(found, edit marks, rate)
+}
+
+// Marks dropouts, and then clicks.
+fn mark_faults(sound: [i16], edit marks: [Mark], settings: Settings, rate: SampleRate) {
+  require marks.size == sound.size
+  claim keeps_marks(old marks, marks)
+
+  under = ticks.without_ticks(sound, marks, rate)
+  dropouts.mark_dropouts(under, edit marks, rate)
   ticks.mark_ticks(sound, under, edit marks, settings.click_threshold, rate)
   for part in silences.parts(sound, rate) {
     mark_bursts(sound[part.start..part.end], edit marks[part.start..part.end], settings, rate)
   }
-
-  thumps.mark_thumps(found, edit marks, rate)
-  marks
 }
 
 // Marks static, and then clicks of each shape.
@@ -273,38 +286,24 @@ fn mark_bursts(sound: [i16], edit marks: [Mark], settings: Settings, rate: Sampl
   clicks.mark_clicks(sound, edit marks, settings.click_threshold, rate)
 }
 
-// Marks clipping and then dropouts, in that order because a flat top also looks like a dropout.
-// Returns the marks, and the sound that lies under the ticks.
-fn find_clipping_and_dropouts(
+// Marks what reached the ceiling as clipped, or as a click if it was crackle that did. The `plain`
+// clicks are bridged, or they could pass for a ceiling or hide one.
+fn find_clipping(
   samples: [i16],
-  sound: [i16],
-  found: [Thump],
+  plain: [Click],
   settings: Settings,
   rate: SampleRate,
-) -> (List<Mark>, List<i16>) {
-  require sound.size == samples.size
-  claim only_adds(find_clipping(samples, settings, rate), result.0, :dropout)
-  claim result.0.size == samples.size and result.1.size == samples.size
-
-  var marks = find_clipping(samples, settings, rate)
-  if not found.is_empty() { thumps.mark_dropouts_among(samples, found, edit marks, rate) }
-  under = ticks.without_ticks(sound, marks, rate)
-  dropouts.mark_dropouts(under, edit marks, rate)
-  (marks, under)
-}
-
-// Marks what reached the ceiling as clipped, or as a click if it was crackle that did.
-fn find_clipping(samples: [i16], settings: Settings, rate: SampleRate) -> List<Mark> {
+) -> List<Mark> {
+  proved require crackle.are_within(plain, samples.size)
   claim result.size == samples.size
 
+  sound = crackle.bridged(samples, plain)
   var marks = List.filled(samples.size, Mark.intact)
-  clipping.mark_rippled_tops(samples, edit marks, rate)
-  clipping.mark_flat_tops(samples, edit marks, rate)
-  clipping.mark_equal_peaks(samples, edit marks, rate)
-  if settings.clip_level is some(level) {
-    clipping.mark_from_level(samples, edit marks, level, rate)
-  }
-
-  overloads.mark_crackle(samples, edit marks, rate)
+  clipping.mark_rippled_tops(sound, edit marks, rate)
+  clipping.mark_flat_tops(sound, edit marks, rate)
+  clipping.mark_equal_peaks(sound, edit marks, rate)
+  if settings.clip_level is some(level) { clipping.mark_from_level(sound, edit marks, level, rate) }
+  overloads.mark_crackle(sound, edit marks, rate)
+  crackle.unclip(samples, plain, edit marks)
   marks
 }

@@ -1,0 +1,283 @@
+// Finds plain clicks, which leap far more than the speech near them ever does. Those of a crackle
+// are covered before other damage is looked for. Otherwise they'd raise the usual prediction error
+// until none of them stood out, or run together into one long click.
+
+import ./clicks { max_tick_ms, search_order }
+import ./covers { Cover }
+import ./leaps { Suspect, leap_of, max_size, min_leap, reach_ms }
+import ./marks {
+  Mark, SampleRate, Span, add_marks, damaged_spans, intact_spans, only_adds, samples_in,
+}
+import ./steps { Step, largest_step }
+
+// The suspects that begin within this time are judged together.
+const passage_ms = 40
+
+// A leap of four times the speech's largest step has to be found, and the rest allows for error in
+// estimating what it hid. A `click_threshold` above the usual raises that in proportion.
+const min_contrast = 3.5
+const usual_threshold = 10.0
+
+// A click comes back to within this share of its leap, where a thump or an edge doesn't.
+const max_shift = 1.0 / 3.0
+
+// A crackle has at least this many clicks in a row, with no more than `max_tick_ms` between them.
+// The pulses of a voice are further apart.
+const min_run = 3
+
+// Below this rate, a pulse can be as brief as a click. But it has others like it in its flanks, so
+// a click that's not in a crackle has to be this many times any step there.
+const min_clear_rate = 32_000
+const flank_ms = 25
+const pulse_ratio = 2.5
+
+// A plain click or a cluster of them, and the largest step of the speech near it. `cover` is the
+// speech under a click that's to be covered.
+pub type Click { span: Span, speech_step: F64, cover: List<i16>? = none }
+  where cover is not some(speech) or speech.size == span.size()
+
+fn Click.is_cluster(self) -> Bool { @span.size() > max_size }
+
+// Whether a step is too large for the speech near this click.
+fn Click.is_leap(self, step: Step) -> Bool { F64(step) > 2.0 * @speech_step }
+
+pub spec fn are_within(plain: [Click], size: Int) -> Bool {
+  every click in plain { click.span.end <= size }
+}
+
+// Returns the plain clicks in order.
+pub fn find_clicks(samples: [i16], threshold: F64, rate: SampleRate) -> List<Click> {
+  claim are_within(result, samples.size)
+
+  suspects = leaps.find_suspects(samples, rate)
+  contrast = min_contrast * max(threshold / usual_threshold, 1.0)
+
+  // Covering takes time, so a passage is passed over if all that's likely near it may be pulses.
+  likely = suspects.filter(suspect => suspect.is_likely)
+  leads = sorted_out(samples, likely.map(one => Click { span: one.span, speech_step: 0.0 }), rate)
+
+  size = samples_in(passage_ms, rate)
+  var found = List<Click>()
+  for start in 0..samples.size by size {
+    passage = Span { start, end: min(start + size, samples.size) }
+    window = window_of(passage, samples.size, rate)
+    lead = leads.get(leads.partition_point(click => click.span.end < window.start)) else break
+    if lead.span.start < window.end {
+      found += clicks_in(samples, suspects, passage, contrast, rate)
+    }
+  }
+
+  sorted_out(samples, found, rate)
+}
+
+// Returns the clicks among the suspects that begin in `passage`. Those around it are covered too,
+// so that they aren't taken for the speech.
+fn clicks_in(
+  samples: [i16],
+  suspects: [Suspect],
+  passage: Span,
+  contrast: F64,
+  rate: SampleRate,
+) -> List<Click> {
+  require passage.end <= samples.size
+  proved require leaps.are_within(suspects, samples.size)
+  claim are_within(result, samples.size)
+
+  window = window_of(passage, samples.size, rate)
+  later = suspects[suspects.partition_point(suspect => suspect.span.end < window.start)..]
+  near = later[..later.partition_point(suspect => suspect.span.start < window.end)]
+  if not near.any(suspect => begins_in(suspect, passage)) { return [] }
+
+  recorded = samples[window.start..window.end]
+  spans = near.map(suspect => part_in(window, suspect.span))
+  var (speech, all) = covers.cover_all(recorded, spans, rate)
+
+  // What a cluster hid is too long to estimate closely, so it doesn't count.
+  for span in spans {
+    if span.size() > max_size { bridge(edit speech, span.widened(2, speech.size)) }
+  }
+
+  var found = List<Click>()
+  for i, suspect in near {
+    cover = all[i]
+    leap = max(F64(leap_of(samples, suspect.span)), cover.leap)
+    speech_step = step_near(speech, cover.span, reach_ms, rate)
+    is_plain = leap >= F64(min_leap) and leap >= contrast * speech_step
+    if not is_plain or not begins_in(suspect, passage) { continue }
+
+    if suspect.span.size() > max_size {
+      if suspect.is_likely { found.push(Click { span: suspect.span, speech_step }) }
+    } else if cover.span.size() > 0 and (cover.suits or comes_back(recorded, cover.span, leap)) {
+      found.push(Click {
+        span: Span { start: window.start + cover.span.start, end: window.start + cover.span.end },
+        speech_step,
+        cover: if cover.suits { speech[cover.span.start..cover.span.end].list() } else { none },
+      })
+    }
+  }
+
+  found
+}
+
+// The speech near a passage's suspects, and enough beyond that to predict it from.
+fn window_of(passage: Span, size: Size, rate: SampleRate) -> Span {
+  require passage.end <= size
+
+  passage.widened(samples_in(2 * reach_ms, rate), size)
+}
+
+fn begins_in(suspect: Suspect, passage: Span) -> Bool {
+  passage.start <= suspect.span.start < passage.end
+}
+
+// Returns the part of `span` that's in `window`, counted from the window's start.
+fn part_in(window: Span, span: Span) -> Span {
+  Span {
+    start: span.start.clamp(window.start, window.end) - window.start,
+    end: span.end.clamp(window.start, window.end) - window.start,
+  }
+}
+
+// Whether the wave is about where it was, once it's past `span`.
+fn comes_back(samples: [i16], span: Span, leap: F64) -> Bool {
+  require span.is_within(samples.size)
+
+  wave = span.widened(1, samples.size)
+  (F64(samples[wave.end - 1]) - F64(samples[wave.start])).abs() <= max_shift * leap
+}
+
+// Returns the largest step within some milliseconds of `span`.
+fn step_near(sound: [i16], span: Span, milliseconds: u16, rate: SampleRate) -> F64 {
+  require span.end <= sound.size
+
+  near = span.widened(samples_in(milliseconds, rate), sound.size)
+  F64(largest_step(sound[near.start..near.end]))
+}
+
+// Of the clicks that aren't in a crackle, drops those that may be pulses. The rest lose their
+// covers, since the search by prediction can see them, and finds any tails that they have. But at
+// an end of the recording it can only predict one way, and takes in too much.
+fn sorted_out(samples: [i16], found: [Click], rate: SampleRate) -> List<Click> {
+  proved require are_within(found, samples.size)
+  claim are_within(result, samples.size)
+
+  var rest = copy samples
+  for click in found { bridge(edit rest, click.span) }
+
+  gap = samples_in(max_tick_ms, rate)
+  var kept = List<Click>(), first: Size = 0
+  for i, click in found {
+    if found.get(i + 1) is some(next) and next.span.start - click.span.end <= gap { continue }
+    run = found[first..=i]
+    first = i + 1
+    if run.size >= min_run or run.any(each_click => each_click.span.size() > gap) {
+      kept.extend(run)
+      continue
+    }
+
+    for lone in run {
+      could_be_pulse = rate < min_clear_rate
+        and F64(leap_of(samples, lone.span))
+          <= pulse_ratio * step_near(rest, lone.span, flank_ms, rate)
+      is_at_end = min(lone.span.start, samples.size - lone.span.end) <= search_order(rate)
+      if not could_be_pulse {
+        kept.push(if is_at_end { lone } else { Click { ..lone, cover: none } })
+      }
+    }
+  }
+
+  kept
+}
+
+pub fn any_covered(plain: [Click]) -> Bool { plain.any(click => click.cover is not none) }
+
+// Returns the sound with the clicks of each crackle covered.
+pub fn covered(samples: [i16], plain: [Click]) -> List<i16> {
+  proved require are_within(plain, samples.size)
+  claim result.size == samples.size
+
+  var sound = copy samples
+  for click in plain {
+    if click.cover is some(speech) { sound[click.span.start..click.span.end].copy_from(speech) }
+  }
+
+  sound
+}
+
+// Returns the sound with a straight line across each click that's not in a cluster. Unlike a cover,
+// that keeps a clipped top flat.
+pub fn bridged(samples: [i16], plain: [Click]) -> List<i16> {
+  proved require are_within(plain, samples.size)
+  claim result.size == samples.size
+
+  var sound = copy samples
+  for click in plain {
+    if not click.is_cluster() { bridge(edit sound, click.span) }
+  }
+
+  sound
+}
+
+fn bridge(edit sound: [i16], span: Span) {
+  require span.end <= sound.size
+
+  wave = span.widened(1, sound.size)
+  if wave.size() == 0 { return }
+  (from, to) = (F64(sound[wave.start]), F64(sound[wave.end - 1]))
+  for i, edit sample in sound[span.start..span.end] {
+    value = from + (to - from) * F64(i + 1) / F64(span.size() + 1)
+    sample = i16(value.round().to_int_clamped(-32_768, 32_767))
+  }
+}
+
+// Makes clicks of the clipped samples that a click leaps to or from, so that they may shrink. They
+// overloaded the recorder, or fell on a top and were bridged at its height.
+pub fn unclip(samples: [i16], plain: [Click], edit marks: [Mark]) {
+  require marks.size == samples.size
+  proved require are_within(plain, samples.size)
+
+  for click in plain {
+    start = click.span.start
+    for part in damaged_spans(marks[start..click.span.end]) {
+      top = Span { start: start + part.start, end: start + part.end }
+      if click.is_leap(leap_of(samples, top)) { marks[top.start..top.end].fill(:click) }
+    }
+  }
+}
+
+// Marks the clicks, once all other damage has been marked.
+pub fn mark_clicks(samples: [i16], plain: [Click], edit marks: [Mark], rate: SampleRate) {
+  require marks.size == samples.size
+  proved require are_within(plain, samples.size)
+  claim only_adds(old marks, marks, :click)
+
+  for click in plain {
+    if click.cover is none and is_beside_dropout(marks, click.span, rate) { continue }
+    if not click.is_cluster() {
+      add_marks(edit marks, click.span, :click)
+    } else if has_intact_leap(samples, marks, click) {
+      // The search by prediction finds a cluster's ends exactly, if it finds it at all. Here its
+      // first and last clicks may have tails that don't leap.
+      add_marks(edit marks, click.span.widened(max_size - 1, marks.size), :click)
+    }
+  }
+}
+
+// Any sound stands far above a dropout, and ends as abruptly as a cluster where it's cut off.
+fn is_beside_dropout(marks: [Mark], span: Span, rate: SampleRate) -> Bool {
+  require span.end <= marks.size
+
+  reach = samples_in(reach_ms, rate)
+  marks[..span.start].last_items(reach).has(:dropout)
+    or marks[span.end..].first_items(reach).has(:dropout)
+}
+
+// Whether a cluster still has a leap between two unmarked samples.
+fn has_intact_leap(samples: [i16], marks: [Mark], click: Click) -> Bool {
+  require marks.size == samples.size, click.span.end <= samples.size
+
+  near = click.span.widened(1, samples.size)
+  wave = samples[near.start..near.end]
+  intact_spans(marks[near.start..near.end])
+    .any(part => click.is_leap(largest_step(wave[part.start..part.end])))
+}
