@@ -1,9 +1,9 @@
 # Notes
 
 ## Open questions
-- At 16 kHz and below, a very sharp pulse of the voice can reach the ceiling in one sample. Rule 3 says that it
-  mustn't shrink, but what leaps there in one sample is a click. It's taken for a click. Should it be left alone
-  when other peaks near it were clipped at that level, though a real click there would then stay?
+- Rules 16 and 17 clash where a plain click looks like the speech: mostly below 32 kHz, where a pulse of the voice
+  can be as brief as a click, and in an "s". There the samples are left as recorded, so some clicks go unlisted.
+  README.md gives the limits. Is that enough for recordings at 16 kHz and below?
 
 ## Rules that must always hold
 1. Every sample outside the listed repairs stays exactly as I recorded it. That's about calls that return.
@@ -32,10 +32,15 @@
 11. Turning down one repair changes no other. Keep marks and "only what's marked" leave every other stretch
     with exactly the entry and the samples that it would get without them, however near it is.
 12. Rules 1 to 5 and 7 hold whatever I mark. Rule 3 covers each sample that's marked or found clipped, and a
-    zero stays zero. Rules 6, 8 and 9 are about what's found, which no mark affects.
+    zero stays zero. Rules 6, 8, 9, 16 and 17 are about what's found, which no mark affects.
 13. No repair gives a sample a new value that's further from zero than my peak level.
 14. Without a peak level, nothing is held short of full scale, and the setting costs no time.
 15. Mending clicks never makes the pause between them loud.
+16. Every plain click in crackle is mended, or is inside a stretch that's listed as left alone, however many
+    others are near it and however long the crackle lasts. A plain click lasts up to four samples, and leaps in one
+    sample by at least 2,000, and by four times the largest step of the speech within 5 ms. Those that are 1 ms or
+    more apart are mended, within the limit. Closer ones may be listed together as one click.
+17. Undamaged speech isn't taken for crackle, even if it has sharp pulses or a loud consonant.
 
 ## Other rules that a user would notice
 - Damage that overlaps or touches is one stretch, whether marked or found, and its whole length counts toward
@@ -83,8 +88,11 @@
 - A click of up to four samples is listed without a pulse of the voice that's next to it, if they can be told apart.
 - A square click of up to 3 ms is listed whole, if both of its leaps are at least 600 and stand far above the sound.
 - A click that leaps to the ceiling in one sample, or climbs steeply and then leaps away, isn't a clipped peak,
-  even with `clip_level`, so it may be made smaller. Nor is crackle that overloads the recorder, if it has 5 ms of
-  far smoother, unclipped sound on each side.
+  even with `clip_level`, at 16 kHz or beside clipped peaks, so it may be made smaller. Nor is crackle that overloads
+  the recorder, if its clicks are plain or it has 5 ms of far smoother, unclipped sound on each side.
+- A `click_threshold` above 10 raises the four times that a plain click has to leap, in proportion. A lower one
+  doesn't lower it.
+- Plain clicks that are listed together have up to three samples to spare on each side, which count toward the limit.
 - A burst of noise is listed as a click. One that's longer than 30 ms is only found if it starts and stops
   abruptly, and is listed with up to 2 ms to spare on each side. Noise that fades is taken for a consonant.
 - A burst of over 3 ms that fades out of a pause, or into one, is taken for speech and isn't listed.

@@ -98,7 +98,7 @@ bool mend_interview(int16_t *samples, size_t count) {
 | `sample_rate` | | From 8,000 to 384,000 |
 | `max_length` | 10 ms | The most samples in a row that may be rebuilt. With 0, damage is only reported |
 | `clip_level` | none | For clipping that isn't flat: the distance from zero at which a peak counts as clipped. Tops that are flat to within ±2 are found without it |
-| `click_threshold` | 10 | How many times the usual prediction error a click has to be. Lower finds more clicks, and takes more of the voice for them |
+| `click_threshold` | 10 | How many times the usual prediction error a click has to be. Lower finds more clicks, and takes more of the voice for them. Above 10, a plain click has to leap further too |
 | `peak_level` | none | The distance from zero, from 1 to 32,767, at which both calls hold repairs. Set it with `(mend_IntOrNone){.is_some = true, .value = 29204}` |
 
 | Outcome | Meaning |
@@ -128,12 +128,13 @@ Marked damage is added to what's found, and is one stretch with any that it touc
 alone whole. Where several outcomes apply, it gets the first of `too_long`, `kept`, `not_marked`, `no_headroom`
 and `no_context`.
 
-An hour at 48 kHz with occasional damage takes under a minute on one core. Heavy clipping throughout can take
-4 times as long as the recording plays, 12 times at 96 kHz, and 60 times at 384 kHz. A call needs about 3 bytes
-of memory for each sample, or 6 if there's a thump. It also needs up to 5 KB for each sample of its longest
-repair, so keep `max_length` small.
+An hour at 48 kHz with occasional damage takes about a minute on one core, and with crackle throughout about ten.
+Heavy clipping throughout can take 4 times as long as the recording plays, 12 times at 96 kHz, and 60 times at
+384 kHz. A call needs about 3 bytes of memory for each sample, 2 more if there's crackle and 3 more if there's a
+thump. Crackle throughout can take that to 12. It also needs up to 5 KB for each sample of its longest repair, so
+keep `max_length` small.
 
-The call with marks works on a copy, so it needs 4 bytes a sample, or 6 with a thump. It works out even the repairs that are
+The call with marks works on a copy, so it needs at least 4 bytes a sample. It works out even the repairs that are
 turned down, since the others can depend on them, so keep marks and `only_marked` save no time. On an hour's
 recording it takes up to about 3 seconds more than the plain call, even with 100,000 keep marks.
 
@@ -144,7 +145,7 @@ buffer may be partly repaired, so **load the recording again**.
 **Finding the damage and estimating what it hid aren't proved.** The rules below are about what's done with the
 damage that was found, rightly or wrongly. So `mended` doesn't promise that a stretch is better. Good sound that's
 taken for damage is replaced, a clipped peak that's taken for a click can shrink or change sign, and long damage
-that's only partly found can be partly changed. The sections below give the known limits, and so do bugs 4, 6, 7, 9
+that's only partly found can be partly changed. The sections below give the known limits, and so do bugs 6, 7, 9
 and 10 in [REVIEWS.md](REVIEWS.md).
 
 These hold of both calls, for every recording and all settings:
@@ -153,7 +154,8 @@ These hold of both calls, for every recording and all settings:
 - The list is in order, lies inside the buffer, and names no sample twice.
 - A listed stretch is `too_long` exactly when it's longer than the limit, and then none of it changes.
 - A sample that's found or marked clipped keeps its sign and never shrinks, even where it's part of a click or a
-  dropout. If it's zero, it stays zero. A peak inside a burst of crackle may be found as a click instead.
+  dropout. If it's zero, it stays zero. A peak inside a burst of crackle, or under a plain click, may be found
+  as a click instead.
 - A stretch within the limit is mended, unless you turn it down or it has `no_headroom` or `no_context`.
 - A stretch has `no_context` only if too little sound near it is intact, or if the solver gave up somewhere in
   that call. Too little is under 2 ms or under twice its length, and near is within 25 ms or twice its length.
@@ -194,8 +196,8 @@ That each estimate is a finite number is checked on every call, and the solver g
 ## What's only tested
 Finding the damage, telling its kinds apart, leaving good speech alone and how close a repair comes to the
 original are only tested, as is the C caller. That includes finding the whole of a thump, ignoring an offset and
-carrying it on, finding steep or rippled peaks, keeping the pause between clicks quiet, and finding a dropout that
-has a tick in it. It's also only tested that the solver doesn't give up, which no known input makes
+carrying it on, finding steep or rippled peaks, keeping the pause between clicks quiet, finding a dropout that
+has a tick in it, and listing every plain click of a crackle. It's also only tested that the solver doesn't give up, which no known input makes
 it do. The tests use synthetic speech, so listen to the first real results.
 
 Of the call with marks, it's only tested that it gives the plain call's answers when there are none, that their
@@ -257,11 +259,46 @@ leaps out of hiss, and falls back into it within 1 ms. It may last 3 ms if it's 
 noise that switches on and off. Anything else is taken for a scrap of speech. Where crackle begins on the fade of
 a word, some samples of the pause can still be rebuilt louder than 300. That's about 1 crackle in 100 with clicks
 of one sample, and up to 1 in 9 with bursts of a millisecond or more. A burst that hides the fade can get the whole
-crackle listed as a dropout that's too long. Dense crackle of over 30 ms can be listed as one click that's too long.
+crackle listed as a dropout that's too long.
 
 Digital silence at either end is no damage, and the speech is searched as it would be without it. So noise that's
 the only sound between two silent ends isn't listed. Ends that are dithered by ±1 don't make the speech a click
 either, but louder hiss at both ends can, if the recording's own is eight times as rough.
+
+## When crackle can be partly listed
+A plain click lasts up to four samples, and leaps in one sample by at least 2,000, and by four times the largest
+step of the speech within 5 ms. It's looked for however many others are near it, and however long the crackle
+lasts. Those that are 1 ms or more apart are mended one by one. Closer ones may be listed together as one click,
+which is left alone if it's too long.
+
+Where a click can't be told from the speech, it's left as recorded and isn't listed. Then **the list can still say
+"mended" of some clicks while others stay**, so listen to a crackle before you air it. That can happen with:
+- **Clicks that aren't plain.** Fainter ones are often missed in a dense crackle, and can hide a plain one within
+  5 ms. Where clicks die away over more than four samples, many stay, or are mended without their tails.
+- **An "s".** Clicks with under three good samples between them have to stand far above the sound on both sides
+  of the group. A click's faint first or last sample can be left out of its entry.
+- **Rates below 32 kHz,** where a pulse of the voice can be as brief as a click. Three or more clicks in a row, up
+  to 3 ms apart, are crackle. Any other has to leap 2.5 times as far as the speech within 25 ms, unless it stands
+  out by its prediction error.
+- **Rates below 12 kHz.** Long runs of very close clicks are often missed. So are clicks of four samples that are
+  just 1 ms apart, since they're half of the sound.
+- **A dropout or an end of the buffer.** Close or lone clicks within 5 ms of a dropout, and very close ones within
+  1 ms of an end, are only found if they stand out by their prediction error.
+
+This is how many plain clicks went unlisted in synthetic phrases and words, "s" and all. They were of every shape,
+and one to four times the least size unless it says otherwise. No test holds these figures.
+
+| Clicks | 8 kHz | 16 kHz | 48 kHz |
+|-|-|-|-|
+| 1 to 2.5 ms apart | 0.4% | 0.1% | 0.02% |
+| The same, but only just plain | 4% | 1.3% | 0.2% |
+| 3 to 20 ms apart | 2.6% | 1.5% | none |
+| From touching to 2.5 ms apart | 10% | 1.3% | 0.2% |
+| From touching to 0.5 ms apart | 41% | 5% | 1.6% |
+
+Of those that are 1 to 2.5 ms apart, about 3% at 8 kHz, 0.7% at 16 kHz and 0.05% at 48 kHz are left alone, listed
+together with the sound between them. At 22 kHz and below, about 1 undamaged phrase or loud consonant in 1,000 has
+a pulse or a burst taken for plain clicks. None did at 32 or 48 kHz.
 
 ## Which thumps can be missed
 When a plug moves, the wave leaps off center and drifts back. Such a thump is looked for where it leaps in one
