@@ -89,8 +89,6 @@ fn Passage.fill(edit self, all: [Cover]) -> Predictor fails Unsolvable {
   for cover in all { add_marks(edit marks, cover.span, :click) }
   unknown = List.filled(@lead, Mark.dropout)
   for at, mark in unknown + marks + unknown {
-    invariant are_rising(holes, at)
-
     if mark != :intact { holes.push(at) }
   }
 

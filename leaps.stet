@@ -60,8 +60,8 @@ pub fn find_suspects(samples: [i16], rate: SampleRate) -> List<Suspect> {
   var steps = List.filled(samples.size, u16(0)), spans = List<Span>()
   for at in 1..samples.size { steps[at] = u16(step_to(samples, at)) }
 
-  // A dense crackle is taken whole, since few of its clicks can be told apart. Those that are a
-  // millisecond apart never chain into one.
+  // A dense crackle is taken whole, since few of its clicks can be told apart. The gap is too
+  // short to join those that are a millisecond apart.
   spans += set_aside_clusters(edit steps, rate / 1500, samples_in(max_tick_ms, rate), rate)
   for at in 1..samples.size {
     if steps[at] < min_step { continue }
