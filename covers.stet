@@ -36,11 +36,15 @@ pub fn cover_all(samples: [i16], suspects: [Span], rate: SampleRate) -> (List<i1
   var passage = Passage.new(samples, rate)
   var all = suspects.map(span => Cover { span: first_guess(samples, span) })
   for _ in 0..rounds {
+    guesses = all.map(cover => cover.span)
     predictor = passage.fill(all) catch Unsolvable {} { return (copy samples, all) }
     for i, span in suspects {
       if span.size() > max_size { continue }
       if passage.refit(span, predictor) is some(cover) { all[i] = cover }
     }
+
+    // Another round would give the same answers.
+    if all.map(cover => cover.span) == guesses { break }
   }
 
   speech = passage.sound[passage.lead..passage.lead + samples.size]
