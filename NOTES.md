@@ -1,10 +1,5 @@
 # Notes
 
-## Open questions
-- Rules 16 and 17 clash where a plain click looks like the speech: mostly below 32 kHz, where a pulse of the voice
-  can be as brief as a click, and in an "s". There the samples are left as recorded, so some clicks go unlisted.
-  README.md gives the limits. Is that enough for recordings at 16 kHz and below?
-
 ## Rules that must always hold
 1. Every sample outside the listed repairs stays exactly as I recorded it. That's about calls that return.
    If memory runs out, the editor loads the recording again.
@@ -39,7 +34,8 @@
 16. Every plain click in crackle is mended, or is inside a stretch that's listed as left alone, however many
     others are near it and however long the crackle lasts. A plain click lasts up to four samples, and leaps in one
     sample by at least 2,000, and by four times the largest step of the speech within 5 ms. Those that are 1 ms or
-    more apart are mended, within the limit. Closer ones may be listed together as one click.
+    more apart are mended, within the limit. Closer ones may be listed together as one click. But rule 17 comes
+    first, so a plain click that can't be told from the speech stays as recorded, and isn't listed.
 17. Undamaged speech isn't taken for crackle, even if it has sharp pulses or a loud consonant.
 
 ## Other rules that a user would notice
