@@ -1,7 +1,7 @@
 // Tests that no plain click of a crackle is left unlisted, however close the others are.
 
 import random
-import ./mend { Damage, Settings, default_settings, repair }
+import ./mend { Damage, EditorMark, Settings, default_settings, repair, repair_with_marks }
 import ./marks { SampleRate, Span, samples_in }
 import ./speech
 import ./steps { largest_step }
@@ -78,6 +78,75 @@ test "a far higher threshold leaves them alone" {
   var samples = Crackle(plain_recording()).with_row(5000, 70, 30, [8000]).damaged
   expect repair(edit samples, Settings { ..default_settings(48_000), click_threshold: 1000.0 })
     == []
+}
+
+// Thirty clicks of one sample each, which begin at 5,000 and are 70 apart.
+fn thirty_clicks() -> Crackle { Crackle(plain_recording()).with_row(5000, 70, 30, [8000]) }
+
+fn thirty_entries(start: Size = 5000) -> List<Damage> {
+  List.filled_by(30, k => {
+    Damage { start: start + 70 * k, length: 1, kind: :click, outcome: :mended, is_capped: false }
+  })
+}
+
+test "they're each listed at a threshold of up to 40, and none is at 60" {
+  (click_threshold, count) = each((1.5, 30), (10.0, 30), (40.0, 30), (60.0, 0))
+  var samples = thirty_clicks().damaged
+  expect repair(edit samples, Settings { ..default_settings(48_000), click_threshold })
+    == thirty_entries()[..count]
+}
+
+test "keeping one click of a crackle changes no other" {
+  var (expected, usual) = thirty_clicks().mended()
+  expected[5].outcome = :kept
+  usual[5350] = 1763
+
+  var samples = thirty_clicks().damaged
+  marks = [EditorMark { start: 5350, length: 1, kind: :keep }]
+  expect repair_with_marks(edit samples, default_settings(48_000), marks, :everything) == expected
+  expect samples == usual
+}
+
+test "the repairs of a crackle are held at the peak level, by either call" {
+  var (expected, usual) = thirty_clicks().mended()
+  original = plain_recording()
+  for at in [5000, 5280, 5350, 5630, 5700, 5980, 6190, 6470, 6540, 6820, 6890] {
+    expected[(at - 5000) / 70].is_capped = true
+    usual[at] = 5000 * original[at].sign()
+  }
+
+  settings = Settings { ..default_settings(48_000), peak_level: 5000 }
+  var samples = thirty_clicks().damaged, with_marks = thirty_clicks().damaged
+  expect repair(edit samples, settings) == expected
+  expect repair_with_marks(edit with_marks, settings, [], :everything) == expected
+  expect samples == usual and with_marks == usual
+}
+
+test "a crackle is mended under an offset, between two silent ends" {
+  (offset, silence) = (i16(each(1000, -1000)), List.filled(4800, i16(0)))
+  original = silence + speech.with_offset(plain_recording(), offset) + silence
+  (report, samples) = Crackle(original).with_row(9800, 70, 30, [8000]).mended()
+  expect report == thirty_entries(start: 9800)
+  expect report.all(click => (samples[click.start] - original[click.start]).abs() <= 50)
+}
+
+test "a crackle, a thump and a dropout are all mended, but only the crackle heeds the threshold" {
+  var damaged = speech.with_thump(thirty_clicks().damaged, 12_000, 16_000.0, 90.0)
+  hiss = speech.with_hiss(List.filled(24_000, i16(0)), 20)
+  damaged[18_000..18_240].copy_from(hiss[18_000..18_240])
+  others = [
+    Damage { start: 12_000, length: 286, kind: :click, outcome: :mended, is_capped: false },
+    Damage { start: 18_000, length: 240, kind: :dropout, outcome: :mended, is_capped: false },
+  ]
+
+  var samples = copy damaged
+  expect repair(edit samples, default_settings(48_000)) == thirty_entries() + others
+  expect speech.improvement(plain_recording(), damaged, samples) > 20.0
+
+  samples = copy damaged
+  expect repair(edit samples, Settings { ..default_settings(48_000), click_threshold: 1000.0 })
+    == others
+  expect samples[..12_000] == damaged[..12_000]
 }
 
 test "a long crackle of varied sizes, signs and spacing is all mended" {

@@ -42,6 +42,13 @@ def with_spikes():
     return samples
 
 
+def with_crackle():
+    samples = plain()
+    for k in range(30):
+        samples[5000 + 70 * k] += 8000
+    return samples
+
+
 def chunk(name, body):
     return name + struct.pack("<I", len(body)) + body + bytes(len(body) % 2)
 
@@ -99,6 +106,20 @@ class MendWavTest(unittest.TestCase):
         self.assertEqual(right[:1600] + right[1680:], damaged[:1600] + damaged[1680:])
         self.assertLess(max(abs(right[i] - original[i]) for i in range(1600, 1680)), 100)
 
+    def test_a_crackle_in_the_third_channel_is_mended_as_it_is_alone(self):
+        self.write([with_crackle()], rate=48000)
+        self.run_caller()
+        [usual] = self.read()
+        self.result.unlink()
+        self.assertLess(max(abs(a - b) for a, b in zip(usual, plain())), 50)
+
+        self.write([plain(), plain(), with_crackle()], rate=48000)
+        run = self.run_caller()
+        self.assertEqual((run.returncode, run.stdout.splitlines()), (0, [
+            f"channel 3, {at / 48000:.3f} s, sample {at}, length 1: click, mended" for at in range(5000, 7100, 70)
+        ]))
+        self.assertEqual(self.read(), [plain(), plain(), usual])
+
     def test_other_chunks_are_copied_around_a_repair(self):
         damaged = voice(8000)
         damaged[1600:1680] = [0] * 80
@@ -126,6 +147,12 @@ class MendWavTest(unittest.TestCase):
         self.result.write_text("an interview")
         self.assert_refused("already exists")
         self.assertEqual(self.result.read_text(), "an interview")
+
+    def test_the_input_is_never_overwritten(self):
+        self.write([plain(), plain(), with_crackle()], rate=48000)
+        recorded, self.result = self.source.read_bytes(), self.source
+        self.assert_refused("already exists")
+        self.assertEqual(self.source.read_bytes(), recorded)
 
     def test_a_full_disk_leaves_no_part_of_an_interview(self):
         self.write([voice(8000)])
