@@ -1,6 +1,6 @@
 // What the person listening has marked, and which samples that covers.
 
-import ./marks { Mark, Span, are_apart }
+import ./states { Span, State, are_apart }
 
 // The first three mark damage. With `keep`, any stretch of damage that overlaps it is left alone.
 pub type MarkKind = click | dropout | clipped | keep
@@ -49,7 +49,7 @@ pub spec fn is_asked_for(marks: [EditorMark], scope: Scope, start: Int, length: 
 }
 
 // What a sample counts as. Keep marks play no part in this, and nor does the order of the marks.
-pub spec fn damage_at(found: Mark, marks: [EditorMark], at: Int) -> Mark {
+pub spec fn state_at(found: State, marks: [EditorMark], at: Int) -> State {
   if found == :clipped or is_under(marks, :clipped, at) { return :clipped }
   if found == :dropout or is_under(marks, :dropout, at) { return :dropout }
   if found == :click or is_under(marks, :click, at) { :click } else { :intact }
@@ -103,31 +103,31 @@ fn overlaps(spans: [Span], start: Size, length: Size) -> Bool {
   next.start < start + length
 }
 
-// Returns what was `found`, along with the damage that the editor marked.
-pub fn with_damage(found: [Mark], marks: [EditorMark]) -> List<Mark> {
+// Returns the states that the search `found`, with the damage that the editor marked added.
+pub fn with_marks(found: [State], marks: [EditorMark]) -> List<State> {
   proved require all_fit(marks, found.size)
   claim result.size == found.size
-  claim every at in 0..found.size { result[at] == damage_at(found[at], marks, at) }
+  claim every at in 0..found.size { result[at] == state_at(found[at], marks, at) }
 
-  var damage = copy found
-  raise(edit damage, covered_spans(marks, [:click], found.size), :click)
-  raise(edit damage, covered_spans(marks, [:dropout], found.size), :dropout)
-  raise(edit damage, covered_spans(marks, [:clipped], found.size), :clipped)
-  damage
+  var states = copy found
+  raise(edit states, covered_spans(marks, [:click], found.size), :click)
+  raise(edit states, covered_spans(marks, [:dropout], found.size), :dropout)
+  raise(edit states, covered_spans(marks, [:clipped], found.size), :clipped)
+  states
 }
 
 // Gives the samples of `spans` that kind of damage, unless they have one that beats it.
-fn raise(edit damage: [Mark], spans: [Span], kind: Mark) {
-  proved require every span in spans { span.end <= damage.size }
-  claim every at in 0..damage.size {
-    spec before = (old damage)[at]
+fn raise(edit states: [State], spans: [Span], kind: State) {
+  proved require every span in spans { span.end <= states.size }
+  claim every at in 0..states.size {
+    spec before = (old states)[at]
     spec is_covered = any_overlaps(spans, at, at + 1)
-    damage[at] == if is_covered and Int(kind) > Int(before) { kind } else { before }
+    states[at] == if is_covered and Int(kind) > Int(before) { kind } else { before }
   }
 
   for span in spans {
-    for edit mark in damage[span.start..span.end] {
-      if Int(kind) > Int(mark) { mark = kind }
+    for edit state in states[span.start..span.end] {
+      if Int(kind) > Int(state) { state = kind }
     }
   }
 }

@@ -10,11 +10,11 @@ test "marks that overlap, repeat or touch are merged, in any order" {
 
 test "clipped beats dropout, and dropout beats click, whether marked or found" {
   (kind, expected) = each(
-    (MarkKind.click, [Mark.click, :click, :dropout, :clipped]),
+    (MarkKind.click, [State.click, :click, :dropout, :clipped]),
     (:dropout, [:dropout, :dropout, :dropout, :clipped]),
     (:clipped, [:clipped, :clipped, :clipped, :clipped]),
   )
-  found: List<Mark> = [:intact, :click, :dropout, :clipped, :intact]
-  damage = with_damage(found, marks_of([(0, 4, kind), (0, 4, :click)]))
-  expect damage[..4] == expected[..] and damage[4] == :intact
+  found: List<State> = [:intact, :click, :dropout, :clipped, :intact]
+  states = with_marks(found, marks_of([(0, 4, kind), (0, 4, :click)]))
+  expect states[..4] == expected[..] and states[4] == :intact
 }

@@ -3,10 +3,10 @@
 import ./departures { Departures, level_blocks, mean_error }
 import ./fades { is_faded }
 import ./interpolation { Unsolvable, interpolate }
-import ./marks { Mark, SampleRate, Span, add_marks, intact_spans, only_adds, samples_in }
 import ./offsets { own_level }
 import ./predictor { Predictor }
 import ./spikes { fault_in, is_smooth, peak, spikes_in }
+import ./states { SampleRate, Span, State, intact_spans, mark_span, only_adds, samples_in }
 import ./steps { roughness }
 
 // How much of the recording each predictor is learned from and searches.
@@ -47,9 +47,9 @@ const suspicion = 0.5
 const max_word_fall = 6.0
 
 // Marks the bursts whose errors are more than `threshold` times the usual on both sides of them.
-pub fn mark_clicks(samples: [i16], edit marks: [Mark], threshold: F64, rate: SampleRate) {
-  require marks.size == samples.size
-  claim only_adds(old marks, marks, :click)
+pub fn mark_clicks(samples: [i16], edit states: [State], threshold: F64, rate: SampleRate) {
+  require states.size == samples.size
+  claim only_adds(old states, states, :click)
 
   size = samples_in(passage_ms, rate)
   flank = samples_in(flank_ms, rate)
@@ -61,7 +61,7 @@ pub fn mark_clicks(samples: [i16], edit marks: [Mark], threshold: F64, rate: Sam
     within = Span { start: passage.start - first, end: passage.end - first }
     predictor = mark_passage(
       samples[first..last],
-      edit marks[first..last],
+      edit states[first..last],
       within,
       predictor,
       threshold,
@@ -74,41 +74,41 @@ pub fn mark_clicks(samples: [i16], edit marks: [Mark], threshold: F64, rate: Sam
 // there for comparison.
 fn mark_passage(
   samples: [i16],
-  edit marks: [Mark],
+  edit states: [State],
   passage: Span,
   previous: Predictor?,
   threshold: F64,
   rate: SampleRate,
 ) -> Predictor {
-  require marks.size == samples.size, passage.end <= samples.size
-  claim only_adds(old marks, marks, :click)
+  require states.size == samples.size, passage.end <= samples.size
+  claim only_adds(old states, states, :click)
 
   sound = samples.map(sample => F64(sample))
-  rough = learn(sound, marks, passage, rate)
-  var suspects = Search(sound, marks, rough, threshold * suspicion, rate).bursts_in(passage)
+  rough = learn(sound, states, passage, rate)
+  var suspects = Search(sound, states, rough, threshold * suspicion, rate).bursts_in(passage)
 
   // A long burst can teach its own passage's predictor to expect it, but not the last one's.
   if previous is some(predictor) {
-    suspects += Search(sound, marks, predictor, threshold, rate).bursts_in(passage)
+    suspects += Search(sound, states, predictor, threshold, rate).bursts_in(passage)
   }
 
   // Early in a word the last passage was another sound, so there the next one's is tried too.
   if goes_on_more_smoothly(samples[passage.start..passage.end], samples[passage.end..]) {
-    next = learn(sound, marks, Span { start: passage.end, end: sound.size }, rate)
-    suspects += Search(sound, marks, next, threshold, rate).bursts_in(passage)
+    next = learn(sound, states, Span { start: passage.end, end: sound.size }, rate)
+    suspects += Search(sound, states, next, threshold, rate).bursts_in(passage)
   }
 
   if suspects.is_empty() { return rough }
 
   // A predictor that's learned without the suspects finds their edges, and any smaller clicks that
   // they hid.
-  var masked = copy marks
-  for suspect in suspects { add_marks(edit masked, suspect.span, :click) }
-  search = Search(sound, marks, learn(sound, masked, passage, rate), threshold, rate)
+  var masked = copy states
+  for suspect in suspects { mark_span(edit masked, suspect.span, :click) }
+  search = Search(sound, states, learn(sound, masked, passage, rate), threshold, rate)
   for click in search.bursts_in(passage).flat_map(burst => search.click_of(burst)) {
     // A brief sound between pauses stands out as crackle does. A tick is too brief to have a fade.
     if click.size() > samples_in(max_tick_ms, rate) and is_faded(samples, click, rate) { continue }
-    add_marks(edit marks, click, :click)
+    mark_span(edit states, click, :click)
   }
 
   search.predictor
@@ -123,12 +123,12 @@ fn goes_on_more_smoothly(passage: [i16], after: [i16]) -> Bool {
 // This order is enough for the resonances of the mouth, but too low to learn a click by heart.
 pub fn search_order(rate: SampleRate) -> Size { min(8 + rate / 2000, 48) }
 
-fn learn(sound: [F64], marks: [Mark], passage: Span, rate: SampleRate) -> Predictor {
-  require marks.size == sound.size, passage.end <= sound.size
+fn learn(sound: [F64], states: [State], passage: Span, rate: SampleRate) -> Predictor {
+  require states.size == sound.size, passage.end <= sound.size
 
   // A recording's last passage may be short, and then it borrows from the one before.
   start = max(passage.end - samples_in(passage_ms, rate), 0)
-  lessons = intact_spans(marks[start..passage.end])
+  lessons = intact_spans(states[start..passage.end])
   Predictor.learn(sound[start..passage.end], lessons, search_order(rate))
 }
 
@@ -142,14 +142,14 @@ type Search {
 
 fn Search.new(
   sound: [F64],
-  marks: [Mark],
+  states: [State],
   take predictor: Predictor,
   threshold: F64,
   rate: SampleRate,
 ) -> Search {
-  require marks.size == sound.size
+  require states.size == sound.size
 
-  departures = Departures(sound, marks, predictor, rate)
+  departures = Departures(sound, states, predictor, rate)
   Search { sound, predictor, departures, threshold, rate }
 }
 

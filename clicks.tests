@@ -1,10 +1,10 @@
-import ./marks { damaged_spans }
 import ./speech
+import ./states { damaged_spans }
 
 fn found(samples: [i16], rate: SampleRate, threshold: F64 = 10.0) -> List<Span> {
-  var marks = List.filled(samples.size, Mark.intact)
-  mark_clicks(samples, edit marks, threshold, rate)
-  damaged_spans(marks)
+  var states = List.filled(samples.size, State.intact)
+  mark_clicks(samples, edit states, threshold, rate)
+  damaged_spans(states)
 }
 
 test "a click is found, even where two passages meet" {

@@ -2,7 +2,7 @@
 // ceiling is found from the flat tops of each passage, and isn't taken to be full scale.
 
 import math
-import ./marks { Mark, SampleRate, Span, add_marks, only_adds, samples_in, steady_run }
+import ./states { SampleRate, Span, State, mark_span, only_adds, samples_in, steady_run }
 import ./steps { mean_step, step_to }
 
 // Below this level, which is 30 dB under full scale, a flat top is taken to be rounding.
@@ -56,23 +56,23 @@ const min_slope = 3
 const slope_divisor = 8
 
 // Marks the peaks that were cut flat.
-pub fn mark_flat_tops(samples: [i16], edit marks: [Mark], rate: SampleRate) {
-  require marks.size == samples.size
-  claim only_adds(old marks, marks, :clipped)
+pub fn mark_flat_tops(samples: [i16], edit states: [State], rate: SampleRate) {
+  require states.size == samples.size
+  claim only_adds(old states, states, :clipped)
 
   var at: Size = 0
   while at < samples.size {
     run = steady_run(samples, at)
     at = run.end
-    if marks[run.start] != :intact or not is_flat_top(samples, run) { continue }
-    if is_ceiling(samples, run, rate) { mark_ceiling(samples, edit marks, run, 0, rate) }
+    if states[run.start] != :intact or not is_flat_top(samples, run) { continue }
+    if is_ceiling(samples, run, rate) { mark_ceiling(samples, edit states, run, 0, rate) }
   }
 }
 
 // Marks the peaks that were cut at one height, even if none looks flat, as with light clipping.
-pub fn mark_equal_peaks(samples: [i16], edit marks: [Mark], rate: SampleRate) {
-  require marks.size == samples.size
-  claim only_adds(old marks, marks, :clipped)
+pub fn mark_equal_peaks(samples: [i16], edit states: [State], rate: SampleRate) {
+  require states.size == samples.size
+  claim only_adds(old states, states, :clipped)
 
   size = samples_in(passage_ms, rate)
   for start in 0..samples.size by size {
@@ -82,16 +82,16 @@ pub fn mark_equal_peaks(samples: [i16], edit marks: [Mark], rate: SampleRate) {
     }
 
     peak = Span { start: loudest, end: loudest + 1 }
-    if marks[loudest] == :intact and is_shared_height(samples, peak, rate) {
-      mark_ceiling(samples, edit marks, peak, 0, rate)
+    if states[loudest] == :intact and is_shared_height(samples, peak, rate) {
+      mark_ceiling(samples, edit states, peak, 0, rate)
     }
   }
 }
 
 // Marks the peaks that were cut at one height, and then had faint noise such as dither added.
-pub fn mark_rippled_tops(samples: [i16], edit marks: [Mark], rate: SampleRate) {
-  require marks.size == samples.size
-  claim only_adds(old marks, marks, :clipped)
+pub fn mark_rippled_tops(samples: [i16], edit states: [State], rate: SampleRate) {
+  require states.size == samples.size
+  claim only_adds(old states, states, :clipped)
 
   // The passages are short, since a click can be higher than the ceiling of one.
   size = samples_in(passage_ms / 2, rate)
@@ -103,19 +103,19 @@ pub fn mark_rippled_tops(samples: [i16], edit marks: [Mark], rate: SampleRate) {
     }
 
     for at in [highest, lowest] {
-      if marks[at] != :intact or not is_rippled_ceiling(samples, at, rate) { continue }
-      mark_ceiling(samples, edit marks, Span { start: at, end: at + 1 }, max_ripple, rate)
+      if states[at] != :intact or not is_rippled_ceiling(samples, at, rate) { continue }
+      mark_ceiling(samples, edit states, Span { start: at, end: at + 1 }, max_ripple, rate)
     }
   }
 }
 
 // Marks the peaks that are within reach of `top`, and at its level.
-fn mark_ceiling(samples: [i16], edit marks: [Mark], top: Span, ripple: u8, rate: SampleRate) {
-  require marks.size == samples.size, top.is_within(samples.size)
-  claim only_adds(old marks, marks, :clipped)
+fn mark_ceiling(samples: [i16], edit states: [State], top: Span, ripple: u8, rate: SampleRate) {
+  require states.size == samples.size, top.is_within(samples.size)
+  claim only_adds(old states, states, :clipped)
 
   for peak in peaks_like(samples, top, ripple, ceiling_reach_ms, rate) {
-    add_marks(edit marks, peak, :clipped)
+    mark_span(edit states, peak, :clipped)
   }
 }
 
@@ -151,16 +151,16 @@ fn levels_of_ceiling(level: i16) -> List<i16> {
 }
 
 // Marks the peaks that reach `level` on either side of zero, whether they're flat or not.
-pub fn mark_from_level(samples: [i16], edit marks: [Mark], level: Int, rate: SampleRate) {
-  require marks.size == samples.size
-  claim only_adds(old marks, marks, :clipped)
+pub fn mark_from_level(samples: [i16], edit states: [State], level: Int, rate: SampleRate) {
+  require states.size == samples.size
+  claim only_adds(old states, states, :clipped)
 
   var start: Size = 0
   while start < samples.size {
     var end = start
     while end < samples.size and height(samples[end]) >= level { end += 1 }
     peak = Span { start, end }
-    if start < end and not is_jump(samples, peak, rate) { add_marks(edit marks, peak, :clipped) }
+    if start < end and not is_jump(samples, peak, rate) { mark_span(edit states, peak, :clipped) }
     start = end + 1
   }
 }

@@ -1,16 +1,16 @@
-import ./marks { damaged_spans }
 import ./speech
+import ./states { damaged_spans }
 
 fn found(samples: [i16], rate: SampleRate) -> List<Span> {
-  var marks = List.filled(samples.size, Mark.intact)
-  mark_rippled_tops(samples, edit marks, rate)
-  mark_flat_tops(samples, edit marks, rate)
-  mark_equal_peaks(samples, edit marks, rate)
-  damaged_spans(marks)
+  var states = List.filled(samples.size, State.intact)
+  mark_rippled_tops(samples, edit states, rate)
+  mark_flat_tops(samples, edit states, rate)
+  mark_equal_peaks(samples, edit states, rate)
+  damaged_spans(states)
 }
 
 fn runs_at(samples: [i16], level: Int) -> List<Span> {
-  damaged_spans(samples.map(sample => if sample.abs() == level { Mark.clipped } else { :intact }))
+  damaged_spans(samples.map(sample => if sample.abs() == level { State.clipped } else { :intact }))
 }
 
 test "every clipped sample is found, in light clipping and in heavy" {

@@ -4,11 +4,11 @@
 import math
 import ./clicks { search_order }
 import ./departures { min_error }
-import ./interpolation { Unsolvable, are_rising, interpolate }
+import ./interpolation { Unsolvable, interpolate }
 import ./leaps { max_size }
-import ./marks { Mark, SampleRate, Span, add_marks, intact_spans }
 import ./predictor { Predictor }
 import ./spikes { fault_in, peak }
+import ./states { SampleRate, Span, State, intact_spans, mark_span }
 import ./steps { step_to }
 
 // The first predictor has to learn from any tails that the suspects' leaps didn't show.
@@ -89,16 +89,16 @@ fn Passage.new(samples: [i16], rate: SampleRate) -> Passage {
 fn Passage.fill(edit self, all: [Cover]) -> Predictor fails Unsolvable {
   proved require are_within(all, @recorded.size)
 
-  var marks = List.filled(@recorded.size, Mark.intact), holes = List<Size>()
-  for cover in all { add_marks(edit marks, cover.span, :click) }
-  unknown = List.filled(@lead, Mark.dropout)
-  for at, mark in unknown + marks + unknown {
-    if mark != :intact { holes.push(at) }
+  var states = List.filled(@recorded.size, State.intact), holes = List<Size>()
+  for cover in all { mark_span(edit states, cover.span, :click) }
+  unknown = List.filled(@lead, State.dropout)
+  for at, state in unknown + states + unknown {
+    if state != :intact { holes.push(at) }
   }
 
   inside = Span { start: @lead, end: @lead + @recorded.size }
   @sound[inside.start..inside.end].copy_from(@recorded)
-  interpolate(edit @sound, holes, Predictor.learn(@recorded, intact_spans(marks), @order))
+  interpolate(edit @sound, holes, Predictor.learn(@recorded, intact_spans(states), @order))
   predictor = Predictor.learn(@sound, [inside], @order)
   interpolate(edit @sound, holes, predictor)
   predictor

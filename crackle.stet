@@ -3,10 +3,10 @@
 // until none of them stood out, or run together into one long click.
 
 import ./clicks { max_tick_ms, search_order }
-import ./covers { Cover }
+import ./covers
 import ./leaps { Suspect, leap_of, max_size, min_leap, reach_ms }
-import ./marks {
-  Mark, SampleRate, Span, add_marks, damaged_spans, intact_spans, only_adds, samples_in,
+import ./states {
+  SampleRate, Span, State, damaged_spans, intact_spans, mark_span, only_adds, samples_in,
 }
 import ./steps { Step, largest_step }
 
@@ -232,52 +232,52 @@ fn bridge(edit sound: [i16], span: Span) {
 
 // Makes clicks of the clipped samples that a click leaps to or from, so that they may shrink. They
 // overloaded the recorder, or fell on a top and were bridged at its height.
-pub fn unclip(samples: [i16], plain: [Click], edit marks: [Mark]) {
-  require marks.size == samples.size
+pub fn unclip(samples: [i16], plain: [Click], edit states: [State]) {
+  require states.size == samples.size
   proved require are_within(plain, samples.size)
 
   for click in plain {
     start = click.span.start
-    for part in damaged_spans(marks[start..click.span.end]) {
+    for part in damaged_spans(states[start..click.span.end]) {
       top = Span { start: start + part.start, end: start + part.end }
-      if click.is_leap(leap_of(samples, top)) { marks[top.start..top.end].fill(:click) }
+      if click.is_leap(leap_of(samples, top)) { states[top.start..top.end].fill(:click) }
     }
   }
 }
 
 // Marks the clicks, once all other damage has been marked.
-pub fn mark_clicks(samples: [i16], plain: [Click], edit marks: [Mark], rate: SampleRate) {
-  require marks.size == samples.size
+pub fn mark_clicks(samples: [i16], plain: [Click], edit states: [State], rate: SampleRate) {
+  require states.size == samples.size
   proved require are_within(plain, samples.size)
-  claim only_adds(old marks, marks, :click)
+  claim only_adds(old states, states, :click)
 
   for click in plain {
-    if click.cover is none and is_beside_dropout(marks, click.span, rate) { continue }
+    if click.cover is none and is_beside_dropout(states, click.span, rate) { continue }
     if not click.is_cluster() {
-      add_marks(edit marks, click.span, :click)
-    } else if has_intact_leap(samples, marks, click) {
+      mark_span(edit states, click.span, :click)
+    } else if has_intact_leap(samples, states, click) {
       // The search by prediction finds a cluster's ends exactly, if it finds it at all. Here its
       // first and last clicks may have tails that don't leap.
-      add_marks(edit marks, click.span.widened(max_size - 1, marks.size), :click)
+      mark_span(edit states, click.span.widened(max_size - 1, states.size), :click)
     }
   }
 }
 
 // Any sound stands far above a dropout, and ends as abruptly as a cluster where it's cut off.
-fn is_beside_dropout(marks: [Mark], span: Span, rate: SampleRate) -> Bool {
-  require span.end <= marks.size
+fn is_beside_dropout(states: [State], span: Span, rate: SampleRate) -> Bool {
+  require span.end <= states.size
 
   reach = samples_in(reach_ms, rate)
-  marks[..span.start].last_items(reach).has(:dropout)
-    or marks[span.end..].first_items(reach).has(:dropout)
+  states[..span.start].last_items(reach).has(:dropout)
+    or states[span.end..].first_items(reach).has(:dropout)
 }
 
-// Whether a cluster still has a leap between two unmarked samples.
-fn has_intact_leap(samples: [i16], marks: [Mark], click: Click) -> Bool {
-  require marks.size == samples.size, click.span.end <= samples.size
+// Whether a cluster still has a leap between two intact samples.
+fn has_intact_leap(samples: [i16], states: [State], click: Click) -> Bool {
+  require states.size == samples.size, click.span.end <= samples.size
 
   near = click.span.widened(1, samples.size)
   wave = samples[near.start..near.end]
-  intact_spans(marks[near.start..near.end])
+  intact_spans(states[near.start..near.end])
     .any(part => click.is_leap(largest_step(wave[part.start..part.end])))
 }

@@ -2,8 +2,8 @@
 
 import random
 import ./mend { Damage, EditorMark, Settings, default_settings, repair, repair_with_marks }
-import ./marks { SampleRate, Span, samples_in }
 import ./speech
+import ./states { SampleRate, Span, samples_in }
 import ./steps { largest_step }
 
 // A recording, and the same with a click at each of some places.
@@ -102,8 +102,8 @@ test "keeping one click of a crackle changes no other" {
   usual[5350] = 1763
 
   var samples = thirty_clicks().damaged
-  marks = [EditorMark { start: 5350, length: 1, kind: :keep }]
-  expect repair_with_marks(edit samples, default_settings(48_000), marks, :everything) == expected
+  states = [EditorMark { start: 5350, length: 1, kind: :keep }]
+  expect repair_with_marks(edit samples, default_settings(48_000), states, :everything) == expected
   expect samples == usual
 }
 

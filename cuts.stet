@@ -4,8 +4,8 @@
 
 import ./edges { Edge, hiss_crest, hiss_swell }
 import ./levels { energy, level, level_of, mean }
-import ./marks { Mark, SampleRate, Span, add_marks, only_adds, samples_in }
 import ./offsets { is_likely_offset, offset_of, own_level }
+import ./states { SampleRate, Span, State, mark_span, only_adds, samples_in }
 
 const min_gap_ms = 2
 
@@ -19,9 +19,9 @@ const min_contrast = 70.0
 // The start of a gap is worth a look at less contrast, since it may be louder than the rest.
 const seed_contrast = 40.0
 
-pub fn mark_cuts(samples: [i16], edit marks: [Mark], rate: SampleRate) {
-  require marks.size == samples.size
-  claim only_adds(old marks, marks, :dropout)
+pub fn mark_cuts(samples: [i16], edit states: [State], rate: SampleRate) {
+  require states.size == samples.size
+  claim only_adds(old states, states, :dropout)
 
   // Even the shortest gap holds a whole seed, which starts less than a stride into it.
   stride = rate / 2000
@@ -46,7 +46,7 @@ pub fn mark_cuts(samples: [i16], edit marks: [Mark], rate: SampleRate) {
     // A moment of a faint voice can pass for hiss on an offset that the rest of it doesn't share.
     gap_offset = offset_of(samples[gap.start..gap.end])
     if seed_contrast * level(samples[at..seed.end], gap_offset) > side_level { continue }
-    if is_cut(samples, marks, gap, rate) { add_marks(edit marks, gap, :dropout) }
+    if is_cut(samples, states, gap, rate) { mark_span(edit states, gap, :dropout) }
     (judged_to, judged_level) = (gap.end, own_level(samples[gap.start..gap.end]))
   }
 }
@@ -88,8 +88,8 @@ fn run_around(samples: [i16], at: Size, hiss: F64, offset: F64) -> Span {
   Span { start, end }
 }
 
-fn is_cut(samples: [i16], marks: [Mark], gap: Span, rate: SampleRate) -> Bool {
-  require marks.size == samples.size, gap.end <= samples.size
+fn is_cut(samples: [i16], states: [State], gap: Span, rate: SampleRate) -> Bool {
+  require states.size == samples.size, gap.end <= samples.size
 
   if gap.size() < samples_in(min_gap_ms, rate) { return false }
 
@@ -107,7 +107,7 @@ fn is_cut(samples: [i16], marks: [Mark], gap: Span, rate: SampleRate) -> Bool {
   if not is_likely_offset(offset_of(quiet), samples, gap, rate) { return false }
 
   // A click in a pause stops abruptly too. But a scrap of sound that follows a dropout is no click.
-  follows_dropout = marks[..silence.start].last_items(samples_in(side_ms + 1, rate)).has(:dropout)
+  follows_dropout = states[..silence.start].last_items(samples_in(side_ms + 1, rate)).has(:dropout)
   if not before.is_abrupt() or (before.is_burst(side_ms) and not follows_dropout) { return false }
 
   // The sound may come back in a consonant, just before a far louder vowel.

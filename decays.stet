@@ -2,8 +2,8 @@
 
 import math
 import ./levels { mean }
-import ./marks { SampleRate, Span }
 import ./predictor { Predictor }
+import ./states { SampleRate, Span }
 
 // The swing is slow, so the sound is averaged down to about this many cells a second. That makes
 // the work about the same at every sample rate.

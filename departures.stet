@@ -1,8 +1,8 @@
 // Measures how far each sample of a passage departs from its prediction, and how far is usual.
 
 import math
-import ./marks { Mark, SampleRate, intact_spans, samples_in }
 import ./predictor { Predictor }
+import ./states { SampleRate, State, intact_spans, samples_in }
 
 // The usual departure is judged over this many blocks of a millisecond, which is a pitch period or
 // more.
@@ -28,17 +28,17 @@ pub type Departures {
 // in for the other.
 pub fn Departures.new(
   sound: [F64],
-  marks: [Mark],
+  states: [State],
   predictor: Predictor,
   rate: SampleRate,
 ) -> Departures {
-  require marks.size == sound.size
+  require states.size == sound.size
   claim result.forward.size == sound.size
 
   ahead = predictor.forward_errors(sound)
   behind = predictor.backward_errors(sound)
   var forward = List.filled(sound.size, 0.0), backward = List.filled(sound.size, 0.0)
-  for span in intact_spans(marks) {
+  for span in intact_spans(states) {
     for at in span.start..span.end {
       has_past = at - span.start >= predictor.order()
       has_future = span.end - at > predictor.order()

@@ -7,33 +7,33 @@ part of repairs
 pub type Draft { pub readonly samples: List<i16>, pub readonly report: List<Damage> }
   claim is_orderly(@report, @samples.size)
 
-// `marks` has what was `found`, and the damage that the editor marked.
+// `states` has what was `found`, and the damage that the editor marked.
 pub fn Draft.new(
   recorded: [i16],
-  found: [Mark],
-  marks: [Mark],
+  found: [State],
+  states: [State],
   limit: Size,
   rate: SampleRate,
 ) -> Draft {
-  require found.size == recorded.size, marks.size == recorded.size
+  require found.size == recorded.size, states.size == recorded.size
   claim result.samples.size == recorded.size
-  claim lists_marks(result.report, marks)
+  claim lists_damage(result.report, states)
   claim every damage in result.report { (damage.outcome == :too_long) == (damage.length > limit) }
-  claim clipped_samples_only_grow(marks, recorded, result.samples)
-  claim holds_estimates(result.report, marks, recorded, result.samples)
+  claim clipped_samples_only_grow(states, recorded, result.samples)
+  claim holds_estimates(result.report, states, recorded, result.samples)
   claim only_repairs_are_capped(result.report)
   claim turns_none_down(result.report)
   claim explains_no_headroom(result.report, limit, recorded)
-  claim explains_no_context(result.report, marks, rate) or rebuilding.solve failed _
+  claim explains_no_context(result.report, states, rate) or rebuilding.solve failed _
 
   // A repair measures the recorder's offset from all the sound near it, so the editor's clicks and
   // dropouts are silenced. What was found stays, so that it's rebuilt as it is with no marks.
-  silence = i16(intact_offset(recorded, marks).to_int_clamped(-32_768, 32_767))
+  silence = i16(intact_offset(recorded, states).to_int_clamped(-32_768, 32_767))
   var samples = List.filled_by(recorded.size, at => {
-    if found[at] == :intact and marks[at] is :click | :dropout { silence } else { recorded[at] }
+    if found[at] == :intact and states[at] is :click | :dropout { silence } else { recorded[at] }
   })
 
-  report = mend_marked(edit samples, marks, limit, rate)
+  report = mend_damage(edit samples, states, limit, rate)
   Draft { samples, report }
 }
 
@@ -42,13 +42,13 @@ pub fn Draft.held_at(
   take self,
   level: PeakLevel,
   recorded: [i16],
-  found: [Mark],
-  marks: [Mark],
+  found: [State],
+  states: [State],
 ) -> Draft {
-  require recorded.size == @samples.size, found.size == @samples.size, marks.size == @samples.size
-  proved require clipped_samples_only_grow(marks, recorded, @samples)
+  require recorded.size == @samples.size, found.size == @samples.size, states.size == @samples.size
+  proved require clipped_samples_only_grow(states, recorded, @samples)
   claim result.samples.size == recorded.size
-  claim clipped_samples_only_grow(marks, recorded, result.samples)
+  claim clipped_samples_only_grow(states, recorded, result.samples)
   claim only_holds(
     level,
     old @report,
@@ -57,11 +57,11 @@ pub fn Draft.held_at(
     result.samples,
     recorded,
     found,
-    marks,
+    states,
   )
 
   var samples = take @samples
-  report = hold_repairs(edit samples, @report, recorded, found, marks, level)
+  report = hold_repairs(edit samples, @report, recorded, found, states, level)
   Draft { samples, report }
 }
 

@@ -3,7 +3,7 @@
 
 import ./cuts
 import ./edges { Edge }
-import ./marks { Mark, SampleRate, Span, add_marks, only_adds, samples_in, steady_run }
+import ./states { SampleRate, Span, State, mark_span, only_adds, samples_in, steady_run }
 import ./steps { mean_step, median_step, smallest_step, step_to }
 
 // How much of the sound on each side a run is compared with.
@@ -29,13 +29,13 @@ const pause_side_ms = 60
 const fade_ratio = 4
 
 // Any ticks have to have been covered, or they'd be taken for the edges of gaps.
-pub fn mark_dropouts(samples: [i16], edit marks: [Mark], rate: SampleRate) {
-  require marks.size == samples.size
-  claim only_adds(old marks, marks, :dropout)
+pub fn mark_dropouts(samples: [i16], edit states: [State], rate: SampleRate) {
+  require states.size == samples.size
+  claim only_adds(old states, states, :dropout)
 
-  mark_frozen_runs(samples, edit marks, rate)
-  cuts.mark_cuts(samples, edit marks, rate)
-  mark_hissing_runs(samples, edit marks, rate)
+  mark_frozen_runs(samples, edit states, rate)
+  cuts.mark_cuts(samples, edit states, rate)
+  mark_hissing_runs(samples, edit states, rate)
 }
 
 // Anything shorter is left to be found as a click.
@@ -59,15 +59,15 @@ fn final_step(samples: [i16], rate: SampleRate) -> Int {
 }
 
 // A digital fault leaves zeros, or repeats one sample.
-fn mark_frozen_runs(samples: [i16], edit marks: [Mark], rate: SampleRate) {
-  require marks.size == samples.size
-  claim only_adds(old marks, marks, :dropout)
+fn mark_frozen_runs(samples: [i16], edit states: [State], rate: SampleRate) {
+  require states.size == samples.size
+  claim only_adds(old states, states, :dropout)
 
   var at: Size = 0
   while at < samples.size {
     run = steady_run(samples, at)
     if run.size() >= min_length(rate) and is_frozen(samples, run, rate) {
-      add_marks(edit marks, run, :dropout)
+      mark_span(edit states, run, :dropout)
     }
 
     at = run.end
@@ -90,9 +90,9 @@ fn is_frozen(samples: [i16], run: Span, rate: SampleRate) -> Bool {
 
 // A cable that loses contact leaves the recorder's own hiss. Where that is too brief or too loud to
 // be found by its level, it may still be found by its steps.
-fn mark_hissing_runs(samples: [i16], edit marks: [Mark], rate: SampleRate) {
-  require marks.size == samples.size
-  claim only_adds(old marks, marks, :dropout)
+fn mark_hissing_runs(samples: [i16], edit states: [State], rate: SampleRate) {
+  require states.size == samples.size
+  claim only_adds(old states, states, :dropout)
 
   side = samples_in(side_ms, rate)
 
@@ -113,8 +113,9 @@ fn mark_hissing_runs(samples: [i16], edit marks: [Mark], rate: SampleRate) {
     if tolerance < min_lively_step or run.size() < shortest { continue }
 
     resume_at = run.end
-    if is_hissing(samples, run, rate) and marks[run.start..run.end].all(mark => mark == :intact) {
-      add_marks(edit marks, run, :dropout)
+    if is_hissing(samples, run, rate)
+        and states[run.start..run.end].all(state => state == :intact) {
+      mark_span(edit states, run, :dropout)
     }
   }
 }

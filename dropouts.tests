@@ -1,11 +1,11 @@
 import random
-import ./marks { damaged_spans }
 import ./speech
+import ./states { damaged_spans }
 
 fn found(samples: [i16], rate: SampleRate) -> List<Span> {
-  var marks = List.filled(samples.size, Mark.intact)
-  mark_dropouts(samples, edit marks, rate)
-  damaged_spans(marks)
+  var states = List.filled(samples.size, State.intact)
+  mark_dropouts(samples, edit states, rate)
+  damaged_spans(states)
 }
 
 test "zeros and a stuck sample are found exactly" {

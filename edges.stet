@@ -3,8 +3,8 @@
 import math
 import ./clicks { max_tick_ms }
 import ./levels { level, min_level }
-import ./marks { SampleRate, samples_in }
 import ./offsets { offset_of }
+import ./states { SampleRate, samples_in }
 import ./steps { mean_step, smallest_step }
 
 // No sample of hiss is more than this many times its level...

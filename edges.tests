@@ -1,5 +1,5 @@
-import ./marks { Span }
 import ./speech
+import ./states { Span }
 
 fn edges_of(voice: [i16], gap: Span, rate: SampleRate) -> List<Edge> {
   samples = speech.with_hiss(voice, 20)

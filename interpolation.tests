@@ -1,5 +1,5 @@
 import random
-import ./marks { Span }
+import ./states { Span }
 
 fn two_tones(size: Size) -> List<F64> {
   List.filled_by(size, i => 8000.0 * (0.07 * F64(i)).sin() + 3000.0 * (0.31 * F64(i)).cos())

@@ -4,7 +4,7 @@
 
 import math
 import ./clicks { max_tick_ms }
-import ./marks { SampleRate, Span, samples_in }
+import ./states { SampleRate, Span, samples_in }
 import ./steps { Step, largest_step, step_to }
 
 // A plain click has up to this many samples, and so one more step.

@@ -8,12 +8,12 @@ import ./clicks
 import ./clipping
 import ./crackle { Click }
 import ./dropouts
-import ./marks { Mark, SampleRate, keeps_marks, only_adds }
 import ./overloads
 import ./rebuilding
 import ./repairs { Draft }
 import ./silences
 import ./squares
+import ./states { SampleRate, State, keeps_damage, only_adds }
 import ./static
 import ./thumps
 import ./ticks
@@ -83,7 +83,7 @@ export fn repair(edit samples: [i16], settings: Settings) -> List<Damage> fails 
 
   // The list has just what the detectors found.
   claim if succeeds {
-    repairs.lists_marks(result, find_damage(old samples, settings, settings.sample_rate))
+    repairs.lists_damage(result, find_damage(old samples, settings, settings.sample_rate))
   }
 
   // A sample that's found clipped doesn't shrink, whatever else is found there.
@@ -122,13 +122,13 @@ export fn repair(edit samples: [i16], settings: Settings) -> List<Damage> fails 
   }
 
   rate = checked_rate(settings)
-  marks = find_damage(samples, settings, rate)
+  found = find_damage(samples, settings, rate)
   limit = min(settings.max_length, samples.size)
-  level = settings.peak_level else return repairs.mend_marked(edit samples, marks, limit, rate)
+  level = settings.peak_level else return repairs.mend_damage(edit samples, found, limit, rate)
 
   recorded = copy samples
-  report = repairs.mend_marked(edit samples, marks, limit, rate)
-  repairs.hold_repairs(edit samples, report, recorded, marks, marks, level)
+  report = repairs.mend_damage(edit samples, found, limit, rate)
+  repairs.hold_repairs(edit samples, report, recorded, found, found, level)
 }
 
 // Repairs as `repair` does, with the editor's say in what's damage and what's to be left alone.
@@ -156,12 +156,12 @@ export fn repair_with_marks(
 
   // What isn't turned down comes from a draft, in which keep marks and the scope play no part.
   claim if succeeds {
-    spec detected = find_damage(old samples, settings, settings.sample_rate)
-    spec all = choices.with_damage(detected, marks)
+    spec found = find_damage(old samples, settings, settings.sample_rate)
+    spec states = choices.with_marks(found, marks)
     spec limit = min(settings.max_length, samples.size)
-    spec full = Draft.new(old samples, detected, all, limit, settings.sample_rate)
+    spec full = Draft.new(old samples, found, states, limit, settings.sample_rate)
     spec whole = if settings.peak_level is some(level) {
-      full.held_at(level, old samples, detected, all)
+      full.held_at(level, old samples, found, states)
     } else {
       full
     }
@@ -197,17 +197,17 @@ export fn repair_with_marks(
   }
 
   claim if succeeds {
-    spec detected = find_damage(old samples, settings, settings.sample_rate)
-    spec all = choices.with_damage(detected, marks)
-    repairs.lists_marks(result, all)
-      and repairs.clipped_samples_only_grow(all, old samples, samples)
-      and (repairs.explains_no_context(result, all, settings.sample_rate)
+    spec found = find_damage(old samples, settings, settings.sample_rate)
+    spec states = choices.with_marks(found, marks)
+    repairs.lists_damage(result, states)
+      and repairs.clipped_samples_only_grow(states, old samples, samples)
+      and (repairs.explains_no_context(result, states, settings.sample_rate)
         or rebuilding.solve failed _)
   }
 
   claim if succeeds and settings.peak_level is none {
-    spec detected = find_damage(old samples, settings, settings.sample_rate)
-    repairs.holds_estimates(result, choices.with_damage(detected, marks), old samples, samples)
+    spec found = find_damage(old samples, settings, settings.sample_rate)
+    repairs.holds_estimates(result, choices.with_marks(found, marks), old samples, samples)
   }
 
   rate = checked_rate(settings) catch setting { fail :bad_setting(setting) }
@@ -215,9 +215,9 @@ export fn repair_with_marks(
   if marks.find_where(mark => not mark.fits(size)) is some(place) { fail :bad_mark(place) }
 
   found = find_damage(samples, settings, rate)
-  damage = choices.with_damage(found, marks)
-  var draft = Draft.new(samples, found, damage, min(settings.max_length, size), rate)
-  if settings.peak_level is some(level) { draft = draft.held_at(level, samples, found, damage) }
+  states = choices.with_marks(found, marks)
+  var draft = Draft.new(samples, found, states, min(settings.max_length, size), rate)
+  if settings.peak_level is some(level) { draft = draft.held_at(level, samples, found, states) }
   draft.apply(edit samples, Choices.new(marks, scope, size))
 }
 
@@ -231,59 +231,59 @@ fn checked_rate(settings: Settings) -> SampleRate fails BadSetting {
   rate
 }
 
-// Returns the marks of all the detectors. A sample keeps its first mark.
-internal fn find_damage(samples: [i16], settings: Settings, rate: SampleRate) -> List<Mark> {
+// Returns the state of each sample, which is the first that a detector gives it.
+internal fn find_damage(samples: [i16], settings: Settings, rate: SampleRate) -> List<State> {
   plain = crackle.find_clicks(samples, settings.click_threshold, rate)
 
   // Clipping comes before dropouts, because a flat top also looks like one.
-  var marks = find_clipping(samples, plain, settings, rate)
+  var states = find_clipping(samples, plain, settings, rate)
 
   // Most recordings have no crackle or thumps, and needn't be copied.
   if crackle.any_covered(plain) {
-    mark_among_thumps(crackle.covered(samples, plain), edit marks, settings, rate)
+    mark_among_thumps(crackle.covered(samples, plain), edit states, settings, rate)
   } else {
-    mark_among_thumps(samples, edit marks, settings, rate)
+    mark_among_thumps(samples, edit states, settings, rate)
   }
 
-  crackle.mark_clicks(samples, plain, edit marks, rate)
-  marks
+  crackle.mark_clicks(samples, plain, edit states, rate)
+  states
 }
 
 // Marks the thumps, and the dropouts and clicks in the sound that lies under them.
-fn mark_among_thumps(samples: [i16], edit marks: [Mark], settings: Settings, rate: SampleRate) {
-  require marks.size == samples.size
-  claim keeps_marks(old marks, marks)
+fn mark_among_thumps(samples: [i16], edit states: [State], settings: Settings, rate: SampleRate) {
+  require states.size == samples.size
+  claim keeps_damage(old states, states)
 
   found = thumps.find_thumps(samples, rate)
-  if found.is_empty() { return mark_faults(samples, edit marks, settings, rate) }
+  if found.is_empty() { return mark_faults(samples, edit states, settings, rate) }
 
   // With the thumps, a pause before one could be taken for a dropout, and a consonant for crackle.
-  thumps.mark_dropouts_among(samples, found, edit marks, rate)
-  mark_faults(thumps.without(samples, found), edit marks, settings, rate)
-  thumps.mark_thumps(found, edit marks, rate)
+  thumps.mark_dropouts_among(samples, found, edit states, rate)
+  mark_faults(thumps.without(samples, found), edit states, settings, rate)
+  thumps.mark_thumps(found, edit states, rate)
 }
 
 // Marks dropouts, and then clicks.
-fn mark_faults(sound: [i16], edit marks: [Mark], settings: Settings, rate: SampleRate) {
-  require marks.size == sound.size
-  claim keeps_marks(old marks, marks)
+fn mark_faults(sound: [i16], edit states: [State], settings: Settings, rate: SampleRate) {
+  require states.size == sound.size
+  claim keeps_damage(old states, states)
 
-  under = ticks.without_ticks(sound, marks, rate)
-  dropouts.mark_dropouts(under, edit marks, rate)
-  ticks.mark_ticks(sound, under, edit marks, settings.click_threshold, rate)
+  under = ticks.without_ticks(sound, states, rate)
+  dropouts.mark_dropouts(under, edit states, rate)
+  ticks.mark_ticks(sound, under, edit states, settings.click_threshold, rate)
   for part in silences.parts(sound, rate) {
-    mark_bursts(sound[part.start..part.end], edit marks[part.start..part.end], settings, rate)
+    mark_bursts(sound[part.start..part.end], edit states[part.start..part.end], settings, rate)
   }
 }
 
 // Marks static, and then clicks of each shape.
-fn mark_bursts(sound: [i16], edit marks: [Mark], settings: Settings, rate: SampleRate) {
-  require marks.size == sound.size
-  claim only_adds(old marks, marks, :click)
+fn mark_bursts(sound: [i16], edit states: [State], settings: Settings, rate: SampleRate) {
+  require states.size == sound.size
+  claim only_adds(old states, states, :click)
 
-  static.mark_static(sound, edit marks, rate)
-  squares.mark_squares(sound, edit marks, settings.click_threshold, rate)
-  clicks.mark_clicks(sound, edit marks, settings.click_threshold, rate)
+  static.mark_static(sound, edit states, rate)
+  squares.mark_squares(sound, edit states, settings.click_threshold, rate)
+  clicks.mark_clicks(sound, edit states, settings.click_threshold, rate)
 }
 
 // Marks what reached the ceiling as clipped, or as a click if it was crackle that did. The `plain`
@@ -293,17 +293,20 @@ fn find_clipping(
   plain: [Click],
   settings: Settings,
   rate: SampleRate,
-) -> List<Mark> {
+) -> List<State> {
   proved require crackle.are_within(plain, samples.size)
   claim result.size == samples.size
 
   sound = crackle.bridged(samples, plain)
-  var marks = List.filled(samples.size, Mark.intact)
-  clipping.mark_rippled_tops(sound, edit marks, rate)
-  clipping.mark_flat_tops(sound, edit marks, rate)
-  clipping.mark_equal_peaks(sound, edit marks, rate)
-  if settings.clip_level is some(level) { clipping.mark_from_level(sound, edit marks, level, rate) }
-  overloads.mark_crackle(sound, edit marks, rate)
-  crackle.unclip(samples, plain, edit marks)
-  marks
+  var states = List.filled(samples.size, State.intact)
+  clipping.mark_rippled_tops(sound, edit states, rate)
+  clipping.mark_flat_tops(sound, edit states, rate)
+  clipping.mark_equal_peaks(sound, edit states, rate)
+  if settings.clip_level is some(level) {
+    clipping.mark_from_level(sound, edit states, level, rate)
+  }
+
+  overloads.mark_crackle(sound, edit states, rate)
+  crackle.unclip(samples, plain, edit states)
+  states
 }

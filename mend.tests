@@ -1,7 +1,7 @@
 import math
 import random
-import ./marks { Span, samples_in }
 import ./speech
+import ./states { Span, samples_in }
 
 test "a short dropout is mended, and a long one is reported and left alone" {
   original = speech.vowel(16_000, 2)

@@ -2,7 +2,7 @@
 
 import math
 import ./levels { level, mean }
-import ./marks { Mark, SampleRate, Span, samples_in }
+import ./states { SampleRate, Span, State, samples_in }
 
 // What's further from zero than this counts as sound.
 const max_offset = 1000.0
@@ -19,12 +19,12 @@ const center_error = 50.0
 pub fn offset_of(hiss: [i16]) -> F64 { nearest_offset(mean(hiss)) }
 
 // Returns the offset of a whole recording, measured from its intact samples, or 0 if it has none.
-pub fn intact_offset(samples: [i16], marks: [Mark]) -> F64 {
-  require marks.size == samples.size
+pub fn intact_offset(samples: [i16], states: [State]) -> F64 {
+  require states.size == samples.size
 
   var total = 0.0, count = 0.0
-  for at, mark in marks {
-    if mark == :intact { (total, count) = (total + F64(samples[at]), count + 1.0) }
+  for at, state in states {
+    if state == :intact { (total, count) = (total + F64(samples[at]), count + 1.0) }
   }
 
   if count > 0.0 { nearest_offset(total / count) } else { 0.0 }

@@ -1,7 +1,7 @@
 // Tells crackle that overloaded the recorder from a voice that did. Both pile up at the ceiling,
 // but crackle has to be made smaller, and a clipped peak never is.
 
-import ./marks { Mark, SampleRate, Span, add_marks, damaged_spans, samples_in }
+import ./states { SampleRate, Span, State, damaged_spans, mark_span, samples_in }
 import ./steps { is_noise, roughness, step_to }
 
 // A leap is a step of at least this fraction of the ceiling.
@@ -18,21 +18,21 @@ const near_ms = 1
 const far_ms = 5
 
 // Marks each burst of crackle that has clipped peaks in it as a click, along with those peaks.
-pub fn mark_crackle(samples: [i16], edit marks: [Mark], rate: SampleRate) {
-  require marks.size == samples.size
-  claim every at in 0..marks.size { marks[at] == (old marks)[at] or marks[at] == :click }
+pub fn mark_crackle(samples: [i16], edit states: [State], rate: SampleRate) {
+  require states.size == samples.size
+  claim every at in 0..states.size { states[at] == (old states)[at] or states[at] == :click }
 
   var burst = Span { start: 0, end: 0 }, is_fault = false
-  for peak in damaged_spans(marks) {
+  for peak in damaged_spans(states) {
     if peak.end >= burst.end {
       burst = leaps_around(samples, peak, rate)
-      is_fault = is_crackle(samples, marks, burst, rate)
-      if is_fault { add_marks(edit marks, burst, :click) }
+      is_fault = is_crackle(samples, states, burst, rate)
+      if is_fault { mark_span(edit states, burst, :click) }
     }
 
     // A peak with leaps on only one side is the voice's own, and the crackle just touches it.
     if is_fault and burst.start < peak.start and peak.end < burst.end {
-      marks[peak.start..peak.end].fill(:click)
+      states[peak.start..peak.end].fill(:click)
     }
   }
 }
@@ -57,12 +57,12 @@ fn leaps_around(samples: [i16], peak: Span, rate: SampleRate) -> Span {
   Span { start, end }
 }
 
-fn is_crackle(samples: [i16], marks: [Mark], burst: Span, rate: SampleRate) -> Bool {
-  require marks.size == samples.size, burst.end <= samples.size
+fn is_crackle(samples: [i16], states: [State], burst: Span, rate: SampleRate) -> Bool {
+  require states.size == samples.size, burst.end <= samples.size
 
   is_wild(samples[burst.start..burst.end], rate)
-    and stands_out(samples, marks, burst, samples_in(near_ms, rate))
-    and stands_out(samples, marks, burst, samples_in(far_ms, rate))
+    and stands_out(samples, states, burst, samples_in(near_ms, rate))
+    and stands_out(samples, states, burst, samples_in(far_ms, rate))
 }
 
 // Whether a sound is noise that swings over much of its range, and doesn't fade in and out.
@@ -73,14 +73,14 @@ fn is_wild(sound: [i16], rate: SampleRate) -> Bool {
 }
 
 // Whether the burst is far rougher than the `size` samples on each side of it.
-fn stands_out(samples: [i16], marks: [Mark], burst: Span, size: Size) -> Bool {
-  require marks.size == samples.size, burst.end <= samples.size
+fn stands_out(samples: [i16], states: [State], burst: Span, size: Size) -> Bool {
+  require states.size == samples.size, burst.end <= samples.size
 
   inside = roughness(samples[burst.start..burst.end])
   [burst.start - size, burst.end].all(start => {
     side = samples.slice(start, start + size) else return false
 
     // A side that's clipped too may only be smooth because it's flat.
-    inside > min_contrast * roughness(side) and not marks[start..start + size].has(:clipped)
+    inside > min_contrast * roughness(side) and not states[start..start + size].has(:clipped)
   })
 }

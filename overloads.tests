@@ -1,12 +1,12 @@
 import ./speech
 
-// Whether a sound that's clipped at `level` keeps all its marks, and gains none.
+// Whether a sound that's clipped at `level` keeps all its peaks, and gains no damage.
 fn stays_clipped(sound: [i16], level: i16, rate: SampleRate) -> Bool {
   samples = speech.clipped(sound, level)
-  peaks = samples.map(sample => if sample.abs() == level { Mark.clipped } else { :intact })
-  var marks = copy peaks
-  mark_crackle(samples, edit marks, rate)
-  marks == peaks
+  peaks = samples.map(sample => if sample.abs() == level { State.clipped } else { :intact })
+  var states = copy peaks
+  mark_crackle(samples, edit states, rate)
+  states == peaks
 }
 
 test "speech isn't crackle, however hard it's clipped" {

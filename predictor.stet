@@ -1,7 +1,7 @@
 // Learns how a short passage of sound normally continues.
 
 import math
-import ./marks { Span }
+import ./states { Span }
 
 // A linear predictor. Its error at a sample is that sample times `weights[0]`, which is 1, plus the
 // one before it times `weights[1]`, and so on. The same weights predict backward in time.

@@ -1,6 +1,6 @@
 // Rules that compare two calls.
 
-import ./choices { with_damage }
+import ./choices { with_marks }
 import ./mend {
   BadSetting, EditorMark, Refusal, Scope, Settings, find_damage, repair, repair_with_marks,
 }
@@ -61,14 +61,14 @@ pub fn peak_level_only_holds_with_marks(
   all = repair_with_marks(edit mended, usual, marks, scope)
   report = repair_with_marks(edit samples, Settings { ..settings, peak_level: level }, marks, scope)
   spec found = find_damage(recorded, usual, usual.sample_rate)
-  spec damage = with_damage(found, marks)
+  spec states = with_marks(found, marks)
   spec full =
-    Draft.new(recorded, found, damage, min(usual.max_length, recorded.size), usual.sample_rate)
-  spec whole = full.held_at(level, recorded, found, damage)
+    Draft.new(recorded, found, states, min(usual.max_length, recorded.size), usual.sample_rate)
+  spec whole = full.held_at(level, recorded, found, states)
   prove only_turns_down(full.report, full.samples, all, mended)
   prove only_turns_down(whole.report, whole.samples, report, samples)
   prove only_holds(
-    level, full.report, full.samples, whole.report, whole.samples, recorded, found, damage,
+    level, full.report, full.samples, whole.report, whole.samples, recorded, found, states,
   )
   prove every i in 0..all.size {
     if all[i].is_turned_down() or report[i].is_turned_down() { all[i] == report[i] }
@@ -88,12 +88,12 @@ pub fn peak_level_only_holds_with_marks(
 
   prove every i in 0..all.size {
     if all[i].outcome == :mended {
-      added_error(level, mended, recorded, damage, all[i].start, all[i].start + all[i].length)
+      added_error(level, mended, recorded, states, all[i].start, all[i].start + all[i].length)
         == added_error(
           level,
           full.samples,
           recorded,
-          damage,
+          states,
           all[i].start,
           all[i].start + all[i].length,
         )
@@ -105,17 +105,17 @@ pub fn peak_level_only_holds_with_marks(
         mended,
         full.samples,
         recorded,
-        damage,
+        states,
         all[i].start,
         all[i].start + all[i].length,
       )
     }
   }
 
-  prove only_holds(level, all, mended, report, samples, recorded, found, damage)
+  prove only_holds(level, all, mended, report, samples, recorded, found, states)
   proof_only(
-    only_holds(level, all, mended, report, samples, recorded, found, damage)
-      and (all.any(entry => entry.goes_beyond(level, mended))
+    only_holds(level, all, mended, report, samples, recorded, found, states)
+      and (all.any(damage => damage.goes_beyond(level, mended))
         or (report == all and samples == mended))
   )
 }

@@ -1,9 +1,9 @@
 // Estimates what the damaged samples of a passage would have been.
 
 import ./interpolation { Unsolvable, are_rising, interpolate }
-import ./marks { Mark, SampleRate, Span, intact_spans, samples_in }
 import ./offsets { offset_near }
 import ./predictor { Predictor }
+import ./states { SampleRate, Span, State, intact_spans, samples_in }
 
 // The least sound on each side that a repair learns from. Speech changes little in that time.
 const context_ms = 25
@@ -24,54 +24,54 @@ const max_solves = 3
 
 // The intact sound near the damage is under 2 ms, or under twice its length. Near means within
 // 25 ms, or within twice its length if that's more.
-pub spec fn lacks_context(marks: [Mark], start: Int, length: Int, rate: Int) -> Bool {
-  if not (0 <= start <= start + length <= marks.size) { return false }
+pub spec fn lacks_context(states: [State], start: Int, length: Int, rate: Int) -> Bool {
+  if not (0 <= start <= start + length <= states.size) { return false }
   reach = max(rate / 40, 2 * length)
-  near = marks[max(start - reach, 0)..min(start + length + reach, marks.size)]
-  near.count(mark => mark == :intact) < max(rate / 500, 2 * length)
+  near = states[max(start - reach, 0)..min(start + length + reach, states.size)]
+  near.count(state => state == :intact) < max(rate / 500, 2 * length)
 }
 
 // Returns an estimate for each sample of `target`, whose longest stretch of damage has `longest`
 // samples. Returns none if the sound around it isn't enough to predict from.
 pub fn estimate(
   samples: [i16],
-  marks: [Mark],
+  states: [State],
   target: Span,
   longest: Size,
   rate: SampleRate,
 ) -> List<F64>? {
-  require marks.size == samples.size, target.end <= samples.size
+  require states.size == samples.size, target.end <= samples.size
   claim if result is some(values) { values.size == target.size() and are_finite(values) }
   claim if result is none and longest == target.size() {
-    lacks_context(marks, target.start, longest, rate) or solve failed _
+    lacks_context(states, target.start, longest, rate) or solve failed _
   }
 
   window = target.widened(max(samples_in(context_ms, rate), 2 * longest), samples.size)
-  known = marks[window.start..window.end].count(mark => mark == :intact)
+  known = states[window.start..window.end].count(state => state == :intact)
   if known < max(2 * longest, samples_in(2, rate)) { return none }
 
   order = min(order_for(longest, rate), known / 3)
   offset = offset_near(samples, target, rate)
-  solve(samples, marks, target, window, order, offset) catch Unsolvable {} { none }
+  solve(samples, states, target, window, order, offset) catch Unsolvable {} { none }
 }
 
 // Returns the samples of `target`, once all the damage in `window` has been filled in. It's
 // public so that claims can make an exception of its failure.
 pub fn solve(
   samples: [i16],
-  marks: [Mark],
+  states: [State],
   target: Span,
   window: Span,
   order: Size,
   offset: F64,
 ) -> List<F64> fails Unsolvable {
-  require marks.size == samples.size, window.end <= samples.size
+  require states.size == samples.size, window.end <= samples.size
   require window.start <= target.start, target.end <= window.end
   claim if succeeds { result.size == target.size() and are_finite(result) }
 
-  var passage = Passage.new(samples, marks, window, order, offset)
-  var lessons = intact_spans(passage.marks)
-  is_clipped = marks[target.start..target.end].has(:clipped)
+  var passage = Passage.new(samples, states, window, order, offset)
+  var lessons = intact_spans(passage.states)
+  is_clipped = states[target.start..target.end].has(:clipped)
   for _ in 0..(if is_clipped { clipped_rounds } else { rounds }) {
     passage.fill(Predictor.learn(passage.sound, lessons, order))
     lessons = [Span { start: passage.lead, end: passage.lead + window.size() }]
@@ -97,33 +97,33 @@ fn order_for(gap: Size, rate: SampleRate) -> Size {
 
 // A working copy of a window of the recording, which begins at `lead`. The recorder's `offset` is
 // taken out of it, or that would fade from the middle of a long gap along with the voice.
-type Passage { recorded: List<F64>, sound: List<F64>, marks: List<Mark>, lead: Size, offset: F64 }
-  where sound.size == recorded.size and marks.size == recorded.size
+type Passage { recorded: List<F64>, sound: List<F64>, states: List<State>, lead: Size, offset: F64 }
+  where sound.size == recorded.size and states.size == recorded.size
 
 // Where the window reaches an end of the recording, `order` unknown samples are added beyond it.
 // Otherwise the solver would take that for silence, and pull a repair near the end toward zero.
-fn Passage.new(samples: [i16], marks: [Mark], window: Span, order: Size, offset: F64) -> Passage {
-  require marks.size == samples.size, window.end <= samples.size
+fn Passage.new(samples: [i16], states: [State], window: Span, order: Size, offset: F64) -> Passage {
+  require states.size == samples.size, window.end <= samples.size
 
   lead = if window.start == 0 { order } else { 0 }
   tail = if window.end == samples.size { order } else { 0 }
   recorded = List.filled(lead, 0.0)
     + samples[window.start..window.end].map(sample => F64(sample) - offset)
     + List.filled(tail, 0.0)
-  padded_marks = List.filled(lead, Mark.dropout)
-    + marks[window.start..window.end]
-    + List.filled(tail, Mark.dropout)
-  Passage { recorded, sound: recorded, marks: padded_marks, lead, offset }
+  padded_states = List.filled(lead, State.dropout)
+    + states[window.start..window.end]
+    + List.filled(tail, State.dropout)
+  Passage { recorded, sound: recorded, states: padded_states, lead, offset }
 }
 
 // Solves for every damaged sample. A clipped one that comes out short of its recorded value is
 // pinned there, and the rest are solved again, so that the peak is shaped around it.
 fn Passage.fill(edit self, predictor: Predictor) fails Unsolvable {
   var holes = List<Size>()
-  for at, mark in @marks {
+  for at, state in @states {
     invariant are_rising(holes, at)
 
-    if mark != :intact { holes.push(at) }
+    if state != :intact { holes.push(at) }
   }
 
   for _ in 0..max_solves {
@@ -138,5 +138,5 @@ fn Passage.fill(edit self, predictor: Predictor) fails Unsolvable {
 fn Passage.is_short(self, at: Size) -> Bool {
   require at < @sound.size
 
-  @marks[at] == :clipped and (@sound[at] - @recorded[at]) * (@recorded[at] + @offset) < 0.0
+  @states[at] == :clipped and (@sound[at] - @recorded[at]) * (@recorded[at] + @offset) < 0.0
 }

@@ -6,11 +6,11 @@ import ./speech
 // The gap's own level would be no yardstick, since it may fall where the wave crosses zero.
 fn accuracy(rate: SampleRate, seed: Int, gap: Span) -> F64 {
   original = speech.vowel(rate, seed)
-  var damaged = copy original, marks = List.filled(original.size, Mark.intact)
+  var damaged = copy original, states = List.filled(original.size, State.intact)
   damaged[gap.start..gap.end].fill(30_000)
-  marks[gap.start..gap.end].fill(:dropout)
+  states[gap.start..gap.end].fill(:dropout)
 
-  values = estimate(damaged, marks, gap, gap.size(), rate) else panic("there's no estimate")
+  values = estimate(damaged, states, gap, gap.size(), rate) else panic("there's no estimate")
   errors = List.filled_by(gap.size(), i => values[i] - F64(original[gap.start + i]))
   10.0 * (mean_power(original.map(sample => F64(sample))) / mean_power(errors)).log10()
 }
@@ -34,8 +34,8 @@ test "a gap at either end is rebuilt from one side" {
 }
 
 test "there's no estimate without enough sound to learn from" {
-  marks: List<Mark> = [:intact, :intact, :click, :intact]
-  expect estimate([1, 2, 900, 4], marks, Span { start: 2, end: 3 }, 1, 8_000) is none
+  states: List<State> = [:intact, :intact, :click, :intact]
+  expect estimate([1, 2, 900, 4], states, Span { start: 2, end: 3 }, 1, 8_000) is none
 }
 
 test "the solver doesn't give up on sounds that are perfectly predictable" {
@@ -44,18 +44,18 @@ test "the solver doesn't give up on sounds that are perfectly predictable" {
   samples = List.filled_by(4000, i => i16((height * (turn * F64(i)).cos()).to_int_clamped()))
   start: Size = each(0, 2000)
   gap = Span { start, end: start + 80 }
-  var marks = List.filled(samples.size, Mark.intact)
-  marks[gap.start..gap.end].fill(:dropout)
-  expect estimate(samples, marks, gap, gap.size(), rate) is not none
+  var states = List.filled(samples.size, State.intact)
+  states[gap.start..gap.end].fill(:dropout)
+  expect estimate(samples, states, gap, gap.size(), rate) is not none
 }
 
 // Returns how much higher a gap's estimate is, on average, when the vowel around it has an offset.
 fn carried(offset: i16, rate: SampleRate, seed: Int, gap: Span) -> F64 {
   vowel = speech.vowel(rate, seed)
-  var marks = List.filled(vowel.size, Mark.intact)
-  marks[gap.start..gap.end].fill(:dropout)
+  var states = List.filled(vowel.size, State.intact)
+  states[gap.start..gap.end].fill(:dropout)
   totals = [vowel, speech.with_offset(vowel, offset)].map(samples => {
-    math.sum(estimate(samples, marks, gap, gap.size(), rate) else panic("there's no estimate"))
+    math.sum(estimate(samples, states, gap, gap.size(), rate) else panic("there's no estimate"))
   })
 
   (totals[1] - totals[0]) / F64(gap.size())

@@ -1,12 +1,12 @@
-// Decides what to do about each stretch of marked damage, and does it. This is the only module that
+// Decides what to do about each stretch of damage, and does it. This is the only module that
 // writes to the recording.
 
 part drafts, holds, rules
 
 import ./choices { Choices, EditorMark, Scope, is_asked_for, is_partly_under, is_under }
-import ./marks { Mark, SampleRate, Span, are_apart, damaged_spans, samples_in }
 import ./offsets { intact_offset }
 import ./rebuilding
+import ./states { SampleRate, Span, State, are_apart, damaged_spans, samples_in }
 
 // A stretch that mixes kinds counts as a dropout if it has one, and otherwise as a click.
 pub type Kind = click | dropout | clipped
@@ -54,61 +54,61 @@ spec fn Batch.is_estimated(self) -> Bool {
       })
 }
 
-// Mends each stretch of marked samples that's no longer than `limit`, and lists them all.
-pub fn mend_marked(
+// Mends each stretch of damaged samples that's no longer than `limit`, and lists them all.
+pub fn mend_damage(
   edit samples: [i16],
-  marks: [Mark],
+  states: [State],
   limit: Size,
   rate: SampleRate,
 ) -> List<Damage> {
-  require marks.size == samples.size
+  require states.size == samples.size
   claim is_orderly(result, samples.size)
   claim only_repairs_differ(result, old samples, samples)
   claim respects_limit(result, limit, old samples, samples)
   claim peaks_only_grow(result, old samples, samples)
-  claim lists_marks(result, marks)
-  claim clipped_samples_only_grow(marks, old samples, samples)
-  claim holds_estimates(result, marks, old samples, samples)
+  claim lists_damage(result, states)
+  claim clipped_samples_only_grow(states, old samples, samples)
+  claim holds_estimates(result, states, old samples, samples)
   claim only_repairs_are_capped(result)
   claim turns_none_down(result)
   claim explains_no_headroom(result, limit, old samples)
-  claim explains_no_context(result, marks, rate) or rebuilding.solve failed _
+  claim explains_no_context(result, states, rate) or rebuilding.solve failed _
 
-  spans = damaged_spans(marks)
+  spans = damaged_spans(states)
   var report = List<Damage>(), batch = Batch { span: Span { start: 0, end: 0 }, values: none }
   for i, span in spans {
     invariant report.size == i
-    invariant every k in 0..i { describes(report[k], spans[k], marks, limit) }
+    invariant every k in 0..i { describes(report[k], spans[k], states, limit) }
     invariant only_repairs_differ(report, old samples, samples)
-    invariant holds_estimates(report, marks, old samples, samples)
+    invariant holds_estimates(report, states, old samples, samples)
     invariant batch.is_estimated()
     invariant batch.values is not none or every k in i..spans.size { spans[k].end > batch.span.end }
 
-    if refusal(samples, marks, span, limit) is some(outcome) {
-      report.push(describe(marks, span, outcome))
+    if refusal(samples, states, span, limit) is some(outcome) {
+      report.push(describe(states, span, outcome))
       continue
     }
 
-    if span.end > batch.span.end { batch = next_batch(samples, marks, spans[i..], limit, rate) }
-    report.push(mend_span(edit samples, marks, span, batch))
+    if span.end > batch.span.end { batch = next_batch(samples, states, spans[i..], limit, rate) }
+    report.push(mend_span(edit samples, states, span, batch))
   }
 
   report
 }
 
-spec fn describes(damage: Damage, span: Span, marks: [Mark], limit: Int) -> Bool {
+spec fn describes(damage: Damage, span: Span, states: [State], limit: Int) -> Bool {
   damage.start == span.start
     and damage.start + damage.length == span.end
     and (damage.outcome == :too_long) == (damage.length > limit)
-    and has_right_kind(damage, marks)
+    and has_right_kind(damage, states)
 }
 
 // Returns the reason to leave a stretch of damage alone, if there is one.
-fn refusal(samples: [i16], marks: [Mark], span: Span, limit: Size) -> Outcome? {
-  require marks.size == samples.size, span.end <= samples.size
+fn refusal(samples: [i16], states: [State], span: Span, limit: Size) -> Outcome? {
+  require states.size == samples.size, span.end <= samples.size
 
   if span.size() > limit { return :too_long }
-  if kind_of(marks[span.start..span.end]) == :clipped
+  if kind_of(states[span.start..span.end]) == :clipped
       and samples[span.start..span.end].all(sample => is_full_scale(sample)) {
     return :no_headroom
   }
@@ -122,18 +122,18 @@ fn is_full_scale(sample: i16) -> Bool { Int(sample).abs() >= i16.max_value() }
 // Estimates the first of `spans`, and those that closely follow it and are short enough to mend.
 fn next_batch(
   samples: [i16],
-  marks: [Mark],
+  states: [State],
   spans: [Span],
   limit: Size,
   rate: SampleRate,
 ) -> Batch {
-  require marks.size == samples.size, spans.size > 0
+  require states.size == samples.size, spans.size > 0
   proved require are_apart(spans) and every span in spans { span.end <= samples.size }
   claim result.span.start == spans[0].start and result.span.end >= spans[0].end
   claim result.is_estimated()
   claim if result.values is none { result.span == spans[0] }
   claim if result.values is none {
-    rebuilding.lacks_context(marks, spans[0].start, spans[0].size(), rate)
+    rebuilding.lacks_context(states, spans[0].start, spans[0].size(), rate)
       or rebuilding.solve failed _
   }
 
@@ -146,40 +146,40 @@ fn next_batch(
 
   // A longer neighbor needs more sound around it, and the first mustn't be refused for that.
   (first, all) = (spans[0], Span { start, end })
-  if end > first.end and rebuilding.estimate(samples, marks, all, longest, rate) is some(values) {
+  if end > first.end and rebuilding.estimate(samples, states, all, longest, rate) is some(values) {
     return Batch { span: all, values }
   }
 
-  Batch { span: first, values: rebuilding.estimate(samples, marks, first, first.size(), rate) }
+  Batch { span: first, values: rebuilding.estimate(samples, states, first, first.size(), rate) }
 }
 
-fn mend_span(edit samples: [i16], marks: [Mark], span: Span, batch: Batch) -> Damage {
-  require marks.size == samples.size, span.end <= samples.size
+fn mend_span(edit samples: [i16], states: [State], span: Span, batch: Batch) -> Damage {
+  require states.size == samples.size, span.end <= samples.size
   require batch.span.start <= span.start, span.end <= batch.span.end
   claim result.outcome == if batch.values is none { :no_context } else { :mended }
   claim result.start == span.start and result.length == span.size()
-  claim result.kind == kind_of(marks[span.start..span.end])
+  claim result.kind == kind_of(states[span.start..span.end])
   claim every at in 0..samples.size {
     samples[at] == (old samples)[at] or (result.outcome == :mended and result.has(at))
   }
 
   claim every at in 0..samples.size {
-    if marks[at] == :clipped { is_outward((old samples)[at], samples[at]) }
+    if states[at] == :clipped { is_outward((old samples)[at], samples[at]) }
   }
 
   claim if batch.values is some(values) and rebuilding.are_finite(values) {
-    is_stored(result, values, batch.span.start, marks, old samples, samples)
+    is_stored(result, values, batch.span.start, states, old samples, samples)
   }
 
   claim if result.is_capped { result.outcome == :mended }
 
-  values = batch.values else return describe(marks, span, :no_context)
+  values = batch.values else return describe(states, span, :no_context)
   var is_capped = false
   for at in span.start..span.end {
     // These two make the proof far quicker to find.
     invariant if rebuilding.are_finite(values) {
       every k in span.start..at {
-        stands_for(samples[k], values[k - batch.span.start], (old samples)[k], marks[k])
+        stands_for(samples[k], values[k - batch.span.start], (old samples)[k], states[k])
       }
     }
 
@@ -187,11 +187,11 @@ fn mend_span(edit samples: [i16], marks: [Mark], span: Span, batch: Batch) -> Da
       == any k in span.start..at { was_capped(samples[k], values[k - batch.span.start]) }
 
     estimate = values[at - batch.span.start]
-    samples[at] = replacement(samples[at], marks[at], estimate)
+    samples[at] = replacement(samples[at], states[at], estimate)
     if is_held(samples[at], estimate) { is_capped = true }
   }
 
-  Damage { ..describe(marks, span, :mended), is_capped }
+  Damage { ..describe(states, span, :mended), is_capped }
 }
 
 // Whether a sample is at an end of the range, and its estimate would round to beyond that.
@@ -202,22 +202,22 @@ fn is_held(sample: i16, estimate: F64) -> Bool {
 
 // Returns the sample nearest to `estimate` that may stand in for a recorded one. Clipping only ever
 // made a sample smaller, so the true one was at least as far from zero.
-fn replacement(recorded: i16, mark: Mark, estimate: F64) -> i16 {
+fn replacement(recorded: i16, state: State, estimate: F64) -> i16 {
   claim never panics
-  claim if mark == :clipped { is_outward(recorded, result) }
-  claim if estimate.is_finite() { stands_for(result, estimate, recorded, mark) }
+  claim if state == :clipped { is_outward(recorded, result) }
+  claim if estimate.is_finite() { stands_for(result, estimate, recorded, state) }
 
   // An estimate beyond the range stops at its end, and never wraps around to the other sign.
-  claim if mark != :clipped or recorded > 0 {
+  claim if state != :clipped or recorded > 0 {
     if estimate >= 32_767.0 { result == 32_767 }
   }
 
-  claim if mark != :clipped or recorded < 0 {
+  claim if state != :clipped or recorded < 0 {
     if estimate <= -32_768.0 { result == -32_768 }
   }
 
-  low = if mark == :clipped and recorded >= 0 { recorded } else { i16.min_value() }
-  high = if mark == :clipped and recorded <= 0 { recorded } else { i16.max_value() }
+  low = if state == :clipped and recorded >= 0 { recorded } else { i16.min_value() }
+  high = if state == :clipped and recorded <= 0 { recorded } else { i16.max_value() }
   rounded = estimate.round()
   sample = i16(rounded.to_int_clamped(low, high))
   prove if rounded <= F64(low) { sample == low }
@@ -227,14 +227,14 @@ fn replacement(recorded: i16, mark: Mark, estimate: F64) -> i16 {
   sample
 }
 
-fn describe(marks: [Mark], span: Span, outcome: Outcome) -> Damage {
-  require span.end <= marks.size
+fn describe(states: [State], span: Span, outcome: Outcome) -> Damage {
+  require span.end <= states.size
 
-  kind = kind_of(marks[span.start..span.end])
+  kind = kind_of(states[span.start..span.end])
   Damage { start: span.start, length: span.size(), kind, outcome, is_capped: false }
 }
 
-fn kind_of(marks: [Mark]) -> Kind {
-  if marks.all(mark => mark == :clipped) { return :clipped }
-  if marks.has(:dropout) { :dropout } else { :click }
+fn kind_of(states: [State]) -> Kind {
+  if states.all(state => state == :clipped) { return :clipped }
+  if states.has(:dropout) { :dropout } else { :click }
 }

@@ -38,18 +38,19 @@ pub spec fn peaks_only_grow(report: [Damage], before: [i16], after: [i16]) -> Bo
   }
 }
 
-// So has every sample that's marked as clipped, even where it's part of a click or a dropout.
-pub spec fn clipped_samples_only_grow(marks: [Mark], before: [i16], after: [i16]) -> Bool {
-  marks.size == before.size and after.size == before.size and every at in 0..before.size {
-    if marks[at] == :clipped { is_outward(before[at], after[at]) }
+// So has every sample whose state is clipped, even where it's part of a click or a dropout.
+pub spec fn clipped_samples_only_grow(states: [State], before: [i16], after: [i16]) -> Bool {
+  states.size == before.size and after.size == before.size and every at in 0..before.size {
+    if states[at] == :clipped { is_outward(before[at], after[at]) }
   }
 }
 
-// The report has every marked sample and no other, and each stretch's kind follows from its marks.
-pub spec fn lists_marks(report: [Damage], marks: [Mark]) -> Bool {
-  (every at in 0..marks.size {
-    (marks[at] != :intact) == any damage in report { damage.has(at) }
-  }) and every damage in report { has_right_kind(damage, marks) }
+// The report has every damaged sample and no other, and each stretch's kind follows from its
+// states.
+pub spec fn lists_damage(report: [Damage], states: [State]) -> Bool {
+  (every at in 0..states.size {
+    (states[at] != :intact) == any damage in report { damage.has(at) }
+  }) and every damage in report { has_right_kind(damage, states) }
 }
 
 pub spec fn Damage.is_turned_down(self) -> Bool { @outcome is :kept | :not_marked }
@@ -108,10 +109,10 @@ pub spec fn explains_no_headroom(report: [Damage], limit: Int, before: [i16]) ->
 }
 
 // A stretch only has no context if too little of the sound around that stretch itself is intact.
-pub spec fn explains_no_context(report: [Damage], marks: [Mark], rate: Int) -> Bool {
+pub spec fn explains_no_context(report: [Damage], states: [State], rate: Int) -> Bool {
   every damage in report {
     if damage.outcome == :no_context {
-      rebuilding.lacks_context(marks, damage.start, damage.length, rate)
+      rebuilding.lacks_context(states, damage.start, damage.length, rate)
     }
   }
 }
@@ -149,11 +150,11 @@ pub spec fn only_holds(
   report: [Damage],
   after: [i16],
   before: [i16],
-  found: [Mark],
-  marks: [Mark],
+  found: [State],
+  states: [State],
 ) -> Bool {
   report.size == all.size and every i in 0..all.size {
-    is_held_entry(level, all[i], mended, report[i], after, before, found, marks)
+    is_held_entry(level, all[i], mended, report[i], after, before, found, states)
   }
 }
 
@@ -164,12 +165,12 @@ pub spec fn is_held_entry(
   damage: Damage,
   after: [i16],
   before: [i16],
-  found: [Mark],
-  marks: [Mark],
+  found: [State],
+  states: [State],
 ) -> Bool {
   (start, end) = (full.start, full.start + full.length)
   if end > before.size
-      or not (before.size == mended.size == after.size == found.size == marks.size) {
+      or not (before.size == mended.size == after.size == found.size == states.size) {
     return false
   }
 
@@ -178,24 +179,24 @@ pub spec fn is_held_entry(
   }
 
   is_in_vain = every at in start..end {
-    at_most(level, mended[at], before[at], marks[at]) == before[at]
+    at_most(level, mended[at], before[at], states[at]) == before[at]
   }
 
   is_worse = (every at in start..end { found[at] != :intact })
-    and added_error(level, mended, before, marks, start, end) > 0
+    and added_error(level, mended, before, states, start, end) > 0
   if is_in_vain or is_worse {
     return damage == Damage { ..full, outcome: :no_headroom, is_capped: false }
       and every at in start..end { after[at] == before[at] }
   }
 
   damage == Damage { ..full, is_capped: true } and every at in start..end {
-    after[at] == at_most(level, mended[at], before[at], marks[at])
+    after[at] == at_most(level, mended[at], before[at], states[at])
   }
 }
 
 // A rebuilt sample stops at the level, unless it was clipped beyond that and so stays as recorded.
-spec fn at_most(level: Int, rebuilt: Int, recorded: Int, mark: Mark) -> Int {
-  if mark == :clipped and not (-level <= recorded <= level) { return recorded }
+spec fn at_most(level: Int, rebuilt: Int, recorded: Int, state: State) -> Int {
+  if state == :clipped and not (-level <= recorded <= level) { return recorded }
   if rebuilt > level { level } else if rebuilt < -level { -level } else { rebuilt }
 }
 
@@ -205,15 +206,15 @@ pub spec fn added_error(
   level: Int,
   mended: [i16],
   before: [i16],
-  marks: [Mark],
+  states: [State],
   start: Int,
   end: Int,
 ) -> Int {
   at = end - 1
-  if not (0 <= start <= at < mended.size and mended.size == before.size == marks.size) { return 0 }
+  if not (0 <= start <= at < mended.size and mended.size == before.size == states.size) { return 0 }
   (notch, error) =
-    (at_most(level, mended[at], before[at], marks[at]) - mended[at], Int(before[at]) - mended[at])
-  added_error(level, mended, before, marks, start, at) + notch * notch - error * error
+    (at_most(level, mended[at], before[at], states[at]) - mended[at], Int(before[at]) - mended[at])
+  added_error(level, mended, before, states, start, at) + notch * notch - error * error
 }
 
 // The added error of a stretch depends on no other repair.
@@ -222,16 +223,16 @@ pub proof fn added_error_is_local(
   a: [i16],
   b: [i16],
   before: [i16],
-  marks: [Mark],
+  states: [State],
   start: Int,
   end: Int,
 ) {
   require a.size == b.size, 0 <= start <= end <= a.size, every at in start..end { a[at] == b[at] }
-  claim added_error(level, a, before, marks, start, end)
-    == added_error(level, b, before, marks, start, end)
+  claim added_error(level, a, before, states, start, end)
+    == added_error(level, b, before, states, start, end)
 
   if start < end {
-    added_error_is_local(level, a, b, before, marks, start, end - 1)
+    added_error_is_local(level, a, b, before, states, start, end - 1)
   }
 }
 
@@ -243,11 +244,16 @@ pub spec fn only_repairs_are_capped(report: [Damage]) -> Bool {
 }
 
 // Each mended stretch holds estimates that the solver gave for its place.
-pub spec fn holds_estimates(report: [Damage], marks: [Mark], before: [i16], after: [i16]) -> Bool {
+pub spec fn holds_estimates(
+  report: [Damage],
+  states: [State],
+  before: [i16],
+  after: [i16],
+) -> Bool {
   every damage in report {
     if damage.outcome == :mended {
       any rebuilding.estimate(_, _, target, _, _) returned some(values) {
-        is_stored(damage, values, target.start, marks, before, after)
+        is_stored(damage, values, target.start, states, before, after)
       }
     }
   }
@@ -259,7 +265,7 @@ spec fn is_stored(
   damage: Damage,
   values: [F64],
   first: Int,
-  marks: [Mark],
+  states: [State],
   before: [i16],
   after: [i16],
 ) -> Bool {
@@ -267,20 +273,20 @@ spec fn is_stored(
   first <= start
     and end <= first + values.size
     and end <= before.size
-    and marks.size == before.size
+    and states.size == before.size
     and after.size == before.size
     and (every at in start..end {
-      stands_for(after[at], values[at - first], before[at], marks[at])
+      stands_for(after[at], values[at - first], before[at], states[at])
     })
     and damage.is_capped == any at in start..end { was_capped(after[at], values[at - first]) }
 }
 
 // The sample is the rounded estimate, or else the nearer end of the range, so it never wraps
 // around. But a clipped one stays as it was recorded if its estimate is short of that.
-spec fn stands_for(sample: i16, estimate: F64, recorded: i16, mark: Mark) -> Bool {
+spec fn stands_for(sample: i16, estimate: F64, recorded: i16, state: State) -> Bool {
   rounded = estimate.round()
-  if mark == :clipped and recorded >= 0 and rounded <= F64(recorded) { return sample == recorded }
-  if mark == :clipped and recorded <= 0 and rounded >= F64(recorded) { return sample == recorded }
+  if state == :clipped and recorded >= 0 and rounded <= F64(recorded) { return sample == recorded }
+  if state == :clipped and recorded <= 0 and rounded >= F64(recorded) { return sample == recorded }
   if rounded >= 32_767.0 { return sample == 32_767 }
   if rounded <= -32_768.0 { return sample == -32_768 }
   F64(sample) == rounded
@@ -290,12 +296,12 @@ spec fn was_capped(sample: i16, estimate: F64) -> Bool {
   (sample == 32_767 and estimate >= 32_767.5) or (sample == -32_768 and estimate <= -32_768.5)
 }
 
-spec fn has_right_kind(damage: Damage, marks: [Mark]) -> Bool {
-  is_peak = every at in 0..marks.size {
-    if damage.has(at) { marks[at] == :clipped }
+spec fn has_right_kind(damage: Damage, states: [State]) -> Bool {
+  is_peak = every at in 0..states.size {
+    if damage.has(at) { states[at] == :clipped }
   }
 
-  has_dropout = any at in 0..marks.size { damage.has(at) and marks[at] == :dropout }
+  has_dropout = any at in 0..states.size { damage.has(at) and states[at] == :dropout }
   (damage.kind == :clipped) == is_peak and (damage.kind == :dropout) == has_dropout
 }
 

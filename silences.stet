@@ -2,7 +2,7 @@
 // stands far above it, so the speech is only compared with itself.
 
 import ./clicks { max_burst_ms }
-import ./marks { SampleRate, Span, samples_in }
+import ./states { SampleRate, Span, samples_in }
 
 // Returns the silence before the speech, the speech, and the silence after it. Either silence may
 // be empty, or have clicks in it.

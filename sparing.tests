@@ -3,9 +3,9 @@
 import math
 import random
 import ./mend { Damage, Settings, default_settings, repair }
-import ./marks { SampleRate, Span, samples_in }
 import ./repairs { Kind, Outcome }
 import ./speech
+import ./states { SampleRate, Span, samples_in }
 
 // Returns the list and the samples.
 fn mended(

@@ -2,7 +2,7 @@
 
 import math { pi, tau }
 import random
-import ./marks { SampleRate, Span }
+import ./states { SampleRate, Span }
 
 // One resonance of the mouth.
 type Formant { feedback: F64, damping: F64, last: F64 = 0.0, before_last: F64 = 0.0 }

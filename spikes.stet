@@ -2,8 +2,8 @@
 // the voice that's near, and replacing a pulse does more harm than a small click.
 
 import ./interpolation { Unsolvable, interpolate }
-import ./marks { Span }
 import ./predictor { Predictor }
+import ./states { Span }
 import ./steps { mean_step, roughness }
 
 // A spike has up to this many samples, and a click up to this many spikes.

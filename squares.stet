@@ -2,7 +2,7 @@
 // show the two leaps, and rebuilding the second would carry the click on into the sound after it.
 
 import ./clicks { max_tick_ms }
-import ./marks { Mark, SampleRate, Span, add_marks, only_adds, samples_in }
+import ./states { SampleRate, Span, State, mark_span, only_adds, samples_in }
 import ./steps { largest_step, mean_step, step_to }
 
 // A smaller leap does little harm, and may be a step or two of coarse samples.
@@ -12,17 +12,17 @@ const min_leap = 600
 const min_suddenness = 4
 
 // Marks the squares whose leaps stand far above the steps in and around them.
-pub fn mark_squares(samples: [i16], edit marks: [Mark], threshold: F64, rate: SampleRate) {
-  require marks.size == samples.size
-  claim only_adds(old marks, marks, :click)
+pub fn mark_squares(samples: [i16], edit states: [State], threshold: F64, rate: SampleRate) {
+  require states.size == samples.size
+  claim only_adds(old states, states, :click)
 
   var resume_at = 0
   for at in 2..samples.size {
     leap = step_to(samples, at)
     if leap < max(min_leap, min_suddenness * step_to(samples, at - 1)) { continue }
-    if at < resume_at or marks[at] != :intact { continue }
+    if at < resume_at or states[at] != :intact { continue }
     square = square_from(samples, at, threshold, rate) else continue
-    add_marks(edit marks, square, :click)
+    mark_span(edit states, square, :click)
     resume_at = square.end + 1
   }
 }

@@ -3,8 +3,8 @@
 
 import ./clicks { max_burst_ms }
 import ./fades { is_faded }
-import ./marks { Mark, SampleRate, Span, add_marks, only_adds, samples_in }
-import ./steps { mean_step }
+import ./states { SampleRate, Span, State, mark_span, only_adds, samples_in }
+import ./steps
 
 // How many blocks of a millisecond, on each side, the static is compared with.
 const side_blocks = 12
@@ -20,16 +20,16 @@ const max_dither = 2
 
 // Static is marked in whole blocks, along with the block on each side that it may have begun or
 // ended in.
-pub fn mark_static(samples: [i16], edit marks: [Mark], rate: SampleRate) {
-  require marks.size == samples.size
-  claim only_adds(old marks, marks, :click)
+pub fn mark_static(samples: [i16], edit states: [State], rate: SampleRate) {
+  require states.size == samples.size
+  claim only_adds(old states, states, :click)
 
   block = samples_in(1, rate)
   levels: List<steps.Roughness> = List.filled_by(
     samples.size / block,
     i => steps.roughness(samples[i * block..].first_items(block)),
   )
-  is_lost = List.filled_by(levels.size, i => marks[i * block] == :dropout)
+  is_lost = List.filled_by(levels.size, i => states[i * block] == :dropout)
   var first = side_blocks + 1
   while first + 1 < levels.size {
     // The first block may be only partly static, so half the contrast is enough to look further.
@@ -45,7 +45,7 @@ pub fn mark_static(samples: [i16], edit marks: [Mark], rate: SampleRate) {
     if is_static(levels, is_lost, Span { start: first, end })
         and steps.is_noise(samples[burst.start..burst.end])
         and not is_faded(samples, burst, rate) {
-      add_marks(edit marks, Span { start: (first - 1) * block, end: (end + 1) * block }, :click)
+      mark_span(edit states, Span { start: (first - 1) * block, end: (end + 1) * block }, :click)
       first = end
     }
 

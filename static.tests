@@ -1,10 +1,10 @@
-import ./marks { damaged_spans }
 import ./speech
+import ./states { damaged_spans }
 
 fn found(samples: [i16], rate: SampleRate) -> List<Span> {
-  var marks = List.filled(samples.size, Mark.intact)
-  mark_static(samples, edit marks, rate)
-  damaged_spans(marks)
+  var states = List.filled(samples.size, State.intact)
+  mark_static(samples, edit states, rate)
+  damaged_spans(states)
 }
 
 test "static is found whole, to within two milliseconds" {

@@ -4,8 +4,8 @@
 import ./decays { Decay, centered }
 import ./dropouts
 import ./levels { mean }
-import ./marks {
-  Mark, SampleRate, Span, add_marks, damaged_spans, only_adds, samples_in, steady_run,
+import ./states {
+  SampleRate, Span, State, damaged_spans, mark_span, only_adds, samples_in, steady_run,
 }
 import ./steps { mean_step, step_to }
 import ./ticks { without_ticks }
@@ -67,15 +67,15 @@ pub fn find_thumps(samples: [i16], rate: SampleRate) -> List<Thump> {
   thumps
 }
 
-pub fn mark_thumps(thumps: [Thump], edit marks: [Mark], rate: SampleRate) {
-  proved require are_within(thumps, marks.size)
-  claim only_adds(old marks, marks, :click)
+pub fn mark_thumps(thumps: [Thump], edit states: [State], rate: SampleRate) {
+  proved require are_within(thumps, states.size)
+  claim only_adds(old states, states, :click)
 
   for thump in thumps {
     fall = thump.decay.fall
     spare = min(spare_share * fall, F64(samples_in(max_spare_ms, rate)))
-    end = (F64(thump.start) + fall + spare).to_int_clamped(thump.start, marks.size)
-    add_marks(edit marks, Span { start: thump.start, end }, :click)
+    end = (F64(thump.start) + fall + spare).to_int_clamped(thump.start, states.size)
+    mark_span(edit states, Span { start: thump.start, end }, :click)
   }
 }
 
@@ -95,17 +95,22 @@ pub fn without(samples: [i16], thumps: [Thump]) -> List<i16> {
 
 // Marks the dropouts that show with the thumps left in. One may have silenced a thump's tail too,
 // and then taking that out puts a swing into the gap.
-pub fn mark_dropouts_among(samples: [i16], thumps: [Thump], edit marks: [Mark], rate: SampleRate) {
-  require marks.size == samples.size
-  claim only_adds(old marks, marks, :dropout)
+pub fn mark_dropouts_among(
+  samples: [i16],
+  thumps: [Thump],
+  edit states: [State],
+  rate: SampleRate,
+) {
+  require states.size == samples.size
+  claim only_adds(old states, states, :dropout)
 
-  var gaps = copy marks
-  dropouts.mark_dropouts(without_ticks(samples, marks, rate), edit gaps, rate)
+  var gaps = copy states
+  dropouts.mark_dropouts(without_ticks(samples, states, rate), edit gaps, rate)
   for gap in damaged_spans(gaps) {
     // A pause seems to end abruptly if a thump soon follows it.
     next = thumps.get(thumps.partition_point(thump => thump.start <= gap.start))
     if next is some(thump) and thump.start - gap.end < samples_in(side_ms, rate) { continue }
-    add_marks(edit marks, gap, :dropout)
+    mark_span(edit states, gap, :dropout)
   }
 }
 

@@ -35,7 +35,7 @@ test "a thump that takes two samples to rise is found once" {
 
 test "a thump that the recording cuts short is marked up to its end" {
   samples = speech.with_thump(speech.vowel(48_000, 1, peak: 4000.0), 8000, 16_000.0, 1500.0)
-  var marks = List.filled(samples.size, Mark.intact)
-  mark_thumps(find_thumps(samples, 48_000), edit marks, 48_000)
-  expect marks == List.filled(8000, Mark.intact) + List.filled(1600, Mark.click)
+  var states = List.filled(samples.size, State.intact)
+  mark_thumps(find_thumps(samples, 48_000), edit states, 48_000)
+  expect states == List.filled(8000, State.intact) + List.filled(1600, State.click)
 }

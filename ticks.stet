@@ -4,8 +4,8 @@
 
 import ./clicks { crackle_ratio, max_tick_ms }
 import ./levels { energy, level, mean, min_level }
-import ./marks { Mark, SampleRate, Span, add_marks, only_adds, samples_in }
 import ./offsets { own_level }
+import ./states { SampleRate, Span, State, mark_span, only_adds, samples_in }
 import ./steps { is_noise, largest_step, mean_step, median_step, roughness, smallest_step }
 
 // A sample strays from a sound if it's this many times that sound's level from its center.
@@ -36,14 +36,14 @@ const min_decay = 3.0
 const max_grain = 256
 
 // Returns the sound with each tick covered by a copy of what's beside it.
-pub fn without_ticks(samples: [i16], marks: [Mark], rate: SampleRate) -> List<i16> {
-  require marks.size == samples.size
+pub fn without_ticks(samples: [i16], states: [State], rate: SampleRate) -> List<i16> {
+  require states.size == samples.size
   claim result.size == samples.size
 
   // A tick at the start of a gap only has hiss after it, so the second pass goes backward.
   var sound = copy samples
   for is_backward in [false, true] {
-    cover_ticks(edit sound, marks, is_backward, rate)
+    cover_ticks(edit sound, states, is_backward, rate)
     sound.reverse()
   }
 
@@ -56,12 +56,12 @@ pub fn without_ticks(samples: [i16], marks: [Mark], rate: SampleRate) -> List<i1
 pub fn mark_ticks(
   samples: [i16],
   sound: [i16],
-  edit marks: [Mark],
+  edit states: [State],
   threshold: F64,
   rate: SampleRate,
 ) {
-  require sound.size == samples.size, marks.size == samples.size
-  claim only_adds(old marks, marks, :click)
+  require sound.size == samples.size, states.size == samples.size
+  claim only_adds(old states, states, :click)
 
   var start: Size = 0
   for at, sample in samples {
@@ -70,7 +70,7 @@ pub fn mark_ticks(
     if sample != sound[at] { continue }
     tick = Span { start, end: at }
     if start < at and is_click(samples, sound, tick, crackle_ratio * threshold, rate) {
-      add_marks(edit marks, tick, :click)
+      mark_span(edit states, tick, :click)
     }
 
     start = at + 1
@@ -101,9 +101,9 @@ fn is_sharp(size: Size, height: F64, last: F64, rate: SampleRate) -> Bool {
   size <= rate / 8000 and 2.0 * last >= height
 }
 
-// `sound` is in the reverse order of `marks` if `is_backward`.
-fn cover_ticks(edit sound: [i16], marks: [Mark], is_backward: Bool, rate: SampleRate) {
-  require marks.size == sound.size
+// `sound` is in the reverse order of `states` if `is_backward`.
+fn cover_ticks(edit sound: [i16], states: [State], is_backward: Bool, rate: SampleRate) {
+  require states.size == sound.size
 
   size = side_size(rate)
   if sound.size < size { return }
@@ -115,7 +115,7 @@ fn cover_ticks(edit sound: [i16], marks: [Mark], is_backward: Bool, rate: Sample
     power = max(squares * share - center * center, min_level * min_level)
     if (F64(sound[at]) - center).powi(2) > min_stray * min_stray * power and at >= resume_at {
       // A dip in a flat top is the voice's own.
-      is_top = marks[if is_backward { marks.size - at } else { at - 1 }] == :clipped
+      is_top = states[if is_backward { states.size - at } else { at - 1 }] == :clipped
       side = Side { sound: sound[at - size..at], center, level: power.sqrt() }
       if not is_top and side.tick_size(sound[at..], rate) is some(length) {
         for i in at..at + length { sound[i] = sound[i - size] }

@@ -1,7 +1,10 @@
 // What's known about each sample of a recording, and the units that describe a stretch of them.
+//
+// A list with one State for each sample is called `states`. Where the editor can add to it, what
+// the search gave by itself is called `found`. A `mark` is always one of the editor's.
 
 // Where the editor's marks give a sample a second kind, the one that's later here wins.
-pub type Mark = intact | click | dropout | clipped
+pub type State = intact | click | dropout | clipped
 
 // Samples per second, from a telephone line's rate to the highest that recorders offer.
 pub type SampleRate = Int where 8_000 <= it <= 384_000
@@ -24,9 +27,9 @@ pub fn Span.widened(self, margin: Int, size: Size) -> Span {
 // Returns how many whole samples fit in a number of milliseconds.
 pub fn samples_in(milliseconds: u16, rate: SampleRate) -> Size { Int(milliseconds) * rate / 1000 }
 
-pub fn intact_spans(marks: [Mark]) -> List<Span> { spans_of(marks, is_intact: true) }
+pub fn intact_spans(states: [State]) -> List<Span> { spans_of(states, is_intact: true) }
 
-pub fn damaged_spans(marks: [Mark]) -> List<Span> { spans_of(marks, is_intact: false) }
+pub fn damaged_spans(states: [State]) -> List<Span> { spans_of(states, is_intact: false) }
 
 // Whether the spans are in order, with at least one sample between any two.
 pub spec fn are_apart(spans: [Span]) -> Bool {
@@ -36,22 +39,22 @@ pub spec fn are_apart(spans: [Span]) -> Bool {
 }
 
 // Returns each longest run of samples that are all intact, or else all damaged in some way.
-fn spans_of(marks: [Mark], is_intact: Bool = true) -> List<Span> {
+fn spans_of(states: [State], is_intact: Bool = true) -> List<Span> {
   claim are_apart(result)
-  claim every span in result { span.start < span.end <= marks.size }
-  claim every at in 0..marks.size {
-    ((marks[at] == :intact) == is_intact) == any span in result { span.start <= at < span.end }
+  claim every span in result { span.start < span.end <= states.size }
+  claim every at in 0..states.size {
+    ((states[at] == :intact) == is_intact) == any span in result { span.start <= at < span.end }
   }
 
   var spans = List<Span>(), start = 0
-  for at, mark in marks {
-    if (mark == :intact) != is_intact {
+  for at, state in states {
+    if (state == :intact) != is_intact {
       if start < at { spans.push(Span { start, end: at }) }
       start = at + 1
     }
   }
 
-  if start < marks.size { spans.push(Span { start, end: marks.size }) }
+  if start < states.size { spans.push(Span { start, end: states.size }) }
   spans
 }
 
@@ -65,29 +68,29 @@ pub fn steady_run(samples: [i16], start: Size, tolerance: Int = 0) -> Span {
   Span { start, end }
 }
 
-// Every mark has been kept, and no more samples are clipped.
-pub spec fn keeps_marks(before: [Mark], after: [Mark]) -> Bool {
+// All damage has kept its kind, and no more samples are clipped.
+pub spec fn keeps_damage(before: [State], after: [State]) -> Bool {
   after.size == before.size and every at in 0..before.size {
     after[at] == before[at] or (before[at] == :intact and after[at] != :clipped)
   }
 }
 
-// Every mark has been kept, and the only new ones are of the given kind.
-pub spec fn only_adds(before: [Mark], after: [Mark], kind: Mark) -> Bool {
+// All damage has kept its kind, and any that's new is of the given kind.
+pub spec fn only_adds(before: [State], after: [State], kind: State) -> Bool {
   after.size == before.size and every at in 0..before.size {
     after[at] == before[at] or (before[at] == :intact and after[at] == kind)
   }
 }
 
 // Marks the samples of `span` that aren't known to be damaged already.
-pub fn add_marks(edit marks: [Mark], span: Span, kind: Mark) {
-  require span.end <= marks.size
-  claim every at in 0..marks.size {
-    spec before = (old marks)[at]
-    marks[at] == if before == :intact and span.start <= at < span.end { kind } else { before }
+pub fn mark_span(edit states: [State], span: Span, kind: State) {
+  require span.end <= states.size
+  claim every at in 0..states.size {
+    spec before = (old states)[at]
+    states[at] == if before == :intact and span.start <= at < span.end { kind } else { before }
   }
 
-  for edit mark in marks[span.start..span.end] {
-    if mark == :intact { mark = kind }
+  for edit state in states[span.start..span.end] {
+    if state == :intact { state = kind }
   }
 }

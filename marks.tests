@@ -1,8 +1,0 @@
-test "damage of different kinds that touches is one span" {
-  marks: List<Mark> = [:click, :dropout, :intact, :intact, :clipped]
-  expect damaged_spans(marks) == [Span { start: 0, end: 2 }, Span { start: 4, end: 5 }]
-  expect intact_spans(marks) == [Span { start: 2, end: 4 }]
-}
-
-expect Span { start: 2, end: 5 }.widened(3, 7) == Span { start: 0, end: 7 }
-expect samples_in(10, 44_100) == 441
