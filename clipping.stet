@@ -55,8 +55,20 @@ const jump_context_ms = 10
 const min_slope = 3
 const slope_divisor = 8
 
+// Returns states in which the clipped peaks are the only damage.
+pub fn find_peaks(samples: [i16], clip_level: Int?, rate: SampleRate) -> List<State> {
+  claim result.size == samples.size
+
+  var states = List.filled(samples.size, State.intact)
+  mark_rippled_tops(samples, edit states, rate)
+  mark_flat_tops(samples, edit states, rate)
+  mark_equal_peaks(samples, edit states, rate)
+  if clip_level is some(level) { mark_from_level(samples, edit states, level, rate) }
+  states
+}
+
 // Marks the peaks that were cut flat.
-pub fn mark_flat_tops(samples: [i16], edit states: [State], rate: SampleRate) {
+fn mark_flat_tops(samples: [i16], edit states: [State], rate: SampleRate) {
   require states.size == samples.size
   claim only_adds(old states, states, :clipped)
 
@@ -70,7 +82,7 @@ pub fn mark_flat_tops(samples: [i16], edit states: [State], rate: SampleRate) {
 }
 
 // Marks the peaks that were cut at one height, even if none looks flat, as with light clipping.
-pub fn mark_equal_peaks(samples: [i16], edit states: [State], rate: SampleRate) {
+fn mark_equal_peaks(samples: [i16], edit states: [State], rate: SampleRate) {
   require states.size == samples.size
   claim only_adds(old states, states, :clipped)
 
@@ -89,7 +101,7 @@ pub fn mark_equal_peaks(samples: [i16], edit states: [State], rate: SampleRate) 
 }
 
 // Marks the peaks that were cut at one height, and then had faint noise such as dither added.
-pub fn mark_rippled_tops(samples: [i16], edit states: [State], rate: SampleRate) {
+fn mark_rippled_tops(samples: [i16], edit states: [State], rate: SampleRate) {
   require states.size == samples.size
   claim only_adds(old states, states, :clipped)
 
@@ -151,7 +163,7 @@ fn levels_of_ceiling(level: i16) -> List<i16> {
 }
 
 // Marks the peaks that reach `level` on either side of zero, whether they're flat or not.
-pub fn mark_from_level(samples: [i16], edit states: [State], level: Int, rate: SampleRate) {
+fn mark_from_level(samples: [i16], edit states: [State], level: Int, rate: SampleRate) {
   require states.size == samples.size
   claim only_adds(old states, states, :clipped)
 

@@ -2,11 +2,7 @@ import ./speech
 import ./states { damaged_spans }
 
 fn found(samples: [i16], rate: SampleRate) -> List<Span> {
-  var states = List.filled(samples.size, State.intact)
-  mark_rippled_tops(samples, edit states, rate)
-  mark_flat_tops(samples, edit states, rate)
-  mark_equal_peaks(samples, edit states, rate)
-  damaged_spans(states)
+  damaged_spans(find_peaks(samples, none, rate))
 }
 
 fn runs_at(samples: [i16], level: Int) -> List<Span> {

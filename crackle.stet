@@ -189,13 +189,12 @@ fn sorted_out(samples: [i16], found: [Click], rate: SampleRate) -> List<Click> {
   kept
 }
 
-pub fn any_covered(plain: [Click]) -> Bool { plain.any(click => click.cover is not none) }
-
-// Returns the sound with the clicks of each crackle covered.
-pub fn covered(samples: [i16], plain: [Click]) -> List<i16> {
+// Returns the sound with the clicks of each crackle covered, or none if there's nothing to cover.
+pub fn covered(samples: [i16], plain: [Click]) -> List<i16>? {
   proved require are_within(plain, samples.size)
-  claim result.size == samples.size
+  claim result is not some(sound) or sound.size == samples.size
 
+  if plain.all(click => click.cover is none) { return none }
   var sound = copy samples
   for click in plain {
     if click.cover is some(speech) { sound[click.span.start..click.span.end].copy_from(speech) }

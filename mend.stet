@@ -4,19 +4,11 @@
 must not panic
 
 import ./choices { Choices }
-import ./clicks
-import ./clipping
-import ./crackle { Click }
-import ./dropouts
-import ./overloads
+import ./crackle
 import ./rebuilding
 import ./repairs { Draft }
-import ./silences
-import ./squares
-import ./states { SampleRate, State, keeps_damage, only_adds }
-import ./static
-import ./thumps
-import ./ticks
+import ./search { find_clipping, find_damage }
+import ./states { SampleRate }
 
 pub type Damage = repairs.Damage
 pub type EditorMark = choices.EditorMark
@@ -229,84 +221,4 @@ fn checked_rate(settings: Settings) -> SampleRate fails BadSetting {
   if not (settings.click_threshold > 1.0) { fail :click_threshold }
   if settings.peak_level is some(level) and not (1 <= level <= 32_767) { fail :peak_level }
   rate
-}
-
-// Returns the state of each sample, which is the first that a detector gives it.
-internal fn find_damage(samples: [i16], settings: Settings, rate: SampleRate) -> List<State> {
-  plain = crackle.find_clicks(samples, settings.click_threshold, rate)
-
-  // Clipping comes before dropouts, because a flat top also looks like one.
-  var states = find_clipping(samples, plain, settings, rate)
-
-  // Most recordings have no crackle or thumps, and needn't be copied.
-  if crackle.any_covered(plain) {
-    mark_among_thumps(crackle.covered(samples, plain), edit states, settings, rate)
-  } else {
-    mark_among_thumps(samples, edit states, settings, rate)
-  }
-
-  crackle.mark_clicks(samples, plain, edit states, rate)
-  states
-}
-
-// Marks the thumps, and the dropouts and clicks in the sound that lies under them.
-fn mark_among_thumps(samples: [i16], edit states: [State], settings: Settings, rate: SampleRate) {
-  require states.size == samples.size
-  claim keeps_damage(old states, states)
-
-  found = thumps.find_thumps(samples, rate)
-  if found.is_empty() { return mark_faults(samples, edit states, settings, rate) }
-
-  // With the thumps, a pause before one could be taken for a dropout, and a consonant for crackle.
-  thumps.mark_dropouts_among(samples, found, edit states, rate)
-  mark_faults(thumps.without(samples, found), edit states, settings, rate)
-  thumps.mark_thumps(found, edit states, rate)
-}
-
-// Marks dropouts, and then clicks.
-fn mark_faults(sound: [i16], edit states: [State], settings: Settings, rate: SampleRate) {
-  require states.size == sound.size
-  claim keeps_damage(old states, states)
-
-  under = ticks.without_ticks(sound, states, rate)
-  dropouts.mark_dropouts(under, edit states, rate)
-  ticks.mark_ticks(sound, under, edit states, settings.click_threshold, rate)
-  for part in silences.parts(sound, rate) {
-    mark_bursts(sound[part.start..part.end], edit states[part.start..part.end], settings, rate)
-  }
-}
-
-// Marks static, and then clicks of each shape.
-fn mark_bursts(sound: [i16], edit states: [State], settings: Settings, rate: SampleRate) {
-  require states.size == sound.size
-  claim only_adds(old states, states, :click)
-
-  static.mark_static(sound, edit states, rate)
-  squares.mark_squares(sound, edit states, settings.click_threshold, rate)
-  clicks.mark_clicks(sound, edit states, settings.click_threshold, rate)
-}
-
-// Marks what reached the ceiling as clipped, or as a click if it was crackle that did. The `plain`
-// clicks are bridged, or they could pass for a ceiling or hide one.
-fn find_clipping(
-  samples: [i16],
-  plain: [Click],
-  settings: Settings,
-  rate: SampleRate,
-) -> List<State> {
-  proved require crackle.are_within(plain, samples.size)
-  claim result.size == samples.size
-
-  sound = crackle.bridged(samples, plain)
-  var states = List.filled(samples.size, State.intact)
-  clipping.mark_rippled_tops(sound, edit states, rate)
-  clipping.mark_flat_tops(sound, edit states, rate)
-  clipping.mark_equal_peaks(sound, edit states, rate)
-  if settings.clip_level is some(level) {
-    clipping.mark_from_level(sound, edit states, level, rate)
-  }
-
-  overloads.mark_crackle(sound, edit states, rate)
-  crackle.unclip(samples, plain, edit states)
-  states
 }

@@ -1,12 +1,11 @@
 // Rules that compare two calls.
 
 import ./choices { with_marks }
-import ./mend {
-  BadSetting, EditorMark, Refusal, Scope, Settings, find_damage, repair, repair_with_marks,
-}
+import ./mend { BadSetting, EditorMark, Refusal, Scope, Settings, repair, repair_with_marks }
 import ./repairs {
   Draft, PeakLevel, added_error, added_error_is_local, only_holds, only_turns_down,
 }
+import ./search { find_damage }
 
 // Turning down one repair changes no other. With any keep marks and either scope, each stretch
 // that's not turned down gets the entry and the samples that it gets with just the damage marks.

@@ -8,7 +8,7 @@ import ./states {
   SampleRate, Span, State, damaged_spans, mark_span, only_adds, samples_in, steady_run,
 }
 import ./steps { mean_step, step_to }
-import ./ticks { without_ticks }
+import ./ticks
 
 // A leap of 2,000 has to be found, and the voice may be moving the other way.
 const min_leap = 1500
@@ -79,8 +79,11 @@ pub fn mark_thumps(thumps: [Thump], edit states: [State], rate: SampleRate) {
   }
 }
 
-// Returns the sound that lies under the thumps.
-pub fn without(samples: [i16], thumps: [Thump]) -> List<i16> {
+// Returns the sound that lies under the thumps, or none if there are no thumps.
+pub fn leveled(samples: [i16], thumps: [Thump]) -> List<i16>? {
+  claim result is not some(sound) or sound.size == samples.size
+
+  if thumps.is_empty() { return none }
   var sound = copy samples
   for thump in thumps {
     for at in thump.start..samples.size {
@@ -104,8 +107,9 @@ pub fn mark_dropouts_among(
   require states.size == samples.size
   claim only_adds(old states, states, :dropout)
 
+  if thumps.is_empty() { return }
   var gaps = copy states
-  dropouts.mark_dropouts(without_ticks(samples, states, rate), edit gaps, rate)
+  dropouts.mark_dropouts(ticks.erased(samples, states, rate), edit gaps, rate)
   for gap in damaged_spans(gaps) {
     // A pause seems to end abruptly if a thump soon follows it.
     next = thumps.get(thumps.partition_point(thump => thump.start <= gap.start))

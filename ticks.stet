@@ -36,7 +36,7 @@ const min_decay = 3.0
 const max_grain = 256
 
 // Returns the sound with each tick covered by a copy of what's beside it.
-pub fn without_ticks(samples: [i16], states: [State], rate: SampleRate) -> List<i16> {
+pub fn erased(samples: [i16], states: [State], rate: SampleRate) -> List<i16> {
   require states.size == samples.size
   claim result.size == samples.size
 
@@ -52,24 +52,23 @@ pub fn without_ticks(samples: [i16], states: [State], rate: SampleRate) -> List<
 
 // Marks the plainest ticks as clicks. Prediction errors run together where clicks are close, so
 // they'd take in the pause between some, and miss others that its repair would then learn from.
-// `sound` is the recording without its ticks.
 pub fn mark_ticks(
-  samples: [i16],
-  sound: [i16],
+  with_ticks: [i16],
+  without_ticks: [i16],
   edit states: [State],
   threshold: F64,
   rate: SampleRate,
 ) {
-  require sound.size == samples.size, states.size == samples.size
+  require without_ticks.size == with_ticks.size, states.size == with_ticks.size
   claim only_adds(old states, states, :click)
 
   var start: Size = 0
-  for at, sample in samples {
+  for at, sample in with_ticks {
     invariant start <= at
 
-    if sample != sound[at] { continue }
+    if sample != without_ticks[at] { continue }
     tick = Span { start, end: at }
-    if start < at and is_click(samples, sound, tick, crackle_ratio * threshold, rate) {
+    if start < at and is_click(with_ticks, without_ticks, tick, crackle_ratio * threshold, rate) {
       mark_span(edit states, tick, :click)
     }
 
@@ -77,23 +76,29 @@ pub fn mark_ticks(
   }
 }
 
-// Whether a tick is `contrast` times the steps of the `sound` that's left without it, and can have
-// no tail that's hidden in that sound.
-fn is_click(samples: [i16], sound: [i16], tick: Span, contrast: F64, rate: SampleRate) -> Bool {
-  require sound.size == samples.size, tick.is_within(samples.size)
+// Whether a tick is `contrast` times the steps of the sound that's left without it, and can have no
+// tail that's hidden in that sound.
+fn is_click(
+  with_ticks: [i16],
+  without_ticks: [i16],
+  tick: Span,
+  contrast: F64,
+  rate: SampleRate,
+) -> Bool {
+  require without_ticks.size == with_ticks.size, tick.is_within(with_ticks.size)
 
   // A longer one may be a consonant, which the search for clicks can tell.
   if tick.size() >= samples_in(max_tick_ms, rate) { return false }
-  near = tick.widened(samples_in(1, rate), samples.size)
-  under = sound[near.start..near.end]
-  center = mean(sound[tick.start..tick.end])
-  height = level(samples[tick.start..tick.end], center)
-  last = (F64(samples[tick.end - 1]) - center).abs()
-  if not is_noise(under) and not is_sharp(tick.size(), height, last, rate) { return false }
+  near = tick.widened(samples_in(1, rate), with_ticks.size)
+  background = without_ticks[near.start..near.end]
+  center = mean(without_ticks[tick.start..tick.end])
+  height = level(with_ticks[tick.start..tick.end], center)
+  last = (F64(with_ticks[tick.end - 1]) - center).abs()
+  if not is_noise(background) and not is_sharp(tick.size(), height, last, rate) { return false }
 
   // Coarse samples round far louder hiss down to nothing.
-  grain = min(smallest_step(samples[near.start..near.end]) else 1, max_grain)
-  height > contrast * max(F64(mean_step(under)), min_level * F64(grain))
+  grain = min(smallest_step(with_ticks[near.start..near.end]) else 1, max_grain)
+  height > contrast * max(F64(mean_step(background)), min_level * F64(grain))
 }
 
 // Whether a tick is very brief, and still has half of its `height` at its `last` sample.

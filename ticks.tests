@@ -1,7 +1,7 @@
 import ./speech
 
 fn covered(samples: [i16], rate: SampleRate) -> List<i16> {
-  without_ticks(samples, List.filled(samples.size, State.intact), rate)
+  erased(samples, List.filled(samples.size, State.intact), rate)
 }
 
 test "a spike, a square, a decay or a burst of noise in hiss is covered" {
@@ -32,5 +32,5 @@ test "a dip in a clipped top isn't a tick" {
   var samples = List.filled(200, i16(8000))
   samples[100] = 7000
   states = samples.map(sample => if sample == 8000 { State.clipped } else { :intact })
-  expect without_ticks(samples, states, 48_000) == samples
+  expect erased(samples, states, 48_000) == samples
 }
