@@ -1,6 +1,4 @@
-fn marks_of(marks: [(Int, Int, MarkKind)]) -> List<EditorMark> {
-  marks.map(((start, length, kind)) => EditorMark { start, length, kind })
-}
+import ./answers { marks_of }
 
 test "marks that overlap, repeat or touch are merged, in any order" {
   marks = marks_of([(9, 1, :click), (2, 1, :click), (1, 4, :click), (5, 2, :click), (9, 1, :click)])

@@ -1,7 +1,8 @@
 // Tests that no plain click of a crackle is left unlisted, however close the others are.
 
 import random
-import ./mend { Damage, EditorMark, Settings, default_settings, repair, repair_with_marks }
+import ./answers { at_48_khz, mended, mended_with_marks }
+import ./mend { Damage, Settings, default_settings }
 import ./speech
 import ./states { SampleRate, Span, samples_in }
 import ./steps { largest_step }
@@ -22,13 +23,6 @@ fn Crackle.add(edit self, start: Size, fault: [Int]) {
   @clicks.push(Span { start, end: start + fault.size })
 }
 
-// Returns the list and the samples.
-fn Crackle.mended(self) -> (List<Damage>, List<i16>) {
-  var samples = copy @damaged
-  report = repair(edit samples, default_settings(@rate))
-  (report, samples)
-}
-
 fn entry_of(click: Span, report: [Damage]) -> Damage? {
   report.first_where(
     entry => entry.start <= click.start and click.end <= entry.start + entry.length
@@ -38,7 +32,7 @@ fn entry_of(click: Span, report: [Damage]) -> Damage? {
 // Expects every click to be inside an entry, every entry to be a mended click within 2 ms of the
 // crackle, and the result to be over 20 dB closer.
 fn Crackle.expect_all_mended(self) {
-  (report, samples) = @mended()
+  (report, samples) = mended(@damaged, default_settings(@rate))
   expect @clicks.filter(click => entry_of(click, report) is none).size == 0
 
   whole = Span { start: @clicks[0].start, end: @clicks[@clicks.size - 1].end }
@@ -67,17 +61,14 @@ test "thirty equal clicks in a row are all mended, with or without tails" {
 }
 
 test "with a limit of 0, they're all listed as too long" {
-  crackle = Crackle(plain_recording()).with_row(5000, 70, 30, [8000])
-  var samples = copy crackle.damaged
-  report = repair(edit samples, Settings { ..default_settings(48_000), max_length: 0 })
+  crackle = thirty_clicks()
+  (report, samples) = mended(crackle.damaged, Settings { ..at_48_khz, max_length: 0 })
   expect crackle.clicks.all(click => entry_of(click, report)?.outcome == :too_long)
   expect samples == crackle.damaged
 }
 
 test "a far higher threshold leaves them alone" {
-  var samples = Crackle(plain_recording()).with_row(5000, 70, 30, [8000]).damaged
-  expect repair(edit samples, Settings { ..default_settings(48_000), click_threshold: 1000.0 })
-    == []
+  expect mended(thirty_clicks().damaged, Settings { ..at_48_khz, click_threshold: 1000.0 }).0 == []
 }
 
 // Thirty clicks of one sample each, which begin at 5,000 and are 70 apart.
@@ -91,41 +82,34 @@ fn thirty_entries(start: Size = 5000) -> List<Damage> {
 
 test "they're each listed at a threshold of up to 40, and none is at 60" {
   (click_threshold, count) = each((1.5, 30), (10.0, 30), (40.0, 30), (60.0, 0))
-  var samples = thirty_clicks().damaged
-  expect repair(edit samples, Settings { ..default_settings(48_000), click_threshold })
+  expect mended(thirty_clicks().damaged, Settings { ..at_48_khz, click_threshold }).0
     == thirty_entries()[..count]
 }
 
 test "keeping one click of a crackle changes no other" {
-  var (expected, usual) = thirty_clicks().mended()
+  var (expected, usual) = mended(thirty_clicks().damaged)
   expected[5].outcome = :kept
   usual[5350] = 1763
-
-  var samples = thirty_clicks().damaged
-  states = [EditorMark { start: 5350, length: 1, kind: :keep }]
-  expect repair_with_marks(edit samples, default_settings(48_000), states, :everything) == expected
-  expect samples == usual
+  expect mended_with_marks(thirty_clicks().damaged, [(5350, 1, :keep)]) == (expected, usual)
 }
 
 test "the repairs of a crackle are held at the peak level, by either call" {
-  var (expected, usual) = thirty_clicks().mended()
+  var (expected, usual) = mended(thirty_clicks().damaged)
   original = plain_recording()
   for at in [5000, 5280, 5350, 5630, 5700, 5980, 6190, 6470, 6540, 6820, 6890] {
     expected[(at - 5000) / 70].is_capped = true
     usual[at] = 5000 * original[at].sign()
   }
 
-  settings = Settings { ..default_settings(48_000), peak_level: 5000 }
-  var samples = thirty_clicks().damaged, with_marks = thirty_clicks().damaged
-  expect repair(edit samples, settings) == expected
-  expect repair_with_marks(edit with_marks, settings, [], :everything) == expected
-  expect samples == usual and with_marks == usual
+  settings = Settings { ..at_48_khz, peak_level: 5000 }
+  expect mended(thirty_clicks().damaged, settings) == (expected, usual)
+  expect mended_with_marks(thirty_clicks().damaged, [], settings) == (expected, usual)
 }
 
 test "a crackle is mended under an offset, between two silent ends" {
   (offset, silence) = (i16(each(1000, -1000)), List.filled(4800, i16(0)))
   original = silence + speech.with_offset(plain_recording(), offset) + silence
-  (report, samples) = Crackle(original).with_row(9800, 70, 30, [8000]).mended()
+  (report, samples) = mended(Crackle(original).with_row(9800, 70, 30, [8000]).damaged)
   expect report == thirty_entries(start: 9800)
   expect report.all(click => (samples[click.start] - original[click.start]).abs() <= 50)
 }
@@ -139,14 +123,12 @@ test "a crackle, a thump and a dropout are all mended, but only the crackle heed
     Damage { start: 18_000, length: 240, kind: :dropout, outcome: :mended, is_capped: false },
   ]
 
-  var samples = copy damaged
-  expect repair(edit samples, default_settings(48_000)) == thirty_entries() + others
+  (report, samples) = mended(damaged)
+  expect report == thirty_entries() + others
   expect speech.improvement(plain_recording(), damaged, samples) > 20.0
 
-  samples = copy damaged
-  expect repair(edit samples, Settings { ..default_settings(48_000), click_threshold: 1000.0 })
-    == others
-  expect samples[..12_000] == damaged[..12_000]
+  (shorter, crackling) = mended(damaged, Settings { ..at_48_khz, click_threshold: 1000.0 })
+  expect shorter == others and crackling[..12_000] == damaged[..12_000]
 }
 
 test "a long crackle of varied sizes, signs and spacing is all mended" {
@@ -168,7 +150,7 @@ test "a crackle in a vowel of separate pulses is all mended" {
 
 test "each click of a very dense crackle is mended, or inside an entry that's too long" {
   crackle = Crackle(plain_recording()).with_row(5000, 12, 200, [8000])
-  (report, samples) = crackle.mended()
+  (report, samples) = mended(crackle.damaged)
   for click in crackle.clicks {
     expect entry_of(click, report)?.outcome == :too_long
       or (samples[click.start] - crackle.original[click.start]).abs() <= 500
@@ -183,8 +165,8 @@ test "a steady voice, a vowel of pulses and a loud consonant aren't crackle" {
   })
 
   sounds = [plain_recording(), speech.pulses(), speech.pulses(is_soft: true), consonant]
-  expect Crackle(sounds[each(0..4)]).mended().0 == []
-  expect Crackle(plain_recording(16_000), 16_000).mended().0 == []
+  expect mended(sounds[each(0..4)]).0 == []
+  expect mended(plain_recording(16_000), default_settings(16_000)).0 == []
 }
 
 // A fifth of a second of a hum, a vowel, a vowel of pulses, a vowel with a pause in it, or a pause.
@@ -253,7 +235,7 @@ test "no plain click stays unlisted or is wrongly called mended, however close t
   most: Size = each(4, 24, 120, 480)
   misleading = List.filled_by(15, seed => seed).filter(seed => {
     crackle = drawn_crackle(drawn_sound(48_000, seed), 48_000, seed, 0, most)
-    (report, samples) = crackle.mended()
+    (report, samples) = mended(crackle.damaged)
     not crackle.clicks.all(click => crackle.is_dealt_with(click, report, samples))
   })
 
@@ -266,7 +248,7 @@ test "plain clicks in an \"s\" are all mended too, if they're 1 ms or more apart
   for seed in 0..5 {
     sound = speech.sibilant(48_000, seed).map(sample => sample / 3)
     crackle = drawn_crackle(sound, 48_000, seed, 48, 120)
-    (report, samples) = crackle.mended()
+    (report, samples) = mended(crackle.damaged)
     expect report.size == crackle.clicks.size
     for i, click in crackle.clicks {
       expect report[i].start < click.end and click.start < report[i].start + report[i].length
@@ -308,7 +290,7 @@ test "clicks that overload the recorder are all mended, and aren't kept as peaks
 test "a crackle in a clipped voice is mended, and no peak beside its clicks shrinks" {
   original = speech.vowel(48_000, each(0..4))
   crackle = Crackle(speech.clipped(original, 8000)).with_row(3000, 70, 50, [each(12_000, -12_000)])
-  (report, samples) = crackle.mended()
+  (report, samples) = mended(crackle.damaged)
   expect crackle.clicks.all(click => entry_of(click, report)?.outcome == :mended)
   expect speech.improvement(original, crackle.damaged, samples) > 10.0
   for at, sample in crackle.damaged {
@@ -328,7 +310,7 @@ test "no vowel of sharp pulses is taken for crackle, however high its pitch" {
     for i, value in pulse { vowel[start + i] += i16(value * fade / 960) }
   }
 
-  expect Crackle(speech.with_hiss(vowel, 20)).mended().0 == []
+  expect mended(speech.with_hiss(vowel, 20)).0 == []
 }
 
 test "no loud consonant is taken for crackle" {
@@ -346,7 +328,7 @@ test "no loud consonant is taken for crackle" {
       noise = speech.with_pause(noise, pause, fade)
     }
 
-    Crackle(speech.with_hiss(noise, 20), rate).mended().0 != []
+    mended(speech.with_hiss(noise, 20), default_settings(rate)).0 != []
   })
 
   expect listed == []

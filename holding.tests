@@ -1,11 +1,14 @@
-// Tests the peak level, through both calls.
+// Tests the peak level. With no marks, `mended_with_marks` tests both calls.
 
 import random
+import ./answers { at_48_khz, at_8_khz, is_under, marks_of, mended_with_marks }
 import ./choices { MarkKind }
-import ./marking { drawn_marks, drawn_recording, hole, is_under, knock, marks_of, plain, spikes }
-import ./mend { Damage, Scope, Settings, default_settings, repair, repair_with_marks }
+import ./marking { drawn_marks, drawn_recording, hole, knock, plain, spikes }
+import ./mend { Damage, Scope, Settings, repair, repair_with_marks }
 import ./repairs { Outcome }
 import ./speech
+
+fn held_at(peak_level: Int) -> Settings { Settings { ..at_48_khz, peak_level } }
 
 fn flat() -> List<i16> { speech.clipped(plain(), 6000) }
 
@@ -19,38 +22,12 @@ fn capped(report: [Damage]) -> List<Damage> {
   report.map(damage => Damage { ..damage, is_capped: true })
 }
 
-// Returns the list and the samples. Expects no sample outside a mended entry to have changed, and
-// both calls to agree if there are no marks.
-fn mended(
-  recorded: [i16],
-  peak_level: Int?,
-  marks: [(Int, Int, MarkKind)] = [],
-  limit: Int = 480,
-) -> (List<Damage>, List<i16>) {
-  settings = Settings { ..default_settings(48_000), max_length: limit, peak_level }
-  var samples = copy recorded, expected = copy recorded
-  report = repair_with_marks(edit samples, settings, marks_of(marks), :everything)
-  for damage in report {
-    (start, end) = (damage.start, damage.start + damage.length)
-    if damage.outcome == :mended { expected[start..end].copy_from(samples[start..end]) }
-  }
-
-  expect samples == expected
-  if marks.is_empty() {
-    var unmarked = copy recorded
-    expect repair(edit unmarked, settings) == report
-    expect unmarked == samples
-  }
-
-  (report, samples)
-}
-
 test "clipped peaks are rebuilt up to the peak level" {
   set_time_limit(120s)
-  (full, _) = mended(flat(), none)
+  (full, _) = mended_with_marks(flat(), [])
   expect outcomes(full) == List.filled(280, (:mended, false))
 
-  (report, samples) = mended(flat(), 6300)
+  (report, samples) = mended_with_marks(flat(), [], held_at(6300))
   expect report == capped(full)
   for peak in report {
     expect top(samples[peak.start..peak.start + peak.length]) == 6300
@@ -60,8 +37,8 @@ test "clipped peaks are rebuilt up to the peak level" {
 test "a level that no repair goes beyond changes nothing" {
   set_time_limit(120s)
   (recorded, level) = each((flat(), 7000), (spikes(), 5116), (spikes(), 32_767), (plain(), 1))
-  (report, samples) = mended(recorded, level)
-  expect (report, samples) == mended(recorded, none)
+  (report, samples) = mended_with_marks(recorded, [], held_at(level))
+  expect (report, samples) == mended_with_marks(recorded, [])
   expect report.all(damage => not damage.is_capped)
 }
 
@@ -71,7 +48,7 @@ test "clicks are held on both sides of zero, and only those that were held are c
     (1, [1, 1, -1], [true, true, true]),
     (5115, [3897, 5115, -4499], [false, true, false]),
   )
-  (report, samples) = mended(spikes(), level)
+  (report, samples) = mended_with_marks(spikes(), [], held_at(level))
   expect report.size == 3
   for i, start in [10_000, 10_300, 15_000] {
     expect report[i]
@@ -82,48 +59,49 @@ test "clicks are held on both sides of zero, and only those that were held are c
 
 test "a dropout is held, and the loud sound around it isn't" {
   dropout = Damage { start: 10_000, length: 240, kind: :dropout, outcome: :mended, is_capped: true }
-  (report, samples) = mended(hole(), 5000)
+  (report, samples) = mended_with_marks(hole(), [], held_at(5000))
   expect report == [dropout]
   expect samples[10_000..10_240].max() == 5000 and samples[10_000..10_240].min() == -5000
   expect top(samples) == 6787
-  expect mended(hole(), 5000, limit: 239).0
+  expect mended_with_marks(hole(), [], Settings { ..held_at(5000), max_length: 239 }).0
     == [Damage { ..dropout, outcome: :too_long, is_capped: false }]
 }
 
 test "marked damage is held too" {
-  (report, samples) = mended(knock(), 5000, [(10_000, 240, :click)])
+  (report, samples) = mended_with_marks(knock(), [(10_000, 240, :click)], held_at(5000))
   expect report
     == [Damage { start: 10_000, length: 240, kind: :click, outcome: :mended, is_capped: true }]
   expect top(samples[10_000..10_240]) == 5000
 }
 
 test "a kept click stays beyond the level, and isn't capped" {
-  (report, samples) = mended(spikes(), 4000, [(10_300, 1, :keep)])
+  (report, samples) = mended_with_marks(spikes(), [(10_300, 1, :keep)], held_at(4000))
   expect outcomes(report) == [(:mended, false), (:kept, false), (:mended, true)]
   expect (samples[10_000], samples[10_300], samples[15_000]) == (3897, 13_112, -4000)
 }
 
 test "peaks that were clipped at or beyond the level stay as recorded, and have no headroom" {
   set_time_limit(120s)
-  (report, samples) = mended(flat(), each(5000, 6000))
+  (report, samples) = mended_with_marks(flat(), [], held_at(each(5000, 6000)))
   expect outcomes(report) == List.filled(280, (:no_headroom, false)) and samples == flat()
 }
 
 test "one step of headroom is enough for a peak to be mended" {
   set_time_limit(120s)
-  expect outcomes(mended(flat(), 6001).0) == List.filled(280, (:mended, true))
+  expect outcomes(mended_with_marks(flat(), [], held_at(6001)).0)
+    == List.filled(280, (:mended, true))
 }
 
 test "marked damage has no headroom either, if holding it would change nothing" {
   // This is 5,112, and its estimate is a little higher.
   at_level = plain()[10_300]
   (length, kind) = each((2, MarkKind.clipped), (1, MarkKind.click))
-  (report, samples) = mended(plain(), Int(at_level), [(10_300, length, kind)])
+  (report, samples) = mended_with_marks(plain(), [(10_300, length, kind)], held_at(Int(at_level)))
   expect outcomes(report) == [(:no_headroom, false)] and samples == plain()
 }
 
 test "a sample that's marked as clipped doesn't shrink, though the click beside it is held" {
-  (report, samples) = mended(spikes(), 4000, [(10_301, 1, :clipped)])
+  (report, samples) = mended_with_marks(spikes(), [(10_301, 1, :clipped)], held_at(4000))
   expect report[1]
     == Damage { start: 10_300, length: 2, kind: :click, outcome: :mended, is_capped: true }
   expect samples[10_300] == 4000 and samples[10_301] == spikes()[10_301] > 4000
@@ -131,14 +109,14 @@ test "a sample that's marked as clipped doesn't shrink, though the click beside 
 
 test "the highest level holds a repair one short of negative full scale" {
   loud = plain()[..4800].map(sample => i16((5 * Int(sample)).clamp(-30_000, 30_000)))
-  (full, rebuilt) = mended(loud, none)
+  (full, rebuilt) = mended_with_marks(loud, [])
   expect rebuilt.min() == -32_768 and rebuilt.max() == 32_767
-  expect mended(loud, 32_767) == (full, speech.clipped(rebuilt, 32_767))
+  expect mended_with_marks(loud, [], held_at(32_767)) == (full, speech.clipped(rebuilt, 32_767))
 }
 
 test "a level out of range is refused, after the other settings and before a bad mark" {
   var samples = spikes()
-  settings = Settings { ..default_settings(48_000), peak_level: each(0, -1, 32_768) }
+  settings = held_at(each(0, -1, 32_768))
   marks = marks_of([(-1, 5, :click)])[..each(0, 1)].list()
   expect repair(edit samples, settings) fails :peak_level
   expect repair_with_marks(edit samples, settings, marks, :everything) fails :bad_setting(
@@ -167,21 +145,22 @@ test "a click is left alone if holding its repair would make it a bigger click" 
     (3117, (Outcome.no_headroom, false), 7118),
     (1, (Outcome.no_headroom, false), 7118),
   )
-  (report, samples) = mended(faint_click(), level)
+  (report, samples) = mended_with_marks(faint_click(), [], held_at(level))
   expect outcomes(report) == [outcome] and Int(samples[10_300]) == value
 }
 
 test "a stretch that the editor's mark adds to is held, however far that takes it" {
-  (report, samples) = mended(faint_click(), 1000, [(10_300, 2, :click)])
+  (report, samples) = mended_with_marks(faint_click(), [(10_300, 2, :click)], held_at(1000))
   expect outcomes(report) == [(:mended, true)] and samples[10_300..10_302] == [1000, 1000]
 }
 
 test "a click that can't be held is still kept if it's marked to keep" {
-  expect outcomes(mended(faint_click(), 1000, [(10_300, 1, :keep)]).0) == [(:kept, false)]
+  expect outcomes(mended_with_marks(faint_click(), [(10_300, 1, :keep)], held_at(1000)).0)
+    == [(:kept, false)]
 }
 
 test "a dropout is held even at the lowest levels" {
-  expect outcomes(mended(hole(), each(1, 2, 100)).0) == [(:mended, true)]
+  expect outcomes(mended_with_marks(hole(), [], held_at(each(1, 2, 100))).0) == [(:mended, true)]
 }
 
 test "any level holds just the repairs that go beyond it, whatever is marked" (
@@ -193,10 +172,9 @@ test "any level holds just the repairs that go beyond it, whatever is marked" (
   speech.add_click(edit hum, rng.below(790), rng.between(1, 4), 3000)
   (recorded, highest) = if rng.chance(0.5) { (drawn_recording(seed), 32_767) } else { (hum, 7000) }
   (marks, level) = (drawn_marks(seed), rng.between(1, highest))
-  var rebuilt = copy recorded, samples = copy recorded
-  usual = default_settings(8_000)
-  full = repair_with_marks(edit rebuilt, usual, marks, scope)
-  report = repair_with_marks(edit samples, Settings { ..usual, peak_level: level }, marks, scope)
+  (full, rebuilt) = mended_with_marks(recorded, marks, at_8_khz, scope)
+  (report, samples) =
+    mended_with_marks(recorded, marks, Settings { ..at_8_khz, peak_level: level }, scope)
 
   expect report.size == full.size
   for i, damage in report {
@@ -234,7 +212,7 @@ test "no level makes a click in loud speech worse" (seed: u16) {
     rng.between(1, 8),
     rng.between(1000, 8000),
   )
-  (_, samples) = mended(damaged, rng.between(1, 7000))
+  (_, samples) = mended_with_marks(damaged, [], held_at(rng.between(1, 7000)))
 
   // A repair is judged against its estimate, which the hiss keeps a little off the original.
   expect speech.improvement(original, damaged, samples) > -0.5

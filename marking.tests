@@ -2,8 +2,9 @@
 
 import math
 import random
+import ./answers { BriefMark, at_48_khz, at_8_khz, is_under, marks_of, mended, mended_with_marks }
 import ./choices { MarkKind }
-import ./mend { Damage, EditorMark, Scope, Settings, default_settings, repair, repair_with_marks }
+import ./mend { Damage, Scope, Settings, default_settings, repair_with_marks }
 import ./repairs { Kind, Outcome }
 import ./speech
 
@@ -11,10 +12,6 @@ type Entry = (Size, Size, Kind, Outcome)
 
 fn entries(report: [Damage]) -> List<Entry> {
   report.map(damage => (damage.start, damage.length, damage.kind, damage.outcome))
-}
-
-pub fn marks_of(marks: [(Int, Int, MarkKind)]) -> List<EditorMark> {
-  marks.map(((start, length, kind)) => EditorMark { start, length, kind })
 }
 
 pub fn plain() -> List<i16> { speech.with_hiss(speech.hum(48_000, 140.0), 20) }
@@ -42,76 +39,51 @@ pub fn hole() -> List<i16> {
   speech.with_hiss(voice, 20)
 }
 
-// Returns the list and the samples that the call without marks gives.
-fn unmarked(recorded: [i16]) -> (List<Entry>, List<i16>) {
-  var samples = copy recorded
-  report = repair(edit samples, default_settings(48_000))
-  (entries(report), samples)
-}
-
-// Returns the list and the samples, and expects no sample outside a mended entry to have changed.
-fn marked(
-  recorded: [i16],
-  marks: [(Int, Int, MarkKind)],
-  scope: Scope = :everything,
-  limit: Int = 480,
-) -> (List<Entry>, List<i16>) {
-  var samples = copy recorded, expected = copy recorded
-  settings = Settings { ..default_settings(48_000), max_length: limit }
-  list = entries(repair_with_marks(edit samples, settings, marks_of(marks), scope))
-  for (start, length, _, outcome) in list {
-    if outcome == :mended {
-      expected[start..start + length].copy_from(samples[start..start + length])
-    }
-  }
-
-  expect samples == expected
-  (list, samples)
-}
-
 test "with no marks, the answers are those of the call without them" {
   recorded = each(plain(), knock(), spikes(), hole())
-  expect marked(recorded, []) == unmarked(recorded)
+  expect mended_with_marks(recorded, []) == mended(recorded)
 }
 
 test "a knock that isn't found is mended once it's marked, unless it's too long" {
-  expect unmarked(knock()).0 == []
-  (list, samples) = marked(knock(), [(10_000, 240, :click)])
-  expect list == [(10_000, 240, :click, :mended)]
+  expect mended(knock()).0 == []
+  (report, samples) = mended_with_marks(knock(), [(10_000, 240, :click)])
+  expect entries(report) == [(10_000, 240, :click, :mended)]
   expect speech.improvement(plain(), knock(), samples) >= 30.0
-  expect marked(knock(), [(10_000, 240, :click)], limit: 239).0
-    == [(10_000, 240, :click, :too_long)]
+  expect entries(
+    mended_with_marks(knock(), [(10_000, 240, :click)], Settings { ..at_48_khz, max_length: 239 }).0
+  ) == [(10_000, 240, :click, :too_long)]
 }
 
 test "marks that touch or repeat are one stretch, in any order" {
-  var marks: List<(Int, Int, MarkKind)> = [(10_000, 100, :dropout), (10_000, 100, :dropout)]
+  var marks: List<BriefMark> = [(10_000, 100, :dropout), (10_000, 100, :dropout)]
   marks.insert(each(0..3), (10_100, 140, :click))
-  (list, samples) = marked(knock(), marks)
-  expect list == [(10_000, 240, :dropout, :mended)]
+  (report, samples) = mended_with_marks(knock(), marks)
+  expect entries(report) == [(10_000, 240, :dropout, :mended)]
   expect speech.improvement(plain(), knock(), samples) >= 30.0
 }
 
 test "a mark and the dropout that it touches count toward one limit" {
-  (list, samples) = marked(hole(), [(10_240, 240, :click)])
-  expect list == [(10_000, 480, :dropout, :mended)]
+  (report, samples) = mended_with_marks(hole(), [(10_240, 240, :click)])
+  expect entries(report) == [(10_000, 480, :dropout, :mended)]
   expect speech.improvement(plain(), hole(), samples) >= 30.0
-  expect marked(hole(), [(10_240, 241, :click)]).0 == [(10_000, 481, :dropout, :too_long)]
+  expect entries(mended_with_marks(hole(), [(10_240, 241, :click)]).0)
+    == [(10_000, 481, :dropout, :too_long)]
 }
 
 test "a squashed peak that's marked as clipped grows" {
   var squashed = plain()
   for edit sample in squashed[10_300..=10_330] { sample = 5000 + (sample - 5000).floor_div(4) }
-  expect unmarked(squashed).0 == []
+  expect mended(squashed).0 == []
 
-  (list, samples) = marked(squashed, [(10_300, 31, :clipped)])
-  expect list == [(10_300, 31, :clipped, :mended)]
+  (report, samples) = mended_with_marks(squashed, [(10_300, 31, :clipped)])
+  expect entries(report) == [(10_300, 31, :clipped, :mended)]
   for at in 10_300..=10_330 { expect samples[at] >= squashed[at] }
   expect speech.improvement(plain(), squashed, samples) >= 15.0
 }
 
 test "a click that's marked as clipped doesn't shrink" {
-  (list, samples) = marked(spikes(), [(10_000, 1, :clipped), (10_000, 1, :click)])
-  expect list
+  (report, samples) = mended_with_marks(spikes(), [(10_000, 1, :clipped), (10_000, 1, :click)])
+  expect entries(report)
     == [(10_000, 1, :clipped, :mended), (10_300, 1, :click, :mended), (15_000, 1, :click, :mended)]
   expect samples[10_000] == 11_903
 }
@@ -119,48 +91,49 @@ test "a click that's marked as clipped doesn't shrink" {
 test "zeros that are marked as clipped stay zero" {
   var silenced = plain()
   silenced[10_000..10_100].fill(0)
-  expect marked(silenced, [(10_000, 100, :clipped)])
-    == ([(10_000, 100, :clipped, :mended)], silenced)
+  (report, samples) = mended_with_marks(silenced, [(10_000, 100, :clipped)])
+  expect entries(report) == [(10_000, 100, :clipped, :mended)] and samples == silenced
 }
 
 test "a click under a keep mark is kept, even if it's marked as damage too" {
-  var marks: List<(Int, Int, MarkKind)> = [(9_000, 1_001, :keep), (20_000, 4_000, :keep)]
+  var marks: List<BriefMark> = [(9_000, 1_001, :keep), (20_000, 4_000, :keep)]
   if each(false, true) { marks.push((10_000, 1, :click)) }
-  (list, samples) = marked(spikes(), marks)
-  expect list
+  (report, samples) = mended_with_marks(spikes(), marks)
+  expect entries(report)
     == [(10_000, 1, :click, :kept), (10_300, 1, :click, :mended), (15_000, 1, :click, :mended)]
-  expect samples[10_001..] == unmarked(spikes()).1[10_001..]
+  expect samples[10_001..] == mended(spikes()).1[10_001..]
 }
 
 test "a stretch is kept whole for one sample, but not for a mark that only touches it" {
-  expect marked(hole(), [(each(10_000, 10_239), 1, :keep)]).0 == [(10_000, 240, :dropout, :kept)]
-  expect marked(hole(), [(each(9_900, 10_240), 100, :keep)]) == unmarked(hole())
+  expect entries(mended_with_marks(hole(), [(each(10_000, 10_239), 1, :keep)]).0)
+    == [(10_000, 240, :dropout, :kept)]
+  expect mended_with_marks(hole(), [(each(9_900, 10_240), 100, :keep)]) == mended(hole())
 }
 
 test "damage that's too long says so, even under a keep mark" {
-  expect marked(hole(), [(10_240, 241, :click), (0, 24_000, :keep)]).0
+  expect entries(mended_with_marks(hole(), [(10_240, 241, :click), (0, 24_000, :keep)]).0)
     == [(10_000, 481, :dropout, :too_long)]
 }
 
 test "a kept peak doesn't change how the peaks after it are rebuilt" {
   recorded = speech.clipped(speech.vowel(48_000, 1)[..4800], 7000)
-  (all, mended) = unmarked(recorded)
-  (start, length, _, _) = all[each(0..3)]
-  (_, samples) = marked(recorded, [(start, 1, :keep)])
-  expect samples == mended[..start] + recorded[start..start + length] + mended[start + length..]
+  (all, rebuilt) = mended(recorded)
+  (start, length, _, _) = entries(all)[each(0..3)]
+  (_, samples) = mended_with_marks(recorded, [(start, 1, :keep)])
+  expect samples == rebuilt[..start] + recorded[start..start + length] + rebuilt[start + length..]
 }
 
 test "with only what's marked, the other clicks are listed and left alone" {
-  (list, samples) = marked(spikes(), [(10_300, 1, :click)], :only_marked)
-  expect list == [
+  (report, samples) = mended_with_marks(spikes(), [(10_300, 1, :click)], scope: :only_marked)
+  expect entries(report) == [
     (10_000, 1, :click, :not_marked),
     (10_300, 1, :click, :mended),
     (15_000, 1, :click, :not_marked),
   ]
-  expect samples[10_300] == unmarked(spikes()).1[10_300]
-  expect marked(spikes(), [(10_300, 1, :click), (15_000, 1, :keep)], :only_marked)
-    == (list[..2] + [(15_000, 1, :click, :kept)], samples)
-  expect marked(spikes(), [], :only_marked).0 == [
+  expect samples[10_300] == mended(spikes()).1[10_300]
+  expect mended_with_marks(spikes(), [(10_300, 1, :click), (15_000, 1, :keep)], scope: :only_marked)
+    == (report[..2] + [Damage { ..report[2], outcome: :kept }], samples)
+  expect entries(mended_with_marks(spikes(), [], scope: :only_marked).0) == [
     (10_000, 1, :click, :not_marked),
     (10_300, 1, :click, :not_marked),
     (15_000, 1, :click, :not_marked),
@@ -168,41 +141,43 @@ test "with only what's marked, the other clicks are listed and left alone" {
 }
 
 test "one marked sample has its whole stretch mended" {
-  expect marked(hole(), [(10_100, 1, :click)], :only_marked) == unmarked(hole())
+  expect mended_with_marks(hole(), [(10_100, 1, :click)], scope: :only_marked) == mended(hole())
 }
 
 test "kept and not marked come before no headroom and no context" {
   peaks =
     speech.vowel(48_000, 1)[..2400].map(sample => i16((4 * Int(sample)).clamp(-32_768, 32_767)))
-  (list, _) = unmarked(peaks)
-  expect list.size > 0 and list.all(entry => entry.3 == :no_headroom)
-  expect marked(peaks, [(0, 2400, :keep)]).0.all(entry => entry.3 == :kept)
-  expect marked(peaks, [], :only_marked).0.all(entry => entry.3 == :not_marked)
+  (report, _) = mended(peaks)
+  expect report.size > 0 and report.all(entry => entry.outcome == :no_headroom)
+  expect mended_with_marks(peaks, [(0, 2400, :keep)]).0.all(entry => entry.outcome == :kept)
+  expect mended_with_marks(peaks, [], scope: :only_marked).0
+    .all(entry => entry.outcome == :not_marked)
 
-  expect marked([5, 9, 7], [(1, 1, :click)]).0 == [(1, 1, :click, :no_context)]
-  expect marked([5, 9, 7], [(1, 1, :click), (1, 1, :keep)]).0 == [(1, 1, :click, :kept)]
+  expect entries(mended_with_marks([5, 9, 7], [(1, 1, :click)]).0) == [(1, 1, :click, :no_context)]
+  expect entries(mended_with_marks([5, 9, 7], [(1, 1, :click), (1, 1, :keep)]).0)
+    == [(1, 1, :click, :kept)]
 }
 
 test "no repair learns from marked damage, even the recorder's offset" {
   (length, offset) = (each(240, 4800), i16(each(0, 1000)))
-  marks: List<(Int, Int, MarkKind)> = [(9_000, 480, :dropout), (10_000, length, :click)]
-  (_, samples) = marked(speech.with_offset(knock(length), offset), marks)
-  (_, expected) = marked(speech.with_offset(plain(), offset), marks)
+  marks: List<BriefMark> = [(9_000, 480, :dropout), (10_000, length, :click)]
+  (_, samples) = mended_with_marks(speech.with_offset(knock(length), offset), marks)
+  (_, expected) = mended_with_marks(speech.with_offset(plain(), offset), marks)
   expect samples[..10_000] == expected[..10_000]
   expect length > 480 or samples == expected
 }
 
 test "a repair beside a long mark carries the recorder's offset on" {
   offset: i16 = each(1000, -1000)
-  marks: List<(Int, Int, MarkKind)> = [(9_000, 480, :dropout), (9_720, 9_600, :click)]
-  (_, centered) = marked(plain(), marks)
-  (_, samples) = marked(speech.with_offset(plain(), offset), marks)
+  marks: List<BriefMark> = [(9_000, 480, :dropout), (9_720, 9_600, :click)]
+  (_, centered) = mended_with_marks(plain(), marks)
+  (_, samples) = mended_with_marks(speech.with_offset(plain(), offset), marks)
   carried = List.filled_by(480, i => Int(samples[9_000 + i]) - centered[9_000 + i]).sum() / 480
   expect (carried - offset).abs() <= 20
 }
 
 test "the first bad mark is refused, after any bad setting, and nothing changes" {
-  bad: (Int, Int, MarkKind) =
+  bad: BriefMark =
     each((-1, 5, :click), (100, 0, :keep), (23_999, 2, :keep), (1, Int.max_value(), :click))
   marks = marks_of([(0, 24_000, :keep), bad, (24_000, 1, :click)])
   var samples = spikes()
@@ -224,34 +199,21 @@ pub fn drawn_recording(seed: u16) -> List<i16> {
   samples
 }
 
-pub fn drawn_marks(seed: u16) -> List<EditorMark> {
+pub fn drawn_marks(seed: u16) -> List<BriefMark> {
   var rng = random.stream(seed, 3)
   List.filled_by(rng.below(16), _ => {
     (start, longest) = (rng.below(800), [2, 10, 40, 120][rng.below(4)])
     length = min(rng.between(1, longest), 800 - start)
-    EditorMark { start, length, kind: MarkKind.all[rng.below(4)] }
+    (start, length, MarkKind.all[rng.below(4)])
   })
-}
-
-pub fn is_under(marks: [EditorMark], kinds: [MarkKind], start: Int, length: Int) -> Bool {
-  marks.any(
-    mark => kinds.has(mark.kind)
-      and max(mark.start, start) < min(mark.start + mark.length, start + length)
-  )
-}
-
-fn outcome_of(recorded: [i16], marks: [EditorMark], scope: Scope) -> (List<Damage>, List<i16>) {
-  var samples = copy recorded
-  report = repair_with_marks(edit samples, default_settings(8_000), marks, scope)
-  (report, samples)
 }
 
 test "what's listed is what's found or marked, and what's marked as clipped never shrinks" (
   seed: u16,
 ) {
   (recorded, marks) = (drawn_recording(seed), drawn_marks(seed))
-  (found, _) = outcome_of(recorded, [], :everything)
-  (report, samples) = outcome_of(recorded, marks, :everything)
+  (found, _) = mended_with_marks(recorded, [], at_8_khz)
+  (report, samples) = mended_with_marks(recorded, marks, at_8_khz)
   for at, sample in recorded {
     expect report.any(damage => 0 <= at - damage.start < damage.length)
       == (found.any(damage => 0 <= at - damage.start < damage.length)
@@ -263,15 +225,15 @@ test "what's listed is what's found or marked, and what's marked as clipped neve
 }
 
 test "with no marks, any recording gets the answers of the call without them" (seed: u16) {
-  var samples = drawn_recording(seed)
-  report = repair(edit samples, default_settings(8_000))
-  expect outcome_of(drawn_recording(seed), [], :everything) == (report, samples)
+  recorded = drawn_recording(seed)
+  expect mended_with_marks(recorded, [], at_8_khz) == mended(recorded, at_8_khz)
 }
 
 test "turning down any repairs changes no other, in any order" (seed: u16, scope: Scope) {
   (recorded, marks) = (drawn_recording(seed), drawn_marks(seed))
-  (all, mended) = outcome_of(recorded, marks.filter(mark => mark.kind != :keep), :everything)
-  var report = copy all, samples = copy mended
+  (all, rebuilt) =
+    mended_with_marks(recorded, marks.filter(((_, _, kind)) => kind != :keep), at_8_khz)
+  var report = copy all, samples = copy rebuilt
   for edit damage in report {
     (start, length) = (damage.start, damage.length)
     is_kept = is_under(marks, [:keep], start, length)
@@ -287,6 +249,6 @@ test "turning down any repairs changes no other, in any order" (seed: u16, scope
     }
   }
 
-  expect outcome_of(recorded, marks, scope) == (report, samples)
-  expect outcome_of(recorded, marks.reversed(), scope) == (report, samples)
+  expect mended_with_marks(recorded, marks, at_8_khz, scope) == (report, samples)
+  expect mended_with_marks(recorded, marks.reversed(), at_8_khz, scope) == (report, samples)
 }

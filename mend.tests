@@ -1,5 +1,6 @@
 import math
 import random
+import ./answers { at_48_khz, mended }
 import ./speech
 import ./states { Span, samples_in }
 
@@ -9,8 +10,8 @@ test "a short dropout is mended, and a long one is reported and left alone" {
   damaged[800..880].fill(0)
   damaged[2000..2400].fill(0)
 
-  var samples = copy damaged
-  expect repair(edit samples, default_settings(16_000)) == [
+  (report, samples) = mended(damaged, default_settings(16_000))
+  expect report == [
     Damage { start: 800, length: 80, kind: :dropout, outcome: :mended, is_capped: false },
     Damage { start: 2000, length: 400, kind: :dropout, outcome: :too_long, is_capped: false },
   ]
@@ -28,8 +29,7 @@ fn with_holes(voice: [i16], holes: [Span], hiss: Int = 20) -> List<i16> {
 // Expects the list to have just a dropout for each hole, which covers it with at most a millisecond
 // to spare on each side, and is mended unless it's beyond the limit. Returns the repaired samples.
 fn expect_dropouts(recorded: [i16], holes: [Span], settings: Settings) -> List<i16> {
-  var samples = copy recorded
-  report = repair(edit samples, settings)
+  (report, samples) = mended(recorded, settings)
   expect report.map(damage => damage.kind) == List.filled(holes.size, :dropout)
   for i, damage in report {
     expect 0 <= holes[i].start - damage.start <= settings.sample_rate / 1000
@@ -57,8 +57,8 @@ test "a long dropout to hiss is reported whole, and left alone" {
 test "a short dropout to hiss is rebuilt whole, unless the limit is 0" {
   (voice, hole) = (speech.hum(48_000, 140.0), Span { start: 10_000, end: 10_240 })
   (damaged, settings) = (with_holes(voice, [hole]), default_settings(48_000))
-  mended = expect_dropouts(damaged, [hole], settings)
-  expect speech.improvement(speech.with_hiss(voice, 20), damaged, mended) >= 15.0
+  samples = expect_dropouts(damaged, [hole], settings)
+  expect speech.improvement(speech.with_hiss(voice, 20), damaged, samples) >= 15.0
   expect expect_dropouts(damaged, [hole], Settings { ..settings, max_length: 0 }) == damaged
 }
 
@@ -73,8 +73,8 @@ test "a short dropout under an offset is rebuilt whole" {
   offset: i16 = each(100, -1000)
   original = speech.with_offset(speech.with_hiss(voice, 20), offset)
   damaged = speech.with_offset(with_holes(voice, [hole]), offset)
-  mended = expect_dropouts(damaged, [hole], default_settings(48_000))
-  expect speech.improvement(original, damaged, mended) >= 20.0
+  samples = expect_dropouts(damaged, [hole], default_settings(48_000))
+  expect speech.improvement(original, damaged, samples) >= 20.0
 }
 
 type Voice = hum | vowel
@@ -223,7 +223,7 @@ test "a dropout to hiss and the clicks at its edges are one stretch" {
   var damaged = with_holes(speech.hum(48_000, 140.0), [hole])
   for start in [hole.start - 5, hole.end] { speech.add_click(edit damaged, start, 5, 20_000) }
 
-  [damage] = repair(edit damaged, default_settings(48_000))[..] else panic("there should be one")
+  [damage] = mended(damaged).0[..] else panic("there should be one")
   expect damage.kind == :dropout
   expect damage.start <= hole.start - 5 and damage.start + damage.length >= hole.end + 5
 }
@@ -290,8 +290,7 @@ test "a short pause that a voice fades into isn't filled, however faint the hiss
 
 // Whether nothing is listed, and nothing changes.
 fn is_left_alone(recorded: [i16], rate: SampleRate) -> Bool {
-  var samples = copy recorded
-  repair(edit samples, default_settings(rate)).is_empty() and samples == recorded
+  mended(recorded, default_settings(rate)) == ([], recorded.list())
 }
 
 // Fades a sound out and in again, for a pause of 2 to 40 ms that's well inside it.
@@ -371,7 +370,7 @@ test "crackle or static in a pause, or over a fade, is still listed" {
   var samples = speech.with_hiss(paused, 4)
   speech.add_click(edit samples, start, length, each(1000, 9000))
 
-  [damage] = repair(edit samples, default_settings(48_000))[..] else panic("there should be one")
+  [damage] = mended(samples).0[..] else panic("there should be one")
   expect damage.kind == :click
   expect damage.start <= start and damage.start + damage.length >= start + length
 }
@@ -382,8 +381,7 @@ test "clipped peaks are rebuilt outward, close to what they were" {
   original = speech.vowel(rate, each(0..3))
   damaged = speech.clipped(original, 7000)
 
-  var samples = copy damaged
-  report = repair(edit samples, default_settings(rate))
+  (report, samples) = mended(damaged, default_settings(rate))
   expect report.all(damage => damage.kind == :clipped and damage.outcome == :mended)
   for at, sample in damaged {
     match sample {
@@ -428,16 +426,14 @@ test "no sample that was really clipped is made smaller" (seed: u16, is_bright: 
 test "peaks clipped at full scale are reported, and mended once the volume is halved" {
   half = speech.vowel(16_000, 1, peak: 24_000.0)
   damaged = half.map(sample => i16((2 * Int(sample)).clamp(-32_768, 32_767)))
-  var samples = copy damaged
-  report = repair(edit samples, default_settings(16_000))
+  (report, samples) = mended(damaged, default_settings(16_000))
   expect report.size > 0 and report.all(damage => damage.outcome == :no_headroom)
   expect samples == damaged
 
   quieter = damaged.map(sample => sample / 2)
-  samples = copy quieter
-  expect repair(edit samples, default_settings(16_000)).map(damage => damage.outcome)
-    == List.filled(report.size, :mended)
-  expect speech.improvement(half, quieter, samples) > 10.0
+  (second_report, rebuilt) = mended(quieter, default_settings(16_000))
+  expect second_report.map(damage => damage.outcome) == List.filled(report.size, :mended)
+  expect speech.improvement(half, quieter, rebuilt) > 10.0
 }
 
 test "clipping under a little noise is mended if its level is given" {
@@ -445,8 +441,7 @@ test "clipping under a little noise is mended if its level is given" {
   var damaged = speech.clipped(original, 7000)
   for at, edit sample in damaged { sample += i16(at % 7 - 3) }
 
-  var samples = copy damaged
-  _ = repair(edit samples, Settings { ..default_settings(16_000), clip_level: 6990 })
+  (_, samples) = mended(damaged, Settings { ..default_settings(16_000), clip_level: 6990 })
   expect speech.improvement(original, damaged, samples) > 10.0
 }
 
@@ -458,8 +453,7 @@ test "a crackle is mended" {
     speech.add_click(edit damaged, rate / 20 + i * rate / 150, 1 + i % 5, 9000)
   }
 
-  var samples = copy damaged
-  report = repair(edit samples, default_settings(rate))
+  (report, samples) = mended(damaged, default_settings(rate))
   expect report.size == 12
   expect report.all(damage => damage.kind == :click and damage.outcome == :mended)
   expect speech.improvement(original, damaged, samples) > 15.0
@@ -470,8 +464,8 @@ test "crackle early in a word is mended" {
   var damaged = copy original
   speech.add_click(edit damaged, 31723, 233, 9000)
 
-  var samples = copy damaged
-  expect repair(edit samples, default_settings(48_000)).size == 1
+  (report, samples) = mended(damaged)
+  expect report.size == 1
   expect speech.improvement(original, damaged, samples) > 6.0
 }
 
@@ -487,7 +481,7 @@ test "crackle is found anywhere in a vowel, whatever came before that" (
   (start, length) = (onset + rng.between(720, 3840), rng.between(1, 384))
   speech.add_click(edit samples, start, length, 9000)
 
-  expect repair(edit samples, default_settings(48_000))
+  expect mended(samples).0
     .any(damage => damage.start <= start and damage.start + damage.length >= start + length)
 }
 
@@ -501,8 +495,7 @@ test "most clicks anywhere in words are mended, and no repair makes the words wo
     length = rng.between(1, samples_in(8, rate))
     speech.add_click(edit damaged, rng.below(damaged.size - length), length, 9000)
 
-    var samples = copy damaged
-    _ = repair(edit samples, default_settings(rate))
+    (_, samples) = mended(damaged, default_settings(rate))
     speech.improvement(original, damaged, samples)
   })
 
@@ -515,9 +508,8 @@ test "a click that hits full scale is mended, and isn't kept as a peak" {
   var damaged = copy original
   damaged[5000..5008].fill(each(32_767, -32_768))
 
-  var samples = copy damaged
-  settings = Settings { ..default_settings(48_000), clip_level: each(none, 30_000) }
-  expect repair(edit samples, settings).map(damage => damage.outcome) == [:mended]
+  (report, samples) = mended(damaged, Settings { ..at_48_khz, clip_level: each(none, 30_000) })
+  expect report.map(damage => damage.outcome) == [:mended]
   expect speech.improvement(original, damaged, samples) > 30.0
 }
 
@@ -526,8 +518,7 @@ test "crackle that overloads the recorder is mended, and isn't kept as peaks" {
   var damaged = copy original
   speech.add_noise(edit damaged, Span { start: 5000, end: 5200 }, 40_000.0)
 
-  var samples = copy damaged
-  report = repair(edit samples, default_settings(48_000))
+  (report, samples) = mended(damaged)
   expect speech.improvement(original, damaged, samples) > 20.0
   expect report.map(damage => (damage.kind, damage.outcome)) == [(:click, :mended)]
 }
@@ -543,9 +534,8 @@ test "crackle is one click, however hard it overloads the recorder" (seed: u16, 
   var damaged = copy original
   speech.add_noise(edit damaged, burst, 25_000.0 + 50_000.0 * rng.float())
 
-  var samples = copy damaged
   clip_level = if rng.chance(0.5) { 30_000 } else { none }
-  report = repair(edit samples, Settings { ..default_settings(rate), clip_level })
+  (report, samples) = mended(damaged, Settings { ..default_settings(rate), clip_level })
   expect report.map(damage => damage.kind) == [:click]
   if is_long {
     expect samples == damaged
@@ -561,8 +551,7 @@ test "a dropout and the clicks at its edges are one repair" {
   speech.add_click(edit damaged, 4995, 5, 9000)
   speech.add_click(edit damaged, 5100, 5, 9000)
 
-  var samples = copy damaged
-  report = repair(edit samples, default_settings(48_000))
+  (report, samples) = mended(damaged)
   expect report.map(damage => (damage.kind, damage.outcome)) == [(:dropout, :mended)]
   expect speech.improvement(original, damaged, samples) > 15.0
 }
@@ -571,8 +560,8 @@ test "a sample that sticks near a crest is a dropout, and not a clipped peak" {
   (original, stuck) = (speech.vowel(16_000, 90), Span { start: 1384, end: 1433 })
   var damaged = copy original
   damaged[stuck.start..stuck.end].fill(original[stuck.start])
-  mended = expect_dropouts(damaged, [stuck], default_settings(16_000))
-  expect speech.improvement(original, damaged, mended) > 10.0
+  samples = expect_dropouts(damaged, [stuck], default_settings(16_000))
+  expect speech.improvement(original, damaged, samples) > 10.0
 }
 
 // One that sticks at the very top of the sound looks just like a clipped peak.
@@ -598,8 +587,8 @@ test "a burst of crackle beyond the limit is reported whole, wherever it falls" 
   var damaged = speech.vowel(16_000, 1)
   speech.add_click(edit damaged, start, 320, 9000)
 
-  var samples = copy damaged
-  expect repair(edit samples, default_settings(16_000))
+  (report, samples) = mended(damaged, default_settings(16_000))
+  expect report
     == [Damage { start, length: 320, kind: :click, outcome: :too_long, is_capped: false }]
   expect samples == damaged
 }
@@ -612,8 +601,7 @@ fn expect_thump(
   fall: Size,
   settings: Settings,
 ) -> (repairs.Outcome, List<i16>) {
-  var samples = copy recorded
-  report = repair(edit samples, settings)
+  (report, samples) = mended(recorded, settings)
   expect report.map(damage => damage.kind) == [:click]
   expect 0 <= leap - report[0].start <= settings.sample_rate / 1000
   expect fall <= report[0].start + report[0].length - leap <= 2 * fall
@@ -639,8 +627,8 @@ test "a long thump in a pause is reported whole, and left alone" {
 test "a short thump is rebuilt whole, unless the limit is shorter" {
   (original, settings) = (speech.with_hiss(speech.hum(48_000, 140.0), 20), default_settings(48_000))
   damaged = speech.with_thump(original, 10_000, 16_000.0, 90.0)
-  (outcome, mended) = expect_thump(damaged, 10_000, 208, settings)
-  expect outcome == :mended and speech.improvement(original, damaged, mended) >= 12.0
+  (outcome, samples) = expect_thump(damaged, 10_000, 208, settings)
+  expect outcome == :mended and speech.improvement(original, damaged, samples) >= 12.0
   expect expect_thump(damaged, 10_000, 208, Settings { ..settings, max_length: 150 })
     == (:too_long, damaged)
 }
@@ -704,7 +692,7 @@ test "damage 25 ms after a thump is listed by itself, though the thump's tail go
     samples[next..next + 240].fill(0)
   }
 
-  report = repair(edit samples, default_settings(48_000))
+  (report, _) = mended(samples)
   expect report.map(damage => (damage.start, damage.kind, damage.outcome))
     == [(10_000, :click, :too_long), (next, kind, :mended)]
 }
@@ -713,8 +701,8 @@ test "a dropout to hiss is found under a thump's tail" {
   start: Size = 16_000 + 500 * each(0..8)
   hole = Span { start, end: start + each(240, 1_920) }
   cut = with_holes(speech.hum(48_000, 140.0), [hole], 4)
-  var samples = speech.with_thump(cut, 10_000, 20_000.0, 2000.0)
-  report = repair(edit samples, default_settings(48_000))
+  samples = speech.with_thump(cut, 10_000, 20_000.0, 2000.0)
+  (report, _) = mended(samples)
   expect report[0].start == 10_000 and listing_of(hole, report[1..], 48_000) == :exact
 }
 
@@ -722,8 +710,7 @@ test "static is reported and left alone" {
   var damaged = speech.vowel(48_000, 1)
   speech.add_click(edit damaged, 2000, 4800, 9000)
 
-  var samples = copy damaged
-  report = repair(edit samples, default_settings(48_000))
+  (report, samples) = mended(damaged)
   expect report.map(damage => (damage.kind, damage.outcome)) == [(:click, :too_long)]
   expect samples == damaged
 }
@@ -731,8 +718,8 @@ test "static is reported and left alone" {
 test "undamaged speech is left exactly as it is" {
   rate: SampleRate = each(8_000, 16_000, 44_100)
   original = speech.phrase(rate, each(0..6))
-  var samples = copy original
-  expect repair(edit samples, default_settings(rate)).is_empty()
+  (report, samples) = mended(original, default_settings(rate))
+  expect report.is_empty()
   expect samples == original
 }
 
@@ -741,8 +728,7 @@ test "a click doesn't make the clipped peak that it touches smaller" {
   peak = 4000 + (damaged[4000..].find(7000) else panic("it should be clipped"))
   speech.add_click(edit damaged, peak - 12, 12, 3000)
 
-  var samples = copy damaged
-  report = repair(edit samples, default_settings(48_000))
+  (report, samples) = mended(damaged)
   expect report.any(
     damage => damage.kind == :click and damage.start < peak < damage.start + damage.length
   )
@@ -792,8 +778,8 @@ fn lacks_sound(damage: Damage, report: [Damage], size: Size, settings: Settings)
 
 // The spec's rules, checked on one call without using any of the library's own helpers.
 fn expect_rules(recorded: [i16], settings: Settings) {
-  var samples = copy recorded, untouched_from = 0
-  report = repair(edit samples, settings)
+  (report, samples) = mended(recorded, settings)
+  var untouched_from = 0
   for i, damage in report {
     (start, end) = (damage.start, damage.start + damage.length)
     expect start < end <= samples.size and (i == 0 or start > untouched_from)

@@ -2,21 +2,11 @@
 
 import math
 import random
-import ./mend { Damage, Settings, default_settings, repair }
+import ./answers { at_48_khz, mended }
+import ./mend { Damage, Settings, default_settings }
 import ./repairs { Kind, Outcome }
 import ./speech
 import ./states { SampleRate, Span, samples_in }
-
-// Returns the list and the samples.
-fn mended(
-  recorded: [i16],
-  rate: SampleRate = 48_000,
-  clip_level: Int? = none,
-) -> (List<Damage>, List<i16>) {
-  var samples = copy recorded
-  report = repair(edit samples, Settings { ..default_settings(rate), clip_level })
-  (report, samples)
-}
 
 test "a vowel of separate pulses has nothing listed" {
   expect mended(speech.pulses(is_soft: each(false, true))).0 == []
@@ -70,7 +60,7 @@ test "flat peaks that rise steeply aren't cut down, with or without their level"
   damaged = speech.clipped(original, 12_000)
   expect damaged.count(sample => sample.abs() == 12_000) == 91
 
-  (_, samples) = mended(damaged, clip_level: each(none, 12_000))
+  (_, samples) = mended(damaged, Settings { ..at_48_khz, clip_level: each(none, 12_000) })
   expect shrunken(damaged, samples, 12_000) == []
   expect speech.improvement(original, damaged, samples) >= 0.0
 }
@@ -99,7 +89,8 @@ fn harmed_by_clipping(ripple: Int) -> List<Int> {
     level = rng.between(top / 3, 19 * top / 20)
     damaged = speech.with_hiss(speech.clipped(original, i16(level)), ripple)
 
-    (_, samples) = mended(damaged, clip_level: if rng.chance(0.3) { level } else { none })
+    clip_level = if rng.chance(0.3) { level } else { none }
+    (_, samples) = mended(damaged, Settings { ..at_48_khz, clip_level })
     shrunken(damaged, samples, level - ripple).any(at => original[at].abs() >= level)
       or speech.improvement(original, damaged, samples) < 0.0
   })
@@ -120,7 +111,7 @@ test "a click that leaps to the ceiling of a clipped voice is still a click" {
   var damaged = speech.clipped(original, 12_000)
   damaged[6300..6300 + length].fill(each(12_000, -12_000))
 
-  (report, samples) = mended(damaged, clip_level: each(none, 12_000))
+  (report, samples) = mended(damaged, Settings { ..at_48_khz, clip_level: each(none, 12_000) })
   around = report.filter(damage => 6100 < damage.start < 6490)
   expect around.map(damage => (damage.kind, damage.outcome)) == [(:click, :mended)]
   expect samples[6300..6310].all(sample => sample.abs() < 300)
@@ -200,7 +191,7 @@ test "no crackle at the end of a word makes the pause after it loud" {
       at += length + rng.between(samples_in(2, rate), samples_in(7, rate))
     }
 
-    (report, samples) = mended(damaged, rate)
+    (report, samples) = mended(damaged, default_settings(rate))
     quiet =
       List.filled_by(pause.size(), i => pause.start + i).filter(i => damaged[i] == original[i])
 
@@ -234,7 +225,7 @@ test "any dropout with a tick inside is still one dropout" {
     tick = rng.between(start + margin, hole.end - margin - size)
     speech.add_click(edit damaged, tick, size, [50, 100, 2000, 20_000][rng.below(4)])
 
-    (report, samples) = mended(damaged, rate)
+    (report, samples) = mended(damaged, default_settings(rate))
     not is_one_dropout(report, hole, rate) or (length > rate / 100 and samples != damaged)
   })
 
@@ -273,9 +264,9 @@ test "silence at either end changes nothing that's listed" {
     for _ in 0..rng.below(3) { sound[rng.below(sound.size)] += 8000 }
     sizes =
       List.filled_by(2, _ => if rng.chance(0.2) { 0 } else { rng.between(rate / 1000, rate / 5) })
-    expected =
-      mended(sound, rate).0.map(damage => Damage { ..damage, start: sizes[0] + damage.start })
-    mended(zeros(sizes[0]) + sound + zeros(sizes[1]), rate).0 != expected
+    expected = mended(sound, default_settings(rate)).0
+      .map(damage => Damage { ..damage, start: sizes[0] + damage.start })
+    mended(zeros(sizes[0]) + sound + zeros(sizes[1]), default_settings(rate)).0 != expected
   })
 
   expect changed == []
