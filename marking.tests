@@ -2,17 +2,12 @@
 
 import math
 import random
-import ./answers { BriefMark, at_48_khz, at_8_khz, is_under, marks_of, mended, mended_with_marks }
+import ./answers {
+  BriefMark, at_48_khz, at_8_khz, entries, is_under, marks_of, mended, mended_with_marks,
+}
 import ./choices { MarkKind }
 import ./mend { Damage, Scope, Settings, default_settings, repair_with_marks }
-import ./repairs { Kind, Outcome }
 import ./speech
-
-type Entry = (Size, Size, Kind, Outcome)
-
-fn entries(report: [Damage]) -> List<Entry> {
-  report.map(damage => (damage.start, damage.length, damage.kind, damage.outcome))
-}
 
 pub fn plain() -> List<i16> { speech.with_hiss(speech.hum(48_000, 140.0), 20) }
 

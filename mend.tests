@@ -1,6 +1,6 @@
 import math
 import random
-import ./answers { at_48_khz, mended }
+import ./answers { Listing, at_48_khz, listing_of, mended, shrunken }
 import ./speech
 import ./states { Span, samples_in }
 
@@ -26,20 +26,6 @@ fn with_holes(voice: [i16], holes: [Span], hiss: Int = 20) -> List<i16> {
   speech.with_hiss(cut, hiss)
 }
 
-// Expects the list to have just a dropout for each hole, which covers it with at most a millisecond
-// to spare on each side, and is mended unless it's beyond the limit. Returns the repaired samples.
-fn expect_dropouts(recorded: [i16], holes: [Span], settings: Settings) -> List<i16> {
-  (report, samples) = mended(recorded, settings)
-  expect report.map(damage => damage.kind) == List.filled(holes.size, :dropout)
-  for i, damage in report {
-    expect 0 <= holes[i].start - damage.start <= settings.sample_rate / 1000
-    expect 0 <= damage.start + damage.length - holes[i].end <= settings.sample_rate / 1000
-    expect damage.outcome == if damage.length > settings.max_length { :too_long } else { :mended }
-  }
-
-  samples
-}
-
 test "a long dropout to hiss is reported whole, and left alone" {
   (rate, start, length) = each(
     (48_000, 10_000, 1_920),
@@ -51,21 +37,28 @@ test "a long dropout to hiss is reported whole, and left alone" {
   )
   hole = Span { start, end: start + length }
   damaged = with_holes(speech.hum(rate, 140.0), [hole])
-  expect expect_dropouts(damaged, [hole], default_settings(rate)) == damaged
+  settings = default_settings(rate)
+  (report, samples) = mended(damaged, settings)
+  expect listing_of([hole], report, settings) == :exact and samples == damaged
 }
 
 test "a short dropout to hiss is rebuilt whole, unless the limit is 0" {
   (voice, hole) = (speech.hum(48_000, 140.0), Span { start: 10_000, end: 10_240 })
   (damaged, settings) = (with_holes(voice, [hole]), default_settings(48_000))
-  samples = expect_dropouts(damaged, [hole], settings)
+  (report, samples) = mended(damaged, settings)
+  expect listing_of([hole], report, settings) == :exact
   expect speech.improvement(speech.with_hiss(voice, 20), damaged, samples) >= 15.0
-  expect expect_dropouts(damaged, [hole], Settings { ..settings, max_length: 0 }) == damaged
+
+  no_repairs = Settings { ..settings, max_length: 0 }
+  (listed, unchanged) = mended(damaged, no_repairs)
+  expect listing_of([hole], listed, no_repairs) == :exact and unchanged == damaged
 }
 
 test "a long dropout under an offset is reported whole, and left alone" {
   hole = Span { start: 10_000, end: 11_920 }
   damaged = speech.with_offset(with_holes(speech.hum(48_000, 140.0), [hole]), each(100, -1000))
-  expect expect_dropouts(damaged, [hole], default_settings(48_000)) == damaged
+  (report, samples) = mended(damaged)
+  expect listing_of([hole], report) == :exact and samples == damaged
 }
 
 test "a short dropout under an offset is rebuilt whole" {
@@ -73,7 +66,8 @@ test "a short dropout under an offset is rebuilt whole" {
   offset: i16 = each(100, -1000)
   original = speech.with_offset(speech.with_hiss(voice, 20), offset)
   damaged = speech.with_offset(with_holes(voice, [hole]), offset)
-  samples = expect_dropouts(damaged, [hole], default_settings(48_000))
+  (report, samples) = mended(damaged)
+  expect listing_of([hole], report) == :exact
   expect speech.improvement(original, damaged, samples) >= 20.0
 }
 
@@ -152,7 +146,9 @@ fn expect_drawn_holes(voice: Voice, rate: SampleRate, seed: u16, offset: Offset)
     }
 
     damaged = speech.with_offset(damaged, offset)
-    samples = expect_dropouts(damaged, [hole], default_settings(rate))
+    settings = default_settings(rate)
+    (report, samples) = mended(damaged, settings)
+    expect listing_of([hole], report, settings) == :exact
     if length > side {
       expect samples == damaged
     } else if longest_ms < 10 {
@@ -164,20 +160,6 @@ fn expect_drawn_holes(voice: Voice, rate: SampleRate, seed: u16, offset: Offset)
   gains
 }
 
-// How a hole is listed: as one dropout with at most a millisecond to spare on each side, inside a
-// longer dropout or along with other damage, or else not as a whole dropout at all.
-type Listing = exact | loose | missed
-
-fn listing_of(hole: Span, report: [Damage], rate: SampleRate) -> Listing {
-  dropout = report.first_where(
-    damage => damage.kind == :dropout
-      and damage.start <= hole.start
-      and damage.start + damage.length >= hole.end
-  ) else return :missed
-  spare = max(hole.start - dropout.start, dropout.start + dropout.length - hole.end)
-  if report.size == 1 and spare <= rate / 1000 { :exact } else { :loose }
-}
-
 // Cuts a hole that meets rule 8 anywhere in a sound, and returns how it's listed.
 fn listing_of_drawn_hole(sound: [i16], rate: SampleRate, seed: Int) -> Listing {
   var rng = random.new(seed)
@@ -185,9 +167,10 @@ fn listing_of_drawn_hole(sound: [i16], rate: SampleRate, seed: Int) -> Listing {
     length = rng.between(samples_in(2, rate), samples_in([u16(2), 9, 40, 100][seed % 4], rate))
     start = rng.between(rate / 100, sound.size - length - rate / 100)
     hole = Span { start, end: start + length }
-    var samples = with_holes(sound, [hole], [1, 4, 20][seed % 3])
-    if has_contrast(samples, hole, 100.0, rate) {
-      return listing_of(hole, repair(edit samples, default_settings(rate)), rate)
+    damaged = with_holes(sound, [hole], [1, 4, 20][seed % 3])
+    if has_contrast(damaged, hole, 100.0, rate) {
+      settings = default_settings(rate)
+      return listing_of([hole], mended(damaged, settings).0, settings)
     }
   }
 }
@@ -215,7 +198,9 @@ test "a cable that keeps losing contact leaves a dropout each time" {
     Span { start, end: start + length }
   })
 
-  _ = expect_dropouts(with_holes(speech.hum(rate, 140.0), holes), holes, default_settings(rate))
+  damaged = with_holes(speech.hum(rate, 140.0), holes)
+  settings = default_settings(rate)
+  expect listing_of(holes, mended(damaged, settings).0, settings) == :exact
 }
 
 test "a dropout to hiss and the clicks at its edges are one stretch" {
@@ -232,30 +217,29 @@ test "what a dropout leaves of an \"s\" isn't taken for crackle" {
   start: Size = each(3400, 3750)
   hole = Span { start, end: start + 720 }
   damaged = with_holes(speech.phrase(48_000, 1), [hole], 4)
-  _ = expect_dropouts(damaged, [hole], default_settings(48_000))
+  expect listing_of([hole], mended(damaged).0) == :exact
 }
 
 test "an \"s\" between two dropouts isn't taken for static" {
   holes = [Span { start: 800, end: 1040 }, Span { start: 1680, end: 1920 }]
   damaged = with_holes(speech.sibilant(16_000, 1), holes, 4)
-  _ = expect_dropouts(damaged, holes, default_settings(16_000))
+  settings = default_settings(16_000)
+  expect listing_of(holes, mended(damaged, settings).0, settings) == :exact
 }
 
 test "crackle or static that ends in a dropout is listed with it" {
   (hole, length) = (Span { start: 9_600, end: 11_520 }, samples_in(each(5, 20, 50), 48_000))
   var damaged = with_holes(speech.hum(48_000, 140.0), [hole])
   speech.add_click(edit damaged, hole.start - length, length, 9000)
-  _ = expect_dropouts(
-    damaged,
-    [Span { ..hole, start: hole.start - length }],
-    default_settings(48_000),
-  )
+  whole = Span { ..hole, start: hole.start - length }
+  expect listing_of([whole], mended(damaged).0) == :exact
 }
 
 test "the voice after a dropout isn't judged by its first sample" {
   hole = Span { start: 676, end: 1415 }
   damaged = with_holes(speech.hum(8_000, 233.0)[..1600], [hole], 75)
-  _ = expect_dropouts(damaged, [hole], default_settings(8_000))
+  settings = default_settings(8_000)
+  expect listing_of([hole], mended(damaged, settings).0, settings) == :exact
 }
 
 test "the sound between two dropouts is never listed with them" (
@@ -273,19 +257,21 @@ test "the sound between two dropouts is never listed with them" (
   }
 
   sound = if voice is some(kind) { kind.sound(rate, seed) } else { speech.sibilant(rate, seed) }
-  _ = expect_dropouts(with_holes(sound, holes, 0), holes, default_settings(rate))
+  damaged = with_holes(sound, holes, 0)
+  settings = default_settings(rate)
+  expect listing_of(holes, mended(damaged, settings).0, settings) == :exact
 }
 
 test "a voice over hiss is left alone, with or without a pause" {
   voice = speech.hum(48_000, 140.0)
   paused = speech.with_pause(voice, Span { start: 10_000, end: 11_920 }, 960)
-  _ = expect_dropouts(speech.with_hiss(each(voice, paused), 20), [], default_settings(48_000))
+  expect is_left_alone(speech.with_hiss(each(voice, paused), 20), 48_000)
 }
 
 test "a short pause that a voice fades into isn't filled, however faint the hiss" {
   start: Size = 3200 + each(0..20)
   paused = speech.with_pause(speech.hum(16_000, 140.0), Span { start, end: start + 128 }, 160)
-  _ = expect_dropouts(speech.with_hiss(paused, 2), [], default_settings(16_000))
+  expect is_left_alone(speech.with_hiss(paused, 2), 16_000)
 }
 
 // Whether nothing is listed, and nothing changes.
@@ -394,22 +380,14 @@ test "clipped peaks are rebuilt outward, close to what they were" {
   expect speech.improvement(original, damaged, samples) > decibels
 }
 
-// Clips a sound at `level` and repairs it. Returns the places that were clipped, and are now nearer
-// to zero or beyond it. It doesn't matter what the library took them for.
-fn shrunken_peaks(sound: [i16], level: i16, rate: SampleRate) -> List<Int> {
-  var samples = speech.clipped(sound, level)
-  _ = repair(edit samples, default_settings(rate))
-  List
-    .filled_by(sound.size, at => at)
-    .filter(at => sound[at].abs() > level and Int(samples[at]) * sound[at].sign() < level)
-}
-
 test "peaks that are all too brief to look flat aren't cut down as clicks" {
-  expect shrunken_peaks(speech.vowel(16_000, 178), 10_000, 16_000) == []
+  damaged = speech.clipped(speech.vowel(16_000, 178), 10_000)
+  expect shrunken(damaged, mended(damaged, default_settings(16_000)).1, 10_000) == []
 }
 
 test "a peak that leaps to the other ceiling isn't cut down as a dropout" {
-  expect shrunken_peaks(speech.phrase(16_000, 181), 11_995, 16_000) == []
+  damaged = speech.clipped(speech.phrase(16_000, 181), 11_995)
+  expect shrunken(damaged, mended(damaged, default_settings(16_000)).1, 11_995) == []
 }
 
 // It takes a few clipped samples to show a ceiling, so the lightest clipping here cuts ten.
@@ -419,7 +397,10 @@ test "no sample that was really clipped is made smaller" (seed: u16, is_bright: 
   sound = if is_bright { speech.phrase(rate, seed) } else { speech.vowel(rate, seed) }
   heights = sound.map(sample => sample.abs()).sorted().reversed()
   for count in [10, 30, 100, 500] {
-    expect shrunken_peaks(sound, i16(heights[count]), rate) == []
+    level = i16(heights[count])
+    damaged = speech.clipped(sound, level)
+    (_, samples) = mended(damaged, default_settings(rate))
+    expect shrunken(damaged, samples, level).filter(at => sound[at].abs() > level) == []
   }
 }
 
@@ -560,7 +541,9 @@ test "a sample that sticks near a crest is a dropout, and not a clipped peak" {
   (original, stuck) = (speech.vowel(16_000, 90), Span { start: 1384, end: 1433 })
   var damaged = copy original
   damaged[stuck.start..stuck.end].fill(original[stuck.start])
-  samples = expect_dropouts(damaged, [stuck], default_settings(16_000))
+  settings = default_settings(16_000)
+  (report, samples) = mended(damaged, settings)
+  expect listing_of([stuck], report, settings) == :exact
   expect speech.improvement(original, damaged, samples) > 10.0
 }
 
@@ -578,7 +561,8 @@ test "a stuck sample that the voice passes on both sides is a dropout" (
 
   sides = [damaged[..start].last_items(side), damaged[stuck.end..].first_items(side)]
   if sides.all(sound => sound.any(sample => (Int(sample) - value) * value > 0)) {
-    _ = expect_dropouts(damaged, [stuck], default_settings(rate))
+    settings = default_settings(rate)
+    expect listing_of([stuck], mended(damaged, settings).0, settings) == :exact
   }
 }
 
@@ -703,7 +687,7 @@ test "a dropout to hiss is found under a thump's tail" {
   cut = with_holes(speech.hum(48_000, 140.0), [hole], 4)
   samples = speech.with_thump(cut, 10_000, 20_000.0, 2000.0)
   (report, _) = mended(samples)
-  expect report[0].start == 10_000 and listing_of(hole, report[1..], 48_000) == :exact
+  expect report[0].start == 10_000 and listing_of([hole], report[1..]) == :exact
 }
 
 test "static is reported and left alone" {

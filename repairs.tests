@@ -1,8 +1,5 @@
+import ./answers { entries }
 import ./speech
-
-fn summary(report: [Damage]) -> List<(Size, Size, Kind, Outcome)> {
-  report.map(damage => (damage.start, damage.length, damage.kind, damage.outcome))
-}
 
 test "damage at the limit is mended, and one sample more is left alone" {
   original = speech.vowel(16_000, 1)
@@ -13,7 +10,7 @@ test "damage at the limit is mended, and one sample more is left alone" {
   }
 
   var samples = copy damaged
-  expect summary(mend_damage(edit samples, states, 20, 16_000)) == [
+  expect entries(mend_damage(edit samples, states, 20, 16_000)) == [
     (1000, 20, :dropout, :mended),
     (1050, 21, :dropout, :too_long),
     (1100, 3, :dropout, :mended),
@@ -29,12 +26,12 @@ test "damage of two kinds that touches counts toward one limit" {
   var samples = speech.vowel(8_000, 1), states = List.filled(1600, State.intact)
   states[800..806].fill(:click)
   states[806..812].fill(:dropout)
-  expect summary(mend_damage(edit samples, states, 10, 8_000)) == [(800, 12, :dropout, :too_long)]
+  expect entries(mend_damage(edit samples, states, 10, 8_000)) == [(800, 12, :dropout, :too_long)]
 }
 
 test "damage with too little sound around it is reported and left alone" {
   var samples: List<i16> = [5, 9000, 7]
-  expect summary(mend_damage(edit samples, [:intact, :click, :intact], 10, 8_000))
+  expect entries(mend_damage(edit samples, [:intact, :click, :intact], 10, 8_000))
     == [(1, 1, :click, :no_context)]
   expect samples == [5, 9000, 7]
 }
@@ -44,7 +41,7 @@ test "a click is mended even if there's too little sound for the dropout near it
   states[40..42].fill(:click)
   states[70..150].fill(:dropout)
   states[153..155].fill(:click)
-  expect summary(mend_damage(edit samples, states, 80, 8_000))
+  expect entries(mend_damage(edit samples, states, 80, 8_000))
     == [(40, 2, :click, :mended), (70, 80, :dropout, :no_context), (153, 2, :click, :mended)]
 }
 

@@ -2,7 +2,7 @@
 
 import math
 import random
-import ./answers { at_48_khz, mended }
+import ./answers { at_48_khz, entries, listing_of, mended, shrunken }
 import ./mend { Damage, Settings, default_settings }
 import ./repairs { Kind, Outcome }
 import ./speech
@@ -45,14 +45,6 @@ test "no click of one sample is made worse, however small it is and wherever it 
   })
 
   expect worse == []
-}
-
-// Returns the places that are `level` or more from zero, and come out nearer to it or beyond it.
-fn shrunken(recorded: [i16], samples: [i16], level: Int) -> List<Int> {
-  List.filled_by(recorded.size, at => at).filter(at => {
-    height = Int(recorded[at]).abs()
-    height >= level and Int(samples[at]) * recorded[at].sign() < height
-  })
 }
 
 test "flat peaks that rise steeply aren't cut down, with or without their level" {
@@ -124,10 +116,6 @@ test "a small click in a vowel of sharp pulses doesn't get a pulse replaced" {
   expect mended(damaged).0.all(damage => (damage.start, damage.length) == (at, 1))
 }
 
-fn entries(report: [Damage]) -> List<(Int, Kind, Outcome)> {
-  report.map(damage => (Int(damage.start), damage.kind, damage.outcome))
-}
-
 test "crackle at the end of a word is mended, and the pause stays quiet" {
   pause = Span { start: 10_000, end: 24_000 }
   var damaged = speech.with_hiss(speech.with_pause(speech.hum(48_000, 140.0), pause, 960), 20)
@@ -135,18 +123,8 @@ test "crackle at the end of a word is mended, and the pause stays quiet" {
   for at in clicks { damaged[at] += 16_000 }
 
   (report, samples) = mended(damaged)
-  expect entries(report) == clicks.map(at => (at, Kind.click, Outcome.mended))
+  expect entries(report) == clicks.map(at => (Size(at), Size(1), Kind.click, Outcome.mended))
   expect samples[10_000..].all(sample => sample.abs() <= 100)
-}
-
-// Whether the list is one dropout that covers `hole`, with at most a millisecond to spare on each
-// side, and is mended unless it's beyond the limit.
-fn is_one_dropout(report: [Damage], hole: Span, rate: SampleRate) -> Bool {
-  [damage] = report else return false
-  damage.kind == :dropout
-    and 0 <= hole.start - damage.start <= rate / 1000
-    and 0 <= damage.start + damage.length - hole.end <= rate / 1000
-    and damage.outcome == if damage.length > rate / 100 { :too_long } else { :mended }
 }
 
 fn with_ticking_hole(hole: Span, tick: Size, height: i16) -> List<i16> {
@@ -160,13 +138,13 @@ test "a long dropout with a tick inside is reported whole, and left alone" {
   hole = Span { start: 10_000, end: 19_600 }
   damaged = with_ticking_hole(hole, 14_800, each(2000, 100))
   (report, samples) = mended(damaged)
-  expect is_one_dropout(report, hole, 48_000) and samples == damaged
+  expect listing_of([hole], report) == :exact and samples == damaged
 }
 
 test "a short dropout with a tick inside is rebuilt whole" {
   hole = Span { start: 10_000, end: 10_240 }
   (report, samples) = mended(with_ticking_hole(hole, 10_120, 5000))
-  expect is_one_dropout(report, hole, 48_000) and (samples[10_120] + 2313).abs() <= 500
+  expect listing_of([hole], report) == :exact and (samples[10_120] + 2313).abs() <= 500
 }
 
 // A fifth of a second of a hum or a vowel.
@@ -226,7 +204,8 @@ test "any dropout with a tick inside is still one dropout" {
     speech.add_click(edit damaged, tick, size, [50, 100, 2000, 20_000][rng.below(4)])
 
     (report, samples) = mended(damaged, default_settings(rate))
-    not is_one_dropout(report, hole, rate) or (length > rate / 100 and samples != damaged)
+    listing_of([hole], report, default_settings(rate)) != :exact
+      or (length > rate / 100 and samples != damaged)
   })
 
   expect split == []
@@ -247,7 +226,8 @@ test "an interview between two silent ends isn't damage, and its clicks are mend
   var damaged = zeros(4800) + speech.with_hiss(words, 20) + zeros(4800)
   clicks = [14_800, 38_800, 62_800].first_items(each(3, 0))
   for at in clicks { damaged[at] += 8000 }
-  expect entries(mended(damaged).0) == clicks.map(at => (at, Kind.click, Outcome.mended))
+  expect entries(mended(damaged).0)
+    == clicks.map(at => (Size(at), Size(1), Kind.click, Outcome.mended))
 }
 
 test "silence at either end changes nothing that's listed" {
@@ -280,7 +260,8 @@ test "silent ends may be dithered, or have clicks of their own" {
   var damaged = zeros(4800) + sound + zeros(4800)
   clicks = [2000, damaged.size - 2000]
   for at in clicks { damaged[at] = 8000 }
-  expect entries(mended(damaged).0) == clicks.map(at => (at, Kind.click, Outcome.mended))
+  expect entries(mended(damaged).0)
+    == clicks.map(at => (Size(at), Size(1), Kind.click, Outcome.mended))
 }
 
 test "a square click at the end of a word isn't carried on into the pause" {
