@@ -3,6 +3,7 @@
 import random
 import ./answers { at_48_khz, mended, mended_with_marks }
 import ./mend { Damage, Settings, default_settings }
+import ./recordings { plain_recording, zeros }
 import ./speech
 import ./states { SampleRate, Span, samples_in }
 import ./steps { largest_step }
@@ -43,10 +44,6 @@ fn Crackle.expect_all_mended(self) {
   }
 
   expect speech.improvement(@original, @damaged, samples) > 20.0
-}
-
-fn plain_recording(rate: SampleRate = 48_000) -> List<i16> {
-  speech.with_hiss(speech.hum(rate, 140.0), 20)
 }
 
 // Adds the same click `count` times.
@@ -107,7 +104,7 @@ test "the repairs of a crackle are held at the peak level, by either call" {
 }
 
 test "a crackle is mended under an offset, between two silent ends" {
-  (offset, silence) = (i16(each(1000, -1000)), List.filled(4800, i16(0)))
+  (offset, silence) = (i16(each(1000, -1000)), zeros(4800))
   original = silence + speech.with_offset(plain_recording(), offset) + silence
   (report, samples) = mended(Crackle(original).with_row(9800, 70, 30, [8000]).damaged)
   expect report == thirty_entries(start: 9800)
@@ -116,7 +113,7 @@ test "a crackle is mended under an offset, between two silent ends" {
 
 test "a crackle, a thump and a dropout are all mended, but only the crackle heeds the threshold" {
   var damaged = speech.with_thump(thirty_clicks().damaged, 12_000, 16_000.0, 90.0)
-  hiss = speech.with_hiss(List.filled(24_000, i16(0)), 20)
+  hiss = speech.with_hiss(zeros(24_000), 20)
   damaged[18_000..18_240].copy_from(hiss[18_000..18_240])
   others = [
     Damage { start: 12_000, length: 286, kind: :click, outcome: :mended, is_capped: false },
@@ -158,7 +155,7 @@ test "each click of a very dense crackle is mended, or inside an entry that's to
 }
 
 test "a steady voice, a vowel of pulses and a loud consonant aren't crackle" {
-  hiss = speech.with_hiss(List.filled(24_000, i16(0)), 20)
+  hiss = speech.with_hiss(zeros(24_000), 20)
   consonant = List.filled_by(hiss.size, i => {
     fade = F64(min(i - 6000, 12_000 - i).clamp(0, 960)) / 960.0
     i16((150.0 * F64(hiss[i]) * fade).round().to_int_clamped()) + hiss[i]
@@ -170,7 +167,7 @@ test "a steady voice, a vowel of pulses and a loud consonant aren't crackle" {
 }
 
 // A fifth of a second of a hum, a vowel, a vowel of pulses, a vowel with a pause in it, or a pause.
-fn drawn_sound(rate: SampleRate, seed: Int) -> List<i16> {
+fn sound_under_crackle(rate: SampleRate, seed: Int) -> List<i16> {
   match seed % 5 {
     0 => speech.with_hiss(speech.hum(rate, F64(90 + seed % 60)).first_items(rate / 5), 20)
     1 => speech.vowel(rate, seed, peak: 5000.0)
@@ -179,7 +176,7 @@ fn drawn_sound(rate: SampleRate, seed: Int) -> List<i16> {
       pause = Span { start: rate / 25, end: rate / 20 }
       speech.with_hiss(speech.with_pause(speech.vowel(rate, seed, 5000.0), pause, rate / 100), 4)
     }
-    else => speech.with_hiss(List.filled(rate / 5, i16(0)), seed % 3 * 10)
+    else => speech.with_hiss(zeros(rate / 5), seed % 3 * 10)
   }
 }
 
@@ -226,7 +223,8 @@ test "plain clicks that are 1 ms or more apart are all mended, in any voice or p
   rate: SampleRate = each(16_000, 48_000)
   longest = each(rate / 1000, rate / 400)
   for seed in 0..15 {
-    drawn_crackle(drawn_sound(rate, seed), rate, seed, rate / 1000, longest).expect_all_mended()
+    drawn_crackle(sound_under_crackle(rate, seed), rate, seed, rate / 1000, longest)
+      .expect_all_mended()
   }
 }
 
@@ -234,7 +232,7 @@ test "no plain click stays unlisted or is wrongly called mended, however close t
   set_time_limit(120s)
   most: Size = each(4, 24, 120, 480)
   misleading = List.filled_by(15, seed => seed).filter(seed => {
-    crackle = drawn_crackle(drawn_sound(48_000, seed), 48_000, seed, 0, most)
+    crackle = drawn_crackle(sound_under_crackle(48_000, seed), 48_000, seed, 0, most)
     (report, samples) = mended(crackle.damaged)
     not crackle.clicks.all(click => crackle.is_dealt_with(click, report, samples))
   })
@@ -304,7 +302,7 @@ test "no vowel of sharp pulses is taken for crackle, however high its pitch" {
   set_time_limit(120s)
   pulse = speech.pulses()[5000..5500].list()
   period: Size = each(100, 130, 170, 250, 350)
-  var vowel = List.filled(6000, i16(0))
+  var vowel = zeros(6000)
   for start in 500..5000 by period {
     fade = min(start - 500, 5000 - start).clamp(0, 960)
     for i, value in pulse { vowel[start + i] += i16(value * fade / 960) }
@@ -317,7 +315,7 @@ test "no loud consonant is taken for crackle" {
   set_time_limit(120s)
   rate: SampleRate = each(8_000, 16_000, 48_000)
   listed = List.filled_by(20, seed => seed).filter(seed => {
-    var rng = random.new(seed), noise = List.filled(rate / 8, i16(0))
+    var rng = random.new(seed), noise = zeros(rate / 8)
     speech.add_noise(
       edit noise,
       Span { start: seed, end: noise.size },

@@ -3,14 +3,14 @@
 import random
 import ./answers { at_48_khz, at_8_khz, is_under, marks_of, mended_with_marks }
 import ./choices { MarkKind }
-import ./marking { drawn_marks, drawn_recording, hole, knock, plain, spikes }
 import ./mend { Damage, Scope, Settings, repair, repair_with_marks }
+import ./recordings { crowded_recording, drawn_marks, knock, plain_recording, short_hole, spikes }
 import ./repairs { Outcome }
 import ./speech
 
 fn held_at(peak_level: Int) -> Settings { Settings { ..at_48_khz, peak_level } }
 
-fn flat() -> List<i16> { speech.clipped(plain(), 6000) }
+fn flat() -> List<i16> { speech.clipped(plain_recording(), 6000) }
 
 fn top(samples: [i16]) -> Int { samples.map(sample => Int(sample).abs()).max() else 0 }
 
@@ -36,7 +36,8 @@ test "clipped peaks are rebuilt up to the peak level" {
 
 test "a level that no repair goes beyond changes nothing" {
   set_time_limit(120s)
-  (recorded, level) = each((flat(), 7000), (spikes(), 5116), (spikes(), 32_767), (plain(), 1))
+  (recorded, level) =
+    each((flat(), 7000), (spikes(), 5116), (spikes(), 32_767), (plain_recording(), 1))
   (report, samples) = mended_with_marks(recorded, [], held_at(level))
   expect (report, samples) == mended_with_marks(recorded, [])
   expect report.all(damage => not damage.is_capped)
@@ -59,11 +60,11 @@ test "clicks are held on both sides of zero, and only those that were held are c
 
 test "a dropout is held, and the loud sound around it isn't" {
   dropout = Damage { start: 10_000, length: 240, kind: :dropout, outcome: :mended, is_capped: true }
-  (report, samples) = mended_with_marks(hole(), [], held_at(5000))
+  (report, samples) = mended_with_marks(short_hole(), [], held_at(5000))
   expect report == [dropout]
   expect samples[10_000..10_240].max() == 5000 and samples[10_000..10_240].min() == -5000
   expect top(samples) == 6787
-  expect mended_with_marks(hole(), [], Settings { ..held_at(5000), max_length: 239 }).0
+  expect mended_with_marks(short_hole(), [], Settings { ..held_at(5000), max_length: 239 }).0
     == [Damage { ..dropout, outcome: :too_long, is_capped: false }]
 }
 
@@ -94,10 +95,11 @@ test "one step of headroom is enough for a peak to be mended" {
 
 test "marked damage has no headroom either, if holding it would change nothing" {
   // This is 5,112, and its estimate is a little higher.
-  at_level = plain()[10_300]
+  at_level = plain_recording()[10_300]
   (length, kind) = each((2, MarkKind.clipped), (1, MarkKind.click))
-  (report, samples) = mended_with_marks(plain(), [(10_300, length, kind)], held_at(Int(at_level)))
-  expect outcomes(report) == [(:no_headroom, false)] and samples == plain()
+  (report, samples) =
+    mended_with_marks(plain_recording(), [(10_300, length, kind)], held_at(Int(at_level)))
+  expect outcomes(report) == [(:no_headroom, false)] and samples == plain_recording()
 }
 
 test "a sample that's marked as clipped doesn't shrink, though the click beside it is held" {
@@ -108,7 +110,7 @@ test "a sample that's marked as clipped doesn't shrink, though the click beside 
 }
 
 test "the highest level holds a repair one short of negative full scale" {
-  loud = plain()[..4800].map(sample => i16((5 * Int(sample)).clamp(-30_000, 30_000)))
+  loud = plain_recording()[..4800].map(sample => i16((5 * Int(sample)).clamp(-30_000, 30_000)))
   (full, rebuilt) = mended_with_marks(loud, [])
   expect rebuilt.min() == -32_768 and rebuilt.max() == 32_767
   expect mended_with_marks(loud, [], held_at(32_767)) == (full, speech.clipped(rebuilt, 32_767))
@@ -133,7 +135,7 @@ test "a level out of range is refused, after the other settings and before a bad
 
 // With no level this click is mended to 5,118, which is 2,000 lower.
 fn faint_click() -> List<i16> {
-  var samples = plain()
+  var samples = plain_recording()
   samples[10_300] = 7118
   samples
 }
@@ -160,7 +162,8 @@ test "a click that can't be held is still kept if it's marked to keep" {
 }
 
 test "a dropout is held even at the lowest levels" {
-  expect outcomes(mended_with_marks(hole(), [], held_at(each(1, 2, 100))).0) == [(:mended, true)]
+  expect outcomes(mended_with_marks(short_hole(), [], held_at(each(1, 2, 100))).0)
+    == [(:mended, true)]
 }
 
 test "any level holds just the repairs that go beyond it, whatever is marked" (
@@ -170,7 +173,12 @@ test "any level holds just the repairs that go beyond it, whatever is marked" (
   var rng = random.stream(seed, 4)
   var hum = speech.with_hiss(speech.hum(8_000, 140.0)[..800], 20)
   speech.add_click(edit hum, rng.below(790), rng.between(1, 4), 3000)
-  (recorded, highest) = if rng.chance(0.5) { (drawn_recording(seed), 32_767) } else { (hum, 7000) }
+  (recorded, highest) = if rng.chance(0.5) {
+    (crowded_recording(seed), 32_767)
+  } else {
+    (hum, 7000)
+  }
+
   (marks, level) = (drawn_marks(seed), rng.between(1, highest))
   (full, rebuilt) = mended_with_marks(recorded, marks, at_8_khz, scope)
   (report, samples) =
@@ -204,7 +212,7 @@ test "any level holds just the repairs that go beyond it, whatever is marked" (
 
 test "no level makes a click in loud speech worse" (seed: u16) {
   var rng = random.new(seed)
-  original = plain()[..4800].list()
+  original = plain_recording()[..4800].list()
   var damaged = copy original
   speech.add_click(
     edit damaged,

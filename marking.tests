@@ -1,41 +1,14 @@
 // Tests the call that takes the editor's marks.
 
-import math
-import random
 import ./answers {
   BriefMark, at_48_khz, at_8_khz, entries, is_under, marks_of, mended, mended_with_marks,
 }
-import ./choices { MarkKind }
 import ./mend { Damage, Scope, Settings, default_settings, repair_with_marks }
+import ./recordings { crowded_recording, drawn_marks, knock, plain_recording, short_hole, spikes }
 import ./speech
 
-pub fn plain() -> List<i16> { speech.with_hiss(speech.hum(48_000, 140.0), 20) }
-
-pub fn knock(length: Size = 240) -> List<i16> {
-  var samples = plain()
-  for i, edit sample in samples[10_000..10_000 + length] {
-    sample += i16(
-      (6000.0 * (math.pi * F64(i) / F64(length)).sin().powi(2)).round().to_int_clamped()
-    )
-  }
-
-  samples
-}
-
-pub fn spikes() -> List<i16> {
-  var samples = plain()
-  for at in [10_000, 10_300, 15_000] { samples[at] += 8000 }
-  samples
-}
-
-pub fn hole() -> List<i16> {
-  var voice = speech.hum(48_000, 140.0)
-  voice[10_000..10_240].fill(0)
-  speech.with_hiss(voice, 20)
-}
-
 test "with no marks, the answers are those of the call without them" {
-  recorded = each(plain(), knock(), spikes(), hole())
+  recorded = each(plain_recording(), knock(), spikes(), short_hole())
   expect mended_with_marks(recorded, []) == mended(recorded)
 }
 
@@ -43,7 +16,7 @@ test "a knock that isn't found is mended once it's marked, unless it's too long"
   expect mended(knock()).0 == []
   (report, samples) = mended_with_marks(knock(), [(10_000, 240, :click)])
   expect entries(report) == [(10_000, 240, :click, :mended)]
-  expect speech.improvement(plain(), knock(), samples) >= 30.0
+  expect speech.improvement(plain_recording(), knock(), samples) >= 30.0
   expect entries(
     mended_with_marks(knock(), [(10_000, 240, :click)], Settings { ..at_48_khz, max_length: 239 }).0
   ) == [(10_000, 240, :click, :too_long)]
@@ -54,26 +27,26 @@ test "marks that touch or repeat are one stretch, in any order" {
   marks.insert(each(0..3), (10_100, 140, :click))
   (report, samples) = mended_with_marks(knock(), marks)
   expect entries(report) == [(10_000, 240, :dropout, :mended)]
-  expect speech.improvement(plain(), knock(), samples) >= 30.0
+  expect speech.improvement(plain_recording(), knock(), samples) >= 30.0
 }
 
 test "a mark and the dropout that it touches count toward one limit" {
-  (report, samples) = mended_with_marks(hole(), [(10_240, 240, :click)])
+  (report, samples) = mended_with_marks(short_hole(), [(10_240, 240, :click)])
   expect entries(report) == [(10_000, 480, :dropout, :mended)]
-  expect speech.improvement(plain(), hole(), samples) >= 30.0
-  expect entries(mended_with_marks(hole(), [(10_240, 241, :click)]).0)
+  expect speech.improvement(plain_recording(), short_hole(), samples) >= 30.0
+  expect entries(mended_with_marks(short_hole(), [(10_240, 241, :click)]).0)
     == [(10_000, 481, :dropout, :too_long)]
 }
 
 test "a squashed peak that's marked as clipped grows" {
-  var squashed = plain()
+  var squashed = plain_recording()
   for edit sample in squashed[10_300..=10_330] { sample = 5000 + (sample - 5000).floor_div(4) }
   expect mended(squashed).0 == []
 
   (report, samples) = mended_with_marks(squashed, [(10_300, 31, :clipped)])
   expect entries(report) == [(10_300, 31, :clipped, :mended)]
   for at in 10_300..=10_330 { expect samples[at] >= squashed[at] }
-  expect speech.improvement(plain(), squashed, samples) >= 15.0
+  expect speech.improvement(plain_recording(), squashed, samples) >= 15.0
 }
 
 test "a click that's marked as clipped doesn't shrink" {
@@ -84,7 +57,7 @@ test "a click that's marked as clipped doesn't shrink" {
 }
 
 test "zeros that are marked as clipped stay zero" {
-  var silenced = plain()
+  var silenced = plain_recording()
   silenced[10_000..10_100].fill(0)
   (report, samples) = mended_with_marks(silenced, [(10_000, 100, :clipped)])
   expect entries(report) == [(10_000, 100, :clipped, :mended)] and samples == silenced
@@ -100,13 +73,14 @@ test "a click under a keep mark is kept, even if it's marked as damage too" {
 }
 
 test "a stretch is kept whole for one sample, but not for a mark that only touches it" {
-  expect entries(mended_with_marks(hole(), [(each(10_000, 10_239), 1, :keep)]).0)
+  expect entries(mended_with_marks(short_hole(), [(each(10_000, 10_239), 1, :keep)]).0)
     == [(10_000, 240, :dropout, :kept)]
-  expect mended_with_marks(hole(), [(each(9_900, 10_240), 100, :keep)]) == mended(hole())
+  expect mended_with_marks(short_hole(), [(each(9_900, 10_240), 100, :keep)])
+    == mended(short_hole())
 }
 
 test "damage that's too long says so, even under a keep mark" {
-  expect entries(mended_with_marks(hole(), [(10_240, 241, :click), (0, 24_000, :keep)]).0)
+  expect entries(mended_with_marks(short_hole(), [(10_240, 241, :click), (0, 24_000, :keep)]).0)
     == [(10_000, 481, :dropout, :too_long)]
 }
 
@@ -136,7 +110,8 @@ test "with only what's marked, the other clicks are listed and left alone" {
 }
 
 test "one marked sample has its whole stretch mended" {
-  expect mended_with_marks(hole(), [(10_100, 1, :click)], scope: :only_marked) == mended(hole())
+  expect mended_with_marks(short_hole(), [(10_100, 1, :click)], scope: :only_marked)
+    == mended(short_hole())
 }
 
 test "kept and not marked come before no headroom and no context" {
@@ -157,7 +132,7 @@ test "no repair learns from marked damage, even the recorder's offset" {
   (length, offset) = (each(240, 4800), i16(each(0, 1000)))
   marks: List<BriefMark> = [(9_000, 480, :dropout), (10_000, length, :click)]
   (_, samples) = mended_with_marks(speech.with_offset(knock(length), offset), marks)
-  (_, expected) = mended_with_marks(speech.with_offset(plain(), offset), marks)
+  (_, expected) = mended_with_marks(speech.with_offset(plain_recording(), offset), marks)
   expect samples[..10_000] == expected[..10_000]
   expect length > 480 or samples == expected
 }
@@ -165,8 +140,8 @@ test "no repair learns from marked damage, even the recorder's offset" {
 test "a repair beside a long mark carries the recorder's offset on" {
   offset: i16 = each(1000, -1000)
   marks: List<BriefMark> = [(9_000, 480, :dropout), (9_720, 9_600, :click)]
-  (_, centered) = mended_with_marks(plain(), marks)
-  (_, samples) = mended_with_marks(speech.with_offset(plain(), offset), marks)
+  (_, centered) = mended_with_marks(plain_recording(), marks)
+  (_, samples) = mended_with_marks(speech.with_offset(plain_recording(), offset), marks)
   carried = List.filled_by(480, i => Int(samples[9_000 + i]) - centered[9_000 + i]).sum() / 480
   expect (carried - offset).abs() <= 20
 }
@@ -184,29 +159,10 @@ test "the first bad mark is refused, after any bad setting, and nothing changes"
   expect samples == spikes()
 }
 
-// A tenth of a second at 8 kHz, with clipped peaks, a click and a dropout that lie close together.
-pub fn drawn_recording(seed: u16) -> List<i16> {
-  var rng = random.new(seed)
-  vowel = speech.vowel(8_000, seed, peak: 30_000.0)[..800].list()
-  var samples = speech.clipped(speech.with_offset(vowel, 500), i16(rng.between(18_000, 30_000)))
-  speech.add_click(edit samples, rng.below(790), rng.between(1, 10), 20_000)
-  samples[rng.below(800)..].first_items(rng.below(60)).fill(0)
-  samples
-}
-
-pub fn drawn_marks(seed: u16) -> List<BriefMark> {
-  var rng = random.stream(seed, 3)
-  List.filled_by(rng.below(16), _ => {
-    (start, longest) = (rng.below(800), [2, 10, 40, 120][rng.below(4)])
-    length = min(rng.between(1, longest), 800 - start)
-    (start, length, MarkKind.all[rng.below(4)])
-  })
-}
-
 test "what's listed is what's found or marked, and what's marked as clipped never shrinks" (
   seed: u16,
 ) {
-  (recorded, marks) = (drawn_recording(seed), drawn_marks(seed))
+  (recorded, marks) = (crowded_recording(seed), drawn_marks(seed))
   (found, _) = mended_with_marks(recorded, [], at_8_khz)
   (report, samples) = mended_with_marks(recorded, marks, at_8_khz)
   for at, sample in recorded {
@@ -220,12 +176,12 @@ test "what's listed is what's found or marked, and what's marked as clipped neve
 }
 
 test "with no marks, any recording gets the answers of the call without them" (seed: u16) {
-  recorded = drawn_recording(seed)
+  recorded = crowded_recording(seed)
   expect mended_with_marks(recorded, [], at_8_khz) == mended(recorded, at_8_khz)
 }
 
 test "turning down any repairs changes no other, in any order" (seed: u16, scope: Scope) {
-  (recorded, marks) = (drawn_recording(seed), drawn_marks(seed))
+  (recorded, marks) = (crowded_recording(seed), drawn_marks(seed))
   (all, rebuilt) =
     mended_with_marks(recorded, marks.filter(((_, _, kind)) => kind != :keep), at_8_khz)
   var report = copy all, samples = copy rebuilt

@@ -1,6 +1,7 @@
 import math
 import random
 import ./answers { Listing, at_48_khz, listing_of, mended, shrunken }
+import ./recordings { Offset, Recorder, Voice, plain_recording, with_holes, zeros }
 import ./speech
 import ./states { Span, samples_in }
 
@@ -17,13 +18,6 @@ test "a short dropout is mended, and a long one is reported and left alone" {
   ]
   expect samples[..800] == damaged[..800] and samples[880..] == damaged[880..]
   expect speech.improvement(original[..2000], damaged[..2000], samples[..2000]) > 10.0
-}
-
-// The voice stops for each hole, and the recorder's hiss goes on.
-fn with_holes(voice: [i16], holes: [Span], hiss: Int = 20) -> List<i16> {
-  var cut = copy voice
-  for hole in holes { cut[hole.start..hole.end].fill(0) }
-  speech.with_hiss(cut, hiss)
 }
 
 test "a long dropout to hiss is reported whole, and left alone" {
@@ -71,24 +65,6 @@ test "a short dropout under an offset is rebuilt whole" {
   expect speech.improvement(original, damaged, samples) >= 20.0
 }
 
-type Voice = hum | vowel
-
-table Recorder | rate: SampleRate {
-  telephone    | 8_000
-  memo         | 16_000
-  disc         | 44_100
-  field        | 48_000
-  studio       | 96_000
-}
-
-// A fifth of a second, at a pitch that the seed chooses.
-fn Voice.sound(self, rate: SampleRate, seed: u16) -> List<i16> {
-  match self {
-    :hum => speech.hum(rate, F64(90 + seed % 200))[..rate / 5].list()
-    :vowel => speech.vowel(rate, seed)
-  }
-}
-
 fn rms(samples: [i16]) -> F64 {
   (F64(samples.sum(sample => Int(sample) * sample)) / F64(samples.size)).sqrt()
 }
@@ -101,8 +77,6 @@ fn has_contrast(samples: [i16], hole: Span, contrast: F64, rate: SampleRate) -> 
   ]
   sides.all(side => contrast * rms(samples[hole.start..hole.end]) <= rms(side))
 }
-
-type Offset = i16 where -1000 <= it <= 1000
 
 test "any hole a hundred times quieter than its sides is one whole dropout" (
   voice: Voice,
@@ -455,7 +429,7 @@ test "crackle is found anywhere in a vowel, whatever came before that" (
   is_after_s: Bool,
 ) {
   var rng = random.new(seed)
-  lead_in = if is_after_s { speech.sibilant(48_000, seed) } else { List.filled(9600, i16(0)) }
+  lead_in = if is_after_s { speech.sibilant(48_000, seed) } else { zeros(9600) }
   onset = rng.between(4000, 6000)
   word = lead_in.last_items(onset) + speech.vowel(48_000, seed)
   var samples = speech.with_hiss(speech.with_pause(word, Span { start: onset, end: onset }, 480), 4)
@@ -598,18 +572,18 @@ test "a long thump is reported whole, and left alone" {
     (48_000, 10_000, -16_000.0, 960.0, 2_211),
     (16_000, 3_333, 16_000.0, 160.0, 369),
   )
-  damaged = speech.with_thump(speech.with_hiss(speech.hum(rate, 140.0), 20), leap, height, decay)
+  damaged = speech.with_thump(plain_recording(rate), leap, height, decay)
   expect expect_thump(damaged, leap, fall, default_settings(rate)) == (:too_long, damaged)
 }
 
 test "a long thump in a pause is reported whole, and left alone" {
-  hiss = speech.with_hiss(List.filled(24_000, i16(0)), 20)
+  hiss = speech.with_hiss(zeros(24_000), 20)
   damaged = speech.with_thump(hiss, 10_000, 4000.0, 480.0)
   expect expect_thump(damaged, 10_000, 1_106, default_settings(48_000)) == (:too_long, damaged)
 }
 
 test "a short thump is rebuilt whole, unless the limit is shorter" {
-  (original, settings) = (speech.with_hiss(speech.hum(48_000, 140.0), 20), default_settings(48_000))
+  (original, settings) = (plain_recording(), default_settings(48_000))
   damaged = speech.with_thump(original, 10_000, 16_000.0, 90.0)
   (outcome, samples) = expect_thump(damaged, 10_000, 208, settings)
   expect outcome == :mended and speech.improvement(original, damaged, samples) >= 12.0
@@ -618,7 +592,7 @@ test "a short thump is rebuilt whole, unless the limit is shorter" {
 }
 
 // A steady voice, an "s", a phrase or some words, as the seed chooses.
-fn drawn_speech(rate: SampleRate, seed: u16) -> List<i16> {
+fn speech_under_thump(rate: SampleRate, seed: u16) -> List<i16> {
   match seed % 5 {
     0 => Voice.hum.sound(rate, seed)
     1 => speech.vowel(rate, seed)
@@ -632,7 +606,7 @@ test "any thump of twice the speech's height is one whole click" (recorder: Reco
   set_time_limit(120s)
   var rng = random.new(seed)
   (rate, side) = (recorder.rate, recorder.rate / 40)
-  sound = speech.with_hiss(drawn_speech(rate, seed).map(sample => sample / 4), 4)
+  sound = speech.with_hiss(speech_under_thump(rate, seed).map(sample => sample / 4), 4)
   fall_ms = [3.0, 3.0 + 7.0 * rng.float(), 10.0 + 90.0 * rng.float(), 100.0][rng.below(4)]
   fall = (fall_ms * F64(rate) / 1000.0).ceil().to_int() else panic("not finite")
   leap = rng.between(side, sound.size - fall - side)
@@ -667,7 +641,7 @@ test "a pause or a consonant just before a thump isn't listed with it" {
 }
 
 test "damage 25 ms after a thump is listed by itself, though the thump's tail goes on" {
-  (voice, next) = (speech.with_hiss(speech.hum(48_000, 140.0), 20), 10_000 + 4_800 + 1_200)
+  (voice, next) = (plain_recording(), 10_000 + 4_800 + 1_200)
   var samples = speech.with_thump(voice, 10_000, 20_000.0, 4_800.0 / 10.0.ln())
   kind: repairs.Kind = each(:click, :dropout)
   if kind == :click {

@@ -4,6 +4,7 @@ import math
 import random
 import ./answers { at_48_khz, entries, listing_of, mended, shrunken }
 import ./mend { Damage, Settings, default_settings }
+import ./recordings { Voice, zeros }
 import ./repairs { Kind, Outcome }
 import ./speech
 import ./states { SampleRate, Span, samples_in }
@@ -21,7 +22,7 @@ test "a small click just before a pulse is made smaller" {
 }
 
 // A vowel of pulses, a steady vowel, a phrase or some words, at 48 kHz.
-fn drawn_voice(seed: Int) -> List<i16> {
+fn speech_under_small_click(seed: Int) -> List<i16> {
   match seed % 4 {
     0 => speech.pulses(is_soft: true)
     1 => speech.vowel(48_000, seed)
@@ -34,7 +35,7 @@ test "no click of one sample is made worse, however small it is and wherever it 
   set_time_limit(120s)
   worse = List.filled_by(160, seed => seed).filter(seed => {
     var rng = random.new(seed)
-    original = drawn_voice(seed)
+    original = speech_under_small_click(seed)
     var at = rng.between(original.size / 4, 3 * original.size / 4), damaged = copy original
 
     // Half are moved on to a crest, which is where the voice is hardest to predict.
@@ -147,10 +148,8 @@ test "a short dropout with a tick inside is rebuilt whole" {
   expect listing_of([hole], report) == :exact and (samples[10_120] + 2313).abs() <= 500
 }
 
-// A fifth of a second of a hum or a vowel.
-fn steady_voice(rate: SampleRate, seed: Int) -> List<i16> {
-  if seed % 2 == 0 { return speech.vowel(rate, seed) }
-  speech.hum(rate, F64(90 + 7 * seed % 200))[..rate / 5].list()
+fn vowel_or_hum(rate: SampleRate, seed: Int) -> List<i16> {
+  if seed % 2 == 0 { Voice.vowel.sound(rate, seed) } else { Voice.hum.sound(rate, 7 * seed) }
 }
 
 test "no crackle at the end of a word makes the pause after it loud" {
@@ -160,7 +159,7 @@ test "no crackle at the end of a word makes the pause after it loud" {
     var rng = random.new(seed)
     pause = Span { start: rate / 10, end: rate / 5 }
     fade = rng.between(samples_in(5, rate), samples_in(25, rate))
-    original = speech.with_hiss(speech.with_pause(steady_voice(rate, seed), pause, fade), 20)
+    original = speech.with_hiss(speech.with_pause(vowel_or_hum(rate, seed), pause, fade), 20)
     var damaged = copy original, at = pause.start + rng.between(-rate / 500, rate / 500)
     height = rng.between(4000, 30_000)
     for _ in 0..rng.between(2, 10) {
@@ -189,7 +188,7 @@ test "any dropout with a tick inside is still one dropout" {
   set_time_limit(120s)
   (rate, remains) = (each(16_000, 48_000), each(Remains.all))
   split = List.filled_by(40, seed => seed).filter(seed => {
-    var rng = random.new(seed), voice = steady_voice(rate, seed)
+    var rng = random.new(seed), voice = vowel_or_hum(rate, seed)
     length = rng.between(samples_in(3, rate), samples_in(if seed % 4 < 2 { 9 } else { 100 }, rate))
     start = rng.between(rate / 30, voice.size - length - rate / 30)
     (hole, last) = (Span { start, end: start + length }, voice[start])
@@ -210,8 +209,6 @@ test "any dropout with a tick inside is still one dropout" {
 
   expect split == []
 }
-
-fn zeros(size: Size) -> List<i16> { List.filled(size, i16(0)) }
 
 test "an interview between two silent ends isn't damage, and its clicks are mended" {
   words = List.filled_by(96_000, i => {
