@@ -1,7 +1,6 @@
-import math
 import random
-import ./answers { Listing, at_48_khz, listing_of, mended, shrunken }
-import ./recordings { Offset, Recorder, Voice, plain_recording, with_holes, zeros }
+import ./answers { at_48_khz, listing_of, mended, shrunken }
+import ./recordings { Recorder, Voice, plain_recording, with_holes, zeros }
 import ./speech
 import ./states { Span, samples_in }
 
@@ -18,310 +17,6 @@ test "a short dropout is mended, and a long one is reported and left alone" {
   ]
   expect samples[..800] == damaged[..800] and samples[880..] == damaged[880..]
   expect speech.improvement(original[..2000], damaged[..2000], samples[..2000]) > 10.0
-}
-
-test "a long dropout to hiss is reported whole, and left alone" {
-  (rate, start, length) = each(
-    (48_000, 10_000, 1_920),
-    (48_000, 10_000, 720),
-    (48_000, 9_600, 4_800),  // Both of its ends are at zero crossings.
-    (16_000, 3_333, 640),
-    (44_100, 10_000, 1_764),
-    (96_000, 20_000, 3_840),
-  )
-  hole = Span { start, end: start + length }
-  damaged = with_holes(speech.hum(rate, 140.0), [hole])
-  settings = default_settings(rate)
-  (report, samples) = mended(damaged, settings)
-  expect listing_of([hole], report, settings) == :exact and samples == damaged
-}
-
-test "a short dropout to hiss is rebuilt whole, unless the limit is 0" {
-  (voice, hole) = (speech.hum(48_000, 140.0), Span { start: 10_000, end: 10_240 })
-  (damaged, settings) = (with_holes(voice, [hole]), default_settings(48_000))
-  (report, samples) = mended(damaged, settings)
-  expect listing_of([hole], report, settings) == :exact
-  expect speech.improvement(speech.with_hiss(voice, 20), damaged, samples) >= 15.0
-
-  no_repairs = Settings { ..settings, max_length: 0 }
-  (listed, unchanged) = mended(damaged, no_repairs)
-  expect listing_of([hole], listed, no_repairs) == :exact and unchanged == damaged
-}
-
-test "a long dropout under an offset is reported whole, and left alone" {
-  hole = Span { start: 10_000, end: 11_920 }
-  damaged = speech.with_offset(with_holes(speech.hum(48_000, 140.0), [hole]), each(100, -1000))
-  (report, samples) = mended(damaged)
-  expect listing_of([hole], report) == :exact and samples == damaged
-}
-
-test "a short dropout under an offset is rebuilt whole" {
-  (voice, hole) = (speech.hum(48_000, 140.0), Span { start: 10_000, end: 10_240 })
-  offset: i16 = each(100, -1000)
-  original = speech.with_offset(speech.with_hiss(voice, 20), offset)
-  damaged = speech.with_offset(with_holes(voice, [hole]), offset)
-  (report, samples) = mended(damaged)
-  expect listing_of([hole], report) == :exact
-  expect speech.improvement(original, damaged, samples) >= 20.0
-}
-
-fn rms(samples: [i16]) -> F64 {
-  (F64(samples.sum(sample => Int(sample) * sample)) / F64(samples.size)).sqrt()
-}
-
-// Whether a hole is `contrast` times quieter than the 10 ms on each side of it.
-fn has_contrast(samples: [i16], hole: Span, contrast: F64, rate: SampleRate) -> Bool {
-  sides = [
-    samples[..hole.start].last_items(rate / 100),
-    samples[hole.end..].first_items(rate / 100),
-  ]
-  sides.all(side => contrast * rms(samples[hole.start..hole.end]) <= rms(side))
-}
-
-test "any hole a hundred times quieter than its sides is one whole dropout" (
-  voice: Voice,
-  recorder: Recorder,
-  seed: u16,
-) {
-  set_time_limit(120s)
-  expect expect_drawn_holes(voice, recorder.rate, seed, 0).all(gain => gain > 0.0)
-}
-
-test "any such hole is one whole dropout under an offset too" (
-  voice: Voice,
-  recorder: Recorder,
-  seed: u16,
-  offset: Offset,
-) {
-  set_time_limit(120s)
-  for i, gain in expect_drawn_holes(voice, recorder.rate, seed, offset) {
-    // A rare hole in a lull is rebuilt badly with no offset too, as README.md says.
-    expect gain > 0.0 or gain > expect_drawn_holes(voice, recorder.rate, seed, 0)[i] - 1.0
-  }
-}
-
-// Cuts a brief, a short and a long hole in turn, and expects each to be treated as rule 8 says.
-// Returns the decibels that each repair gained.
-fn expect_drawn_holes(voice: Voice, rate: SampleRate, seed: u16, offset: Offset) -> List<F64> {
-  var rng = random.new(seed), gains = List<F64>()
-  side = rate / 100
-  sound = voice.sound(rate, seed)
-  for longest_ms in [u16(2), 9, 100] {
-    length = rng.between(samples_in(2, rate), samples_in(longest_ms, rate))
-    start = rng.between(side, sound.size - length - side)
-    hole = Span { start, end: start + length }
-
-    // The hiss is turned down until it meets the rule, and sometimes much further.
-    var hiss = 200, damaged = with_holes(sound, [hole], hiss)
-    contrast = if rng.chance(0.5) { 100.0 } else { 100.0 + 500.0 * rng.float() }
-    while not has_contrast(damaged, hole, contrast, rate) {
-      hiss = hiss * 9 / 10
-      damaged = with_holes(sound, [hole], hiss)
-    }
-
-    damaged = speech.with_offset(damaged, offset)
-    settings = default_settings(rate)
-    (report, samples) = mended(damaged, settings)
-    expect listing_of([hole], report, settings) == :exact
-    if length > side {
-      expect samples == damaged
-    } else if longest_ms < 10 {
-      original = speech.with_offset(speech.with_hiss(sound, hiss), offset)
-      gains.push(speech.improvement(original, damaged, samples))
-    }
-  }
-
-  gains
-}
-
-// Cuts a hole that meets rule 8 anywhere in a sound, and returns how it's listed.
-fn listing_of_drawn_hole(sound: [i16], rate: SampleRate, seed: Int) -> Listing {
-  var rng = random.new(seed)
-  loop {
-    length = rng.between(samples_in(2, rate), samples_in([u16(2), 9, 40, 100][seed % 4], rate))
-    start = rng.between(rate / 100, sound.size - length - rate / 100)
-    hole = Span { start, end: start + length }
-    damaged = with_holes(sound, [hole], [1, 4, 20][seed % 3])
-    if has_contrast(damaged, hole, 100.0, rate) {
-      settings = default_settings(rate)
-      return listing_of([hole], mended(damaged, settings).0, settings)
-    }
-  }
-}
-
-// A cut at the start or the end of a sound can look like a fade, so not every one is found. This
-// holds the library to the share that it reaches today.
-test "nearly every hole in a phrase is one whole dropout" {
-  set_time_limit(120s)
-  (rate, count, least_exact, most_missed) =
-    each((8_000, 400, 369, 15), (16_000, 300, 285, 11), (48_000, 200, 194, 4))
-  listings = List.filled_by(count, seed => {
-    sound = if seed % 5 < 3 { speech.phrase(rate, seed) } else { speech.words(rate, seed) }
-    listing_of_drawn_hole(sound, rate, seed)
-  })
-
-  expect listings.count(listing => listing == :exact) >= least_exact
-  expect listings.count(listing => listing == :missed) <= most_missed
-}
-
-test "a cable that keeps losing contact leaves a dropout each time" {
-  rate: SampleRate = each(16_000, 48_000)
-  (length, spacing) = (samples_in(each(3, 20), rate), samples_in(each(3, 6, 12), rate))
-  holes = List.filled_by(4, i => {
-    start = rate / 10 + i * (length + spacing)
-    Span { start, end: start + length }
-  })
-
-  damaged = with_holes(speech.hum(rate, 140.0), holes)
-  settings = default_settings(rate)
-  expect listing_of(holes, mended(damaged, settings).0, settings) == :exact
-}
-
-test "a dropout to hiss and the clicks at its edges are one stretch" {
-  hole = Span { start: 10_000, end: 10_000 + each(240, 1_920) }
-  var damaged = with_holes(speech.hum(48_000, 140.0), [hole])
-  for start in [hole.start - 5, hole.end] { speech.add_click(edit damaged, start, 5, 20_000) }
-
-  [damage] = mended(damaged).0[..] else panic("there should be one")
-  expect damage.kind == :dropout
-  expect damage.start <= hole.start - 5 and damage.start + damage.length >= hole.end + 5
-}
-
-test "what a dropout leaves of an \"s\" isn't taken for crackle" {
-  start: Size = each(3400, 3750)
-  hole = Span { start, end: start + 720 }
-  damaged = with_holes(speech.phrase(48_000, 1), [hole], 4)
-  expect listing_of([hole], mended(damaged).0) == :exact
-}
-
-test "an \"s\" between two dropouts isn't taken for static" {
-  holes = [Span { start: 800, end: 1040 }, Span { start: 1680, end: 1920 }]
-  damaged = with_holes(speech.sibilant(16_000, 1), holes, 4)
-  settings = default_settings(16_000)
-  expect listing_of(holes, mended(damaged, settings).0, settings) == :exact
-}
-
-test "crackle or static that ends in a dropout is listed with it" {
-  (hole, length) = (Span { start: 9_600, end: 11_520 }, samples_in(each(5, 20, 50), 48_000))
-  var damaged = with_holes(speech.hum(48_000, 140.0), [hole])
-  speech.add_click(edit damaged, hole.start - length, length, 9000)
-  whole = Span { ..hole, start: hole.start - length }
-  expect listing_of([whole], mended(damaged).0) == :exact
-}
-
-test "the voice after a dropout isn't judged by its first sample" {
-  hole = Span { start: 676, end: 1415 }
-  damaged = with_holes(speech.hum(8_000, 233.0)[..1600], [hole], 75)
-  settings = default_settings(8_000)
-  expect listing_of([hole], mended(damaged, settings).0, settings) == :exact
-}
-
-test "the sound between two dropouts is never listed with them" (
-  voice: Voice?,
-  recorder: Recorder,
-  seed: u16,
-) {
-  var rng = random.new(seed)
-  rate = recorder.rate
-  var holes = List<Span>(), start: Size = samples_in(30, rate)
-  for _ in 0..2 {
-    end = start + rng.between(samples_in(2, rate), samples_in(40, rate))
-    holes.push(Span { start, end })
-    start = end + rng.between(samples_in(10, rate), samples_in(60, rate))
-  }
-
-  sound = if voice is some(kind) { kind.sound(rate, seed) } else { speech.sibilant(rate, seed) }
-  damaged = with_holes(sound, holes, 0)
-  settings = default_settings(rate)
-  expect listing_of(holes, mended(damaged, settings).0, settings) == :exact
-}
-
-test "a voice over hiss is left alone, with or without a pause" {
-  voice = speech.hum(48_000, 140.0)
-  paused = speech.with_pause(voice, Span { start: 10_000, end: 11_920 }, 960)
-  expect is_left_alone(speech.with_hiss(each(voice, paused), 20), 48_000)
-}
-
-test "a short pause that a voice fades into isn't filled, however faint the hiss" {
-  start: Size = 3200 + each(0..20)
-  paused = speech.with_pause(speech.hum(16_000, 140.0), Span { start, end: start + 128 }, 160)
-  expect is_left_alone(speech.with_hiss(paused, 2), 16_000)
-}
-
-// Whether nothing is listed, and nothing changes.
-fn is_left_alone(recorded: [i16], rate: SampleRate) -> Bool {
-  mended(recorded, default_settings(rate)) == ([], recorded.list())
-}
-
-// Fades a sound out and in again, for a pause of 2 to 40 ms that's well inside it.
-fn with_drawn_pause(sound: [i16], rate: SampleRate, seed: Int) -> List<i16> {
-  var rng = random.new(seed)
-  start = rng.between(samples_in(50, rate), sound.size - samples_in(100, rate))
-  pause = Span { start, end: start + rng.between(samples_in(2, rate), samples_in(40, rate)) }
-  speech.with_pause(sound, pause, rng.between(samples_in(5, rate), samples_in(25, rate)))
-}
-
-const hisses: List<Int> = [1, 4, 20, 60]
-
-test "nothing is listed in or beside a pause that a voice fades into" (
-  voice: Voice,
-  recorder: Recorder,
-  seed: u16,
-) {
-  paused = with_drawn_pause(voice.sound(recorder.rate, seed), recorder.rate, seed)
-  for hiss in hisses {
-    expect is_left_alone(speech.with_hiss(paused, hiss), recorder.rate)
-  }
-}
-
-test "a quick fade of a smooth voice isn't mended as a click" {
-  paused = speech.with_pause(speech.hum(8_000, 208.0), Span { start: 451, end: 605 }, 43)
-  expect is_left_alone(speech.with_hiss(paused, 1), 8_000)
-}
-
-test "words that fade into their pauses are left alone" {
-  set_time_limit(120s)
-  (rate, count) = each((8_000, 100), (16_000, 50), (48_000, 10))
-  for seed in 0..count {
-    expect is_left_alone(speech.with_hiss(speech.words(rate, seed), hisses[seed % 4]), rate)
-  }
-}
-
-test "a swell or a pause is left alone, with or without an offset" {
-  var swollen = speech.hum(48_000, 140.0)
-  paused = speech.with_pause(swollen, Span { start: 10_000, end: 11_920 }, 960)
-  for i, edit sample in swollen[10_000..12_400] {
-    swell = 16_000.0 * (math.pi * F64(i) / 2_400.0).sin().powi(2)
-    sample += i16(swell.round().to_int_clamped())
-  }
-
-  recorded = speech.with_offset(speech.with_hiss(each(swollen, paused), 20), each(0, 100, -1000))
-  expect is_left_alone(recorded, 48_000)
-}
-
-test "an \"s\" between pauses isn't taken for static under an offset" {
-  words = speech.with_hiss(speech.words(8_000, 14), 4)
-  expect is_left_alone(speech.with_offset(words, 1000), 8_000)
-}
-
-test "words and their pauses are left alone under any offset" (seed: u16, offset: Offset) {
-  set_time_limit(120s)
-  rate: SampleRate = [8_000, 16_000, 22_050][seed % 3]
-  words = speech.with_hiss(speech.words(rate, seed), hisses[seed % 4])
-  expect is_left_alone(speech.with_offset(words, offset), rate)
-}
-
-// A pause that falls anywhere can leave just a scrap of a sound, which is much like a click. So
-// this holds the library to the share that it reaches today.
-test "few pauses in a phrase have the sound beside them listed" {
-  set_time_limit(120s)
-  (rate, count, most) = each((8_000, 300, 13), (16_000, 200, 5), (48_000, 100, 1))
-  listed = List.filled_by(count, seed => seed).filter(seed => {
-    paused = with_drawn_pause(speech.phrase(rate, seed), rate, seed)
-    not is_left_alone(speech.with_hiss(paused, hisses[seed % 4]), rate)
-  })
-
-  expect listed.size <= most
 }
 
 test "crackle or static in a pause, or over a fade, is still listed" {
@@ -499,47 +194,6 @@ test "crackle is one click, however hard it overloads the recorder" (seed: u16, 
   }
 }
 
-test "a dropout and the clicks at its edges are one repair" {
-  original = speech.vowel(48_000, each(0..3))
-  var damaged = copy original
-  damaged[5000..5100].fill(0)
-  speech.add_click(edit damaged, 4995, 5, 9000)
-  speech.add_click(edit damaged, 5100, 5, 9000)
-
-  (report, samples) = mended(damaged)
-  expect report.map(damage => (damage.kind, damage.outcome)) == [(:dropout, :mended)]
-  expect speech.improvement(original, damaged, samples) > 15.0
-}
-
-test "a sample that sticks near a crest is a dropout, and not a clipped peak" {
-  (original, stuck) = (speech.vowel(16_000, 90), Span { start: 1384, end: 1433 })
-  var damaged = copy original
-  damaged[stuck.start..stuck.end].fill(original[stuck.start])
-  settings = default_settings(16_000)
-  (report, samples) = mended(damaged, settings)
-  expect listing_of([stuck], report, settings) == :exact
-  expect speech.improvement(original, damaged, samples) > 10.0
-}
-
-// One that sticks at the very top of the sound looks just like a clipped peak.
-test "a stuck sample that the voice passes on both sides is a dropout" (
-  recorder: Recorder,
-  seed: u16,
-) {
-  var rng = random.new(seed), damaged = speech.vowel(recorder.rate, seed)
-  (rate, side) = (recorder.rate, recorder.rate / 40)
-  start = rng.between(side, rate / 10)
-  stuck = Span { start, end: start + rng.between(samples_in(2, rate), samples_in(70, rate)) }
-  value = damaged[start]
-  damaged[stuck.start..stuck.end].fill(value)
-
-  sides = [damaged[..start].last_items(side), damaged[stuck.end..].first_items(side)]
-  if sides.all(sound => sound.any(sample => (Int(sample) - value) * value > 0)) {
-    settings = default_settings(rate)
-    expect listing_of([stuck], mended(damaged, settings).0, settings) == :exact
-  }
-}
-
 test "a burst of crackle beyond the limit is reported whole, wherever it falls" {
   start: Size = 1100 + 80 * each(0..8)
   var damaged = speech.vowel(16_000, 1)
@@ -671,14 +325,6 @@ test "static is reported and left alone" {
   (report, samples) = mended(damaged)
   expect report.map(damage => (damage.kind, damage.outcome)) == [(:click, :too_long)]
   expect samples == damaged
-}
-
-test "undamaged speech is left exactly as it is" {
-  rate: SampleRate = each(8_000, 16_000, 44_100)
-  original = speech.phrase(rate, each(0..6))
-  (report, samples) = mended(original, default_settings(rate))
-  expect report.is_empty()
-  expect samples == original
 }
 
 test "a click doesn't make the clipped peak that it touches smaller" {

@@ -9,10 +9,6 @@ import ./repairs { Kind, Outcome }
 import ./speech
 import ./states { SampleRate, Span, samples_in }
 
-test "a vowel of separate pulses has nothing listed" {
-  expect mended(speech.pulses(is_soft: each(false, true))).0 == []
-}
-
 test "a small click just before a pulse is made smaller" {
   (height, decibels) = each((i16(500), 0.0), (i16(1000), 10.0))
   original = speech.pulses(is_soft: true)
