@@ -1,3 +1,6 @@
+import random
+import ./answers { at_48_khz, mended, shrunken }
+import ./mend { Settings, default_settings }
 import ./speech
 import ./states { damaged_spans }
 
@@ -95,4 +98,155 @@ test "the crests of a tone or of coarse samples weren't clipped, though they're 
   rate: SampleRate = each(8_000, 48_000)
   sound = each(speech.hum(rate, 250.0), speech.coarse(speech.phrase(rate, 1)))
   expect found(speech.with_hiss(sound, each(1, 2)), rate).is_empty()
+}
+
+test "clipped peaks are rebuilt outward, close to what they were" {
+  // At 8 kHz a peak is only a sample or two, which say little about their neighbors.
+  (rate, decibels) = each((8_000, 0.0), (48_000, 10.0))
+  original = speech.vowel(rate, each(0..3))
+  damaged = speech.clipped(original, 7000)
+
+  (report, samples) = mended(damaged, default_settings(rate))
+  expect report.all(damage => damage.kind == :clipped and damage.outcome == :mended)
+  for at, sample in damaged {
+    match sample {
+      7000 => expect samples[at] >= 7000
+      -7000 => expect samples[at] <= -7000
+      else => expect samples[at] == sample
+    }
+  }
+
+  expect speech.improvement(original, damaged, samples) > decibels
+}
+
+test "peaks that are all too brief to look flat aren't cut down as clicks" {
+  damaged = speech.clipped(speech.vowel(16_000, 178), 10_000)
+  expect shrunken(damaged, mended(damaged, default_settings(16_000)).1, 10_000) == []
+}
+
+test "a peak that leaps to the other ceiling isn't cut down as a dropout" {
+  damaged = speech.clipped(speech.phrase(16_000, 181), 11_995)
+  expect shrunken(damaged, mended(damaged, default_settings(16_000)).1, 11_995) == []
+}
+
+// It takes a few clipped samples to show a ceiling, so the lightest clipping here cuts ten.
+test "no sample that was really clipped is made smaller" (seed: u16, is_bright: Bool) {
+  set_time_limit(120s)
+  rate: SampleRate = [8_000, 16_000, 22_050][seed % 3]
+  sound = if is_bright { speech.phrase(rate, seed) } else { speech.vowel(rate, seed) }
+  heights = sound.map(sample => sample.abs()).sorted().reversed()
+  for count in [10, 30, 100, 500] {
+    level = i16(heights[count])
+    damaged = speech.clipped(sound, level)
+    (_, samples) = mended(damaged, default_settings(rate))
+    expect shrunken(damaged, samples, level).filter(at => sound[at].abs() > level) == []
+  }
+}
+
+test "peaks clipped at full scale are reported, and mended once the volume is halved" {
+  half = speech.vowel(16_000, 1, peak: 24_000.0)
+  damaged = half.map(sample => i16((2 * Int(sample)).clamp(-32_768, 32_767)))
+  (report, samples) = mended(damaged, default_settings(16_000))
+  expect report.size > 0 and report.all(damage => damage.outcome == :no_headroom)
+  expect samples == damaged
+
+  quieter = damaged.map(sample => sample / 2)
+  (second_report, rebuilt) = mended(quieter, default_settings(16_000))
+  expect second_report.map(damage => damage.outcome) == List.filled(report.size, :mended)
+  expect speech.improvement(half, quieter, rebuilt) > 10.0
+}
+
+test "clipping under a little noise is mended if its level is given" {
+  original = speech.vowel(16_000, 1)
+  var damaged = speech.clipped(original, 7000)
+  for at, edit sample in damaged { sample += i16(at % 7 - 3) }
+
+  (_, samples) = mended(damaged, Settings { ..default_settings(16_000), clip_level: 6990 })
+  expect speech.improvement(original, damaged, samples) > 10.0
+}
+
+test "flat peaks that rise steeply aren't cut down, with or without their level" {
+  original = speech.pulses()
+  damaged = speech.clipped(original, 12_000)
+  expect damaged.count(sample => sample.abs() == 12_000) == 91
+
+  (_, samples) = mended(damaged, Settings { ..at_48_khz, clip_level: each(none, 12_000) })
+  expect shrunken(damaged, samples, 12_000) == []
+  expect speech.improvement(original, damaged, samples) >= 0.0
+}
+
+test "peaks whose tops ripple aren't cut down, and flat ones are still mended well" {
+  (ripple, decibels) = each((1, 0.0), (0, 20.0))
+  original = speech.pulses()
+  var damaged = speech.clipped(original, 10_000)
+  for i, edit sample in damaged { sample += i16(ripple * (i % 5 - 2)) }
+  expect damaged.count(sample => sample.abs() >= 9998) == 143
+
+  (_, samples) = mended(damaged)
+  expect shrunken(damaged, samples, 9998) == []
+  expect speech.improvement(original, damaged, samples) >= decibels
+}
+
+// Clips voices of either polarity at any level. Returns the seeds for which a sample that was
+// really clipped shrinks, whatever it was taken for, or the voice ends further from the original.
+fn harmed_by_clipping(ripple: Int) -> List<Int> {
+  List.filled_by(32, seed => seed).filter(seed => {
+    var rng = random.new(seed)
+    voice = if seed % 2 == 0 { speech.pulses(seed % 8 == 0) } else { speech.vowel(48_000, seed) }
+    sign = i16(2 * rng.below(2) - 1)
+    original = voice[2900..5900].map(sample => sign * sample)
+    top = original.map(sample => Int(sample).abs()).max() else 0
+    level = rng.between(top / 3, 19 * top / 20)
+    damaged = speech.with_hiss(speech.clipped(original, i16(level)), ripple)
+
+    clip_level = if rng.chance(0.3) { level } else { none }
+    (_, samples) = mended(damaged, Settings { ..at_48_khz, clip_level })
+    shrunken(damaged, samples, level - ripple).any(at => original[at].abs() >= level)
+      or speech.improvement(original, damaged, samples) < 0.0
+  })
+}
+
+test "no clipped voice is harmed, however steeply it rises" {
+  set_time_limit(120s)
+  expect harmed_by_clipping(0) == []
+}
+
+test "no clipped voice is harmed if its tops ripple by up to 2" {
+  set_time_limit(120s)
+  expect harmed_by_clipping(each(1, 2)) == []
+}
+
+test "a click that leaps to the ceiling of a clipped voice is still a click" {
+  (original, length) = (speech.pulses(), each(1, 7))
+  var damaged = speech.clipped(original, 12_000)
+  damaged[6300..6300 + length].fill(each(12_000, -12_000))
+
+  (report, samples) = mended(damaged, Settings { ..at_48_khz, clip_level: each(none, 12_000) })
+  around = report.filter(damage => 6100 < damage.start < 6490)
+  expect around.map(damage => (damage.kind, damage.outcome)) == [(:click, :mended)]
+  expect samples[6300..6310].all(sample => sample.abs() < 300)
+}
+
+test "a click doesn't make the clipped peak that it touches smaller" {
+  var damaged = speech.clipped(speech.vowel(48_000, 1), 7000)
+  peak = 4000 + (damaged[4000..].find(7000) else panic("it should be clipped"))
+  speech.add_click(edit damaged, peak - 12, 12, 3000)
+
+  (report, samples) = mended(damaged)
+  expect report.any(
+    damage => damage.kind == :click and damage.start < peak < damage.start + damage.length
+  )
+  for at, sample in damaged {
+    if at >= peak and sample == 7000 { expect samples[at] >= 7000 }
+  }
+}
+
+test "a click that hits full scale is mended, and isn't kept as a peak" {
+  original = speech.vowel(48_000, each(0..3))
+  var damaged = copy original
+  damaged[5000..5008].fill(each(32_767, -32_768))
+
+  (report, samples) = mended(damaged, Settings { ..at_48_khz, clip_level: each(none, 30_000) })
+  expect report.map(damage => damage.outcome) == [:mended]
+  expect speech.improvement(original, damaged, samples) > 30.0
 }

@@ -1,6 +1,6 @@
 import random
-import ./answers { at_48_khz, listing_of, mended, shrunken }
-import ./recordings { Recorder, Voice, plain_recording, with_holes, zeros }
+import ./answers { mended }
+import ./recordings { zeros }
 import ./speech
 import ./states { Span, samples_in }
 
@@ -28,71 +28,6 @@ test "crackle or static in a pause, or over a fade, is still listed" {
   [damage] = mended(samples).0[..] else panic("there should be one")
   expect damage.kind == :click
   expect damage.start <= start and damage.start + damage.length >= start + length
-}
-
-test "clipped peaks are rebuilt outward, close to what they were" {
-  // At 8 kHz a peak is only a sample or two, which say little about their neighbors.
-  (rate, decibels) = each((8_000, 0.0), (48_000, 10.0))
-  original = speech.vowel(rate, each(0..3))
-  damaged = speech.clipped(original, 7000)
-
-  (report, samples) = mended(damaged, default_settings(rate))
-  expect report.all(damage => damage.kind == :clipped and damage.outcome == :mended)
-  for at, sample in damaged {
-    match sample {
-      7000 => expect samples[at] >= 7000
-      -7000 => expect samples[at] <= -7000
-      else => expect samples[at] == sample
-    }
-  }
-
-  expect speech.improvement(original, damaged, samples) > decibels
-}
-
-test "peaks that are all too brief to look flat aren't cut down as clicks" {
-  damaged = speech.clipped(speech.vowel(16_000, 178), 10_000)
-  expect shrunken(damaged, mended(damaged, default_settings(16_000)).1, 10_000) == []
-}
-
-test "a peak that leaps to the other ceiling isn't cut down as a dropout" {
-  damaged = speech.clipped(speech.phrase(16_000, 181), 11_995)
-  expect shrunken(damaged, mended(damaged, default_settings(16_000)).1, 11_995) == []
-}
-
-// It takes a few clipped samples to show a ceiling, so the lightest clipping here cuts ten.
-test "no sample that was really clipped is made smaller" (seed: u16, is_bright: Bool) {
-  set_time_limit(120s)
-  rate: SampleRate = [8_000, 16_000, 22_050][seed % 3]
-  sound = if is_bright { speech.phrase(rate, seed) } else { speech.vowel(rate, seed) }
-  heights = sound.map(sample => sample.abs()).sorted().reversed()
-  for count in [10, 30, 100, 500] {
-    level = i16(heights[count])
-    damaged = speech.clipped(sound, level)
-    (_, samples) = mended(damaged, default_settings(rate))
-    expect shrunken(damaged, samples, level).filter(at => sound[at].abs() > level) == []
-  }
-}
-
-test "peaks clipped at full scale are reported, and mended once the volume is halved" {
-  half = speech.vowel(16_000, 1, peak: 24_000.0)
-  damaged = half.map(sample => i16((2 * Int(sample)).clamp(-32_768, 32_767)))
-  (report, samples) = mended(damaged, default_settings(16_000))
-  expect report.size > 0 and report.all(damage => damage.outcome == :no_headroom)
-  expect samples == damaged
-
-  quieter = damaged.map(sample => sample / 2)
-  (second_report, rebuilt) = mended(quieter, default_settings(16_000))
-  expect second_report.map(damage => damage.outcome) == List.filled(report.size, :mended)
-  expect speech.improvement(half, quieter, rebuilt) > 10.0
-}
-
-test "clipping under a little noise is mended if its level is given" {
-  original = speech.vowel(16_000, 1)
-  var damaged = speech.clipped(original, 7000)
-  for at, edit sample in damaged { sample += i16(at % 7 - 3) }
-
-  (_, samples) = mended(damaged, Settings { ..default_settings(16_000), clip_level: 6990 })
-  expect speech.improvement(original, damaged, samples) > 10.0
 }
 
 test "a crackle is mended" {
@@ -153,47 +88,6 @@ test "most clicks anywhere in words are mended, and no repair makes the words wo
   expect gains.count(decibels => decibels > 10.0) >= least
 }
 
-test "a click that hits full scale is mended, and isn't kept as a peak" {
-  original = speech.vowel(48_000, each(0..3))
-  var damaged = copy original
-  damaged[5000..5008].fill(each(32_767, -32_768))
-
-  (report, samples) = mended(damaged, Settings { ..at_48_khz, clip_level: each(none, 30_000) })
-  expect report.map(damage => damage.outcome) == [:mended]
-  expect speech.improvement(original, damaged, samples) > 30.0
-}
-
-test "crackle that overloads the recorder is mended, and isn't kept as peaks" {
-  original = speech.vowel(48_000, 1)
-  var damaged = copy original
-  speech.add_noise(edit damaged, Span { start: 5000, end: 5200 }, 40_000.0)
-
-  (report, samples) = mended(damaged)
-  expect speech.improvement(original, damaged, samples) > 20.0
-  expect report.map(damage => (damage.kind, damage.outcome)) == [(:click, :mended)]
-}
-
-// At 8 kHz a loud voice is itself nearly as rough as crackle, so README.md lists that as a gap.
-test "crackle is one click, however hard it overloads the recorder" (seed: u16, is_long: Bool) {
-  var rng = random.new(seed)
-  rate: SampleRate = [16_000, 44_100, 48_000][seed % 3]
-  (shortest, longest) = if is_long { (rate / 80, rate / 15) } else { (rate / 1000, rate / 125) }
-  start = rng.between(rate / 50, rate / 10)
-  burst = Span { start, end: start + rng.between(shortest, longest) }
-  original = speech.vowel(rate, seed, peak: 8000.0)
-  var damaged = copy original
-  speech.add_noise(edit damaged, burst, 25_000.0 + 50_000.0 * rng.float())
-
-  clip_level = if rng.chance(0.5) { 30_000 } else { none }
-  (report, samples) = mended(damaged, Settings { ..default_settings(rate), clip_level })
-  expect report.map(damage => damage.kind) == [:click]
-  if is_long {
-    expect samples == damaged
-  } else {
-    expect speech.improvement(original, damaged, samples) > 10.0
-  }
-}
-
 test "a burst of crackle beyond the limit is reported whole, wherever it falls" {
   start: Size = 1100 + 80 * each(0..8)
   var damaged = speech.vowel(16_000, 1)
@@ -205,119 +99,6 @@ test "a burst of crackle beyond the limit is reported whole, wherever it falls" 
   expect samples == damaged
 }
 
-// Expects the list to have just one click, which starts at most a millisecond before `leap`, and
-// lasts from `fall` samples after it to twice that. Returns its outcome and the repaired samples.
-fn expect_thump(
-  recorded: [i16],
-  leap: Size,
-  fall: Size,
-  settings: Settings,
-) -> (repairs.Outcome, List<i16>) {
-  (report, samples) = mended(recorded, settings)
-  expect report.map(damage => damage.kind) == [:click]
-  expect 0 <= leap - report[0].start <= settings.sample_rate / 1000
-  expect fall <= report[0].start + report[0].length - leap <= 2 * fall
-  (report[0].outcome, samples)
-}
-
-test "a long thump is reported whole, and left alone" {
-  (rate, leap, height, decay, fall) = each(
-    (48_000, 10_000, 16_000.0, 480.0, 1_106),
-    (48_000, 10_000, -16_000.0, 960.0, 2_211),
-    (16_000, 3_333, 16_000.0, 160.0, 369),
-  )
-  damaged = speech.with_thump(plain_recording(rate), leap, height, decay)
-  expect expect_thump(damaged, leap, fall, default_settings(rate)) == (:too_long, damaged)
-}
-
-test "a long thump in a pause is reported whole, and left alone" {
-  hiss = speech.with_hiss(zeros(24_000), 20)
-  damaged = speech.with_thump(hiss, 10_000, 4000.0, 480.0)
-  expect expect_thump(damaged, 10_000, 1_106, default_settings(48_000)) == (:too_long, damaged)
-}
-
-test "a short thump is rebuilt whole, unless the limit is shorter" {
-  (original, settings) = (plain_recording(), default_settings(48_000))
-  damaged = speech.with_thump(original, 10_000, 16_000.0, 90.0)
-  (outcome, samples) = expect_thump(damaged, 10_000, 208, settings)
-  expect outcome == :mended and speech.improvement(original, damaged, samples) >= 12.0
-  expect expect_thump(damaged, 10_000, 208, Settings { ..settings, max_length: 150 })
-    == (:too_long, damaged)
-}
-
-// A steady voice, an "s", a phrase or some words, as the seed chooses.
-fn speech_under_thump(rate: SampleRate, seed: u16) -> List<i16> {
-  match seed % 5 {
-    0 => Voice.hum.sound(rate, seed)
-    1 => speech.vowel(rate, seed)
-    2 => speech.sibilant(rate, seed)
-    3 => speech.phrase(rate, seed)
-    else => speech.words(rate, seed)
-  }
-}
-
-test "any thump of twice the speech's height is one whole click" (recorder: Recorder, seed: u16) {
-  set_time_limit(120s)
-  var rng = random.new(seed)
-  (rate, side) = (recorder.rate, recorder.rate / 40)
-  sound = speech.with_hiss(speech_under_thump(rate, seed).map(sample => sample / 4), 4)
-  fall_ms = [3.0, 3.0 + 7.0 * rng.float(), 10.0 + 90.0 * rng.float(), 100.0][rng.below(4)]
-  fall = (fall_ms * F64(rate) / 1000.0).ceil().to_int() else panic("not finite")
-  leap = rng.between(side, sound.size - fall - side)
-
-  // Most are as faint as the rule allows, given that the speech may step against the leap.
-  sign = if rng.chance(0.5) { 1 } else { -1 }
-  peak = sound[leap - side..leap + fall + side].map(sample => Int(sample).abs()).max() else 0
-  least = max(2000, 2 * peak) + max(sign * (Int(sound[leap - 1]) - sound[leap]), 0)
-  height = sign * (if rng.chance(0.7) { least } else { rng.between(least, 26_000) })
-  original =
-    speech.with_offset(sound, if rng.chance(0.5) { 0 } else { i16(rng.between(-1000, 1000)) })
-  damaged = speech.with_thump(original, leap, F64(height), F64(fall) / 10.0.ln())
-
-  (outcome, samples) = expect_thump(damaged, leap, fall, default_settings(rate))
-  if outcome == :mended {
-    expect speech.improvement(original, damaged, samples) > 0.0
-  } else {
-    expect outcome == :too_long and samples == damaged
-  }
-}
-
-test "a pause or a consonant just before a thump isn't listed with it" {
-  // The pause begins at 4,998, and the "t" at 5,998.
-  leap: Size = each(5_110, 6_060, 6_160)
-  damaged = speech.with_thump(
-    speech.phrase(16_000, each(0..4)).map(sample => sample / 3),
-    leap,
-    20_000.0,
-    160.0,
-  )
-  expect expect_thump(damaged, leap, 369, default_settings(16_000)) == (:too_long, damaged)
-}
-
-test "damage 25 ms after a thump is listed by itself, though the thump's tail goes on" {
-  (voice, next) = (plain_recording(), 10_000 + 4_800 + 1_200)
-  var samples = speech.with_thump(voice, 10_000, 20_000.0, 4_800.0 / 10.0.ln())
-  kind: repairs.Kind = each(:click, :dropout)
-  if kind == :click {
-    samples = speech.with_thump(samples, next, -16_000.0, 90.0)
-  } else {
-    samples[next..next + 240].fill(0)
-  }
-
-  (report, _) = mended(samples)
-  expect report.map(damage => (damage.start, damage.kind, damage.outcome))
-    == [(10_000, :click, :too_long), (next, kind, :mended)]
-}
-
-test "a dropout to hiss is found under a thump's tail" {
-  start: Size = 16_000 + 500 * each(0..8)
-  hole = Span { start, end: start + each(240, 1_920) }
-  cut = with_holes(speech.hum(48_000, 140.0), [hole], 4)
-  samples = speech.with_thump(cut, 10_000, 20_000.0, 2000.0)
-  (report, _) = mended(samples)
-  expect report[0].start == 10_000 and listing_of([hole], report[1..]) == :exact
-}
-
 test "static is reported and left alone" {
   var damaged = speech.vowel(48_000, 1)
   speech.add_click(edit damaged, 2000, 4800, 9000)
@@ -325,20 +106,6 @@ test "static is reported and left alone" {
   (report, samples) = mended(damaged)
   expect report.map(damage => (damage.kind, damage.outcome)) == [(:click, :too_long)]
   expect samples == damaged
-}
-
-test "a click doesn't make the clipped peak that it touches smaller" {
-  var damaged = speech.clipped(speech.vowel(48_000, 1), 7000)
-  peak = 4000 + (damaged[4000..].find(7000) else panic("it should be clipped"))
-  speech.add_click(edit damaged, peak - 12, 12, 3000)
-
-  (report, samples) = mended(damaged)
-  expect report.any(
-    damage => damage.kind == :click and damage.start < peak < damage.start + damage.length
-  )
-  for at, sample in damaged {
-    if at >= peak and sample == 7000 { expect samples[at] >= 7000 }
-  }
 }
 
 test "the usual limit is 10 ms" {

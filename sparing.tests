@@ -2,8 +2,8 @@
 
 import math
 import random
-import ./answers { at_48_khz, entries, listing_of, mended, shrunken }
-import ./mend { Damage, Settings, default_settings }
+import ./answers { entries, listing_of, mended }
+import ./mend { Damage, default_settings }
 import ./recordings { Voice, zeros }
 import ./repairs { Kind, Outcome }
 import ./speech
@@ -42,68 +42,6 @@ test "no click of one sample is made worse, however small it is and wherever it 
   })
 
   expect worse == []
-}
-
-test "flat peaks that rise steeply aren't cut down, with or without their level" {
-  original = speech.pulses()
-  damaged = speech.clipped(original, 12_000)
-  expect damaged.count(sample => sample.abs() == 12_000) == 91
-
-  (_, samples) = mended(damaged, Settings { ..at_48_khz, clip_level: each(none, 12_000) })
-  expect shrunken(damaged, samples, 12_000) == []
-  expect speech.improvement(original, damaged, samples) >= 0.0
-}
-
-test "peaks whose tops ripple aren't cut down, and flat ones are still mended well" {
-  (ripple, decibels) = each((1, 0.0), (0, 20.0))
-  original = speech.pulses()
-  var damaged = speech.clipped(original, 10_000)
-  for i, edit sample in damaged { sample += i16(ripple * (i % 5 - 2)) }
-  expect damaged.count(sample => sample.abs() >= 9998) == 143
-
-  (_, samples) = mended(damaged)
-  expect shrunken(damaged, samples, 9998) == []
-  expect speech.improvement(original, damaged, samples) >= decibels
-}
-
-// Clips voices of either polarity at any level. Returns the seeds for which a sample that was
-// really clipped shrinks, whatever it was taken for, or the voice ends further from the original.
-fn harmed_by_clipping(ripple: Int) -> List<Int> {
-  List.filled_by(32, seed => seed).filter(seed => {
-    var rng = random.new(seed)
-    voice = if seed % 2 == 0 { speech.pulses(seed % 8 == 0) } else { speech.vowel(48_000, seed) }
-    sign = i16(2 * rng.below(2) - 1)
-    original = voice[2900..5900].map(sample => sign * sample)
-    top = original.map(sample => Int(sample).abs()).max() else 0
-    level = rng.between(top / 3, 19 * top / 20)
-    damaged = speech.with_hiss(speech.clipped(original, i16(level)), ripple)
-
-    clip_level = if rng.chance(0.3) { level } else { none }
-    (_, samples) = mended(damaged, Settings { ..at_48_khz, clip_level })
-    shrunken(damaged, samples, level - ripple).any(at => original[at].abs() >= level)
-      or speech.improvement(original, damaged, samples) < 0.0
-  })
-}
-
-test "no clipped voice is harmed, however steeply it rises" {
-  set_time_limit(120s)
-  expect harmed_by_clipping(0) == []
-}
-
-test "no clipped voice is harmed if its tops ripple by up to 2" {
-  set_time_limit(120s)
-  expect harmed_by_clipping(each(1, 2)) == []
-}
-
-test "a click that leaps to the ceiling of a clipped voice is still a click" {
-  (original, length) = (speech.pulses(), each(1, 7))
-  var damaged = speech.clipped(original, 12_000)
-  damaged[6300..6300 + length].fill(each(12_000, -12_000))
-
-  (report, samples) = mended(damaged, Settings { ..at_48_khz, clip_level: each(none, 12_000) })
-  around = report.filter(damage => 6100 < damage.start < 6490)
-  expect around.map(damage => (damage.kind, damage.outcome)) == [(:click, :mended)]
-  expect samples[6300..6310].all(sample => sample.abs() < 300)
 }
 
 test "a small click in a vowel of sharp pulses doesn't get a pulse replaced" {
