@@ -1,8 +1,7 @@
-import random
+// Tests the plain call as a whole: its settings, and the rules that hold for any recording.
+
 import ./answers { mended }
-import ./recordings { zeros }
 import ./speech
-import ./states { Span, samples_in }
 
 test "a short dropout is mended, and a long one is reported and left alone" {
   original = speech.vowel(16_000, 2)
@@ -17,95 +16,6 @@ test "a short dropout is mended, and a long one is reported and left alone" {
   ]
   expect samples[..800] == damaged[..800] and samples[880..] == damaged[880..]
   expect speech.improvement(original[..2000], damaged[..2000], samples[..2000]) > 10.0
-}
-
-test "crackle or static in a pause, or over a fade, is still listed" {
-  (start, length) = (each(7_000, 9_400, 12_000), samples_in(each(5, 20, 50), 48_000))
-  paused = speech.with_pause(speech.hum(48_000, 140.0), Span { start: 7_600, end: 16_000 }, 960)
-  var samples = speech.with_hiss(paused, 4)
-  speech.add_click(edit samples, start, length, each(1000, 9000))
-
-  [damage] = mended(samples).0[..] else panic("there should be one")
-  expect damage.kind == :click
-  expect damage.start <= start and damage.start + damage.length >= start + length
-}
-
-test "a crackle is mended" {
-  rate: SampleRate = each(16_000, 48_000)
-  original = speech.vowel(rate, each(0..3))
-  var damaged = copy original
-  for i in 0..12 {
-    speech.add_click(edit damaged, rate / 20 + i * rate / 150, 1 + i % 5, 9000)
-  }
-
-  (report, samples) = mended(damaged, default_settings(rate))
-  expect report.size == 12
-  expect report.all(damage => damage.kind == :click and damage.outcome == :mended)
-  expect speech.improvement(original, damaged, samples) > 15.0
-}
-
-test "crackle early in a word is mended" {
-  original = speech.with_hiss(speech.words(48_000, 8), 4)
-  var damaged = copy original
-  speech.add_click(edit damaged, 31723, 233, 9000)
-
-  (report, samples) = mended(damaged)
-  expect report.size == 1
-  expect speech.improvement(original, damaged, samples) > 6.0
-}
-
-test "crackle is found anywhere in a vowel, whatever came before that" (
-  seed: u16,
-  is_after_s: Bool,
-) {
-  var rng = random.new(seed)
-  lead_in = if is_after_s { speech.sibilant(48_000, seed) } else { zeros(9600) }
-  onset = rng.between(4000, 6000)
-  word = lead_in.last_items(onset) + speech.vowel(48_000, seed)
-  var samples = speech.with_hiss(speech.with_pause(word, Span { start: onset, end: onset }, 480), 4)
-  (start, length) = (onset + rng.between(720, 3840), rng.between(1, 384))
-  speech.add_click(edit samples, start, length, 9000)
-
-  expect mended(samples).0
-    .any(damage => damage.start <= start and damage.start + damage.length >= start + length)
-}
-
-// A click in a loud hiss can be missed, so this too holds the library to today's share.
-test "most clicks anywhere in words are mended, and no repair makes the words worse" {
-  set_time_limit(120s)
-  (rate, count, least) = each((16_000, 100, 72), (48_000, 60, 49))
-  gains = List.filled_by(count, seed => {
-    original = speech.with_hiss(speech.words(rate, seed), 4)
-    var damaged = copy original, rng = random.new(seed)
-    length = rng.between(1, samples_in(8, rate))
-    speech.add_click(edit damaged, rng.below(damaged.size - length), length, 9000)
-
-    (_, samples) = mended(damaged, default_settings(rate))
-    speech.improvement(original, damaged, samples)
-  })
-
-  expect gains.all(decibels => decibels >= 0.0)
-  expect gains.count(decibels => decibels > 10.0) >= least
-}
-
-test "a burst of crackle beyond the limit is reported whole, wherever it falls" {
-  start: Size = 1100 + 80 * each(0..8)
-  var damaged = speech.vowel(16_000, 1)
-  speech.add_click(edit damaged, start, 320, 9000)
-
-  (report, samples) = mended(damaged, default_settings(16_000))
-  expect report
-    == [Damage { start, length: 320, kind: :click, outcome: :too_long, is_capped: false }]
-  expect samples == damaged
-}
-
-test "static is reported and left alone" {
-  var damaged = speech.vowel(48_000, 1)
-  speech.add_click(edit damaged, 2000, 4800, 9000)
-
-  (report, samples) = mended(damaged)
-  expect report.map(damage => (damage.kind, damage.outcome)) == [(:click, :too_long)]
-  expect samples == damaged
 }
 
 test "the usual limit is 10 ms" {

@@ -331,3 +331,17 @@ test "no loud consonant is taken for crackle" {
 
   expect listed == []
 }
+
+test "a crackle is mended" {
+  rate: SampleRate = each(16_000, 48_000)
+  original = speech.vowel(rate, each(0..3))
+  var damaged = copy original
+  for i in 0..12 {
+    speech.add_click(edit damaged, rate / 20 + i * rate / 150, 1 + i % 5, 9000)
+  }
+
+  (report, samples) = mended(damaged, default_settings(rate))
+  expect report.size == 12
+  expect report.all(damage => damage.kind == :click and damage.outcome == :mended)
+  expect speech.improvement(original, damaged, samples) > 15.0
+}
