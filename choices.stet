@@ -1,4 +1,4 @@
-// What the person listening has marked, and which samples that covers.
+// What the person listening has marked, and which samples lie under it.
 
 import ./states { Span, State, are_apart }
 
@@ -60,7 +60,7 @@ spec fn any_overlaps(spans: [Span], start: Int, end: Int) -> Bool {
 }
 
 // The spans are in order, and overlap just the stretches that a mark of those kinds does.
-spec fn covers(spans: [Span], marks: [EditorMark], kinds: [MarkKind]) -> Bool {
+spec fn match_marks(spans: [Span], marks: [EditorMark], kinds: [MarkKind]) -> Bool {
   are_apart(spans) and every start: Int {
     every end: Int {
       if start < end {
@@ -83,8 +83,8 @@ pub fn Choices.new(marks: [EditorMark], scope: Scope, size: Size) -> Choices {
     }
   }
 
-  to_keep = covered_spans(marks, [:keep], size)
-  Choices { to_keep, to_mend: covered_spans(marks, [:click, :dropout, :clipped], size), scope }
+  to_keep = marked_spans(marks, [:keep], size)
+  Choices { to_keep, to_mend: marked_spans(marks, [:click, :dropout, :clipped], size), scope }
 }
 
 // Whether any sample of a stretch is under a keep mark.
@@ -110,9 +110,9 @@ pub fn with_marks(found: [State], marks: [EditorMark]) -> List<State> {
   claim every at in 0..found.size { result[at] == state_at(found[at], marks, at) }
 
   var states = copy found
-  raise(edit states, covered_spans(marks, [:click], found.size), :click)
-  raise(edit states, covered_spans(marks, [:dropout], found.size), :dropout)
-  raise(edit states, covered_spans(marks, [:clipped], found.size), :clipped)
+  raise(edit states, marked_spans(marks, [:click], found.size), :click)
+  raise(edit states, marked_spans(marks, [:dropout], found.size), :dropout)
+  raise(edit states, marked_spans(marks, [:clipped], found.size), :clipped)
   states
 }
 
@@ -121,8 +121,8 @@ fn raise(edit states: [State], spans: [Span], kind: State) {
   proved require every span in spans { span.end <= states.size }
   claim every at in 0..states.size {
     spec before = (old states)[at]
-    spec is_covered = any_overlaps(spans, at, at + 1)
-    states[at] == if is_covered and Int(kind) > Int(before) { kind } else { before }
+    spec is_marked = any_overlaps(spans, at, at + 1)
+    states[at] == if is_marked and Int(kind) > Int(before) { kind } else { before }
   }
 
   for span in spans {
@@ -134,10 +134,10 @@ fn raise(edit states: [State], spans: [Span], kind: State) {
 
 // Returns the samples that are under a mark of those kinds, in order. The marks are merged, so that
 // no later work depends on how much they overlap.
-fn covered_spans(marks: [EditorMark], kinds: [MarkKind], size: Size) -> List<Span> {
+fn marked_spans(marks: [EditorMark], kinds: [MarkKind], size: Size) -> List<Span> {
   proved require all_fit(marks, size)
   claim every span in result { span.is_within(size) }
-  claim covers(result, marks, kinds)
+  claim match_marks(result, marks, kinds)
 
   chosen = marks.filter(mark => kinds.has(mark.kind)).sorted_by(mark => mark.start)
   var spans = List<Span>()

@@ -2,7 +2,7 @@ import ./answers { marks_of }
 
 test "marks that overlap, repeat or touch are merged, in any order" {
   marks = marks_of([(9, 1, :click), (2, 1, :click), (1, 4, :click), (5, 2, :click), (9, 1, :click)])
-  expect covered_spans(each(marks, marks.reversed()), [:click], 10)
+  expect marked_spans(each(marks, marks.reversed()), [:click], 10)
     == [Span { start: 1, end: 7 }, Span { start: 9, end: 10 }]
 }
 

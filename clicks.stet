@@ -1,4 +1,5 @@
-// Finds clicks: short bursts that depart sharply from what the sound on both sides predicts.
+// Finds clicks of any shape, as short bursts that depart sharply from what the sound on both sides
+// predicts.
 
 import ./departures { Departures, level_blocks, mean_error }
 import ./fades { is_faded }
@@ -31,8 +32,9 @@ const flank_ms = 25
 // click has to be this many times the largest departure in its flanks...
 const pulse_ratio = 2.0
 
-// ...unless it's this many times the threshold, as in a crackle whose clicks flank each other.
-pub const crackle_ratio = 4.0
+// ...unless it's this many times the threshold, which is sure to be a click even if other
+// clicks flank it.
+pub const sure_ratio = 4.0
 
 // Even then it may be a pulse, if it's no more than this many times one in its flanks.
 const pulse_spread = 1.5
@@ -47,7 +49,12 @@ const suspicion = 0.5
 const max_word_fall = 6.0
 
 // Marks the bursts whose errors are more than `threshold` times the usual on both sides of them.
-pub fn mark_clicks(samples: [i16], edit states: [State], threshold: F64, rate: SampleRate) {
+pub fn mark_unpredicted_clicks(
+  samples: [i16],
+  edit states: [State],
+  threshold: F64,
+  rate: SampleRate,
+) {
   require states.size == samples.size
   claim only_adds(old states, states, :click)
 
@@ -106,7 +113,7 @@ fn mark_passage(
   for suspect in suspects { mark_span(edit masked, suspect.span, :click) }
   search = Search(sound, states, learn(sound, masked, passage, rate), threshold, rate)
   for click in search.bursts_in(passage).flat_map(burst => search.click_of(burst)) {
-    // A brief sound between pauses stands out as crackle does. A tick is too brief to have a fade.
+    // A scrap of speech between pauses stands out as a click does, but it has time to fade.
     if click.size() > samples_in(max_tick_ms, rate) and is_faded(samples, click, rate) { continue }
     mark_span(edit states, click, :click)
   }
@@ -249,9 +256,9 @@ fn Search.click_of(self, burst: Burst) -> List<Span> {
 
   // Where the flanks couldn't be measured, they may hide a pulse.
   is_alone = not flanks.has(0.0) and @height(burst) > pulse_ratio * largest(flanks)
-  if not is_alone and @height(burst) <= crackle_ratio * @threshold * level { return [] }
+  if not is_alone and @height(burst) <= sure_ratio * @threshold * level { return [] }
 
-  // A consonant dies away, while a long crackle stays loud until it stops.
+  // A consonant dies away, while a burst of noise stays loud until it stops.
   if span.size() > samples_in(max_tick_ms, @rate) {
     errors = forward[span.start..span.end]
     head = mean_error(errors.first_items(span.size() / 3)) else return []
@@ -310,8 +317,8 @@ fn is_gradual(wave: [F64]) -> Bool {
   beside >= 0.25
 }
 
-// The start of a word that a dropout cut short stays loud until it stops, as a crackle does. But it
-// swells to its final error of `tail`, where a crackle switches on.
+// The start of a word that a dropout cut short stays loud until it stops, as a burst of noise does.
+// But it swells to its final error of `tail`, where noise switches on.
 fn Search.is_cut_word(self, burst: Burst, tail: F64) -> Bool {
   require burst.calm <= @sound.size
 

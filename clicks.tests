@@ -7,7 +7,7 @@ import ./states { damaged_spans }
 
 fn found(samples: [i16], rate: SampleRate, threshold: F64 = 10.0) -> List<Span> {
   var states = List.filled(samples.size, State.intact)
-  mark_clicks(samples, edit states, threshold, rate)
+  mark_unpredicted_clicks(samples, edit states, threshold, rate)
   damaged_spans(states)
 }
 
@@ -92,7 +92,7 @@ test "a small click in a vowel of sharp pulses doesn't get a pulse replaced" {
   expect mended(damaged).0.all(damage => (damage.start, damage.length) == (at, 1))
 }
 
-test "crackle early in a word is mended" {
+test "a burst of noise early in a word is mended" {
   original = speech.with_hiss(speech.words(48_000, 8), 4)
   var damaged = copy original
   speech.add_click(edit damaged, 31723, 233, 9000)
@@ -102,7 +102,7 @@ test "crackle early in a word is mended" {
   expect speech.improvement(original, damaged, samples) > 6.0
 }
 
-test "crackle is found anywhere in a vowel, whatever came before that" (
+test "a burst of noise is found anywhere in a vowel, whatever came before that" (
   seed: u16,
   is_after_s: Bool,
 ) {
@@ -136,7 +136,7 @@ test "most clicks anywhere in words are mended, and no repair makes the words wo
   expect gains.count(decibels => decibels > 10.0) >= least
 }
 
-test "a burst of crackle beyond the limit is reported whole, wherever it falls" {
+test "a burst of noise beyond the limit is reported whole, wherever it falls" {
   start: Size = 1100 + 80 * each(0..8)
   var damaged = speech.vowel(16_000, 1)
   speech.add_click(edit damaged, start, 320, 9000)

@@ -46,7 +46,7 @@ pub spec fn are_within(plain: [Click], size: Int) -> Bool {
 }
 
 // Returns the plain clicks in order.
-pub fn find_clicks(samples: [i16], threshold: F64, rate: SampleRate) -> List<Click> {
+pub fn find_plain_clicks(samples: [i16], threshold: F64, rate: SampleRate) -> List<Click> {
   claim are_within(result, samples.size)
 
   suspects = leaps.find_suspects(samples, rate)
@@ -245,7 +245,7 @@ pub fn unclip(samples: [i16], plain: [Click], edit states: [State]) {
 }
 
 // Marks the clicks, once all other damage has been marked.
-pub fn mark_clicks(samples: [i16], plain: [Click], edit states: [State], rate: SampleRate) {
+pub fn mark_plain_clicks(samples: [i16], plain: [Click], edit states: [State], rate: SampleRate) {
   require states.size == samples.size
   proved require are_within(plain, samples.size)
   claim only_adds(old states, states, :click)

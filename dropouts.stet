@@ -28,7 +28,7 @@ const pause_side_ms = 60
 // A sound has faded if it ends this many times quieter than it was.
 const fade_ratio = 4
 
-// Any ticks have to have been covered, or they'd be taken for the edges of gaps.
+// Any ticks have to have been erased, or they'd be taken for the edges of gaps.
 pub fn mark_dropouts(samples: [i16], edit states: [State], rate: SampleRate) {
   require states.size == samples.size
   claim only_adds(old states, states, :dropout)
@@ -129,7 +129,7 @@ fn is_hissing(samples: [i16], run: Span, rate: SampleRate) -> Bool {
     median_step(side_after(samples, run.end, rate)),
   )
 
-  // A pause may lie between two bursts of crackle, or a word that fades and one that starts
+  // A pause may lie between two bursts of noise, or a word that fades and one that starts
   // sharply. So what's as long as a pause needs loud sound well into both sides, and no fade.
   if run.size() >= samples_in(min_pause_ms, rate) {
     side = samples_in(pause_side_ms, rate)

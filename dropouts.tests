@@ -43,7 +43,7 @@ test "coarse samples that repeat aren't dropouts" {
   expect found(speech.coarse(speech.phrase(16_000, each(0..4))), 16_000).is_empty()
 }
 
-test "a pause between two bursts of crackle isn't a dropout" {
+test "a pause between two bursts of noise isn't a dropout" {
   var samples = speech.phrase(48_000, 1)[..3000].list()
   for start in [300, 2000] { speech.add_click(edit samples, start, 240, 8000) }
   expect found(samples, 48_000).is_empty()
@@ -261,7 +261,7 @@ test "a dropout to hiss and the clicks at its edges are one stretch" {
   expect damage.start <= hole.start - 5 and damage.start + damage.length >= hole.end + 5
 }
 
-test "what a dropout leaves of an \"s\" isn't taken for crackle" {
+test "what a dropout leaves of an \"s\" isn't taken for a burst of noise" {
   start: Size = each(3400, 3750)
   hole = Span { start, end: start + 720 }
   damaged = with_holes(speech.phrase(48_000, 1), [hole], 4)
@@ -275,7 +275,7 @@ test "an \"s\" between two dropouts isn't taken for static" {
   expect listing_of(holes, mended(damaged, settings).0, settings) == :exact
 }
 
-test "crackle or static that ends in a dropout is listed with it" {
+test "a burst of noise or static that ends in a dropout is listed with it" {
   (hole, length) = (Span { start: 9_600, end: 11_520 }, samples_in(each(5, 20, 50), 48_000))
   var damaged = with_holes(speech.hum(48_000, 140.0), [hole])
   speech.add_click(edit damaged, hole.start - length, length, 9000)

@@ -26,13 +26,13 @@ test "noise is abrupt unless it fades" {
   expect edges.all(edge => edge.is_abrupt() == (fade == 1))
 }
 
-test "crackle in a pause is a burst, and the start of a word isn't" {
+test "noise in a pause is a burst, and the start of a word isn't" {
   gap = Span { start: 2300, end: 3000 }
   var word = speech.with_pause(speech.hum(48_000, 140.0), Span { start: 0, end: 2000 }, 480)
   word[gap.start..].fill(0)
   expect not edges_of(word, gap, 48_000)[0].is_burst(10)
 
-  var crackle = List.filled(4000, i16(0))
-  speech.add_click(edit crackle, 2000, 300, 8000)
-  expect edges_of(crackle, gap, 48_000)[0].is_burst(10)
+  var noise = List.filled(4000, i16(0))
+  speech.add_click(edit noise, 2000, 300, 8000)
+  expect edges_of(noise, gap, 48_000)[0].is_burst(10)
 }

@@ -20,7 +20,7 @@ const min_size = 0.5
 // How much better a fade has to fit than a switch, as the logarithm of the odds.
 const min_fade_odds = 1.0
 
-// Faint crackle may ride on a voice that fades. It shows as roughness that fits a switch by at
+// Faint noise may ride on a voice that fades. It shows as roughness that fits a switch by at
 // least this much.
 const min_switch_odds = 5.0
 

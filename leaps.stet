@@ -65,7 +65,7 @@ pub fn find_suspects(samples: [i16], rate: SampleRate) -> List<Suspect> {
   spans += set_aside_clusters(edit steps, rate / 1500, samples_in(max_tick_ms, rate), rate)
   for at in 1..samples.size {
     if steps[at] < min_step { continue }
-    if click_at(samples, steps, at) is some(burst) { spans.push(set_aside(edit steps, burst)) }
+    if click_at(samples, steps, at) is some(leaps) { spans.push(set_aside(edit steps, leaps)) }
   }
 
   spans += set_aside_clusters(edit steps, flank_size(rate) + max_size, 0, rate)
@@ -82,26 +82,26 @@ pub fn leap_of(samples: [i16], span: Span) -> Step {
   largest_step(samples[wave.start..wave.end])
 }
 
-// A run of steps, and the largest of those beside it.
-type Burst { span: Span, calm: u16 }
+// A run of steps that holds the leaps of a click or a cluster, and the largest step beside it.
+type Leaps { span: Span, calm: u16 }
 
-// Brings a burst's steps down to those beside it, and returns the samples between the outermost.
-fn set_aside(edit steps: [u16], burst: Burst) -> Span {
-  require burst.span.end <= steps.size
+// Brings the leaps down to the steps beside them, and returns the samples between the outermost.
+fn set_aside(edit steps: [u16], leaps: Leaps) -> Span {
+  require leaps.span.end <= steps.size
   claim result.end <= steps.size
 
-  var first = burst.span.end, last = burst.span.start
-  for at in burst.span.start..burst.span.end {
-    if steps[at] > burst.calm { (first, last, steps[at]) = (min(first, at), at, burst.calm) }
+  var first = leaps.span.end, last = leaps.span.start
+  for at in leaps.span.start..leaps.span.end {
+    if steps[at] > leaps.calm { (first, last, steps[at]) = (min(first, at), at, leaps.calm) }
   }
 
   Span { start: min(first, last), end: last }
 }
 
 // Returns the steps of a click that has its leap at `at`, and isn't close to another.
-fn click_at(samples: [i16], steps: [u16], at: Size) -> Burst? {
+fn click_at(samples: [i16], steps: [u16], at: Size) -> Leaps? {
   require steps.size == samples.size, 1 <= at < steps.size
-  claim result is not some(burst) or burst.span.end <= steps.size
+  claim result is not some(leaps) or leaps.span.end <= steps.size
 
   if largest(steps[at - 1..].first_items(3)) > steps[at] { return none }
   var start = at, most = 0
@@ -113,7 +113,7 @@ fn click_at(samples: [i16], steps: [u16], at: Size) -> Burst? {
   span = Span { start, end: min(start + max_size + 1, steps.size) }
   calm = largest_beside(steps, span, min_gap)
   is_click = stands_out(steps[at], calm) or (steps[at] > calm and leaves_slope(samples, span, at))
-  if is_click { Burst { span, calm } } else { none }
+  if is_click { Leaps { span, calm } } else { none }
 }
 
 // Whether the step to `at` is far from the slope on both sides of `span`. That finds a smaller
@@ -143,7 +143,7 @@ fn set_aside_clusters(
   for least in leap_sizes {
     for run in runs_of(steps, least, gap) {
       if run.size() <= shortest { continue }
-      if cluster_of(steps, run, rate) is some(burst) { spans.push(set_aside(edit steps, burst)) }
+      if cluster_of(steps, run, rate) is some(leaps) { spans.push(set_aside(edit steps, leaps)) }
     }
   }
 
@@ -168,9 +168,9 @@ fn runs_of(steps: [u16], least: Int, gap: Size) -> List<Span> {
 }
 
 // Returns the steps of a run, if it begins and ends with the leap of a click.
-fn cluster_of(steps: [u16], run: Span, rate: SampleRate) -> Burst? {
+fn cluster_of(steps: [u16], run: Span, rate: SampleRate) -> Leaps? {
   require run.end <= steps.size
-  claim result is not some(burst) or burst.span.end <= steps.size
+  claim result is not some(leaps) or leaps.span.end <= steps.size
 
   (span, flank) = (run.widened(max_size - 1, steps.size), flank_size(rate))
   inside = steps[span.start..span.end]
@@ -187,7 +187,7 @@ fn cluster_of(steps: [u16], run: Span, rate: SampleRate) -> Burst? {
     if not is_crackle or samples_in(1, rate) < min_flank { return none }
   }
 
-  Burst { span, calm: largest_beside(steps, span, flank) }
+  Leaps { span, calm: largest_beside(steps, span, flank) }
 }
 
 fn flank_size(rate: SampleRate) -> Size { max(samples_in(1, rate), min_flank) }

@@ -26,8 +26,8 @@ pub data Settings {
   clip_level: Int?,
   // How many times the usual prediction error a click has to be. It has to be more than 1. Lower
   // values find fainter clicks, and take more of the voice for clicks. Static, thumps, and
-  // crackle that overloads the recorder, are found whatever it is. Above 10, a plain click has to
-  // leap further too, in proportion.
+  // bursts of noise that overload the recorder, are found whatever it is. Above 10, a plain click
+  // has to leap further too, in proportion.
   click_threshold: F64,
   // The distance from zero, from 1 to 32,767, at which repairs are held. It plays no part in
   // finding damage. With none, they're held at full scale.
@@ -80,7 +80,8 @@ export fn repair(edit samples: [i16], settings: Settings) -> List<Damage> fails 
 
   // A sample that's found clipped doesn't shrink, whatever else is found there.
   claim if succeeds {
-    spec plain = crackle.find_clicks(old samples, settings.click_threshold, settings.sample_rate)
+    spec plain =
+      crackle.find_plain_clicks(old samples, settings.click_threshold, settings.sample_rate)
     spec peaks = find_clipping(old samples, plain, settings, settings.sample_rate)
     repairs.clipped_samples_only_grow(peaks, old samples, samples)
   }
@@ -183,7 +184,8 @@ export fn repair_with_marks(
   }
 
   claim if succeeds {
-    spec plain = crackle.find_clicks(old samples, settings.click_threshold, settings.sample_rate)
+    spec plain =
+      crackle.find_plain_clicks(old samples, settings.click_threshold, settings.sample_rate)
     spec peaks = find_clipping(old samples, plain, settings, settings.sample_rate)
     repairs.clipped_samples_only_grow(peaks, old samples, samples)
   }

@@ -1,5 +1,5 @@
-// Tells crackle that overloaded the recorder from a voice that did. Both pile up at the ceiling,
-// but crackle has to be made smaller, and a clipped peak never is.
+// Tells a burst of noise that overloaded the recorder from a voice that did. Both pile up at the
+// ceiling, but the noise has to be made smaller, and a clipped peak never is.
 
 import ./states { SampleRate, Span, State, damaged_spans, mark_span, samples_in }
 import ./steps { is_noise, roughness, step_to }
@@ -7,7 +7,7 @@ import ./steps { is_noise, roughness, step_to }
 // A leap is a step of at least this fraction of the ceiling.
 const leap_divisor = 4
 
-// Crackle goes no longer than this without a leap.
+// A burst of noise goes no longer than this without a leap.
 const max_lull_ms = 1
 
 // It's this many times as rough as the sound on both sides...
@@ -17,8 +17,8 @@ const min_contrast = 10
 const near_ms = 1
 const far_ms = 5
 
-// Marks each burst of crackle that has clipped peaks in it as a click, along with those peaks.
-pub fn mark_crackle(samples: [i16], edit states: [State], rate: SampleRate) {
+// Marks each burst of noise that has clipped peaks in it as a click, along with those peaks.
+pub fn mark_noise_bursts(samples: [i16], edit states: [State], rate: SampleRate) {
   require states.size == samples.size
   claim every at in 0..states.size { states[at] == (old states)[at] or states[at] == :click }
 
@@ -26,11 +26,11 @@ pub fn mark_crackle(samples: [i16], edit states: [State], rate: SampleRate) {
   for peak in damaged_spans(states) {
     if peak.end >= burst.end {
       burst = leaps_around(samples, peak, rate)
-      is_fault = is_crackle(samples, states, burst, rate)
+      is_fault = is_noise_burst(samples, states, burst, rate)
       if is_fault { mark_span(edit states, burst, :click) }
     }
 
-    // A peak with leaps on only one side is the voice's own, and the crackle just touches it.
+    // A peak with leaps on only one side is the voice's own, and the noise just touches it.
     if is_fault and burst.start < peak.start and peak.end < burst.end {
       states[peak.start..peak.end].fill(:click)
     }
@@ -57,7 +57,7 @@ fn leaps_around(samples: [i16], peak: Span, rate: SampleRate) -> Span {
   Span { start, end }
 }
 
-fn is_crackle(samples: [i16], states: [State], burst: Span, rate: SampleRate) -> Bool {
+fn is_noise_burst(samples: [i16], states: [State], burst: Span, rate: SampleRate) -> Bool {
   require states.size == samples.size, burst.end <= samples.size
 
   is_wild(samples[burst.start..burst.end], rate)

@@ -8,23 +8,23 @@ fn stays_clipped(sound: [i16], level: i16, rate: SampleRate) -> Bool {
   samples = speech.clipped(sound, level)
   peaks = samples.map(sample => if sample.abs() == level { State.clipped } else { :intact })
   var states = copy peaks
-  mark_crackle(samples, edit states, rate)
+  mark_noise_bursts(samples, edit states, rate)
   states == peaks
 }
 
-test "speech isn't crackle, however hard it's clipped" {
+test "speech isn't a burst of noise, however hard it's clipped" {
   rate: SampleRate = each(8_000, 16_000, 48_000)
   sound = List.filled_by(10, seed => speech.phrase(rate, seed)).flatten()
   expect stays_clipped(sound, each(1100, 2000, 12_000), rate)
 }
 
-test "a scrap of clipped voice between two dropouts isn't crackle" {
+test "a scrap of clipped voice between two dropouts isn't a burst of noise" {
   silence = List.filled(200, i16(0))
   scrap = speech.vowel(16_000, each(0..20))[1000..1048].list()
   expect stays_clipped(silence + scrap + silence, 3000, 16_000)
 }
 
-test "crackle that overloads the recorder is mended, and isn't kept as peaks" {
+test "a burst of noise that overloads the recorder is mended, and isn't kept as peaks" {
   original = speech.vowel(48_000, 1)
   var damaged = copy original
   speech.add_noise(edit damaged, Span { start: 5000, end: 5200 }, 40_000.0)
@@ -34,8 +34,11 @@ test "crackle that overloads the recorder is mended, and isn't kept as peaks" {
   expect report.map(damage => (damage.kind, damage.outcome)) == [(:click, :mended)]
 }
 
-// At 8 kHz a loud voice is itself nearly as rough as crackle, so README.md lists that as a gap.
-test "crackle is one click, however hard it overloads the recorder" (seed: u16, is_long: Bool) {
+// At 8 kHz a loud voice is itself nearly as rough as noise, so README.md lists that as a gap.
+test "a burst of noise is one click, however hard it overloads the recorder" (
+  seed: u16,
+  is_long: Bool,
+) {
   var rng = random.new(seed)
   rate: SampleRate = [16_000, 44_100, 48_000][seed % 3]
   (shortest, longest) = if is_long { (rate / 80, rate / 15) } else { (rate / 1000, rate / 125) }

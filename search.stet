@@ -1,6 +1,21 @@
 // The search for damage, stage by stage. A sample keeps the first kind of damage that a stage gives
 // it. One kind can hide or mimic another, so most stages see a copy of the recording with something
 // taken out. Those copies only guide the search, and the repairs start from what was recorded.
+//
+// The list calls all of these clicks. Each has its own detector, since the others would miss it.
+//
+// - clicks.stet finds a click of any shape by its prediction errors, even a faint one. But it has
+//   to stand out from the errors near it, be over within 30 ms, and be hard to predict throughout.
+// - crackle.stet finds plain clicks, of up to four samples, by their leaps. A crackle is a run of
+//   them, so close that they'd raise the usual error until none stood out. Clicks that are too
+//   close to tell apart are a cluster. To cover a click is to put an estimate of the speech in its
+//   place, and to bridge it is to draw a straight line across it.
+// - ticks.stet finds a brief fault in hiss or a quiet voice, by its level. By their errors, close
+//   ticks would be taken together with the pause between them.
+// - squares.stet finds a leap that stays and then leaps back. Its errors only show the two leaps.
+// - thumps.stet finds a leap that drifts back. Its errors only show the leap.
+// - static.stet finds noise that lasts so long that a predictor learns to expect it.
+// - overloads.stet finds a burst of noise that reached the ceiling, and passed for clipped peaks.
 
 import ./clicks
 import ./clipping
@@ -18,13 +33,13 @@ import ./ticks
 // Returns the state of each sample.
 internal fn find_damage(recorded: [i16], settings: Settings, rate: SampleRate) -> List<State> {
   // What's clipped after stage 2 stays so, and no later stage finds more.
-  spec plain_clicks = crackle.find_clicks(recorded, settings.click_threshold, rate)
+  spec plain_clicks = crackle.find_plain_clicks(recorded, settings.click_threshold, rate)
   claim keeps_damage(find_clipping(recorded, plain_clicks, settings, rate), result)
 
   threshold = settings.click_threshold
 
   // 1. Plain clicks are found first, since they'd mislead every other stage.
-  plain = crackle.find_clicks(recorded, threshold, rate)
+  plain = crackle.find_plain_clicks(recorded, threshold, rate)
 
   // 2. Clipping comes before dropouts, because a flat top also looks like one.
   var states = find_clipping(recorded, plain, settings, rate)
@@ -57,12 +72,12 @@ internal fn find_damage(recorded: [i16], settings: Settings, rate: SampleRate) -
     sound = without_thumps[part.start..part.end]
     static.mark_static(sound, edit states[part.start..part.end], rate)
     squares.mark_squares(sound, edit states[part.start..part.end], threshold, rate)
-    clicks.mark_clicks(sound, edit states[part.start..part.end], threshold, rate)
+    clicks.mark_unpredicted_clicks(sound, edit states[part.start..part.end], threshold, rate)
   }
 
   // 8. Thumps and plain clicks are marked last, so that the sound under them could be searched.
   thumps.mark_thumps(all_thumps, edit states, rate)
-  crackle.mark_clicks(recorded, plain, edit states, rate)
+  crackle.mark_plain_clicks(recorded, plain, edit states, rate)
   states
 }
 
@@ -81,7 +96,7 @@ internal fn find_clipping(
   var states = clipping.find_peaks(bridged, settings.clip_level, rate)
 
   // Noise and clicks can reach the ceiling too, and they have to be free to shrink.
-  overloads.mark_crackle(bridged, edit states, rate)
+  overloads.mark_noise_bursts(bridged, edit states, rate)
   crackle.unclip(recorded, plain, edit states)
   states
 }

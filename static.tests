@@ -38,7 +38,7 @@ test "static is reported and left alone" {
   expect samples == damaged
 }
 
-test "crackle or static in a pause, or over a fade, is still listed" {
+test "a burst of noise or static in a pause, or over a fade, is still listed" {
   (start, length) = (each(7_000, 9_400, 12_000), samples_in(each(5, 20, 50), 48_000))
   paused = speech.with_pause(speech.hum(48_000, 140.0), Span { start: 7_600, end: 16_000 }, 960)
   var samples = speech.with_hiss(paused, 4)

@@ -1,8 +1,8 @@
 // Finds ticks: brief faults that leap out of a far quieter sound, and fall back into it. They're
-// known by their level alone, so they can be covered before dropouts are looked for. Otherwise one
+// known by their level alone, so they can be erased before dropouts are looked for. Otherwise one
 // would split a dropout in two, and two would make a dropout of the pause between them.
 
-import ./clicks { crackle_ratio, max_tick_ms }
+import ./clicks { sure_ratio, max_tick_ms }
 import ./levels { energy, level, mean, min_level }
 import ./offsets { own_level }
 import ./states { SampleRate, Span, State, mark_span, only_adds, samples_in }
@@ -27,7 +27,7 @@ const max_hiss_change = 2.5
 const scrap_ms = 1
 
 // Noise that switches on and off is a tick up to this length.
-const max_crackle_ms = 8
+const max_noise_ms = 8
 
 // A tick dies away if its first half is this many times as loud as its second.
 const min_decay = 3.0
@@ -35,7 +35,7 @@ const min_decay = 3.0
 // The smallest step of samples that were rounded to 8 bits.
 const max_grain = 256
 
-// Returns the sound with each tick covered by a copy of what's beside it.
+// Returns the sound with each tick replaced by a copy of what's beside it.
 pub fn erased(samples: [i16], states: [State], rate: SampleRate) -> List<i16> {
   require states.size == samples.size
   claim result.size == samples.size
@@ -43,7 +43,7 @@ pub fn erased(samples: [i16], states: [State], rate: SampleRate) -> List<i16> {
   // A tick at the start of a gap only has hiss after it, so the second pass goes backward.
   var sound = copy samples
   for is_backward in [false, true] {
-    cover_ticks(edit sound, states, is_backward, rate)
+    erase_ticks(edit sound, states, is_backward, rate)
     sound.reverse()
   }
 
@@ -68,7 +68,7 @@ pub fn mark_ticks(
 
     if sample != without_ticks[at] { continue }
     tick = Span { start, end: at }
-    if start < at and is_click(with_ticks, without_ticks, tick, crackle_ratio * threshold, rate) {
+    if start < at and is_click(with_ticks, without_ticks, tick, sure_ratio * threshold, rate) {
       mark_span(edit states, tick, :click)
     }
 
@@ -107,7 +107,7 @@ fn is_sharp(size: Size, height: F64, last: F64, rate: SampleRate) -> Bool {
 }
 
 // `sound` is in the reverse order of `states` if `is_backward`.
-fn cover_ticks(edit sound: [i16], states: [State], is_backward: Bool, rate: SampleRate) {
+fn erase_ticks(edit sound: [i16], states: [State], is_backward: Bool, rate: SampleRate) {
   require states.size == sound.size
 
   size = side_size(rate)
@@ -149,7 +149,7 @@ fn Side.tick_size(self, rest: [i16], rate: SampleRate) -> Size? {
   claim result is not some(size) or size <= rest.size
 
   is_hiss = @level <= min_level or (is_noise(@sound) and own_level(@sound) < max_hiss)
-  longest = if is_hiss { samples_in(max_crackle_ms, rate) } else { rate / 2000 }
+  longest = if is_hiss { samples_in(max_noise_ms, rate) } else { rate / 2000 }
   var size: Size = 0, peak = 0.0, last = 0.0
   for at, sample in rest {
     distance = @distance_to(sample)
