@@ -2,24 +2,21 @@
 // predicts.
 
 import ./departures { Departures, level_blocks, mean_error }
+import ./durations { SampleRate, max_brief_ms, max_burst_ms, samples_in }
 import ./fades { is_faded }
 import ./interpolation { Unsolvable, interpolate }
 import ./offsets { own_level }
 import ./predictor { Predictor }
 import ./spikes { fault_in, is_smooth, peak, spikes_in }
-import ./states { SampleRate, Span, State, intact_spans, mark_span, only_adds, samples_in }
+import ./squares { max_square_ms }
+import ./states { Span, State, intact_spans, mark_span, only_adds }
 import ./steps { roughness }
 
 // How much of the recording each predictor is learned from and searches.
 const passage_ms = 40
 
-// A longer burst is a consonant such as "s", or else static, which is found another way.
-pub const max_burst_ms = 30
-
-// A burst longer than this might be the release of a "t" or a "k".
-pub const max_tick_ms = 3
-
-// It's taken for one if its first third is this many times as loud as its last.
+// A burst that isn't brief is taken for a consonant if its first third is this many times as loud
+// as its last.
 const max_decay = 3.0
 
 // A click goes on while its errors are this many times the usual, which noise seldom reaches.
@@ -38,6 +35,9 @@ pub const sure_ratio = 4.0
 
 // Even then it may be a pulse, if it's no more than this many times one in its flanks.
 const pulse_spread = 1.5
+
+// The longest that a click is made, in looking for the end of its tail.
+const max_tailed_ms = 3
 
 // No part of a click's tail is this many times as far off as its start.
 const max_swell = 2.0
@@ -114,7 +114,7 @@ fn mark_passage(
   search = Search(sound, states, learn(sound, masked, passage, rate), threshold, rate)
   for click in search.bursts_in(passage).flat_map(burst => search.click_of(burst)) {
     // A scrap of speech between pauses stands out as a click does, but it has time to fade.
-    if click.size() > samples_in(max_tick_ms, rate) and is_faded(samples, click, rate) { continue }
+    if click.size() > samples_in(max_brief_ms, rate) and is_faded(samples, click, rate) { continue }
     mark_span(edit states, click, :click)
   }
 
@@ -259,7 +259,7 @@ fn Search.click_of(self, burst: Burst) -> List<Span> {
   if not is_alone and @height(burst) <= sure_ratio * @threshold * level { return [] }
 
   // A consonant dies away, while a burst of noise stays loud until it stops.
-  if span.size() > samples_in(max_tick_ms, @rate) {
+  if span.size() > samples_in(max_brief_ms, @rate) {
     errors = forward[span.start..span.end]
     head = mean_error(errors.first_items(span.size() / 3)) else return []
     tail = mean_error(errors.last_items(span.size() / 3)) else return []
@@ -292,8 +292,8 @@ fn Search.spikes_of(self, click: Span, usual: F64, most: F64) -> List<Span>? {
 fn Search.is_pulse(self, burst: Burst, click: Span) -> Bool {
   require burst.calm <= @sound.size
 
-  // The flanks begin a tick away, since the other end of a square click is just like this one.
-  (gap, flank) = (samples_in(max_tick_ms, @rate), samples_in(flank_ms, @rate))
+  // The flanks begin further out, since the other end of a square click is just like this one.
+  (gap, flank) = (samples_in(max_square_ms, @rate), samples_in(flank_ms, @rate))
   near = Span { ..burst.span, end: burst.calm }.widened(gap, @sound.size)
   is_like_flanks = [@departures.forward[..], @departures.backward[..]].all(errors => {
     flanks = errors[..near.start].last_items(flank) + errors[near.end..].first_items(flank)
@@ -336,7 +336,7 @@ fn Search.with_tail(self, span: Span, edge: F64) -> Span? {
   if span.start < order { return none }
 
   var size = span.size()
-  while size <= samples_in(max_tick_ms, @rate) {
+  while size <= samples_in(max_tailed_ms, @rate) {
     var trial = copy try @sound.slice(span.start - order, span.start + size + order)
     interpolate(edit trial, List.filled_by(size, i => order + i), @predictor) catch Unsolvable {} {
       return none

@@ -2,7 +2,8 @@
 // ceiling is found from the flat tops of each passage, and isn't taken to be full scale.
 
 import math
-import ./states { SampleRate, Span, State, mark_span, only_adds, samples_in, steady_run }
+import ./durations { SampleRate, samples_in }
+import ./states { Span, State, mark_span, only_adds, steady_run }
 import ./steps { mean_step, step_to }
 
 // Below this level, which is 30 dB under full scale, a flat top is taken to be rounding.

@@ -4,11 +4,12 @@
 import math
 import ./clicks { search_order }
 import ./departures { min_error }
+import ./durations { SampleRate }
 import ./interpolation { Unsolvable, interpolate }
 import ./leaps { max_size }
 import ./predictor { Predictor }
 import ./spikes { fault_in, peak }
-import ./states { SampleRate, Span, State, intact_spans, mark_span }
+import ./states { Span, State, intact_spans, mark_span }
 import ./steps { step_to }
 
 // The first predictor has to learn from any tails that the suspects' leaps didn't show.

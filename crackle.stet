@@ -2,12 +2,11 @@
 // are covered before other damage is looked for. Otherwise they'd raise the usual prediction error
 // until none of them stood out, or run together into one long click.
 
-import ./clicks { max_tick_ms, search_order }
+import ./clicks { search_order }
 import ./covers
+import ./durations { SampleRate, max_brief_ms, samples_in }
 import ./leaps { Suspect, leap_of, max_size, min_leap, reach_ms }
-import ./states {
-  SampleRate, Span, State, damaged_spans, intact_spans, mark_span, only_adds, samples_in,
-}
+import ./states { Span, State, damaged_spans, intact_spans, mark_span, only_adds }
 import ./steps { Step, largest_step }
 
 // The suspects that begin within this time are judged together.
@@ -21,9 +20,10 @@ const usual_threshold = 10.0
 // A click comes back to within this share of its leap, where a thump or an edge doesn't.
 const max_shift = 1.0 / 3.0
 
-// A crackle has at least this many clicks in a row, with no more than `max_tick_ms` between them.
+// A crackle has at least this many clicks in a row, with no more than this time between them.
 // The pulses of a voice are further apart.
 const min_run = 3
+const max_gap_ms = 3
 
 // Below this rate, a pulse can be as brief as a click. But it has others like it in its flanks, so
 // a click that's not in a crackle has to be this many times any step there.
@@ -164,13 +164,13 @@ fn sorted_out(samples: [i16], found: [Click], rate: SampleRate) -> List<Click> {
   var rest = copy samples
   for click in found { bridge(edit rest, click.span) }
 
-  gap = samples_in(max_tick_ms, rate)
+  (gap, brief) = (samples_in(max_gap_ms, rate), samples_in(max_brief_ms, rate))
   var kept = List<Click>(), first: Size = 0
   for i, click in found {
     if found.get(i + 1) is some(next) and next.span.start - click.span.end <= gap { continue }
     run = found[first..=i]
     first = i + 1
-    if run.size >= min_run or run.any(each_click => each_click.span.size() > gap) {
+    if run.size >= min_run or run.any(each_click => each_click.span.size() > brief) {
       kept.extend(run)
       continue
     }

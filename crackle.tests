@@ -2,10 +2,11 @@
 
 import random
 import ./answers { at_48_khz, mended, mended_with_marks }
+import ./durations { SampleRate, samples_in }
 import ./mend { Damage, Settings, default_settings }
 import ./recordings { plain_recording, zeros }
 import ./speech
-import ./states { SampleRate, Span, samples_in }
+import ./states { Span }
 import ./steps { largest_step }
 
 // A recording, and the same with a click at each of some places.

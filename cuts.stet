@@ -2,10 +2,11 @@
 // apart, since a low voice moves little from one sample to the next, and hiss moves a lot.
 // Each level is measured from the offset that the hiss rests on.
 
+import ./durations { SampleRate, samples_in }
 import ./edges { Edge, hiss_crest, hiss_swell }
 import ./levels { energy, level, level_of, mean }
 import ./offsets { is_likely_offset, offset_of, own_level }
-import ./states { SampleRate, Span, State, mark_span, only_adds, samples_in }
+import ./states { Span, State, mark_span, only_adds }
 
 const min_gap_ms = 2
 

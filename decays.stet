@@ -1,9 +1,10 @@
 // Measures a swing that dies away by a steady share each sample, with a voice on top of it.
 
 import math
+import ./durations { SampleRate }
 import ./levels { mean }
 import ./predictor { Predictor }
-import ./states { SampleRate, Span }
+import ./states { Span }
 
 // The swing is slow, so the sound is averaged down to about this many cells a second. That makes
 // the work about the same at every sample rate.

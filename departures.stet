@@ -1,8 +1,9 @@
 // Measures how far each sample of a passage departs from its prediction, and how far is usual.
 
 import math
+import ./durations { SampleRate, samples_in }
 import ./predictor { Predictor }
-import ./states { SampleRate, State, intact_spans, samples_in }
+import ./states { State, intact_spans }
 
 // The usual departure is judged over this many blocks of a millisecond, which is a pitch period or
 // more.

@@ -2,8 +2,9 @@
 // errors only show their edges, since nothing is easier to predict than silence.
 
 import ./cuts
+import ./durations { SampleRate, samples_in }
 import ./edges { Edge }
-import ./states { SampleRate, Span, State, mark_span, only_adds, samples_in, steady_run }
+import ./states { Span, State, mark_span, only_adds, steady_run }
 import ./steps { mean_step, median_step, smallest_step, step_to }
 
 // How much of the sound on each side a run is compared with.

@@ -1,10 +1,9 @@
 // Tells a sound that was cut off from one that faded, where it meets a stretch of hiss.
 
 import math
-import ./clicks { max_tick_ms }
+import ./durations { SampleRate, max_brief_ms, samples_in }
 import ./levels { level, min_level }
 import ./offsets { offset_of }
-import ./states { SampleRate, samples_in }
 import ./steps { mean_step, smallest_step }
 
 // No sample of hiss is more than this many times its level...
@@ -133,7 +132,7 @@ pub fn Edge.is_burst(self, milliseconds: u16) -> Bool {
   for size in 0..min(samples_in(milliseconds, @rate), @sound.size - quiet) {
     if level(@sound[size..size + quiet], @offset) > hiss_swell * @hiss { continue }
     burst = @sound[..size]
-    return size <= samples_in(max_tick_ms, @rate)
+    return size <= samples_in(max_brief_ms, @rate)
       or 2.0 * level(burst.last_items(size / 4), @offset) >= level(burst, @offset)
   }
 

@@ -2,8 +2,9 @@
 // pause, but a fault switches on and off at full strength.
 
 import math
+import ./durations { SampleRate, samples_in }
 import ./offsets { offset_near }
-import ./states { SampleRate, Span, samples_in }
+import ./states { Span }
 
 // The briefest fade that speech is taken to have.
 const fade_ms = 5

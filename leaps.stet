@@ -3,8 +3,8 @@
 // the speech. That can take in a pulse of the voice too, so what's found here is only suspected.
 
 import math
-import ./clicks { max_tick_ms }
-import ./states { SampleRate, Span, samples_in }
+import ./durations { SampleRate, max_brief_ms, samples_in }
+import ./states { Span }
 import ./steps { Step, largest_step, step_to }
 
 // A plain click has up to this many samples, and so one more step.
@@ -62,7 +62,7 @@ pub fn find_suspects(samples: [i16], rate: SampleRate) -> List<Suspect> {
 
   // A dense crackle is taken whole, since few of its clicks can be told apart. The gap is too
   // short to join those that are a millisecond apart.
-  spans += set_aside_clusters(edit steps, rate / 1500, samples_in(max_tick_ms, rate), rate)
+  spans += set_aside_clusters(edit steps, rate / 1500, samples_in(max_brief_ms, rate), rate)
   for at in 1..samples.size {
     if steps[at] < min_step { continue }
     if click_at(samples, steps, at) is some(leaps) { spans.push(set_aside(edit steps, leaps)) }
@@ -180,7 +180,7 @@ fn cluster_of(steps: [u16], run: Span, rate: SampleRate) -> Leaps? {
 
   // A consonant is weakest at its ends, and has no speech between its leaps. At the lowest rates, a
   // whole word can pass both of those tests.
-  if inside.size > samples_in(max_tick_ms, rate) {
+  if inside.size > samples_in(max_brief_ms, rate) {
     usual = largest_beside(steps, span, samples_in(reach_ms, rate))
     is_crackle = F64(min(largest(first), largest(last))) >= mean(inside)
       and calm_divisor * inside.count(step => step <= usual) >= inside.size

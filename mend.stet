@@ -5,10 +5,10 @@ must not panic
 
 import ./choices { Choices }
 import ./crackle
+import ./durations { SampleRate }
 import ./rebuilding
 import ./repairs { Draft }
 import ./search { find_clipping, find_damage }
-import ./states { SampleRate }
 
 pub type Damage = repairs.Damage
 pub type EditorMark = choices.EditorMark

@@ -1,8 +1,9 @@
 // Finds the constant that a recorder may add to every sample, which nobody can hear.
 
 import math
+import ./durations { SampleRate, samples_in }
 import ./levels { level, mean }
-import ./states { SampleRate, Span, State, samples_in }
+import ./states { Span, State }
 
 // What's further from zero than this counts as sound.
 const max_offset = 1000.0

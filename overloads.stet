@@ -1,7 +1,8 @@
 // Tells a burst of noise that overloaded the recorder from a voice that did. Both pile up at the
 // ceiling, but the noise has to be made smaller, and a clipped peak never is.
 
-import ./states { SampleRate, Span, State, damaged_spans, mark_span, samples_in }
+import ./durations { SampleRate, samples_in }
+import ./states { Span, State, damaged_spans, mark_span }
 import ./steps { is_noise, roughness, step_to }
 
 // A leap is a step of at least this fraction of the ceiling.

@@ -1,9 +1,10 @@
 // Estimates what the damaged samples of a passage would have been.
 
+import ./durations { SampleRate, samples_in }
 import ./interpolation { Unsolvable, are_rising, interpolate }
 import ./offsets { offset_near }
 import ./predictor { Predictor }
-import ./states { SampleRate, Span, State, intact_spans, samples_in }
+import ./states { Span, State, intact_spans }
 
 // The least sound on each side that a repair learns from. Speech changes little in that time.
 const context_ms = 25

@@ -4,8 +4,9 @@ import math
 import random
 import ./answers { BriefMark }
 import ./choices { MarkKind }
+import ./durations { SampleRate }
 import ./speech
-import ./states { SampleRate, Span }
+import ./states { Span }
 
 pub fn zeros(size: Size) -> List<i16> { List.filled(size, i16(0)) }
 

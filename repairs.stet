@@ -4,9 +4,10 @@
 part drafts, holds, rules
 
 import ./choices { Choices, EditorMark, Scope, is_asked_for, is_partly_under, is_under }
+import ./durations { SampleRate, samples_in }
 import ./offsets { intact_offset }
 import ./rebuilding
-import ./states { SampleRate, Span, State, are_apart, damaged_spans, samples_in }
+import ./states { Span, State, are_apart, damaged_spans }
 
 // A stretch that mixes kinds counts as a dropout if it has one, and otherwise as a click.
 pub type Kind = click | dropout | clipped

@@ -21,11 +21,12 @@ import ./clicks
 import ./clipping
 import ./crackle { Click }
 import ./dropouts
+import ./durations { SampleRate }
 import ./mend { Settings }
 import ./overloads
 import ./silences
 import ./squares
-import ./states { SampleRate, State, keeps_damage }
+import ./states { State, keeps_damage }
 import ./static
 import ./thumps
 import ./ticks

@@ -1,8 +1,8 @@
 // Finds the digital silence at the ends of a recording, which an export often adds. Any sound
 // stands far above it, so the speech is only compared with itself.
 
-import ./clicks { max_burst_ms }
-import ./states { SampleRate, Span, samples_in }
+import ./durations { SampleRate, max_burst_ms, samples_in }
+import ./states { Span }
 
 // Returns the silence before the speech, the speech, and the silence after it. Either silence may
 // be empty, or have clicks in it.

@@ -2,7 +2,8 @@
 
 import math { pi, tau }
 import random
-import ./states { SampleRate, Span }
+import ./durations { SampleRate }
+import ./states { Span }
 
 // One resonance of the mouth.
 type Formant { feedback: F64, damping: F64, last: F64 = 0.0, before_last: F64 = 0.0 }

@@ -1,9 +1,12 @@
 // Finds square clicks, where the wave leaps off course and then leaps back. Prediction errors only
 // show the two leaps, and rebuilding the second would carry the click on into the sound after it.
 
-import ./clicks { max_tick_ms }
-import ./states { SampleRate, Span, State, mark_span, only_adds, samples_in }
+import ./durations { SampleRate, samples_in }
+import ./states { Span, State, mark_span, only_adds }
 import ./steps { largest_step, mean_step, step_to }
+
+// How far apart a square's two leaps can be.
+pub const max_square_ms = 3
 
 // A smaller leap does little harm, and may be a step or two of coarse samples.
 const min_leap = 600
@@ -34,7 +37,7 @@ fn square_from(samples: [i16], start: Size, threshold: F64, rate: SampleRate) ->
 
   (leap, side) = (Int(samples[start]) - samples[start - 1], samples_in(1, rate))
   if not is_calm(samples[..start].last_items(side), leap, threshold) { return none }
-  for end in start + 1..min(start + samples_in(max_tick_ms, rate) + 1, samples.size) {
+  for end in start + 1..min(start + samples_in(max_square_ms, rate) + 1, samples.size) {
     back = Int(samples[end]) - samples[end - 1]
     if 2 * back.abs() < leap.abs() { continue }
 

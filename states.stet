@@ -1,13 +1,10 @@
-// What's known about each sample of a recording, and the units that describe a stretch of them.
+// What's known about each sample of a recording, and the spans that describe a stretch of them.
 //
 // A list with one State for each sample is called `states`. Where the editor can add to it, what
 // the search gave by itself is called `found`. A `mark` is always one of the editor's.
 
 // Where the editor's marks give a sample a second kind, the one that's later here wins.
 pub type State = intact | click | dropout | clipped
-
-// Samples per second, from a telephone line's rate to the highest that recorders offer.
-pub type SampleRate = Int where 8_000 <= it <= 384_000
 
 // The samples from `start` up to, but not including, `end`.
 pub data Span { start: Size, end: Size } where start <= end
@@ -23,9 +20,6 @@ pub fn Span.widened(self, margin: Int, size: Size) -> Span {
 
   Span { start: max(@start - margin, 0), end: @end + min(margin, size - @end) }
 }
-
-// Returns how many whole samples fit in a number of milliseconds.
-pub fn samples_in(milliseconds: u16, rate: SampleRate) -> Size { Int(milliseconds) * rate / 1000 }
 
 pub fn intact_spans(states: [State]) -> List<Span> { spans_of(states, is_intact: true) }
 

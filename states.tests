@@ -5,4 +5,3 @@ test "damage of different kinds that touches is one span" {
 }
 
 expect Span { start: 2, end: 5 }.widened(3, 7) == Span { start: 0, end: 7 }
-expect samples_in(10, 44_100) == 441

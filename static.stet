@@ -1,9 +1,9 @@
 // Finds static: a burst of noise that lasts too long to be found as a click, since a predictor
 // would learn to expect it. It switches on and off at full strength, which a consonant doesn't.
 
-import ./clicks { max_burst_ms }
+import ./durations { SampleRate, max_burst_ms, samples_in }
 import ./fades { is_faded }
-import ./states { SampleRate, Span, State, mark_span, only_adds, samples_in }
+import ./states { Span, State, mark_span, only_adds }
 import ./steps
 
 // How many blocks of a millisecond, on each side, the static is compared with.

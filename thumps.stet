@@ -3,10 +3,9 @@
 
 import ./decays { Decay, centered }
 import ./dropouts
+import ./durations { SampleRate, samples_in }
 import ./levels { mean }
-import ./states {
-  SampleRate, Span, State, damaged_spans, mark_span, only_adds, samples_in, steady_run,
-}
+import ./states { Span, State, damaged_spans, mark_span, only_adds, steady_run }
 import ./steps { mean_step, step_to }
 import ./ticks
 

@@ -2,10 +2,11 @@
 // known by their level alone, so they can be erased before dropouts are looked for. Otherwise one
 // would split a dropout in two, and two would make a dropout of the pause between them.
 
-import ./clicks { sure_ratio, max_tick_ms }
+import ./clicks { sure_ratio }
+import ./durations { SampleRate, max_brief_ms, samples_in }
 import ./levels { energy, level, mean, min_level }
 import ./offsets { own_level }
-import ./states { SampleRate, Span, State, mark_span, only_adds, samples_in }
+import ./states { Span, State, mark_span, only_adds }
 import ./steps { is_noise, largest_step, mean_step, median_step, roughness, smallest_step }
 
 // A sample strays from a sound if it's this many times that sound's level from its center.
@@ -88,7 +89,7 @@ fn is_click(
   require without_ticks.size == with_ticks.size, tick.is_within(with_ticks.size)
 
   // A longer one may be a consonant, which the search for clicks can tell.
-  if tick.size() >= samples_in(max_tick_ms, rate) { return false }
+  if tick.size() >= samples_in(max_brief_ms, rate) { return false }
   near = tick.widened(samples_in(1, rate), with_ticks.size)
   background = without_ticks[near.start..near.end]
   center = mean(without_ticks[tick.start..tick.end])
@@ -194,6 +195,6 @@ fn Side.is_tick_in_hiss(self, burst: [i16], after: [i16], peak: F64, rate: Sampl
   // A voice swings both ways, where a click leaps to one side and stays there or dies away.
   is_flat = level(burst, mean(burst)) <= 2.0 * @level
   dies = level(burst[..half], @center) > min_decay * level(burst[half..], @center)
-  burst.size < samples_in(max_tick_ms, rate)
+  burst.size < samples_in(max_brief_ms, rate)
     and (is_flat or (dies and 2.5 * (mean(burst) - @center).abs() > whole))
 }

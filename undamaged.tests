@@ -3,10 +3,11 @@
 import math
 import random
 import ./answers { mended }
+import ./durations { SampleRate, samples_in }
 import ./mend { default_settings }
 import ./recordings { Offset, Recorder, Voice }
 import ./speech
-import ./states { SampleRate, Span, samples_in }
+import ./states { Span }
 
 // Whether nothing is listed, and nothing changes.
 fn is_left_alone(recorded: [i16], rate: SampleRate) -> Bool {

@@ -1,0 +1,1 @@
+expect samples_in(10, 44_100) == 441
