@@ -3,7 +3,7 @@
 // until none of them stood out, or run together into one long click.
 
 import ./clicks { search_order }
-import ./covers
+import ./covers { Cover }
 import ./durations { SampleRate, max_brief_ms, samples_in }
 import ./leaps { Suspect, leap_of, max_size, min_leap, reach_ms }
 import ./states { Span, State, damaged_spans, intact_spans, mark_span, only_adds }
@@ -31,12 +31,20 @@ const min_clear_rate = 32_000
 const flank_ms = 25
 const pulse_ratio = 2.5
 
-// A plain click or a cluster of them, and the largest step of the speech near it. `cover` is the
-// speech under a click that's to be covered.
-pub type Click { span: Span, speech_step: F64, cover: List<i16>? = none }
-  where cover is not some(speech) or speech.size == span.size()
+// A plain click or a cluster of them, and the largest step of the speech near it.
+pub type Click { span: Span, speech_step: F64, form: Form }
+  where form is not :covered(speech) or speech.size == span.size()
 
-fn Click.is_cluster(self) -> Bool { @span.size() > max_size }
+pub type Form =
+  // One click, and the speech under it, which the later stages see in its place.
+  | covered(List<i16>)
+  // One click, which the later stages see as it was recorded.
+  | bare
+  // Clicks that are too close to tell apart. What they hid is too long to estimate closely.
+  | cluster
+
+// What the clicks and the speech near a click say about it.
+type Standing = in_crackle | lone | like_a_pulse
 
 // Whether a step is too large for the speech near this click.
 fn Click.is_leap(self, step: Step) -> Bool { F64(step) > 2.0 * @speech_step }
@@ -52,22 +60,51 @@ pub fn find_plain_clicks(samples: [i16], threshold: F64, rate: SampleRate) -> Li
   suspects = leaps.find_suspects(samples, rate)
   contrast = min_contrast * max(threshold / usual_threshold, 1.0)
 
-  // Covering takes time, so a passage is passed over if all that's likely near it may be pulses.
-  likely = suspects.filter(suspect => suspect.is_likely)
-  leads = sorted_out(samples, likely.map(one => Click { span: one.span, speech_step: 0.0 }), rate)
-
+  // Covering takes time, so a passage is passed over unless it's near a lead.
+  leads = leads_among(samples, suspects, rate)
   size = samples_in(passage_ms, rate)
-  var found = List<Click>()
+  var clicks = List<Click>()
   for start in 0..samples.size by size {
     passage = Span { start, end: min(start + size, samples.size) }
     window = window_of(passage, samples.size, rate)
-    lead = leads.get(leads.partition_point(click => click.span.end < window.start)) else break
-    if lead.span.start < window.end {
-      found += clicks_in(samples, suspects, passage, contrast, rate)
+    lead = leads.get(leads.partition_point(span => span.end < window.start)) else break
+    if lead.start < window.end {
+      clicks += clicks_in(samples, suspects, passage, contrast, rate)
     }
   }
 
-  sorted_out(samples, found, rate)
+  var kept = List<Click>()
+  for i, standing in standings_of(samples, clicks.map(click => click.span), rate) {
+    match standing {
+      :in_crackle => kept.push(clicks[i])
+      :lone => kept.push(clicks[i].left_to_prediction(samples.size, rate))
+      :like_a_pulse => {}
+    }
+  }
+
+  kept
+}
+
+// Returns the suspects that are likely to be clicks, and aren't like pulses of the voice.
+fn leads_among(samples: [i16], suspects: [Suspect], rate: SampleRate) -> List<Span> {
+  proved require leaps.are_within(suspects, samples.size)
+
+  likely = suspects.filter(suspect => suspect.is_likely).map(suspect => suspect.span)
+  var leads = List<Span>()
+  for i, standing in standings_of(samples, likely, rate) {
+    if standing != :like_a_pulse { leads.push(likely[i]) }
+  }
+
+  leads
+}
+
+// Takes the cover off a lone click, since the search by prediction can see it, and finds any tail
+// that it has. But at an end of the recording that can only predict one way, and takes in too much.
+fn Click.left_to_prediction(self, size: Size, rate: SampleRate) -> Click {
+  claim result.span == @span
+
+  is_at_end = min(@span.start, size - @span.end) <= search_order(rate)
+  if @form is :covered(_) and not is_at_end { Click { ..self, form: :bare } } else { self }
 }
 
 // Returns the clicks among the suspects that begin in `passage`. Those around it are covered too,
@@ -97,7 +134,7 @@ fn clicks_in(
     if span.size() > max_size { bridge(edit speech, span.widened(2, speech.size)) }
   }
 
-  var found = List<Click>()
+  var clicks = List<Click>()
   for i, suspect in near {
     cover = all[i]
     leap = max(F64(leap_of(samples, suspect.span)), cover.leap)
@@ -106,17 +143,25 @@ fn clicks_in(
     if not is_plain or not begins_in(suspect, passage) { continue }
 
     if suspect.span.size() > max_size {
-      if suspect.is_likely { found.push(Click { span: suspect.span, speech_step }) }
+      if suspect.is_likely {
+        clicks.push(Click { span: suspect.span, speech_step, form: :cluster })
+      }
     } else if cover.span.size() > 0 and (cover.suits or comes_back(recorded, cover.span, leap)) {
-      found.push(Click {
-        span: Span { start: window.start + cover.span.start, end: window.start + cover.span.end },
-        speech_step,
-        cover: if cover.suits { speech[cover.span.start..cover.span.end].list() } else { none },
-      })
+      span = Span { start: window.start + cover.span.start, end: window.start + cover.span.end }
+      clicks.push(Click { span, speech_step, form: form_of(cover, speech) })
     }
   }
 
-  found
+  clicks
+}
+
+// A cover that couldn't be solved for is still its first guess, which may be longer than one click.
+fn form_of(cover: Cover, speech: [i16]) -> Form {
+  require cover.span.end <= speech.size
+  claim result is not :covered(under) or under.size == cover.span.size()
+
+  if cover.suits { return :covered(speech[cover.span.start..cover.span.end]) }
+  if cover.span.size() > max_size { :cluster } else { :bare }
 }
 
 // The speech near a passage's suspects, and enough beyond that to predict it from.
@@ -154,39 +199,55 @@ fn step_near(sound: [i16], span: Span, milliseconds: u16, rate: SampleRate) -> F
   F64(largest_step(sound[near.start..near.end]))
 }
 
-// Of the clicks that aren't in a crackle, drops those that may be pulses. The rest lose their
-// covers, since the search by prediction can see them, and finds any tails that they have. But at
-// an end of the recording it can only predict one way, and takes in too much.
-fn sorted_out(samples: [i16], found: [Click], rate: SampleRate) -> List<Click> {
-  proved require are_within(found, samples.size)
-  claim are_within(result, samples.size)
+// Returns the standing of the click in each of `spans`, which are in order.
+fn standings_of(samples: [i16], spans: [Span], rate: SampleRate) -> List<Standing> {
+  proved require every span in spans { span.end <= samples.size }
+  claim result.size == spans.size
 
-  var rest = copy samples
-  for click in found { bridge(edit rest, click.span) }
+  var speech = copy samples
+  for span in spans { bridge(edit speech, span) }
 
-  (gap, brief) = (samples_in(max_gap_ms, rate), samples_in(max_brief_ms, rate))
-  var kept = List<Click>(), first: Size = 0
-  for i, click in found {
-    if found.get(i + 1) is some(next) and next.span.start - click.span.end <= gap { continue }
-    run = found[first..=i]
-    first = i + 1
-    if run.size >= min_run or run.any(each_click => each_click.span.size() > brief) {
-      kept.extend(run)
-      continue
-    }
-
-    for lone in run {
-      could_be_pulse = rate < min_clear_rate
-        and F64(leap_of(samples, lone.span))
-          <= pulse_ratio * step_near(rest, lone.span, flank_ms, rate)
-      is_at_end = min(lone.span.start, samples.size - lone.span.end) <= search_order(rate)
-      if not could_be_pulse {
-        kept.push(if is_at_end { lone } else { Click { ..lone, cover: none } })
+  var standings = List.filled(spans.size, Standing.in_crackle)
+  for run in runs_of(spans, rate) {
+    if is_crackle(spans[run.start..run.end], rate) { continue }
+    for i in run.start..run.end {
+      standings[i] = if is_like_pulse(samples, speech, spans[i], rate) {
+        :like_a_pulse
+      } else {
+        :lone
       }
     }
   }
 
-  kept
+  standings
+}
+
+// Groups clicks that closely follow one another. Each run is given by its places in `spans`.
+fn runs_of(spans: [Span], rate: SampleRate) -> List<Span> {
+  claim every run in result { run.end <= spans.size }
+
+  gap = samples_in(max_gap_ms, rate)
+  var runs = List<Span>(), first: Size = 0
+  for i, span in spans {
+    if spans.get(i + 1) is some(next) and next.start - span.end <= gap { continue }
+    runs.push(Span { start: first, end: i + 1 })
+    first = i + 1
+  }
+
+  runs
+}
+
+// A long cluster is a crackle by itself.
+fn is_crackle(run: [Span], rate: SampleRate) -> Bool {
+  run.size >= min_run or run.any(span => span.size() > samples_in(max_brief_ms, rate))
+}
+
+// Whether a click could be one of the pulses of `speech`, which is the sound with no clicks.
+fn is_like_pulse(samples: [i16], speech: [i16], span: Span, rate: SampleRate) -> Bool {
+  require speech.size == samples.size, span.end <= samples.size
+
+  rate < min_clear_rate
+    and F64(leap_of(samples, span)) <= pulse_ratio * step_near(speech, span, flank_ms, rate)
 }
 
 // Returns the sound with the clicks of each crackle covered, or none if there's nothing to cover.
@@ -194,10 +255,10 @@ pub fn covered(samples: [i16], plain: [Click]) -> List<i16>? {
   proved require are_within(plain, samples.size)
   claim result is not some(sound) or sound.size == samples.size
 
-  if plain.all(click => click.cover is none) { return none }
+  if plain.all(click => click.form is not :covered(_)) { return none }
   var sound = copy samples
   for click in plain {
-    if click.cover is some(speech) { sound[click.span.start..click.span.end].copy_from(speech) }
+    if click.form is :covered(speech) { sound[click.span.start..click.span.end].copy_from(speech) }
   }
 
   sound
@@ -211,7 +272,7 @@ pub fn bridged(samples: [i16], plain: [Click]) -> List<i16> {
 
   var sound = copy samples
   for click in plain {
-    if not click.is_cluster() { bridge(edit sound, click.span) }
+    if click.form is not :cluster { bridge(edit sound, click.span) }
   }
 
   sound
@@ -251,8 +312,8 @@ pub fn mark_plain_clicks(samples: [i16], plain: [Click], edit states: [State], r
   claim only_adds(old states, states, :click)
 
   for click in plain {
-    if click.cover is none and is_beside_dropout(states, click.span, rate) { continue }
-    if not click.is_cluster() {
+    if click.form is not :covered(_) and is_beside_dropout(states, click.span, rate) { continue }
+    if click.form is not :cluster {
       mark_span(edit states, click.span, :click)
     } else if has_intact_leap(samples, states, click) {
       // The search by prediction finds a cluster's ends exactly, if it finds it at all. Here its
