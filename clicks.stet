@@ -244,38 +244,69 @@ fn Search.stands_out(self, burst: Burst) -> Bool {
   burst.span.size() <= samples_in(max_burst_ms, @rate) and @height(burst) > @threshold * level
 }
 
+// What a burst is judged against.
+type Surroundings {
+  // The usual error beside it.
+  level: F64,
+  // No pulse of the voice in its flanks is likely to have a larger error than this.
+  pulse_limit: F64,
+  // Whether it's beyond that limit, and its flanks could all be measured, so none hides a pulse.
+  is_alone: Bool,
+}
+
+fn Search.surroundings_of(self, burst: Burst) -> Surroundings? {
+  require burst.calm <= @sound.size
+
+  level = try @level_around(burst)
+  (forward, flank) = (@departures.forward[..], samples_in(flank_ms, @rate))
+  flanks = forward[..burst.span.start].last_items(flank) + forward[burst.calm..].first_items(flank)
+  pulse_limit = pulse_ratio * largest(flanks)
+  Surroundings {
+    level,
+    pulse_limit,
+    is_alone: not flanks.has(0.0) and @height(burst) > pulse_limit,
+  }
+}
+
 // Returns the samples to replace, which are none if the burst is likelier to be part of the voice.
 fn Search.click_of(self, burst: Burst) -> List<Span> {
   require burst.calm <= @sound.size
   claim every click in result { click.end <= @sound.size }
 
-  (span, forward) = (burst.span, @departures.forward[..])
-  level = @level_around(burst) else return []
-  flank = samples_in(flank_ms, @rate)
-  flanks = forward[..span.start].last_items(flank) + forward[burst.calm..].first_items(flank)
+  around = @surroundings_of(burst) else return []
+  is_doubtful = not around.is_alone and @height(burst) <= sure_ratio * @threshold * around.level
+  if is_doubtful or @is_consonant(burst, around.level) { [] } else { @extent_of(burst, around) }
+}
 
-  // Where the flanks couldn't be measured, they may hide a pulse.
-  is_alone = not flanks.has(0.0) and @height(burst) > pulse_ratio * largest(flanks)
-  if not is_alone and @height(burst) <= sure_ratio * @threshold * level { return [] }
+// A consonant dies away toward the usual `level`, while a burst of noise stays loud until it stops.
+fn Search.is_consonant(self, burst: Burst, level: F64) -> Bool {
+  require burst.calm <= @sound.size
 
-  // A consonant dies away, while a burst of noise stays loud until it stops.
-  if span.size() > samples_in(max_brief_ms, @rate) {
-    errors = forward[span.start..span.end]
-    head = mean_error(errors.first_items(span.size() / 3)) else return []
-    tail = mean_error(errors.last_items(span.size() / 3)) else return []
-    if @is_cut_word(burst, tail) { return [] }
-    if not (tail > @threshold * level and max_decay * tail > head) { return [] }
-  }
+  errors = @departures.forward[burst.span.start..burst.span.end]
+  if errors.size <= samples_in(max_brief_ms, @rate) { return false }
+  head = mean_error(errors.first_items(errors.size / 3)) else return true
+  tail = mean_error(errors.last_items(errors.size / 3)) else return true
+  stays_loud = tail > @threshold * level and max_decay * tail > head
+  not stays_loud or @is_cut_word(burst, tail)
+}
 
-  edge = edge_ratio * level
-  click = @with_tail(span, edge) else span
-  if @spikes_of(click, edge, pulse_ratio * largest(flanks)) is some(spikes) { return spikes }
+// Returns the samples that a burst has put off: just its spikes if it has some, or else all of it
+// with any tail. They're none if what's off turns out to be a pulse of the voice.
+fn Search.extent_of(self, burst: Burst, around: Surroundings) -> List<Span> {
+  require burst.calm <= @sound.size
+  claim every click in result { click.end <= @sound.size }
+
+  edge = edge_ratio * around.level
+  click = @with_tail(burst.span, edge) else burst.span
+  if @spikes_of(click, edge, around.pulse_limit) is some(spikes) { return spikes }
   fault = fault_in(@sound, click, @predictor) else return [click]
-  if not is_alone and is_smooth(fault) and @is_pulse(burst, click) { return [] }
+  if not around.is_alone and is_smooth(fault) and @is_pulse(burst, click) { return [] }
+  [if tail_swells(fault, burst.span.size()) { burst.span } else { click }]
+}
 
-  // A tail dies away, so one that swells is the voice's next pulse.
-  (onset, rest) = (fault.first_items(span.size()), fault.last_items(click.size() - span.size()))
-  [if peak(rest) > max_swell * peak(onset) { span } else { click }]
+// A tail dies away, so one that swells after the first `onset` samples is the voice's next pulse.
+fn tail_swells(fault: [F64], onset: Size) -> Bool {
+  peak(fault.last_items(fault.size - onset)) > max_swell * peak(fault.first_items(onset))
 }
 
 // Narrows a click to its spikes, unless it's so near other damage that they can't be judged.

@@ -30,8 +30,23 @@ const scrap_ms = 1
 // Noise that switches on and off is a tick up to this length.
 const max_noise_ms = 8
 
+// Noise is white if its roughness is over this many thirds of its mean step. For pure white noise
+// it's about five.
+const min_white_thirds = 4
+
 // A tick dies away if its first half is this many times as loud as its second.
 const min_decay = 3.0
+
+// It stays on one side of center if its level is less than this many times its mean.
+const max_swing = 2.5
+
+// It's flat if it varies by no more than this many times the hiss.
+const max_flat_level = 2.0
+
+// The voice may come back right after a tick, so this many samples of hiss will do to end a sharp
+// one, and fewer still if it also stands out.
+const sharp_lull = 6
+const obvious_lull = 2
 
 // The smallest step of samples that were rounded to 8 bits.
 const max_grain = 256
@@ -122,8 +137,8 @@ fn erase_ticks(edit sound: [i16], states: [State], is_backward: Bool, rate: Samp
     if (F64(sound[at]) - center).powi(2) > min_stray * min_stray * power and at >= resume_at {
       // A dip in a flat top is the voice's own.
       is_top = states[if is_backward { states.size - at } else { at - 1 }] == :clipped
-      side = Side { sound: sound[at - size..at], center, level: power.sqrt() }
-      if not is_top and side.tick_size(sound[at..], rate) is some(length) {
+      side = Side(sound[at - size..at], center, power.sqrt(), rate)
+      if not is_top and side.tick_size(sound[at..]) is some(length) {
         for i in at..at + length { sound[i] = sound[i - size] }
       } else {
         // The start of a louder sound is nothing to judge the rest of it by.
@@ -141,60 +156,104 @@ fn erase_ticks(edit sound: [i16], states: [State], is_backward: Bool, rate: Samp
 fn side_size(rate: SampleRate) -> Size { max(rate / 2000, 8) }
 
 // The sound just before a sample that strays from it. Its level is measured from its center.
-type Side { sound: [i16], center: F64, level: F64 }
+type Side { sound: [i16], center: F64, level: F64, is_hiss: Bool, rate: SampleRate }
 
-fn Side.distance_to(self, sample: i16) -> F64 { (F64(sample) - @center).abs() }
+fn Side.new(sound: [i16], center: F64, level: F64, rate: SampleRate) -> Side {
+  is_hiss = level <= min_level or (is_noise(sound) and own_level(sound) < max_hiss)
+  Side { sound, center, level, is_hiss, rate }
+}
+
+// Samples that stray from a side: how many there are, and how far the furthest and the last go.
+type Stray { size: Size = 0, peak: F64 = 0.0, last: F64 = 0.0 }
 
 // Returns the size of the tick that `rest` begins with, if it does.
-fn Side.tick_size(self, rest: [i16], rate: SampleRate) -> Size? {
+fn Side.tick_size(self, rest: [i16]) -> Size? {
   claim result is not some(size) or size <= rest.size
 
-  is_hiss = @level <= min_level or (is_noise(@sound) and own_level(@sound) < max_hiss)
-  longest = if is_hiss { samples_in(max_noise_ms, rate) } else { rate / 2000 }
-  var size: Size = 0, peak = 0.0, last = 0.0
+  stray = try @stray_in(rest)
+  if @is_sharp_in_hiss(stray) and @stands_out(stray) { return stray.size }
+  (burst, lull) = (rest[..stray.size], rest[stray.size..].first_items(@lull_size(stray)))
+  is_tick = @leaps_into(burst, stray.peak)
+    and if @is_hiss { @is_tick_in_hiss(burst, lull, stray.peak) } else { @stands_out(stray) }
+  if is_tick { stray.size } else { none }
+}
+
+// Follows the samples that stray at the start of `rest`, up to a lull. Returns none if they go on
+// for too long to be a tick.
+fn Side.stray_in(self, rest: [i16]) -> Stray? {
+  claim result is not some(stray) or stray.size <= rest.size
+
+  longest = if @is_hiss { samples_in(max_noise_ms, @rate) } else { @rate / 2000 }
+  var stray = Stray {}
   for at, sample in rest {
-    distance = @distance_to(sample)
+    distance = (F64(sample) - @center).abs()
     if distance > min_stray * @level {
-      (size, peak, last) = (at + 1, max(peak, distance), distance)
+      stray = Stray { size: at + 1, peak: max(stray.peak, distance), last: distance }
     }
 
-    if size >= longest { return none }
-
-    // The voice may come back right after a tick, so a few samples of hiss will do for a sharp one.
-    (lull, stands_out) = (rest[size..=at], peak > min_contrast * @level)
-    is_plain = is_hiss and is_sharp(size, peak, last, rate)
-    if is_plain and stands_out and lull.size == 2 { return size }
-    if lull.size < (if is_plain { 6 } else { @sound.size }) { continue }
-
-    burst = rest[..size]
-    leaps = 2.0 * F64(largest_step(@sound.last_items(1) + burst)) >= peak
-    is_tick = leaps and if is_hiss { @is_tick_in_hiss(burst, lull, peak, rate) } else { stands_out }
-    return if is_tick { size } else { none }
+    if stray.size >= longest { return none }
+    if at + 1 - stray.size >= @lull_size(stray) { return stray }
   }
 
   none
 }
 
-// Whether `burst`, which strays as far as `peak`, is a fault between this hiss and more of it.
-fn Side.is_tick_in_hiss(self, burst: [i16], after: [i16], peak: F64, rate: SampleRate) -> Bool {
-  if level(after, @center) > max_hiss_change * @level { return false }
-  if peak < min_peak * level(@sound + after, @center) { return false }
-  if burst.size < max(rate / 2000, 6) { return true }
+// How many samples in a row have to be back within the side's level, for a stray to be over.
+fn Side.lull_size(self, stray: Stray) -> Size {
+  if not @is_sharp_in_hiss(stray) { return @sound.size }
+  if @stands_out(stray) { obvious_lull } else { sharp_lull }
+}
 
-  // A longer one may be a dropout itself, or the sound that one cut short.
-  if 2 * median_step(burst) < median_step(@sound) { return false }
-  if max_hiss_change * level(after, mean(after)) < @level { return false }
-  if burst.size < samples_in(scrap_ms, rate) { return true }
+fn Side.is_sharp_in_hiss(self, stray: Stray) -> Bool {
+  @is_hiss and is_sharp(stray.size, stray.peak, stray.last, @rate)
+}
 
-  (whole, half) = (level(burst, @center), burst.size / 2)
-  if whole < min_contrast * @level { return false }
-  ends = [burst.first_items(rate / 4000), burst.last_items(rate / 4000)]
-  is_white = 3 * roughness(burst) > 4 * mean_step(burst)
-  if is_white and ends.all(end => 2.0 * level(end, @center) > whole) { return true }
+fn Side.stands_out(self, stray: Stray) -> Bool { stray.peak > min_contrast * @level }
 
-  // A voice swings both ways, where a click leaps to one side and stays there or dies away.
-  is_flat = level(burst, mean(burst)) <= 2.0 * @level
+// Whether one step into or within `burst` goes half of the way to its `peak`.
+fn Side.leaps_into(self, burst: [i16], peak: F64) -> Bool {
+  2.0 * F64(largest_step(@sound.last_items(1) + burst)) >= peak
+}
+
+// Whether `burst`, which strays as far as `peak`, is a fault between this hiss and more of it. The
+// longer it is, the more else it could be.
+fn Side.is_tick_in_hiss(self, burst: [i16], after: [i16], peak: F64) -> Bool {
+  @returns_to_hiss(after, peak)
+    and (burst.size < max(@rate / 2000, 6) or not @meets_dropout(burst, after))
+    and (burst.size < samples_in(scrap_ms, @rate) or @is_unlike_voice(burst))
+}
+
+// Whether the sound `after` a burst is no louder than this hiss, and both are far below its `peak`.
+fn Side.returns_to_hiss(self, after: [i16], peak: F64) -> Bool {
+  level(after, @center) <= max_hiss_change * @level
+    and peak >= min_peak * level(@sound + after, @center)
+}
+
+// Whether a burst may be a dropout itself, or the sound that one cut short. Then it, or what comes
+// `after` it, is stiller than the hiss.
+fn Side.meets_dropout(self, burst: [i16], after: [i16]) -> Bool {
+  2 * median_step(burst) < median_step(@sound)
+    or max_hiss_change * level(after, mean(after)) < @level
+}
+
+// Whether a burst is far above the hiss, and has a shape that no scrap of the voice has.
+fn Side.is_unlike_voice(self, burst: [i16]) -> Bool {
+  level(burst, @center) >= min_contrast * @level
+    and (@is_switched_noise(burst)
+      or (burst.size < samples_in(max_brief_ms, @rate) and @is_one_sided(burst)))
+}
+
+// Whether a burst is white noise that has over half of its level at both ends.
+fn Side.is_switched_noise(self, burst: [i16]) -> Bool {
+  ends = [burst.first_items(@rate / 4000), burst.last_items(@rate / 4000)]
+  3 * roughness(burst) > min_white_thirds * mean_step(burst)
+    and ends.all(end => 2.0 * level(end, @center) > level(burst, @center))
+}
+
+// A voice swings both ways, where a click leaps to one side and stays there or dies away.
+fn Side.is_one_sided(self, burst: [i16]) -> Bool {
+  half = burst.size / 2
+  is_flat = level(burst, mean(burst)) <= max_flat_level * @level
   dies = level(burst[..half], @center) > min_decay * level(burst[half..], @center)
-  burst.size < samples_in(max_brief_ms, rate)
-    and (is_flat or (dies and 2.5 * (mean(burst) - @center).abs() > whole))
+  is_flat or (dies and max_swing * (mean(burst) - @center).abs() > level(burst, @center))
 }
