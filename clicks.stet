@@ -2,7 +2,7 @@
 // predicts.
 
 import ./departures { Departures, level_blocks, mean_error }
-import ./durations { SampleRate, max_brief_ms, max_burst_ms, samples_in }
+import ./durations { SampleRate, max_brief_ms, max_burst_ms, samples_in, samples_in_micros }
 import ./fades { is_faded }
 import ./interpolation { Unsolvable, interpolate }
 import ./offsets { own_level }
@@ -15,12 +15,22 @@ import ./steps { roughness }
 // How much of the recording each predictor is learned from and searches.
 const passage_ms = 40
 
+// A predictor reaches back this many samples and this much time more, up to a limit. That's enough
+// for the resonances of the mouth, but too little to learn a click by heart.
+const base_order = 8
+const order_us = 500
+const max_order = 48
+
 // A burst that isn't brief is taken for a consonant if its first third is this many times as loud
 // as its last.
 const max_decay = 3.0
 
 // A click goes on while its errors are this many times the usual, which noise seldom reaches.
 const edge_ratio = 5.0
+
+// Its errors may dip below that for this long, or for this many samples if that's more.
+const lull_us = 250
+const min_lull = 3
 
 // How far apart the pulses of a voice can be, when it's low and creaky.
 const flank_ms = 25
@@ -35,6 +45,9 @@ pub const sure_ratio = 4.0
 
 // Even then it may be a pulse, if it's no more than this many times one in its flanks.
 const pulse_spread = 1.5
+
+// What a pulse puts off lasts longer than this.
+const min_pulse_us = 500
 
 // The longest that a click is made, in looking for the end of its tail.
 const max_tailed_ms = 3
@@ -127,8 +140,9 @@ fn goes_on_more_smoothly(passage: [i16], after: [i16]) -> Bool {
     and roughness(passage) > 2 * roughness(after)
 }
 
-// This order is enough for the resonances of the mouth, but too low to learn a click by heart.
-pub fn search_order(rate: SampleRate) -> Size { min(8 + rate / 2000, 48) }
+pub fn search_order(rate: SampleRate) -> Size {
+  min(base_order + samples_in_micros(order_us, rate), max_order)
+}
 
 fn learn(sound: [F64], states: [State], passage: Span, rate: SampleRate) -> Predictor {
   require states.size == sound.size, passage.end <= sound.size
@@ -199,7 +213,7 @@ fn Search.burst_around(self, trigger: Size, edge: F64) -> Burst {
   claim trigger < result.calm <= @sound.size
 
   (forward, backward) = (@departures.forward[..], @departures.backward[..])
-  lull = max(@rate / 4000, 3)
+  lull = max(samples_in_micros(lull_us, @rate), min_lull)
 
   var start = trigger
   for at in reverse max(trigger - samples_in(1, @rate), 0)..trigger {
@@ -332,7 +346,7 @@ fn Search.is_pulse(self, burst: Burst, click: Span) -> Bool {
   })
 
   wave = @sound.slice(click.start - 2, click.end + 2) else return false
-  click.size() > @rate / 2000 and is_like_flanks and is_gradual(wave)
+  click.size() > samples_in_micros(min_pulse_us, @rate) and is_like_flanks and is_gradual(wave)
 }
 
 // Whether the steepest step of a wave has one beside it that goes a quarter as far the same way.

@@ -2,13 +2,19 @@
 // apart, since a low voice moves little from one sample to the next, and hiss moves a lot.
 // Each level is measured from the offset that the hiss rests on.
 
-import ./durations { SampleRate, samples_in }
+import ./durations { SampleRate, samples_in, samples_in_micros }
 import ./edges { Edge, hiss_crest, hiss_swell }
 import ./levels { energy, level, level_of, mean }
 import ./offsets { is_likely_offset, offset_of, own_level }
 import ./states { Span, State, mark_span, only_adds }
 
 const min_gap_ms = 2
+
+// How far apart the places are at which a gap is looked for.
+const stride_us = 500
+
+// Anything that stays at zero for less time than this may be the voice crossing it.
+const min_zeros_us = 500
 
 // How much of the sound on each side a gap is compared with.
 const side_ms = 10
@@ -25,7 +31,7 @@ pub fn mark_cuts(samples: [i16], edit states: [State], rate: SampleRate) {
   claim only_adds(old states, states, :dropout)
 
   // Even the shortest gap holds a whole seed, which starts less than a stride into it.
-  stride = rate / 2000
+  stride = samples_in_micros(stride_us, rate)
   seed_size = samples_in(min_gap_ms, rate) - stride
   side = samples_in(side_ms, rate).round_up(stride) + stride
   var side_energy = 0.0, side_total = 0.0, judged_to = 0, judged_level = 0.0
@@ -123,8 +129,7 @@ fn with_zeros(samples: [i16], gap: Span, hiss: F64, rate: SampleRate) -> Span {
   (start, end) =
     (run_around(samples, gap.start, hiss, 0.0).start, run_around(samples, gap.end, hiss, 0.0).end)
 
-  // Anything briefer may be the voice crossing zero.
-  shortest = rate / 2000
+  shortest = samples_in_micros(min_zeros_us, rate)
   Span {
     start: if gap.start - start >= shortest { start } else { gap.start },
     end: if end - gap.end >= shortest { end } else { gap.end },

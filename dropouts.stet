@@ -2,13 +2,18 @@
 // errors only show their edges, since nothing is easier to predict than silence.
 
 import ./cuts
-import ./durations { SampleRate, samples_in }
+import ./durations { SampleRate, samples_in, samples_in_micros }
 import ./edges { Edge }
 import ./states { Span, State, mark_span, only_adds, steady_run }
 import ./steps { mean_step, median_step, smallest_step, step_to }
 
 // How much of the sound on each side a run is compared with.
 const side_ms = 4
+
+// A dropout lasts at least this long, and has at least this many samples. Anything shorter is left
+// to be found as a click.
+const min_run_us = 500
+const min_run_size = 6
 
 // Sound whose steps are smaller than this repeats its samples naturally.
 const min_lively_step = 3
@@ -39,8 +44,9 @@ pub fn mark_dropouts(samples: [i16], edit states: [State], rate: SampleRate) {
   mark_hissing_runs(samples, edit states, rate)
 }
 
-// Anything shorter is left to be found as a click.
-fn min_length(rate: SampleRate) -> Size { max(rate / 2000, 6) }
+pub fn min_length(rate: SampleRate) -> Size {
+  max(samples_in_micros(min_run_us, rate), min_run_size)
+}
 
 fn side_before(samples: [i16], at: Size, rate: SampleRate) -> [i16] {
   require at <= samples.size

@@ -12,3 +12,8 @@ pub const max_burst_ms = 30
 
 // Returns how many whole samples fit in a number of milliseconds.
 pub fn samples_in(milliseconds: u16, rate: SampleRate) -> Size { Int(milliseconds) * rate / 1000 }
+
+// The same for a number of microseconds. The name of such a time ends in `_us`.
+pub fn samples_in_micros(microseconds: u16, rate: SampleRate) -> Size {
+  Int(microseconds) * rate / 1_000_000
+}

@@ -1,7 +1,7 @@
 // Tells a sound that was cut off from one that faded, where it meets a stretch of hiss.
 
 import math
-import ./durations { SampleRate, max_brief_ms, samples_in }
+import ./durations { SampleRate, max_brief_ms, samples_in, samples_in_micros }
 import ./levels { level, min_level }
 import ./offsets { offset_of }
 import ./steps { mean_step, smallest_step }
@@ -23,6 +23,9 @@ const leap_divisor = 8.0
 const match_ms = 5
 const max_period_ms = 20
 const min_correlation = 0.7
+
+// How much of the sound next to the gap gives the level that it ends at.
+const final_us = 500
 
 // How much of a sound with no period gives its level.
 const noise_ms = 10
@@ -83,7 +86,7 @@ pub fn Edge.fades(self) -> Bool {
 fn Edge.final_levels(self) -> (F64, F64) {
   // A voice may be cut as it crosses zero or in a lull, so it's compared with the same part of
   // another period.
-  size = @rate / 2000
+  size = samples_in_micros(final_us, @rate)
   if @level_a_period_away(size) is some(other) {
     return (level(@sound.first_items(size), @offset), other)
   }

@@ -2,7 +2,7 @@
 // pause, but a fault switches on and off at full strength.
 
 import math
-import ./durations { SampleRate, samples_in }
+import ./durations { SampleRate, samples_in, samples_in_micros }
 import ./offsets { offset_near }
 import ./states { Span }
 
@@ -14,6 +14,10 @@ const min_pause_contrast = 4.0
 
 // How much of the pause gives its level. The rest may hold the foot of a fade.
 const quiet_ms = 2
+
+// Sizes are averaged over this time, which is one sample at the lowest rate. That makes the odds
+// and the work about the same at every rate.
+const cell_us = 125
 
 // No level counts as lower than the error of rounding a sample.
 const min_size = 0.5
@@ -66,8 +70,7 @@ fn fade_odds(outside: [F64], inside: [F64], rate: SampleRate) -> F64 {
   fade = samples_in(fade_ms, rate)
   rise = outside + inside.first_items(min(2 * inside.size / 3, 2 * fade))
 
-  // Averaging down to the lowest rate makes the odds and the work about the same at every rate.
-  cell = rate / 8000
+  cell = samples_in_micros(cell_us, rate)
   sizes = rise.chunks(cell).map(part => mean(part))
 
   // A brief sound that fades has reached its mean level by its middle.

@@ -3,7 +3,7 @@
 // the speech. That can take in a pulse of the voice too, so what's found here is only suspected.
 
 import math
-import ./durations { SampleRate, max_brief_ms, samples_in }
+import ./durations { SampleRate, max_brief_ms, samples_in, samples_in_micros }
 import ./states { Span }
 import ./steps { Step, largest_step, step_to }
 
@@ -24,6 +24,9 @@ const min_contrast = 2.5
 
 // ...and it's likely to be a click if it's this many times all those within reach.
 const likely_contrast = 3
+
+// Likely suspects with less than this time between them are made into one.
+const likely_gap_us = 500
 
 // Clicks can be told apart if they have this many steps of the speech between them.
 const min_gap = 3
@@ -52,7 +55,7 @@ pub spec fn are_within(suspects: [Suspect], size: Int) -> Bool {
   every suspect in suspects { suspect.span.end <= size }
 }
 
-// Returns the suspects in order. Likely ones within half a millisecond are made into one.
+// Returns the suspects in order.
 pub fn find_suspects(samples: [i16], rate: SampleRate) -> List<Suspect> {
   claim are_within(result, samples.size)
 
@@ -60,9 +63,8 @@ pub fn find_suspects(samples: [i16], rate: SampleRate) -> List<Suspect> {
   var steps = List.filled(samples.size, u16(0)), spans = List<Span>()
   for at in 1..samples.size { steps[at] = u16(step_to(samples, at)) }
 
-  // A dense crackle is taken whole, since few of its clicks can be told apart. The gap is too
-  // short to join those that are a millisecond apart.
-  spans += set_aside_clusters(edit steps, rate / 1500, samples_in(max_brief_ms, rate), rate)
+  // A dense crackle is taken whole, since few of its clicks can be told apart.
+  spans += set_aside_clusters(edit steps, dense_gap(rate), samples_in(max_brief_ms, rate), rate)
   for at in 1..samples.size {
     if steps[at] < min_step { continue }
     if click_at(samples, steps, at) is some(leaps) { spans.push(set_aside(edit steps, leaps)) }
@@ -70,7 +72,8 @@ pub fn find_suspects(samples: [i16], rate: SampleRate) -> List<Suspect> {
 
   spans += set_aside_clusters(edit steps, flank_size(rate) + max_size, 0, rate)
   suspects = spans.map(span => Suspect { span, is_likely: is_likely(samples, steps, span, rate) })
-  likely = joined(suspects.filter(suspect => suspect.is_likely), rate / 2000)
+  likely =
+    joined(suspects.filter(suspect => suspect.is_likely), samples_in_micros(likely_gap_us, rate))
   joined(likely + suspects.filter(suspect => not suspect.is_likely), min_gap + 1)
 }
 
@@ -189,6 +192,10 @@ fn cluster_of(steps: [u16], run: Span, rate: SampleRate) -> Leaps? {
 
   Leaps { span, calm: largest_beside(steps, span, flank) }
 }
+
+// The leaps of a dense crackle are less than two thirds of a millisecond apart. That's too short to
+// join clicks that are a millisecond apart, which have to be mended one by one.
+fn dense_gap(rate: SampleRate) -> Size { samples_in(2, rate) / 3 }
 
 fn flank_size(rate: SampleRate) -> Size { max(samples_in(1, rate), min_flank) }
 

@@ -1,12 +1,16 @@
 // Finds square clicks, where the wave leaps off course and then leaps back. Prediction errors only
 // show the two leaps, and rebuilding the second would carry the click on into the sound after it.
 
-import ./durations { SampleRate, samples_in }
+import ./durations { SampleRate, samples_in, samples_in_micros }
 import ./states { Span, State, mark_span, only_adds }
 import ./steps { largest_step, mean_step, step_to }
 
 // How far apart a square's two leaps can be.
 pub const max_square_ms = 3
+
+// A square that's briefer than this, or has fewer samples, is found whole by its errors.
+const min_square_us = 250
+const min_square_size = 4
 
 // A smaller leap does little harm, and may be a step or two of coarse samples.
 const min_leap = 600
@@ -41,8 +45,7 @@ fn square_from(samples: [i16], start: Size, threshold: F64, rate: SampleRate) ->
     back = Int(samples[end]) - samples[end - 1]
     if 2 * back.abs() < leap.abs() { continue }
 
-    // A briefer one is found whole by its errors.
-    is_square = end - start >= max(rate / 4000, 4)
+    is_square = end - start >= max(samples_in_micros(min_square_us, rate), min_square_size)
       and 4 * (leap + back).abs() <= leap.abs()
       and is_calm(samples[start..end], leap, threshold)
       and is_calm(samples[end..].first_items(side), leap, threshold)

@@ -3,11 +3,17 @@
 // would split a dropout in two, and two would make a dropout of the pause between them.
 
 import ./clicks { sure_ratio }
-import ./durations { SampleRate, max_brief_ms, samples_in }
+import ./dropouts
+import ./durations { SampleRate, max_brief_ms, samples_in, samples_in_micros }
 import ./levels { energy, level, mean, min_level }
 import ./offsets { own_level }
 import ./states { Span, State, mark_span, only_adds }
 import ./steps { is_noise, largest_step, mean_step, median_step, roughness, smallest_step }
+
+// How much sound a tick is compared with, and the fewest samples. Even the shortest gap has that
+// much on one side of it.
+const side_us = 500
+const min_side_size = 8
 
 // A sample strays from a sound if it's this many times that sound's level from its center.
 const min_stray = 4.0
@@ -18,6 +24,12 @@ const min_peak = 5.0
 // In a voice, or right next to one, a tick has to stray this far.
 const min_contrast = 12.0
 
+// A tick in a voice is briefer than this, or it may be a pulse.
+const max_in_voice_us = 500
+
+// A sharp tick is no longer than this, which is one sample at the lowest rate.
+const max_sharp_us = 125
+
 // A louder noise is a consonant, and not hiss.
 const max_hiss = 200.0
 
@@ -27,8 +39,10 @@ const max_hiss_change = 2.5
 // From this length on, what's between two stretches of hiss may be a scrap of the voice.
 const scrap_ms = 1
 
-// Noise that switches on and off is a tick up to this length.
+// Noise that switches on and off is a tick up to this length. It has switched if it's already loud
+// within this time of each end.
 const max_noise_ms = 8
+const switch_us = 250
 
 // Noise is white if its roughness is over this many thirds of its mean step. For pure white noise
 // it's about five.
@@ -119,7 +133,7 @@ fn is_click(
 
 // Whether a tick is very brief, and still has half of its `height` at its `last` sample.
 fn is_sharp(size: Size, height: F64, last: F64, rate: SampleRate) -> Bool {
-  size <= rate / 8000 and 2.0 * last >= height
+  size <= samples_in_micros(max_sharp_us, rate) and 2.0 * last >= height
 }
 
 // `sound` is in the reverse order of `states` if `is_backward`.
@@ -152,8 +166,7 @@ fn erase_ticks(edit sound: [i16], states: [State], is_backward: Bool, rate: Samp
   }
 }
 
-// How much sound a tick is compared with. Even the shortest gap has that much on one side of it.
-fn side_size(rate: SampleRate) -> Size { max(rate / 2000, 8) }
+fn side_size(rate: SampleRate) -> Size { max(samples_in_micros(side_us, rate), min_side_size) }
 
 // The sound just before a sample that strays from it. Its level is measured from its center.
 type Side { sound: [i16], center: F64, level: F64, is_hiss: Bool, rate: SampleRate }
@@ -183,7 +196,12 @@ fn Side.tick_size(self, rest: [i16]) -> Size? {
 fn Side.stray_in(self, rest: [i16]) -> Stray? {
   claim result is not some(stray) or stray.size <= rest.size
 
-  longest = if @is_hiss { samples_in(max_noise_ms, @rate) } else { @rate / 2000 }
+  longest = if @is_hiss {
+    samples_in(max_noise_ms, @rate)
+  } else {
+    samples_in_micros(max_in_voice_us, @rate)
+  }
+
   var stray = Stray {}
   for at, sample in rest {
     distance = (F64(sample) - @center).abs()
@@ -219,7 +237,7 @@ fn Side.leaps_into(self, burst: [i16], peak: F64) -> Bool {
 // longer it is, the more else it could be.
 fn Side.is_tick_in_hiss(self, burst: [i16], after: [i16], peak: F64) -> Bool {
   @returns_to_hiss(after, peak)
-    and (burst.size < max(@rate / 2000, 6) or not @meets_dropout(burst, after))
+    and (burst.size < dropouts.min_length(@rate) or not @meets_dropout(burst, after))
     and (burst.size < samples_in(scrap_ms, @rate) or @is_unlike_voice(burst))
 }
 
@@ -245,7 +263,8 @@ fn Side.is_unlike_voice(self, burst: [i16]) -> Bool {
 
 // Whether a burst is white noise that has over half of its level at both ends.
 fn Side.is_switched_noise(self, burst: [i16]) -> Bool {
-  ends = [burst.first_items(@rate / 4000), burst.last_items(@rate / 4000)]
+  size = samples_in_micros(switch_us, @rate)
+  ends = [burst.first_items(size), burst.last_items(size)]
   3 * roughness(burst) > min_white_thirds * mean_step(burst)
     and ends.all(end => 2.0 * level(end, @center) > level(burst, @center))
 }
