@@ -4,13 +4,15 @@
 import ./departures { Departures, level_blocks, mean_error }
 import ./durations { SampleRate, max_brief_ms, max_burst_ms, samples_in, samples_in_micros }
 import ./fades { is_faded }
-import ./interpolation { Unsolvable, interpolate }
 import ./offsets { own_level }
 import ./predictor { Predictor }
-import ./spikes { fault_in, is_smooth, peak, spikes_in }
+import ./spikes { fault_in, is_smooth, peak, spikes_in, trial_of }
 import ./squares { max_square_ms }
 import ./states { Span, State, intact_spans, mark_span, only_adds }
 import ./steps { roughness }
+
+// How many times the usual error a click has to be, unless the settings say otherwise.
+pub const default_threshold = 10.0
 
 // How much of the recording each predictor is learned from and searches.
 const passage_ms = 40
@@ -377,17 +379,10 @@ fn Search.is_cut_word(self, burst: Burst, tail: F64) -> Bool {
 // A click may trail off too smoothly to show in the errors. So this lengthens a span until
 // replacing it would leave no error above `edge`, and returns none if no short span does.
 fn Search.with_tail(self, span: Span, edge: F64) -> Span? {
-  order = @predictor.order()
-  if span.start < order { return none }
-
   var size = span.size()
   while size <= samples_in(max_tailed_ms, @rate) {
-    var trial = copy try @sound.slice(span.start - order, span.start + size + order)
-    interpolate(edit trial, List.filled_by(size, i => order + i), @predictor) catch Unsolvable {} {
-      return none
-    }
-
-    if @predictor.forward_errors(trial)[order..].all(error => error.abs() <= edge) {
+    trial = try trial_of(@sound, Span { ..span, end: span.start + size }, @predictor)
+    if @predictor.forward_errors(trial)[@predictor.order()..].all(error => error.abs() <= edge) {
       // What's left of a tail is faint by now, and as much again takes it out of hearing.
       end = span.start + size + (size - span.size())
       return Span { start: span.start, end: min(end, @sound.size) }

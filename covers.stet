@@ -8,6 +8,7 @@ import ./durations { SampleRate }
 import ./interpolation { Unsolvable, interpolate }
 import ./leaps { max_size }
 import ./predictor { Predictor }
+import ./rounding { nearest_sample }
 import ./spikes { fault_in, peak }
 import ./states { Span, State, intact_spans, mark_span }
 import ./steps { step_to }
@@ -49,7 +50,7 @@ pub fn cover_all(samples: [i16], suspects: [Span], rate: SampleRate) -> (List<i1
   }
 
   speech = passage.sound[passage.lead..passage.lead + samples.size]
-  (speech.map(value => i16(value.round().to_int_clamped(-32_768, 32_767))), all)
+  (speech.map(value => nearest_sample(value)), all)
 }
 
 // Returns the samples that may be off. A tail's steps can be too small to be part of a suspect, and

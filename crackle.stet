@@ -2,10 +2,11 @@
 // are covered before other damage is looked for. Otherwise they'd raise the usual prediction error
 // until none of them stood out, or run together into one long click.
 
-import ./clicks { search_order }
+import ./clicks { default_threshold, search_order }
 import ./covers { Cover }
 import ./durations { SampleRate, max_brief_ms, samples_in }
 import ./leaps { Suspect, leap_of, max_size, min_leap, reach_ms }
+import ./rounding { nearest_sample }
 import ./states { Span, State, damaged_spans, intact_spans, mark_span, only_adds }
 import ./steps { Step, largest_step }
 
@@ -13,9 +14,8 @@ import ./steps { Step, largest_step }
 const passage_ms = 40
 
 // A leap of four times the speech's largest step has to be found, and the rest allows for error in
-// estimating what it hid. A `click_threshold` above the usual raises that in proportion.
+// estimating what it hid. A `click_threshold` above the default raises that in proportion.
 const min_contrast = 3.5
-const usual_threshold = 10.0
 
 // A click comes back to within this share of its leap, where a thump or an edge doesn't.
 const max_shift = 1.0 / 3.0
@@ -58,7 +58,7 @@ pub fn find_plain_clicks(samples: [i16], threshold: F64, rate: SampleRate) -> Li
   claim are_within(result, samples.size)
 
   suspects = leaps.find_suspects(samples, rate)
-  contrast = min_contrast * max(threshold / usual_threshold, 1.0)
+  contrast = min_contrast * max(threshold / default_threshold, 1.0)
 
   // Covering takes time, so a passage is passed over unless it's near a lead.
   leads = leads_among(samples, suspects, rate)
@@ -285,8 +285,7 @@ fn bridge(edit sound: [i16], span: Span) {
   if wave.size() == 0 { return }
   (from, to) = (F64(sound[wave.start]), F64(sound[wave.end - 1]))
   for i, edit sample in sound[span.start..span.end] {
-    value = from + (to - from) * F64(i + 1) / F64(span.size() + 1)
-    sample = i16(value.round().to_int_clamped(-32_768, 32_767))
+    sample = nearest_sample(from + (to - from) * F64(i + 1) / F64(span.size() + 1))
   }
 }
 

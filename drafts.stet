@@ -28,7 +28,7 @@ pub fn Draft.new(
 
   // A repair measures the recorder's offset from all the sound near it, so the editor's clicks and
   // dropouts are silenced. What was found stays, so that it's rebuilt as it is with no marks.
-  silence = i16(intact_offset(recorded, states).to_int_clamped(-32_768, 32_767))
+  silence = nearest_sample(intact_offset(recorded, states))
   var samples = List.filled_by(recorded.size, at => {
     if found[at] == :intact and states[at] is :click | :dropout { silence } else { recorded[at] }
   })

@@ -5,7 +5,7 @@
 import math
 import ./durations { SampleRate, max_brief_ms, samples_in, samples_in_micros }
 import ./states { Span }
-import ./steps { Step, largest_step, step_to }
+import ./steps { Step, largest_step, rise_to, step_to }
 
 // A plain click has up to this many samples, and so one more step.
 pub const max_size = 4
@@ -126,11 +126,6 @@ fn leaves_slope(samples: [i16], span: Span, at: Size) -> Bool {
   slope = beside.sum(other => rise_to(samples, other)) / beside.size
   leap = (rise_to(samples, at) - slope).abs()
   beside.all(other => stands_out(leap, (rise_to(samples, other) - slope).abs()))
-}
-
-// The step to the sample at `at`, with its sign. It's 0 outside the recording.
-fn rise_to(samples: [i16], at: Int) -> Int {
-  if 1 <= at < samples.size { Int(samples[at]) - samples[at - 1] } else { 0 }
 }
 
 // Sets aside the clusters of over `shortest` steps, whose leaps are less than `gap` apart.

@@ -4,6 +4,7 @@
 must not panic
 
 import ./choices { Choices }
+import ./clicks { default_threshold }
 import ./crackle
 import ./durations { SampleRate }
 import ./rebuilding
@@ -54,7 +55,7 @@ export fn default_settings(sample_rate: Int) -> Settings {
     sample_rate,
     max_length: sample_rate / 100,
     clip_level: none,
-    click_threshold: 10.0,
+    click_threshold: default_threshold,
     peak_level: none,
   }
 }

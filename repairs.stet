@@ -7,6 +7,7 @@ import ./choices { Choices, EditorMark, Scope, is_asked_for, is_partly_under, is
 import ./durations { SampleRate, samples_in }
 import ./offsets { intact_offset }
 import ./rebuilding
+import ./rounding { nearest_sample }
 import ./states { Span, State, are_apart, damaged_spans }
 
 // A stretch that mixes kinds counts as a dropout if it has one, and otherwise as a click.

@@ -84,22 +84,25 @@ fn is_spike(sound: [F64], spike: Span, predictor: Predictor, least: F64) -> Bool
     >= max(min_contrast * outside, least)
 }
 
+// Returns `span` as it would be replaced, with `predictor.order()` samples of sound on each side.
+// Returns none if there aren't so many, or if it can't be solved for.
+pub fn trial_of(sound: [F64], span: Span, predictor: Predictor) -> List<F64>? {
+  claim result is not some(trial)
+    or (span.end <= sound.size and trial.size == span.size() + 2 * predictor.order())
+
+  order = predictor.order()
+  var trial = copy try sound.slice(span.start - order, span.end + order)
+  holes: List<Size> = List.filled_by(span.size(), i => order + i)
+  interpolate(edit trial, holes, predictor) catch Unsolvable {} { return none }
+  trial
+}
+
 // Returns what replacing `span` would take out of the sound, if there's enough sound around it.
 pub fn fault_in(sound: [F64], span: Span, predictor: Predictor) -> List<F64>? {
   claim result is not some(fault) or fault.size == span.size()
 
-  order = predictor.order()
-  recorded = try sound.slice(span.start - order, span.end + order)
-  var trial = copy recorded
-  interpolate(
-    edit trial,
-    List.filled_by(span.size(), i => order + i),
-    predictor,
-  ) catch Unsolvable {} {
-    return none
-  }
-
-  List.filled_by(span.size(), i => recorded[order + i] - trial[order + i])
+  trial = try trial_of(sound, span, predictor)
+  List.filled_by(span.size(), i => sound[span.start + i] - trial[predictor.order() + i])
 }
 
 // Whether a fault could be a piece of the voice, with no spikes or noise in it.

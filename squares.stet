@@ -3,7 +3,7 @@
 
 import ./durations { SampleRate, samples_in, samples_in_micros }
 import ./states { Span, State, mark_span, only_adds }
-import ./steps { largest_step, mean_step, step_to }
+import ./steps { largest_step, mean_step, rise_to, step_to }
 
 // How far apart a square's two leaps can be.
 pub const max_square_ms = 3
@@ -39,10 +39,10 @@ fn square_from(samples: [i16], start: Size, threshold: F64, rate: SampleRate) ->
   require 1 <= start < samples.size
   claim result is not some(square) or square.end <= samples.size
 
-  (leap, side) = (Int(samples[start]) - samples[start - 1], samples_in(1, rate))
+  (leap, side) = (rise_to(samples, start), samples_in(1, rate))
   if not is_calm(samples[..start].last_items(side), leap, threshold) { return none }
   for end in start + 1..min(start + samples_in(max_square_ms, rate) + 1, samples.size) {
-    back = Int(samples[end]) - samples[end - 1]
+    back = rise_to(samples, end)
     if 2 * back.abs() < leap.abs() { continue }
 
     is_square = end - start >= max(samples_in_micros(min_square_us, rate), min_square_size)

@@ -4,11 +4,17 @@
 // The distance between two samples.
 pub type Step = Int where 0 <= it <= 65_535
 
-// Returns the size of the step from the sample before `at` to the one at it.
+// Returns the step from the sample before `at` to the one at it, with its sign. It's 0 outside the
+// recording.
+pub fn rise_to(samples: [i16], at: Int) -> Int {
+  if 1 <= at < samples.size { Int(samples[at]) - samples[at - 1] } else { 0 }
+}
+
+// Returns the size of that step.
 pub fn step_to(samples: [i16], at: Size) -> Step {
   require 1 <= at < samples.size
 
-  (Int(samples[at]) - samples[at - 1]).abs()
+  rise_to(samples, at).abs()
 }
 
 // Returns 0 if there are no steps.

@@ -5,8 +5,9 @@ import ./decays { Decay, centered }
 import ./dropouts
 import ./durations { SampleRate, samples_in }
 import ./levels { mean }
+import ./rounding { nearest_sample }
 import ./states { Span, State, damaged_spans, mark_span, only_adds, steady_run }
-import ./steps { mean_step, step_to }
+import ./steps { mean_step, rise_to, step_to }
 import ./ticks
 
 // A leap of 2,000 has to be found, and the voice may be moving the other way.
@@ -88,7 +89,7 @@ pub fn leveled(samples: [i16], thumps: [Thump]) -> List<i16>? {
     for at in thump.start..samples.size {
       swing = thump.decay.after(at - thump.start).round()
       if swing == 0.0 { break }
-      sound[at] = i16((F64(sound[at]) - swing).to_int_clamped(-32_768, 32_767))
+      sound[at] = nearest_sample(F64(sound[at]) - swing)
     }
   }
 
@@ -124,7 +125,7 @@ fn leaps_off_center(samples: [i16], at: Size, rate: SampleRate) -> Bool {
   // It takes some sound on both sides to tell a thump from a change of offset.
   side = samples_in(side_ms, rate)
   if min(at, samples.size - at) < side / 2 { return false }
-  (before, leap) = (samples[..at].last_items(side), leap_to(samples, at))
+  (before, leap) = (samples[..at].last_items(side), F64(rise_to(samples, at)))
 
   // Loud noise is full of leaps, but they seldom land beyond all that came before, as a thump does.
   is_in_noise = leap.abs() < noise_leap * F64(mean_step(before.last_items(noise_size)))
@@ -157,14 +158,8 @@ fn decay_from(samples: [i16], at: Size, rate: SampleRate) -> Decay? {
   }
 
   is_thump = min_fall_ms <= 1000.0 * decay.fall / F64(rate) <= max_fall_ms
-    and explains(decay, leap_to(samples, at), before, rest.first_items(size))
+    and explains(decay, F64(rise_to(samples, at)), before, rest.first_items(size))
   if is_thump { decay } else { none }
-}
-
-fn leap_to(samples: [i16], at: Size) -> F64 {
-  require 1 <= at < samples.size
-
-  F64(samples[at]) - F64(samples[at - 1])
 }
 
 // Whether a decay accounts for a leap, and leaves a much fainter sound that could be speech.
