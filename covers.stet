@@ -5,16 +5,21 @@ import math
 import ./clicks { search_order }
 import ./departures { min_error }
 import ./durations { SampleRate }
-import ./interpolation { Unsolvable, interpolate }
+import ./interpolation { Unsolvable }
 import ./leaps { max_size }
+import ./passages { Passage }
 import ./predictor { Predictor }
 import ./rounding { nearest_sample }
 import ./spikes { fault_in, peak }
-import ./states { Span, State, intact_spans, mark_span }
+import ./states { Span, State, mark_span }
 import ./steps { step_to }
 
 // The first predictor has to learn from any tails that the suspects' leaps didn't show.
 const rounds = 2
+
+// The sound between close clicks is too brief to learn much from, so in each round the passage is
+// filled in again, with what's learned once they're gone.
+const fills = 2
 
 // A sample is off if replacing it takes away an error of this many times the usual.
 const min_error_ratio = 4.0
@@ -35,22 +40,28 @@ pub fn cover_all(samples: [i16], suspects: [Span], rate: SampleRate) -> (List<i1
   claim result.0.size == samples.size and result.1.size == suspects.size
   claim are_within(result.1, samples.size)
 
-  var passage = Passage.new(samples, rate)
   var all = suspects.map(span => Cover { span: first_guess(samples, span) })
+  var speech = List<i16>()
   for _ in 0..rounds {
     guesses = all.map(cover => cover.span)
-    predictor = passage.fill(all) catch Unsolvable {} { return (copy samples, all) }
+    var passage = passage_of(samples, all, rate)
+    predictor = passage.fill(search_order(rate), fills) catch Unsolvable {} {
+      return (copy samples, all)
+    }
+
     for i, span in suspects {
       if span.size() > max_size { continue }
-      if passage.refit(span, predictor) is some(cover) { all[i] = cover }
+      if refit(edit passage, span, predictor) is some(cover) { all[i] = cover }
     }
+
+    speech =
+      passage.sound[passage.inside.start..passage.inside.end].map(value => nearest_sample(value))
 
     // Another round would give the same answers.
     if all.map(cover => cover.span) == guesses { break }
   }
 
-  speech = passage.sound[passage.lead..passage.lead + samples.size]
-  (speech.map(value => nearest_sample(value)), all)
+  (speech, all)
 }
 
 // Returns the samples that may be off. A tail's steps can be too small to be part of a suspect, and
@@ -75,54 +86,36 @@ fn first_guess(samples: [i16], suspect: Span) -> Span {
   suspect
 }
 
-// A working copy of what was `recorded`. It has `lead` unknown samples beyond each end, so that a
-// suspect there can be judged like any other.
-type Passage { recorded: List<F64>, sound: List<F64>, order: Size, lead: Size }
-  where sound.size == recorded.size + 2 * lead
+// Returns a passage in which the samples of the covers are to be replaced. It has enough unknown
+// samples beyond each end that a suspect there can be judged like any other.
+fn passage_of(samples: [i16], all: [Cover], rate: SampleRate) -> Passage {
+  proved require are_within(all, samples.size)
+  claim result.inside.size() == samples.size
 
-fn Passage.new(samples: [i16], rate: SampleRate) -> Passage {
-  order = search_order(rate)
-  (recorded, lead) = (samples.map(sample => F64(sample)), 2 * order)
-  Passage { recorded, sound: List.filled(samples.size + 2 * lead, 0.0), order, lead }
-}
-
-// Replaces the samples of the covers, and returns the predictor that it used. The sound between
-// close clicks is too brief to learn much from, so that's learned again once they're filled in.
-fn Passage.fill(edit self, all: [Cover]) -> Predictor fails Unsolvable {
-  proved require are_within(all, @recorded.size)
-
-  var states = List.filled(@recorded.size, State.intact), holes = List<Size>()
+  var states = List.filled(samples.size, State.intact)
   for cover in all { mark_span(edit states, cover.span, :click) }
-  unknown = List.filled(@lead, State.dropout)
-  for at, state in unknown + states + unknown {
-    if state != :intact { holes.push(at) }
-  }
-
-  inside = Span { start: @lead, end: @lead + @recorded.size }
-  @sound[inside.start..inside.end].copy_from(@recorded)
-  interpolate(edit @sound, holes, Predictor.learn(@recorded, intact_spans(states), @order))
-  predictor = Predictor.learn(@sound, [inside], @order)
-  interpolate(edit @sound, holes, predictor)
-  predictor
+  margin = 2 * search_order(rate)
+  Passage(samples, states, margin, margin)
 }
 
 // Puts back what was recorded around a suspect, and replaces just the samples that are off.
 // Returns none if they can't be solved for.
-fn Passage.refit(edit self, suspect: Span, predictor: Predictor) -> Cover? {
-  require suspect.end <= @recorded.size
-  claim result is not some(cover) or cover.span.end <= @recorded.size
+fn refit(edit passage: Passage, suspect: Span, predictor: Predictor) -> Cover? {
+  require suspect.end <= passage.inside.size()
+  claim result is not some(cover) or cover.span.end <= passage.inside.size()
 
-  (order, room) = (predictor.order(), suspect.widened(max_size - 1, @recorded.size))
+  (order, lead) = (predictor.order(), passage.inside.start)
+  room = suspect.widened(max_size - 1, passage.inside.size())
   origin = room.start - 2 * order
-  var near = copy try @sound.slice(@lead + origin, @lead + room.end + order)
+  var near = copy try passage.sound.slice(lead + origin, lead + room.end + order)
   usual = rms(predictor.forward_errors(near)[order..])
   inside = Span { start: 2 * order, end: 2 * order + room.size() }
-  near[inside.start..inside.end].copy_from(@recorded[room.start..room.end])
+  near[inside.start..inside.end].copy_from(passage.recorded[lead + room.start..lead + room.end])
 
   span = try likeliest_click(near, inside, predictor, usual)
   fault = try fault_in(near, span, predictor)
   for i, value in fault { near[span.start + i] -= value }
-  @sound[@lead + room.start..@lead + room.end].copy_from(near[inside.start..inside.end])
+  passage.sound[lead + room.start..lead + room.end].copy_from(near[inside.start..inside.end])
 
   errors = predictor.forward_errors(near)
   level = rms(errors[order..span.start] + errors[span.end..].last_items(order / 2))
