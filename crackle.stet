@@ -204,6 +204,7 @@ fn standings_of(samples: [i16], spans: [Span], rate: SampleRate) -> List<Standin
   proved require every span in spans { span.end <= samples.size }
   claim result.size == spans.size
 
+  if spans.is_empty() { return [] }
   var speech = copy samples
   for span in spans { bridge(edit speech, span) }
 

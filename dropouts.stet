@@ -70,10 +70,11 @@ fn mark_frozen_runs(samples: [i16], edit states: [State], rate: SampleRate) {
   require states.size == samples.size
   claim only_adds(old states, states, :dropout)
 
+  shortest = min_length(rate)
   var at: Size = 0
   while at < samples.size {
     run = steady_run(samples, at)
-    if run.size() >= min_length(rate) and is_frozen(samples, run, rate) {
+    if run.size() >= shortest and is_frozen(samples, run, rate) {
       mark_span(edit states, run, :dropout)
     }
 

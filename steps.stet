@@ -4,10 +4,11 @@
 // The distance between two samples.
 pub type Step = Int where 0 <= it <= 65_535
 
-// Returns the step from the sample before `at` to the one at it, with its sign. It's 0 outside the
-// recording.
-pub fn rise_to(samples: [i16], at: Int) -> Int {
-  if 1 <= at < samples.size { Int(samples[at]) - samples[at - 1] } else { 0 }
+// Returns the step from the sample before `at` to the one at it, with its sign.
+pub fn rise_to(samples: [i16], at: Size) -> Int {
+  require 1 <= at < samples.size
+
+  Int(samples[at]) - samples[at - 1]
 }
 
 // Returns the size of that step.

@@ -52,7 +52,7 @@ pub spec fn are_within(thumps: [Thump], size: Int) -> Bool {
 }
 
 // Returns the thumps in order.
-pub fn find_thumps(samples: [i16], rate: SampleRate) -> List<Thump> {
+pub simd fn find_thumps(samples: [i16], rate: SampleRate) -> List<Thump> {
   claim are_within(result, samples.size)
 
   var thumps = List<Thump>(), resume_at = 0
