@@ -322,6 +322,8 @@ fn Search.extent_of(self, burst: Burst, around: Surroundings) -> List<Span> {
 
 // A tail dies away, so one that swells after the first `onset` samples is the voice's next pulse.
 fn tail_swells(fault: [F64], onset: Size) -> Bool {
+  require onset <= fault.size
+
   peak(fault.last_items(fault.size - onset)) > max_swell * peak(fault.first_items(onset))
 }
 
@@ -379,6 +381,8 @@ fn Search.is_cut_word(self, burst: Burst, tail: F64) -> Bool {
 // A click may trail off too smoothly to show in the errors. So this lengthens a span until
 // replacing it would leave no error above `edge`, and returns none if no short span does.
 fn Search.with_tail(self, span: Span, edge: F64) -> Span? {
+  claim result is not some(whole) or (whole.size() >= span.size() and whole.end <= @sound.size)
+
   var size = span.size()
   while size <= samples_in(max_tailed_ms, @rate) {
     trial = try trial_of(@sound, Span { ..span, end: span.start + size }, @predictor)

@@ -66,6 +66,8 @@ fn Passage.fill_once(edit self, predictor: Predictor) fails Unsolvable {
   }
 
   for _ in 0..max_solves {
+    invariant are_rising(holes, @sound.size)
+
     interpolate(edit @sound, holes, predictor)
     short = holes.filter(at => @is_short(at))
     if short.is_empty() { return }

@@ -37,7 +37,7 @@ pub fn peak_level_only_holds(
   usual = Settings { ..settings, peak_level: none }
   all = repair(edit mended, usual)
   report = repair(edit samples, Settings { ..settings, peak_level: level })
-  spec found = find_damage(recorded, usual, usual.sample_rate)
+  found = find_damage(recorded, usual, usual.sample_rate)
   proof_only(
     only_holds(level, all, mended, report, samples, recorded, found, found)
       and (all.any(damage => damage.goes_beyond(level, mended))
@@ -59,7 +59,7 @@ pub fn peak_level_only_holds_with_marks(
   usual = Settings { ..settings, peak_level: none }
   all = repair_with_marks(edit mended, usual, marks, scope)
   report = repair_with_marks(edit samples, Settings { ..settings, peak_level: level }, marks, scope)
-  spec found = find_damage(recorded, usual, usual.sample_rate)
+  found = find_damage(recorded, usual, usual.sample_rate)
   spec states = with_marks(found, marks)
   spec full =
     Draft.new(recorded, found, states, min(usual.max_length, recorded.size), usual.sample_rate)
