@@ -1,46 +1,49 @@
 # mend
-A library for C programs that mends clicks, dropouts and clipped peaks in recorded speech. It learns how
-each short passage normally continues, marks the samples that depart from it, and solves for replacements
-that suit the sound on both sides. It repairs the buffer in place, and lists all the damage that it found.
-The person listening can mark damage that it missed, and sound that it has to keep.
+This library mends clicks, dropouts and clipped peaks in recorded speech, such as an interview that was spoiled by
+a loose cable. A sound editor that's written in C passes it the samples. It finds the damaged ones, and rebuilds
+just those from the sound on both sides. It repairs the buffer in place, and lists all the damage that it found,
+including any that's too long to mend. The person listening can mark damage that it missed, and sound that it has
+to keep.
 
-## Try it
-This builds the library and a small caller, which mends a 16-bit WAV file into a new one.
+It has only been tried on synthetic speech, so listen to what it does to real recordings.
+
+## Mend a recording
+From this folder, build the library and `mend_wav`, a small caller that mends a 16-bit WAV file into a new one. You
+need Stet, a C compiler and, for the example, Python 3.
 
 ```sh
 stet release mend.stet --lib c -o dist/c
 cc -O2 -iquote dist/c hosts/c/mend_wav.c dist/c/mend_rt.c dist/c/libmend.a -pthread -o dist/mend_wav
-dist/mend_wav interview.wav mended.wav
 ```
 
-It prints a line for each stretch of damage:
-
-```text
-channel 2, 0.100 s, sample 1600, length 80: dropout, mended
-channel 2, 0.300 s, sample 4800, length 800: dropout, left alone: too long
-```
-
-## List, listen and turn down a repair
-Mend the recording, and listen to the new file at each time that's listed.
+Make a short damaged recording, and mend it. The caller prints a line for each stretch of damage.
 
 ```console
-$ dist/mend_wav interview.wav first.wav
+$ python3 hosts/c/make_interview.py dist/interview.wav
+$ dist/mend_wav dist/interview.wav dist/first.wav
 channel 2, 0.208 s, sample 10000, length 1: click, mended
 channel 2, 0.215 s, sample 10300, length 1: click, mended
+channel 2, 0.300 s, sample 14400, length 240: dropout, mended
+channel 2, 0.400 s, sample 19200, length 1920: dropout, left alone: too long
 ```
 
-Say the first repair took away a real sound, and there's a knock in channel 1 that wasn't found. Write a marks
-file, with a channel (from 1), a start and a length in samples, and `click`, `dropout`, `clipped` or `keep` on
-each line. Then mend **the original recording** again.
+Now listen to the new file at each time that's listed. The caller mends each channel separately, and copies all
+other bytes. It never overwrites a file, so remove these files before you run an example again.
+
+### Turn down a repair, or ask for one
+Suppose that the first repair took away a real sound, and that you hear a knock in channel 1 that wasn't found.
+Write a marks file. Each line has a channel (from 1), a start and a length in samples, and then `click`, `dropout`,
+`clipped` or `keep`. Then mend **the original recording** again.
 
 ```console
-$ cat marks.txt
-2 10000 1 keep
-1 10000 240 click
-$ dist/mend_wav --marks marks.txt interview.wav second.wav
+$ echo "2 10000 1 keep" > dist/marks.txt
+$ echo "1 10000 240 click" >> dist/marks.txt
+$ dist/mend_wav --marks dist/marks.txt dist/interview.wav dist/second.wav
 channel 1, 0.208 s, sample 10000, length 240: click, mended
 channel 2, 0.208 s, sample 10000, length 1: click, left alone: kept
 channel 2, 0.215 s, sample 10300, length 1: click, mended
+channel 2, 0.300 s, sample 14400, length 240: dropout, mended
+channel 2, 0.400 s, sample 19200, length 1920: dropout, left alone: too long
 ```
 
 A keep mark changes no other repair, so you needn't hear the others again. A new damage mark can change the
@@ -48,29 +51,25 @@ repairs near it. With `--only-marked`, damage that no damage mark overlaps is "l
 option by itself lists everything and changes nothing. If a line of the marks file is wrong, the caller names
 it, exits with 1 and writes no file.
 
-## Keep repairs within a peak level
+### Keep repairs within a peak level
 A rebuilt peak can be far higher than the clipped one. To hold the repairs of all channels within the station's
 level, give it as a distance from zero, from 1 to 32,767. For 1 dB under full scale, that's 29204.
 
 ```console
-$ dist/mend_wav --peak-level 4000 interview.wav held.wav
-channel 1, 0.208 s, sample 10000, length 1: click, mended
-channel 1, 0.215 s, sample 10300, length 1: click, mended up to the peak level
+$ dist/mend_wav --peak-level 4000 dist/interview.wav dist/held.wav
+channel 2, 0.208 s, sample 10000, length 1: click, mended
+channel 2, 0.215 s, sample 10300, length 1: click, mended up to the peak level
+channel 2, 0.300 s, sample 14400, length 240: dropout, mended up to the peak level
+channel 2, 0.400 s, sample 19200, length 1920: dropout, left alone: too long
 ```
 
 If the level isn't a whole number in range, or is given twice, the caller prints its usage and exits with 2.
 
-The level only holds repairs, so **what was recorded beyond it can still be there**:
-- Sound that isn't being mended stays as recorded, and isn't listed for being loud.
-- A clipped sample never shrinks. If it was clipped at or beyond the level, it stays as recorded.
-- If holding a repair would leave all of its samples as recorded, it's "left alone: no headroom", even if you marked it.
-- Where the speech itself is beyond the level, a held repair is a notch in it. If that would be further from the
-  full repair than the damage is, the stretch is "left alone: no headroom". One that a damage mark adds to is
-  held anyway.
+The level only holds repairs, and plays no part in finding damage. So **what was recorded beyond it can still be
+there**, and sound isn't listed for being loud. If a recording is louder than the level, lower its volume first,
+and then mend it.
 
-For such a recording, lower the volume first, and then mend it.
-
-## Call it
+## Call it from C
 Pass one channel of signed 16-bit samples, as a whole recording or a selection with some sound around the
 damage. Several threads may each repair a buffer of their own.
 
@@ -95,7 +94,7 @@ bool mend_interview(int16_t *samples, size_t count) {
 
 | Setting | Default | Meaning |
 |-|-|-|
-| `sample_rate` | | From 8,000 to 384,000 |
+| `sample_rate` | | Samples per second, from 8,000 to 384,000 |
 | `max_length` | 10 ms | The most samples in a row that may be rebuilt. With 0, damage is only reported |
 | `clip_level` | none | For clipping that isn't flat: the distance from zero at which a peak counts as clipped. Tops that are flat to within ±2 are found without it |
 | `click_threshold` | 10 | How many times the usual prediction error a click has to be. Lower finds more clicks, and takes more of the voice for them. Above 10, a plain click has to leap further too |
@@ -124,10 +123,11 @@ if (result.kind == mend_DamageListOrRefusal_ok) {
 }
 ```
 
-Marked damage is added to what's found, and is one stretch with any that it touches. A stretch is mended or left
+Marked damage is added to what's found. Damage that overlaps or touches is one stretch, which is mended or left
 alone whole. Where several outcomes apply, it gets the first of `too_long`, `kept`, `not_marked`, `no_headroom`
-and `no_context`.
+and `no_context`. Marks may overlap and repeat. A bad one is given by its place in the list, from 0.
 
+### Time and memory
 An hour at 48 kHz with occasional damage takes about a minute on one core, and with crackle throughout about ten.
 Heavy clipping throughout can take 4 times as long as the recording plays, 12 times at 96 kHz, and 60 times at
 384 kHz. A call needs about 3 bytes of memory for each sample, 2 more if there's crackle and 3 more if there's a
@@ -136,7 +136,7 @@ keep `max_length` small.
 
 The call with marks works on a copy, so it needs at least 4 bytes a sample. It works out even the repairs that are
 turned down, since the others can depend on them, so keep marks and `only_marked` save no time. On an hour's
-recording it takes up to about 3 seconds more than the plain call, even with 100,000 keep marks.
+recording it takes up to about 3 seconds more than the plain call, even with 100,000 keep marks of any length.
 
 Running out of memory aborts the process, unless the call is inside `mend_TRY`. Then there's no list, and the
 buffer may be partly repaired, so **load the recording again**.
@@ -145,8 +145,7 @@ buffer may be partly repaired, so **load the recording again**.
 **Finding the damage and estimating what it hid aren't proved.** The rules below are about what's done with the
 damage that was found, rightly or wrongly. So `mended` doesn't promise that a stretch is better. Good sound that's
 taken for damage is replaced, a clipped peak that's taken for a click can shrink or change sign, and long damage
-that's only partly found can be partly changed. The sections below give the known limits, and so do bugs 6, 7, 9
-and 10 in [REVIEWS.md](REVIEWS.md).
+that's only partly found can be partly changed. See [Limits](#limits).
 
 These hold of both calls, for every recording and all settings:
 - Every sample outside the stretches listed as `mended` stays exactly as recorded.
@@ -154,7 +153,7 @@ These hold of both calls, for every recording and all settings:
 - The list is in order, lies inside the buffer, and names no sample twice.
 - A listed stretch is `too_long` exactly when it's longer than the limit, and then none of it changes.
 - A sample that's found or marked clipped keeps its sign and never shrinks, even where it's part of a click or a
-  dropout. If it's zero, it stays zero. A peak inside a burst of crackle, or under a plain click, may be found
+  dropout. If it's zero, it stays zero. A peak inside a burst of noise, or under a plain click, may be found
   as a click instead.
 - A stretch within the limit is mended, unless you turn it down or it has `no_headroom` or `no_context`.
 - A stretch has `no_context` only if too little sound near it is intact, or if the solver gave up somewhere in
@@ -163,14 +162,14 @@ These hold of both calls, for every recording and all settings:
 - Given enough memory, a call always ends, and never panics. That assumes valid arguments from C: a mark kind
   that isn't one of the four aborts the process.
 
-With no peak level:
+These hold when there's no peak level:
 - Each mended sample is the solver's estimate, rounded, unless that would shrink a clipped sample.
 - An estimate beyond the sample range stops at the range's end, and never wraps. `is_capped` is set exactly
   when one did.
 - A stretch that's within the limit and isn't turned down has `no_headroom` exactly when it's a clipped peak
   whose samples are all at full scale (32,767 or more from zero).
 
-With a peak level:
+These hold when there is one:
 - No sample gets a new value that's further from zero than the level. A recorded value can stay beyond it, even
   in a stretch that's listed as mended and capped.
 - Every capped entry has a sample that changed.
@@ -182,7 +181,7 @@ With a peak level:
   leave every sample as recorded. The other is where it would leave a stretch further from its full repair than the
   damage is, by the sum of the squares, and your marks add no sample to it.
 
-With marks, in either scope:
+These hold of the call with marks, in either scope:
 - A sample under a keep mark never changes.
 - Turning down one repair changes no other. The stretches are the same as with no keep marks and `everything`,
   and each that isn't `kept` or `not_marked` has the same entry and the same samples.
@@ -194,35 +193,14 @@ With marks, in either scope:
 That each estimate is a finite number is checked on every call, and the solver gives up if one isn't.
 
 ## What's only tested
-Finding the damage, telling its kinds apart, leaving good speech alone and how close a repair comes to the
-original are only tested, as is the C caller. That includes finding the whole of a thump, ignoring an offset and
-carrying it on, finding steep or rippled peaks, keeping the pause between clicks quiet, finding a dropout that
-has a tick in it, and listing every plain click of a crackle. It's also only tested that the solver doesn't give up, which no known input makes
-it do. The tests use synthetic speech, so listen to the first real results.
+Finding the damage, telling its kinds apart, leaving good speech alone and how close a repair comes to the original
+are only tested, on synthetic speech. So are the WAV caller and the examples of it above. It's also only tested that
+the solver doesn't give up, which no known input makes it do.
 
 Of the call with marks, it's only tested that it gives the plain call's answers when there are none, that their
-order doesn't matter, and that no repair learns from marked damage. Damage that was found, and clipped samples,
-still count when the recorder's offset is measured. `sh slow/hour.sh` times 100,000 keep marks on an hour.
-
-Of the peak level, it's only tested that a bad one is reported after the other settings, and that a held click
-is no further from the original than it was, to within 0.5 dB. The library can only judge that by its own estimate.
-
-Faint clicks in loud sounds can be missed, more often at low sample rates, and so can even loud ones in or
-beside an "s", or between two clipped peaks that are close together. Crackle is now and then taken for a
-sound that fades. A sharp, isolated sound such as a lip smack or a click consonant can be taken for damage,
-and so can a scrap of speech between two pauses, mostly one of under 15 ms.
-
-These gaps were measured on synthetic speech, and no test holds their figures:
-- Every 3 ms scrap of speech between two pauses is changed, and about a quarter of those of 6 to 10 ms.
-- About 1 in 10 clipped vowels that also have a click isn't mended well.
-- A peak that's clipped at fewer than four samples in a fifth of a second can be taken for a click, and made
-  smaller. With ten or more, that happens in about 1 sound in 2,000.
-- At 8 kHz, 7 in 8 brief loud clicks in a loud vowel are missed, and a fifth of the crackle that overloads the
-  recorder is taken for clipped peaks. A sound that's clipped very hard can be taken for crackle.
-- At 16 kHz and below, light clipping ends up further from the original in up to 1 sound in 12.
-- At 8 kHz, a brief gap in the lull of a vowel is on rare occasions made worse by its repair.
-- At 192 kHz and above, a gap of several milliseconds is rebuilt poorly, and now and then made worse.
-- Up to 1 in 7 undamaged phrases that were rounded to 8 bits has something listed.
+order doesn't matter, and that no repair learns from marked damage. Of the peak level, it's only tested that a bad
+one is reported after the other settings, and that a held click is no further from the original than it was, to
+within 0.5 dB.
 
 Where the library isn't always right, tests on fixed sets of phrases fail if these counts get worse:
 
@@ -233,110 +211,93 @@ Where the library isn't always right, tests on fixed sets of phrases fail if the
 | Pauses, put anywhere in a phrase, that lead to something being listed | 13 of 300 | 5 of 200 | 1 of 100 |
 | Loud clicks of up to 8 ms that are mended by over 10 dB | | 72 of 100 | 49 of 60 |
 
-## Which clipped peaks can be missed
-A top may be uneven by up to 2 either way, as dither leaves it, with no setting needed. It takes six or more such
-samples on one side of zero within a fifth of a second, and few others that come close.
+## Limits
+Damage that's missed isn't listed, and damage that's partly found can be listed as mended. So **listen before you air
+a recording**, and mark what you hear. Most limits are worse at low sample rates, so record at 44.1 or 48 kHz if you
+can. The figures here were measured on synthetic speech, and no test holds them.
 
-**Beyond ±2, clipping isn't found unless you give `clip_level`,** which the WAV caller can't set. Most such peaks
-are left as recorded and aren't listed. But a long top can be taken for a dropout, and a corner for a click, and
-then it can shrink. With a ripple of ±4, that's up to a third of synthetic vowels, and about 1 in 10 or fewer end
-up worse. At 16 kHz it's nearly all of those with very sharp pulses.
+### Good speech
+- A clear, low voice can have its pulses replaced as clicks, mostly at 16 kHz and below.
+- A sharp, isolated sound, such as a lip smack or a click consonant, can be taken for a click. So can a scrap of speech
+  of under 15 ms between two pauses, and the first or last samples of a selection.
+- Pauses of true silence, as from a noise gate, are listed as dropouts. Any other pause can be too, if the voice
+  fades into it in under about 5 ms, and on rare occasions after a slower fade.
+- Speech between two ends of faint hiss can be listed as one long click, if its own hiss is eight times as rough.
+- Up to 1 in 7 undamaged phrases that were rounded to 8 bits has something listed.
 
-A peak may rise as steeply as it likes, if it takes two samples or more. The step before the last has to be an eighth
-of the last, and three times the mean step of the 10 ms before. **What leaps to the ceiling in one sample is a
-click,** and so is what climbs steeply and then leaps away. At 16 kHz a very sharp pulse can do that, and be cut down.
+### Clicks
+- A loud click that rings may not be listed.
+- A square click, which leaps off course and then leaps back, can be listed as mended and yet stay, if it lasts over 3 ms.
+- A faint click in a loud sound can be missed. So can even a loud one in or beside an "s", or between two close
+  clipped peaks. At 8 kHz, most brief clicks in a loud vowel are missed.
+- A click that's like a pulse of the voice, or right next to one, is sometimes left as recorded. A small one there is now
+  and then made worse.
+- A burst of noise that seems to fade in or out is taken for a consonant, and isn't listed.
 
-A smooth tone that's clipped for most of its length can end up further from the original, though no peak shrinks.
+### Crackle
+A crackle is a run of clicks. The library looks for each *plain* click, however many others are near it. That's one
+of up to four samples, which leaps by at least 2,000, and by four times the largest step of the speech within 5 ms.
+- A plain click that can't be told from the speech stays as recorded, while others near it are listed as mended. That
+  happens mostly below 32 kHz, in an "s", and beside a dropout or an end of the buffer. The table says how often.
+- Clicks that are under 1 ms apart may be listed together as one click, which is left alone if it's too long. So may a
+  few that are further apart, mostly at 16 kHz and below.
+- Below 12 kHz, long runs of very close clicks are often missed, and so are clicks of four samples that are 1 ms apart.
+- In a dense crackle, fainter clicks are often missed. Those that die away over more than four samples often stay, or
+  are listed as mended without their tails.
+- Where crackle begins on the fade of a word, some of the pause can be rebuilt too loud, or the whole crackle can be
+  listed as a dropout that's too long.
 
-## Small clicks, crackle and silent ends
-A click of up to four samples is mended by itself, without any pulse of the voice beside it. Where it can't be told
-from a pulse that has others like it within 25 ms, it's mostly left as recorded and isn't listed, even if it's
-larger. A few small clicks next to a pulse are still made worse. For one sample, that's under 1 in 100 at 48 kHz
-and 2 in 100 at 16 kHz. For three samples at 16 kHz, it's up to 1 in 12.
-
-A tick is never taken for the sound on one side of a dropout, so the pause between clicks isn't filled. A tick
-leaps out of hiss, and falls back into it within 1 ms. It may last 3 ms if it's flat or dies away, and 8 ms if it's
-noise that switches on and off. Anything else is taken for a scrap of speech. Where crackle begins on the fade of
-a word, some samples of the pause can still be rebuilt louder than 300. That's about 1 crackle in 100 with clicks
-of one sample, and up to 1 in 9 with bursts of a millisecond or more. A burst that hides the fade can get the whole
-crackle listed as a dropout that's too long.
-
-Digital silence at either end is no damage, and the speech is searched as it would be without it. So noise that's
-the only sound between two silent ends isn't listed. Ends that are dithered by ±1 don't make the speech a click
-either, but louder hiss at both ends can, if the recording's own is eight times as rough.
-
-## When crackle can be partly listed
-A plain click lasts up to four samples, and leaps in one sample by at least 2,000, and by four times the largest
-step of the speech within 5 ms. It's looked for however many others are near it, and however long the crackle
-lasts. Those that are 1 ms or more apart are mended one by one. Closer ones may be listed together as one click,
-which is left alone if it's too long.
-
-Where a click can't be told from the speech, it's left as recorded and isn't listed. Then **the list can still say
-"mended" of some clicks while others stay**, so listen to a crackle before you air it. That can happen with:
-- **Clicks that aren't plain.** Fainter ones are often missed in a dense crackle, and can hide a plain one within
-  5 ms. Where clicks die away over more than four samples, many stay, or are mended without their tails.
-- **An "s".** Clicks with under three good samples between them have to stand far above the sound on both sides
-  of the group. A click's faint first or last sample can be left out of its entry.
-- **Rates below 32 kHz,** where a pulse of the voice can be as brief as a click. Three or more clicks in a row, up
-  to 3 ms apart, are crackle. Any other has to leap 2.5 times as far as the speech within 25 ms, unless it stands
-  out by its prediction error.
-- **Rates below 12 kHz.** Long runs of very close clicks are often missed. So are clicks of four samples that are
-  just 1 ms apart, since they're half of the sound.
-- **A dropout or an end of the buffer.** Close or lone clicks within 5 ms of a dropout, and very close ones within
-  1 ms of an end, are only found if they stand out by their prediction error.
-
-This is how many plain clicks went unlisted in synthetic phrases and words, "s" and all. They were of every shape,
-and one to four times the least size unless it says otherwise. No test holds these figures.
-
-| Clicks | 8 kHz | 16 kHz | 48 kHz |
+| Plain clicks that go unlisted | 8 kHz | 16 kHz | 48 kHz |
 |-|-|-|-|
+| 3 to 20 ms apart | 2.6% | 1.5% | none |
 | 1 to 2.5 ms apart | 0.4% | 0.1% | 0.02% |
 | The same, but only just plain | 4% | 1.3% | 0.2% |
-| 3 to 20 ms apart | 2.6% | 1.5% | none |
-| From touching to 2.5 ms apart | 10% | 1.3% | 0.2% |
 | From touching to 0.5 ms apart | 41% | 5% | 1.6% |
 
-Of those that are 1 to 2.5 ms apart, about 3% at 8 kHz, 0.7% at 16 kHz and 0.05% at 48 kHz are left alone, listed
-together with the sound between them. At 22 kHz and below, about 1 undamaged phrase or loud consonant in 1,000 has
-a pulse or a burst taken for plain clicks. None did at 32 or 48 kHz.
+### Thumps
+When a plug moves, the wave leaps off center and drifts back. Such a thump is looked for where it leaps in one sample
+by at least 2,000 and twice the highest peak near it, and falls steadily to a tenth in 3 to 100 ms.
+- It's listed as one click, which lasts about 40% longer than that fall, or 12 ms longer if that's less. So one that
+  takes over about 7 ms to fall is too long for the usual limit. A faint tail, 4 to 8% of the leap, stays after a repair.
+- A thump can be missed if it's fainter or slower, is clipped, rises over several samples or swings back past center.
+  So can one within 25 ms of other damage or an end of the buffer. It may then be listed as mended when only its start was.
+- A square or ringing click can be taken for a thump, and listed as up to four times its length.
 
-## Which thumps can be missed
-When a plug moves, the wave leaps off center and drifts back. Such a thump is looked for where it leaps in one
-sample by at least 2,000 and twice the highest peak within 25 ms, and then falls steadily to a tenth in 3 to
-100 ms. It's listed as one click, which lasts about 40% longer than that fall, or 12 ms if that's less. What's
-left of it after that, about 4 to 8% of the leap, stays in the recording. A slow swell, as from wind, is no damage.
+### Dropouts
+Runs of zeros or of a stuck sample are found. A dropout that leaves hiss is looked for where it lasts 2 ms or more, the
+sound stops and comes back abruptly, and the hiss is at least 40 dB below the sound on each side.
+- A dropout can be missed if it's briefer, or if its hiss is louder, as in quiet speech. Hum counts as hiss, and so does
+  the part of a recorder's constant offset that's beyond 1,000.
+- It can also be missed if the sound fades there or happens to be faint, as in a creaky voice, or if it's just after a
+  sharp start such as a "t", or within about 20 ms of an end of the buffer.
+- One with a click right at its edge, or with a longer sound inside, can be split or missed.
+- A missed dropout may be listed as mended clicks at its edges, with nothing to say that sound was lost.
+- The last 30 ms or so of a consonant that a dropout cuts short can be listed with it.
+- A gap in a pause can be filled with the next word's sound.
+- A gap's repair is now and then further from the original than the gap was. At 192 kHz and above, a gap of several
+  milliseconds is rebuilt poorly.
 
-These can be missed, and **a missed thump may still be listed as mended when only its start was**:
-- A fainter one. Nearly all at one and a half times the speech's peak are found, and few at its peak.
-- One that's clipped, rises over several samples, swings back past center, or takes over 100 ms to fall.
-- One with other damage or an end of the buffer under it or within 25 ms.
-- About 1 in 10,000 of those that are looked for, in synthetic speech, counting any that's listed with too much.
-  It's more for the briefest and faintest of them, up to about 1 in 2,000.
+### Clipped peaks
+- Tops that are uneven by more than 2 either way aren't found unless you give `clip_level`, which the WAV caller can't
+  set. Most of them stay as recorded, but some are taken for dropouts or clicks, and can shrink.
+- A peak can be taken for a click, and cut down, if fewer than four samples in a fifth of a second are clipped, or if it
+  leaps to the ceiling in one sample. At 16 kHz a very sharp pulse of the voice can do that.
+- At 8 kHz, a burst of noise that overloads the recorder can be kept as clipped peaks, and a sound that's clipped very
+  hard can be taken for such a burst.
+- Rebuilt peaks can be further from the original than the clipped ones were. That happens in a smooth tone that's clipped
+  for most of its length, and in up to 1 lightly clipped sound in 12 at 16 kHz and below.
+- About 1 in 10 clipped vowels that also have a click isn't mended well.
 
-A square or ringing click of a few milliseconds can be taken for a thump, and listed as up to three or four
-times its length. That's about 1 square click in 200 at 44.1 kHz, 1 in 25 at 16 kHz and 1 in 9 at 8 kHz.
+### The WAV caller
+- It trusts a header that gives too small a size for the sound. The rest is copied with its damage, and no warning.
+- It takes an option in the output's place for its name. So `mend_wav in.wav --only-marked` mends everything, into a
+  file called `--only-marked`. Give the options first.
 
-## Which dropouts can be missed
-A dropout that leaves hiss is looked for where it lasts 2 ms or more, the sound stops and comes back
-abruptly, and the hiss is at most a hundredth (40 dB) of the level of the 10 ms on each side. It's listed
-whole, with at most 1 ms to spare on each side. Runs of zeros or of a stuck sample are found too.
-With a tick inside, it's still one dropout, tick and all.
-A recorder's constant offset of up to 1,000 is ignored. It stays in the recording, and repairs carry it on.
+## Work on the library
+mend.stet has the two calls and their claims. search.stet gives the stages of the search for damage, and says what each
+detector of clicks is for. repairs.stet decides what to do with the damage, and rules.stet and proved.stet define what's
+proved. [NOTES.md](NOTES.md) has the rules that every change has to keep.
 
-These can be missed, and **a missed dropout may still be listed as mended clicks at its edges**:
-- One that's briefer, or whose hiss is louder, as in quiet speech. Hum counts as hiss, and so does the part
-  of an offset that's beyond 1,000.
-- One that the sound fades into or out of, or that's within about 20 ms of an end of the buffer.
-- One whose cut looks like a fade, because the sound happened to be faint just there. In synthetic speech
-  that's about 1 in 500 in vowels, up to 1 in 60 in an "s" at 8 kHz, and half in a creaky voice that dies
-  away between its pulses.
-- One with a longer sound inside than a tick, or with a tick right at an edge. That's within two samples for a tick
-  of one sample, six if it's faint, and half a millisecond for a longer one. With ticks drawn anywhere, and a fifth
-  of them near an edge, up to 1 in 40 was split or missed with ticks of one sample (1 in 16 at 8 kHz), and up to 1
-  in 5 with longer ticks (1 in 4 at 8 kHz).
-- One that begins within 10 ms of a sharp start after a pause, as in a "t", which looks like a click in
-  that pause.
-
-The last 30 ms or so of a consonant that a dropout cuts short can be taken for crackle, and listed with
-it. A pause can be taken for a dropout if the voice fades in less than about 5 ms, and on rare occasions
-after a slower fade, mostly where the next sound starts sharply.
+The tests are filed by subject. They share the sounds in speech.tests, the recordings in recordings.tests, and the
+helpers in answers.tests, which call the library and judge its answers. To check a change, run `stet prove --thorough`
+and `stet test --thorough --scripts`. To time 100,000 keep marks on an hour's recording, run `sh slow/hour.sh`.

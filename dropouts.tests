@@ -169,7 +169,7 @@ test "any such hole is one whole dropout under an offset too" (
 ) {
   set_time_limit(120s)
   for i, gain in expect_drawn_holes(voice, recorder.rate, seed, offset) {
-    // A rare hole in a lull is rebuilt badly with no offset too, as README.md says.
+    // A rare hole is rebuilt badly with no offset too, as README.md says.
     expect gain > 0.0 or gain > expect_drawn_holes(voice, recorder.rate, seed, 0)[i] - 1.0
   }
 }
