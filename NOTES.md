@@ -39,68 +39,38 @@
 17. Undamaged speech isn't taken for crackle, even if it has sharp pulses or a loud consonant.
 
 ## Other rules that a user would notice
-- Damage that overlaps or touches is one stretch, whether marked or found, and its whole length counts toward
-  the limit. If it mixes kinds, it's listed as a dropout if it has one, and otherwise as a click. Its clipped
-  samples still never shrink.
-- Every sample under a damage mark is damage, and a mark is never widened. Where a sample has several kinds,
-  clipped beats dropout, and dropout beats click. Marks may overlap and repeat, and their order never matters.
-- No repair learns from damage, even if it's left alone. A clipped sample only says how high the sound was at least.
+- A stretch that mixes kinds is listed as a dropout if it has one, and otherwise as a click.
+- All that a stretch is listed with counts toward the limit. That includes what it has to spare on each side, which is up
+  to three samples for plain clicks that are listed together, and up to 2 ms for noise that lasts over 30 ms.
+- No repair learns from damage, even if it's left alone, and a clipped sample only says how high the sound was at least.
   But found damage and clipped samples may count when the recorder's offset is measured.
-- A stretch with any sample under a keep mark is left alone whole, as "kept". With "only what's marked", so is
-  one with no sample under a damage mark, as "not marked". A mark that merely touches it doesn't count.
-- The first outcome that applies is given: too long, kept, not marked, no headroom, no context.
-- A mark is bad if its start is negative, its length is under 1, or it reaches past the buffer. The call is
-  refused with the first one's place in the list, from 0, and changes nothing. A bad setting is reported first.
-- A repair that would have a sample beyond the peak level, on either side of zero, is held there and capped.
-  Reaching the level exactly isn't capped. Holding one repair changes no other.
-- Rules 3 and 6 outrank holding. A clipped sample that was recorded beyond the level keeps its value. A stretch
-  that was all found is "no headroom" if its held repair would be further from the full one than the recording
-  is, by the sum of the squares. That doesn't apply to one with any sample that's only marked.
-- Where holding a repair would leave all of its samples as recorded, it's "no headroom" and isn't capped,
-  whether it was found or marked. That includes one that full scale stops at a level of 32,767.
-- The peak level plays no part in finding damage, and sound that isn't being mended may stay beyond it.
-- A peak level outside 1 to 32,767 is a bad setting. It's reported after the other four, and before a bad mark.
-- On an hour's recording, 100,000 keep marks add a few seconds at most, however long or overlapping they are.
-- What a dropout is listed with to spare counts toward the limit, so one right at the limit may be too long.
-- All that a thump is listed with counts too, so one that takes over about 7 ms to fall to a tenth is too long
-  for the usual limit. Thumps are found whatever `click_threshold` is. A slow swell with no leap is no damage.
-- A tick is never the sound on one side of a dropout. It's under 1 ms long, or under 3 ms if it's flat or dies
-  away on one side of center, or under 8 ms if it's noise that switches on and off.
-- Rule 6 outranks rule 8. So hiss that follows less than 10 ms of sound, which itself leapt out of a pause,
-  is a pause.
-- A fade of 5 ms or more is a fade, and a briefer one may count as abrupt.
-- A scrap of speech of under 15 ms between two pauses may be taken for a click.
-- A run of zeros, of one stuck sample or of other faint hiss is a dropout too, if both sides are lively.
-  Silence at either end of the buffer isn't one, but digital silence that an edit put between two sounds is.
-  True zeros are a dropout in a recording with an offset too.
-- Clipping is found from a flat top of at least three equal samples, or from nearby peaks that have four
-  samples at exactly one height, at least 1,024 from zero. Other peaks at that level, on either side of zero,
-  count too if they're within a second.
-- A top that ripples is found from six or more samples on one side of zero that are within 4 of one height,
-  if few others come close. Then any peak within 4 of that height counts, as above.
-- A flat run that the sound passes within 25 ms on both sides is a stuck sample, and not a clipped peak.
-- A clipped peak whose estimate is no higher than the ceiling is listed as mended, and keeps its values.
-- A smooth burst that rises over several samples, and has others like it within 25 ms, is a pulse of the voice.
-- A click of up to four samples is listed without a pulse of the voice that's next to it, if they can be told apart.
-- A square click of up to 3 ms is listed whole, if both of its leaps are at least 600 and stand far above the sound.
-- A click that leaps to the ceiling in one sample, or climbs steeply and then leaps away, isn't a clipped peak,
-  even with `clip_level`, at 16 kHz or beside clipped peaks, so it may be made smaller. Nor is crackle that overloads
-  the recorder, if its clicks are plain or it has 5 ms of far smoother, unclipped sound on each side.
-- A `click_threshold` above 10 raises the four times that a plain click has to leap, in proportion. A lower one
-  doesn't lower it.
-- Plain clicks that are listed together have up to three samples to spare on each side, which count toward the limit.
-- A burst of noise is listed as a click. One that's longer than 30 ms is only found if it starts and stops
-  abruptly, and is listed with up to 2 ms to spare on each side. Noise that fades is taken for a consonant.
-- A burst of over 3 ms that fades out of a pause, or into one, is taken for speech and isn't listed.
-- Digital silence of 1 ms or more at an end is set aside, up to the first sound of over 30 ms, and each part is
-  searched for clicks by itself. Noise that's the only sound between two silent ends isn't static, even if
-  they're dithered by 1.
-- A constant offset is no damage. It stays in the recording, and a repair carries it on.
 - Damage at an end of the buffer is rebuilt from the one side that it has.
-- The WAV caller repairs each channel separately, copies all other bytes, and never overwrites a file.
-  It leaves no file if it can't write all of it, or the list. It refuses one whose header gives the sound's
-  size as 0 when more follows.
+- A constant offset, or a slow swell with no leap, is no damage. An offset stays, and a repair carries it on.
+- Digital silence of 1 ms or more at an end is no damage. It's set aside, up to the first sound of over 30 ms, and each
+  part is searched for clicks by itself. Noise that's the only sound between two silent ends isn't listed, even if
+  they're dithered by 1.
+- A run of zeros, of one stuck sample or of faint hiss is a dropout if both sides are lively. That includes true zeros
+  in a recording with an offset, and a flat run that the sound passes within 25 ms on both sides.
+- A tick is never the sound on one side of a dropout. It's under 1 ms long, or under 3 ms if it's flat or dies
+  away on one side of center, or under 8 ms if it's noise that switches on and off. Rule 6 outranks rule 8, so hiss
+  that follows less than 10 ms of sound, which itself leapt out of a pause, is a pause.
+- Clipping is found from a flat top of three or more equal samples, or from nearby peaks that have four samples at
+  exactly one height, or from six on one side of zero that are within 4 of one height if few others come close. The
+  height has to be at least 1,024. Other peaks at that height, on either side of zero, count if they're within a second.
+- A clipped peak whose estimate is no higher than the ceiling is listed as mended, and keeps its values.
+- What leaps to the ceiling in one sample, or climbs steeply and then leaps away, is a click and may be made smaller,
+  even with `clip_level` or beside clipped peaks. So are plain clicks that overload the recorder, and a burst of noise
+  that does if it has 5 ms of far smoother, unclipped sound on each side.
+- A smooth burst that rises over several samples, and has others like it within 25 ms, is a pulse of the voice. A click
+  of up to four samples is listed without a pulse that's next to it, if they can be told apart.
+- Below 32 kHz, a plain click has to be one of three in a row that are up to 3 ms apart, or else leap 2.5 times as far as
+  the speech within 25 ms, or else stand out by its prediction error.
+- A square click of up to 3 ms is listed whole, if both of its leaps are at least 600 and stand far above the sound.
+- A burst of noise is listed as a click. One of over 3 ms that fades out of a pause, or into one, is taken for speech,
+  and one of over 30 ms is only found if it starts and stops abruptly.
+- A `click_threshold` above 10 raises the four times that a plain click has to leap, in proportion, and a lower one
+  doesn't lower it. Thumps are found whatever it is.
+- The WAV caller leaves no file if it can't write all of it, or the list. It refuses a file whose header gives the
+  sound's size as 0 when more follows.
 - The WAV caller checks the whole marks file before it lists anything, and names the first line that's wrong,
   counting blank ones. Tabs and Windows line ends are accepted. A second `--marks` is refused.
-- The WAV caller's `--peak-level` is for all channels. A second one, or one that isn't a whole number in range,
-  gets the usage and exit code 2.
