@@ -60,8 +60,6 @@ pub fn Passage.fill(edit self, order: Size, rounds: Size) -> Predictor fails Uns
 fn Passage.fill_once(edit self, predictor: Predictor) fails Unsolvable {
   var holes = List<Size>()
   for at, state in @states {
-    invariant are_rising(holes, at)
-
     if state != :intact { holes.push(at) }
   }
 

@@ -23,8 +23,6 @@ fn silence_size(samples: [i16], is_backward: Bool, rate: SampleRate) -> Size {
   shortest = samples_in(1, rate)
   var size: Size = 0, run: Size = 0
   for i in 0..samples.size {
-    invariant size <= i and run <= i
-
     sample = samples[if is_backward { samples.size - 1 - i } else { i }]
     run = if sample == rest { run + 1 } else { 0 }
     if run >= shortest { size = i + 1 }

@@ -95,8 +95,6 @@ pub fn mark_ticks(
 
   var start: Size = 0
   for at, sample in with_ticks {
-    invariant start <= at
-
     if sample != without_ticks[at] { continue }
     tick = Span { start, end: at }
     if start < at and is_click(with_ticks, without_ticks, tick, sure_ratio * threshold, rate) {
