@@ -2,7 +2,6 @@
 // be near, so all that leaps out of the steps right beside it is set aside first. What's left is
 // the speech. That can take in a pulse of the voice too, so what's found here is only suspected.
 
-import arrays
 import math
 import ./durations { SampleRate, max_brief_ms, samples_in, samples_in_micros }
 import ./states { Span }
@@ -125,13 +124,15 @@ fn click_at(samples: [i16], steps: [u16], at: Size) -> Leaps? {
 fn leaves_slope(samples: [i16], span: Span, at: Size) -> Bool {
   require 1 <= at < samples.size
 
-  // The wave counts as level outside the recording.
-  places = [span.start - 3, span.start - 2, span.start - 1, span.end, span.end + 1, span.end + 2]
-  beside =
-    arrays.map(places, other => if 1 <= other < samples.size { rise_to(samples, other) } else { 0 })
-  slope = beside.sum() / beside.size
+  beside = [span.start - 3, span.start - 2, span.start - 1, span.end, span.end + 1, span.end + 2]
+  slope = beside.sum(other => slope_at(samples, other)) / beside.size
   leap = (rise_to(samples, at) - slope).abs()
-  beside.all(rise => stands_out(leap, (rise - slope).abs()))
+  beside.all(other => stands_out(leap, (slope_at(samples, other) - slope).abs()))
+}
+
+// The wave counts as level outside the recording.
+fn slope_at(samples: [i16], at: Int) -> Int {
+  if 1 <= at < samples.size { rise_to(samples, at) } else { 0 }
 }
 
 // Sets aside the clusters of over `shortest` steps, whose leaps are less than `gap` apart.

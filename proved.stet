@@ -37,7 +37,7 @@ pub fn peak_level_only_holds(
   usual = Settings { ..settings, peak_level: none }
   all = repair(edit mended, usual)
   report = repair(edit samples, Settings { ..settings, peak_level: level })
-  found = find_damage(recorded, usual, usual.sample_rate)
+  found = find_damage(recorded, usual, usual.sample_rate)  // As a `spec`, it might not return.
   proof_only(
     only_holds(level, all, mended, report, samples, recorded, found, found)
       and (all.any(damage => damage.goes_beyond(level, mended))

@@ -2,7 +2,6 @@
 // known by their level alone, so they can be erased before dropouts are looked for. Otherwise one
 // would split a dropout in two, and two would make a dropout of the pause between them.
 
-import hint
 import ./clicks { sure_ratio }
 import ./dropouts
 import ./durations { SampleRate, max_brief_ms, samples_in, samples_in_micros }
@@ -182,7 +181,6 @@ type Stray { size: Size = 0, peak: F64 = 0.0, last: F64 = 0.0 }
 fn Side.tick_size(self, rest: [i16]) -> Size? {
   claim result is not some(size) or size <= rest.size
 
-  hint.no_inline()  // Inside the loop over every sample, this would slow it down.
   stray = try @stray_in(rest)
   if @is_sharp_in_hiss(stray) and @stands_out(stray) { return stray.size }
   (burst, lull) = (rest[..stray.size], rest[stray.size..].first_items(@lull_size(stray)))
